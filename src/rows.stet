@@ -1,0 +1,189 @@
+// Reads the rows of a cashbook or a bank statement from CSV.
+import csv
+import time { Date }
+import ./dates
+import ./money { Amount, Money }
+
+pub type Side = cashbook | bank
+
+pub data Place { file: Text, line: Int }
+
+pub Place is Shown {
+  fn text(self) -> Text { "{@file}:{@line}" }
+}
+
+// A row that only states a balance has an amount of 0.
+pub data Row {
+  place: Place,
+  date: Date,
+  description: Text = "",
+  reference: Text = "",
+  amount: Money = 0,
+  balance: Money? = none,
+}
+
+// Why a record can't be used. The message begins with the file, and the line if there is one.
+pub data BadRecord { message: Text }
+
+pub fn bad_line(place: Place, problem: Str) -> BadRecord {
+  BadRecord { message: "{place}: {problem}" }
+}
+
+// The headings that each column may have. If a file has several of them, the first here is used.
+table Column  | headings: Str {
+  date        | "date,transaction date,booking date,posting date,posted date,value date"
+  description | "description,transaction description,details,particulars,narrative,memo"
+  party       | "payee,payer,name,counterparty"
+  reference   | "reference,ref"
+  cheque      | "cheque,cheque no,cheque number,chq,chq no,check,check no,check number"
+  amount      | "amount"
+  money_in    | "in,money in,paid in,receipts,receipt,deposits,income,credit,credit amount"
+  money_out   | "out,money out,paid out,payments,payment,withdrawals,expenses,debit,debit amount"
+  balance     | "balance,running balance"
+}
+
+// A row with one of these descriptions states a balance, whichever column its figure is in.
+const balance_descriptions: List<Text> = [
+  "opening balance",
+  "closing balance",
+  "brought forward",
+  "balance brought forward",
+  "balance b/f",
+]
+
+type Header { positions: Map<Column, Int>, size: Int }
+
+type Cells { place: Place, by_column: Map<Column, Text> }
+
+pub fn read(file: Str, text: Str, side: Side, order: dates.Order?) -> List<Row> {
+  var reader = csv.reader(text, csv.guess_separator(text))
+  var header: Header? = none, rows = List<Row>()
+  while next_line(edit reader, file) {
+    place = Place { file, line: reader.line }
+    if reader.row.all(cell => cell.is_blank()) { continue }
+    if header is some(known) {
+      rows.push(known.cells(reader.row, place).row(order))
+    } else {
+      header = read_header(reader.row, place, side)
+    }
+  }
+
+  if header is none {
+    fail BadRecord { message: "{file}: no heading row with a Date column" }
+  }
+
+  rows
+}
+
+fn next_line(edit reader: csv.Reader, file: Str) -> Bool {
+  reader.next() catch e {
+    fail bad_line(Place { file, line: e.line }, "{e.kind.message()}")
+  }
+}
+
+// Returns none for a title, or anything else that comes before the headings.
+fn read_header(cells: [Text], place: Place, side: Side) -> Header? {
+  headings = cells.map(plain_heading)
+  var positions = Map<Column, Int>()
+  for column in Column.all {
+    heading = column.headings.split(',').first_where(name => headings.has(name)) else continue
+    positions[column] = headings.find_where(other => other == heading) else continue
+    if headings.count(other => other == heading) > 1 {
+      fail bad_line(place, "two columns are called \"{heading}\"")
+    }
+
+    is_amount_column = column is :money_in | :money_out
+    if side == :cashbook and is_amount_column and is_bookkeeping_term(heading) {
+      fail bad_line(place, "a cashbook's debit may be money in or out: call the columns In and Out")
+    }
+  }
+
+  if not positions.has(:date) { return none }
+  if not (positions.has(:amount) or (positions.has(:money_in) and positions.has(:money_out))) {
+    fail bad_line(place, "there has to be an Amount column, or both In and Out")
+  }
+
+  Header { positions, size: cells.size }
+}
+
+// Turns "Paid In (£)" into "paid in".
+fn plain_heading(cell: Str) -> Text {
+  cell.cut('(').0.replace("_", " ").replace(".", "").trim().lower_ascii()
+}
+
+fn is_bookkeeping_term(heading: Str) -> Bool {
+  heading.starts_with("debit") or heading.starts_with("credit")
+}
+
+fn Header.cells(self, row: [Text], place: Place) -> Cells {
+  if row.size > @size and row[@size..].any(cell => not cell.is_blank()) {
+    fail bad_line(place, "more cells than headings: a cell with a comma needs quotes around it")
+  }
+
+  var by_column = Map<Column, Text>()
+  for column, position in @positions {
+    if row.get(position) is some(cell) and not cell.is_blank() { by_column[column] = cell.trim() }
+  }
+
+  Cells { place, by_column }
+}
+
+fn Cells.row(self, order: dates.Order?) -> Row {
+  row = Row {
+    place: @place,
+    date: @date(order),
+    description: "{@text(:description)} {@text(:party)}".trim(),
+    reference: @reference(),
+  }
+
+  amount = @signed_amount()
+  balance: Money? = @figure(:balance)
+  if balance_descriptions.has(row.description.lower_ascii()) {
+    stated = balance else amount else fail bad_line(@place, "the balance is missing")
+    return Row { ..row, balance: stated }
+  }
+
+  if amount is none and balance is none {
+    fail bad_line(@place, "no amount and no balance: write 0 if no money moved")
+  }
+
+  Row { ..row, amount: amount else 0, balance }
+}
+
+fn Cells.text(self, column: Column) -> Text { @by_column.get(column) else "" }
+
+fn Cells.reference(self) -> Text {
+  cheque = @text(:cheque)
+  if cheque.to_u64() is some(number) and number > 0 { return "cheque {cheque}" }
+  @by_column.get(:reference) else cheque
+}
+
+fn Cells.date(self, order: dates.Order?) -> Date {
+  cell = @text(:date)
+  dates.parse(cell, order) catch e {
+    fail bad_line(@place, match e {
+      :not_a_date => "\"{cell}\" isn't a date, such as 2026-01-31"
+      :order_unknown => "say how to read \"{cell}\", with --dates dmy or --dates mdy"
+    })
+  }
+}
+
+fn Cells.figure(self, column: Column) -> Amount? {
+  cell = try @by_column.get(column)
+  amount = money.parse(cell)
+    else fail bad_line(@place, "\"{cell}\" isn't an amount in whole cents below ten billion")
+  amount
+}
+
+fn Cells.signed_amount(self) -> Money? {
+  money_in: Money? = @figure(:money_in)
+  money_out: Money? = @figure(:money_out)
+  if money_in is none and money_out is none { return @figure(:amount) }
+
+  // Some mean a refund by a negative payment, and others mean an ordinary payment.
+  if (money_in else 0) < 0 or (money_out else 0) < 0 {
+    fail bad_line(@place, "money in and money out are written without a minus sign")
+  }
+
+  (money_in else 0) - (money_out else 0)
+}

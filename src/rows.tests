@@ -1,0 +1,69 @@
+fn cashbook(text: Str) -> List<Row> { read("book.csv", text, :cashbook, none) }
+
+fn refusal(text: Str) -> Text {
+  _ = cashbook(text) catch e { return e.message }
+  "accepted"
+}
+
+test "a row keeps its place, its words and its figures" {
+  rows = cashbook("Date,Ref.,Details,Amount,Balance\n\n2026-01-05,104,\"Rope, 60 m\",-80,20\n")
+  expect rows == [
+    Row {
+      place: Place { file: "book.csv", line: 3 },
+      date: dates.parse("2026-01-05", none),
+      description: "Rope, 60 m",
+      reference: "104",
+      amount: -80,
+      balance: 20,
+    },
+  ]
+}
+
+test "a bank's export may have a title, semicolons and columns for debit and credit" {
+  text = "\u{feff}Account 123\r\nBooking date;Debit (€);Credit (€);Other\r\n"
+    + "5.1.2026;12,50;;x\r\n6.1.2026;0;1.000,00\r\n;;;\r\n"
+  expect read("bank.csv", text, :bank, :dmy).map(row => row.amount) == [-12.50, 1000]
+}
+
+test "a payee joins the description, and a cheque number comes before any other reference" {
+  rows = cashbook("date,ref,cheque no,payee,details,amount\n2026-01-05,V7,104,Alpine Ltd,Rope,-80")
+  expect rows is [Row { description: "Rope Alpine Ltd", reference: "cheque 104", .. }]
+}
+
+test "an opening balance is never taken for a receipt" {
+  text = each(
+    "date,details,amount\n2026-01-01,Opening balance,50",
+    "date,details,in,out,balance\n2026-01-01,Balance b/f,50,,50",
+    "date,details,in,out,balance\n2026-01-01,Start of year,,,50",
+  )
+
+  expect cashbook(text) is [Row { amount: 0, balance: some(50), .. }]
+}
+
+test "a bad heading row is refused" {
+  expect refusal("") == "book.csv: no heading row with a Date column"
+  expect refusal("date,in") == "book.csv:1: there has to be an Amount column, or both In and Out"
+  expect refusal("date,amount,Amount") == "book.csv:1: two columns are called \"amount\""
+  expect refusal("date,debit,credit").ends_with("call the columns In and Out")
+}
+
+test "a bad row is refused with its line" {
+  (row, problem) = each(
+    ("2026-02-30,1,", "\"2026-02-30\" isn't a date, such as 2026-01-31"),
+    ("1/2/2026,1,", "say how to read \"1/2/2026\", with --dates dmy or --dates mdy"),
+    ("2026-02-01,1.005,", "\"1.005\" isn't an amount in whole cents below ten billion"),
+    ("2026-02-01,,", "no amount and no balance: write 0 if no money moved"),
+    ("2026-02-01,,-5", "money in and money out are written without a minus sign"),
+    ("2026-02-01,,1,200", "more cells than headings: a cell with a comma needs quotes around it"),
+    ("2026-02-01,\"1,", "a quote isn't closed"),
+  )
+
+  expect refusal("date,in,out\n{row}") == "book.csv:2: {problem}"
+}
+
+test "damaged input is read or refused" (position: u8, new_byte: u8?) {
+  var input = copy "date,ref,details,in,out,balance\n5 Jan 26,1,\"a, b\",,\"1,200.50\",(3)\n".bytes
+  index = Int(position) % input.size
+  if new_byte is some(byte) { input[index] = byte } else { input.truncate(index) }
+  _ = refusal(input.utf8_lossy())
+}
