@@ -1,0 +1,60 @@
+// Checks a record's running balances.
+import ./money { Money }
+import ./rows { Row }
+
+// There's a slip for each row: how much more its balance moved than the amounts explain. A slip is
+// counted once, where it's made, though it stays in every later balance.
+pub data Running { opening: Money, slips: List<Money> }
+
+// Returns none if no row states a balance. The first one that's stated is taken as right, and the
+// opening balance is worked back from it.
+pub fn check(record: [Row]) -> Running? {
+  claim (result is none) == record.all(row => row.balance is none)
+  claim if result is some(running) { running.slips.size == record.size }
+
+  // Every written balance is the opening balance, plus the amounts and the slips up to its row.
+  claim if result is some(running) {
+    every at, row in record {
+      if row.balance is some(written) {
+        written
+          == running.opening
+            + record[..at + 1].sum(earlier => earlier.amount)
+            + running.slips[..at + 1].sum()
+      }
+    }
+  }
+
+  // A slip is only ever found between two written balances.
+  claim if result is some(running) {
+    every at, row in record {
+      if row.balance is none or record[..at].all(earlier => earlier.balance is none) {
+        running.slips[at] == 0
+      }
+    }
+  }
+
+  first = try record.find_where(row => row.balance is not none)
+  first_balance = record[first].balance else panic("that row was found by its balance")
+  opening = first_balance - record[..first + 1].sum(row => row.amount)
+  var balance = opening, slips = List<Money>()
+  for done, row in record {
+    invariant slips.size == done
+    invariant balance == opening + record[..done].sum(earlier => earlier.amount) + slips.sum()
+    invariant if done <= first { slips.sum() == 0 }
+    invariant every at in 0..done {
+      if at <= first or record[at].balance is none { slips[at] == 0 }
+    }
+
+    invariant every at in 0..done {
+      if record[at].balance is some(written) {
+        written == opening + record[..at + 1].sum(earlier => earlier.amount) + slips[..at + 1].sum()
+      }
+    }
+
+    expected = balance + row.amount
+    balance = row.balance else expected
+    slips.push(balance - expected)
+  }
+
+  Running { opening, slips }
+}

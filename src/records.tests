@@ -1,0 +1,56 @@
+// Each line is a date in 2026, an amount and a balance.
+fn file(name: Str, lines: [Str]) -> File {
+  text = "date,amount,balance\n" + lines.map(line => "2026-{line}").join("\n")
+  File { name, rows: rows.read(name, text, :bank, none) }
+}
+
+fn refusal(statements: [File]) -> Text {
+  _ = bank(statements) catch e { return e.message }
+  "accepted"
+}
+
+test "a slip is counted once, on the line where it was made" {
+  book = cashbook(file("book", ["01-02,10,110", "01-03,-5,106", "01-04,1,", "01-05,3,110"]))
+  expect book.running == Running { opening: 100, slips: [0, 1, 0, 0] }
+}
+
+test "the opening balance is worked back from the first one that's written" {
+  expect cashbook(file("book", ["01-02,-30,", "01-03,5,", "01-31,,75"])).running.opening == 100
+}
+
+test "a cashbook with a late entry keeps its order" {
+  book = cashbook(file("book", ["01-05,1,1", "01-09,2,3", "01-02,4,7"]))
+  expect book.running == Running { opening: 0, slips: [0, 0, 0] }
+}
+
+test "statements are joined by date, whichever way each is listed" {
+  february = file(
+    "feb",
+    each(
+      ["02-01,2,13", "02-01,4,17", "02-09,8,25"],
+      ["02-09,8,25", "02-01,4,17", "02-01,2,13"],
+      ["02-09,8,25", "02-01,2,13", "02-01,4,17"],
+    ),
+  )
+
+  record = bank([february, file("empty", []), file("jan", ["01-02,1,11"])])
+  expect record.running.opening == 10 and record.rows.map(row => row.amount) == [1, 2, 4, 8]
+}
+
+test "a missing statement is refused" {
+  expect refusal([file("jan", ["01-02,1,11"]), file("mar", ["03-02,1,42"])])
+    .starts_with("mar:2: the balance is +30.00 from what the lines before it add up to")
+}
+
+test "statements that overlap are refused, even with no balance to show it" {
+  january = file("jan", ["01-01,,10", "01-20,1,"])
+  expect refusal([january, file("more", ["01-15,1,"])])
+    == "more:2: this overlaps jan, which runs to 2026-01-20"
+  february = file("feb", ["02-01,1,"])
+  expect refusal([january, february, february]).starts_with("feb:2: this overlaps feb")
+}
+
+test "a record with no balance is refused" {
+  expect refusal([each(file("jan", ["01-02,1,"]), file("jan", []))])
+    .starts_with("jan: no balance is given")
+}
