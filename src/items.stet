@@ -1,0 +1,87 @@
+// Everything that makes up either balance: the two opening balances, the entries, and the slips in
+// the cashbook's running balance. An item is known by its position in the list of all items.
+import time { Date, DayNumber }
+import ./money { Money }
+import ./records { Record }
+import ./rows { Row, Side }
+
+pub type Kind = opening | entry | slip
+
+// `day` is the first day on which `amount` is part of its side's balance.
+pub data Item { side: Side, kind: Kind, row: Row, day: DayNumber, amount: Money }
+
+// How much the item adds to the bank's balance less the cashbook's.
+pub fn Item.effect(self) -> Money {
+  if @side == :bank { @amount } else { -@amount }
+}
+
+pub fn Item.date(self) -> Date { Date.from_day_number(@day) }
+
+// Lists both records' items by date. Both opening balances count from the earliest date in either.
+pub fn of(cashbook: Record, bank: Record) -> List<Item> {
+  claim every item in result {
+    comes_from(item, if item.side == :cashbook { cashbook } else { bank })
+  }
+
+  // No entry is lost, counted twice or moved to another day.
+  claim every day: Int {
+    entry_cents(result, :cashbook, day) == row_cents(cashbook.rows, day)
+      and entry_cents(result, :bank, day) == row_cents(bank.rows, day)
+  }
+
+  start = min(first_day(cashbook), first_day(bank))
+  (of_side(cashbook, :cashbook, start) + of_side(bank, :bank, start)).sorted_by(item => item.day)
+}
+
+spec fn comes_from(item: Item, record: Record) -> Bool {
+  match item.kind {
+    :opening => item.amount == record.running.opening
+    :entry => record.rows.has(item.row) and item.amount == item.row.amount
+    :slip => any at, row in record.rows {
+      row == item.row and item.amount == record.running.slips[at]
+    }
+  }
+}
+
+spec fn entry_cents(listed: [Item], side: Side, day: Int) -> Int {
+  listed.sum(item => if item.side == side and item.kind == :entry and item.day == day {
+    item.amount.units
+  } else {
+    0
+  })
+}
+
+spec fn row_cents(written: [Row], day: Int) -> Int {
+  written.sum(row => if row.date.day_number() == day { row.amount.units } else { 0 })
+}
+
+fn first_day(record: Record) -> DayNumber {
+  record.rows.map(row => row.date.day_number()).min() else panic("a record has a row")
+}
+
+fn of_side(record: Record, side: Side, start: DayNumber) -> List<Item> {
+  claim every item in result { item.side == side and comes_from(item, record) }
+  claim every day: Int, other: Side {
+    entry_cents(result, other, day) == if other == side { row_cents(record.rows, day) } else { 0 }
+  }
+
+  stated =
+    record.rows.first_where(row => row.balance is not none) else panic("a record states a balance")
+  var found: List<Item> = [
+    Item { side, kind: :opening, row: stated, day: start, amount: record.running.opening },
+  ]
+
+  for at, row in record.rows {
+    day = row.date.day_number()
+    slip = record.running.slips[at]
+    if row.amount != 0 {
+      found.push(Item { side, kind: :entry, row, day, amount: row.amount })
+    }
+
+    if slip != 0 {
+      found.push(Item { side, kind: :slip, row, day, amount: slip })
+    }
+  }
+
+  found
+}

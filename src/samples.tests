@@ -1,0 +1,27 @@
+// Small records for tests. Each line is "MM-DD,reference,description,amount", with an optional
+// balance after that, and is dated in 2026.
+import ./dates
+import ./items { Item }
+import ./records { File }
+import ./rows { Side }
+
+// Both records open at 1,000.00, unless their first line is an opening balance of its own.
+pub fn items_of(cashbook: [Str], bank: [Str]) -> List<Item> {
+  items.of(records.cashbook(file(cashbook, :cashbook)), records.bank([file(bank, :bank)]))
+}
+
+pub fn csv_of(lines: [Str]) -> Text {
+  var text = "date,reference,description,amount,balance\n"
+  if not (lines.first() is some(first) and first.contains("Opening balance")) {
+    text.add("2026-01-01,,Opening balance,1000\n")
+  }
+
+  for line in lines { text.add("2026-{line}\n") }
+  text
+}
+
+fn file(lines: [Str], side: Side) -> File {
+  File { name: side.name, rows: rows.read(side.name, csv_of(lines), side, none) }
+}
+
+pub fn day(month_and_day: Str) -> Int { dates.parse("2026-{month_and_day}", none).day_number() }
