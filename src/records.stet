@@ -9,6 +9,11 @@ pub data File { name: Text, rows: List<Row> }
 pub data Record { rows: List<Row>, running: Running }
   where rows.size > 0 and running.slips.size == rows.size
 
+// The first row that states a balance.
+pub fn Record.first_stated(self) -> Row {
+  @rows.first_where(row => row.balance is not none) else panic("a record states a balance")
+}
+
 pub fn cashbook(file: File) -> Record { checked(file.name, oldest_first(file.rows)) }
 
 // Joins statements that are given in any order. A bank's own sums are right, so a slip here means

@@ -1,0 +1,27 @@
+// The months that are reconciled, and how far each record reaches.
+import time { Date, YearMonth }
+import ./records { Record }
+import ./rows { Row }
+
+pub data Span { first: Date, last: Date }
+
+pub data Period { cashbook: Span, bank: Span, months: List<YearMonth> }
+
+pub fn Span.covers(self, month: YearMonth) -> Bool {
+  @first.year_month() <= month <= @last.year_month()
+}
+
+// Cashbook rows above its first balance may be last year's outstanding items, so they don't make
+// the report begin any earlier.
+pub fn of(cashbook_record: Record, bank_record: Record) -> Period {
+  cashbook = span(cashbook_record.rows)
+  bank = span(bank_record.rows)
+  first = min(bank.first, cashbook_record.first_stated().date)
+  last = max(bank.last, cashbook.last)
+  Period { cashbook, bank, months: first.year_month().through(last.year_month()) }
+}
+
+fn span(record: [Row]) -> Span {
+  days = record.map(row => row.date).sorted()
+  Span { first: days[0], last: days[days.size - 1] }
+}
