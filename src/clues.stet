@@ -1,0 +1,115 @@
+// What a row's reference and description say about it.
+import unicode
+import ./rows { Row }
+
+// A number is kept as its digits with no leading zeros, so "CHQ 000104" and "104" are the same.
+pub data Clues {
+  references: List<Text>,  // the numbers that identify the row
+  mentions: List<Text>,    // other long numbers in its description
+  cheque: Text?,           // a number that it calls a cheque's
+  words: List<Text>,
+  names: List<Text>,  // the words that could tell it from other rows
+  is_charge: Bool,    // a bank's charge, or interest
+}
+
+const cheque_words = set_of("cheque chq check chk")
+const charge_words = set_of("charge charges chg fee fees commission")
+
+const bank_words = set_of(
+  "bank account service monthly quarterly maintenance transaction overdraft handling card cheque "
+    + "unpaid returned statement cash"
+)
+
+// So many rows have these that sharing one says nothing.
+const common_words = set_of(
+  "and the for from ltd inc ref number hut fee fees night nights club member members cash card "
+    + "bank payment payments paid paying receipt deposit deposits banked credit debit direct "
+    + "transfer tfr standing order online faster bacs giro counter branch presented cleared"
+)
+
+fn set_of(words: Str) -> Set<Text> { Set.of(words.words().map(word => Text(word))) }
+
+pub fn of(row: Row) -> Clues {
+  words = words_in(row.description)
+  reference_words = words_in(row.reference)
+  cheque = cheque_number(reference_words) else cheque_number(words)
+  is_charge = describes_charge(words)
+  var references = List<Text>()
+  if number_in(row.reference) is some(number) { references.push(number) }
+  if cheque is some(number) { references.push_unique(number) }
+
+  // A treasurer's "Bank charges" and a bank's "Account fee" have no word in common.
+  var names = (words + reference_words).filter(is_name)
+  if is_charge { names.push("charge") }
+  names.sort()
+  names.dedup()
+
+  mentions = row.description.words()
+    .filter(word => word.bytes.count(byte => byte.is_digit()) >= 3)
+    .filter_map(number_in)
+  Clues { references, mentions, cheque, words, names, is_charge }
+}
+
+// Splits text into runs of letters and runs of digits, in lower case.
+fn words_in(text: Str) -> List<Text> {
+  var spaced = "", was_digit = false
+  for char in unicode.name_key(text).chars {
+    if char.is_digit() != was_digit { spaced.add(" ") }
+    was_digit = char.is_digit()
+    spaced.push_char(if was_digit or unicode.is_letter(char) { char } else { ' ' })
+  }
+
+  spaced.words().map(word => Text(word))
+}
+
+fn number_in(text: Str) -> Text? {
+  var digits = ""
+  for char in text.chars {
+    if char.is_digit() and not (digits.is_empty() and char == '0') { digits.push_char(char) }
+  }
+
+  if digits.is_empty() { none } else { digits }
+}
+
+fn cheque_number(words: [Text]) -> Text? {
+  telling = words.filter(word => word is not ("no" | "nr" | "number" | "paid"))
+  for at in 1..telling.size {
+    if cheque_words.has(telling[at - 1]) and number_in(telling[at]) is some(number) {
+      return number
+    }
+  }
+
+  none
+}
+
+fn is_name(word: Str) -> Bool {
+  word.char_count() >= 3
+    and not word[0].is_digit()
+    and not common_words.has(word)
+    and not cheque_words.has(word)
+}
+
+// "Account fee" and "Charges" are the bank's, but "Hut fee" isn't.
+fn describes_charge(words: [Text]) -> Bool {
+  if words.has("interest") { return true }
+  if words.has("hut") or not words.any(word => charge_words.has(word)) { return false }
+  words.any(word => bank_words.has(word))
+    or words.all(word => charge_words.has(word) or not is_name(word))
+}
+
+pub fn Clues.shares_reference(self, other: Clues) -> Bool {
+  @references.any(number => other.references.has(number) or other.mentions.has(number))
+    or other.references.any(number => @mentions.has(number))
+}
+
+pub fn Clues.shared_names(self, other: Clues) -> Int { @names.count(name => other.names.has(name)) }
+
+// Whether two payments are different cheques. A bare reference counts as a cheque's number if it
+// could come from the same chequebook as the other.
+pub fn Clues.is_other_cheque(self, other: Clues) -> Bool {
+  if @shares_reference(other) { return false }
+  if @cheque is not none and other.cheque is not none { return true }
+  mine = @references.last()?.to_int() else return false
+  theirs = other.references.last()?.to_int() else return false
+  min(mine, theirs) >= 100 and (mine - theirs).abs() < 100
+}

@@ -1,0 +1,43 @@
+import ./dates
+import ./rows { Place }
+
+fn clues(reference: Str, description: Str) -> Clues {
+  date = dates.parse("2026-01-01", none)
+  of(Row { place: Place { file: "", line: 1 }, date, reference, description })
+}
+
+test "a reference is found however it's written" {
+  bank = each(clues("000104", ""), clues("TX9", "CHQ000104"), clues("", "Paid INV-104 Alpine"))
+  expect clues("104", "Rope").shares_reference(bank) and bank.shares_reference(clues("104", ""))
+  expect clues("", "Rope, cheque no. 104").shares_reference(bank)
+}
+
+test "a year or a count isn't a reference" {
+  expect not clues("", "Subs 2026").shares_reference(clues("", "Insurance 2026"))
+  expect not clues("2", "").shares_reference(clues("", "2 nights"))
+}
+
+test "cheques are told apart, but a bank's own numbering is no cheque" {
+  expect clues("", "Cheque 7").is_other_cheque(clues("", "CHQ 8"))
+  expect clues("104", "Rope").is_other_cheque(clues("105", "Payment"))
+  expect not clues("104", "Rope").is_other_cheque(clues("105", "Cheque 104"))
+  expect not clues("104", "Rope").is_other_cheque(clues("88213", "Card"))
+  expect not clues("7", "Rope").is_other_cheque(clues("8", "Card"))
+}
+
+test "names leave out the words that every row has" {
+  expect clues("", "Hut fee, 2 nights: Zoë MÜLLER").names == ["müller", "zoë"]
+}
+
+test "a bank's charges are told from other fees" {
+  expect clues(
+    "",
+    each("MONTHLY ACCOUNT FEE", "Bank charges Q1", "FEE", "Gross interest"),
+  ).is_charge
+  expect not clues("", each("Hut fee", "Federation fee", "Bank deposit", "")).is_charge
+}
+
+test "any words can be read" (reference: Text, description: Text) {
+  found = clues(reference, description)
+  expect not found.is_other_cheque(found)
+}
