@@ -1,11 +1,40 @@
 // Works out everything that the report says.
-import ./items
+import ./items { Item }
 import ./ledger { Ledger }
+import ./matching
 import ./period { Period }
+import ./pool { Match }
 import ./records { Record }
 
-pub data Analysis { period: Period, ledger: Ledger }
+pub data Analysis { period: Period, ledger: Ledger, matches: List<Match>, charges: Set<Int> }
 
 pub fn of(cashbook: Record, bank: Record) -> Analysis {
-  Analysis { period: period.of(cashbook, bank), ledger: Ledger.new(items.of(cashbook, bank)) }
+  all_items = items.of(cashbook, bank)
+  matched = matching.run(all_items)
+  Analysis {
+    period: period.of(cashbook, bank),
+    ledger: cleared(all_items, matched.matches),
+    matches: matched.matches,
+    charges: Set.of(matched.all.filter(each => each.clues.is_charge).map(each => each.id)),
+  }
+}
+
+fn cleared(all_items: [Item], matches: [Match]) -> Ledger {
+  // Whatever was matched, no item is added, dropped or changed.
+  claim result.lines.size == all_items.size
+  claim every id, item in all_items { result.lines[id].item == item }
+
+  // Only a match clears an item.
+  claim every id in 0..all_items.size {
+    if result.lines[id].cleared is not none {
+      any found in matches { found.ids.has(id) }
+    }
+  }
+
+  var ledger = Ledger.new(all_items)
+  for found in matches {
+    if not ledger.clear(found.ids) { panic("a match is of unmatched items that cancel out") }
+  }
+
+  ledger
 }

@@ -36,6 +36,21 @@ test "a record that can't be used is refused, and nothing is printed" with scena
   })
 }
 
+test "last year's outstanding cheque goes above the opening balance" with scenarios {
+  with_records([], ["02-10,,CHQ 98,-80"], () => {
+    write_file(
+      "book",
+      "date,ref,details,amount\n2025-11-03,98,Gas,-80\n2026-01-01,,Opening balance,920\n",
+    )
+
+    expect run_command("book bank").stdout.contains("""
+      Month    Cashbook      Bank  Difference  Items
+      2026-01    920.00  1,000.00      +80.00      1
+      2026-02    920.00    920.00        0.00      0
+      """)
+  })
+}
+
 test "--dates says which month a date is in" with scenarios {
   with_records([], [], () => {
     write_file("both", "date,amount,balance\n03/04/2026,,5\n")

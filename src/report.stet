@@ -3,7 +3,6 @@ import time { YearMonth }
 import unicode
 import zone
 import ./analysis { Analysis }
-import ./items { Item }
 import ./ledger { Line, Reconciliation }
 import ./money
 import ./period { Period }
@@ -13,6 +12,7 @@ table Section | title: Str {
   openings    | "Opening balances that don't agree"
   payments    | "Payments not yet through the bank"
   receipts    | "Receipts not yet banked"
+  charges     | "Bank charges and interest not in the cashbook"
   unrecorded  | "Other bank lines not in the cashbook"
   slips       | "Slips in the cashbook's running balance"
 }
@@ -54,7 +54,7 @@ fn month_report(found: Analysis, month: YearMonth) -> Text {
   end = month.last_day()
   var lines: List<List<Text>> = [["Cashbook balance at {end}", money.show(balances.cashbook)]]
   for section in Section.all {
-    listed = balances.outstanding.filter(line => section_of(line.item) == section)
+    listed = balances.outstanding.filter(line => section_of(found, line) == section)
     if not listed.is_empty() { lines.push(["  {section.title}"]) }
     for line in listed { lines.push(item_cells(line, month)) }
   }
@@ -79,11 +79,12 @@ fn warnings(period: Period, month: YearMonth) -> Text {
   text
 }
 
-fn section_of(item: Item) -> Section {
+fn section_of(found: Analysis, line: Line) -> Section {
+  item = line.item
   match item.kind {
     :opening => :openings
     :slip => :slips
-    :entry if item.side == :bank => :unrecorded
+    :entry if item.side == :bank => if found.charges.has(line.id) { :charges } else { :unrecorded }
     :entry => if item.amount < 0 { :payments } else { :receipts }
   }
 }

@@ -2,6 +2,7 @@
 // balance after that, and is dated in 2026.
 import ./dates
 import ./items { Item }
+import ./matching
 import ./records { File }
 import ./rows { Side }
 
@@ -25,3 +26,11 @@ fn file(lines: [Str], side: Side) -> File {
 }
 
 pub fn day(month_and_day: Str) -> Int { dates.parse("2026-{month_and_day}", none).day_number() }
+
+// Each match of entries, as its basis and its items' descriptions in order of date.
+pub fn matches(cashbook: [Str], bank: [Str]) -> List<Text> {
+  all_items = items_of(cashbook, bank)
+  matching.run(all_items).matches.filter(found => found.basis != :opening).map(found => {
+    "{found.basis.name}: {found.ids.sorted().map(id => all_items[id].row.description).join(", ")}"
+  })
+}

@@ -1,0 +1,40 @@
+// Decides which items belong together. The surest evidence is used first, so that a weaker guess
+// can't take an item that's needed for a better one.
+import ./items { Item }
+import ./pairs
+import ./pool { Pool, total_effect }
+import ./rows { Side }
+
+pub fn run(all_items: [Item]) -> Pool {
+  var pool = Pool.new(all_items)
+  match_openings(edit pool)
+  pairs.by_reference(edit pool)
+  pairs.by_name(edit pool, 14)
+  pairs.by_date(edit pool, 31)
+  pairs.by_name(edit pool, pairs.any_distance)
+  pairs.by_amount(edit pool)
+  pool
+}
+
+// If one record begins earlier, its balance may only reach the other's opening after some lines.
+fn match_openings(edit pool: Pool) {
+  openings = pool.of_kind(:opening)
+  if total_effect(openings) == 0 {
+    pool.settle(:opening, openings)
+    return
+  }
+
+  for (earlier, later) in [(Side.bank, Side.cashbook), (Side.cashbook, Side.bank)] {
+    first = pool.all.first_where(each => each.side == later and each.kind == :entry) else continue
+    var members = copy openings, difference = total_effect(openings)
+    for entry in pool.entries(earlier) {
+      if entry.day >= first.day { break }
+      members.push(entry)
+      difference += entry.effect()
+      if difference == 0 {
+        pool.settle(:opening, members)
+        return
+      }
+    }
+  }
+}

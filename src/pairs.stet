@@ -1,0 +1,65 @@
+// Pairs one cashbook entry with one bank line of the same amount.
+import ./pool { Basis, Candidate, Pool, dated }
+
+// This is more days than lie between any two dates.
+pub const any_distance = 10_000_000
+
+// Pairs are looked for at each of these distances in turn, so that one payment missing from a
+// regular series doesn't shift all the others.
+const distances = [0, 1, 2, 3, 5, 7, 10, 14, 21, 31, 45, 62, 92, 183, 366, any_distance]
+
+// The days from the entry to the bank line. It's unusual for the bank to be first, so those days
+// count double.
+pub fn distance(entry: Candidate, line: Candidate) -> Int {
+  if line.day >= entry.day { line.day - entry.day } else { 2 * (entry.day - line.day) }
+}
+
+pub fn are_different_cheques(entry: Candidate, line: Candidate) -> Bool {
+  line.amount < 0 and entry.clues.is_other_cheque(line.clues)
+}
+
+pub fn by_reference(edit pool: Pool) {
+  pair(
+    edit pool,
+    :reference,
+    any_distance,
+    (entry, line) => entry.clues.shares_reference(line.clues),
+  )
+}
+
+pub fn by_name(edit pool: Pool, within_days: Int) {
+  pair(edit pool, :name, within_days, (entry, line) => entry.clues.shared_names(line.clues) > 0)
+}
+
+pub fn by_date(edit pool: Pool, within_days: Int) {
+  pair(edit pool, :near, within_days, could_be_same)
+}
+
+// A cheque may lie in a drawer for a year. But if the bank names someone whom the cashbook doesn't,
+// equal amounts that are months apart are more likely a coincidence.
+pub fn by_amount(edit pool: Pool) {
+  pair(edit pool, :amount, 366, (entry, line) => {
+    could_be_same(entry, line) and (distance(entry, line) <= 62 or line.clues.names.is_empty())
+  })
+}
+
+// A bank's charge isn't the stamps that happened to cost the same.
+fn could_be_same(entry: Candidate, line: Candidate) -> Bool {
+  not line.clues.is_charge or entry.clues.is_charge or entry.clues.names.is_empty()
+}
+
+fn pair(edit pool: Pool, basis: Basis, within_days: Int, fits: fn(Candidate, Candidate) -> Bool) {
+  by_cents = pool.entries(:cashbook).group_by(entry => entry.amount.units)
+  for limit in distances {
+    if limit > within_days { break }
+    for line in pool.entries(:bank) {
+      same_amount = by_cents.get(line.amount.units) else continue
+      fitting = dated(same_amount, line.day - limit, line.day + limit / 2).filter(entry => {
+        pool.is_open(entry) and fits(entry, line) and not are_different_cheques(entry, line)
+      })
+
+      best = fitting.min_by(entry => (-entry.clues.shared_names(line.clues), distance(entry, line)))
+      if best is some(entry) { pool.settle(basis, [entry, line]) }
+    }
+  }
+}
