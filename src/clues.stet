@@ -10,10 +10,14 @@ pub data Clues {
   words: List<Text>,
   names: List<Text>,  // the words that could tell it from other rows
   is_charge: Bool,    // a bank's charge, or interest
+  is_deposit: Bool,   // money that was taken to the bank
 }
 
 const cheque_words = set_of("cheque chq check chk")
 const charge_words = set_of("charge charges chg fee fees commission")
+
+const deposit_words =
+  set_of("deposit deposits dep lodgement takings banked banking counter cash fees")
 
 const bank_words = set_of(
   "bank account service monthly quarterly maintenance transaction overdraft handling card cheque "
@@ -47,7 +51,8 @@ pub fn of(row: Row) -> Clues {
   mentions = row.description.words()
     .filter(word => word.bytes.count(byte => byte.is_digit()) >= 3)
     .filter_map(number_in)
-  Clues { references, mentions, cheque, words, names, is_charge }
+  is_deposit = words.any(word => deposit_words.has(word))
+  Clues { references, mentions, cheque, words, names, is_charge, is_deposit }
 }
 
 // Splits text into runs of letters and runs of digits, in lower case.

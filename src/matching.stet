@@ -1,7 +1,8 @@
 // Decides which items belong together. The surest evidence is used first, so that a weaker guess
 // can't take an item that's needed for a better one.
+import ./batches { is_credit, is_deposit, loose_searches, sure_searches }
 import ./items { Item }
-import ./pairs
+import ./pairs { near_days }
 import ./pool { Pool, total_effect }
 import ./rows { Side }
 
@@ -9,9 +10,19 @@ pub fn run(all_items: [Item]) -> Pool {
   var pool = Pool.new(all_items)
   match_openings(edit pool)
   pairs.by_reference(edit pool)
-  pairs.by_name(edit pool, 14)
-  pairs.by_date(edit pool, 31)
+  batches.by_reference(edit pool)
+  pairs.by_name(edit pool, near_days)
+
+  // Deposits go before pairs by date, which could take one fee out of the middle of a batch.
+  batches.deposits(edit pool, sure_searches, is_deposit)
+  pairs.by_date(edit pool, 3, line => not is_deposit(line))
+  batches.deposits(edit pool, sure_searches + loose_searches, is_deposit)
+  batches.deposits(edit pool, sure_searches, is_credit)
+  pairs.by_date(edit pool, near_days, _ => true)
+
   pairs.by_name(edit pool, pairs.any_distance)
+  batches.charges(edit pool)
+  batches.deposits(edit pool, [:run], is_credit)
   pairs.by_amount(edit pool)
   pool
 }

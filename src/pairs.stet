@@ -4,6 +4,9 @@ import ./pool { Basis, Candidate, Pool, dated }
 // This is more days than lie between any two dates.
 pub const any_distance = 10_000_000
 
+// Within this distance, an equal amount is taken as evidence enough.
+pub const near_days = 31
+
 // Pairs are looked for at each of these distances in turn, so that one payment missing from a
 // regular series doesn't shift all the others.
 const distances = [0, 1, 2, 3, 5, 7, 10, 14, 21, 31, 45, 62, 92, 183, 366, any_distance]
@@ -31,8 +34,13 @@ pub fn by_name(edit pool: Pool, within_days: Int) {
   pair(edit pool, :name, within_days, (entry, line) => entry.clues.shared_names(line.clues) > 0)
 }
 
-pub fn by_date(edit pool: Pool, within_days: Int) {
-  pair(edit pool, :near, within_days, could_be_same)
+pub fn by_date(edit pool: Pool, within_days: Int, is_chosen: fn(Candidate) -> Bool) {
+  pair(
+    edit pool,
+    :near,
+    within_days,
+    (entry, line) => is_chosen(line) and could_be_same(entry, line),
+  )
 }
 
 // A cheque may lie in a drawer for a year. But if the bank names someone whom the cashbook doesn't,

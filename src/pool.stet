@@ -21,6 +21,8 @@ pub table Basis | text: Str {
   name          | "same amount and name"
   near          | "same amount, close in date"
   amount        | "same amount only: check this"
+  batch         | "one total for several entries"
+  loose_batch   | "these add up, but others might too: check the paying-in slip"
 }
 
 pub data Match { basis: Basis, ids: List<Int> }

@@ -1,0 +1,84 @@
+// Matches one line with several in the other record, such as hut fees that were banked together.
+import ./pairs
+import ./pool { Basis, Candidate, Pool, dated }
+import ./rows { Side }
+import ./takings { Takings, lag_days, latest_run }
+
+// A way to look for a deposit's receipts: the usual ones, varied up to a cost, or an unbroken run.
+pub type Search = varied(Int) | run
+
+pub const sure_searches: List<Search> = [:varied(0), :varied(3)]
+pub const loose_searches: List<Search> = [:run, :varied(8), :varied(takings.any_cost)]
+
+// Matches entries that share a reference, such as a paying-in slip's number, with their total.
+pub fn by_reference(edit pool: Pool) {
+  for (many, one) in [(Side.cashbook, Side.bank), (Side.bank, Side.cashbook)] {
+    by_cents = pool.entries(one).group_by(line => line.amount.units)
+    for reference, group in pool.entries(many)
+        .group_by(entry => entry.clues.references.first() else "") {
+      if reference.is_empty() or group.size < 2 { continue }
+      last = group[group.size - 1]
+      totals = by_cents.get(group.sum(entry => entry.amount.units)) else continue
+      line = totals.first_where(line => {
+        pool.is_open(line)
+          and (line.clues.shares_reference(last.clues)
+            or (is_deposit(line) and 0 <= line.day - last.day <= 14))
+      }) else continue
+
+      pool.settle(:batch, group + [line])
+    }
+  }
+}
+
+// Matches an entry such as "Bank charges for the quarter" with those charges.
+pub fn charges(edit pool: Pool) {
+  all_charges = pool.entries(:bank).filter(line => line.clues.is_charge)
+  for entry in pool.entries(:cashbook).filter(entry => entry.clues.is_charge) {
+    open = dated(all_charges, entry.day - 2 * 366, entry.day + lag_days)
+      .filter(line => pool.is_open(line) and (line.amount < 0) == (entry.amount < 0))
+    if latest_run(open, entry.amount) is some(run) { pool.settle(:batch, run + [entry]) }
+  }
+}
+
+pub fn is_credit(line: Candidate) -> Bool {
+  line.side == :bank and line.amount > 0 and not line.clues.is_charge
+}
+
+// A credit that says it's a deposit, or doesn't say who it's from.
+pub fn is_deposit(line: Candidate) -> Bool {
+  is_credit(line) and (line.clues.is_deposit or line.clues.names.is_empty())
+}
+
+// Tries each search on all of the chosen bank lines, before it goes on to the next.
+pub fn deposits(edit pool: Pool, searches: [Search], is_chosen: fn(Candidate) -> Bool) {
+  for search in searches {
+    for line in pool.entries(:bank).filter(is_chosen) {
+      waiting = takings_for(pool, line)
+      members = match search {
+        :varied(cost) => waiting.members(waiting.batches(cost).get(line.amount) else continue)
+        :run => copy (latest_run(waiting.up_to(line.day), line.amount) else continue)
+      }
+
+      pool.settle(basis(members, line, search), members + [line])
+    }
+  }
+}
+
+pub fn takings_for(pool: Pool, line: Candidate) -> Takings {
+  nearby = dated(pool.all, line.day - 366, line.day + lag_days)
+  previous =
+    nearby.last_where(other => other.day < line.day and other.kind == :entry and is_deposit(other))
+  receipts = nearby.filter(entry => {
+    entry.side == :cashbook and entry.kind == :entry and entry.amount > 0 and pool.is_open(entry)
+  })
+
+  Takings.new(receipts, line.day, previous?.day)
+}
+
+fn basis(members: [Candidate], line: Candidate, search: Search) -> Basis {
+  if members is [entry] {
+    return if pairs.distance(entry, line) <= pairs.near_days { :near } else { :amount }
+  }
+
+  if sure_searches.has(search) and is_deposit(line) { :batch } else { :loose_batch }
+}

@@ -1,0 +1,49 @@
+import ./samples { matches }
+
+test "the fees since the last deposit are banked together" {
+  cashbook = ["03-01,,A,20", "03-03,,B,40", "03-08,,C,60", "03-09,,D,30"]
+  expect matches(cashbook, ["03-06,,DEPOSIT 1,60", "03-13,,DEPOSIT 2,90"])
+    == ["batch: A, B, DEPOSIT 1", "batch: C, D, DEPOSIT 2"]
+}
+
+test "a fee that just missed one deposit goes in the next" {
+  cashbook = ["03-01,,A,20", "03-02,,B,45", "03-05,,C,31", "03-09,,D,12"]
+  expect matches(cashbook, ["03-06,,DEPOSIT 1,65", "03-13,,DEPOSIT 2,43"])
+    == ["batch: A, B, DEPOSIT 1", "batch: C, D, DEPOSIT 2"]
+}
+
+test "a fee that was paid by transfer stays out of the batch" {
+  cashbook = ["03-01,,Ann,20", "03-02,,Bob,20", "03-03,,Cat,35"]
+  expect matches(cashbook, ["03-08,,DEPOSIT,55", "03-20,,TFR ANN,20"])
+    == ["name: Ann, TFR ANN", "batch: Bob, Cat, DEPOSIT"]
+}
+
+test "a batch with gaps in it is found, and marked to be checked" {
+  cashbook = ["03-01,,A,21", "03-02,,B,400", "03-03,,C,35", "03-04,,D,500", "03-05,,E,17"]
+  expect matches(cashbook, ["03-20,,DEPOSIT,73"]) == ["loose_batch: A, C, E, DEPOSIT"]
+}
+
+test "a batch may have more fees than the search can vary" {
+  lines = List.filled_by(80, at => "03-{1 + at / 4},,Fee,{100 + at}")
+  found = matches(lines.map(line => line[..]), ["03-25,,DEPOSIT,4780"])
+  expect found.size == 1 and found[0].count("Fee") == 40
+}
+
+test "a paying-in slip's number decides between batches of the same total" {
+  cashbook = ["03-01,501,A,20", "03-02,502,B,25", "03-03,501,C,30", "03-04,502,D,25"]
+  expect matches(cashbook, ["07-01,,DEPOSIT 502,50"]) == ["batch: B, D, DEPOSIT 502"]
+}
+
+test "a named gift isn't explained by picking out fees" {
+  cashbook = ["03-01,,A,20", "03-02,,B,400", "03-03,,C,30"]
+  expect matches(cashbook, ["03-20,,GIFT MRS BROWN,50"]) == []
+}
+
+test "fees aren't banked long before they're taken" {
+  expect matches(["03-20,,A,20", "03-21,,B,30"], ["03-10,,DEPOSIT,50"]) == []
+}
+
+test "several charges may be entered as one" {
+  bank = ["01-31,,FEE 1,-5", "02-15,,INTEREST,1", "02-28,,FEE 2,-5", "04-30,,FEE 3,-5"]
+  expect matches(["03-31,,Bank charges,-10"], bank) == ["batch: FEE 1, FEE 2, Bank charges"]
+}

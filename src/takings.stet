@@ -1,0 +1,93 @@
+// Searches for the receipts that make up one deposit.
+//
+// Among enough receipts, some always add up to any amount by chance. So the search starts from what
+// treasurers usually do, which is to bank everything taken since the last deposit, and counts a
+// cost for each receipt that it has to leave out or add.
+import ./miscopy
+import ./money { Money }
+import ./pool { Candidate, dated }
+
+// A deposit may take this many days to reach the statement, or a receipt to reach the cashbook.
+pub const lag_days = 3
+
+// How long a receipt may have waited, if it missed the last deposit.
+const longest_wait_days = 92
+
+// The search takes twice as long for each receipt that it may vary.
+const max_varied = 16
+
+const likely = 1
+const unlikely = 4
+pub const any_cost = max_varied * unlikely
+
+// `cost` is for leaving out a usual receipt, or for adding another.
+data Receipt { entry: Candidate, is_usual: Bool, cost: Int }
+
+pub type Takings { receipts: List<Receipt> }
+
+// `varied` holds positions among the receipts.
+pub type Batch { pub readonly cost: Int, varied: List<Int> }
+
+// `open` is all the unmatched receipts, oldest first, and `previous_day` is the last deposit's.
+pub fn Takings.new(open: [Candidate], deposit_day: Int, previous_day: Int?) -> Takings {
+  since = previous_day else deposit_day - 366
+  nearby =
+    dated(open, min(since - lag_days, deposit_day - longest_wait_days), deposit_day + lag_days)
+  by_cents = dated(nearby, since + 1, deposit_day).group_by(entry => entry.amount.units)
+  Takings {
+    receipts: nearby.map(entry => {
+      is_usual = since < entry.day <= deposit_day
+      is_borderline =
+        since - lag_days <= entry.day <= since or deposit_day - lag_days <= entry.day <= deposit_day
+      is_repeat = is_usual
+        and by_cents.get(entry.amount.units) is some(others)
+        and others.any(other => other.id < entry.id and miscopy.are_twins(other, entry))
+      Receipt { entry, is_usual, cost: if is_borderline or is_repeat { likely } else { unlikely } }
+    }),
+  }
+}
+
+// For each total that can be reached within a cost, the cheapest batch.
+pub fn Takings.batches(self, max_cost: Int) -> Map<Money, Batch> {
+  var cheapest = Map<Money, Batch>()
+  usual_total = @receipts.filter(receipt => receipt.is_usual).sum(receipt => receipt.entry.amount)
+  cheapest[usual_total] = Batch { cost: 0, varied: [] }
+  by_cost = List.filled_by(@receipts.size, at => at).sorted_by(at => (@receipts[at].cost, -at))
+  for at in by_cost.first_items(max_varied) {
+    Receipt { entry, is_usual, cost } = @receipts[at]
+    change = if is_usual { -entry.amount } else { entry.amount }
+    for known in cheapest.entry_list() {
+      batch = Batch { cost: known.value.cost + cost, varied: known.value.varied + [at] }
+      is_beaten = cheapest.get(known.key + change) is some(rival) and rival.cost <= batch.cost
+      if batch.cost <= max_cost and not is_beaten { cheapest[known.key + change] = batch }
+    }
+  }
+
+  cheapest
+}
+
+pub fn Takings.members(self, batch: Batch) -> List<Candidate> {
+  var members = List<Candidate>()
+  for at, receipt in @receipts {
+    if receipt.is_usual != batch.varied.has(at) { members.push(receipt.entry) }
+  }
+
+  members
+}
+
+pub fn Takings.up_to(self, day: Int) -> List<Candidate> {
+  @receipts.map(receipt => receipt.entry).filter(entry => entry.day <= day)
+}
+
+// The latest unbroken run of entries that adds up to a total.
+pub fn latest_run(entries: [Candidate], total: Money) -> [Candidate]? {
+  var starts = Map<Money, Int>(), so_far: Money = 0, run: (Int, Int)? = none
+  for at, entry in entries {
+    starts[so_far] = at
+    so_far += entry.amount
+    if starts.get(so_far - total) is some(start) { run = (start, at + 1) }
+  }
+
+  (start, end) = try run
+  entries[start..end]
+}
