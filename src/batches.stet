@@ -54,6 +54,13 @@ pub fn deposits(edit pool: Pool, searches: [Search], is_chosen: fn(Candidate) ->
   for search in searches {
     for line in pool.entries(:bank).filter(is_chosen) {
       waiting = takings_for(pool, line)
+
+      // A loose search might find some other fees that add up, and so hide the mistake.
+      if not sure_searches.has(search)
+          and waiting.near_miss(line.amount, :swapped_digits) is not none {
+        continue
+      }
+
       members = match search {
         :varied(cost) => waiting.members(waiting.batches(cost).get(line.amount) else continue)
         :run => copy (latest_run(waiting.up_to(line.day), line.amount) else continue)

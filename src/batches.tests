@@ -47,3 +47,8 @@ test "several charges may be entered as one" {
   bank = ["01-31,,FEE 1,-5", "02-15,,INTEREST,1", "02-28,,FEE 2,-5", "04-30,,FEE 3,-5"]
   expect matches(["03-31,,Bank charges,-10"], bank) == ["batch: FEE 1, FEE 2, Bank charges"]
 }
+
+test "fees that happen to add up don't hide swapped digits" {
+  cashbook = ["03-01,,A,9", "03-02,,B,54", "03-03,,C,30"]
+  expect matches(cashbook, ["03-20,,DEPOSIT,84"]) == []
+}

@@ -1,5 +1,43 @@
 // Recognizes the common copying mistakes.
+import ./money { Money }
 import ./pool { Candidate }
+
+pub table Mistake | title: Str {
+  reversed_sign   | "Reversed sign"
+  swapped_digits  | "Swapped digits"
+  shifted_point   | "Misplaced decimal point"
+}
+
+// Every amount that could have been miscopied as this one, and how.
+pub fn originals(written: Money) -> List<(Money, Mistake)> {
+  var found: List<(Money, Mistake)> = [(-written, :reversed_sign)]
+  cents = written.units
+
+  // An amount is written with at least three digits, as in 0.05, and no more zeros in front.
+  places = max("{cents.abs()}".size, 3)
+  for high in 1..places {
+    for low in 0..high {
+      step = (digit(cents, low) - digit(cents, high)) * (10.pow(high) - 10.pow(low))
+      has_leading_zero = high == places - 1 and places > 3 and digit(cents, low) == 0
+      if step != 0 and not has_leading_zero {
+        found.push((Money.units(cents + cents.sign() * step), :swapped_digits))
+      }
+    }
+  }
+
+  for factor in [10, 100] {
+    found.push((written * factor, :shifted_point))
+    if cents % factor == 0 { found.push((Money.units(cents / factor), :shifted_point)) }
+  }
+
+  found
+}
+
+fn digit(cents: Int, place: Int) -> Int { cents.abs() / 10.pow(place) % 10 }
+
+pub fn mistake(written: Money, actual: Money) -> Mistake? {
+  originals(written).first_where(((amount, _)) => amount == actual)?.1
+}
 
 // Whether two cashbook entries may be one entry made twice. Many members pay the same fee, so
 // entries that name nobody only count if they're on the same day.

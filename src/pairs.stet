@@ -1,4 +1,5 @@
 // Pairs one cashbook entry with one bank line of the same amount.
+import ./miscopy
 import ./pool { Basis, Candidate, Pool, dated }
 
 // This is more days than lie between any two dates.
@@ -6,6 +7,8 @@ pub const any_distance = 10_000_000
 
 // Within this distance, an equal amount is taken as evidence enough.
 pub const near_days = 31
+
+const longest_days = 366
 
 // Pairs are looked for at each of these distances in turn, so that one payment missing from a
 // regular series doesn't shift all the others.
@@ -35,25 +38,45 @@ pub fn by_name(edit pool: Pool, within_days: Int) {
 }
 
 pub fn by_date(edit pool: Pool, within_days: Int, is_chosen: fn(Candidate) -> Bool) {
-  pair(
-    edit pool,
-    :near,
-    within_days,
-    (entry, line) => is_chosen(line) and could_be_same(entry, line),
-  )
+  guess(edit pool, :near, within_days, is_chosen)
 }
 
-// A cheque may lie in a drawer for a year. But if the bank names someone whom the cashbook doesn't,
-// equal amounts that are months apart are more likely a coincidence.
-pub fn by_amount(edit pool: Pool) {
-  pair(edit pool, :amount, 366, (entry, line) => {
-    could_be_same(entry, line) and (distance(entry, line) <= 62 or line.clues.names.is_empty())
+pub fn by_amount(edit pool: Pool) { guess(edit pool, :amount, longest_days, _ => true) }
+
+// Whether two lines that share no reference or name could be the same. A bank's charge isn't the
+// stamps that happened to cost as much. A cheque may lie in a drawer for a year, but if the bank
+// names someone whom the cashbook doesn't, amounts that are months apart are likely a coincidence.
+pub fn could_be_same(entry: Candidate, line: Candidate) -> Bool {
+  if line.clues.is_charge and not entry.clues.is_charge and not entry.clues.names.is_empty() {
+    return false
+  }
+
+  distance(entry, line) <= if line.clues.names.is_empty() { longest_days } else { 62 }
+}
+
+fn guess(edit pool: Pool, basis: Basis, within_days: Int, is_chosen: fn(Candidate) -> Bool) {
+  spoken_for = miscopied_by_reference(pool)
+  pair(edit pool, basis, within_days, (entry, line) => {
+    is_chosen(line)
+      and could_be_same(entry, line)
+      and not spoken_for.has(entry.id)
+      and not spoken_for.has(line.id)
   })
 }
 
-// A bank's charge isn't the stamps that happened to cost the same.
-fn could_be_same(entry: Candidate, line: Candidate) -> Bool {
-  not line.clues.is_charge or entry.clues.is_charge or entry.clues.names.is_empty()
+// If cheque 104 is 54.00 in the cashbook and 45.00 at the bank, neither is some other payment.
+fn miscopied_by_reference(pool: Pool) -> Set<Int> {
+  by_cents = pool.entries(:bank).group_by(line => line.amount.units)
+  var ids = Set<Int>()
+  for entry in pool.entries(:cashbook).filter(entry => not entry.clues.references.is_empty()) {
+    for (amount, _) in miscopy.originals(entry.amount) {
+      lines = by_cents.get(amount.units) else continue
+      line = lines.first_where(line => entry.clues.shares_reference(line.clues)) else continue
+      ids.extend([entry.id, line.id])
+    }
+  }
+
+  ids
 }
 
 fn pair(edit pool: Pool, basis: Basis, within_days: Int, fits: fn(Candidate, Candidate) -> Bool) {

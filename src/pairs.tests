@@ -34,3 +34,8 @@ test "a charge pairs with its late entry, and not with stamps at the same price"
 test "a cent's difference, or the other sign, is no pair" {
   expect matches(["01-05,101,Rope,-80"], [each("01-05,101,Rope,-80.01", "01-05,101,Rope,80")]) == []
 }
+
+test "a miscopied cheque doesn't take another payment's place" {
+  cashbook = ["01-05,104,Rope,-54", "01-06,,Gas,-45"]
+  expect matches(cashbook, ["01-07,,CHQ 104,-45"]) == []
+}

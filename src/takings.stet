@@ -3,7 +3,7 @@
 // Among enough receipts, some always add up to any amount by chance. So the search starts from what
 // treasurers usually do, which is to bank everything taken since the last deposit, and counts a
 // cost for each receipt that it has to leave out or add.
-import ./miscopy
+import ./miscopy { Mistake }
 import ./money { Money }
 import ./pool { Candidate, dated }
 
@@ -73,6 +73,22 @@ pub fn Takings.members(self, batch: Batch) -> List<Candidate> {
   }
 
   members
+}
+
+// A batch that would come to its deposit if `entry` were for `amount`.
+pub data NearMiss { members: List<Candidate>, entry: Candidate, amount: Money }
+
+pub fn Takings.near_miss(self, deposit: Money, mistake: Mistake) -> NearMiss? {
+  for known in @batches(2 * likely).entry_list().sorted_by(known => known.value.cost) {
+    members = @members(known.value)
+    missing = deposit - known.key
+    entry = members.first_where(
+      each => miscopy.mistake(each.amount, each.amount + missing) == mistake
+    ) else continue
+    return NearMiss { entry, amount: entry.amount + missing, members }
+  }
+
+  none
 }
 
 pub fn Takings.up_to(self, day: Int) -> List<Candidate> {
