@@ -5,8 +5,17 @@ import ./matching
 import ./period { Period }
 import ./pool { Match }
 import ./records { Record }
+import ./suggestions { Suggestion }
 
-pub data Analysis { period: Period, ledger: Ledger, matches: List<Match>, charges: Set<Int> }
+pub data Analysis {
+  period: Period,
+  ledger: Ledger,
+  matches: List<Match>,
+  charges: Set<Int>,
+  suggestions: List<Suggestion>,
+}
+
+pub fn Analysis.item(self, id: Int) -> read Item { @ledger.lines[id].item }
 
 pub fn of(cashbook: Record, bank: Record) -> Analysis {
   all_items = items.of(cashbook, bank)
@@ -16,6 +25,7 @@ pub fn of(cashbook: Record, bank: Record) -> Analysis {
     ledger: cleared(all_items, matched.matches),
     matches: matched.matches,
     charges: Set.of(matched.all.filter(each => each.clues.is_charge).map(each => each.id)),
+    suggestions: suggestions.find(matched).sorted_by(found => found.last_id()),
   }
 }
 

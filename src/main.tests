@@ -51,6 +51,24 @@ test "last year's outstanding cheque goes above the opening balance" with scenar
   })
 }
 
+test "a suspected mistake stays a suggestion, and both of its lines stay listed" with scenarios {
+  with_records(["01-05,104,Rope,-54"], ["01-09,,CHQ 104,-45"], () => {
+    expect run_command("book bank").stdout.contains("""
+      Cashbook balance at 2026-01-31          946.00
+        Payments not yet through the bank
+          2026-01-05  Rope [104]              +54.00  book:3  see suggestion 1
+        Other bank lines not in the cashbook
+          2026-01-09  CHQ 104                 -45.00  bank:3  see suggestion 1
+      Bank balance at 2026-01-31              955.00
+
+      Suggested corrections
+        1. Swapped digits? Change book:3 from -54.00 to -45.00.
+           cashbook  2026-01-05      -54.00  Rope [104] (book:3)
+           bank      2026-01-09      -45.00  CHQ 104 (bank:3)
+      """)
+  })
+}
+
 test "--dates says which month a date is in" with scenarios {
   with_records([], [], () => {
     write_file("both", "date,amount,balance\n03/04/2026,,5\n")

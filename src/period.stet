@@ -11,6 +11,11 @@ pub fn Span.covers(self, month: YearMonth) -> Bool {
   @first.year_month() <= month <= @last.year_month()
 }
 
+// The month whose report covers a date. The first also covers all that came before it.
+pub fn Period.month_of(self, date: Date) -> YearMonth {
+  if date.year_month() < @months[0] { @months[0] } else { date.year_month() }
+}
+
 // Cashbook rows above its first balance may be last year's outstanding items, so they don't make
 // the report begin any earlier.
 pub fn of(cashbook_record: Record, bank_record: Record) -> Period {

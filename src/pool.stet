@@ -30,7 +30,7 @@ pub data Match { basis: Basis, ids: List<Int> }
 pub type Pool {
   pub readonly all: List<Candidate>,
   pub readonly matches: List<Match> = [],
-  is_matched: List<Bool>,
+  is_taken: List<Bool>,
 }
 
 pub fn Pool.new(all_items: [Item]) -> Pool {
@@ -39,10 +39,10 @@ pub fn Pool.new(all_items: [Item]) -> Pool {
     Candidate { id, side, kind, day, amount, clues: Frozen.of(clues.of(row)) }
   })
 
-  Pool { all, is_matched: List.filled(all.size, false) }
+  Pool { all, is_taken: List.filled(all.size, false) }
 }
 
-pub fn Pool.is_open(self, candidate: Candidate) -> Bool { not @is_matched[candidate.id] }
+pub fn Pool.is_open(self, candidate: Candidate) -> Bool { not @is_taken[candidate.id] }
 
 // One side's unmatched entries, oldest first.
 pub fn Pool.entries(self, side: Side) -> List<Candidate> {
@@ -54,8 +54,13 @@ pub fn Pool.of_kind(self, kind: Kind) -> List<Candidate> {
   @all.filter(each => each.kind == kind and @is_open(each))
 }
 
+// Takes items out of the search without matching them.
+pub fn Pool.set_aside(edit self, members: [Candidate]) {
+  for member in members { @is_taken[member.id] = true }
+}
+
 pub fn Pool.settle(edit self, basis: Basis, members: [Candidate]) {
-  for member in members { @is_matched[member.id] = true }
+  @set_aside(members)
   @matches.push(Match { basis, ids: members.map(member => member.id) })
 }
 

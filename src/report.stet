@@ -1,5 +1,5 @@
-// Lays out the report: a summary, and then each month's reconciliation.
-import time { YearMonth }
+// Lays out the report: a summary, each month's reconciliation, and then all the suggestions.
+import time { Date, YearMonth }
 import unicode
 import zone
 import ./analysis { Analysis }
@@ -19,8 +19,21 @@ table Section | title: Str {
 
 // Passes the report to `add`, a piece at a time.
 pub fn write<E>(found: Analysis, add: fn([u8]) fails E) {
+  numbers = suggestion_numbers(found)
   add(summary(found))
-  for month in found.period.months { add(month_report(found, month)) }
+  for month in found.period.months { add(month_report(found, month, numbers)) }
+  add("\n{heading("All suggested corrections")}")
+  add(if found.suggestions.is_empty() { "None.\n" } else { suggestions_where(found, _ => true) })
+}
+
+// For each item that a suggestion accounts for, that suggestion's number.
+fn suggestion_numbers(found: Analysis) -> Map<Int, Int> {
+  var numbers = Map<Int, Int>()
+  for at, suggestion in found.suggestions {
+    for id in suggestion.ids { numbers[id] = at + 1 }
+  }
+
+  numbers
 }
 
 fn summary(found: Analysis) -> Text {
@@ -41,6 +54,7 @@ fn summary(found: Analysis) -> Text {
     + "The cashbook runs from {cashbook.first} to {cashbook.last}.\n"
     + "The statements run from {bank.first} to {bank.last}.\n\n"
     + unicode.format_table(lines, [:left, :right, :right, :right, :right])
+    + "\nSuggested corrections: {found.suggestions.size}. None is applied to any figure here.\n"
 }
 
 fn heading(title: Str) -> Text { "{title}\n{"=".repeat(title.size)}\n" }
@@ -49,21 +63,56 @@ fn at_end_of(found: Analysis, month: YearMonth) -> Reconciliation {
   found.ledger.reconcile(month.last_day().day_number())
 }
 
-fn month_report(found: Analysis, month: YearMonth) -> Text {
+fn month_report(found: Analysis, month: YearMonth, numbers: Map<Int, Int>) -> Text {
   balances = at_end_of(found, month)
   end = month.last_day()
   var lines: List<List<Text>> = [["Cashbook balance at {end}", money.show(balances.cashbook)]]
   for section in Section.all {
     listed = balances.outstanding.filter(line => section_of(found, line) == section)
     if not listed.is_empty() { lines.push(["  {section.title}"]) }
-    for line in listed { lines.push(item_cells(line, month)) }
+    for line in listed { lines.push(item_cells(line, month, numbers.get(line.id))) }
   }
 
   lines.push(["Bank balance at {end}", money.show(balances.bank)])
+  suggested = suggestions_where(found, date => found.period.month_of(date) == month)
   "\n"
     + heading(zone.format("%B %Y", end.start_of_day()))
     + warnings(found.period, month)
     + unicode.format_table(lines, [:left, :right])
+    + titled("Suggested corrections", suggested)
+}
+
+fn titled(title: Str, body: Str) -> Text {
+  if body.is_empty() { "" } else { "\n{title}\n{body}" }
+}
+
+// The suggestions that arise on the chosen dates.
+fn suggestions_where(found: Analysis, is_chosen: fn(Date) -> Bool) -> Text {
+  var text = ""
+  for at, suggestion in found.suggestions {
+    if not is_chosen(found.item(suggestion.last_id()).date()) { continue }
+    text.add("  {at + 1}. {wording.advice(suggestion.finding, found.item(suggestion.ids[0]))}\n")
+    text.add(as_written(found, suggestion.ids + suggestion.evidence))
+  }
+
+  text
+}
+
+// Lists items with the signs that they have in their own records.
+fn as_written(found: Analysis, ids: [Int]) -> Text {
+  lines = ids.map(id => {
+    item = found.item(id)
+    cells: List<Text> = [
+      "     {item.side.name.pad_end(8)}",
+      "{item.date()}",
+      money.show_signed(item.amount).pad_start(10),
+      "{wording.title(item)} ({wording.place(item)})",
+    ]
+
+    cells
+  })
+
+  unicode.format_table(lines, [:left, :left, :right])
 }
 
 fn warnings(period: Period, month: YearMonth) -> Text {
@@ -90,11 +139,12 @@ fn section_of(found: Analysis, line: Line) -> Section {
 }
 
 // The amount is signed so that the column adds up from the cashbook's balance to the bank's.
-fn item_cells(line: Line, month: YearMonth) -> List<Text> {
+fn item_cells(line: Line, month: YearMonth, suggestion: Int?) -> List<Text> {
   item = line.item
   var notes = List<Text>()
   if item.date() < month.first_day() { notes.push("brought forward") }
-  if line.cleared is some(day) { notes.push("clears {time.Date.from_day_number(day)}") }
+  if line.cleared is some(day) { notes.push("clears {Date.from_day_number(day)}") }
+  if suggestion is some(number) { notes.push("see suggestion {number}") }
   var cells: List<Text> = [
     "    {item.date()}  {wording.title(item)}",
     money.show_signed(item.effect()),

@@ -5,6 +5,8 @@ import ./items { Item }
 import ./matching
 import ./records { File }
 import ./rows { Side }
+import ./suggestions
+import ./wording
 
 // Both records open at 1,000.00, unless their first line is an opening balance of its own.
 pub fn items_of(cashbook: [Str], bank: [Str]) -> List<Item> {
@@ -33,4 +35,11 @@ pub fn matches(cashbook: [Str], bank: [Str]) -> List<Text> {
   matching.run(all_items).matches.filter(found => found.basis != :opening).map(found => {
     "{found.basis.name}: {found.ids.sorted().map(id => all_items[id].row.description).join(", ")}"
   })
+}
+
+// Each suggestion's advice. A record's first line after its opening balance is line 3.
+pub fn advice(cashbook: [Str], bank: [Str]) -> List<Text> {
+  all_items = items_of(cashbook, bank)
+  suggestions.find(matching.run(all_items))
+    .map(found => wording.advice(found.finding, all_items[found.ids[0]]))
 }

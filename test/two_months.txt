@@ -7,6 +7,8 @@ Month    Cashbook      Bank  Difference  Items
 2026-01    821.00  3,500.00   +2,679.00      5
 2026-02    851.00  3,500.00   +2,649.00      6
 
+Suggested corrections: 0. None is applied to any figure here.
+
 January 2026
 ============
 Cashbook balance at 2026-01-31                        821.00
@@ -37,3 +39,7 @@ Cashbook balance at 2026-02-28                        851.00
   Slips in the cashbook's running balance
     2026-01-20  Balance after Rope [104]               -1.00  book:3  brought forward
 Bank balance at 2026-02-28                          3,500.00
+
+All suggested corrections
+=========================
+None.

@@ -1,0 +1,146 @@
+// Tests what matching left over for likely causes. This works on its own copy of the leftovers, and
+// never sees the ledger, so a suggestion can't change a balance or clear an item.
+import ./batches
+import ./miscopy { Mistake }
+import ./money { Money }
+import ./pairs
+import ./pool { Candidate, Pool, dated }
+
+// What's suspected of a suggestion's subject. An amount is what the entry should have been for.
+pub type Finding =
+  | miscopied(Mistake, Money)
+  | miscopied_in_batch(Mistake, Money)
+  | other_amount(Money)
+  | entered_twice
+
+// `ids` are the outstanding items that it accounts for, beginning with its subject, and `evidence`
+// are other items to look at.
+pub data Suggestion { finding: Finding, ids: List<Int>, evidence: List<Int> = [] }
+
+// Items are numbered by date, so this is the one with which the suggestion arises.
+pub fn Suggestion.last_id(self) -> Int { @ids.max() else panic("a suggestion has a subject") }
+
+type Leftovers { pool: Pool, found: List<Suggestion> = [] }
+
+// What ties an entry to a bank line, from the strongest to the weakest.
+type Link = reference | name | date
+
+pub fn find(matched: Pool) -> List<Suggestion> {
+  var leftovers = Leftovers { pool: matched }
+  leftovers.test_pairs(:reference)
+  leftovers.test_references()
+  leftovers.test_pairs(:name)
+  leftovers.test_batches(:swapped_digits)
+  leftovers.test_pairs(:date)
+  leftovers.test_batches(:shifted_point)
+  leftovers.test_signs_in_batches()
+  leftovers.test_twins()
+  leftovers.found
+}
+
+fn Leftovers.add(edit self, finding: Finding, members: [Candidate], evidence: [Candidate] = []) {
+  @pool.set_aside(members)
+  @found.push(Suggestion {
+    finding,
+    ids: members.map(member => member.id),
+    evidence: evidence.map(other => other.id),
+  })
+}
+
+fn Leftovers.test_pairs(edit self, link: Link) {
+  by_cents = @pool.entries(:bank).group_by(line => line.amount.units)
+  for entry in @pool.entries(:cashbook) {
+    var suspects = List<(Candidate, Mistake)>()
+    for (amount, mistake) in miscopy.originals(entry.amount) {
+      // Round amounts are too often ten times each other for that to mean anything by itself.
+      if mistake == :shifted_point and link == :date { continue }
+      lines = by_cents.get(amount.units) else continue
+      linked = lines.filter(line => @pool.is_open(line) and is_linked(link, entry, line))
+      if linked.min_by(line => pairs.distance(entry, line)) is some(line) {
+        suspects.push((line, mistake))
+      }
+    }
+
+    (line, mistake) = suspects.min_by(((line, _)) => pairs.distance(entry, line)) else continue
+    @add(:miscopied(mistake, line.amount), [entry, line])
+  }
+}
+
+fn is_linked(link: Link, entry: Candidate, line: Candidate) -> Bool {
+  match link {
+    :reference => entry.clues.shares_reference(line.clues)
+    :name => entry.clues.shared_names(line.clues) > 0
+      and pairs.distance(entry, line) <= 366
+      and not pairs.are_different_cheques(entry, line)
+    :date => pairs.could_be_same(entry, line) and not pairs.are_different_cheques(entry, line)
+  }
+}
+
+// Finds a reference that only one entry has, on a bank line for some other amount.
+fn Leftovers.test_references(edit self) {
+  entries = @pool.entries(:cashbook)
+  for line in @pool.entries(:bank) {
+    nearby = dated(entries, line.day - 366, line.day + pairs.near_days)
+    [entry] = nearby.filter(each => is_linked(:reference, each, line)) else continue
+    if @pool.is_open(entry) and entry.amount != line.amount {
+      @add(:other_amount(line.amount), [entry, line])
+    }
+  }
+}
+
+fn Leftovers.test_batches(edit self, mistake: Mistake) {
+  for line in @pool.entries(:bank).filter(batches.is_deposit) {
+    miss = batches.takings_for(@pool, line).near_miss(line.amount, mistake) else continue
+    @add_batch(mistake, miss.entry, miss.amount, miss.members, line)
+  }
+}
+
+// Finds a fee that was entered as a payment, and so is missing from its batch.
+fn Leftovers.test_signs_in_batches(edit self) {
+  payments =
+    @pool.entries(:cashbook).filter(entry => entry.amount < 0 and entry.clues.cheque is none)
+  for line in @pool.entries(:bank).filter(batches.is_deposit) {
+    waiting = batches.takings_for(@pool, line)
+    totals = waiting.batches(2)
+    for entry in reverse dated(payments, line.day - pairs.near_days, line.day) {
+      batch = totals.get(line.amount + entry.amount) else continue
+      if not @pool.is_open(entry) { continue }
+      @add_batch(:reversed_sign, entry, -entry.amount, waiting.members(batch), line)
+      break
+    }
+  }
+}
+
+fn Leftovers.add_batch(
+  edit self,
+  mistake: Mistake,
+  entry: Candidate,
+  amount: Money,
+  batch: [Candidate],
+  line: Candidate,
+) {
+  others = batch.filter(member => member.id != entry.id)
+  finding: Finding = if others.is_empty() {
+    :miscopied(mistake, amount)
+  } else {
+    :miscopied_in_batch(mistake, amount)
+  }
+
+  @add(finding, [entry] + others + [line])
+}
+
+// Of two that are both outstanding, the later is the suspect.
+fn Leftovers.test_twins(edit self) {
+  by_cents = @pool.all
+    .filter(each => each.side == :cashbook and each.kind == :entry)
+    .group_by(entry => entry.amount.units)
+  for entry in @pool.entries(:cashbook) {
+    same_amount = by_cents.get(entry.amount.units) else panic("the entry itself is there")
+    twins = same_amount.filter(other => {
+      (other.id < entry.id or not @pool.is_open(other)) and miscopy.are_twins(entry, other)
+    })
+
+    twin = twins.min_by(other => (other.day - entry.day).abs()) else continue
+    @add(:entered_twice, [entry], [twin])
+  }
+}
