@@ -20,12 +20,14 @@ pub fn Analysis.item(self, id: Int) -> read Item { @ledger.lines[id].item }
 pub fn of(cashbook: Record, bank: Record) -> Analysis {
   all_items = items.of(cashbook, bank)
   matched = matching.run(all_items)
+  covered = period.of(cashbook, bank)
+  suggested = suggestions.find(matched, covered.bank.last.day_number())
   Analysis {
-    period: period.of(cashbook, bank),
+    period: covered,
     ledger: cleared(all_items, matched.matches),
     matches: matched.matches,
     charges: Set.of(matched.all.filter(each => each.clues.is_charge).map(each => each.id)),
-    suggestions: suggestions.find(matched).sorted_by(found => found.last_id()),
+    suggestions: suggested.sorted_by(found => found.last_id()),
   }
 }
 

@@ -26,7 +26,7 @@ test "a record that can't be used is refused, and nothing is printed" with scena
     (arguments, message) = each(
       ("x bank", "x: no such file or folder"),
       ("latin bank", "save it as CSV in UTF-8"),
-      ("book bank", "bank:3: the balance is +10.00 from what the lines before it add up to"),
+      ("book bank", "bank:3: the balance is 10.00 above what the lines before it add up to"),
       ("book", "STATEMENT"),
       ("book bank --dates ymd", "--dates"),
     )

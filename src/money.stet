@@ -24,6 +24,11 @@ pub fn show_signed(amount: Money) -> Text {
   if amount > 0 { "+{show(amount)}" } else { show(amount) }
 }
 
+// Words a difference that isn't zero, as in "7.00 below".
+pub fn above_or_below(difference: Money) -> Text {
+  "{show(difference.abs())} {if difference > 0 { "above" } else { "below" }}"
+}
+
 fn without_currency(text: Str) -> Str {
   var rest = text.trim()
   for symbol in ["$", "£", "€"] { rest = rest.trim_prefix(symbol).trim_suffix(symbol) }

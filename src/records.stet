@@ -26,7 +26,7 @@ pub fn bank(statements: [File]) -> Record {
   if record.running.slips.find_where(slip => slip != 0) is some(at) {
     fail bad_line(
       record.rows[at].place,
-      "the balance is {money.show_signed(record.running.slips[at])} from what the lines before it "
+      "the balance is {money.above_or_below(record.running.slips[at])} what the lines before it "
         + "add up to: a line or a statement is missing, repeated or mistyped",
     )
   }

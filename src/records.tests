@@ -39,7 +39,7 @@ test "statements are joined by date, whichever way each is listed" {
 
 test "a missing statement is refused" {
   expect refusal([file("jan", ["01-02,1,11"]), file("mar", ["03-02,1,42"])])
-    .starts_with("mar:2: the balance is +30.00 from what the lines before it add up to")
+    .starts_with("mar:2: the balance is 30.00 above what the lines before it add up to")
 }
 
 test "statements that overlap are refused, even with no balance to show it" {

@@ -37,9 +37,10 @@ pub fn matches(cashbook: [Str], bank: [Str]) -> List<Text> {
   })
 }
 
-// Each suggestion's advice. A record's first line after its opening balance is line 3.
+// Each suggestion's advice at the end of March. A record's first line after its opening balance is
+// line 3.
 pub fn advice(cashbook: [Str], bank: [Str]) -> List<Text> {
   all_items = items_of(cashbook, bank)
-  suggestions.find(matching.run(all_items))
+  suggestions.find(matching.run(all_items), day("03-31"))
     .map(found => wording.advice(found.finding, all_items[found.ids[0]]))
 }

@@ -4,14 +4,22 @@ import ./batches
 import ./miscopy { Mistake }
 import ./money { Money }
 import ./pairs
-import ./pool { Candidate, Pool, dated }
+import ./pool { Candidate, Pool, dated, total_effect }
 
-// What's suspected of a suggestion's subject. An amount is what the entry should have been for.
+// What's suspected of a suggestion's subject. Unless noted, an amount is what the entry should have
+// been for.
 pub type Finding =
   | miscopied(Mistake, Money)
   | miscopied_in_batch(Mistake, Money)
   | other_amount(Money)
   | entered_twice
+  | same_amount             // an entry and a bank line that were too unlike to pair
+  | from_before_opening     // bank lines that add up to the difference in the openings
+  | openings_differ(Money)  // by how much the bank's is higher
+  | deposit_differs(Money)  // the total of the receipts that were waiting
+  | not_entered
+  | slip
+  | overdue(Int)  // the days from the entry to the statements' end
 
 // `ids` are the outstanding items that it accounts for, beginning with its subject, and `evidence`
 // are other items to look at.
@@ -25,7 +33,14 @@ type Leftovers { pool: Pool, found: List<Suggestion> = [] }
 // What ties an entry to a bank line, from the strongest to the weakest.
 type Link = reference | name | date
 
-pub fn find(matched: Pool) -> List<Suggestion> {
+// A cheque usually lapses after six months.
+const stale_days = 183
+
+// The search for last year's items takes twice as long for each bank line that it tries.
+const max_early_lines = 12
+
+// `last_day` is the end of the statements.
+pub fn find(matched: Pool, last_day: Int) -> List<Suggestion> {
   var leftovers = Leftovers { pool: matched }
   leftovers.test_pairs(:reference)
   leftovers.test_references()
@@ -35,16 +50,34 @@ pub fn find(matched: Pool) -> List<Suggestion> {
   leftovers.test_batches(:shifted_point)
   leftovers.test_signs_in_batches()
   leftovers.test_twins()
+  leftovers.test_openings()
+  leftovers.test_equal_amounts()
+  leftovers.advise_on_rest(last_day)
   leftovers.found
 }
 
 fn Leftovers.add(edit self, finding: Finding, members: [Candidate], evidence: [Candidate] = []) {
-  @pool.set_aside(members)
+  accounted = members + @slip_from(finding, members[0])
+  @pool.set_aside(accounted)
   @found.push(Suggestion {
     finding,
-    ids: members.map(member => member.id),
+    ids: accounted.map(member => member.id),
     evidence: evidence.map(other => other.id),
   })
+}
+
+// If the balance beside a wrong entry was worked out from the right amount, mending the entry mends
+// that slip too.
+fn Leftovers.slip_from(self, finding: Finding, entry: Candidate) -> List<Candidate> {
+  change = match finding {
+    :miscopied(_, amount) | :miscopied_in_batch(_, amount) | :other_amount(amount) =>
+      amount - entry.amount
+    :entered_twice => -entry.amount
+    else => return []
+  }
+
+  next = @pool.all.get(entry.id + 1) else return []
+  if next.kind == :slip and next.amount == change and @pool.is_open(next) { [next] } else { [] }
 }
 
 fn Leftovers.test_pairs(edit self, link: Link) {
@@ -142,5 +175,54 @@ fn Leftovers.test_twins(edit self) {
 
     twin = twins.min_by(other => (other.day - entry.day).abs()) else continue
     @add(:entered_twice, [entry], [twin])
+  }
+}
+
+// The openings often differ by last year's cheques, which then reach the bank with no entry.
+fn Leftovers.test_openings(edit self) {
+  openings = @pool.of_kind(:opening)
+  if openings.is_empty() { return }
+  difference = total_effect(openings)
+  lines = @pool.entries(:bank).filter(line => not line.clues.is_charge)
+  var fewest = Map<Money, List<Candidate>>()
+  fewest[0] = []
+  for line in lines.first_items(max_early_lines) {
+    for known in fewest.entry_list() {
+      total = known.key + line.amount
+      is_beaten = fewest.get(total) is some(rival) and rival.size <= known.value.size + 1
+      if not is_beaten { fewest[total] = known.value + [line] }
+    }
+  }
+
+  if fewest.get(-difference) is some(early) {
+    @add(:from_before_opening, openings + early)
+  } else {
+    @add(:openings_differ(difference), openings)
+  }
+}
+
+fn Leftovers.test_equal_amounts(edit self) {
+  by_cents = @pool.entries(:cashbook).group_by(entry => entry.amount.units)
+  for line in @pool.entries(:bank).filter(line => not line.clues.is_charge) {
+    same_amount = by_cents.get(line.amount.units) else continue
+    open = same_amount.filter(entry => @pool.is_open(entry))
+    entry = open.min_by(entry => pairs.distance(entry, line)) else continue
+    @add(:same_amount, [entry, line])
+  }
+}
+
+fn Leftovers.advise_on_rest(edit self, last_day: Int) {
+  // Entering such a deposit whole would count its receipts twice.
+  for line in @pool.entries(:bank).filter(batches.is_deposit) {
+    waiting = batches.takings_for(@pool, line).usual()
+    if waiting.is_empty() { continue }
+    @add(:deposit_differs(waiting.sum(entry => entry.amount)), [line] + waiting)
+  }
+
+  for line in @pool.entries(:bank) { @add(:not_entered, [line]) }
+  for slip in @pool.of_kind(:slip) { @add(:slip, [slip]) }
+  for entry in @pool.entries(:cashbook) {
+    usual_days = if entry.amount < 0 { stale_days } else { pairs.near_days }
+    if last_day - entry.day > usual_days { @add(:overdue(last_day - entry.day), [entry]) }
   }
 }

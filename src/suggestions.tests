@@ -1,3 +1,4 @@
+import ./matching
 import ./samples { advice }
 
 test "a reversed sign" {
@@ -51,4 +52,54 @@ test "a fee entered twice in a batch" {
   cashbook = ["03-01,,Ann,20", "03-02,,Bob,45", "03-02,,Bob,45", "03-03,,Cat,30"]
   expect advice(cashbook, ["03-19,,DEPOSIT,95"])
     == ["Entered twice? If so, remove or reverse cashbook:5."]
+}
+
+test "a charge is to be entered, and a recent cheque just waits" {
+  expect advice(["01-05,,Stamps,-5"], ["01-31,,ACCOUNT FEE,-5"])
+    == ["Not in the cashbook. If the bank is right, enter -5.00."]
+}
+
+test "a slip in the running balance, with its likely cause" {
+  (balance, cause) = each(
+    ("1,080.00", "Entry counted the wrong way?"),
+    ("1,000.00", "Entry left out of the balance?"),
+    ("902.00", "Swapped digits in the balance?"),
+    ("930.00", "Slip in the balance, or a line left out?"),
+  )
+
+  expect advice(["01-05,,Rope,-80,\"{balance}\""], [])
+    == ["{cause} cashbook:3 has {balance}, but the sum is 920.00."]
+}
+
+test "a balance that was worked out from the right amount needs no second correction" {
+  expect advice(["01-05,,Rope,-54,955"], ["01-09,,ROPE,-45"])
+    == ["Swapped digits? Change cashbook:3 from -54.00 to -45.00."]
+}
+
+test "no entry is suggested for a difference in the openings" {
+  cashbook = ["01-01,,Opening balance,890"]
+  expect advice(cashbook, [])
+    == ["The bank opens 110.00 above the cashbook. Look for the cause in last year's records."]
+  expect advice(cashbook, ["01-09,,CHQ 98,-80", "01-10,,GAS,-7", "02-09,,CHQ 99,-30"])
+      is [early, gas]
+    and early.starts_with("The openings differ by just these")
+    and gas.ends_with("enter -7.00.")
+}
+
+test "a deposit that doesn't add up isn't forced to" {
+  expect advice(["03-01,,A,20", "03-02,,B,30"], ["03-09,,DEPOSIT,57"])
+    == ["The deposit is 7.00 above the receipts before it. Check its paying-in slip."]
+}
+
+test "a miscopied cheque number" {
+  expect advice(["01-05,140,Rope,-80"], ["01-09,,CHQ 104,-80"])
+    == ["If these are the same, mend the date or the reference at cashbook:3."]
+}
+
+test "money that should have reached the bank by now" {
+  expect advice(["01-05,,Ann,20", "03-20,,Bob,30"], [])
+    == ["Not banked after 85 days. Find out where this money went."]
+  cheque = matching.run(samples.items_of(["01-05,104,Rope,-80"], []))
+  expect find(cheque, samples.day("07-07")) == []
+  expect find(cheque, samples.day("07-08")) is [Suggestion { finding: :overdue(184), .. }]
 }

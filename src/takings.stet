@@ -47,10 +47,15 @@ pub fn Takings.new(open: [Candidate], deposit_day: Int, previous_day: Int?) -> T
   }
 }
 
+// The receipts since the last deposit.
+pub fn Takings.usual(self) -> List<Candidate> {
+  @receipts.filter(receipt => receipt.is_usual).map(receipt => receipt.entry)
+}
+
 // For each total that can be reached within a cost, the cheapest batch.
 pub fn Takings.batches(self, max_cost: Int) -> Map<Money, Batch> {
   var cheapest = Map<Money, Batch>()
-  usual_total = @receipts.filter(receipt => receipt.is_usual).sum(receipt => receipt.entry.amount)
+  usual_total = @usual().sum(entry => entry.amount)
   cheapest[usual_total] = Batch { cost: 0, varied: [] }
   by_cost = List.filled_by(@receipts.size, at => at).sorted_by(at => (@receipts[at].cost, -at))
   for at in by_cost.first_items(max_varied) {

@@ -1,7 +1,8 @@
 // How the report names an item, and words a suggestion.
 import printf
 import ./items { Item }
-import ./money { show_signed }
+import ./miscopy
+import ./money { above_or_below, show_signed }
 import ./suggestions { Finding }
 
 // The row's own words, with its reference unless the description already has it.
@@ -31,5 +32,32 @@ pub fn advice(finding: Finding, subject: Item) -> Text {
       "{mistake.title}? {change} {show_signed(amount)}, and these add up to the deposit."
     :other_amount(amount) => "Same reference, different amount. {change} {show_signed(amount)}?"
     :entered_twice => "Entered twice? If so, remove or reverse {place(subject)}."
+    :same_amount => "If these are the same, mend the date or the reference at {place(subject)}."
+    :from_before_opening =>
+      "The openings differ by just these bank lines. If they're last year's, list them above the "
+        + "cashbook's opening balance."
+    :openings_differ(difference) => "The bank opens {above_or_below(difference)} the cashbook. Look for the cause in last year's records."
+    :deposit_differs(waiting) => "The deposit is {above_or_below(subject.amount - waiting)} the receipts before it. Check its paying-in slip."
+    :not_entered =>
+      "Not in the cashbook. If the bank is right, enter {show_signed(subject.amount)}."
+    :slip => slip_advice(subject)
+    :overdue(days) if subject.amount < 0 => "Not presented after {days} days. Ask the payee, and reverse {place(subject)} if it has lapsed."
+    :overdue(days) => "Not banked after {days} days. Find out where this money went."
   }
+}
+
+fn slip_advice(slip: Item) -> Text {
+  written = slip.row.balance else panic("a slip is in a written balance")
+  expected = written - slip.amount
+  cause = if slip.amount == -slip.row.amount * 2 {
+    "Entry counted the wrong way?"
+  } else if slip.amount == -slip.row.amount {
+    "Entry left out of the balance?"
+  } else if miscopy.mistake(written, expected) is some(mistake) {
+    "{mistake.title} in the balance?"
+  } else {
+    "Slip in the balance, or a line left out?"
+  }
+
+  "{cause} {place(slip)} has {money.show(written)}, but the sum is {money.show(expected)}."
 }
