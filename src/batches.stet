@@ -76,7 +76,11 @@ pub fn takings_for(pool: Pool, line: Candidate) -> Takings {
   previous =
     nearby.last_where(other => other.day < line.day and other.kind == :entry and is_deposit(other))
   receipts = nearby.filter(entry => {
-    entry.side == :cashbook and entry.kind == :entry and entry.amount > 0 and pool.is_open(entry)
+    entry.side == :cashbook
+      and entry.kind == :entry
+      and entry.amount > 0
+      and pool.is_open(entry)
+      and not entry.clues.is_correction
   })
 
   Takings.new(receipts, line.day, previous?.day)

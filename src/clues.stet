@@ -8,9 +8,10 @@ pub data Clues {
   mentions: List<Text>,    // other long numbers in its description
   cheque: Text?,           // a number that it calls a cheque's
   words: List<Text>,
-  names: List<Text>,  // the words that could tell it from other rows
-  is_charge: Bool,    // a bank's charge, or interest
-  is_deposit: Bool,   // money that was taken to the bank
+  names: List<Text>,    // the words that could tell it from other rows
+  is_charge: Bool,      // a bank's charge, or interest
+  is_deposit: Bool,     // money that was taken to the bank
+  is_correction: Bool,  // it says that it puts right or takes back an earlier line
 }
 
 const cheque_words = set_of("cheque chq check chk")
@@ -18,6 +19,12 @@ const charge_words = set_of("charge charges chg fee fees commission")
 
 const deposit_words =
   set_of("deposit deposits dep lodgement takings banked banking counter cash fees")
+
+const correction_words = set_of(
+  "correction correct corrects corrected correcting adjustment adjust error duplicate reversal "
+    + "reverse reverses reversed cancel canceled cancelled void voided stale stopped lapsed "
+    + "returned bounced unpaid"
+)
 
 const bank_words = set_of(
   "bank account service monthly quarterly maintenance transaction overdraft handling card cheque "
@@ -52,7 +59,8 @@ pub fn of(row: Row) -> Clues {
     .filter(word => word.bytes.count(byte => byte.is_digit()) >= 3)
     .filter_map(number_in)
   is_deposit = words.any(word => deposit_words.has(word))
-  Clues { references, mentions, cheque, words, names, is_charge, is_deposit }
+  is_correction = not is_charge and describes_correction(words)
+  Clues { references, mentions, cheque, words, names, is_charge, is_deposit, is_correction }
 }
 
 // Splits text into runs of letters and runs of digits, in lower case.
@@ -92,6 +100,7 @@ fn is_name(word: Str) -> Bool {
     and not word[0].is_digit()
     and not common_words.has(word)
     and not cheque_words.has(word)
+    and not correction_words.has(word)
 }
 
 // "Account fee" and "Charges" are the bank's, but "Hut fee" isn't.
@@ -100,6 +109,12 @@ fn describes_charge(words: [Text]) -> Bool {
   if words.has("hut") or not words.any(word => charge_words.has(word)) { return false }
   words.any(word => bank_words.has(word))
     or words.all(word => charge_words.has(word) or not is_name(word))
+}
+
+// The refund for a canceled booking is a real payment.
+fn describes_correction(words: [Text]) -> Bool {
+  is_written_back = words.has("back") and (words.has("write") or words.has("written"))
+  not words.has("refund") and (is_written_back or words.any(word => correction_words.has(word)))
 }
 
 pub fn Clues.shares_reference(self, other: Clues) -> Bool {

@@ -1,6 +1,7 @@
 // Decides which items belong together. The surest evidence is used first, so that a weaker guess
 // can't take an item that's needed for a better one.
 import ./batches { is_credit, is_deposit, loose_searches, sure_searches }
+import ./corrections
 import ./items { Item }
 import ./pairs { near_days }
 import ./pool { Pool, total_effect }
@@ -9,6 +10,11 @@ import ./rows { Side }
 pub fn run(all_items: [Item]) -> Pool {
   var pool = Pool.new(all_items)
   match_openings(edit pool)
+  corrections.undone_slips(edit pool)
+
+  // An entry that reverses a mistake may look just like the bank's line, so corrections wait.
+  waiting = pool.entries(:cashbook).filter(entry => entry.clues.is_correction)
+  pool.set_aside(waiting)
   pairs.by_reference(edit pool)
   batches.by_reference(edit pool)
   pairs.by_name(edit pool, near_days)
@@ -16,11 +22,19 @@ pub fn run(all_items: [Item]) -> Pool {
   // Deposits go before pairs by date, which could take one fee out of the middle of a batch.
   batches.deposits(edit pool, sure_searches, is_deposit)
   pairs.by_date(edit pool, 3, line => not is_deposit(line))
+  batches.deposits(edit pool, sure_searches, is_deposit)
+
+  pool.put_back(waiting)
+  corrections.apply(edit pool, :reference_or_name)
+  pairs.by_reference(edit pool)
+  pairs.by_name(edit pool, near_days)
+
   batches.deposits(edit pool, sure_searches + loose_searches, is_deposit)
   batches.deposits(edit pool, sure_searches, is_credit)
   pairs.by_date(edit pool, near_days, _ => true)
-
   pairs.by_name(edit pool, pairs.any_distance)
+  corrections.apply(edit pool, :amount_only)
+
   batches.charges(edit pool)
   batches.deposits(edit pool, [:run], is_credit)
   pairs.by_amount(edit pool)

@@ -23,6 +23,8 @@ pub table Basis | text: Str {
   amount        | "same amount only: check this"
   batch         | "one total for several entries"
   loose_batch   | "these add up, but others might too: check the paying-in slip"
+  correction    | "put right by a correcting entry"
+  undone_slip   | "a slip in the running balance, which a later balance undoes"
 }
 
 pub data Match { basis: Basis, ids: List<Int> }
@@ -57,6 +59,10 @@ pub fn Pool.of_kind(self, kind: Kind) -> List<Candidate> {
 // Takes items out of the search without matching them.
 pub fn Pool.set_aside(edit self, members: [Candidate]) {
   for member in members { @is_taken[member.id] = true }
+}
+
+pub fn Pool.put_back(edit self, members: [Candidate]) {
+  for member in members { @is_taken[member.id] = false }
 }
 
 pub fn Pool.settle(edit self, basis: Basis, members: [Candidate]) {

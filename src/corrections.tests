@@ -1,0 +1,61 @@
+import ./samples { matches }
+
+test "a lapsed cheque is written back, and its replacement clears" {
+  cashbook = ["01-05,104,Rope,-80", "08-01,,Cancel cheque 104,80", "08-01,131,Rope again,-80"]
+  expect matches(cashbook, ["08-09,,CHQ 131,-80"])
+    == ["reference: Rope again, CHQ 131", "correction: Rope, Cancel cheque 104"]
+}
+
+test "a fee and a payment that merely cancel out both stay outstanding" {
+  expect matches(["01-05,,Ann,20", each("01-06,,Gas,-20", "01-06,,Refund Ann (canceled),-20")], [])
+    == []
+}
+
+test "canceling one cheque doesn't cancel another" {
+  expect matches(["01-05,104,Rope,-80", "08-01,,Cancel cheque 105,80"], []) == []
+}
+
+test "a mistake is corrected by the difference" {
+  (wrong, difference) = each(("-54", "9"), ("45", "-90"))
+  words = each("Correction", "Correct rope")
+  expect matches(["01-05,,Rope,{wrong}", "12-31,,{words},{difference}"], ["01-09,,CARD,-45"])
+    == ["correction: Rope, CARD, {words}"]
+}
+
+test "a mistake is reversed, and entered again" {
+  cashbook = ["01-05,104,Rope,45", "03-01,104,Reversal,-45", "03-01,104,Again,-45"]
+  expect matches(cashbook, ["01-09,104,CHQ,-45"])
+    == ["reference: CHQ, Again", "correction: Rope, Reversal"]
+}
+
+test "a fee in a batch is corrected" {
+  cashbook = ["03-01,,A,20", "03-02,,B,54", "12-31,,Correction,-9"]
+  expect matches(cashbook, ["03-09,,DEPOSIT,65"]) == ["correction: A, B, DEPOSIT, Correction"]
+}
+
+test "a correction may just enter what was left out" {
+  expect matches(["12-31,,Correction: insurance omitted,-99"], ["01-09,,INSURANCE,-99"])
+    == ["name: INSURANCE, Correction: insurance omitted"]
+}
+
+test "a slip is corrected by an entry, or undone by a later balance" {
+  expect matches(["01-05,,Rope,-80,921", "02-01,,Adding error,-1,920"], [])
+    == ["correction: Rope, Adding error"]
+  expect matches(["01-05,,Rope,-80,902", "02-01,,Gas,-10,910"], []) == ["undone_slip: Rope, Gas"]
+}
+
+test "the treasurer may correct the opening balance" {
+  expect matches(["01-01,,Opening balance,990", "02-01,,Correction,10"], [])
+    == ["correction: Opening balance, Opening balance, Correction"]
+}
+
+test "the bank reverses its own mistake" {
+  expect matches([], ["01-05,,DD ACME,-70", "02-02,,REVERSAL,70"])
+    == ["correction: DD ACME, REVERSAL"]
+}
+
+test "a member's cheque bounces in both records" {
+  cashbook = ["01-05,,Ann,20", "01-20,,Ann's cheque returned,-20"]
+  expect matches(cashbook, ["01-07,,DEPOSIT,20", "01-15,,UNPAID,-20"])
+    == ["near: Ann, DEPOSIT", "near: UNPAID, Ann's cheque returned"]
+}
