@@ -16,6 +16,7 @@ data Options {
   cashbook: cli.File,
   statements: Statements,
   date_order: dates.Order?,  // how to read a date such as 03/04/2026
+  all_pairs: Bool,           // also list the pairs that cleared within a month
 }
 
 type Statements = List<cli.File> where it.size > 0
@@ -47,7 +48,7 @@ fn report_error(exit_code: u8, message: Str) -> u8 {
 fn main() -> u8 {
   options = cli.read<Options>("reconcile") catch e { return cli.report(e) }
   found = analyze(options) catch e { return report_error(2, e.message) }
-  io.with_stdout(add => report.write(found, add)) catch e {
+  io.with_stdout(add => report.write(found, options.all_pairs, add)) catch e {
     return report_error(3, "the report is incomplete: {e.text()}")
   }
 

@@ -69,6 +69,34 @@ test "a suspected mistake stays a suggestion, and both of its lines stay listed"
   })
 }
 
+test "what was carried forward is shown clearing, and the rest with --all-pairs" with scenarios {
+  with_records(
+    ["01-05,104,Rope,-80", "01-06,,Gas,-9"],
+    ["01-07,,GAS,-9", "03-09,,CHQ 104,-80"],
+    () => {
+      usual = run_command("book bank").stdout
+      expect usual.count("+80.00  book:3") == 2 and not usual.contains("GAS")
+      expect usual.contains("""
+        Cashbook balance at 2026-03-31  911.00
+        Bank balance at 2026-03-31      911.00
+
+        Cleared this month
+          - same amount and reference
+             cashbook  2026-01-05      -80.00  Rope [104] (book:3)
+             bank      2026-03-09      -80.00  CHQ 104 (bank:4)
+        """)
+
+      expect run_command("book bank --all-pairs").stdout.contains("GAS (bank:3)")
+    },
+  )
+}
+
+test "a description can't send commands to the terminal" with scenarios {
+  with_records(["01-05,,\"a\u{1b}[2J\nb\",-80"], [], () => {
+    expect run_command("book bank").stdout.contains("a\u{fffd}[2J\u{fffd}b")
+  })
+}
+
 test "--dates says which month a date is in" with scenarios {
   with_records([], [], () => {
     write_file("both", "date,amount,balance\n03/04/2026,,5\n")

@@ -1,7 +1,6 @@
 // The months that are reconciled, and how far each record reaches.
 import time { Date, YearMonth }
 import ./records { Record }
-import ./rows { Row }
 
 pub data Span { first: Date, last: Date }
 
@@ -19,14 +18,16 @@ pub fn Period.month_of(self, date: Date) -> YearMonth {
 // Cashbook rows above its first balance may be last year's outstanding items, so they don't make
 // the report begin any earlier.
 pub fn of(cashbook_record: Record, bank_record: Record) -> Period {
-  cashbook = span(cashbook_record.rows)
-  bank = span(bank_record.rows)
+  cashbook = span(cashbook_record.rows.map(row => row.date))
+  bank = span(bank_record.rows.map(row => row.date))
   first = min(bank.first, cashbook_record.first_stated().date)
   last = max(bank.last, cashbook.last)
   Period { cashbook, bank, months: first.year_month().through(last.year_month()) }
 }
 
-fn span(record: [Row]) -> Span {
-  days = record.map(row => row.date).sorted()
+pub fn span(dates: [Date]) -> Span {
+  require dates.size > 0
+
+  days = dates.sorted()
   Span { first: days[0], last: days[days.size - 1] }
 }

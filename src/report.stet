@@ -5,7 +5,8 @@ import zone
 import ./analysis { Analysis }
 import ./ledger { Line, Reconciliation }
 import ./money
-import ./period { Period }
+import ./period { Period, Span }
+import ./pool { Match }
 import ./wording
 
 table Section | title: Str {
@@ -18,10 +19,27 @@ table Section | title: Str {
 }
 
 // Passes the report to `add`, a piece at a time.
-pub fn write<E>(found: Analysis, add: fn([u8]) fails E) {
+pub fn write<E>(found: Analysis, all_pairs: Bool, add: fn([u8]) fails E) {
   numbers = suggestion_numbers(found)
   add(summary(found))
-  for month in found.period.months { add(month_report(found, month, numbers)) }
+  cleared = found.matches
+    .filter(each => all_pairs or not is_routine(found, each))
+    .sorted_by(each => dates_of(found, each).last)
+    .group_by(each => found.period.month_of(dates_of(found, each).last))
+  for month in found.period.months {
+    add(month_report(found, month, numbers))
+    if cleared.get(month) is some(matches) {
+      add(titled("Cleared this month", match_list(found, matches)))
+    }
+
+    add(
+      titled(
+        "Suggested corrections",
+        suggestions_where(found, date => found.period.month_of(date) == month),
+      )
+    )
+  }
+
   add("\n{heading("All suggested corrections")}")
   add(if found.suggestions.is_empty() { "None.\n" } else { suggestions_where(found, _ => true) })
 }
@@ -74,16 +92,30 @@ fn month_report(found: Analysis, month: YearMonth, numbers: Map<Int, Int>) -> Te
   }
 
   lines.push(["Bank balance at {end}", money.show(balances.bank)])
-  suggested = suggestions_where(found, date => found.period.month_of(date) == month)
   "\n"
     + heading(zone.format("%B %Y", end.start_of_day()))
     + warnings(found.period, month)
     + unicode.format_table(lines, [:left, :right])
-    + titled("Suggested corrections", suggested)
 }
 
 fn titled(title: Str, body: Str) -> Text {
   if body.is_empty() { "" } else { "\n{title}\n{body}" }
+}
+
+// A plain pair that was never outstanding at a month's end isn't worth the reader's time.
+fn is_routine(found: Analysis, pair: Match) -> Bool {
+  Span { first, last } = dates_of(found, pair)
+  pair.basis is :opening | :reference | :name | :near
+    and pair.ids.size == 2
+    and first.year_month() == last.year_month()
+}
+
+fn dates_of(found: Analysis, group: Match) -> Span {
+  period.span(group.ids.map(id => found.item(id).date()))
+}
+
+fn match_list(found: Analysis, matches: [Match]) -> Text {
+  matches.map(each => "  - {each.basis.text}\n{as_written(found, each.ids.sorted())}").join("")
 }
 
 // The suggestions that arise on the chosen dates.
@@ -115,13 +147,13 @@ fn as_written(found: Analysis, ids: [Int]) -> Text {
   unicode.format_table(lines, [:left, :left, :right])
 }
 
-fn warnings(period: Period, month: YearMonth) -> Text {
+fn warnings(covered: Period, month: YearMonth) -> Text {
   var text = ""
-  if not period.bank.covers(month) {
+  if not covered.bank.covers(month) {
     text.add("The statements don't reach this month, so the bank balance is the nearest known.\n")
   }
 
-  if not period.cashbook.covers(month) {
+  if not covered.cashbook.covers(month) {
     text.add("The cashbook doesn't reach this month, so its balance is the nearest known.\n")
   }
 
