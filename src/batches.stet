@@ -1,4 +1,5 @@
 // Matches one line with several in the other record, such as hut fees that were banked together.
+import ./in_order
 import ./pairs
 import ./pool { Basis, Candidate, Pool, dated }
 import ./rows { Side }
@@ -49,6 +50,14 @@ pub fn is_deposit(line: Candidate) -> Bool {
   is_credit(line) and (line.clues.is_deposit or line.clues.names.is_empty())
 }
 
+// Matches the deposits that took the receipts in the order in which they came.
+pub fn deposits_in_order(edit pool: Pool) {
+  receipts = pool.all.filter(item => is_waiting(pool, item))
+  for (members, line) in in_order.share_out(receipts, pool.entries(:bank).filter(is_deposit)) {
+    pool.settle(basis(members, line, is_sure: true), members + [line])
+  }
+}
+
 // Tries each search on all of the chosen bank lines, before it goes on to the next.
 pub fn deposits(edit pool: Pool, searches: [Search], is_chosen: fn(Candidate) -> Bool) {
   for search in searches {
@@ -66,30 +75,31 @@ pub fn deposits(edit pool: Pool, searches: [Search], is_chosen: fn(Candidate) ->
         :run => copy (latest_run(waiting.up_to(line.day), line.amount) else continue)
       }
 
-      pool.settle(basis(members, line, search), members + [line])
+      pool.settle(basis(members, line, sure_searches.has(search)), members + [line])
     }
   }
 }
 
 pub fn takings_for(pool: Pool, line: Candidate) -> Takings {
-  nearby = dated(pool.all, line.day - 366, line.day + lag_days)
+  nearby = dated(pool.all, line.day - takings.longest_gap_days, line.day + lag_days)
   previous =
     nearby.last_where(other => other.day < line.day and other.kind == :entry and is_deposit(other))
-  receipts = nearby.filter(entry => {
-    entry.side == :cashbook
-      and entry.kind == :entry
-      and entry.amount > 0
-      and pool.is_open(entry)
-      and not entry.clues.is_correction
-  })
-
-  Takings.new(receipts, line.day, previous?.day)
+  Takings.new(nearby.filter(entry => is_waiting(pool, entry)), line.day, previous?.day)
 }
 
-fn basis(members: [Candidate], line: Candidate, search: Search) -> Basis {
+// Whether an item is a receipt that may still be part of a deposit.
+fn is_waiting(pool: Pool, item: Candidate) -> Bool {
+  item.side == :cashbook
+    and item.kind == :entry
+    and item.amount > 0
+    and pool.is_open(item)
+    and not item.clues.is_correction
+}
+
+fn basis(members: [Candidate], line: Candidate, is_sure: Bool) -> Basis {
   if members is [entry] {
     return if pairs.distance(entry, line) <= pairs.near_days { :near } else { :amount }
   }
 
-  if sure_searches.has(search) and is_deposit(line) { :batch } else { :loose_batch }
+  if is_sure and is_deposit(line) { :batch } else { :loose_batch }
 }

@@ -52,3 +52,11 @@ test "fees that happen to add up don't hide swapped digits" {
   cashbook = ["03-01,,A,9", "03-02,,B,54", "03-03,,C,30"]
   expect matches(cashbook, ["03-20,,DEPOSIT,84"]) == []
 }
+
+test "a deposit doesn't take a fee that the next one needs" {
+  cashbook = [
+    "01-20,,A,24", "01-22,,B,48", "01-24,,C,36", "02-10,,D,60", "02-17,,E,36", "02-25,,F,7",
+  ]
+  expect matches(cashbook, ["01-25,,DEPOSIT 1,72", "02-17,,DEPOSIT 2,96", "03-01,,DEPOSIT 3,43"])
+    == ["batch: A, B, DEPOSIT 1", "batch: C, D, DEPOSIT 2", "batch: E, F, DEPOSIT 3"]
+}

@@ -20,8 +20,9 @@ pub fn run(all_items: [Item]) -> Pool {
   pairs.by_name(edit pool, near_days)
 
   // Deposits go before pairs by date, which could take one fee out of the middle of a batch.
-  batches.deposits(edit pool, sure_searches, is_deposit)
+  batches.deposits_in_order(edit pool)
   pairs.by_date(edit pool, 3, line => not is_deposit(line))
+  batches.deposits_in_order(edit pool)
   batches.deposits(edit pool, sure_searches, is_deposit)
 
   pool.put_back(waiting)

@@ -55,6 +55,15 @@ pub fn are_twins(a: Candidate, b: Candidate) -> Bool {
     and not have_own_references(a, b)
 }
 
+// For each entry, whether it's the twin of an earlier one.
+pub fn repeats(entries: [Candidate]) -> List<Bool> {
+  by_cents = entries.group_by(entry => entry.amount.units)
+  entries.map(entry => {
+    by_cents.get(entry.amount.units) is some(others)
+      and others.any(other => other.id < entry.id and are_twins(other, entry))
+  })
+}
+
 fn have_own_references(a: Candidate, b: Candidate) -> Bool {
   not a.clues.references.is_empty()
     and not b.clues.references.is_empty()

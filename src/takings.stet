@@ -10,6 +10,9 @@ import ./pool { Candidate, dated }
 // A deposit may take this many days to reach the statement, or a receipt to reach the cashbook.
 pub const lag_days = 3
 
+// How far back the first deposit may reach.
+pub const longest_gap_days = 366
+
 // How long a receipt may have waited, if it missed the last deposit.
 const longest_wait_days = 92
 
@@ -30,19 +33,18 @@ pub type Batch { pub readonly cost: Int, varied: List<Int> }
 
 // `open` is all the unmatched receipts, oldest first, and `previous_day` is the last deposit's.
 pub fn Takings.new(open: [Candidate], deposit_day: Int, previous_day: Int?) -> Takings {
-  since = previous_day else deposit_day - 366
+  since = previous_day else deposit_day - longest_gap_days
   nearby =
     dated(open, min(since - lag_days, deposit_day - longest_wait_days), deposit_day + lag_days)
-  by_cents = dated(nearby, since + 1, deposit_day).group_by(entry => entry.amount.units)
+  is_repeat = miscopy.repeats(nearby)
   Takings {
-    receipts: nearby.map(entry => {
-      is_usual = since < entry.day <= deposit_day
+    receipts: List.filled_by(nearby.size, at => {
+      day = nearby[at].day
+      is_usual = since < day <= deposit_day
       is_borderline =
-        since - lag_days <= entry.day <= since or deposit_day - lag_days <= entry.day <= deposit_day
-      is_repeat = is_usual
-        and by_cents.get(entry.amount.units) is some(others)
-        and others.any(other => other.id < entry.id and miscopy.are_twins(other, entry))
-      Receipt { entry, is_usual, cost: if is_borderline or is_repeat { likely } else { unlikely } }
+        since - lag_days <= day <= since or deposit_day - lag_days <= day <= deposit_day
+      is_likely = is_borderline or (is_usual and is_repeat[at])
+      Receipt { entry: nearby[at], is_usual, cost: if is_likely { likely } else { unlikely } }
     }),
   }
 }
