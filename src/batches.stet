@@ -66,7 +66,7 @@ pub fn deposits(edit pool: Pool, searches: [Search], is_chosen: fn(Candidate) ->
 
       // A loose search might find some other fees that add up, and so hide the mistake.
       if not sure_searches.has(search)
-          and waiting.near_miss(line.amount, :swapped_digits) is not none {
+          and waiting.near_misses(line.amount, []).any(miss => miss.mistake == :swapped_digits) {
         continue
       }
 

@@ -45,10 +45,8 @@ pub fn find(matched: Pool, last_day: Int) -> List<Suggestion> {
   leftovers.test_pairs(:reference)
   leftovers.test_references()
   leftovers.test_pairs(:name)
-  leftovers.test_batches(:swapped_digits)
+  leftovers.test_batches()
   leftovers.test_pairs(:date)
-  leftovers.test_batches(:shifted_point)
-  leftovers.test_signs_in_batches()
   leftovers.test_twins()
   leftovers.test_openings()
   leftovers.test_equal_amounts()
@@ -121,45 +119,33 @@ fn Leftovers.test_references(edit self) {
   }
 }
 
-fn Leftovers.test_batches(edit self, mistake: Mistake) {
-  for line in @pool.entries(:bank).filter(batches.is_deposit) {
-    miss = batches.takings_for(@pool, line).near_miss(line.amount, mistake) else continue
-    @add_batch(mistake, miss.entry, miss.amount, miss.members, line)
-  }
-}
-
-// Finds a fee that was entered as a payment, and so is missing from its batch.
-fn Leftovers.test_signs_in_batches(edit self) {
+// If several mistakes would explain a deposit, this picks the one that leaves the most usual batch,
+// and then the one that gives an amount which the cashbook often has.
+fn Leftovers.test_batches(edit self) {
   payments =
     @pool.entries(:cashbook).filter(entry => entry.amount < 0 and entry.clues.cheque is none)
+  var times_seen = Map<Money, Int>()
+  for each in @pool.all {
+    if each.side == :cashbook { times_seen.increment(each.amount) }
+  }
+
   for line in @pool.entries(:bank).filter(batches.is_deposit) {
-    waiting = batches.takings_for(@pool, line)
-    totals = waiting.batches(2)
-    for entry in reverse dated(payments, line.day - pairs.near_days, line.day) {
-      batch = totals.get(line.amount + entry.amount) else continue
-      if not @pool.is_open(entry) { continue }
-      @add_batch(:reversed_sign, entry, -entry.amount, waiting.members(batch), line)
-      break
+    recent =
+      dated(payments, line.day - pairs.near_days, line.day).filter(entry => @pool.is_open(entry))
+    miss = batches.takings_for(@pool, line).near_misses(line.amount, recent).min_by(miss => {
+      familiarity =
+        (times_seen.get(miss.amount) else 0) - (times_seen.get(miss.entry.amount) else 0)
+      (miss.cost, miss.mistake == :shifted_point, -familiarity)
+    }) else continue
+
+    finding: Finding = if miss.others.is_empty() {
+      :miscopied(miss.mistake, miss.amount)
+    } else {
+      :miscopied_in_batch(miss.mistake, miss.amount)
     }
-  }
-}
 
-fn Leftovers.add_batch(
-  edit self,
-  mistake: Mistake,
-  entry: Candidate,
-  amount: Money,
-  batch: [Candidate],
-  line: Candidate,
-) {
-  others = batch.filter(member => member.id != entry.id)
-  finding: Finding = if others.is_empty() {
-    :miscopied(mistake, amount)
-  } else {
-    :miscopied_in_batch(mistake, amount)
+    @add(finding, [miss.entry] + miss.others + [line])
   }
-
-  @add(finding, [entry] + others + [line])
 }
 
 // Of two that are both outstanding, the later is the suspect.

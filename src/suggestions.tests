@@ -38,6 +38,12 @@ test "a mistake in one fee of a batch" {
     == ["{expected} to +45.00, and these add up to the deposit."]
 }
 
+test "of two fees that could have swapped digits, the unfamiliar one is suspected" {
+  cashbook = ["03-01,,A,36", "03-02,,B,69", "03-20,,C,96"]
+  expect advice(cashbook, ["03-09,,DEPOSIT,132"])
+    == ["Swapped digits? Change cashbook:4 from +69.00 to +96.00, and these add up to the deposit."]
+}
+
 test "an entry made twice, whether or not the real one has cleared" {
   cashbook = ["01-05,104,Rope,-80", "01-06,104,Rope,-80"]
   expect advice(cashbook, []) == ["Entered twice? If so, remove or reverse cashbook:4."]

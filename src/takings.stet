@@ -82,20 +82,41 @@ pub fn Takings.members(self, batch: Batch) -> List<Candidate> {
   members
 }
 
-// A batch that would come to its deposit if `entry` were for `amount`.
-pub data NearMiss { members: List<Candidate>, entry: Candidate, amount: Money }
+// A batch that would come to its deposit if `entry` were for `amount`. `others` are the rest of it.
+pub data NearMiss {
+  mistake: Mistake,
+  entry: Candidate,
+  amount: Money,
+  others: List<Candidate>,
+  cost: Int,
+}
 
-pub fn Takings.near_miss(self, deposit: Money, mistake: Mistake) -> NearMiss? {
-  for known in @batches(2 * likely).entry_list().sorted_by(known => known.value.cost) {
-    members = @members(known.value)
-    missing = deposit - known.key
-    entry = members.first_where(
-      each => miscopy.mistake(each.amount, each.amount + missing) == mistake
-    ) else continue
-    return NearMiss { entry, amount: entry.amount + missing, members }
+// Every way in which one copying mistake explains a deposit. Any of `payments` may be a fee that
+// was entered with the wrong sign.
+pub fn Takings.near_misses(self, deposit: Money, payments: [Candidate]) -> List<NearMiss> {
+  var found = List<NearMiss>()
+  for total, batch in @batches(2 * likely) {
+    members = @members(batch)
+    for entry in members {
+      amount = entry.amount + deposit - total
+      mistake = miscopy.mistake(entry.amount, amount) else continue
+      if mistake == :reversed_sign { continue }
+      others = members.filter(member => member.id != entry.id)
+      found.push(NearMiss { mistake, entry, amount, others, cost: batch.cost })
+    }
+
+    for entry in payments.filter(payment => total - payment.amount == deposit) {
+      found.push(NearMiss {
+        mistake: :reversed_sign,
+        entry,
+        amount: -entry.amount,
+        others: members,
+        cost: batch.cost,
+      })
+    }
   }
 
-  none
+  found
 }
 
 pub fn Takings.up_to(self, day: Int) -> List<Candidate> {
