@@ -1,0 +1,101 @@
+// Whole years, compared with what really happened in them.
+import random
+import ./club_year { Event, Year }
+import ./money { Money }
+import ./records { File }
+import ./rows { Side }
+
+fn analyzed(year: Year) -> Analysis {
+  of(records.cashbook(file(year.cashbook, :cashbook)), records.bank([file(year.bank, :bank)]))
+}
+
+fn file(events: [Event], side: Side) -> File {
+  File { name: side.name, rows: rows.read(side.name, club_year.csv_of(events), side, none) }
+}
+
+// The suggestions, apart from those that a faultless year has too.
+fn suspicions(found: Analysis) -> List<Suggestion> {
+  found.suggestions.filter(each => {
+    subject = found.item(each.ids[0])
+    subject.row.description != "ACCOUNT FEE"
+      and not (each.finding is :overdue(_) and subject.amount < 0)
+  })
+}
+
+type Planted = reversed_sign | swapped_digits | entered_twice
+
+// Spoils an entry that reaches the bank within the year, and returns it as it's now written.
+fn plant(edit year: Year, mistake: Planted, seed: u64) -> Event {
+  var rng = random.new(seed)
+  loop {
+    at = rng.below(year.cashbook.size)
+    entry = copy year.cashbook[at]
+    cents = entry.amount.units
+    step = 900 * (cents / 100 % 10 - cents / 1000 % 10)
+    if year.clears[at] >= club_year.days or step == 0 or cents / 100 % 10 == 0 { continue }
+    match mistake {
+      :reversed_sign => year.cashbook[at].amount = -entry.amount
+      :swapped_digits => year.cashbook[at].amount = Money.units(cents + step)
+      :entered_twice => year.cashbook.insert(at, entry)
+    }
+
+    return year.cashbook[at]
+  }
+}
+
+fn is_pinpointed(found: Analysis, mistake: Planted, entry: Event) -> Bool {
+  suspicions(found).any(suspicion => {
+    subject = found.item(suspicion.ids[0])
+    name = match suspicion.finding {
+      :miscopied(how, _) | :miscopied_in_batch(how, _) => how.name
+      :entered_twice => "entered_twice"
+      else => ""
+    }
+
+    name == mistake.name and subject.amount == entry.amount
+  })
+}
+
+// What had been entered by the end of a day, and hadn't reached the bank.
+fn really_outstanding(year: Year, day: Int) -> Money {
+  var total: Money = 0
+  for at, entry in year.cashbook {
+    if entry.day <= day < year.clears[at] { total += entry.amount }
+  }
+
+  total
+}
+
+test "in a faultless year, each month lists what was really outstanding" {
+  year = club_year.new(u64(each(0..100)))
+  found = analyzed(year)
+  for month in found.period.months {
+    end = month.last_day().day_number()
+    entries = found.ledger.reconcile(end).outstanding.filter(line => line.item.side == :cashbook)
+    expect entries.sum(line => line.item.amount)
+      == really_outstanding(year, end - club_year.date(0).day_number())
+  }
+
+  // A fee that's still in the cash box may look like the same member's last one.
+  for suspicion in suspicions(found) {
+    expect suspicion.finding == :entered_twice
+    expect year.clears[found.item(suspicion.ids[0]).row.place.line - 3] >= club_year.days
+  }
+}
+
+// Other round fees sometimes add up to the same deposit, and then amounts alone can't tell.
+test "a planted mistake is pinpointed in every cheque, and nine times in ten overall" {
+  set_time_limit(120s)
+  mistake = each(Planted.all)
+  var missed = 0
+  for seed in 0..100 {
+    var year = club_year.new(u64(seed))
+    entry = plant(edit year, mistake, u64(seed))
+    if not is_pinpointed(analyzed(year), mistake, entry) {
+      expect entry.reference.is_empty()
+      missed += 1
+    }
+  }
+
+  expect missed <= 10
+}

@@ -1,0 +1,94 @@
+// Makes up a hiking club's year, in which it's known what really happened.
+import random { Rng }
+import time { Date }
+import ./money { Money }
+
+pub data Event { day: Int, reference: Text = "", description: Text, amount: Money }
+
+// `clears` has the day on which each cashbook entry reaches the bank, which may be next year.
+pub data Year { cashbook: List<Event> = [], clears: List<Int> = [], bank: List<Event> = [] }
+
+pub const days = 365
+
+const members: List<Text> =
+  "Abel Baker Chen Diaz Evans Fox Gray Haas Ito Jones King Lund Moss Novak".words()
+    .map(name => Text(name))
+
+const goods: List<Text> = ["Rope", "Firewood", "Maps", "Paint", "Coach hire", "Printing"]
+
+pub fn new(seed: u64) -> Year {
+  var rng = random.new(seed), year = Year {}
+  var cash_box: Money = 0, banking_day = 10, credit_day = 11, cheque = 100
+  for day in 0..days {
+    for _ in 0..2 {
+      if rng.chance(0.15) { cash_box += year.take_fee(edit rng, day, credit_day) }
+    }
+
+    if day == banking_day {
+      if cash_box > 0 {
+        year.bank.push(Event { day: credit_day, description: "DEPOSIT", amount: cash_box })
+      }
+
+      cash_box = 0
+      banking_day += rng.between(7, 28)
+      credit_day = banking_day + rng.between(0, 2)
+    }
+
+    if rng.chance(0.1) {
+      cheque += 1
+      year.write_cheque(edit rng, day, cheque)
+    }
+
+    if day % 30 == 3 {
+      year.add(Event { day, description: "Hut rent", amount: -150 }, day + 1, "SO ESTATE")
+    }
+
+    if day % 30 == 28 {
+      year.bank.push(Event { day, description: "ACCOUNT FEE", amount: -5 })
+    }
+  }
+
+  year.bank.retain(line => line.day < days)
+  year.bank.sort_by(line => line.day)
+  year
+}
+
+// Returns what goes into the cash box. Fees are round amounts, so many of them add up alike.
+fn Year.take_fee(edit self, edit rng: Rng, day: Int, credit_day: Int) -> Money {
+  member = members[rng.below(members.size)]
+  fee = Event { day, description: "Hut fee {member}", amount: Money(12 * rng.between(1, 8)) }
+  if rng.chance(0.25) {
+    @add(fee, day + rng.between(0, 2), "TFR {member}")
+    return 0
+  }
+
+  @cashbook.push(fee)
+  @clears.push(credit_day)
+  fee.amount
+}
+
+fn Year.write_cheque(edit self, edit rng: Rng, day: Int, number: Int) {
+  amount = Money.units(-rng.between(1000, 30_000))
+  entry = Event { day, reference: "{number}", description: goods[rng.below(goods.size)], amount }
+  wait = if rng.chance(0.2) { rng.between(30, 250) } else { rng.between(2, 20) }
+  @add(entry, day + wait, "CHQ 000{number}")
+}
+
+fn Year.add(edit self, entry: Event, clears: Int, at_bank: Str) {
+  @cashbook.push(entry)
+  @clears.push(clears)
+  @bank.push(Event { day: clears, description: at_bank, amount: entry.amount })
+}
+
+pub fn date(day: Int) -> Date { Date.from_day_number(20_454 + day) }
+
+// Both records open at 5,000.00. An event's line is its position plus 3.
+pub fn csv_of(events: [Event]) -> Text {
+  var text = "date,reference,description,amount,balance\n{date(0)},,,,5000\n", balance: Money = 5000
+  for event in events {
+    balance += event.amount
+    text.add("{date(event.day)},{event.reference},{event.description},{event.amount},{balance}\n")
+  }
+
+  text
+}
