@@ -1,0 +1,115 @@
+// Reads the printed report back, and checks it against records that are generated to be confusing.
+import ./money { Money }
+import ./records { File }
+import ./rows { Place, Row }
+
+// There are few of each, so that lines often pair, batch, repeat and correct each other.
+table Words  | text: Str {
+  fee        | "Hut fee Ann"
+  deposit    | "Deposit"
+  cheque     | "Cheque 104"
+  charge     | "Bank charge"
+  correction | "Correction Ann"
+  reversal   | "Cancel cheque 104"
+}
+
+table Figure | cents: Int {
+  nine       | 900
+  small      | 4500
+  swapped    | 5400
+  double     | 9000
+  both       | 9900
+}
+
+table Day    | month: Int | day: Int {
+  new_year   | 1          | 1
+  late_jan   | 1          | 30
+  end_of_jan | 1          | 31
+  first_feb  | 2          | 1
+  end_of_feb | 2          | 28
+  end_of_may | 5          | 31
+}
+
+data Written { day: Day, words: Words, figure: Figure, is_payment: Bool, slip: Figure? }
+
+fn file_of(name: Str, opening: Money, lines: [Written], has_slips: Bool) -> File {
+  var written: List<Row> = [
+    Row { place: Place { file: name, line: 1 }, date: date_of(:new_year), balance: opening },
+  ]
+  var balance = opening
+  for at, line in lines.sorted_by(line => Int(line.day)) {
+    amount = Money.units(if line.is_payment { -line.figure.cents } else { line.figure.cents })
+    balance += amount
+    if has_slips and line.slip is some(slip) { balance += Money.units(slip.cents - 4950) }
+    place = Place { file: name, line: at + 2 }
+    written.push(Row {
+      place,
+      date: date_of(line.day),
+      description: line.words.text,
+      amount,
+      balance,
+    })
+  }
+
+  File { name, rows: written }
+}
+
+fn date_of(day: Day) -> Date {
+  Date.of(2026, day.month, day.day) else panic("those are dates")
+}
+
+fn last_balance(record: [Row], end: Date) -> Money? {
+  record.last_where(row => row.date <= end)?.balance
+}
+
+fn figure_in(line: Str) -> Money {
+  word = line.words().first_where(word => word.contains(".")) else panic("the line has a figure")
+  money.parse(word) else panic("that's an amount")
+}
+
+// The lines from a month's cashbook balance to its bank balance, without the sections' titles.
+fn month_lines(text: Str, end: Date) -> List<Text> {
+  lines = text.lines()
+  first = lines.find_where(line => line.starts_with("Cashbook balance at {end}"))
+    else panic("every month is there")
+  last = lines.find_where(line => line.starts_with("Bank balance at {end}"))
+    else panic("every month is there")
+  lines[first..last + 1].filter(line => line.contains(".")).map(line => Text(line))
+}
+
+// An item's line without its notes or its padding.
+fn identity(line: Str) -> Text {
+  words = line.words().list()
+  place = words.find_where(word => word.contains(":")) else panic("an item has a place")
+  words[..place + 1].join(" ")
+}
+
+test "the printed months add up, and carry each item until it clears" (
+  entries: List<Written>,
+  lines: List<Written>,
+  opening: Figure,
+) {
+  cashbook = records.cashbook(file_of("book", Money.units(opening.cents), entries, true))
+  bank = records.bank([file_of("bank", 45, lines, false)])
+  found = analysis.of(cashbook, bank)
+  var printed = List<u8>(), carried = List<Text>()
+  write(found, true, piece => printed.extend(piece))
+  text = printed.utf8_lossy()
+  for month in found.period.months {
+    end = month.last_day()
+    column = month_lines(text, end)
+    listed = column[1..column.size - 1]
+    expect figure_in(column[0]) == last_balance(cashbook.rows, end)
+    expect figure_in(column[column.size - 1]) == last_balance(bank.rows, end)
+    expect figure_in(column[0]) + listed.sum(line => figure_in(line))
+      == figure_in(column[column.size - 1])
+
+    still_due = carried.filter(line => not line.contains("clears {month}"))
+    expect listed.filter(line => line.contains("brought forward")).map(line => identity(line))
+      == still_due.map(line => identity(line))
+
+    // An item that's under suspicion never clears.
+    expect not listed.any(line => line.contains("clears") and line.contains("see suggestion"))
+    carried = listed
+  }
+}
