@@ -1,5 +1,6 @@
 // What a row's reference and description say about it.
 import unicode
+import ./money { Money }
 import ./rows { Row }
 
 // A number is kept as its digits with no leading zeros, so "CHQ 000104" and "104" are the same.
@@ -44,7 +45,7 @@ pub fn of(row: Row) -> Clues {
   words = words_in(row.description)
   reference_words = words_in(row.reference)
   cheque = cheque_number(reference_words) else cheque_number(words)
-  is_charge = describes_charge(words)
+  is_charge = describes_charge(words, row.amount)
   var references = List<Text>()
   if number_in(row.reference) is some(number) { references.push(number) }
   if cheque is some(number) { references.push_unique(number) }
@@ -103,12 +104,12 @@ fn is_name(word: Str) -> Bool {
     and not correction_words.has(word)
 }
 
-// "Account fee" and "Charges" are the bank's, but "Hut fee" isn't.
-fn describes_charge(words: [Text]) -> Bool {
+// "Account fee" and "Charges" are the bank's, but "Hut fee" and "Fees banked" aren't.
+fn describes_charge(words: [Text], amount: Money) -> Bool {
   if words.has("interest") { return true }
-  if words.has("hut") or not words.any(word => charge_words.has(word)) { return false }
-  words.any(word => bank_words.has(word))
-    or words.all(word => charge_words.has(word) or not is_name(word))
+  at = words.find_where(word => charge_words.has(word)) else return false
+  if amount > 0 or words.has("hut") { return false }
+  at == 0 or bank_words.has(words[at - 1]) or words[0] == "bank"
 }
 
 // The refund for a canceled booking is a real payment.

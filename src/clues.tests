@@ -1,9 +1,9 @@
 import ./dates
 import ./rows { Place }
 
-fn clues(reference: Str, description: Str) -> Clues {
+fn clues(reference: Str, description: Str, amount: Money = -5) -> Clues {
   date = dates.parse("2026-01-01", none)
-  of(Row { place: Place { file: "", line: 1 }, date, reference, description })
+  of(Row { place: Place { file: "", line: 1 }, date, reference, description, amount })
 }
 
 test "a reference is found however it's written" {
@@ -35,6 +35,8 @@ test "a bank's charges are told from other fees" {
     each("MONTHLY ACCOUNT FEE", "Bank charges Q1", "FEE", "Gross interest"),
   ).is_charge
   expect not clues("", each("Hut fee", "Federation fee", "Bank deposit", "")).is_charge
+  expect not clues("", each("Club fee", "CARD CAMPSITE FEE")).is_charge
+  expect not clues("", each("FEES", "CASH FEES BANKED"), 60).is_charge
 }
 
 test "any words can be read" (reference: Text, description: Text) {

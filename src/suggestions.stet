@@ -5,6 +5,7 @@ import ./miscopy { Mistake }
 import ./money { Money }
 import ./pairs
 import ./pool { Candidate, Pool, dated, total_effect }
+import ./takings
 
 // What's suspected of a suggestion's subject. Unless noted, an amount is what the entry should have
 // been for.
@@ -189,10 +190,11 @@ fn Leftovers.test_openings(edit self) {
 
 fn Leftovers.test_equal_amounts(edit self) {
   by_cents = @pool.entries(:cashbook).group_by(entry => entry.amount.units)
-  for line in @pool.entries(:bank).filter(line => not line.clues.is_charge) {
+  for line in @pool.entries(:bank) {
     same_amount = by_cents.get(line.amount.units) else continue
     open = same_amount.filter(entry => @pool.is_open(entry))
     entry = open.min_by(entry => pairs.distance(entry, line)) else continue
+    if line.clues.is_charge and pairs.distance(entry, line) > takings.lag_days { continue }
     @add(:same_amount, [entry, line])
   }
 }

@@ -99,7 +99,7 @@ test "a deposit that doesn't add up isn't forced to" {
 
 test "a miscopied cheque number" {
   expect advice(["01-05,140,Rope,-80"], ["01-09,,CHQ 104,-80"])
-    == ["If these are the same, mend the date or the reference at cashbook:3."]
+    == ["If these are the same, mend the date, reference or words at cashbook:3."]
 }
 
 test "money that should have reached the bank by now" {
@@ -108,4 +108,9 @@ test "money that should have reached the bank by now" {
   cheque = matching.run(samples.items_of(["01-05,104,Rope,-80"], []))
   expect find(cheque, samples.day("07-07")) == []
   expect find(cheque, samples.day("07-08")) is [Suggestion { finding: :overdue(184), .. }]
+}
+
+test "a charge that may be there under another name isn't to be entered again" {
+  expect advice(["01-31,,Barclays,-5"], ["01-31,,ACCOUNT FEE,-5"]) is [text]
+    and text.starts_with("If these are the same")
 }

@@ -32,7 +32,7 @@ pub fn advice(finding: Finding, subject: Item) -> Text {
       "{mistake.title}? {change} {show_signed(amount)}, and these add up to the deposit."
     :other_amount(amount) => "Same reference, different amount. {change} {show_signed(amount)}?"
     :entered_twice => "Entered twice? If so, remove or reverse {place(subject)}."
-    :same_amount => "If these are the same, mend the date or the reference at {place(subject)}."
+    :same_amount => "If these are the same, mend the date, reference or words at {place(subject)}."
     :from_before_opening =>
       "The openings differ by just these bank lines. If they're last year's, list them above the "
         + "cashbook's opening balance."
