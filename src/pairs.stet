@@ -51,7 +51,8 @@ pub fn could_be_same(entry: Candidate, line: Candidate) -> Bool {
     return false
   }
 
-  distance(entry, line) <= if line.clues.names.is_empty() { longest_days } else { 62 }
+  may_be_late = line.clues.names.is_empty() and entry.day <= line.day
+  distance(entry, line) <= if may_be_late { longest_days } else { 62 }
 }
 
 fn guess(edit pool: Pool, basis: Basis, within_days: Int, is_chosen: fn(Candidate) -> Bool) {

@@ -26,6 +26,10 @@ test "a late payment pairs by its amount, unless the bank names someone else" {
   expect matches(cashbook, ["11-20,,DD MUTUAL INSURANCE,-80"]) == []
 }
 
+test "a cheque doesn't clear months before it's written" {
+  expect matches(["06-05,,Rope,-80"], ["01-20,,CHEQUE,-80"]) == []
+}
+
 test "a charge pairs with its late entry, and not with stamps at the same price" {
   cashbook = ["01-31,,Stamps,-5", "12-31,,Bank charges,-5"]
   expect matches(cashbook, ["01-31,,ACCOUNT FEE,-5"]) == ["name: ACCOUNT FEE, Bank charges"]
