@@ -156,13 +156,23 @@ fn Leftovers.test_twins(edit self) {
     .group_by(entry => entry.amount.units)
   for entry in @pool.entries(:cashbook) {
     same_amount = by_cents.get(entry.amount.units) else panic("the entry itself is there")
+    same_reference = same_amount.filter(other => other.clues.shares_reference(entry.clues))
     twins = same_amount.filter(other => {
-      (other.id < entry.id or not @pool.is_open(other)) and miscopy.are_twins(entry, other)
+      (other.id < entry.id or not @pool.is_open(other))
+        and (miscopy.are_twins(entry, other) or is_only_repeat(entry, other, same_reference))
     })
 
     twin = twins.min_by(other => (other.day - entry.day).abs()) else continue
     @add(:entered_twice, [entry], [twin])
   }
+}
+
+// A reference that's used just twice is suspect however far apart the entries are. A standing
+// order's is used more often, and a paying-in slip's is shared by different people's fees.
+fn is_only_repeat(entry: Candidate, other: Candidate, same_reference: [Candidate]) -> Bool {
+  same_reference.size == 2
+    and same_reference.any(each => each.id == other.id)
+    and (entry.amount < 0 or entry.clues.words == other.clues.words)
 }
 
 // The openings often differ by last year's cheques, which then reach the bank with no entry.

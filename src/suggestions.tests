@@ -50,6 +50,13 @@ test "an entry made twice, whether or not the real one has cleared" {
   expect advice(cashbook, ["01-09,104,CHQ,-80"]) is [text] and text.starts_with("Entered twice?")
 }
 
+test "a payment entered again months later, under the same reference" {
+  expect advice(["01-05,104,Rope,-80", "03-06,104,Climbing gear,-80"], ["01-09,104,CHQ,-80"])
+    == ["Entered twice? If so, remove or reverse cashbook:4."]
+  rents = ["01-28,777,Rent,-80", "02-28,777,Rent,-80", "03-28,777,Rent,-80"]
+  expect advice(rents, rents[..2]) == []
+}
+
 test "two equal entries that both cleared are no mistake" {
   expect advice(["01-05,,Gas,-9", "01-05,,Gas,-9"], ["01-06,,GAS,-9", "01-06,,GAS,-9"]) == []
 }
