@@ -9,7 +9,12 @@ import ./takings { Takings, lag_days, latest_run }
 pub type Search = varied(Int) | run
 
 pub const sure_searches: List<Search> = [:varied(0), :varied(3)]
-pub const loose_searches: List<Search> = [:run, :varied(8), :varied(takings.any_cost)]
+
+pub const loose_searches: List<Search> = [
+  :run,
+  :varied(takings.moderate_cost),
+  :varied(takings.any_cost),
+]
 
 // Matches entries that share a reference, such as a paying-in slip's number, with their total.
 pub fn by_reference(edit pool: Pool) {

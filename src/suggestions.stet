@@ -18,6 +18,7 @@ pub type Finding =
   | from_before_opening     // bank lines that add up to the difference in the openings
   | openings_differ(Money)  // by how much the bank's is higher
   | deposit_differs(Money)  // the total of the receipts that were waiting
+  | maybe_batch             // receipts that add up to a credit which doesn't look like a deposit
   | not_entered
   | slip
   | overdue(Int)  // the days from the entry to the statements' end
@@ -51,6 +52,7 @@ pub fn find(matched: Pool, last_day: Int) -> List<Suggestion> {
   leftovers.test_twins()
   leftovers.test_openings()
   leftovers.test_equal_amounts()
+  leftovers.test_other_credits()
   leftovers.advise_on_rest(last_day)
   leftovers.found
 }
@@ -206,6 +208,15 @@ fn Leftovers.test_equal_amounts(edit self) {
     entry = open.min_by(entry => pairs.distance(entry, line)) else continue
     if line.clues.is_charge and pairs.distance(entry, line) > takings.lag_days { continue }
     @add(:same_amount, [entry, line])
+  }
+}
+
+fn Leftovers.test_other_credits(edit self) {
+  for line in @pool.entries(:bank)
+      .filter(line => batches.is_credit(line) and not batches.is_deposit(line)) {
+    waiting = batches.takings_for(@pool, line)
+    batch = waiting.batches(takings.moderate_cost).get(line.amount) else continue
+    @add(:maybe_batch, [line] + waiting.members(batch))
   }
 }
 

@@ -121,3 +121,8 @@ test "a charge that may be there under another name isn't to be entered again" {
   expect advice(["01-31,,Barclays,-5"], ["01-31,,ACCOUNT FEE,-5"]) is [text]
     and text.starts_with("If these are the same")
 }
+
+test "fees that add up to a named credit are pointed out before it's entered again" {
+  expect advice(["03-01,,A,20", "03-02,,B,400", "03-03,,C,30"], ["03-20,,WARDEN,50"])
+    == ["Banked together? If so, give these the same reference. If not, enter +50.00."]
+}

@@ -21,6 +21,7 @@ const max_varied = 16
 
 const likely = 1
 const unlikely = 4
+pub const moderate_cost = 2 * unlikely
 pub const any_cost = max_varied * unlikely
 
 // `cost` is for leaving out a usual receipt, or for adding another.

@@ -38,6 +38,7 @@ pub fn advice(finding: Finding, subject: Item) -> Text {
         + "cashbook's opening balance."
     :openings_differ(difference) => "The bank opens {above_or_below(difference)} the cashbook. Look for the cause in last year's records."
     :deposit_differs(waiting) => "The deposit is {above_or_below(subject.amount - waiting)} the receipts before it. Check its paying-in slip."
+    :maybe_batch => "Banked together? If so, give these the same reference. If not, enter {show_signed(subject.amount)}."
     :not_entered =>
       "Not in the cashbook. If the bank is right, enter {show_signed(subject.amount)}."
     :slip => slip_advice(subject)
