@@ -1,5 +1,6 @@
-// Matches the treasurer's own correcting entries, and the bank's, with what they put right. Only a
-// line that calls itself a correction counts, since a fee and a payment may cancel out by chance.
+// Matches the treasurer's own correcting entries, and the bank's, with what they put right. A fee
+// and a payment may cancel out by chance, so it takes a word such as "reversal", or a shared
+// number.
 import ./batches
 import ./miscopy
 import ./pairs
@@ -20,6 +21,20 @@ pub fn apply(edit pool: Pool, evidence: Evidence) {
         else continue
       pool.settle(:correction, targets + [correction])
     }
+  }
+}
+
+// A payment that's entered back in under its own number needs no word to say so.
+pub fn written_back(edit pool: Pool) {
+  entries = pool.entries(:cashbook)
+  by_cents = entries.group_by(entry => entry.amount.units)
+  for receipt in entries.filter(entry => entry.amount > 0) {
+    payments = by_cents.get(-receipt.amount.units) else continue
+    payment = payments.last_where(each => {
+      each.id < receipt.id and pool.is_open(each) and each.clues.shares_reference(receipt.clues)
+    }) else continue
+
+    pool.settle(:correction, [payment, receipt])
   }
 }
 

@@ -11,6 +11,11 @@ test "a fee and a payment that merely cancel out both stay outstanding" {
     == []
 }
 
+test "a payment is written back under its own number" {
+  expect matches(["01-05,104,Rope,-80", "08-01,104,Never sent,80"], [])
+    == ["correction: Rope, Never sent"]
+}
+
 test "canceling one cheque doesn't cancel another" {
   expect matches(["01-05,104,Rope,-80", "08-01,,Cancel cheque 105,80"], []) == []
 }

@@ -35,6 +35,7 @@ pub fn run(all_items: [Item]) -> Pool {
   pairs.by_date(edit pool, near_days, _ => true)
   pairs.by_name(edit pool, pairs.any_distance)
   corrections.apply(edit pool, :amount_only)
+  corrections.written_back(edit pool)
 
   batches.charges(edit pool)
   batches.deposits(edit pool, [:run], is_credit)
