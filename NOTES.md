@@ -7,6 +7,9 @@
 - **What if a statement's own running balance doesn't add up?** A line or a statement must be
   missing or mistyped, so the run is refused, with the place and the amount. A slip in the
   cashbook's running balance is listed as an item instead.
+- **What counts as "corrected"?** An edit to the cashbook, or a later entry whose description calls
+  it a correction, a reversal or the like, or which takes back a payment under its own number. Two
+  entries that merely cancel out stay outstanding.
 
 ## Rules that must always hold
 1. Each month's two balances differ by exactly the listed items, to the cent.
@@ -16,3 +19,27 @@
 5. No balancing entry is invented: every listed item comes from a line of my files.
 6. The balances are the ones in my records, and every wrong running balance is pointed out.
 7. My files are never changed.
+
+## Other rules
+- The report runs from the first statement line or cashbook balance to the last date in either
+  record. A month that one record doesn't reach says so.
+- Rows count by their dates, and running balances are checked in the order of the rows. So with a
+  late entry, a month's cashbook balance may not be one that's written down.
+- A record's first written balance is taken as right. A later slip is listed once, where it was made.
+- A file whose dates only run backward is read from the bottom up. Statements may not overlap.
+- If one record begins earlier, its first lines may account for the difference in the openings.
+- Equal amounts pair at any distance if they share a reference number or a name. Otherwise they pair
+  within 62 days, or 366 if the bank's line is later and names nobody, and past 31 days the pair is
+  marked "check". Days by which the bank is earlier count double.
+- Different cheque numbers never pair, and a bank charge doesn't pair with a named purchase.
+- A deposit is first taken to hold the receipts since the last one, give or take three days. Failing
+  that, it's any unbroken run of receipts, or a batch that varies up to 16 of them, marked "check".
+  A credit that names someone gets no such batch, but a suggestion.
+- Several bank charges may be entered as one.
+- An entry may be "entered twice" if another for the same amount has the same names within 21 days,
+  the same words on the same day, or a reference that only those two have.
+- A payment is called overdue after 183 days, and a receipt after 31.
+- Headings, and the words for cheques, deposits, charges and corrections, are English.
+- An amount has to be below ten billion, and a two-digit year is in the 2000s.
+- What can be read two ways is refused: 1.234, a negative figure under In or Out, and Debit and
+  Credit as a cashbook's headings.
