@@ -96,7 +96,6 @@ pub fn Ledger.clear(edit self, ids: [Int]) -> Bool {
   day = ids.map(id => Int(@lines[id].item.day)).max() else panic("there's at least one item")
   spec before = @lines
   for done, id in ids {
-    invariant @lines.size == before.size
     invariant every other in 0..before.size {
       @lines[other]
         == if ids[..done].has(other) {
