@@ -112,3 +112,15 @@ test "a reader that goes away ends the tool with 141" with scenarios {
     expect process.wait_for_exit(1m) == 141
   })
 }
+
+test "the member who hasn't paid is the one who's listed" with scenarios {
+  cashbook = ["01-10,,Subs Ben Adams,30,1030", "01-12,,Subs Emma Brook,30,1060"]
+  with_records(cashbook, ["01-12,,FPI B ADAMS SUBS,30,1030"], () => {
+    expect run_command("book bank").stdout.contains("""
+      Cashbook balance at 2026-01-31   1,060.00
+        Receipts not yet banked
+          2026-01-12  Subs Emma Brook    -30.00  book:4
+      Bank balance at 2026-01-31       1,030.00
+      """)
+  })
+}

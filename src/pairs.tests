@@ -43,3 +43,31 @@ test "a miscopied cheque doesn't take another payment's place" {
   cashbook = ["01-05,104,Rope,-54", "01-06,,Gas,-45"]
   expect matches(cashbook, ["01-07,,CHQ 104,-45"]) == []
 }
+
+test "of two entries, the one that shares more names takes the bank line" {
+  cashbook = [
+    "01-05,,Skye trip Ben Adams,80",
+    "01-08,,Skye trip Emma Brook,80",
+    "01-09,,Hut fee Clare Dunne,45",
+    "01-20,,Skye trip Hugh Clark,80",
+  ]
+
+  expect matches(cashbook, ["01-08,,FPI B ADAMS SKYE TRIP,80", "01-14,,COUNTER CREDIT,125"]) == [
+    "name: Skye trip Ben Adams, FPI B ADAMS SKYE TRIP",
+    "batch: Skye trip Emma Brook, Hut fee Clare Dunne, COUNTER CREDIT",
+  ]
+}
+
+test "of two bank lines, the one that shares more names takes the entry" {
+  bank = ["01-10,,FPI E BROOK DINNER,42", "01-13,,FPI B ADAMS DINNER,42"]
+  expect matches(["01-10,,Dinner Ben Adams,42"], bank)
+    == ["name: Dinner Ben Adams, FPI B ADAMS DINNER"]
+}
+
+test "a transfer that wasn't entered doesn't take another member's cash subs" {
+  subs = each("Sub", "Subs", "Subscription", "Subscriptions", "Membership")
+  cashbook = ["01-10,,{subs} Emma Brook,30", "01-11,,Hut fee Clare Dunne,45"]
+  bank = ["01-10,,FPI K HAAS {subs.upper_ascii()},30", "01-15,,COUNTER CREDIT,75"]
+  expect matches(cashbook, bank)
+    == ["batch: {subs} Emma Brook, Hut fee Clare Dunne, COUNTER CREDIT"]
+}
