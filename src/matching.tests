@@ -1,3 +1,7 @@
+import random { Rng }
+import ./club_year
+import ./money { Money }
+import ./records
 import ./samples
 
 fn unmatched(cashbook: [Str], bank: [Str]) -> List<Text> {
@@ -14,4 +18,109 @@ test "either record may begin earlier than the other" {
   longer = ["01-10,,Gift,30", "01-20,,Gas,-10", "02-05,,Rope,-80"]
   shorter = ["02-01,,Opening balance,1020", "02-05,,Rope,-80"]
   expect unmatched(longer, shorter) == [] and unmatched(shorter, longer) == []
+}
+
+// A made-up line of either record. `names` are the words of its description that count as names.
+data Written { side: Side, day: Int, amount: Int, names: List<Text>, other_words: Text = "" }
+
+// Returns the matches of entries, each with its basis, and the lines that are left outstanding.
+fn outcome(written: [Written]) -> (List<(Text, List<Written>)>, List<Written>) {
+  by_day = written.sorted_by(line => line.day)
+  cashbook = by_day.filter(line => line.side == :cashbook)
+  bank = by_day.filter(line => line.side == :bank)
+  all_items = items.of(record(cashbook, :cashbook), record(bank, :bank))
+  pool = run(all_items)
+  var sources = Map<Int, Written>()
+  for id, item in all_items {
+    lines = if item.side == :bank { bank } else { cashbook }
+    if item.kind == :entry { sources[id] = lines[item.row.place.line - 3] }
+  }
+
+  (
+    pool.matches.map(
+      found => (Text(found.basis.name), found.ids.filter_map(id => sources.get(id)))
+    ),
+    pool.all.filter(each => pool.is_open(each)).filter_map(each => sources.get(each.id)),
+  )
+}
+
+fn record(lines: [Written], side: Side) -> records.Record {
+  text = club_year.csv_of(lines.map(line => club_year.Event {
+    day: line.day,
+    description: "{line.other_words} {line.names.join(" ")}",
+    amount: Money(line.amount),
+  }))
+
+  records.cashbook(records.File { name: side.name, rows: rows.read(side.name, text, side, none) })
+}
+
+// There are few words and amounts, so that many lines could take each other's places.
+fn confusing_line(edit rng: Rng) -> Written {
+  names: List<Text> = ["Ben", "Adams", "Brook", "Skye", "Dinner"]
+  other_words = ["", "Hut fee", "Subs", "Membership", "Deposit", "Corrected"]
+  Written {
+    side: if rng.chance(0.5) { :cashbook } else { :bank },
+    day: rng.below(45),
+    amount: [30, 30, 30, 60, -30][rng.below(5)],
+    names: rng.sample(names, rng.below(5)),
+    other_words: other_words[rng.below(other_words.size)],
+  }
+}
+
+fn names_shared(a: Written, b: Written) -> Int { a.names.count(name => b.names.has(name)) }
+
+// Days by which the bank is earlier count double.
+fn days_apart(a: Written, b: Written) -> Int {
+  bank_lag = if a.side == :bank { a.day - b.day } else { b.day - a.day }
+  max(bank_lag, -2 * bank_lag)
+}
+
+test "nothing outstanding within 31 days fits better than the line that paired by name" {
+  var rng = random.new(each(0..2000)), written = List<Written>()
+  for _ in 0..rng.between(3, 12) { written.push(confusing_line(edit rng)) }
+  (matches, outstanding) = outcome(written)
+  for (basis, pair) in matches {
+    if basis != "name" { continue }
+    expect names_shared(pair[0], pair[1]) > 0
+    for rival in outstanding {
+      (replaced, other) = if rival.side == pair[0].side {
+        (pair[0], pair[1])
+      } else {
+        (pair[1], pair[0])
+      }
+
+      if rival.amount != other.amount or days_apart(rival, other) > 31 { continue }
+      expect names_shared(rival, other) <= names_shared(replaced, other)
+
+      // With equally many names the nearer date wins, but a correcting entry waits its turn.
+      is_correction = rival.side == :cashbook and rival.other_words == "Corrected"
+      if names_shared(rival, other) == names_shared(replaced, other) and not is_correction {
+        expect days_apart(rival, other) >= days_apart(replaced, other)
+      }
+    }
+  }
+}
+
+test "whatever everyone pays for, only those who haven't paid are left outstanding" {
+  var rng = random.new(each(0..100)), written = List<Written>(), unpaid = List<Written>()
+  purpose = each("Subs", "Dinner", "Skye trip")
+  for member in ["Adams", "Brook", "Clark", "Dunne", "Evans", "Fox"] {
+    entry = Written {
+      side: :cashbook,
+      day: 15 + rng.below(15),
+      amount: 30,
+      names: [member],
+      other_words: if rng.chance(0.1) { "{purpose} (unpaid last year)" } else { purpose },
+    }
+
+    written.push(entry)
+    if rng.chance(0.4) {
+      unpaid.push(entry)
+    } else {
+      day = entry.day + rng.between(-15, 31)
+      written.push(Written { ..entry, side: :bank, day, other_words: purpose })
+    }
+  }
+
+  expect outcome(written).1 == unpaid.sorted_by(entry => entry.day)
 }
