@@ -28,6 +28,8 @@
 - A record's first written balance is taken as right. A later slip is listed once, where it was made.
 - A file whose dates only run backward is read from the bottom up. Statements may not overlap.
 - If one record begins earlier, its first lines may account for the difference in the openings.
+- Words that many rows have aren't names: "hut", "fee", "sub", "subs", "subscription",
+  "subscriptions", "membership" and the like.
 - Equal amounts pair at any distance if they share a reference number or a name. Otherwise they pair
   within 62 days, or 366 if the bank's line is later and names nobody, and past 31 days the pair is
   marked "check". Days by which the bank is earlier count double.

@@ -36,7 +36,8 @@ const bank_words = set_of(
 const common_words = set_of(
   "and the for from ltd inc ref number hut fee fees night nights club member members cash card "
     + "bank payment payments paid paying receipt deposit deposits banked credit debit direct "
-    + "transfer tfr standing order online faster bacs giro counter branch presented cleared"
+    + "transfer tfr standing order online faster bacs giro counter branch presented cleared "
+    + "sub subs subscription subscriptions membership"
 )
 
 fn set_of(words: Str) -> Set<Text> { Set.of(words.words().map(word => Text(word))) }
