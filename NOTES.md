@@ -33,6 +33,8 @@
 - Equal amounts pair at any distance if they share a reference number or a name. Otherwise they pair
   within 62 days, or 366 if the bank's line is later and names nobody, and past 31 days the pair is
   marked "check". Days by which the bank is earlier count double.
+- Within 31 days, a shared reference comes first, then the pair that shares the most names, and then
+  the nearest. Further apart, the date comes before the number of names.
 - Different cheque numbers never pair, and a bank charge doesn't pair with a named purchase.
 - A deposit is first taken to hold the receipts since the last one, give or take three days. Failing
   that, it's any unbroken run of receipts, or a batch that varies up to 16 of them, marked "check".

@@ -17,7 +17,7 @@ pub fn run(all_items: [Item]) -> Pool {
   pool.set_aside(waiting)
   pairs.by_reference(edit pool)
   batches.by_reference(edit pool)
-  pairs.by_name(edit pool, near_days)
+  pairs.by_most_names(edit pool)
 
   // Deposits go before pairs by date, which could take one fee out of the middle of a batch.
   batches.deposits_in_order(edit pool)
@@ -28,12 +28,12 @@ pub fn run(all_items: [Item]) -> Pool {
   pool.put_back(waiting)
   corrections.apply(edit pool, :reference_or_name)
   pairs.by_reference(edit pool)
-  pairs.by_name(edit pool, near_days)
+  pairs.by_most_names(edit pool)
 
   batches.deposits(edit pool, sure_searches + loose_searches, is_deposit)
   batches.deposits(edit pool, sure_searches, is_credit)
   pairs.by_date(edit pool, near_days, _ => true)
-  pairs.by_name(edit pool, pairs.any_distance)
+  pairs.by_name(edit pool)
   corrections.apply(edit pool, :amount_only)
   corrections.written_back(edit pool)
 

@@ -3,7 +3,7 @@ import ./miscopy
 import ./pool { Basis, Candidate, Pool, dated }
 
 // This is more days than lie between any two dates.
-pub const any_distance = 10_000_000
+const any_distance = 10_000_000
 
 // Within this distance, an equal amount is taken as evidence enough.
 pub const near_days = 31
@@ -33,8 +33,61 @@ pub fn by_reference(edit pool: Pool) {
   )
 }
 
-pub fn by_name(edit pool: Pool, within_days: Int) {
-  pair(edit pool, :name, within_days, (entry, line) => entry.clues.shared_names(line.clues) > 0)
+// Pairs the lines that are near in date and share a name. A word such as "dinner" counts as a name
+// and may be on everyone's line, so the pairs that share the most names go first.
+pub fn by_most_names(edit pool: Pool) {
+  entries = pool.entries(:cashbook)
+  by_cents = entries.group_by(entry => entry.amount.units)
+  lines = with_most_shared(pool.entries(:bank), entries)
+  var found = List<(Candidate, Candidate)>()
+  for wanted in reverse 1..=(lines.map(((_, most)) => most).max() else 0) {
+    hopeful = lines.filter(((_, most)) => most >= wanted)
+    for days in 0..=near_days {
+      for (line, _) in hopeful {
+        if not pool.is_open(line) { continue }
+        same_amount = by_cents.get(line.amount.units) else panic("it shares a name with one")
+        entry = at_distance(same_amount, line, days)
+            .first_where(entry => { pool.is_open(entry) and near_names(entry, line) >= wanted })
+          else continue
+
+        pool.set_aside([entry, line])
+        found.push((entry, line))
+      }
+    }
+  }
+
+  // The report lists a day's matches as they're settled, so these go in the order that `pair` has.
+  found.sort_by(
+    ((entry, line)) => (distances.count(limit => limit < distance(entry, line)), line.id)
+  )
+  for (entry, line) in found { pool.settle(:name, [entry, line]) }
+}
+
+// How many names two lines share, or 0 if they're too far apart or are different cheques.
+pub fn near_names(entry: Candidate, line: Candidate) -> Int {
+  if distance(entry, line) > near_days or are_different_cheques(entry, line) { return 0 }
+  entry.clues.shared_names(line.clues)
+}
+
+// Each line, with a bound on the names that it shares with any one entry of its amount.
+fn with_most_shared(lines: [Candidate], entries: [Candidate]) -> List<(Candidate, Int)> {
+  entered = Set.of(
+    entries.flat_map(entry => entry.clues.names.map(name => (entry.amount.units, Text(name))))
+  )
+  lines.map(
+    line => (line, line.clues.names.count(name => entered.has((line.amount.units, Text(name)))))
+  )
+}
+
+fn at_distance(entries: [Candidate], line: Candidate, days: Int) -> List<Candidate> {
+  before = dated(entries, line.day - days, line.day - days)
+  if days == 0 or days % 2 == 1 { return before }
+  before + dated(entries, line.day + days / 2, line.day + days / 2)
+}
+
+// Pairs what's left that shares a name, however far apart, nearest first.
+pub fn by_name(edit pool: Pool) {
+  pair(edit pool, :name, any_distance, (entry, line) => entry.clues.shared_names(line.clues) > 0)
 }
 
 pub fn by_date(edit pool: Pool, within_days: Int, is_chosen: fn(Candidate) -> Bool) {

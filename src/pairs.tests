@@ -71,3 +71,26 @@ test "a transfer that wasn't entered doesn't take another member's cash subs" {
   expect matches(cashbook, bank)
     == ["batch: {subs} Emma Brook, Hut fee Clare Dunne, COUNTER CREDIT"]
 }
+
+test "more names win for 31 days, and days by which the bank is earlier count double" {
+  (day, winner) =
+    each(("03-01", "Adams"), ("02-28", "Brook"), ("04-16", "Adams"), ("04-17", "Brook"))
+  cashbook = ["{day},,Dinner Adams,42", "04-01,,Dinner Brook,42"].sorted()
+  expect matches(cashbook.map(line => line[..]), ["04-01,,ADAMS DINNER,42"]) is [only]
+    and only.contains(winner)
+}
+
+test "a reference comes before any number of names" {
+  cashbook = ["01-02,7041,Dinner,42", "01-10,,Dinner Ben Adams,42"]
+  expect matches(cashbook, ["01-10,7041,BEN ADAMS DINNER,42"])
+    == ["reference: Dinner, BEN ADAMS DINNER"]
+}
+
+test "with equally many names, the nearer date wins" {
+  bank = ["01-10,,ADAMS 1,42", "01-12,,ADAMS 2,42"]
+  expect matches(["01-20,,Adams,42"], bank) == ["name: ADAMS 2, Adams"]
+}
+
+test "different cheques don't pair, however many names they share" {
+  expect matches(["01-05,101,Alpine Sports,-80"], ["01-06,,CHQ 102 ALPINE SPORTS,-80"]) == []
+}
