@@ -19,6 +19,8 @@
 5. No balancing entry is invented: every listed item comes from a line of my files.
 6. The balances are the ones in my records, and every wrong running balance is pointed out.
 7. My files are never changed.
+8. When two lines pair by name, no outstanding line that could have taken the place of either,
+   within 31 days, shares more names with the other.
 
 ## Other rules
 - The report runs from the first statement line or cashbook balance to the last date in either
@@ -35,6 +37,8 @@
   marked "check". Days by which the bank is earlier count double.
 - Within 31 days, a shared reference comes first, then the pair that shares the most names, and then
   the nearest. Further apart, the date comes before the number of names.
+- An entry with a word such as "correction" or "unpaid" is first tried as a correction. If it's
+  none, it takes a bank line from another entry if it shares more names with that line.
 - Different cheque numbers never pair, and a bank charge doesn't pair with a named purchase.
 - A deposit is first taken to hold the receipts since the last one, give or take three days. Failing
   that, it's any unbroken run of receipts, or a batch that varies up to 16 of them, marked "check".

@@ -64,3 +64,22 @@ test "a member's cheque bounces in both records" {
   expect matches(cashbook, ["01-07,,DEPOSIT,20", "01-15,,UNPAID,-20"])
     == ["near: Ann, DEPOSIT", "near: UNPAID, Ann's cheque returned"]
 }
+
+test "an entry that corrects nothing keeps its bank line from one that shares fewer names" {
+  purpose = each("Subs", "Dinner")
+  cashbook = ["01-10,,{purpose} Adams (unpaid last year),30", "01-12,,{purpose} Brook,30"]
+  expect matches(cashbook, ["01-12,,ADAMS {purpose},30"])
+    == ["name: {purpose} Adams (unpaid last year), ADAMS {purpose}"]
+}
+
+test "the entry that gives way may take another bank line in turn" {
+  cashbook = ["01-10,,Unpaid dinner Ben Adams,30", "01-12,,Dinner Ann Adams,30", "01-20,,Dinner,30"]
+  expect matches(cashbook, ["01-12,,BEN ADAMS DINNER,30", "01-20,,A ADAMS DINNER,30"])
+    == ["name: Unpaid dinner Ben Adams, BEN ADAMS DINNER", "name: Dinner Ann Adams, A ADAMS DINNER"]
+}
+
+test "a reversal doesn't take the bank line, however many names they share" {
+  cashbook = ["01-05,,Alpine,45", "01-08,,Alpine,-45", "01-09,,Reversal Alpine Sports,-45"]
+  expect matches(cashbook, ["01-09,,ALPINE SPORTS,-45"])
+    == ["name: Alpine, ALPINE SPORTS", "correction: Alpine, Reversal Alpine Sports"]
+}

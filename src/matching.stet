@@ -27,6 +27,7 @@ pub fn run(all_items: [Item]) -> Pool {
 
   pool.put_back(waiting)
   corrections.apply(edit pool, :reference_or_name)
+  pairs.reopen_for(edit pool, waiting.filter(entry => pool.is_open(entry)))
   pairs.by_reference(edit pool)
   pairs.by_most_names(edit pool)
 

@@ -85,6 +85,24 @@ fn at_distance(entries: [Candidate], line: Candidate, days: Int) -> List<Candida
   before + dated(entries, line.day + days / 2, line.day + days / 2)
 }
 
+// Undoes each pair by name or date whose bank line shares more names with an entry that was held
+// back. The entry that this frees may suit another line, so that amount's pairs by name all go too.
+pub fn reopen_for(edit pool: Pool, held_back: [Candidate]) {
+  var beaten = Set<Int>(), amounts = Set<Int>()
+  for found in pool.matches.filter(found => found.basis is :name | :near) {
+    (entry, line) = (pool.all[found.ids[0]], pool.all[found.ids[1]])
+    shared = near_names(entry, line)
+    if held_back.any(rival => rival.amount == line.amount and near_names(rival, line) > shared) {
+      beaten.add(entry.id)
+      amounts.add(entry.amount.units)
+    }
+  }
+
+  pool.reopen((basis, entry) => {
+    beaten.has(entry.id) or (basis == :name and amounts.has(entry.amount.units))
+  })
+}
+
 // Pairs what's left that shares a name, however far apart, nearest first.
 pub fn by_name(edit pool: Pool) {
   pair(edit pool, :name, any_distance, (entry, line) => entry.clues.shared_names(line.clues) > 0)

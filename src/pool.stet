@@ -70,6 +70,17 @@ pub fn Pool.settle(edit self, basis: Basis, members: [Candidate]) {
   @matches.push(Match { basis, ids: members.map(member => member.id) })
 }
 
+// Undoes the matches that are chosen, by their basis and their first member.
+pub fn Pool.reopen(edit self, is_chosen: fn(Basis, Candidate) -> Bool) {
+  for found in replace(edit @matches, []) {
+    if is_chosen(found.basis, @all[found.ids[0]]) {
+      for id in found.ids { @is_taken[id] = false }
+    } else {
+      @matches.push(found)
+    }
+  }
+}
+
 pub fn Candidate.effect(self) -> Money {
   if @side == :bank { @amount } else { -@amount }
 }
