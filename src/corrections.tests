@@ -83,3 +83,11 @@ test "a reversal doesn't take the bank line, however many names they share" {
   expect matches(cashbook, ["01-09,,ALPINE SPORTS,-45"])
     == ["name: Alpine, ALPINE SPORTS", "correction: Alpine, Reversal Alpine Sports"]
 }
+
+test "a corrected entry clears with its own member's bank line, however near another's is" {
+  own_day = each("01-01", "01-13", "02-10")
+  (reference, own) = each(("", "B ADAMS DINNER"), ("7041", "TFR"))
+  cashbook = ["01-10,7041,Dinner Ben Adams,40", "03-01,,Correction Ben Adams,2"]
+  bank = ["01-10,,E BROOK DINNER,42", "{own_day},{reference},{own},42"].sorted()
+  expect matches(cashbook, bank.map(line => line[..])) is [only] and only.contains(own)
+}
