@@ -36,7 +36,8 @@
   within 62 days, or 366 if the bank's line is later and names nobody, and past 31 days the pair is
   marked "check". Days by which the bank is earlier count double.
 - Within 31 days, a shared reference comes first, then the pair that shares the most names, and then
-  the nearest. Further apart, the date comes before the number of names.
+  the nearest. Further apart, the date comes before the number of names. An entry that a correction
+  brings to the bank's amount chooses its bank line in the same way.
 - An entry with a word such as "correction" or "unpaid" is first tried as a correction. If it's
   none, it takes a bank line from another entry if it shares more names with that line.
 - Different cheque numbers never pair, and a bank charge doesn't pair with a named purchase.

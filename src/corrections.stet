@@ -94,7 +94,12 @@ fn adjusted(pool: Pool, correction: Candidate, evidence: Evidence) -> List<Candi
           or (pairs.could_be_same(entry, line) and (is_miscopy or are_linked(entry, correction))))
     })
 
-    if fitting.min_by(line => pairs.distance(entry, line)) is some(line) { return [entry, line] }
+    best = fitting.min_by(line => {
+      shares_reference = entry.clues.shares_reference(line.clues)
+      (not shares_reference, -pairs.near_names(entry, line), pairs.distance(entry, line))
+    })
+
+    if best is some(line) { return [entry, line] }
   }
 
   none
