@@ -124,3 +124,99 @@ test "the member who hasn't paid is the one who's listed" with scenarios {
       """)
   })
 }
+
+test "a balance that's carried forward is no payment" with scenarios {
+  with_records([], ["01-09,,CARD ROPE SHOP,-50,950"], () => {
+    closing = each("Balance carried forward,,950,,", "Closing balance,,950,,", "Balance c/f,,,950,")
+    write_file(
+      "book",
+      """
+        Date,Details,In,Out,Amount,Balance
+        2026-01-01,Balance brought forward,1000.00,,,1000.00
+        2026-01-05,Rope,,50.00,,950.00
+        2026-01-31,{closing}
+        """,
+    )
+
+    expect run_command("book bank").stdout.contains("""
+      Cashbook balance at 2026-01-31  950.00
+      Bank balance at 2026-01-31      950.00
+      """)
+  })
+}
+
+test "a book may be ruled off to nothing, and opened again" with scenarios {
+  with_records([], ["01-09,,CARD ROPE SHOP,-50,950", "02-28,,Carried forward,950"], () => {
+    write_file(
+      "book",
+      """
+        Date,Details,In,Out,Balance
+        2026-01-01,Balance b/d,1000.00,,1000.00
+        2026-01-05,Rope,,50.00,950.00
+        2026-01-31,BALANCE C/D,,950.00,0.00
+        2026-02-01,b/d,950.00,,950.00
+        2026-02-20,Maps,,42.00,908.00
+        2026-02-28,Closing balance,,908.00,
+        """,
+    )
+
+    expect run_command("book bank").stdout.contains("""
+      Month    Cashbook    Bank  Difference  Items
+      2026-01    950.00  950.00        0.00      0
+      2026-02    908.00  950.00      +42.00      1
+
+      Suggested corrections: 0.
+      """)
+  })
+}
+
+test "a balance that's miscopied as it's carried forward is a slip" with scenarios {
+  with_records([], ["01-09,,CARD ROPE SHOP,-50,950"], () => {
+    write_file(
+      "book",
+      """
+        Date,Details,In,Out,Balance
+        2026-01-01,Opening balance,1000.00,,
+        2026-01-05,Rope,,50.00,
+        2026-01-31,Balance c/f,,905.00,
+        """,
+    )
+
+    expect run_command("book bank").stdout.contains("""
+      Cashbook balance at 2026-01-31             905.00
+        Slips in the cashbook's running balance
+          2026-01-31  Balance after Balance c/f  +45.00  book:4  see suggestion 1
+      Bank balance at 2026-01-31                 950.00
+
+      Suggested corrections
+        1. Swapped digits in the balance? book:4 has 905.00, but the sum is 950.00.
+      """)
+  })
+}
+
+test "both records may close overdrawn, and a booking carried forward is an entry" with scenarios {
+  cashbook = [
+    "01-05,,Roof repair,-1200",
+    "01-28,,Booking carried forward Ito,25",
+    "01-31,,Balance c/f,-175",
+  ]
+
+  with_records(cashbook, [], () => {
+    write_file(
+      "bank",
+      """
+        Date,Details,In,Out,Balance
+        2026-01-01,Opening balance,,,1000.00
+        2026-01-09,ROOF REPAIR,,1200.00,
+        2026-01-31,Closing balance,,200.00,
+        """,
+    )
+
+    expect run_command("book bank").stdout.contains("""
+      Cashbook balance at 2026-01-31               -175.00
+        Receipts not yet banked
+          2026-01-28  Booking carried forward Ito   -25.00  book:4
+      Bank balance at 2026-01-31                   -200.00
+      """)
+  })
+}
