@@ -55,7 +55,21 @@ type Header { positions: Map<Column, Int>, size: Int }
 
 type Cells { place: Place, by_column: Map<Column, Text> }
 
+spec fn only_states_balance(description: Str) -> Bool {
+  description.lower_ascii() is "opening balance" | "closing balance" | "brought forward"
+    | "brought down" | "b/f" | "b/d" | "carried forward" | "carried down" | "c/f" | "c/d"
+    | "balance brought forward" | "balance brought down" | "balance b/f" | "balance b/d"
+    | "balance carried forward" | "balance carried down" | "balance c/f" | "balance c/d"
+}
+
 pub fn read(file: Str, text: Str, side: Side, order: dates.Order?) -> List<Row> {
+  // A row that only states a balance is never a receipt or a payment.
+  claim if succeeds {
+    every row in result {
+      if only_states_balance(row.description) { row.amount == 0 and row.balance is not none }
+    }
+  }
+
   var reader = csv.reader(text, csv.guess_separator(text))
   var header: Header? = none, rows = List<Row>()
   while next_line(edit reader, file) {

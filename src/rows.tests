@@ -40,6 +40,64 @@ test "an opening balance is never taken for a receipt" {
   expect cashbook(text) is [Row { amount: 0, balance: some(50), .. }]
 }
 
+// Each way to describe a balance, and whether it's a closing one.
+fn each_balance_description() -> (Text, Bool) {
+  is_closing = each(false, true)
+  words = if is_closing {
+    each("closing balance", "carried forward", "carried down", "c/f", "c/d")
+  } else {
+    each("opening balance", "brought forward", "brought down", "b/f", "b/d")
+  }
+
+  prefix = if words.ends_with("balance") { "" } else { each("", "Balance ") }
+  (each("{prefix}{words}", "{prefix}{words}".upper_ascii()), is_closing)
+}
+
+fn row_of(side: Side, description: Str, figures: Str) -> Row {
+  read(
+    "file",
+    "date,details,in,out,amount,balance\n2026-01-31,{description},{figures}",
+    side,
+    none,
+  )[0]
+}
+
+test "every balance row states its figure, and only a cashbook is ruled off under Out" {
+  side = each(Side.all)
+  (description, is_closing) = each_balance_description()
+
+  // The cells under In, Out, Amount and Balance, what they usually state, and what they state in a
+  // cashbook's closing row.
+  for (figures, usual, ruled_off) in [
+    ("50,,,", 50, 50),
+    (",,50,", 50, 50),
+    (",,,50", 50, 50),
+    (",,-50,", -50, -50),
+    (",,,-50", -50, -50),
+    (",50,,", -50, 50),
+    (",50,,0.00", 0, 50),
+    (",0,,", 0, 0),
+    (",50,,70", 70, 70),
+    (",50,,-50", -50, -50),
+    ("20,50,,", -30, -30),
+    ("0,50,,", -50, -50),
+    ("50,,,0", 0, 0),
+    (",,50,0", 0, 0),
+  ] {
+    row = row_of(side, description, figures)
+    stated = if side == :cashbook and is_closing { ruled_off } else { usual }
+    expect row.amount == 0 and row.balance == Money(stated)
+  }
+
+  expect refusal("date,details,amount\n2026-01-31,{description},").ends_with("balance is missing")
+}
+
+test "a longer description is an ordinary entry" {
+  (words, _) = each_balance_description()
+  description = each("Booking {words}", "{words} Ito", "Balance balance {words}")
+  expect row_of(each(Side.all), description, ",50,,") is Row { amount: -50, balance: none, .. }
+}
+
 test "a bad heading row is refused" {
   expect refusal("") == "book.csv: no heading row with a Date column"
   expect refusal("date,in") == "book.csv:1: there has to be an Amount column, or both In and Out"
