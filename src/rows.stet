@@ -42,14 +42,21 @@ table Column  | headings: Str {
   balance     | "balance,running balance"
 }
 
+type BalanceRow = opening | closing
+
 // A row with one of these descriptions states a balance, whichever column its figure is in.
-const balance_descriptions: List<Text> = [
-  "opening balance",
-  "closing balance",
-  "brought forward",
-  "balance brought forward",
-  "balance b/f",
-]
+fn balance_row(description: Str) -> BalanceRow? {
+  claim (result is not none) == only_states_balance(description)
+
+  words = description.lower_ascii()
+  if words == "opening balance" { return :opening }
+  if words == "closing balance" { return :closing }
+  match words.trim_prefix("balance ") {
+    "brought forward" | "brought down" | "b/f" | "b/d" => :opening
+    "carried forward" | "carried down" | "c/f" | "c/d" => :closing
+    else => none
+  }
+}
 
 type Header { positions: Map<Column, Int>, size: Int }
 
@@ -76,7 +83,7 @@ pub fn read(file: Str, text: Str, side: Side, order: dates.Order?) -> List<Row> 
     place = Place { file, line: reader.line }
     if reader.row.all(cell => cell.is_blank()) { continue }
     if header is some(known) {
-      rows.push(known.cells(reader.row, place).row(order))
+      rows.push(known.cells(reader.row, place).row(side, order))
     } else {
       header = read_header(reader.row, place, side)
     }
@@ -142,7 +149,11 @@ fn Header.cells(self, row: [Text], place: Place) -> Cells {
   Cells { place, by_column }
 }
 
-fn Cells.row(self, order: dates.Order?) -> Row {
+fn Cells.row(self, side: Side, order: dates.Order?) -> Row {
+  claim if succeeds and only_states_balance(result.description) {
+    result.amount == 0 and result.balance is not none
+  }
+
   row = Row {
     place: @place,
     date: @date(order),
@@ -152,7 +163,11 @@ fn Cells.row(self, order: dates.Order?) -> Row {
 
   amount = @signed_amount()
   balance: Money? = @figure(:balance)
-  if balance_descriptions.has(row.description.lower_ascii()) {
+  if balance_row(row.description) is some(kind) {
+    if side == :cashbook and kind == :closing and @ruled_off() is some(in_hand) {
+      return Row { ..row, balance: in_hand }
+    }
+
     stated = balance else amount else fail bad_line(@place, "the balance is missing")
     return Row { ..row, balance: stated }
   }
@@ -162,6 +177,12 @@ fn Cells.row(self, order: dates.Order?) -> Row {
   }
 
   Row { ..row, amount: amount else 0, balance }
+}
+
+// A book is ruled off by writing the money in hand under Out, which leaves nothing.
+fn Cells.ruled_off(self) -> Money? {
+  if @by_column.has(:money_in) or (@figure(:balance) else 0) != 0 { return none }
+  @figure(:money_out)
 }
 
 fn Cells.text(self, column: Column) -> Text { @by_column.get(column) else "" }
