@@ -46,10 +46,8 @@ pub fn by_most_names(edit pool: Pool) {
       for (line, _) in hopeful {
         if not pool.is_open(line) { continue }
         same_amount = by_cents.get(line.amount.units) else panic("it shares a name with one")
-        entry = at_distance(same_amount, line, days)
-            .first_where(entry => { pool.is_open(entry) and near_names(entry, line) >= wanted })
-          else continue
-
+        open = at_distance(same_amount, line, days).filter(entry => pool.is_open(entry))
+        entry = open.first_where(entry => near_names(entry, line) >= wanted) else continue
         pool.set_aside([entry, line])
         found.push((entry, line))
       }
@@ -69,7 +67,8 @@ pub fn near_names(entry: Candidate, line: Candidate) -> Int {
   entry.clues.shared_names(line.clues)
 }
 
-// Each line, with a bound on the names that it shares with any one entry of its amount.
+// Each line, with how many of its names the entries of its amount have between them. No one entry
+// shares more, so the search for it can begin there.
 fn with_most_shared(lines: [Candidate], entries: [Candidate]) -> List<(Candidate, Int)> {
   entered = Set.of(
     entries.flat_map(entry => entry.clues.names.map(name => (entry.amount.units, Text(name))))
@@ -79,6 +78,7 @@ fn with_most_shared(lines: [Candidate], entries: [Candidate]) -> List<(Candidate
   )
 }
 
+// The entries whose `distance` from the line is just this many days, oldest first.
 fn at_distance(entries: [Candidate], line: Candidate, days: Int) -> List<Candidate> {
   before = dated(entries, line.day - days, line.day - days)
   if days == 0 or days % 2 == 1 { return before }
