@@ -32,7 +32,8 @@
 - Rows count by their dates, and running balances are checked in the order of the rows. So with a
   late entry, a month's cashbook balance may not be one that's written down.
 - A record's first written balance is taken as right. A later slip is listed once, where it was made.
-- A file whose dates only run backward is read from the bottom up. Statements may not overlap.
+- A file whose dates only run backward is read from the bottom up. One that has a single date is
+  read from the top, unless it adds up better from the bottom. Statements may not overlap.
 - If one record begins earlier, its first lines may account for the difference in the openings.
 - Words that many rows have aren't names: "hut", "fee", "sub", "subs", "subscription",
   "subscriptions", "membership" and the like.

@@ -14,13 +14,30 @@ pub fn Record.first_stated(self) -> Row {
   @rows.first_where(row => row.balance is not none) else panic("a record states a balance")
 }
 
-pub fn cashbook(file: File) -> Record { checked(file.name, oldest_first(file.rows)) }
+pub fn cashbook(file: File) -> Record {
+  claim fails == file.rows.all(row => row.balance is none)
+
+  // Every row is kept just once, and they stay in their order unless the dates run backward.
+  claim if succeeds { is_permutation(result.rows, file.rows) }
+  claim if succeeds and not runs_backward(file.rows) { result.rows == file.rows }
+
+  checked(file.name, oldest_first(file.rows))
+}
+
+spec fn runs_backward(written: [Row]) -> Bool {
+  every at in 1..written.size { written[at].date <= written[at - 1].date }
+}
+
+spec fn rows_of(statements: [File]) -> [Row] { statements.flat_map(file => file.rows) }
 
 // Joins statements that are given in any order. A bank's own sums are right, so a slip here means
 // that lines are missing, repeated or mistyped, and every pairing after it would be in doubt.
 pub fn bank(statements: [File]) -> Record {
   require statements.size > 0
   claim if succeeds { result.running.slips.all(slip => slip == 0) }
+
+  // Every row of every statement is kept just once.
+  claim if succeeds { is_permutation(result.rows, rows_of(statements)) }
 
   record = checked(statements[0].name, joined(statements))
   if record.running.slips.find_where(slip => slip != 0) is some(at) {
@@ -43,7 +60,11 @@ fn checked(name: Str, take all_rows: List<Row>) -> Record {
 }
 
 fn joined(statements: [File]) -> List<Row> {
-  var parts = statements.map(file => oldest_first(file.rows)).filter(part => not part.is_empty())
+  claim if succeeds { is_permutation(result, rows_of(statements)) }
+
+  each_in_order = statements.map(file => oldest_first(file.rows))
+  var parts = each_in_order.filter(part => not part.is_empty())
+  spec unsorted = parts
   parts.sort_by(part => (part[0].date, part[part.size - 1].date))
   for at in 1..parts.size {
     last = parts[at - 1][parts[at - 1].size - 1]
@@ -53,13 +74,33 @@ fn joined(statements: [File]) -> List<Row> {
     }
   }
 
+  proof same_rows_in_each(each_in_order, statements)
+  proof filter_flat_map(each_in_order, part => not part.is_empty(), part => part)
+  proof same_rows_in_any_order(parts, unsorted)
+  proof permutation_transitive(
+    parts.flat_map(part => part),
+    unsorted.flat_map(part => part),
+    rows_of(statements),
+  )
   parts.flat_map(part => part)
 }
 
 // Many banks list the newest day first, with each day's lines in either order.
 fn oldest_first(written: [Row]) -> List<Row> {
+  claim is_permutation(result, written)
+  claim if runs_backward(written) {
+    every at in 1..result.size { result[at - 1].date <= result[at].date }
+  } else {
+    result == written
+  }
+
   backwards = written.reversed()
   if not backwards.map(row => row.date).is_sorted() { return written }
+  prove every at in 1..written.size { written[at].date <= written[at - 1].date } by {
+    prove backwards.map(row => row.date)[written.size - 1 - at] == written[at].date
+    prove backwards.map(row => row.date)[written.size - at] == written[at - 1].date
+  }
+
   by_date = written.sorted_by(row => row.date)
   readings = if by_date == written { [by_date, backwards] } else { [backwards, by_date] }
   if slip_count(readings[1]) < slip_count(readings[0]) { readings[1] } else { readings[0] }
@@ -68,4 +109,31 @@ fn oldest_first(written: [Row]) -> List<Row> {
 fn slip_count(record: [Row]) -> Int {
   running = balances.check(record) else return 0
   running.slips.count(slip => slip != 0)
+}
+
+proof fn same_rows_in_each(parts: [List<Row>], statements: [File]) {
+  require parts.size == statements.size
+  require every at, part in parts { is_permutation(part, statements[at].rows) }
+  claim is_permutation(parts.flat_map(part => part), rows_of(statements))
+
+  spec written = statements.map(file => file.rows)
+  permutation_flat_map(parts, written, part => part)
+  flat_map_same(written, part => part, statements, file => file.rows)
+}
+
+proof fn same_rows_in_any_order(a: [List<Row>], b: [List<Row>]) {
+  require is_permutation(a, b)
+  claim is_permutation(a.flat_map(part => part), b.flat_map(part => part))
+
+  prove every row in a.flat_map(part => part) + b.flat_map(part => part) {
+    a.flat_map(part => part).count_of(row) == b.flat_map(part => part).count_of(row)
+  } by {
+    count_in_parts(a, row)
+    count_in_parts(b, row)
+    permutation_sum(a, b, part => part.count_of(row))
+  }
+}
+
+proof fn count_in_parts(parts: [List<Row>], row: Row) {
+  claim parts.flat_map(part => part).count_of(row) == parts.sum(part => part.count_of(row))
 }

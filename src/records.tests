@@ -1,3 +1,5 @@
+import random
+
 // Each line is a date in 2026, an amount and a balance.
 fn file(name: Str, lines: [Str]) -> File {
   text = "date,amount,balance\n" + lines.map(line => "2026-{line}").join("\n")
@@ -35,6 +37,35 @@ test "statements are joined by date, whichever way each is listed" {
 
   record = bank([february, file("empty", []), file("jan", ["01-02,1,11"])])
   expect record.running.opening == 10 and record.rows.map(row => row.amount) == [1, 2, 4, 8]
+}
+
+test "however a run of lines is cut into statements and listed, it's put together again" {
+  var rng = random.new(each(0..200)), statements = List<File>(), amounts = List<Int>()
+  for month in 1..=rng.between(1, 4) {
+    var days = List<List<Text>>()
+    for day in 1..=rng.between(1, 3) {
+      var lines = List<Text>()
+      for _ in 0..rng.between(1, 3) {
+        amounts.push(rng.between(-900_000, 900_000))
+        lines.push("{month}-{day},{amounts[amounts.size - 1]},{amounts.sum()}")
+      }
+
+      days.push(lines)
+    }
+
+    forward = days.flat_map(lines => lines)
+    listed = [forward, forward.reversed(), days.reversed().flat_map(lines => lines)][rng.below(3)]
+    statements.push(file("month {month}", listed.map(line => line[..])))
+  }
+
+  rng.shuffle(edit statements)
+  record = bank(statements)
+  expect record.running.opening == 0
+  expect record.rows.map(row => row.amount.units / 100) == amounts
+}
+
+test "one day's lines that add up in either direction are read from the top" {
+  expect bank([file("jan", ["01-02,-5,10", "01-02,5,15"])]).running.opening == 15
 }
 
 test "a missing statement is refused" {
