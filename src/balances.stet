@@ -6,32 +6,33 @@ import ./rows { Row }
 // counted once, where it's made, though it stays in every later balance.
 pub data Running { opening: Money, slips: List<Money> }
 
+// Every written balance is the opening balance, plus the amounts and the slips up to its row.
+pub spec fn adds_up(record: [Row], running: Running) -> Bool {
+  running.slips.size == record.size and every at, row in record {
+    if row.balance is some(written) {
+      written
+        == running.opening
+          + record[..at + 1].sum(earlier => earlier.amount)
+          + running.slips[..at + 1].sum()
+    }
+  }
+}
+
+// A slip is only ever found between two written balances.
+pub spec fn has_no_stray_slip(record: [Row], running: Running) -> Bool {
+  running.slips.size == record.size and every at, row in record {
+    if row.balance is none or record[..at].all(earlier => earlier.balance is none) {
+      running.slips[at] == 0
+    }
+  }
+}
+
 // Returns none if no row states a balance. The first one that's stated is taken as right, and the
 // opening balance is worked back from it.
 pub fn check(record: [Row]) -> Running? {
   claim (result is none) == record.all(row => row.balance is none)
-  claim if result is some(running) { running.slips.size == record.size }
-
-  // Every written balance is the opening balance, plus the amounts and the slips up to its row.
-  claim if result is some(running) {
-    every at, row in record {
-      if row.balance is some(written) {
-        written
-          == running.opening
-            + record[..at + 1].sum(earlier => earlier.amount)
-            + running.slips[..at + 1].sum()
-      }
-    }
-  }
-
-  // A slip is only ever found between two written balances.
-  claim if result is some(running) {
-    every at, row in record {
-      if row.balance is none or record[..at].all(earlier => earlier.balance is none) {
-        running.slips[at] == 0
-      }
-    }
-  }
+  claim if result is some(running) { adds_up(record, running) }
+  claim if result is some(running) { has_no_stray_slip(record, running) }
 
   first = try record.find_where(row => row.balance is not none)
   first_balance = record[first].balance else panic("that row was found by its balance")

@@ -29,8 +29,36 @@ pub fn of(cashbook: Record, bank: Record) -> List<Item> {
       and entry_cents(result, :bank, day) == row_cents(bank.rows, day)
   }
 
+  // Each opening balance, entry and slip is there just once, on its own day, and nothing else is.
+  spec opening_day = min(first_day(cashbook), first_day(bank))
+  claim is_permutation(
+    result,
+    due(cashbook, :cashbook, opening_day) + due(bank, :bank, opening_day),
+  )
+
   start = min(first_day(cashbook), first_day(bank))
   (of_side(cashbook, :cashbook, start) + of_side(bank, :bank, start)).sorted_by(item => item.day)
+}
+
+// The items that a record has to give.
+pub spec fn due(record: Record, side: Side, start: DayNumber) -> [Item] {
+  [
+    Item {
+      side,
+      kind: :opening,
+      row: record.first_stated(),
+      day: start,
+      amount: record.running.opening,
+    },
+  ] + range_list(0, record.rows.size).flat_map(at => due_from_row(record, side, at))
+}
+
+spec fn due_from_row(record: Record, side: Side, at: Int) -> List<Item> {
+  if not (0 <= at < record.rows.size) { return [] }
+  row = record.rows[at]
+  entry = Item { side, kind: :entry, row, day: row.date.day_number(), amount: row.amount }
+  slip = Item { ..entry, kind: :slip, amount: record.running.slips[at] }
+  (if entry.amount == 0 { [] } else { [entry] }) + if slip.amount == 0 { [] } else { [slip] }
 }
 
 spec fn comes_from(item: Item, record: Record) -> Bool {
@@ -56,6 +84,9 @@ spec fn row_cents(written: [Row], day: Int) -> Int {
 }
 
 fn first_day(record: Record) -> DayNumber {
+  claim every row in record.rows { result <= row.date.day_number() }
+  claim any row in record.rows { result == row.date.day_number() }
+
   record.rows.map(row => row.date.day_number()).min() else panic("a record has a row")
 }
 
@@ -65,13 +96,18 @@ fn of_side(record: Record, side: Side, start: DayNumber) -> List<Item> {
     entry_cents(result, other, day) == if other == side { row_cents(record.rows, day) } else { 0 }
   }
 
-  stated =
-    record.rows.first_where(row => row.balance is not none) else panic("a record states a balance")
+  claim result == due(record, side, start)
+
+  stated = record.first_stated()
   var found: List<Item> = [
     Item { side, kind: :opening, row: stated, day: start, amount: record.running.opening },
   ]
 
+  spec opening = found
   for at, row in record.rows {
+    invariant found
+      == opening + range_list(0, at).flat_map(earlier => due_from_row(record, side, earlier))
+
     day = row.date.day_number()
     slip = record.running.slips[at]
     if row.amount != 0 {

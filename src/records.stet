@@ -6,11 +6,15 @@ import ./rows { BadRecord, Row, bad_line }
 pub data File { name: Text, rows: List<Row> }
 
 // The rows are in the order in which the balance runs.
-pub data Record { rows: List<Row>, running: Running }
+pub type Record { pub readonly rows: List<Row>, pub readonly running: Running }
   where rows.size > 0 and running.slips.size == rows.size
+  claim @rows.any(row => row.balance is not none)
+  claim balances.adds_up(@rows, @running) and balances.has_no_stray_slip(@rows, @running)
 
 // The first row that states a balance.
 pub fn Record.first_stated(self) -> Row {
+  claim never panics
+
   @rows.first_where(row => row.balance is not none) else panic("a record states a balance")
 }
 
