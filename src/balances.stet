@@ -27,6 +27,21 @@ pub spec fn has_no_stray_slip(record: [Row], running: Running) -> Bool {
   }
 }
 
+// A balance that isn't the one before it plus the amounts in between has a slip of just the
+// difference, and one that's right has none.
+pub proof fn wrong_balance_is_a_slip(record: [Row], running: Running, previous: Int, at: Int) {
+  require adds_up(record, running), has_no_stray_slip(record, running)
+  require 0 <= previous < at < record.size
+  require every between in previous + 1..at { record[between].balance is none }
+  claim if record[previous].balance is some(before) and record[at].balance is some(written) {
+    running.slips[at] == written - before - record[previous + 1..at + 1].sum(row => row.amount)
+  }
+
+  prove every count in previous + 1..=at {
+    running.slips[..count].sum() == running.slips[..previous + 1].sum()
+  }
+}
+
 // Returns none if no row states a balance. The first one that's stated is taken as right, and the
 // opening balance is worked back from it.
 pub fn check(record: [Row]) -> Running? {

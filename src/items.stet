@@ -30,14 +30,28 @@ pub fn of(cashbook: Record, bank: Record) -> List<Item> {
   }
 
   // Each opening balance, entry and slip is there just once, on its own day, and nothing else is.
-  spec opening_day = min(first_day(cashbook), first_day(bank))
-  claim is_permutation(
-    result,
-    due(cashbook, :cashbook, opening_day) + due(bank, :bank, opening_day),
-  )
+  spec first = opening_day(cashbook, bank)
+  claim is_permutation(result, due(cashbook, :cashbook, first) + due(bank, :bank, first))
 
-  start = min(first_day(cashbook), first_day(bank))
-  (of_side(cashbook, :cashbook, start) + of_side(bank, :bank, start)).sorted_by(item => item.day)
+  // So each side's items come to its record's balance, on every day.
+  claim every day: Int {
+    if day >= first {
+      cents_on(result, :cashbook, day) == cashbook.cents_on(day)
+        and cents_on(result, :bank, day) == bank.cents_on(day)
+    }
+  }
+
+  start = opening_day(cashbook, bank)
+  in_cashbook = of_side(cashbook, :cashbook, start)
+  at_bank = of_side(bank, :bank, start)
+  prove every day: Int, side: Side {
+    entry_cents(in_cashbook + at_bank, side, day)
+        == entry_cents(in_cashbook, side, day) + entry_cents(at_bank, side, day)
+      and cents_on(in_cashbook + at_bank, side, day)
+        == cents_on(in_cashbook, side, day) + cents_on(at_bank, side, day)
+  }
+
+  (in_cashbook + at_bank).sorted_by(item => item.day)
 }
 
 // The items that a record has to give.
@@ -59,6 +73,10 @@ spec fn due_from_row(record: Record, side: Side, at: Int) -> List<Item> {
   entry = Item { side, kind: :entry, row, day: row.date.day_number(), amount: row.amount }
   slip = Item { ..entry, kind: :slip, amount: record.running.slips[at] }
   (if entry.amount == 0 { [] } else { [entry] }) + if slip.amount == 0 { [] } else { [slip] }
+}
+
+pub spec fn cents_on(listed: [Item], side: Side, day: Int) -> Int {
+  listed.sum(item => if item.side == side and item.day <= day { item.amount.units } else { 0 })
 }
 
 spec fn comes_from(item: Item, record: Record) -> Bool {
@@ -83,10 +101,16 @@ spec fn row_cents(written: [Row], day: Int) -> Int {
   written.sum(row => if row.date.day_number() == day { row.amount.units } else { 0 })
 }
 
-fn first_day(record: Record) -> DayNumber {
-  claim every row in record.rows { result <= row.date.day_number() }
-  claim any row in record.rows { result == row.date.day_number() }
+// The earliest date in either record.
+pub fn opening_day(cashbook: Record, bank: Record) -> DayNumber {
+  claim never panics
+  claim every row in cashbook.rows + bank.rows { result <= row.date.day_number() }
+  claim any row in cashbook.rows + bank.rows { result == row.date.day_number() }
 
+  min(first_day(cashbook), first_day(bank))
+}
+
+fn first_day(record: Record) -> DayNumber {
   record.rows.map(row => row.date.day_number()).min() else panic("a record has a row")
 }
 
@@ -97,6 +121,11 @@ fn of_side(record: Record, side: Side, start: DayNumber) -> List<Item> {
   }
 
   claim result == due(record, side, start)
+  claim every day: Int, other: Side {
+    if day >= start {
+      cents_on(result, other, day) == if other == side { record.cents_on(day) } else { 0 }
+    }
+  }
 
   stated = record.first_stated()
   var found: List<Item> = [
@@ -107,6 +136,17 @@ fn of_side(record: Record, side: Side, start: DayNumber) -> List<Item> {
   for at, row in record.rows {
     invariant found
       == opening + range_list(0, at).flat_map(earlier => due_from_row(record, side, earlier))
+    invariant every day: Int, other: Side {
+      if day >= start {
+        cents_on(found, other, day)
+          == if other == side {
+            record.running.opening.units
+              + range_list(0, at).sum(earlier => record.moved_by(earlier, day))
+          } else {
+            0
+          }
+      }
+    }
 
     day = row.date.day_number()
     slip = record.running.slips[at]

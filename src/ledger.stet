@@ -35,7 +35,7 @@ spec fn total_effect(lines: [Line], ids: [Int]) -> Int {
   ids.sum(id => if 0 <= id < lines.size { effect_cents(lines[id].item) } else { 0 })
 }
 
-spec fn balance_cents(lines: [Line], side: Side, day: Int) -> Int {
+pub spec fn balance_cents(lines: [Line], side: Side, day: Int) -> Int {
   lines.sum(line => if line.item.side == side and line.item.day <= day {
     line.item.amount.units
   } else {

@@ -18,6 +18,42 @@ pub fn Record.first_stated(self) -> Row {
   @rows.first_where(row => row.balance is not none) else panic("a record states a balance")
 }
 
+// The balance at the end of a day: the opening one, with every amount and slip dated by then.
+pub spec fn Record.cents_on(self, day: Int) -> Int {
+  @running.opening.units + range_list(0, @rows.size).sum(at => @moved_by(at, day))
+}
+
+pub spec fn Record.moved_by(self, at: Int, day: Int) -> Int {
+  is_counted = 0 <= at < @rows.size and @rows[at].date.day_number() <= day
+  if is_counted { @rows[at].amount.units + @running.slips[at].units } else { 0 }
+}
+
+// Whether a row is the last up to a day, with no later one above it and no earlier one below.
+pub spec fn Record.closes(self, at: Int, day: Int) -> Bool {
+  0 <= at < @rows.size
+    and every other, row in @rows { (row.date.day_number() <= day) == (other <= at) }
+}
+
+// The balance that's written beside a day's last row is that day's balance.
+pub proof fn written_balance_stands(record: Record, at: Int, day: Int) {
+  about record.closes(at, day)
+
+  require record.closes(at, day)
+
+  claim if record.rows[at].balance is some(written) { record.cents_on(day) == written.units }
+
+  prove every count in 0..=at + 1 {
+    range_list(0, count).sum(other => record.moved_by(other, day))
+      == record.rows[..count].sum(row => row.amount).units
+        + record.running.slips[..count].sum().units
+  }
+
+  prove every count in at + 1..=record.rows.size {
+    range_list(0, count).sum(other => record.moved_by(other, day))
+      == range_list(0, at + 1).sum(other => record.moved_by(other, day))
+  }
+}
+
 pub fn cashbook(file: File) -> Record {
   claim fails == file.rows.all(row => row.balance is none)
 
