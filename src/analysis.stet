@@ -1,6 +1,6 @@
 // Works out everything that the report says.
 import ./items { Item }
-import ./ledger { Ledger, balance_cents }
+import ./ledger { Ledger, Line, balance_cents, have_cleared_together }
 import ./matching
 import ./period { Period }
 import ./pool { Match }
@@ -17,6 +17,15 @@ pub data Analysis {
 }
 
 pub fn Analysis.item(self, id: Int) -> read Item { @ledger.lines[id].item }
+
+// Every match has cleared, on the date of its latest item, and nothing else has.
+spec fn follows(lines: [Line], matches: [Match]) -> Bool {
+  (every found in matches { have_cleared_together(lines, found.ids) }) and every id, line in lines {
+    if line.cleared is not none {
+      any found in matches { found.ids.has(id) }
+    }
+  }
+}
 
 pub fn of(cashbook: Record, bank: Record) -> Analysis {
   // The ledger has every opening balance, entry and slip just once, and nothing else.
@@ -45,6 +54,10 @@ pub fn of(cashbook: Record, bank: Record) -> Analysis {
     }
   }
 
+  // What clears is just what matching found, which is settled before anything is suggested.
+  claim follows(lines, result.matches)
+  claim result.matches == matching.run(items.of(cashbook, bank)).matches
+
   all_items = items.of(cashbook, bank)
   matched = matching.run(all_items)
   covered = period.of(cashbook, bank)
@@ -68,16 +81,15 @@ fn cleared(all_items: [Item], matches: [Match]) -> Ledger {
   // Whatever was matched, no item is added, dropped or changed.
   claim result.lines.size == all_items.size
   claim every id, item in all_items { result.lines[id].item == item }
+  claim follows(result.lines, matches)
 
-  // Only a match clears an item.
-  claim every id in 0..all_items.size {
-    if result.lines[id].cleared is not none {
-      any found in matches { found.ids.has(id) }
-    }
-  }
+  // Each item knows its own number, by which the report looks up its suggestion.
+  claim every id, line in result.lines { line.id == id }
 
   var ledger = Ledger.new(all_items)
-  for found in matches {
+  for done, found in matches {
+    invariant follows(ledger.lines, matches[..done])
+
     if not ledger.clear(found.ids) { panic("a match is of unmatched items that cancel out") }
   }
 

@@ -43,6 +43,22 @@ pub spec fn balance_cents(lines: [Line], side: Side, day: Int) -> Int {
   })
 }
 
+// Whether these are different items, are all outstanding and cancel out to the cent.
+spec fn may_clear(lines: [Line], ids: [Int]) -> Bool {
+  ids.size > 0 and total_effect(lines, ids) == 0 and every at, id in ids {
+    0 <= id < lines.size and lines[id].cleared is none and not ids[..at].has(id)
+  }
+}
+
+// Whether these items have all cleared, on the date of the latest of them.
+pub spec fn have_cleared_together(lines: [Line], ids: [Int]) -> Bool {
+  (every id in ids { 0 <= id < lines.size }) and any last in ids {
+    every id in ids {
+      lines[id].cleared == Int(lines[last].item.day) and lines[id].item.day <= lines[last].item.day
+    }
+  }
+}
+
 pub fn Ledger.new(all_items: [Item]) -> Ledger {
   claim result.lines.size == all_items.size
   claim every id, item in all_items { result.lines[id] == Line { id, item, cleared: none } }
@@ -52,12 +68,8 @@ pub fn Ledger.new(all_items: [Item]) -> Ledger {
   }
 }
 
-// Whether these are different items, are all outstanding and cancel out to the cent.
 fn Ledger.can_clear(self, ids: [Int]) -> Bool {
-  claim result
-    == (ids.size > 0 and total_effect(@lines, ids) == 0 and every at, id in ids {
-      0 <= id < @lines.size and @lines[id].cleared is none and not ids[..at].has(id)
-    })
+  claim result == may_clear(@lines, ids)
 
   if ids.is_empty() { return false }
   for at, id in ids {
@@ -71,6 +83,7 @@ fn Ledger.can_clear(self, ids: [Int]) -> Bool {
 // Clears items against each other, on the date of the latest of them. Returns false, and changes
 // nothing, unless they're all outstanding and cancel out to the cent.
 pub fn Ledger.clear(edit self, ids: [Int]) -> Bool {
+  claim result == may_clear(old @lines, ids)
   claim @lines.size == (old @lines).size
   claim if not result { @lines == old @lines }
 
@@ -83,14 +96,7 @@ pub fn Ledger.clear(edit self, ids: [Int]) -> Bool {
 
   // They clear together, to the cent, on the date of the latest of them.
   claim if result { total_effect(old @lines, ids) == 0 }
-  claim if result {
-    any last in ids {
-      every id in ids {
-        @lines[id].cleared == Int(@lines[last].item.day)
-          and @lines[id].item.day <= @lines[last].item.day
-      }
-    }
-  }
+  claim if result { have_cleared_together(@lines, ids) }
 
   if not @can_clear(ids) { return false }
   day = ids.map(id => Int(@lines[id].item.day)).max() else panic("there's at least one item")
