@@ -58,6 +58,13 @@ pub fn of(cashbook: Record, bank: Record) -> Analysis {
   claim follows(lines, result.matches)
   claim result.matches == matching.run(items.of(cashbook, bank)).matches
 
+  // An item that a suggestion accounts for never clears.
+  claim every suggestion in result.suggestions {
+    every id, line in lines {
+      if suggestion.ids.has(id) { line.cleared is none }
+    }
+  }
+
   all_items = items.of(cashbook, bank)
   matched = matching.run(all_items)
   covered = period.of(cashbook, bank)

@@ -1,7 +1,7 @@
 // Matches one line with several in the other record, such as hut fees that were banked together.
 import ./in_order
 import ./pairs
-import ./pool { Basis, Candidate, Pool, dated }
+import ./pool { Basis, Candidate, Pool, dated, is_matched }
 import ./rows { Side }
 import ./takings { Takings, lag_days, latest_run }
 
@@ -86,6 +86,10 @@ pub fn deposits(edit pool: Pool, searches: [Search], is_chosen: fn(Candidate) ->
 }
 
 pub fn takings_for(pool: Pool, line: Candidate) -> Takings {
+  claim every entry: Candidate {
+    if result.has(entry) { not is_matched(pool.matches, entry.id) }
+  }
+
   nearby = dated(pool.all, line.day - takings.longest_gap_days, line.day + lag_days)
   previous =
     nearby.last_where(other => other.day < line.day and other.kind == :entry and is_deposit(other))

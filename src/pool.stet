@@ -29,10 +29,25 @@ pub table Basis | text: Str {
 
 pub data Match { basis: Basis, ids: List<Int> }
 
+type State = open | set_aside | matched
+
 pub type Pool {
   pub readonly all: List<Candidate>,
   pub readonly matches: List<Match> = [],
-  is_taken: List<Bool>,
+  states: List<State>,
+}
+  // An item that's in a match is never offered as open.
+  claim every found in @matches {
+    every id in found.ids { 0 <= id < @states.size and @states[id] == :matched }
+  }
+
+pub spec fn is_matched(matches: [Match], id: Int) -> Bool {
+  opaque
+  any found in matches { found.ids.has(id) }
+}
+
+pub spec fn Pool.are_unmatched(self, members: [Candidate]) -> Bool {
+  every member in members { not is_matched(@matches, member.id) }
 }
 
 pub fn Pool.new(all_items: [Item]) -> Pool {
@@ -41,44 +56,66 @@ pub fn Pool.new(all_items: [Item]) -> Pool {
     Candidate { id, side, kind, day, amount, clues: Frozen.of(clues.of(row)) }
   })
 
-  Pool { all, is_taken: List.filled(all.size, false) }
+  Pool { all, states: List.filled(all.size, State.open) }
 }
 
-pub fn Pool.is_open(self, candidate: Candidate) -> Bool { not @is_taken[candidate.id] }
+pub fn Pool.is_open(self, candidate: Candidate) -> Bool {
+  claim if result { not is_matched(@matches, candidate.id) }
+
+  @states[candidate.id] == :open
+}
 
 // One side's unmatched entries, oldest first.
 pub fn Pool.entries(self, side: Side) -> List<Candidate> {
+  claim @are_unmatched(result)
+
   @all.filter(each => each.side == side and each.kind == :entry and @is_open(each))
 }
 
 // The unmatched items of one kind, oldest first.
 pub fn Pool.of_kind(self, kind: Kind) -> List<Candidate> {
+  claim @are_unmatched(result)
+
   @all.filter(each => each.kind == kind and @is_open(each))
 }
 
 // Takes items out of the search without matching them.
 pub fn Pool.set_aside(edit self, members: [Candidate]) {
-  for member in members { @is_taken[member.id] = true }
+  claim @matches == old @matches
+
+  for member in members {
+    if @states[member.id] == :open { @states[member.id] = :set_aside }
+  }
 }
 
 pub fn Pool.put_back(edit self, members: [Candidate]) {
-  for member in members { @is_taken[member.id] = false }
+  for member in members {
+    if @states[member.id] == :set_aside { @states[member.id] = :open }
+  }
 }
 
 pub fn Pool.settle(edit self, basis: Basis, members: [Candidate]) {
-  @set_aside(members)
-  @matches.push(Match { basis, ids: members.map(member => member.id) })
+  @add(Match { basis, ids: members.map(member => member.id) })
+}
+
+fn Pool.add(edit self, take found: Match) {
+  for id in found.ids { @states[id] = :matched }
+  @matches.push(found)
 }
 
 // Undoes the matches that are chosen, by their basis and their first member.
 pub fn Pool.reopen(edit self, is_chosen: fn(Basis, Candidate) -> Bool) {
+  var kept = List<Match>()
   for found in replace(edit @matches, []) {
     if is_chosen(found.basis, @all[found.ids[0]]) {
-      for id in found.ids { @is_taken[id] = false }
+      for id in found.ids { @states[id] = :open }
     } else {
-      @matches.push(found)
+      kept.push(found)
     }
   }
+
+  // An item that's also in a match which is kept mustn't be left open.
+  for found in take kept { @add(found) }
 }
 
 pub fn Candidate.effect(self) -> Money {

@@ -4,7 +4,7 @@ import ./batches
 import ./miscopy { Mistake }
 import ./money { Money }
 import ./pairs
-import ./pool { Candidate, Pool, dated, total_effect }
+import ./pool { Candidate, Pool, dated, is_matched, total_effect }
 import ./takings
 
 // What's suspected of a suggestion's subject. Unless noted, an amount is what the entry should have
@@ -31,6 +31,10 @@ pub data Suggestion { finding: Finding, ids: List<Int>, evidence: List<Int> = []
 pub fn Suggestion.last_id(self) -> Int { @ids.max() else panic("a suggestion has a subject") }
 
 type Leftovers { pool: Pool, found: List<Suggestion> = [] }
+  claim every method { @pool.matches == old @pool.matches }
+  claim every suggestion in @found {
+    every id in suggestion.ids { not is_matched(@pool.matches, id) }
+  }
 
 // What ties an entry to a bank line, from the strongest to the weakest.
 type Link = reference | name | date
@@ -43,6 +47,11 @@ const max_early_lines = 12
 
 // `last_day` is the end of the statements.
 pub fn find(matched: Pool, last_day: Int) -> List<Suggestion> {
+  // No item that a suggestion accounts for is in a match.
+  claim every suggestion in result {
+    every id in suggestion.ids { not is_matched(matched.matches, id) }
+  }
+
   var leftovers = Leftovers { pool: matched }
   leftovers.test_pairs(:reference)
   leftovers.test_references()
@@ -58,6 +67,8 @@ pub fn find(matched: Pool, last_day: Int) -> List<Suggestion> {
 }
 
 fn Leftovers.add(edit self, finding: Finding, members: [Candidate], evidence: [Candidate] = []) {
+  proved require @pool.are_unmatched(members)
+
   accounted = members + @slip_from(finding, members[0])
   @pool.set_aside(accounted)
   @found.push(Suggestion {
@@ -86,6 +97,8 @@ fn Leftovers.test_pairs(edit self, link: Link) {
   for entry in @pool.entries(:cashbook) {
     var suspects = List<(Candidate, Mistake)>()
     for (amount, mistake) in miscopy.originals(entry.amount) {
+      invariant every suspect in suspects { not is_matched(@pool.matches, suspect.0.id) }
+
       // Round amounts are too often ten times each other for that to mean anything by itself.
       if mistake == :shifted_point and link == :date { continue }
       lines = by_cents.get(amount.units) else continue

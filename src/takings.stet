@@ -29,11 +29,19 @@ data Receipt { entry: Candidate, is_usual: Bool, cost: Int }
 
 pub type Takings { receipts: List<Receipt> }
 
+pub spec fn Takings.has(self, entry: Candidate) -> Bool {
+  any receipt in @receipts { receipt.entry == entry }
+}
+
 // `varied` holds positions among the receipts.
 pub type Batch { pub readonly cost: Int, varied: List<Int> }
 
 // `open` is all the unmatched receipts, oldest first, and `previous_day` is the last deposit's.
 pub fn Takings.new(open: [Candidate], deposit_day: Int, previous_day: Int?) -> Takings {
+  claim every entry: Candidate {
+    if result.has(entry) { open.has(entry) }
+  }
+
   since = previous_day else deposit_day - longest_gap_days
   nearby =
     dated(open, min(since - lag_days, deposit_day - longest_wait_days), deposit_day + lag_days)
@@ -52,6 +60,8 @@ pub fn Takings.new(open: [Candidate], deposit_day: Int, previous_day: Int?) -> T
 
 // The receipts since the last deposit.
 pub fn Takings.usual(self) -> List<Candidate> {
+  claim every entry in result { @has(entry) }
+
   @receipts.filter(receipt => receipt.is_usual).map(receipt => receipt.entry)
 }
 
@@ -75,6 +85,8 @@ pub fn Takings.batches(self, max_cost: Int) -> Map<Money, Batch> {
 }
 
 pub fn Takings.members(self, batch: Batch) -> List<Candidate> {
+  claim every entry in result { @has(entry) }
+
   var members = List<Candidate>()
   for at, receipt in @receipts {
     if receipt.is_usual != batch.varied.has(at) { members.push(receipt.entry) }
@@ -95,6 +107,10 @@ pub data NearMiss {
 // Every way in which one copying mistake explains a deposit. Any of `payments` may be a fee that
 // was entered with the wrong sign.
 pub fn Takings.near_misses(self, deposit: Money, payments: [Candidate]) -> List<NearMiss> {
+  claim every miss in result {
+    (@has(miss.entry) or payments.has(miss.entry)) and every other in miss.others { @has(other) }
+  }
+
   var found = List<NearMiss>()
   for total, batch in @batches(2 * likely) {
     members = @members(batch)
