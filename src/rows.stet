@@ -47,6 +47,7 @@ type BalanceRow = opening | closing
 // A row with one of these descriptions states a balance, whichever column its figure is in.
 fn balance_row(description: Str) -> BalanceRow? {
   claim (result is not none) == only_states_balance(description)
+  claim (result == :closing) == is_closing(description)
 
   words = description.lower_ascii()
   if words == "opening balance" { return :opening }
@@ -67,6 +68,42 @@ spec fn only_states_balance(description: Str) -> Bool {
     | "brought down" | "b/f" | "b/d" | "carried forward" | "carried down" | "c/f" | "c/d"
     | "balance brought forward" | "balance brought down" | "balance b/f" | "balance b/d"
     | "balance carried forward" | "balance carried down" | "balance c/f" | "balance c/d"
+}
+
+spec fn is_closing(description: Str) -> Bool {
+  description.lower_ascii() is "closing balance" | "carried forward" | "carried down" | "c/f"
+    | "c/d" | "balance carried forward" | "balance carried down" | "balance c/f" | "balance c/d"
+}
+
+spec fn Cells.cents_under(self, column: Column) -> Int? {
+  (try money.parse(try @by_column.get(column))).units
+}
+
+// In less Out, or else what's under Amount.
+spec fn Cells.cents_moved(self) -> Int? {
+  if @cents_under(:money_in) is none and @cents_under(:money_out) is none {
+    return @cents_under(:amount)
+  }
+
+  (@cents_under(:money_in) else 0) - (@cents_under(:money_out) else 0)
+}
+
+// Whether a row has the amount and the balance that README.md gives for these cells.
+spec fn Cells.are_figures_of(self, row: Row, side: Side) -> Bool {
+  amount = row.amount.units
+  balance = row.balance.map(written => written.units)
+  is_ruled_off = side == :cashbook
+    and is_closing(row.description)
+    and @cents_under(:money_out) is not none
+    and @cents_under(:money_in) is none
+    and (@cents_under(:balance) else 0) == 0
+  if not only_states_balance(row.description) {
+    amount == (@cents_moved() else 0) and balance == @cents_under(:balance)
+  } else if is_ruled_off {
+    amount == 0 and balance == @cents_under(:money_out)
+  } else {
+    amount == 0 and balance == (@cents_under(:balance) else @cents_moved())
+  }
 }
 
 pub fn read(file: Str, text: Str, side: Side, order: dates.Order?) -> List<Row> {
@@ -153,6 +190,8 @@ fn Cells.row(self, side: Side, order: dates.Order?) -> Row {
   claim if succeeds and only_states_balance(result.description) {
     result.amount == 0 and result.balance is not none
   }
+
+  claim if succeeds { result.place == @place and @are_figures_of(result, side) }
 
   row = Row {
     place: @place,
