@@ -59,6 +59,14 @@ fn balance_row(description: Str) -> BalanceRow? {
   }
 }
 
+data Line { place: Place, cells: List<Text> }
+
+fn Line.is_blank(self) -> Bool {
+  claim result == every cell in @cells { cell.is_blank() }
+
+  @cells.all(cell => cell.is_blank())
+}
+
 type Header { positions: Map<Column, Int>, size: Int }
 
 type Cells { place: Place, by_column: Map<Column, Text> }
@@ -114,23 +122,76 @@ pub fn read(file: Str, text: Str, side: Side, order: dates.Order?) -> List<Row> 
     }
   }
 
-  var reader = csv.reader(text, csv.guess_separator(text))
-  var header: Header? = none, rows = List<Row>()
-  while next_line(edit reader, file) {
-    place = Place { file, line: reader.line }
-    if reader.row.all(cell => cell.is_blank()) { continue }
-    if header is some(known) {
-      rows.push(known.cells(reader.row, place).row(side, order))
-    } else {
-      header = read_header(reader.row, place, side)
+  // Each line below the headings gives one row, with the figures that are written on it.
+  claim if succeeds and lines_of(file, text) returns all_lines {
+    lines = all_lines.filter(line => not line.is_blank())
+    top = lines.size - result.size - 1
+    top >= 0
+      and have_no_headings(lines[..top], side)
+      and read_header(lines[top].cells, lines[top].place, side) is some(header)
+      and header.gives(result, lines[top + 1..], side)
+  }
+
+  lines = lines_of(file, text).filter(line => not line.is_blank())
+  for top, headings in lines {
+    invariant have_no_headings(lines[..top], side)
+
+    header = read_header(headings.cells, headings.place, side) else continue
+    return header.rows(lines[top + 1..], side, order)
+  }
+
+  fail BadRecord { message: "{file}: no heading row with a Date column" }
+}
+
+spec fn have_no_headings(lines: [Line], side: Side) -> Bool {
+  every line in lines { read_header(line.cells, line.place, side) returns none }
+}
+
+// Whether there's a row for each line, with that line's place and figures.
+spec fn Header.gives(self, rows: [Row], lines: [Line], side: Side) -> Bool {
+  rows.size == lines.size and every at, line in lines {
+    @cells(line.cells, line.place) returns cells
+      and rows[at].place == line.place
+      and cells.are_figures_of(rows[at], side)
+  }
+}
+
+fn Header.rows(self, lines: [Line], side: Side, order: dates.Order?) -> List<Row> {
+  claim if succeeds { @gives(result, lines, side) }
+  claim if succeeds {
+    every row in result {
+      if only_states_balance(row.description) { row.amount == 0 and row.balance is not none }
     }
   }
 
-  if header is none {
-    fail BadRecord { message: "{file}: no heading row with a Date column" }
+  var rows = List<Row>()
+  for done, line in lines {
+    invariant @gives(rows, lines[..done], side)
+
+    rows.push(@cells(line.cells, line.place).row(side, order))
   }
 
   rows
+}
+
+spec fn bytes_of(lines: [Line]) -> List<List<List<u8>>> {
+  lines.map(line => line.cells.map(cell => cell.bytes))
+}
+
+fn lines_of(file: Str, text: Str) -> List<Line> {
+  // No line or cell of the CSV is lost, repeated or changed.
+  spec separator = csv.guess_separator(text)
+  spec table = csv.table_of(csv.without_bom(text, true), separator)
+  claim if succeeds { bytes_of(result) == table }
+
+  var reader = csv.reader(text, csv.guess_separator(text)), lines = List<Line>()
+  loop {
+    invariant not reader.is_exact() and reader.separator_byte() == separator
+    invariant bytes_of(lines) + csv.table_of(reader.remaining(), separator) == table
+
+    if not next_line(edit reader, file) { return lines }
+    lines.push(Line { place: Place { file, line: reader.line }, cells: reader.row })
+  }
 }
 
 fn next_line(edit reader: csv.Reader, file: Str) -> Bool {
@@ -174,6 +235,19 @@ fn is_bookkeeping_term(heading: Str) -> Bool {
 }
 
 fn Header.cells(self, row: [Text], place: Place) -> Cells {
+  // Each column has the cell that's under its heading, unless that's blank.
+  claim if succeeds {
+    every column: Column {
+      if @positions.get(column) is some(position)
+          and row.get(position) is some(cell)
+          and not cell.is_blank() {
+        result.by_column.get(column) is some(kept) and kept == cell.trim()
+      } else {
+        not result.by_column.has(column)
+      }
+    }
+  }
+
   if row.size > @size and row[@size..].any(cell => not cell.is_blank()) {
     fail bad_line(place, "more cells than headings: a cell with a comma needs quotes around it")
   }
