@@ -55,5 +55,6 @@
 - A payment is called overdue after 183 days, and a receipt after 31.
 - Headings, and the words for cheques, deposits, charges and corrections, are English.
 - An amount has to be below ten billion, and a two-digit year is in the 2000s.
-- What can be read two ways is refused: 1.234, a negative figure under In or Out, and Debit and
-  Credit as a cashbook's headings.
+- What can be read two ways is refused: 1.234, a negative figure under In or Out, Debit and
+  Credit as a cashbook's headings, and a row whose Amount isn't 0 and differs from its In or Out by
+  more than its sign.

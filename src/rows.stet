@@ -267,6 +267,13 @@ fn Cells.row(self, side: Side, order: dates.Order?) -> Row {
 
   claim if succeeds { result.place == @place and @are_figures_of(result, side) }
 
+  // Whatever other columns there are, an entry is never for more or less than is under Amount.
+  claim if succeeds and not only_states_balance(result.description) {
+    if @cents_under(:amount) is some(cents) and cents != 0 {
+      result.amount.units.abs() == cents.abs()
+    }
+  }
+
   row = Row {
     place: @place,
     date: @date(order),
@@ -333,5 +340,11 @@ fn Cells.signed_amount(self) -> Money? {
     fail bad_line(@place, "money in and money out are written without a minus sign")
   }
 
-  (money_in else 0) - (money_out else 0)
+  // A column such as Receipt may hold a voucher's number. Some banks repeat the figure unsigned.
+  moved = (money_in else 0) - (money_out else 0)
+  if money.parse(@text(:amount)) is some(amount) and amount != 0 and amount.abs() != moved.abs() {
+    fail bad_line(@place, "Amount differs from money in or out: rename the column that isn't money")
+  }
+
+  moved
 }

@@ -98,6 +98,12 @@ test "a longer description is an ordinary entry" {
   expect row_of(each(Side.all), description, ",50,,") is Row { amount: -50, balance: none, .. }
 }
 
+test "a receipt's number is never taken for the amount beside it" {
+  expect refusal("date,details,receipt,amount\n2026-01-05,Rope,1042,-80")
+    == "book.csv:2: Amount differs from money in or out: rename the column that isn't money"
+  expect row_of(:cashbook, "Rope", each(",80,-80,", ",80,80,", ",80,0,", ",,-80,")).amount == -80
+}
+
 test "a bad heading row is refused" {
   expect refusal("") == "book.csv: no heading row with a Date column"
   expect refusal("date,in") == "book.csv:1: there has to be an Amount column, or both In and Out"
