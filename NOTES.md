@@ -44,7 +44,8 @@
   the nearest. Further apart, the date comes before the number of names. An entry that a correction
   brings to the bank's amount chooses its bank line in the same way.
 - An entry with a word such as "correction" or "unpaid" is first tried as a correction. If it's
-  none, it takes a bank line from another entry if it shares more names with that line.
+  none, it takes a bank line from another entry if it shares a reference or more names with that
+  line. It's only taken to enter a whole deposit if neither has a better partner in that way.
 - Different cheque numbers never pair, and a bank charge doesn't pair with a named purchase.
 - A deposit is first taken to hold the receipts since the last one, give or take three days. Failing
   that, it's any unbroken run of receipts, or a batch that varies up to 16 of them, marked "check".

@@ -110,6 +110,10 @@ fn completed_deposit(pool: Pool, correction: Candidate) -> List<Candidate>? {
   if correction.side != :cashbook { return none }
   for line in pool.entries(:bank).filter(batches.is_deposit) {
     if line.day > correction.day { break }
+
+    // To make up the whole of a deposit is just to pair with it.
+    is_whole = line.amount == correction.amount
+    if is_whole and pairs.have_better_partner(pool, correction, line) { continue }
     waiting = batches.takings_for(pool, line)
     batch = waiting.batches(2).get(line.amount - correction.amount) else continue
     return waiting.members(batch) + [line]

@@ -72,6 +72,31 @@ test "an entry that corrects nothing keeps its bank line from one that shares fe
     == ["name: {purpose} Adams (unpaid last year), ADAMS {purpose}"]
 }
 
+test "an entry that corrects nothing keeps the bank line that has its reference" {
+  cashbook = ["01-10,7041,Subs (unpaid last year),30", "01-12,,Subs Brook,30"]
+  words = each("TFR BROOK", "TFR")
+  expect matches(cashbook, ["01-12,7041,{words},30"])
+    == ["reference: Subs (unpaid last year), {words}"]
+}
+
+test "an entry that corrects nothing takes its own bank line, and not an earlier deposit" {
+  (reference, own) = each(("7041", "TFR"), ("", "TFR ADAMS"))
+  bank = ["01-05,,DEPOSIT,30", "01-12,{reference},{own},30"]
+  expect matches(["01-10,7041,Subs Adams (unpaid last year),30"], bank) is [only]
+    and only.ends_with(own)
+}
+
+test "a deposit goes to the entry that has its number, though another entry was tried first" {
+  (other, deposit) = each(("01-02,,Subs Ben,30", "02-20"), ("01-02,,Unpaid Ben,30", "01-01"))
+  cashbook = [other, "01-10,7041,Subs Adams (unpaid last year),30"]
+  expect matches(cashbook, ["{deposit},7041,DEPOSIT,30"]) is [only] and only.contains("Adams")
+}
+
+test "a correction may enter a whole deposit that was left out" {
+  expect matches(["12-31,,Correction,30"], ["01-05,,DEPOSIT,30"])
+    == ["correction: DEPOSIT, Correction"]
+}
+
 test "the entry that gives way may take another bank line in turn" {
   cashbook = ["01-10,,Unpaid dinner Ben Adams,30", "01-12,,Dinner Ann Adams,30", "01-20,,Dinner,30"]
   expect matches(cashbook, ["01-12,,BEN ADAMS DINNER,30", "01-20,,A ADAMS DINNER,30"])

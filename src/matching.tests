@@ -21,7 +21,17 @@ test "either record may begin earlier than the other" {
 }
 
 // A made-up line of either record. `names` are the words of its description that count as names.
-data Written { side: Side, day: Int, amount: Int, names: List<Text>, other_words: Text = "" }
+data Written {
+  side: Side,
+  day: Int,
+  amount: Int,
+  names: List<Text>,
+  other_words: Text = "",
+  number: Number? = none,
+}
+
+// A reference number, which its line may call a cheque's.
+data Number { value: Int, is_cheque: Bool }
 
 // Returns the matches of entries, each with its basis, and the lines that are left outstanding.
 fn outcome(written: [Written]) -> (List<(Text, List<Written>)>, List<Written>) {
@@ -47,6 +57,9 @@ fn outcome(written: [Written]) -> (List<(Text, List<Written>)>, List<Written>) {
 fn record(lines: [Written], side: Side) -> records.Record {
   text = club_year.csv_of(lines.map(line => club_year.Event {
     day: line.day,
+    reference: line.number.map(
+      number => "{if number.is_cheque { "chq " } else { "" }}{number.value}"
+    ) else "",
     description: "{line.other_words} {line.names.join(" ")}",
     amount: Money(line.amount),
   }))
@@ -75,10 +88,59 @@ fn days_apart(a: Written, b: Written) -> Int {
   max(bank_lag, -2 * bank_lag)
 }
 
-test "nothing outstanding within 31 days fits better than the line that paired by name" {
-  var rng = random.new(each(0..2000)), written = List<Written>()
+// 104 and 105 could come from one chequebook, but 7041 couldn't.
+fn confusing_records(seed: Int, has_numbers: Bool) -> List<Written> {
+  var rng = random.new(u64(seed)), written = List<Written>()
   for _ in 0..rng.between(3, 12) { written.push(confusing_line(edit rng)) }
-  (matches, outstanding) = outcome(written)
+  if not has_numbers { return written }
+  are_payments = rng.chance(0.5)
+  for edit line in written {
+    if are_payments { line.amount = -line.amount }
+    if rng.chance(0.4) {
+      line.number = Number { value: [104, 105, 7041][rng.below(3)], is_cheque: rng.chance(0.5) }
+    }
+  }
+
+  written
+}
+
+fn share_number(a: Written, b: Written) -> Bool {
+  a.number is some(mine) and b.number is some(theirs) and mine.value == theirs.value
+}
+
+fn are_different_cheques(a: Written, b: Written) -> Bool {
+  (some(mine), some(theirs)) = (a.number, b.number) else return false
+  a.amount < 0
+    and mine.value != theirs.value
+    and ((mine.is_cheque and theirs.is_cheque) or (mine.value - theirs.value).abs() < 100)
+}
+
+test "a shared reference comes before a name or a date, and different cheques never pair" {
+  (matches, outstanding) = outcome(confusing_records(each(0..2000), true))
+  for line in outstanding {
+    expect not outstanding.any(
+      other => other.side != line.side and other.amount == line.amount and share_number(line, other)
+    )
+  }
+
+  for (basis, members) in matches {
+    [a, b] = members else continue
+    if a.side == b.side { continue }
+    expect not are_different_cheques(a, b)
+    if basis == "reference" { expect share_number(a, b) }
+    if share_number(a, b) { continue }
+    for (replaced, other) in [(a, b), (b, a)] {
+      expect not outstanding.any(
+        rival => rival.side == replaced.side
+          and rival.amount == other.amount
+          and share_number(rival, other)
+      )
+    }
+  }
+}
+
+test "nothing outstanding within 31 days fits better than the line that paired by name" {
+  (matches, outstanding) = outcome(confusing_records(each(0..2000), each(false, true)))
   for (basis, pair) in matches {
     if basis != "name" { continue }
     expect names_shared(pair[0], pair[1]) > 0
@@ -90,6 +152,7 @@ test "nothing outstanding within 31 days fits better than the line that paired b
       }
 
       if rival.amount != other.amount or days_apart(rival, other) > 31 { continue }
+      if are_different_cheques(rival, other) { continue }
       expect names_shared(rival, other) <= names_shared(replaced, other)
 
       // With equally many names the nearer date wins, but a correcting entry waits its turn.

@@ -67,6 +67,22 @@ pub fn near_names(entry: Candidate, line: Candidate) -> Int {
   entry.clues.shared_names(line.clues)
 }
 
+// How well two lines of one amount fit: a shared reference counts for more than any names.
+fn likeness(entry: Candidate, line: Candidate) -> (Bool, Int) {
+  (entry.clues.shares_reference(line.clues), near_names(entry, line))
+}
+
+// Whether either of two lines is more like some other that's still unmatched.
+pub fn have_better_partner(pool: Pool, entry: Candidate, line: Candidate) -> Bool {
+  fit = likeness(entry, line)
+  pool.all.any(rival => {
+    rival.kind == :entry
+      and rival.amount == line.amount
+      and pool.is_open(rival)
+      and fit < if rival.side == :bank { likeness(entry, rival) } else { likeness(rival, line) }
+  })
+}
+
 // Each line, with how many of its names the entries of its amount have between them. No one entry
 // shares more, so the search for it can begin there.
 fn with_most_shared(lines: [Candidate], entries: [Candidate]) -> List<(Candidate, Int)> {
@@ -85,14 +101,14 @@ fn at_distance(entries: [Candidate], line: Candidate, days: Int) -> List<Candida
   before + dated(entries, line.day + days / 2, line.day + days / 2)
 }
 
-// Undoes each pair by name or date whose bank line shares more names with an entry that was held
+// Undoes each pair by name, date or amount whose bank line is more like an entry that was held
 // back. The entry that this frees may suit another line, so that amount's pairs by name all go too.
 pub fn reopen_for(edit pool: Pool, held_back: [Candidate]) {
   var beaten = Set<Int>(), amounts = Set<Int>()
-  for found in pool.matches.filter(found => found.basis is :name | :near) {
+  for found in pool.matches.filter(found => found.basis is :name | :near | :amount) {
     (entry, line) = (pool.all[found.ids[0]], pool.all[found.ids[1]])
-    shared = near_names(entry, line)
-    if held_back.any(rival => rival.amount == line.amount and near_names(rival, line) > shared) {
+    fit = likeness(entry, line)
+    if held_back.any(rival => rival.amount == line.amount and likeness(rival, line) > fit) {
       beaten.add(entry.id)
       amounts.add(entry.amount.units)
     }
