@@ -50,6 +50,8 @@
 - A deposit is first taken to hold the receipts since the last one, give or take three days. Failing
   that, it's any unbroken run of receipts, or a batch that varies up to 16 of them, marked "check".
   A credit that names someone gets no such batch, but a suggestion.
+- A receipt isn't put in a batch if the bank paid out a cheque with its number and amount, unless the
+  bank says that the cheque was returned. It's suspected of a reversed sign.
 - Several bank charges may be entered as one.
 - An entry may be "entered twice" if another for the same amount has the same names within 21 days,
   the same words on the same day, or a reference that only those two have.

@@ -57,7 +57,10 @@ pub fn is_deposit(line: Candidate) -> Bool {
 
 // Matches the deposits that took the receipts in the order in which they came.
 pub fn deposits_in_order(edit pool: Pool) {
+  cheques = reversed_cheques(pool)
+  pool.set_aside(cheques)
   receipts = pool.all.filter(item => is_waiting(pool, item))
+  pool.put_back(cheques)
   for (members, line) in in_order.share_out(receipts, pool.entries(:bank).filter(is_deposit)) {
     pool.settle(basis(members, line, is_sure: true), members + [line])
   }
@@ -65,6 +68,8 @@ pub fn deposits_in_order(edit pool: Pool) {
 
 // Tries each search on all of the chosen bank lines, before it goes on to the next.
 pub fn deposits(edit pool: Pool, searches: [Search], is_chosen: fn(Candidate) -> Bool) {
+  cheques = reversed_cheques(pool)
+  pool.set_aside(cheques)
   for search in searches {
     for line in pool.entries(:bank).filter(is_chosen) {
       waiting = takings_for(pool, line)
@@ -83,6 +88,21 @@ pub fn deposits(edit pool: Pool, searches: [Search], is_chosen: fn(Candidate) ->
       pool.settle(basis(members, line, sure_searches.has(search)), members + [line])
     }
   }
+
+  pool.put_back(cheques)
+}
+
+// If the bank paid cheque 104 and the cashbook has it coming in, it's no part of any deposit.
+fn reversed_cheques(pool: Pool) -> List<Candidate> {
+  paid = pool.entries(:bank)
+    .filter(
+      line => line.amount < 0 and line.clues.cheque is not none and not line.clues.is_correction
+    )
+    .group_by(line => line.amount.units)
+  pool.entries(:cashbook).filter(entry => {
+    paid.get(-entry.amount.units) is some(lines)
+      and lines.any(line => entry.clues.shares_reference(line.clues))
+  })
 }
 
 pub fn takings_for(pool: Pool, line: Candidate) -> Takings {

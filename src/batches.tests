@@ -60,3 +60,16 @@ test "a deposit doesn't take a fee that the next one needs" {
   expect matches(cashbook, ["01-25,,DEPOSIT 1,72", "02-17,,DEPOSIT 2,96", "03-01,,DEPOSIT 3,43"])
     == ["batch: A, B, DEPOSIT 1", "batch: C, D, DEPOSIT 2", "batch: E, F, DEPOSIT 3"]
 }
+
+test "a cheque that's entered the wrong way isn't taken for one of a deposit's fees" {
+  cashbook = ["03-01,,A,24", "03-02,118,Rope,60", "03-03,,B,36"]
+  deposit = "03-20,,DEPOSIT,{each(120, 84)}"
+  expect matches(cashbook, ["03-09,,CHQ 118,-60", deposit]) == []
+  expect samples.advice(cashbook, ["03-09,,CHQ 118,-60", deposit])
+    .has("Reversed sign? Change cashbook:4 from +60.00 to -60.00.")
+}
+
+test "a member's cheque that bounces was still part of its deposit" {
+  bank = ["03-05,,DEPOSIT,84", "03-09,,RETURNED CHQ 555,-60"]
+  expect matches(["03-01,,A,24", "03-02,555,B,60"], bank) == ["batch: A, B, DEPOSIT"]
+}
