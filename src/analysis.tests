@@ -1,6 +1,6 @@
 // Whole years, compared with what really happened in them.
-import random
-import ./club_year { Event, Year }
+import random { Rng }
+import ./club_year { Event, Habits, Year }
 import ./money { Money }
 import ./records { File }
 import ./rows { Side }
@@ -24,9 +24,8 @@ fn suspicions(found: Analysis) -> List<Suggestion> {
 
 type Planted = reversed_sign | swapped_digits | entered_twice
 
-// Spoils an entry that reaches the bank within the year, and returns it as it's now written.
-fn plant(edit year: Year, mistake: Planted, seed: u64) -> Event {
-  var rng = random.new(seed)
+// Spoils a sound entry that reaches the bank within the year, and returns it as it's now written.
+fn plant(edit year: Year, mistake: Planted, edit rng: Rng) -> Event {
   loop {
     at = rng.below(year.cashbook.size)
     entry = copy year.cashbook[at]
@@ -36,9 +35,14 @@ fn plant(edit year: Year, mistake: Planted, seed: u64) -> Event {
     match mistake {
       :reversed_sign => year.cashbook[at].amount = -entry.amount
       :swapped_digits => year.cashbook[at].amount = Money.units(cents + step)
-      :entered_twice => year.cashbook.insert(at, entry)
+      :entered_twice => {
+        year.cashbook.insert(at, entry)
+        year.clears.insert(at, club_year.days)
+        year.clears[at + 1] = club_year.days
+      }
     }
 
+    year.clears[at] = club_year.days
     return year.cashbook[at]
   }
 }
@@ -52,7 +56,10 @@ fn is_pinpointed(found: Analysis, mistake: Planted, entry: Event) -> Bool {
       else => ""
     }
 
-    name == mistake.name and subject.amount == entry.amount
+    name == mistake.name
+      and subject.amount == entry.amount
+      and subject.row.description == entry.description
+      and subject.date() == club_year.date(entry.day)
   })
 }
 
@@ -89,8 +96,8 @@ test "a planted mistake is pinpointed in every cheque, and nine times in ten ove
   mistake = each(Planted.all)
   var missed = 0
   for seed in 0..100 {
-    var year = club_year.new(u64(seed))
-    entry = plant(edit year, mistake, u64(seed))
+    var year = club_year.new(u64(seed)), rng = random.new(u64(seed))
+    entry = plant(edit year, mistake, edit rng)
     if not is_pinpointed(analyzed(year), mistake, entry) {
       expect entry.reference.is_empty()
       missed += 1
@@ -98,4 +105,67 @@ test "a planted mistake is pinpointed in every cheque, and nine times in ten ove
   }
 
   expect missed <= 10
+}
+
+// A mistake in one deposit frees fees that may add up to another, so the rate falls fast.
+test "with more fees or more mistakes, every cheque's is still pinpointed, but fewer of the rest" {
+  set_time_limit(120s)
+  (fees_a_week, mistakes, percent) = each((8, 1, 65), (2, 8, 60), (8, 8, 30))
+  var pinpointed = 0
+  for seed in 0..100 {
+    var year = club_year.new(u64(seed), Habits { fees_a_week }), rng = random.new(u64(seed))
+    var planted = List<(Planted, Event)>()
+    for at in 0..mistakes {
+      mistake = Planted.all[(seed + at) % 3]
+      planted.push((mistake, plant(edit year, mistake, edit rng)))
+    }
+
+    found = analyzed(year)
+    expect_sound_cheques_to_clear(year, found)
+    for (mistake, entry) in planted {
+      if is_pinpointed(found, mistake, entry) {
+        pinpointed += 1
+      } else {
+        expect entry.reference.is_empty()
+      }
+    }
+  }
+
+  expect pinpointed >= percent * mistakes
+}
+
+fn expect_sound_cheques_to_clear(year: Year, found: Analysis) {
+  for line in found.ledger.lines.filter(line => not line.item.row.reference.is_empty()) {
+    clears = year.clears[line.item.row.place.line - 3]
+    if clears < club_year.days { expect line.cleared == club_year.date(clears).day_number() }
+  }
+}
+
+// The search often can't tell which round fees were held over, and then leaves a deposit unmatched.
+test "however the cash is banked, a month's total is only out by deposits that it points out" {
+  set_time_limit(120s)
+  (habits, most_wrong_months) = each(
+    (Habits { fees_a_week: 8 }, 10),
+    (Habits { held_over: 0.1 }, 370),
+    (Habits { fees_a_week: 8, held_over: 0.1 }, 640),
+  )
+
+  var wrong_months = 0
+  for seed in 0..60 {
+    year = club_year.new(u64(seed), habits)
+    found = analyzed(year)
+    expect_sound_cheques_to_clear(year, found)
+    for month in found.period.months {
+      end = month.last_day().day_number()
+      listed = found.ledger.reconcile(end).outstanding
+      deposits = listed.filter(line => line.item.row.description == "DEPOSIT")
+      expect listed.filter(line => line.item.side == :cashbook).sum(line => line.item.amount)
+        == really_outstanding(year, end - club_year.date(0).day_number())
+          + deposits.sum(line => line.item.amount)
+      expect deposits.all(line => found.suggestions.any(each => each.ids.has(line.id)))
+      if not deposits.is_empty() { wrong_months += 1 }
+    }
+  }
+
+  expect wrong_months <= most_wrong_months
 }

@@ -16,12 +16,23 @@ const members: List<Text> =
 
 const goods: List<Text> = ["Rope", "Firewood", "Maps", "Paint", "Coach hire", "Printing"]
 
-pub fn new(seed: u64) -> Year {
+// `held_over` is the chance that a cash fee misses its deposit, and goes in the next.
+pub data Habits { fees_a_week: Int = 2, held_over: F64 = 0.0 }
+
+pub fn new(seed: u64, habits: Habits = Habits {}) -> Year {
   var rng = random.new(seed), year = Year {}
   var cash_box: Money = 0, banking_day = 10, credit_day = 11, cheque = 100
+  var held = List<Int>()
   for day in 0..days {
-    for _ in 0..2 {
-      if rng.chance(0.15) { cash_box += year.take_fee(edit rng, day, credit_day) }
+    for _ in 0..habits.fees_a_week {
+      if not rng.chance(0.15) { continue }
+      cash = year.take_fee(edit rng, day, credit_day)
+      if cash > 0 and habits.held_over > 0.0 and rng.chance(habits.held_over) {
+        held.push(year.cashbook.size - 1)
+        year.clears[year.cashbook.size - 1] = days
+      } else {
+        cash_box += cash
+      }
     }
 
     if day == banking_day {
@@ -32,6 +43,10 @@ pub fn new(seed: u64) -> Year {
       cash_box = 0
       banking_day += rng.between(7, 28)
       credit_day = banking_day + rng.between(0, 2)
+      for at in replace(edit held, []) {
+        cash_box += year.cashbook[at].amount
+        year.clears[at] = credit_day
+      }
     }
 
     if rng.chance(0.1) {
