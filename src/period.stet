@@ -27,6 +27,8 @@ pub fn of(cashbook_record: Record, bank_record: Record) -> Period {
 
 pub fn span(dates: [Date]) -> Span {
   require dates.size > 0
+  claim dates.has(result.first) and dates.has(result.last)
+  claim every date in dates { result.first <= date <= result.last }
 
   days = dates.sorted()
   Span { first: days[0], last: days[days.size - 1] }

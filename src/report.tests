@@ -113,3 +113,57 @@ test "the printed months add up, and carry each item until it clears" (
     carried = listed
   }
 }
+
+// A cashbook as it was really kept, with late entries, and a balance on only some of its rows.
+// Returns it with each row's slip.
+fn untidy_file(entries: [(Written, Bool)]) -> (File, List<Money>) {
+  var book = file_of("book", 45, [], false), slips: List<Money> = [0], balance: Money = 45
+  for at, (entry, has_balance) in entries {
+    row = file_of("book", 0, [entry], true).rows[1]
+    moved = if has_balance { row.balance else panic("each row there has one") } else { row.amount }
+    balance += moved
+    slips.push(moved - row.amount)
+    book.rows.push(Row {
+      ..row,
+      place: Place { file: "book", line: at + 2 },
+      balance: if has_balance { balance } else { none },
+    })
+  }
+
+  (book, slips)
+}
+
+test "however the cashbook is kept, every month is printed, and so is every wrong balance" (
+  entries: List<(Written, Bool)>,
+  lines: List<Written>,
+) {
+  (book, slips) = untidy_file(entries)
+  statement = file_of("bank", 45, lines, false)
+  var printed = List<u8>()
+  write(
+    analysis.of(records.cashbook(book), records.bank([statement])),
+    false,
+    piece => printed.extend(piece),
+  )
+  text = printed.utf8_lossy()
+  months = (book.rows + statement.rows).map(row => Int(row.date.month)).max() else 0
+  expect text.count("Bank balance at") == months
+  for month in 1..=months {
+    end = Date.of(2026, month, [31, 28, 31, 30, 31][month - 1]) else panic("those are dates")
+    var balance: Money = 45
+    for at, row in book.rows {
+      if row.date <= end { balance += row.amount + slips[at] }
+    }
+
+    expect figure_in(month_lines(text, end)[0]) == balance
+  }
+
+  for at, row in book.rows {
+    is_pointed_out = text.lines().any(line => {
+      line.contains("Balance after")
+        and line.words().any(word => word.trim_chars(ascii_set("()")) == "{row.place}")
+    })
+
+    expect is_pointed_out == (slips[at] != 0)
+  }
+}
