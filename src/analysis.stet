@@ -71,9 +71,6 @@ pub fn of(cashbook: Record, bank: Record) -> Analysis {
   suggested = suggestions.find(matched, covered.bank.last.day_number())
   settled = cleared(all_items, matched.matches)
   prove settled.lines.map(line => line.item) == all_items
-  prove every day: Int, side: Side {
-    balance_cents(settled.lines, side, day) == items.cents_on(all_items, side, day)
-  }
 
   Analysis {
     period: covered,
@@ -88,15 +85,15 @@ fn cleared(all_items: [Item], matches: [Match]) -> Ledger {
   // Whatever was matched, no item is added, dropped or changed.
   claim result.lines.size == all_items.size
   claim every id, item in all_items { result.lines[id].item == item }
+
+  // Every match clears, and nothing else does.
   claim follows(result.lines, matches)
 
   // Each item knows its own number, by which the report looks up its suggestion.
   claim every id, line in result.lines { line.id == id }
 
   var ledger = Ledger.new(all_items)
-  for done, found in matches {
-    invariant follows(ledger.lines, matches[..done])
-
+  for found in matches {
     if not ledger.clear(found.ids) { panic("a match is of unmatched items that cancel out") }
   }
 

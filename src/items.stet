@@ -51,7 +51,15 @@ pub fn of(cashbook: Record, bank: Record) -> List<Item> {
         == cents_on(in_cashbook, side, day) + cents_on(at_bank, side, day)
   }
 
-  (in_cashbook + at_bank).sorted_by(item => item.day)
+  spec unsorted = in_cashbook + at_bank
+  by_date = (in_cashbook + at_bank).sorted_by(item => item.day)
+
+  // Sorting changes no balance. The proof is slow without this step.
+  prove every day: Int, side: Side {
+    cents_on(by_date, side, day) == cents_on(unsorted, side, day)
+  }
+
+  by_date
 }
 
 // The items that a record has to give.

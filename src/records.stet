@@ -117,11 +117,6 @@ fn joined(statements: [File]) -> List<Row> {
   proof same_rows_in_each(each_in_order, statements)
   proof filter_flat_map(each_in_order, part => not part.is_empty(), part => part)
   proof same_rows_in_any_order(parts, unsorted)
-  proof permutation_transitive(
-    parts.flat_map(part => part),
-    unsorted.flat_map(part => part),
-    rows_of(statements),
-  )
   parts.flat_map(part => part)
 }
 
@@ -136,10 +131,7 @@ fn oldest_first(written: [Row]) -> List<Row> {
 
   backwards = written.reversed()
   if not backwards.map(row => row.date).is_sorted() { return written }
-  prove every at in 1..written.size { written[at].date <= written[at - 1].date } by {
-    prove backwards.map(row => row.date)[written.size - 1 - at] == written[at].date
-    prove backwards.map(row => row.date)[written.size - at] == written[at - 1].date
-  }
+  prove every at in 1..written.size { written[at].date <= written[at - 1].date }
 
   by_date = written.sorted_by(row => row.date)
   readings = if by_date == written { [by_date, backwards] } else { [backwards, by_date] }
@@ -165,6 +157,7 @@ proof fn same_rows_in_any_order(a: [List<Row>], b: [List<Row>]) {
   require is_permutation(a, b)
   claim is_permutation(a.flat_map(part => part), b.flat_map(part => part))
 
+  // A row's count is a sum over the parts, and their order doesn't change a sum.
   prove every row in a.flat_map(part => part) + b.flat_map(part => part) {
     a.flat_map(part => part).count_of(row) == b.flat_map(part => part).count_of(row)
   } by {
