@@ -121,7 +121,7 @@ test "with more fees or more mistakes, every cheque's is still pinpointed, but f
     }
 
     found = analyzed(year)
-    expect_sound_cheques_to_clear(year, found)
+    expect_references_to_clear(year, found)
     for (mistake, entry) in planted {
       if is_pinpointed(found, mistake, entry) {
         pinpointed += 1
@@ -134,8 +134,10 @@ test "with more fees or more mistakes, every cheque's is still pinpointed, but f
   expect pinpointed >= percent * mistakes
 }
 
-fn expect_sound_cheques_to_clear(year: Year, found: Analysis) {
-  for line in found.ledger.lines.filter(line => not line.item.row.reference.is_empty()) {
+// Each sound entry that has a reference clears on the day when it really did.
+fn expect_references_to_clear(year: Year, found: Analysis) {
+  for line in found.ledger.lines.filter(line => line.item.side == :cashbook) {
+    if line.item.row.reference.is_empty() { continue }
     clears = year.clears[line.item.row.place.line - 3]
     if clears < club_year.days { expect line.cleared == club_year.date(clears).day_number() }
   }
@@ -154,7 +156,7 @@ test "however the cash is banked, a month's total is only out by deposits that i
   for seed in 0..60 {
     year = club_year.new(u64(seed), habits)
     found = analyzed(year)
-    expect_sound_cheques_to_clear(year, found)
+    expect_references_to_clear(year, found)
     for month in found.period.months {
       end = month.last_day().day_number()
       listed = found.ledger.reconcile(end).outstanding
@@ -168,4 +170,17 @@ test "however the cash is banked, a month's total is only out by deposits that i
   }
 
   expect wrong_months <= most_wrong_months
+}
+
+test "with paying-in slip numbers, every fee clears with its own deposit, however it was banked" {
+  var year = club_year.new(u64(each(0..60)), Habits { fees_a_week: each(2, 8), held_over: 0.1 })
+  for at in 0..year.cashbook.size {
+    if year.paid_in_cash.has(at) { year.cashbook[at].reference = "{500_000 + year.clears[at]}" }
+  }
+
+  for edit line in year.bank {
+    if line.description == "DEPOSIT" { line.reference = "{500_000 + line.day}" }
+  }
+
+  expect_references_to_clear(year, analyzed(year))
 }

@@ -16,8 +16,15 @@ pub const loose_searches: List<Search> = [
   :varied(takings.any_cost),
 ]
 
-// Matches entries that share a reference, such as a paying-in slip's number, with their total.
+// Matches entries that share a reference, such as a paying-in slip's number, with their total. A
+// bank may give a deposit a number of its own, so failing that, the total is found by its date.
 pub fn by_reference(edit pool: Pool) {
+  with_total(edit pool, (last, line) => line.clues.shares_reference(last.clues))
+  with_total(edit pool, (last, line) => is_deposit(line) and 0 <= line.day - last.day <= 14)
+}
+
+// `fits` is given the last entry of a group, and a line that's for the group's total.
+fn with_total(edit pool: Pool, fits: fn(Candidate, Candidate) -> Bool) {
   for (many, one) in [(Side.cashbook, Side.bank), (Side.bank, Side.cashbook)] {
     by_cents = pool.entries(one).group_by(line => line.amount.units)
     for reference, group in pool.entries(many)
@@ -25,12 +32,7 @@ pub fn by_reference(edit pool: Pool) {
       if reference.is_empty() or group.size < 2 { continue }
       last = group[group.size - 1]
       totals = by_cents.get(group.sum(entry => entry.amount.units)) else continue
-      line = totals.first_where(line => {
-        pool.is_open(line)
-          and (line.clues.shares_reference(last.clues)
-            or (is_deposit(line) and 0 <= line.day - last.day <= 14))
-      }) else continue
-
+      line = totals.first_where(line => pool.is_open(line) and fits(last, line)) else continue
       pool.settle(:batch, group + [line])
     }
   }

@@ -34,6 +34,12 @@ test "a paying-in slip's number decides between batches of the same total" {
   expect matches(cashbook, ["07-01,,DEPOSIT 502,50"]) == ["batch: B, D, DEPOSIT 502"]
 }
 
+test "a deposit takes its own slip's fees, though another slip's came first and add up too" {
+  cashbook = ["03-01,501,A,20", "03-02,502,B,25", "03-03,501,C,30", "03-04,502,D,25"]
+  expect matches(cashbook, ["03-09,,DEPOSIT 502,50"]) == ["batch: B, D, DEPOSIT 502"]
+  expect matches(cashbook, ["03-09,,DEPOSIT 9977,50"]) == ["batch: A, C, DEPOSIT 9977"]
+}
+
 test "a named gift isn't explained by picking out fees" {
   cashbook = ["03-01,,A,20", "03-02,,B,400", "03-03,,C,30"]
   expect matches(cashbook, ["03-20,,GIFT MRS BROWN,50"]) == []

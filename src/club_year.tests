@@ -6,7 +6,12 @@ import ./money { Money }
 pub data Event { day: Int, reference: Text = "", description: Text, amount: Money }
 
 // `clears` has the day on which each cashbook entry reaches the bank, which may be next year.
-pub data Year { cashbook: List<Event> = [], clears: List<Int> = [], bank: List<Event> = [] }
+pub data Year {
+  cashbook: List<Event> = [],
+  clears: List<Int> = [],
+  bank: List<Event> = [],
+  paid_in_cash: Set<Int> = Set(),
+}
 
 pub const days = 365
 
@@ -77,6 +82,7 @@ fn Year.take_fee(edit self, edit rng: Rng, day: Int, credit_day: Int) -> Money {
     return 0
   }
 
+  @paid_in_cash.add(@cashbook.size)
   @cashbook.push(fee)
   @clears.push(credit_day)
   fee.amount
