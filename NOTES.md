@@ -1,6 +1,9 @@
 # Notes
 
 ## Open questions
+- **Is cash often held over to a later deposit?** SPEC.md only says that fees are banked together,
+  and the search expects them mostly in order. If they aren't, and have no paying-in slip numbers,
+  it leaves some deposits unmatched. README.md has the rates. Doing better needs a new search.
 - **What do the records look like?** SPEC.md doesn't say. Both are read as CSV files with a header.
 - **What if the two opening balances differ?** Both are listed as items, month after month. No
   entry is suggested for the difference, since that would be a balancing entry.
@@ -47,9 +50,11 @@
   none, it takes a bank line from another entry if it shares a reference or more names with that
   line. It's only taken to enter a whole deposit if neither has a better partner in that way.
 - Different cheque numbers never pair, and a bank charge doesn't pair with a named purchase.
-- A deposit is first taken to hold the receipts since the last one, give or take three days. Failing
-  that, it's any unbroken run of receipts, or a batch that varies up to 16 of them, marked "check".
-  A credit that names someone gets no such batch, but a suggestion.
+- Fees that share a reference go with a line for their total that has it too, or failing that, with
+  a deposit of their total in the next 14 days.
+- Any other deposit is first taken to hold the receipts since the last one, give or take three days.
+  Failing that, it's any unbroken run of receipts, or a batch that varies up to 16 of them, marked
+  "check". A credit that names someone gets no such batch, but a suggestion.
 - A receipt isn't put in a batch if the bank paid out a cheque with its number and amount, unless the
   bank says that the cheque was returned. It's suspected of a reversed sign.
 - Several bank charges may be entered as one.
