@@ -34,7 +34,8 @@
   record. A month that one record doesn't reach says so.
 - Rows count by their dates, and running balances are checked in the order of the rows. So with a
   late entry, a month's cashbook balance may not be one that's written down.
-- A record's first written balance is taken as right. A later slip is listed once, where it was made.
+- A record's first written balance is taken as right. A later slip is listed once, where it was
+  made.
 - A file whose dates only run backward is read from the bottom up. One that has a single date is
   read from the top, unless it adds up better from the bottom. Statements may not overlap.
 - If one record begins earlier, its first lines may account for the difference in the openings.
@@ -55,8 +56,8 @@
 - Any other deposit is first taken to hold the receipts since the last one, give or take three days.
   Failing that, it's any unbroken run of receipts, or a batch that varies up to 16 of them, marked
   "check". A credit that names someone gets no such batch, but a suggestion.
-- A receipt isn't put in a batch if the bank paid out a cheque with its number and amount, unless the
-  bank says that the cheque was returned. It's suspected of a reversed sign.
+- A receipt isn't put in a batch if the bank paid out a cheque with its number and amount, unless
+  the bank says that the cheque was returned. It's suspected of a reversed sign.
 - Several bank charges may be entered as one.
 - An entry may be "entered twice" if another for the same amount has the same names within 21 days,
   the same words on the same day, or a reference that only those two have.

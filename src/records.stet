@@ -157,12 +157,13 @@ proof fn same_rows_in_any_order(a: [List<Row>], b: [List<Row>]) {
   require is_permutation(a, b)
   claim is_permutation(a.flat_map(part => part), b.flat_map(part => part))
 
-  // A row's count is a sum over the parts, and their order doesn't change a sum.
   prove every row in a.flat_map(part => part) + b.flat_map(part => part) {
     a.flat_map(part => part).count_of(row) == b.flat_map(part => part).count_of(row)
   } by {
     count_in_parts(a, row)
-    count_in_parts(b, row)
+    count_in_parts(b, row)  // In each list, the row's count is a sum over the parts.
+
+    // The order of the parts doesn't change that sum.
     permutation_sum(a, b, part => part.count_of(row))
   }
 }
