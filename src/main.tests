@@ -170,6 +170,31 @@ test "a book may be ruled off to nothing, and opened again" with scenarios {
   })
 }
 
+test "a book may be ruled off by a spreadsheet that fills empty cells with 0.00" with scenarios {
+  with_records([], ["01-09,,CARD ROPE SHOP,-50,950", "02-21,,CARD MAPS,-42,908"], () => {
+    write_file(
+      "book",
+      """
+        Date,Details,In,Out,Balance
+        2026-01-01,Opening balance,1000.00,0.00,1000.00
+        2026-01-05,Rope,0.00,50.00,950.00
+        2026-01-31,Balance c/f,0.00,950.00,0.00
+        2026-02-01,Balance b/f,950.00,0.00,950.00
+        2026-02-20,Maps,0.00,42.00,908.00
+        2026-02-28,Balance c/f,0.00,908.00,
+        """,
+    )
+
+    expect run_command("book bank").stdout.contains("""
+      Month    Cashbook    Bank  Difference  Items
+      2026-01    950.00  950.00        0.00      0
+      2026-02    908.00  908.00        0.00      0
+
+      Suggested corrections: 0.
+      """)
+  })
+}
+
 test "a balance that's miscopied as it's carried forward is a slip" with scenarios {
   with_records([], ["01-09,,CARD ROPE SHOP,-50,950"], () => {
     write_file(
