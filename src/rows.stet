@@ -103,7 +103,7 @@ spec fn Cells.are_figures_of(self, row: Row, side: Side) -> Bool {
   is_ruled_off = side == :cashbook
     and is_closing(row.description)
     and @cents_under(:money_out) is not none
-    and @cents_under(:money_in) is none
+    and (@cents_under(:money_in) else 0) == 0
     and (@cents_under(:balance) else 0) == 0
   if not only_states_balance(row.description) {
     amount == (@cents_moved() else 0) and balance == @cents_under(:balance)

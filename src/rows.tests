@@ -80,7 +80,9 @@ test "every balance row states its figure, and only a cashbook is ruled off unde
     (",50,,70", 70, 70),
     (",50,,-50", -50, -50),
     ("20,50,,", -30, -30),
-    ("0,50,,", -50, -50),
+    ("0,50,,", -50, 50),
+    ("0.00,50,0.00,0.00", 0, 50),
+    ("0.00,0.00,0.00,-50", -50, -50),
     ("50,,,0", 0, 0),
     (",,50,0", 0, 0),
   ] {
