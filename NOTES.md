@@ -13,9 +13,6 @@
 - **What counts as "corrected"?** An edit to the cashbook, or a later entry whose description calls
   it a correction, a reversal or the like, or which takes back a payment under its own number. Two
   entries that merely cancel out stay outstanding.
-- **Is 0 under In "nothing"?** The rule for a ruled-off book asks for nothing under In, but nothing
-  or 0 under Balance, and it's taken at its word. A closing row with 0 under In and 950 under Out is
-  read as overdrawn, and so shows up as a slip.
 
 ## Rules that must always hold
 1. Each month's two balances differ by exactly the listed items, to the cent.

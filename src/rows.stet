@@ -301,7 +301,7 @@ fn Cells.row(self, side: Side, order: dates.Order?) -> Row {
 
 // A book is ruled off by writing the money in hand under Out, which leaves nothing.
 fn Cells.ruled_off(self) -> Money? {
-  if @by_column.has(:money_in) or (@figure(:balance) else 0) != 0 { return none }
+  if (@figure(:money_in) else 0) != 0 or (@figure(:balance) else 0) != 0 { return none }
   @figure(:money_out)
 }
 
