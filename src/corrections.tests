@@ -16,6 +16,18 @@ test "a payment is written back under its own number" {
     == ["correction: Rope, Never sent"]
 }
 
+test "a fee with the wrong sign isn't written back by another fee that has its slip's number" {
+  cashbook = [
+    "01-03,501,Hut fee Abel,30",
+    "01-04,501,Hut fee Chen,-60",
+    "01-05,501,Hut fee Diaz,60",
+  ]
+  bank = ["01-12,,COUNTER CREDIT,150"]
+  expect matches(cashbook, bank) == []
+  expect samples.advice(cashbook, bank)
+    == ["Reversed sign? Change cashbook:4 from -60.00 to +60.00, and these add up to the deposit."]
+}
+
 test "canceling one cheque doesn't cancel another" {
   expect matches(["01-05,104,Rope,-80", "08-01,,Cancel cheque 105,80"], []) == []
 }
