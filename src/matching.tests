@@ -187,3 +187,34 @@ test "whatever everyone pays for, only those who haven't paid are left outstandi
 
   expect outcome(written).1 == unpaid.sorted_by(entry => entry.day)
 }
+
+// Nameless lines that have one of two numbers, and may be months apart.
+fn numbered_records(seed: Int) -> List<Written> {
+  var rng = random.new(u64(seed))
+  List.filled_by(rng.between(2, 7), _ => Written {
+    side: if rng.chance(0.8) { :cashbook } else { :bank },
+    day: rng.below(200),
+    amount: [-60, 60, 25][rng.below(3)],
+    names: [],
+    number: if rng.chance(0.8) {
+      Number { value: [104, 7041][rng.below(2)], is_cheque: false }
+    } else {
+      none
+    },
+  })
+}
+
+test "a payment is written back by its number just if nothing else that came in has that number" {
+  (matches, outstanding) = outcome(numbered_records(each(0..2000)))
+  came_in = outstanding.filter(line => line.amount > 0)
+  for (basis, members) in matches {
+    if basis == "correction" {
+      expect not came_in.any(line => share_number(line, members[0]))
+    }
+  }
+
+  for payment in outstanding.filter(line => line.side == :cashbook and line.amount < 0) {
+    [only] = came_in.filter(line => share_number(line, payment)) else continue
+    expect only.side == :bank or only.amount != -payment.amount or only.day <= payment.day
+  }
+}
