@@ -55,6 +55,8 @@
   "check". A credit that names someone gets no such batch, but a suggestion.
 - A receipt isn't put in a batch if the bank paid out a cheque with its number and amount, unless
   the bank says that the cheque was returned. It's suspected of a reversed sign.
+- A payment is only written back by its number alone if no other outstanding receipt or deposit has
+  that number.
 - Several bank charges may be entered as one.
 - An entry may be "entered twice" if another for the same amount has the same names within 21 days,
   the same words on the same day, or a reference that only those two have.

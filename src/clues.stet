@@ -119,6 +119,9 @@ fn describes_correction(words: [Text]) -> Bool {
   not words.has("refund") and (is_written_back or words.any(word => correction_words.has(word)))
 }
 
+// Every number by which the row could share a reference, once each.
+pub fn Clues.numbers(self) -> List<Text> { Set.of(@references + @mentions).keys() }
+
 pub fn Clues.shares_reference(self, other: Clues) -> Bool {
   @references.any(number => other.references.has(number) or other.mentions.has(number))
     or other.references.any(number => @mentions.has(number))

@@ -4,7 +4,7 @@
 import ./batches
 import ./miscopy
 import ./pairs
-import ./pool { Candidate, Pool, total_effect }
+import ./pool { Candidate, Pool, by_number, total_effect }
 import ./rows { Side }
 
 // What a correction has to share with its target.
@@ -24,9 +24,13 @@ pub fn apply(edit pool: Pool, evidence: Evidence) {
   }
 }
 
-// A payment that's entered back in under its own number needs no word to say so.
+// A payment that's entered back in under its own number needs no word to say so. But if more money
+// came in under that number, the payment may be a fee on a paying-in slip, with the wrong sign.
 pub fn written_back(edit pool: Pool) {
   entries = pool.entries(:cashbook)
+  came_in = by_number(
+    entries.filter(entry => entry.amount > 0) + pool.entries(:bank).filter(batches.is_deposit)
+  )
   by_cents = entries.group_by(entry => entry.amount.units)
   for receipt in entries.filter(entry => entry.amount > 0) {
     payments = by_cents.get(-receipt.amount.units) else continue
@@ -34,7 +38,13 @@ pub fn written_back(edit pool: Pool) {
       each.id < receipt.id and pool.is_open(each) and each.clues.shares_reference(receipt.clues)
     }) else continue
 
-    pool.settle(:correction, [payment, receipt])
+    is_shared = payment.clues.numbers().any(number => {
+      came_in.get(number) is some(others) and others.any(other => {
+        other.id != receipt.id and other.clues.shares_reference(payment.clues)
+      })
+    })
+
+    if not is_shared { pool.settle(:correction, [payment, receipt]) }
   }
 }
 

@@ -16,6 +16,13 @@ test "a payment is written back under its own number" {
     == ["correction: Rope, Never sent"]
 }
 
+test "a payment is still written back if the other receipt with its number has cleared" {
+  cashbook = ["01-05,104,Rope,-80", "01-06,104,Gift,25", "08-01,104,Never sent,80"]
+  expect matches(cashbook, ["{each("01-09", "07-01")},,CREDIT,25"]) is [gift, rope]
+    and gift.ends_with("Gift, CREDIT")
+    and rope == "correction: Rope, Never sent"
+}
+
 test "a fee with the wrong sign isn't written back by another fee that has its slip's number" {
   cashbook = [
     "01-03,501,Hut fee Abel,30",

@@ -41,6 +41,9 @@ pub fn run(all_items: [Item]) -> Pool {
   batches.charges(edit pool)
   batches.deposits(edit pool, [:run], is_credit)
   pairs.by_amount(edit pool)
+
+  // A receipt that kept a payment from being written back may have cleared since.
+  corrections.written_back(edit pool)
   pool
 }
 

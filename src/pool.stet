@@ -124,6 +124,16 @@ pub fn Candidate.effect(self) -> Money {
 
 pub fn total_effect(members: [Candidate]) -> Money { members.sum(member => member.effect()) }
 
+// For each number, the candidates that have it as a reference or mention it.
+pub fn by_number(candidates: [Candidate]) -> Map<Text, List<Candidate>> {
+  var found = Map<Text, List<Candidate>>()
+  for each in candidates {
+    for number in each.clues.numbers() { found.get_or_insert(number, []).push(each) }
+  }
+
+  found
+}
+
 // The part of a list, oldest first, that's dated from one day to another.
 pub fn dated(candidates: [Candidate], first: Int, last: Int) -> [Candidate] {
   rest = candidates[candidates.partition_point(each => each.day < first)..]
