@@ -125,6 +125,79 @@ test "the member who hasn't paid is the one who's listed" with scenarios {
   })
 }
 
+test "a reversed sign on a numbered slip is blamed on its own fee" with scenarios {
+  cashbook = [
+    "01-03,501,Hut fee Abel,30",
+    "01-04,501,Hut fee Chen,-60",
+    "01-05,501,Hut fee Diaz,60",
+  ]
+  with_records(cashbook, ["01-12,501,COUNTER CREDIT,150"], () => {
+    expect run_command("book bank").stdout.contains("""
+      Bank balance at 2026-01-31              1,150.00
+
+      Suggested corrections
+        1. Reversed sign? Change book:4 from -60.00 to +60.00, and these add up to the deposit.
+           cashbook  2026-01-04      -60.00  Hut fee Chen [501] (book:4)
+           cashbook  2026-01-03      +30.00  Hut fee Abel [501] (book:3)
+           cashbook  2026-01-05      +60.00  Hut fee Diaz [501] (book:5)
+           bank      2026-01-12     +150.00  COUNTER CREDIT [501] (bank:3)
+
+      All suggested corrections
+      """)
+  })
+}
+
+// Evans's fee was held over to slip 502, on which Chen's should be 24.00.
+const held_over_fees: [Str] = [
+  "01-03,501,Hut fee Abel,36",
+  "01-04,502,Hut fee Evans,12",
+  "01-05,501,Hut fee Ford,24",
+  "01-14,502,Hut fee Chen,42",
+  "01-15,502,Hut fee Diaz,48",
+]
+
+const held_over_deposits: [Str] = ["01-12,501,COUNTER CREDIT,60", "01-22,502,COUNTER CREDIT,84"]
+
+test "swapped digits are found on a numbered slip that has cash held over" with scenarios {
+  with_records(held_over_fees, held_over_deposits, () => {
+    expect run_command("book bank").stdout.contains("""
+           bank      2026-01-12      +60.00  COUNTER CREDIT [501] (bank:3)
+
+      Suggested corrections
+        1. Swapped digits? Change book:6 from +42.00 to +24.00, and these add up to the deposit.
+           cashbook  2026-01-14      +42.00  Hut fee Chen [502] (book:6)
+           cashbook  2026-01-04      +12.00  Hut fee Evans [502] (book:4)
+           cashbook  2026-01-15      +48.00  Hut fee Diaz [502] (book:7)
+           bank      2026-01-22      +84.00  COUNTER CREDIT [502] (bank:4)
+
+      All suggested corrections
+      """)
+  })
+}
+
+test "a fee that was forgotten isn't made up from another slip" with scenarios {
+  cashbook = [
+    "01-03,501,Hut fee Abel,30",
+    "01-05,501,Hut fee Chen,45",
+    "01-08,502,Hut fee Diaz,24",
+    "01-20,502,Hut fee Evans,36",
+  ]
+
+  with_records(cashbook, ["01-12,501,COUNTER CREDIT,99"], () => {
+    expect run_command("book bank").stdout.contains("""
+      Bank balance at 2026-01-31              1,099.00
+
+      Suggested corrections
+        1. The deposit is 24.00 above the receipts before it. Check its paying-in slip.
+           bank      2026-01-12      +99.00  COUNTER CREDIT [501] (bank:3)
+           cashbook  2026-01-03      +30.00  Hut fee Abel [501] (book:3)
+           cashbook  2026-01-05      +45.00  Hut fee Chen [501] (book:4)
+
+      All suggested corrections
+      """)
+  })
+}
+
 test "a balance that's carried forward is no payment" with scenarios {
   with_records([], ["01-09,,CARD ROPE SHOP,-50,950"], () => {
     closing = each("Balance carried forward,,950,,", "Closing balance,,950,,", "Balance c/f,,,950,")
