@@ -1,0 +1,166 @@
+// Made-up paying-in slips with mistakes on them, among lines that their fees could be taken for.
+import random { Rng }
+import ./analysis { Analysis }
+import ./club_year { Event }
+import ./money { Money }
+import ./records { File }
+import ./rows { Side }
+
+// The entries that are on a slip, as they were written, in order of date.
+data Drawn { entries: List<Event>, deposit: Event }
+
+data Books { cashbook: List<Event> = [], bank: List<Event> = [], slips: List<Drawn> = [] }
+
+// There are few members and amounts, and several amounts are miscopies of each other.
+fn fee(edit rng: Rng, reference: Str) -> Event {
+  Event {
+    day: rng.below(20),
+    reference,
+    description: "Hut fee {["Abel", "Chen", "Diaz", "Evans"][rng.below(4)]}",
+    amount: Money([9, 12, 21, 24, 30, 42, 48, 120][rng.below(8)]),
+  }
+}
+
+type Fault = reversed_sign | swapped_digits | shifted_point | entered_twice | forgotten | unnumbered
+
+fn Books.spoil(edit self, edit entries: List<Event>, edit rng: Rng) {
+  at = rng.below(entries.size)
+  entry = copy entries[at]
+  cents = entry.amount.units
+  match Fault.all[rng.below(Fault.all.size)] {
+    :reversed_sign => entries[at].amount = -entry.amount
+    :swapped_digits =>
+      entries[at].amount = Money.units(cents + 900 * (cents / 100 % 10 - cents / 1000 % 10))
+    :shifted_point => entries[at].amount = entry.amount * 10
+    :entered_twice => entries.push(Event { ..entry, day: rng.below(20) })
+    :forgotten => _ = entries.remove(at)
+    :unnumbered => @cashbook.push(Event { ..entries.remove(at), reference: "" })
+  }
+}
+
+fn Books.add_slip(edit self, edit rng: Rng, reference: Str) {
+  var entries = List.filled_by(rng.between(3, 5), _ => fee(edit rng, reference))
+  amount = entries.sum(entry => entry.amount)
+  deposit = Event { day: rng.between(15, 30), reference, description: "DEPOSIT", amount }
+  for _ in 0..[0, 1, 1, 1, 2][rng.below(5)] { @spoil(edit entries, edit rng) }
+  entries.sort_by(entry => entry.day)
+  @cashbook.extend(entries)
+  @bank.push(deposit)
+
+  // A cheque may have the slip's number by chance.
+  if rng.chance(0.2) {
+    @cashbook.push(Event { day: rng.below(20), reference, description: "Rope", amount: -50 })
+    @bank.push(Event { day: rng.between(15, 30), description: "CHQ {reference}", amount: -50 })
+  }
+
+  receipts = entries.filter(entry => entry.amount > 0)
+  if receipts.sum(entry => entry.amount) == amount { entries = receipts }
+  if entries.size >= 2 and not entries.any(entry => entry.amount == amount) {
+    @slips.push(Drawn { entries, deposit })
+  }
+}
+
+// Adds a bank line that some entry would pair with, or be batched with, if it weren't on a slip.
+fn Books.add_rival(edit self, edit rng: Rng) {
+  entry = @cashbook[rng.below(@cashbook.size)]
+  line = Event { ..entry, day: entry.day + rng.below(4), reference: "" }
+  @bank.push(match rng.below(4) {
+    0 if entry.amount > 0 => Event { ..line, reference: entry.reference }
+    1 => Event { ..line, description: "DEPOSIT" }
+    2 => Event { ..line, description: "DEPOSIT", amount: entry.amount + fee(edit rng, "").amount }
+    else => line
+  })
+}
+
+fn books(seed: Int) -> Books {
+  var rng = random.new(u64(seed)), made = Books {}
+  for number in 501..=rng.between(501, 503) { made.add_slip(edit rng, "{number}") }
+
+  // Slip 509 hasn't been banked yet.
+  for _ in 0..rng.below(5) { made.cashbook.push(fee(edit rng, ["", "509"][rng.below(2)])) }
+  for _ in 0..rng.below(4) { made.add_rival(edit rng) }
+  made
+}
+
+fn Books.analyzed(self) -> Analysis {
+  analysis.of(records.cashbook(file(@cashbook, :cashbook)), records.bank([file(@bank, :bank)]))
+}
+
+fn file(events: [Event], side: Side) -> File {
+  text = club_year.csv_of(events.sorted_by(event => event.day))
+  File { name: side.name, rows: rows.read(side.name, text, side, none) }
+}
+
+// One side's lines among some items.
+fn written(found: Analysis, ids: [Int], side: Side) -> List<Event> {
+  ids.map(id => found.item(id)).filter(item => item.side == side).map(item => Event {
+    day: item.day - club_year.date(0).day_number(),
+    reference: item.row.reference,
+    description: item.row.description,
+    amount: item.amount,
+  })
+}
+
+fn Drawn.shortfall(self) -> Money { @deposit.amount - @entries.sum(entry => entry.amount) }
+
+test "a fee on a slip only clears with its deposit, which takes no fee with another number" {
+  made = books(each(0..2000))
+  found = made.analyzed()
+  for slip in made.slips {
+    for group in found.matches {
+      entries = written(found, group.ids, :cashbook)
+      lines = written(found, group.ids, :bank)
+      if entries.any(entry => slip.entries.has(entry)) { expect lines == [slip.deposit] }
+      if lines.has(slip.deposit) {
+        expect entries.all(entry => slip.entries.has(entry) or entry.reference.is_empty())
+      }
+    }
+
+    if slip.shortfall() == 0 {
+      expect found.matches.any(
+        group => written(found, group.ids.sorted(), :cashbook) == slip.entries
+      )
+    }
+  }
+}
+
+// The plain version compares the written figures, a character at a time.
+fn is_miscopy(wrong: Int, right: Int) -> Bool {
+  (a, b) = ("{wrong}", "{right}")
+  is_swap = a.size == b.size
+    and List.filled_by(a.size, at => at).filter(at => a[at] != b[at]) is [i, j]
+    and a[i] == b[j]
+    and a[j] == b[i]
+  is_swap or wrong == -right or [10, 100].any(by => wrong == right * by or right == wrong * by)
+}
+
+// Each entry in which one mistake would explain the slip, with what it should have been for.
+fn Drawn.explanations(self) -> List<(Event, Money)> {
+  var found = List<(Event, Money)>()
+  for at, entry in @entries {
+    right = entry.amount + @shortfall()
+    is_repeat = @entries[..at].any(earlier => Event { ..earlier, day: entry.day } == entry)
+    if is_miscopy(entry.amount.units, right.units) or (right == 0 and is_repeat) {
+      found.push((entry, right))
+    }
+  }
+
+  found
+}
+
+test "if just one copying mistake would make a slip add up, that's the one suggested" {
+  made = books(each(0..2000))
+  found = made.analyzed()
+  for slip in made.slips {
+    [(entry, right)] = slip.explanations() else continue
+    if right == 0 { continue }
+    suggested = found.suggestions.filter(suggestion => {
+      written(found, suggestion.ids, :cashbook).any(other => slip.entries.has(other))
+    })
+
+    expect suggested is [only]
+      and written(found, only.ids[..1], :cashbook) == [entry]
+      and only.finding is :miscopied_in_batch(_, amount)
+      and amount == right
+  }
+}
