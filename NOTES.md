@@ -23,8 +23,11 @@
 6. The balances are the ones in my records, and every wrong running balance is pointed out.
 7. My files are never changed.
 8. When two lines pair by name, no outstanding line that could have taken the place of either,
-   within 31 days, shares more names with the other.
+   within 31 days, shares more names with the other. A line on a paying-in slip couldn't have.
 9. A row that only states a balance is never counted as a receipt or a payment.
+10. A fee on a deposit's slip never clears with another bank line.
+11. If an uncorrected slip doesn't add up, and just one copying mistake would explain it, that
+    mistake is the one suggested.
 
 ## Other rules
 - The report runs from the first statement line or cashbook balance to the last date in either
@@ -48,8 +51,14 @@
   none, it takes a bank line from another entry if it shares a reference or more names with that
   line. It's only taken to enter a whole deposit if neither has a better partner in that way.
 - Different cheque numbers never pair, and a bank charge doesn't pair with a named purchase.
-- Fees that share a reference go with a line for their total that has it too, or failing that, with
-  a deposit of their total in the next 14 days.
+- An entry is on a paying-in slip by its reference, and not by a number that its description only
+  mentions. The deposit may have the number in either place, and any date.
+- Each payment that the bank made under a slip's number keeps one entry off the slip: one for that
+  amount, or else for a miscopy of it.
+- Of several mistakes that would explain a slip, the one that leaves the fewest payments on it comes
+  first. Then a misplaced point goes last, and a change to an amount that's often entered first.
+- Other fees that share a reference go with a line for their total that has it too, or failing that,
+  with a deposit of their total in the next 14 days.
 - Any other deposit is first taken to hold the receipts since the last one, give or take three days.
   Failing that, it's any unbroken run of receipts, or a batch that varies up to 16 of them, marked
   "check". A credit that names someone gets no such batch, but a suggestion.

@@ -16,8 +16,15 @@ pub const loose_searches: List<Search> = [
   :varied(takings.any_cost),
 ]
 
-// Matches entries that share a reference, such as a paying-in slip's number, with their total. A
-// bank may give a deposit a number of its own, so failing that, the total is found by its date.
+// Matches each numbered paying-in slip that adds up with its deposit.
+pub fn slips(edit pool: Pool) {
+  for _, slip in copy pool.slips {
+    if slip.verdict is :adds_up { pool.settle(:batch, slip.members()) }
+  }
+}
+
+// Matches other entries that share a reference with their total. A bank may give a deposit a number
+// of its own, so failing that, the total is found by its date.
 pub fn by_reference(edit pool: Pool) {
   with_total(edit pool, (last, line) => line.clues.shares_reference(last.clues))
   with_total(edit pool, (last, line) => is_deposit(line) and 0 <= line.day - last.day <= 14)
@@ -55,6 +62,11 @@ pub fn is_credit(line: Candidate) -> Bool {
 // A credit that says it's a deposit, or doesn't say who it's from.
 pub fn is_deposit(line: Candidate) -> Bool {
   is_credit(line) and (line.clues.is_deposit or line.clues.names.is_empty())
+}
+
+// A cheque that the club wrote, and not a member's that was returned.
+pub fn is_paid_cheque(line: Candidate) -> Bool {
+  line.amount < 0 and line.clues.cheque is not none and not line.clues.is_correction
 }
 
 // Matches the deposits that took the receipts in the order in which they came.
@@ -96,11 +108,7 @@ pub fn deposits(edit pool: Pool, searches: [Search], is_chosen: fn(Candidate) ->
 
 // If the bank paid cheque 104 and the cashbook has it coming in, it's no part of any deposit.
 fn reversed_cheques(pool: Pool) -> List<Candidate> {
-  paid = pool.entries(:bank)
-    .filter(
-      line => line.amount < 0 and line.clues.cheque is not none and not line.clues.is_correction
-    )
-    .group_by(line => line.amount.units)
+  paid = pool.entries(:bank).filter(is_paid_cheque).group_by(line => line.amount.units)
   pool.entries(:cashbook).filter(entry => {
     paid.get(-entry.amount.units) is some(lines)
       and lines.any(line => entry.clues.shares_reference(line.clues))

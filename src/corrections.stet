@@ -28,9 +28,7 @@ pub fn apply(edit pool: Pool, evidence: Evidence) {
 // came in under that number, the payment may be a fee on a paying-in slip, with the wrong sign.
 pub fn written_back(edit pool: Pool) {
   entries = pool.entries(:cashbook)
-  came_in = by_number(
-    entries.filter(entry => entry.amount > 0) + pool.entries(:bank).filter(batches.is_deposit)
-  )
+  came_in = by_number(pool.all.filter(each => pool.is_outstanding(each) and is_money_in(each)))
   by_cents = entries.group_by(entry => entry.amount.units)
   for receipt in entries.filter(entry => entry.amount > 0) {
     payments = by_cents.get(-receipt.amount.units) else continue
@@ -46,6 +44,11 @@ pub fn written_back(edit pool: Pool) {
 
     if not is_shared { pool.settle(:correction, [payment, receipt]) }
   }
+}
+
+// A receipt in the cashbook, or a deposit at the bank.
+fn is_money_in(item: Candidate) -> Bool {
+  item.kind == :entry and item.amount > 0 and (item.side == :cashbook or batches.is_deposit(item))
 }
 
 // A balance that's miscopied once, and right on a later line, makes two slips that cancel out.

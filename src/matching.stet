@@ -16,6 +16,7 @@ pub fn run(all_items: [Item]) -> Pool {
   waiting = pool.entries(:cashbook).filter(entry => entry.clues.is_correction)
   pool.set_aside(waiting)
   pairs.by_reference(edit pool)
+  batches.slips(edit pool)
   batches.by_reference(edit pool)
   pairs.by_most_names(edit pool)
 

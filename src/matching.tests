@@ -6,7 +6,9 @@ import ./samples
 
 fn unmatched(cashbook: [Str], bank: [Str]) -> List<Text> {
   pool = run(samples.items_of(cashbook, bank))
-  pool.all.filter(each => pool.is_open(each)).map(each => "{each.side} {each.kind} {each.amount}")
+  pool.all
+    .filter(each => pool.is_outstanding(each))
+    .map(each => "{each.side} {each.kind} {each.amount}")
 }
 
 test "openings that differ stay listed, and nothing is made up for them" {
@@ -50,7 +52,7 @@ fn outcome(written: [Written]) -> (List<(Text, List<Written>)>, List<Written>) {
     pool.matches.map(
       found => (Text(found.basis.name), found.ids.filter_map(id => sources.get(id)))
     ),
-    pool.all.filter(each => pool.is_open(each)).filter_map(each => sources.get(each.id)),
+    pool.all.filter(each => pool.is_outstanding(each)).filter_map(each => sources.get(each.id)),
   )
 }
 
@@ -139,8 +141,24 @@ test "a shared reference comes before a name or a date, and different cheques ne
   }
 }
 
+// Two or more entries and just one deposit share a number, and none is for the deposit's amount.
+fn is_on_slip(line: Written, written: [Written]) -> Bool {
+  numbered = written.filter(other => share_number(line, other))
+  entries = numbered.filter(other => other.side == :cashbook)
+  [deposit] = numbered.filter(other => {
+    other.side == :bank
+      and other.amount > 0
+      and (other.other_words == "Deposit" or other.names.is_empty())
+  }) else return false
+
+  entries.size >= 2
+    and not entries.any(entry => entry.amount == deposit.amount)
+    and (line.side == :cashbook or line == deposit)
+}
+
 test "nothing outstanding within 31 days fits better than the line that paired by name" {
-  (matches, outstanding) = outcome(confusing_records(each(0..2000), each(false, true)))
+  written = confusing_records(each(0..2000), each(false, true))
+  (matches, outstanding) = outcome(written)
   for (basis, pair) in matches {
     if basis != "name" { continue }
     expect names_shared(pair[0], pair[1]) > 0
@@ -152,7 +170,7 @@ test "nothing outstanding within 31 days fits better than the line that paired b
       }
 
       if rival.amount != other.amount or days_apart(rival, other) > 31 { continue }
-      if are_different_cheques(rival, other) { continue }
+      if are_different_cheques(rival, other) or is_on_slip(rival, written) { continue }
       expect names_shared(rival, other) <= names_shared(replaced, other)
 
       // With equally many names the nearer date wins, but a correcting entry waits its turn.

@@ -1,10 +1,61 @@
-// Made-up paying-in slips with mistakes on them, among lines that their fees could be taken for.
 import random { Rng }
 import ./analysis { Analysis }
 import ./club_year { Event }
 import ./money { Money }
 import ./records { File }
 import ./rows { Side }
+import ./samples { advice, matches }
+
+test "a fee on a slip isn't paired by its name, its number or its date" {
+  cashbook = ["03-01,501,Abel,30", "03-02,501,Chen,54"]
+  rival = "03-02,{each("501,TFR ABEL", ",TFR ABEL", ",DEPOSIT")},30"
+  expect matches(cashbook, [rival, "03-09,501,DEPOSIT,75"]) == []
+}
+
+test "there's no slip if two deposits have the number, or an entry is for the deposit's amount" {
+  cashbook = ["03-01,501,Abel,30", "03-02,501,Chen,54"]
+  expect matches(cashbook, ["03-02,,TFR ABEL,30", "03-09,501,DEPOSIT,75", "03-10,501,DEPOSIT,7"])
+    == ["name: Abel, TFR ABEL"]
+  expect matches(cashbook, ["03-09,501,DEPOSIT,54"]) == ["reference: Chen, DEPOSIT"]
+}
+
+test "a payment out of the takings is on the slip, unless the receipts alone add up" {
+  cashbook = ["03-01,501,Abel,30", "03-02,501,Gas,-10", "03-03,501,Chen,45"]
+  expect matches(cashbook, ["03-09,501,DEPOSIT,65"]) == ["batch: Abel, Gas, Chen, DEPOSIT"]
+  expect matches(cashbook, ["03-04,,GAS,-10", "03-09,501,DEPOSIT,75"])
+    == ["batch: Abel, Chen, DEPOSIT", "name: Gas, GAS"]
+}
+
+test "a cheque that the bank paid under the slip's number isn't on it, even if it's miscopied" {
+  (rope, mistake) = each(("-68", "Swapped digits"), ("86", "Reversed sign"))
+  cashbook = ["03-01,501,Abel,30", "03-02,501,Rope,{rope}", "03-03,501,Chen,45"]
+  bank = ["03-04,,CHQ 501,-86", "03-09,501,DEPOSIT,75"]
+  expect matches(cashbook, bank) == ["batch: Abel, Chen, DEPOSIT"]
+  expect advice(cashbook, bank) is [only] and only.starts_with("{mistake}? Change cashbook:4")
+}
+
+test "one cheque doesn't account for both its own entry and a fee with the wrong sign" {
+  cashbook = ["03-01,501,Abel,30", "03-02,501,Chen,-60", "03-03,501,Rope,-60"]
+  bank = ["03-04,,CHQ 501,-60", "03-09,501,DEPOSIT,90"]
+  expect matches(cashbook, bank) == ["reference: Rope, CHQ 501"]
+  expect advice(cashbook, bank) is [only] and only.starts_with("Reversed sign? Change cashbook:4")
+}
+
+test "of several mistakes on a slip, the one is chosen that any other deposit would get" {
+  (first, second, deposit, expected) = each(
+    ("36", "69", 132, "Swapped digits? Change cashbook:4 from +69.00 to +96.00"),
+    ("1", "12", 22, "Swapped digits? Change cashbook:4 from +12.00 to +21.00"),
+    ("9", "42", 33, "Swapped digits? Change cashbook:4 from +42.00 to +24.00"),
+    ("-9", "24", 33, "Reversed sign? Change cashbook:3 from -9.00 to +9.00"),
+  )
+
+  number = each("501", "")
+  cashbook = ["03-01,{number},A,{first}", "03-02,{number},B,{second}", "03-20,,C,96"]
+  expect advice(cashbook.map(line => line[..]), ["03-09,{number},DEPOSIT,{deposit}"])
+    == ["{expected}, and these add up to the deposit."]
+}
+
+// The rest are made-up slips with mistakes on them, among lines that their fees could be taken for.
 
 // The entries that are on a slip, as they were written, in order of date.
 data Drawn { entries: List<Event>, deposit: Event }

@@ -2,6 +2,7 @@
 import ./clues { Clues }
 import ./items { Item, Kind }
 import ./money { Money }
+import ./paying_in { Slip }
 import ./rows { Side }
 
 // An item as matching sees it.
@@ -29,10 +30,12 @@ pub table Basis | text: Str {
 
 pub data Match { basis: Basis, ids: List<Int> }
 
-type State = open | set_aside | matched
+// A paying-in slip's entries and deposit are never open, so no search takes them for anything else.
+type State = open | set_aside | on_slip(deposit_id: Int) | matched
 
 pub type Pool {
   pub readonly all: List<Candidate>,
+  pub readonly slips: Map<Int, Slip>,  // the paying-in slips, by their deposits' ids
   pub readonly matches: List<Match> = [],
   states: List<State>,
 }
@@ -56,7 +59,13 @@ pub fn Pool.new(all_items: [Item]) -> Pool {
     Candidate { id, side, kind, day, amount, clues: Frozen.of(clues.of(row)) }
   })
 
-  Pool { all, states: List.filled(all.size, State.open) }
+  slips = paying_in.find(all)
+  var states = List.filled(all.size, State.open)
+  for deposit_id, slip in slips {
+    for member in slip.members() { states[member.id] = :on_slip(deposit_id) }
+  }
+
+  Pool { all, slips, states }
 }
 
 pub fn Pool.is_open(self, candidate: Candidate) -> Bool {
@@ -65,7 +74,14 @@ pub fn Pool.is_open(self, candidate: Candidate) -> Bool {
   @states[candidate.id] == :open
 }
 
-// One side's unmatched entries, oldest first.
+// Whether an item is in no match, even if the searches can't have it.
+pub fn Pool.is_outstanding(self, candidate: Candidate) -> Bool {
+  claim if result { not is_matched(@matches, candidate.id) }
+
+  @states[candidate.id] != :matched
+}
+
+// One side's open entries, oldest first.
 pub fn Pool.entries(self, side: Side) -> List<Candidate> {
   claim @are_unmatched(result)
 
@@ -95,7 +111,17 @@ pub fn Pool.put_back(edit self, members: [Candidate]) {
 }
 
 pub fn Pool.settle(edit self, basis: Basis, members: [Candidate]) {
+  require @keeps_to_slips(members)
+
   @add(Match { basis, ids: members.map(member => member.id) })
+}
+
+// Nothing on a paying-in slip may clear with any bank line but its deposit.
+fn Pool.keeps_to_slips(self, members: [Candidate]) -> Bool {
+  members.all(member => {
+    :on_slip(deposit_id) = @states[member.id] else return true
+    members.all(other => other.side == :cashbook or other.id == deposit_id)
+  })
 }
 
 fn Pool.add(edit self, take found: Match) {

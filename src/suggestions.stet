@@ -4,6 +4,7 @@ import ./batches
 import ./miscopy { Mistake }
 import ./money { Money }
 import ./pairs
+import ./paying_in { Suspect }
 import ./pool { Candidate, Pool, dated, is_matched, total_effect }
 import ./takings
 
@@ -53,6 +54,7 @@ pub fn find(matched: Pool, last_day: Int) -> List<Suggestion> {
   }
 
   var leftovers = Leftovers { pool: matched }
+  leftovers.test_paying_in_slips()
   leftovers.test_pairs(:reference)
   leftovers.test_references()
   leftovers.test_pairs(:name)
@@ -90,6 +92,57 @@ fn Leftovers.slip_from(self, finding: Finding, entry: Candidate) -> List<Candida
 
   next = @pool.all.get(entry.id + 1) else return []
   if next.kind == :slip and next.amount == change and @pool.is_open(next) { [next] } else { [] }
+}
+
+// How often the cashbook has each amount.
+type Usage { times_seen: Map<Money, Int> }
+
+fn Usage.new(pool: Pool) -> Usage {
+  var times_seen = Map<Money, Int>()
+  for each in pool.all {
+    if each.side == :cashbook { times_seen.increment(each.amount) }
+  }
+
+  Usage { times_seen }
+}
+
+// Puts the likeliest mistake first: a misplaced point goes last, and otherwise it's the one that
+// gives an amount which the cashbook often has.
+fn Usage.rank(self, mistake: Mistake, written: Money, actual: Money) -> (Bool, Int) {
+  familiarity = (@times_seen.get(actual) else 0) - (@times_seen.get(written) else 0)
+  (mistake == :shifted_point, -familiarity)
+}
+
+// A paying-in slip's items aren't open, so this is the only suggestion that they get.
+fn Leftovers.test_paying_in_slips(edit self) {
+  usage = Usage(@pool)
+  for _, slip in copy @pool.slips {
+    match slip.verdict {
+      :adds_up => {}
+      :miscopied(suspects) => {
+        Suspect { entry, mistake, amount } = likeliest(suspects, usage)
+        others = slip.members().filter(member => member.id != entry.id)
+        @add_if_outstanding(:miscopied_in_batch(mistake, amount), [entry] + others)
+      }
+      :unexplained => @add_if_outstanding(
+        :deposit_differs(slip.entries.sum(entry => entry.amount)),
+        [slip.deposit] + slip.entries,
+      )
+    }
+  }
+}
+
+// This chooses as `test_batches` does, whose batches only have receipts once they're mended.
+fn likeliest(suspects: [Suspect], usage: Usage) -> Suspect {
+  suspects.min_by(suspect => {
+    Suspect { entry, mistake, amount } = suspect
+    payments_added = Int(amount < 0) - Int(entry.amount < 0)
+    (payments_added, usage.rank(mistake, entry.amount, amount))
+  }) else panic("a miscopied slip has a suspect")
+}
+
+fn Leftovers.add_if_outstanding(edit self, finding: Finding, members: [Candidate]) {
+  if members.all(member => @pool.is_outstanding(member)) { @add(finding, members) }
 }
 
 fn Leftovers.test_pairs(edit self, link: Link) {
@@ -136,22 +189,16 @@ fn Leftovers.test_references(edit self) {
 }
 
 // If several mistakes would explain a deposit, this picks the one that leaves the most usual batch,
-// and then the one that gives an amount which the cashbook often has.
+// and then the likeliest.
 fn Leftovers.test_batches(edit self) {
   payments =
     @pool.entries(:cashbook).filter(entry => entry.amount < 0 and entry.clues.cheque is none)
-  var times_seen = Map<Money, Int>()
-  for each in @pool.all {
-    if each.side == :cashbook { times_seen.increment(each.amount) }
-  }
-
+  usage = Usage(@pool)
   for line in @pool.entries(:bank).filter(batches.is_deposit) {
     recent =
       dated(payments, line.day - pairs.near_days, line.day).filter(entry => @pool.is_open(entry))
     miss = batches.takings_for(@pool, line).near_misses(line.amount, recent).min_by(miss => {
-      familiarity =
-        (times_seen.get(miss.amount) else 0) - (times_seen.get(miss.entry.amount) else 0)
-      (miss.cost, miss.mistake == :shifted_point, -familiarity)
+      (miss.cost, usage.rank(miss.mistake, miss.entry.amount, miss.amount))
     }) else continue
 
     finding: Finding = if miss.others.is_empty() {

@@ -1,0 +1,91 @@
+// Finds the paying-in slips whose number is in both records, and tests whether each adds up. Its
+// number says which fees a deposit holds, so a slip is kept out of the searches that have to guess.
+import ./batches { is_deposit }
+import ./miscopy { Mistake }
+import ./money { Money }
+import ./pairs
+import ./pool { Candidate, by_number }
+
+// `entries` are oldest first.
+pub data Slip { deposit: Candidate, entries: List<Candidate>, verdict: Verdict }
+
+// A slip gets the first of these that fits.
+pub type Verdict =
+  | adds_up
+  | miscopied(List<Suspect>)  // any one of these mistakes would explain it
+  | unexplained
+
+// An entry that would make its slip add up if it were for `amount`.
+pub data Suspect { entry: Candidate, mistake: Mistake, amount: Money }
+
+pub fn Slip.members(self) -> List<Candidate> { @entries + [@deposit] }
+
+// Returns the slips by their deposits' ids, in the order of their first entries.
+pub fn find(all: [Candidate]) -> Map<Int, Slip> {
+  lines = all.filter(each => each.side == :bank and each.kind == :entry)
+  deposits = by_number(lines.filter(is_deposit))
+  debits = by_number(lines.filter(line => line.amount < 0))
+  var numbered = Map<Int, List<Candidate>>()
+  for entry in all.filter(each => each.side == :cashbook and each.kind == :entry) {
+    number = entry.clues.references.first() else continue
+    some([deposit]) = deposits.get(number) else continue
+    numbered.get_or_insert(deposit.id, []).push(entry)
+  }
+
+  var slips = Map<Int, Slip>()
+  for id, entries in numbered {
+    paid = all[id].clues.numbers().filter_map(number => debits.get(number)).join([])
+    if slip_of(all[id], entries, paid) is some(slip) { slips[id] = slip }
+  }
+
+  slips
+}
+
+// `numbered` and `debits` are the entries and the bank's payments that have the deposit's number.
+fn slip_of(deposit: Candidate, numbered: [Candidate], debits: [Candidate]) -> Slip? {
+  fees = numbered.filter(entry => not entry.clues.is_correction or entry.day <= deposit.day)
+  receipts = fees.filter(entry => entry.amount > 0)
+  entries = if total(receipts) == deposit.amount { receipts } else { not_paid_out(fees, debits) }
+  if entries.size < 2 or entries.any(entry => entry.amount == deposit.amount) { return none }
+  Slip(deposit, entries)
+}
+
+// A cheque may have a slip's number by chance. Each of the bank's payments accounts for one entry,
+// which may have been miscopied.
+fn not_paid_out(entries: [Candidate], debits: [Candidate]) -> List<Candidate> {
+  var rest = copy entries
+  for debit in debits {
+    paid = rest.filter(entry => could_be_paid_by(entry, debit)).min_by(entry => {
+      shared_names = entry.clues.shared_names(debit.clues)
+      (entry.amount != debit.amount, -shared_names, pairs.distance(entry, debit))
+    }) else continue
+
+    rest.retain(entry => entry.id != paid.id)
+  }
+
+  rest
+}
+
+fn could_be_paid_by(entry: Candidate, debit: Candidate) -> Bool {
+  if entry.amount > 0 {
+    return entry.amount == -debit.amount and batches.is_paid_cheque(debit)
+  }
+
+  entry.amount == debit.amount or miscopy.mistake(entry.amount, debit.amount) is not none
+}
+
+fn Slip.new(deposit: Candidate, entries: [Candidate]) -> Slip {
+  Slip { deposit, entries, verdict: verdict(entries, deposit.amount - total(entries)) }
+}
+
+fn verdict(entries: [Candidate], shortfall: Money) -> Verdict {
+  if shortfall == 0 { return :adds_up }
+  suspects = entries.filter_map(entry => {
+    amount = entry.amount + shortfall
+    Suspect { entry, mistake: try miscopy.mistake(entry.amount, amount), amount }
+  })
+
+  if suspects.is_empty() { :unexplained } else { :miscopied(suspects) }
+}
+
+fn total(entries: [Candidate]) -> Money { entries.sum(entry => entry.amount) }
