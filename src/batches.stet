@@ -16,10 +16,16 @@ pub const loose_searches: List<Search> = [
   :varied(takings.any_cost),
 ]
 
-// Matches each numbered paying-in slip that adds up with its deposit.
+// Matches each numbered paying-in slip that adds up, perhaps without an entry that's made twice.
 pub fn slips(edit pool: Pool) {
   for _, slip in copy pool.slips {
-    if slip.verdict is :adds_up { pool.settle(:batch, slip.members()) }
+    members = match slip.verdict {
+      :adds_up => slip.members()
+      :repeated(later, _) => slip.members().filter(member => member.id != later.id)
+      :miscopied(_) | :unexplained => continue
+    }
+
+    pool.settle(:batch, members)
   }
 }
 

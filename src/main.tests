@@ -198,6 +198,33 @@ test "a fee that was forgotten isn't made up from another slip" with scenarios {
   })
 }
 
+test "a slip clears without the fee that's on it twice" with scenarios {
+  cashbook = [
+    "01-03,501,Hut fee Abel,36",
+    "01-04,502,Hut fee Chen,24",
+    "01-04,502,Hut fee Chen,24",
+    "01-05,501,Hut fee Diaz,48",
+    "01-14,502,Hut fee Evans,60",
+    "01-16,503,Hut fee Ford,24",
+  ]
+
+  with_records(cashbook, ["01-12,501,COUNTER CREDIT,84", "01-22,502,COUNTER CREDIT,84"], () => {
+    expect run_command("book bank").stdout.contains("""
+        - one total for several entries
+           cashbook  2026-01-04      +24.00  Hut fee Chen [502] (book:4)
+           cashbook  2026-01-14      +60.00  Hut fee Evans [502] (book:7)
+           bank      2026-01-22      +84.00  COUNTER CREDIT [502] (bank:4)
+
+      Suggested corrections
+        1. Entered twice? If so, remove or reverse book:5.
+           cashbook  2026-01-04      +24.00  Hut fee Chen [502] (book:5)
+           cashbook  2026-01-04      +24.00  Hut fee Chen [502] (book:4)
+
+      All suggested corrections
+      """)
+  })
+}
+
 test "a balance that's carried forward is no payment" with scenarios {
   with_records([], ["01-09,,CARD ROPE SHOP,-50,950"], () => {
     closing = each("Balance carried forward,,950,,", "Closing balance,,950,,", "Balance c/f,,,950,")

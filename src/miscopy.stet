@@ -55,6 +55,14 @@ pub fn are_twins(a: Candidate, b: Candidate) -> Bool {
     and not have_own_references(a, b)
 }
 
+// A reference that's used just twice is suspect however far apart the entries are. A standing
+// order's is used more often, and a paying-in slip's is shared by different people's fees.
+pub fn is_only_repeat(entry: Candidate, other: Candidate, same_reference: [Candidate]) -> Bool {
+  same_reference.size == 2
+    and same_reference.any(each => each.id == other.id)
+    and (entry.amount < 0 or entry.clues.words == other.clues.words)
+}
+
 // For each entry, whether it's the twin of an earlier one.
 pub fn repeats(entries: [Candidate]) -> List<Bool> {
   by_cents = entries.group_by(entry => entry.amount.units)

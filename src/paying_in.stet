@@ -12,7 +12,8 @@ pub data Slip { deposit: Candidate, entries: List<Candidate>, verdict: Verdict }
 // A slip gets the first of these that fits.
 pub type Verdict =
   | adds_up
-  | miscopied(List<Suspect>)  // any one of these mistakes would explain it
+  | repeated(later: Candidate, earlier: Candidate)  // it adds up without the later of these
+  | miscopied(List<Suspect>)                        // any one of these mistakes would explain it
   | unexplained
 
 // An entry that would make its slip add up if it were for `amount`.
@@ -80,6 +81,15 @@ fn Slip.new(deposit: Candidate, entries: [Candidate]) -> Slip {
 
 fn verdict(entries: [Candidate], shortfall: Money) -> Verdict {
   if shortfall == 0 { return :adds_up }
+  same_amount = entries.filter(entry => entry.amount == -shortfall)
+  for at, later in reverse same_amount {
+    earlier = same_amount[..at].last_where(other => {
+      miscopy.are_twins(later, other) or miscopy.is_only_repeat(later, other, same_amount)
+    }) else continue
+
+    return :repeated(later, earlier)
+  }
+
   suspects = entries.filter_map(entry => {
     amount = entry.amount + shortfall
     Suspect { entry, mistake: try miscopy.mistake(entry.amount, amount), amount }

@@ -41,6 +41,20 @@ test "one cheque doesn't account for both its own entry and a fee with the wrong
   expect advice(cashbook, bank) is [only] and only.starts_with("Reversed sign? Change cashbook:4")
 }
 
+test "the later of two like entries on a slip is left out, and pairs with no other line" {
+  cashbook = ["01-04,501,Chen,24", "01-05,501,Abel,60", "{each("01-06", "03-01")},501,Chen,24"]
+  bank = ["03-02,,TFR CHEN,24", "03-09,501,DEPOSIT,84"]
+  expect matches(cashbook, bank) == ["batch: Chen, Abel, DEPOSIT"]
+  expect advice(cashbook, bank)[0] == "Entered twice? If so, remove or reverse cashbook:5."
+}
+
+test "an entry that's made twice comes before swapped digits, but two members' fees aren't one" {
+  (member, expected) = each(("Chen", "Entered twice?"), ("Diaz", "Swapped digits?"))
+  cashbook = ["03-01,501,Chen,18", "03-02,501,{member},18", "03-03,501,Abel,42"]
+  expect advice(cashbook.map(line => line[..]), ["03-09,501,DEPOSIT,60"]) is [only]
+    and only.starts_with(expected)
+}
+
 test "of several mistakes on a slip, the one is chosen that any other deposit would get" {
   (first, second, deposit, expected) = each(
     ("36", "69", 132, "Swapped digits? Change cashbook:4 from +69.00 to +96.00"),
@@ -204,14 +218,16 @@ test "if just one copying mistake would make a slip add up, that's the one sugge
   found = made.analyzed()
   for slip in made.slips {
     [(entry, right)] = slip.explanations() else continue
-    if right == 0 { continue }
     suggested = found.suggestions.filter(suggestion => {
       written(found, suggestion.ids, :cashbook).any(other => slip.entries.has(other))
     })
 
     expect suggested is [only]
       and written(found, only.ids[..1], :cashbook) == [entry]
-      and only.finding is :miscopied_in_batch(_, amount)
-      and amount == right
+      and match only.finding {
+        :miscopied_in_batch(_, amount) => amount == right
+        :entered_twice => right == 0
+        else => false
+      }
   }
 }

@@ -119,6 +119,7 @@ fn Leftovers.test_paying_in_slips(edit self) {
   for _, slip in copy @pool.slips {
     match slip.verdict {
       :adds_up => {}
+      :repeated(later, earlier) => @add_if_outstanding(:entered_twice, [later], [earlier])
       :miscopied(suspects) => {
         Suspect { entry, mistake, amount } = likeliest(suspects, usage)
         others = slip.members().filter(member => member.id != entry.id)
@@ -141,8 +142,13 @@ fn likeliest(suspects: [Suspect], usage: Usage) -> Suspect {
   }) else panic("a miscopied slip has a suspect")
 }
 
-fn Leftovers.add_if_outstanding(edit self, finding: Finding, members: [Candidate]) {
-  if members.all(member => @pool.is_outstanding(member)) { @add(finding, members) }
+fn Leftovers.add_if_outstanding(
+  edit self,
+  finding: Finding,
+  members: [Candidate],
+  evidence: [Candidate] = [],
+) {
+  if members.all(member => @pool.is_outstanding(member)) { @add(finding, members, evidence) }
 }
 
 fn Leftovers.test_pairs(edit self, link: Link) {
@@ -221,20 +227,13 @@ fn Leftovers.test_twins(edit self) {
     same_reference = same_amount.filter(other => other.clues.shares_reference(entry.clues))
     twins = same_amount.filter(other => {
       (other.id < entry.id or not @pool.is_open(other))
-        and (miscopy.are_twins(entry, other) or is_only_repeat(entry, other, same_reference))
+        and (miscopy.are_twins(entry, other)
+          or miscopy.is_only_repeat(entry, other, same_reference))
     })
 
     twin = twins.min_by(other => (other.day - entry.day).abs()) else continue
     @add(:entered_twice, [entry], [twin])
   }
-}
-
-// A reference that's used just twice is suspect however far apart the entries are. A standing
-// order's is used more often, and a paying-in slip's is shared by different people's fees.
-fn is_only_repeat(entry: Candidate, other: Candidate, same_reference: [Candidate]) -> Bool {
-  same_reference.size == 2
-    and same_reference.any(each => each.id == other.id)
-    and (entry.amount < 0 or entry.clues.words == other.clues.words)
 }
 
 // The openings often differ by last year's cheques, which then reach the bank with no entry.
