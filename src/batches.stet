@@ -81,8 +81,10 @@ pub fn deposits_in_order(edit pool: Pool) {
   pool.set_aside(cheques)
   receipts = pool.all.filter(item => is_waiting(pool, item))
   pool.put_back(cheques)
-  for (members, line) in in_order.share_out(receipts, pool.entries(:bank).filter(is_deposit)) {
-    pool.settle(basis(members, line, is_sure: true), members + [line])
+  for (members, line) in in_order.share_out(receipts, to_make_up(pool, is_deposit)) {
+    if members.all(member => may_hold(pool, line, member)) {
+      settle_deposit(edit pool, members, line, is_sure: true)
+    }
   }
 }
 
@@ -91,7 +93,7 @@ pub fn deposits(edit pool: Pool, searches: [Search], is_chosen: fn(Candidate) ->
   cheques = reversed_cheques(pool)
   pool.set_aside(cheques)
   for search in searches {
-    for line in pool.entries(:bank).filter(is_chosen) {
+    for line in to_make_up(pool, is_chosen) {
       waiting = takings_for(pool, line)
 
       // A loose search might find some other fees that add up, and so hide the mistake.
@@ -105,11 +107,33 @@ pub fn deposits(edit pool: Pool, searches: [Search], is_chosen: fn(Candidate) ->
         :run => copy (latest_run(waiting.up_to(line.day), line.amount) else continue)
       }
 
-      pool.settle(basis(members, line, sure_searches.has(search)), members + [line])
+      settle_deposit(edit pool, members, line, sure_searches.has(search))
     }
   }
 
   pool.put_back(cheques)
+}
+
+// The chosen bank lines that need receipts, oldest first. If nothing explains a paying-in slip, its
+// deposit is among them, for just the amount that the slip leaves over.
+fn to_make_up(pool: Pool, is_chosen: fn(Candidate) -> Bool) -> List<Candidate> {
+  pool.all.filter_map(line => {
+    if line.side != :bank or line.kind != :entry or not is_chosen(line) { return none }
+    if pool.is_open(line) { return line }
+    slip = try pool.slips.get(line.id)
+    if slip.verdict is not :unexplained or not pool.is_outstanding(line) { return none }
+    Candidate { ..line, amount: slip.shortfall() }
+  })
+}
+
+// Beside its own entries, a slip's deposit only takes receipts that have no number.
+fn may_hold(pool: Pool, line: Candidate, receipt: Candidate) -> Bool {
+  receipt.clues.references.is_empty() or not pool.slips.has(line.id)
+}
+
+fn settle_deposit(edit pool: Pool, receipts: [Candidate], line: Candidate, is_sure: Bool) {
+  members = receipts + (pool.slips.get(line.id)?.entries else [])
+  pool.settle(basis(members, line, is_sure), members + [line])
 }
 
 // If the bank paid cheque 104 and the cashbook has it coming in, it's no part of any deposit.
@@ -129,7 +153,8 @@ pub fn takings_for(pool: Pool, line: Candidate) -> Takings {
   nearby = dated(pool.all, line.day - takings.longest_gap_days, line.day + lag_days)
   previous =
     nearby.last_where(other => other.day < line.day and other.kind == :entry and is_deposit(other))
-  Takings.new(nearby.filter(entry => is_waiting(pool, entry)), line.day, previous?.day)
+  waiting = nearby.filter(entry => is_waiting(pool, entry) and may_hold(pool, line, entry))
+  Takings.new(waiting, line.day, previous?.day)
 }
 
 // Whether an item is a receipt that may still be part of a deposit.

@@ -225,6 +225,31 @@ test "a slip clears without the fee that's on it twice" with scenarios {
   })
 }
 
+test "a slip takes a fee that has no number, and leaves a cheque that has its own" with scenarios {
+  cashbook = [
+    "01-02,501,Rope,-50",
+    "01-03,501,Hut fee Abel,30",
+    "01-05,501,Hut fee Chen,45",
+    "01-08,,Hut fee Diaz,24",
+  ]
+
+  with_records(cashbook, ["01-12,501,COUNTER CREDIT,99", "01-15,,CHQ 000501,-50"], () => {
+    expect run_command("book bank").stdout.contains("""
+      Cashbook balance at 2026-01-31  1,049.00
+      Bank balance at 2026-01-31      1,049.00
+
+      Cleared this month
+        - one total for several entries
+           cashbook  2026-01-03      +30.00  Hut fee Abel [501] (book:4)
+           cashbook  2026-01-05      +45.00  Hut fee Chen [501] (book:5)
+           cashbook  2026-01-08      +24.00  Hut fee Diaz (book:6)
+           bank      2026-01-12      +99.00  COUNTER CREDIT [501] (bank:3)
+
+      All suggested corrections
+      """)
+  })
+}
+
 test "a balance that's carried forward is no payment" with scenarios {
   with_records([], ["01-09,,CARD ROPE SHOP,-50,950"], () => {
     closing = each("Balance carried forward,,950,,", "Closing balance,,950,,", "Balance c/f,,,950,")

@@ -21,6 +21,9 @@ pub data Suspect { entry: Candidate, mistake: Mistake, amount: Money }
 
 pub fn Slip.members(self) -> List<Candidate> { @entries + [@deposit] }
 
+// How much the deposit is above the entries.
+pub fn Slip.shortfall(self) -> Money { @deposit.amount - total(@entries) }
+
 // Returns the slips by their deposits' ids, in the order of their first entries.
 pub fn find(all: [Candidate]) -> Map<Int, Slip> {
   lines = all.filter(each => each.side == :bank and each.kind == :entry)

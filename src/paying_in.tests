@@ -55,6 +55,38 @@ test "an entry that's made twice comes before swapped digits, but two members' f
     and only.starts_with(expected)
 }
 
+test "receipts with no number make up the rest of a slip, and those with another number don't" {
+  (number, expected) = each(("", "batch: Abel, Diaz, Chen, DEPOSIT"), ("502", ""))
+  cashbook = ["03-01,501,Abel,30", "03-02,{number},Diaz,24", "03-03,501,Chen,45"]
+  expect matches(cashbook.map(line => line[..]), ["03-09,501,DEPOSIT,99"]).join("") == expected
+}
+
+test "the rest of a slip is found past another slip's fees, and is marked if it's picked out" {
+  (number, basis) = each(("502", "batch"), ("", "loose_batch"))
+  cashbook = [
+    "03-01,501,A,30",
+    "03-02,,B,10",
+    "03-03,{number},C,400",
+    "03-04,,D,14",
+    "03-05,501,E,45",
+  ]
+  expect matches(cashbook.map(line => line[..]), ["03-19,501,DEPOSIT,99"])
+    == ["{basis}: A, B, D, E, DEPOSIT"]
+}
+
+test "the rest of a slip isn't a fee that was paid by transfer, or that the next deposit needs" {
+  cashbook = ["03-01,501,A,30", "03-02,501,B,45", "03-03,,Cat,24", "03-08,,D,24", "03-12,,E,7"]
+  bank = ["03-04,,TFR CAT,24", "03-09,501,DEPOSIT 1,99", "03-19,,DEPOSIT 2,7"]
+  expect matches(cashbook, bank) is [_, slip, _] and slip == "batch: A, B, D, DEPOSIT 1"
+  expect matches(cashbook, ["03-09,501,DEPOSIT 1,99", "03-19,,DEPOSIT 2,31"])
+    == ["batch: A, B, Cat, DEPOSIT 1", "batch: D, E, DEPOSIT 2"]
+}
+
+test "a copying mistake on a slip comes before a receipt that happens to make up the rest" {
+  cashbook = ["03-01,501,Abel,30", "03-02,501,Chen,45", "03-03,,Diaz,9"]
+  expect matches(cashbook, ["03-09,501,DEPOSIT,84"]) == []
+}
+
 test "of several mistakes on a slip, the one is chosen that any other deposit would get" {
   (first, second, deposit, expected) = each(
     ("36", "69", 132, "Swapped digits? Change cashbook:4 from +69.00 to +96.00"),
