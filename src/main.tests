@@ -175,6 +175,28 @@ test "swapped digits are found on a numbered slip that has cash held over" with 
   })
 }
 
+test "a correction clears a numbered slip that has cash held over" with scenarios {
+  cashbook = held_over_fees + ["02-10,502,Correction Chen,-18"]
+  with_records(cashbook, held_over_deposits + ["02-28,,Closing balance,1144"], () => {
+    expect run_command("book bank").stdout.contains("""
+      Cashbook balance at 2026-02-28  1,144.00
+      Bank balance at 2026-02-28      1,144.00
+
+      Cleared this month
+        - put right by a correcting entry
+           cashbook  2026-01-04      +12.00  Hut fee Evans [502] (book:4)
+           cashbook  2026-01-14      +42.00  Hut fee Chen [502] (book:6)
+           cashbook  2026-01-15      +48.00  Hut fee Diaz [502] (book:7)
+           bank      2026-01-22      +84.00  COUNTER CREDIT [502] (bank:4)
+           cashbook  2026-02-10      -18.00  Correction Chen [502] (book:8)
+
+      All suggested corrections
+      =========================
+      None.
+      """)
+  })
+}
+
 test "a fee that was forgotten isn't made up from another slip" with scenarios {
   cashbook = [
     "01-03,501,Hut fee Abel,30",
