@@ -263,3 +263,28 @@ test "if just one copying mistake would make a slip add up, that's the one sugge
       }
   }
 }
+
+test "whatever is wrong with a slip, a correction for the difference leaves none of it listed" {
+  var made = books(each(0..1000))
+  slip = copy (made.slips.first_where(slip => slip.shortfall() != 0) else return)
+  has_name = each(false, true)
+
+  // Two slips that are out by the same amount may have the same member on them.
+  if has_name and made.slips.count(other => other.shortfall() == slip.shortfall()) > 1 { return }
+  correction = Event {
+    day: 40,
+    reference: if has_name { "" } else { slip.deposit.reference },
+    description: "Correction {if has_name { slip.entries[0].description } else { "" }}".trim(),
+    amount: slip.shortfall(),
+  }
+
+  made.cashbook.push(correction)
+  found = made.analyzed()
+  listed = found.ledger.reconcile(club_year.date(40).day_number()).outstanding.map(line => line.id)
+  expect not written(found, listed, :bank).has(slip.deposit)
+  expect not written(found, listed, :cashbook)
+    .any(entry => entry == correction or slip.entries.has(entry))
+  expect found.matches.any(group => {
+    group.basis == :correction and written(found, group.ids, :cashbook).has(correction)
+  })
+}
