@@ -13,6 +13,11 @@
 - **What counts as "corrected"?** An edit to the cashbook, or a later entry whose description calls
   it a correction, a reversal or the like, or which takes back a payment under its own number. Two
   entries that merely cancel out stay outstanding.
+- **Does a correction to a paying-in slip come before the slip's five steps?** It comes before
+  receipts with no number. But a slip that adds up without an entry that's made twice clears on its
+  own date, and the correction then clears just that entry.
+- **May a correction have a name from a slip, and some other number?** It doesn't clear the slip,
+  since a slip's deposit takes no entry that has another number.
 
 ## Rules that must always hold
 1. Each month's two balances differ by exactly the listed items, to the cent.
@@ -57,6 +62,7 @@
   amount, or else for a miscopy of it.
 - Of several mistakes that would explain a slip, the one that leaves the fewest payments on it comes
   first. Then a misplaced point goes last, and a change to an amount that's often entered first.
+- Several corrections in a row may make up a slip's difference between them.
 - Other fees that share a reference go with a line for their total that has it too, or failing that,
   with a deposit of their total in the next 14 days.
 - Any other deposit is first taken to hold the receipts since the last one, give or take three days.

@@ -25,7 +25,8 @@ pub fn slips(edit pool: Pool) {
       :miscopied(_) | :unexplained => continue
     }
 
-    pool.settle(:batch, members)
+    is_corrected = slip.entries.any(entry => entry.clues.is_correction)
+    pool.settle(if is_corrected { :correction } else { :batch }, members)
   }
 }
 

@@ -4,8 +4,10 @@
 import ./batches
 import ./miscopy
 import ./pairs
+import ./paying_in { Slip }
 import ./pool { Candidate, Pool, by_number, total_effect }
 import ./rows { Side }
+import ./takings
 
 // What a correction has to share with its target.
 pub type Evidence = reference_or_name | amount_only
@@ -22,6 +24,42 @@ pub fn apply(edit pool: Pool, evidence: Evidence) {
       pool.settle(:correction, targets + [correction])
     }
   }
+}
+
+// Matches what's left of each paying-in slip with the corrections that make up its difference. The
+// corrections that have a slip's number go first, since a member may be on several slips.
+pub fn completed_slips(edit pool: Pool, waiting: [Candidate]) {
+  unsettled = pool.slips.values().filter(slip => slip.verdict is not :adds_up)
+  for correction in waiting.sorted_by(each => each.clues.references.is_empty()) {
+    if not pool.is_outstanding(correction) { continue }
+    linked = unsettled.filter(slip => is_about(correction, slip))
+    for slip in linked.sorted_by(slip => (-most_names(correction, slip), -slip.deposit.id)) {
+      rest = slip.members().filter(member => pool.is_outstanding(member))
+      if rest.is_empty() { continue }
+      so_far = waiting.filter(each => {
+        each.id <= correction.id and pool.is_outstanding(each) and is_about(each, slip)
+      })
+
+      run = takings.latest_run(so_far, total_effect(rest)) else continue
+      pool.settle(:correction, rest + run)
+      if not pool.is_outstanding(correction) { break }
+    }
+  }
+}
+
+// A slip's deposit takes no entry that has another number, whatever names it has.
+fn is_about(correction: Candidate, slip: Slip) -> Bool {
+  correction.clues.shares_reference(slip.deposit.clues)
+    or (correction.clues.references.is_empty() and most_names(correction, slip) > 0)
+}
+
+// The most names that a correction shares with one of a slip's entries up to its date.
+fn most_names(correction: Candidate, slip: Slip) -> Int {
+  slip.entries
+      .filter(entry => entry.day <= correction.day)
+      .map(entry => entry.clues.shared_names(correction.clues))
+      .max()
+    else 0
 }
 
 // A payment that's entered back in under its own number needs no word to say so. But if more money
@@ -71,7 +109,7 @@ fn targets(pool: Pool, correction: Candidate, evidence: Evidence) -> List<Candid
         and each.kind != :opening
         and each.id != correction.id
         and each.day <= correction.day
-        and pool.is_open(each)
+        and (pool.is_open(each) or pool.is_left_off_slip(each))
         and not each.clues.is_other_cheque(correction.clues)
         and (evidence == :amount_only or are_linked(each, correction))
     })
@@ -98,7 +136,8 @@ fn reversed(pool: Pool, correction: Candidate, evidence: Evidence) -> List<Candi
 fn adjusted(pool: Pool, correction: Candidate, evidence: Evidence) -> List<Candidate>? {
   if correction.side != :cashbook { return none }
   by_cents = pool.entries(:bank).group_by(line => line.amount.units)
-  for entry in targets(pool, correction, evidence).filter(each => each.kind == :entry) {
+  for entry in targets(pool, correction, evidence) {
+    if entry.kind != :entry or not pool.is_open(entry) { continue }
     lines = by_cents.get((entry.amount + correction.amount).units) else continue
     fitting = lines.filter(line => {
       is_miscopy = miscopy.mistake(entry.amount, line.amount) is not none

@@ -17,6 +17,7 @@ pub fn run(all_items: [Item]) -> Pool {
   pool.set_aside(waiting)
   pairs.by_reference(edit pool)
   batches.slips(edit pool)
+  corrections.completed_slips(edit pool, waiting)
   batches.by_reference(edit pool)
   pairs.by_most_names(edit pool)
 

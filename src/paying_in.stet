@@ -47,6 +47,7 @@ pub fn find(all: [Candidate]) -> Map<Int, Slip> {
 
 // `numbered` and `debits` are the entries and the bank's payments that have the deposit's number.
 fn slip_of(deposit: Candidate, numbered: [Candidate], debits: [Candidate]) -> Slip? {
+  // A correction that's made after the deposit is matched with the slip, and isn't on it.
   fees = numbered.filter(entry => not entry.clues.is_correction or entry.day <= deposit.day)
   receipts = fees.filter(entry => entry.amount > 0)
   entries = if total(receipts) == deposit.amount { receipts } else { not_paid_out(fees, debits) }

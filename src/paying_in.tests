@@ -101,6 +101,61 @@ test "of several mistakes on a slip, the one is chosen that any other deposit wo
     == ["{expected}, and these add up to the deposit."]
 }
 
+const swapped_fee: [Str] = ["03-01,501,Abel,30", "03-02,501,Chen,42"]
+
+test "a correction needs the slip's number, or a name that's on it and no other number" {
+  (correction, clears) = each(
+    ("04-01,501,Correction", true),
+    ("03-03,501,Correction", true),
+    ("04-01,,Correction of slip 501", true),
+    ("04-01,,Correction Abel", true),
+    ("04-01,502,Correction Chen", false),
+    ("04-01,,Correction Diaz", false),
+    ("04-01,,Correction", false),
+    ("02-01,,Correction Chen", false),
+  )
+
+  line = "{correction},-18"
+  found = matches(swapped_fee + [line[..]], ["03-09,501,DEPOSIT,54"])
+  expect if clears { found is [only] and only.starts_with("correction") } else { found == [] }
+}
+
+test "a fee on a slip may be reversed and entered again" {
+  again = each("04-01,501,Again,24", "04-01,501,Correct,24", "04-01,,Correct Chen,24")
+  cashbook = swapped_fee + ["04-01,,Reverse Chen,-42", again]
+  expect matches(cashbook, ["03-09,501,DEPOSIT,54"]) is [only]
+    and only.starts_with("correction: Abel, Chen, DEPOSIT, Reverse Chen, ")
+}
+
+test "a correction may happen to be for the deposit's amount" {
+  cashbook = ["03-01,501,Abel,60", "03-02,501,Chen,-60", "04-01,501,Correction,120"]
+  expect matches(cashbook, ["03-09,501,DEPOSIT,120"])
+    == ["correction: Abel, Chen, DEPOSIT, Correction"]
+}
+
+test "a correction goes to the slip that has most of its names, and before a guess" {
+  cashbook = [
+    "03-01,501,Ben Adams,30",
+    "03-02,501,Chen,45",
+    "03-03,,Diaz,24",
+    "03-11,502,Ben Brook,30",
+    "03-12,502,Evans,45",
+    "04-01,,Correction Ben Adams,24",
+  ]
+
+  expect matches(cashbook, ["03-09,501,DEPOSIT 1,99", "03-19,502,DEPOSIT 2,99"])[0]
+    == "correction: Ben Adams, Chen, DEPOSIT 1, Correction Ben Adams"
+}
+
+test "an entry that's on a slip twice is reversed by itself, and clears with no bank line" {
+  cashbook: [Str] = ["03-01,501,Abel,30", "03-02,501,Chen,24", "03-02,501,Chen,24"]
+  reversal = each("04-01,501,Reversal,-24", "04-01,,Reversal,-24")
+  expect matches(cashbook + [reversal], ["03-09,501,DEPOSIT,54"])
+    == ["batch: Abel, Chen, DEPOSIT", "correction: Chen, Reversal"]
+  bank = ["03-02,,TFR CHEN,42", "03-09,501,DEPOSIT,54"]
+  expect matches(cashbook + ["04-01,,Correction Chen,18"], bank) == ["batch: Abel, Chen, DEPOSIT"]
+}
+
 // The rest are made-up slips with mistakes on them, among lines that their fees could be taken for.
 
 // The entries that are on a slip, as they were written, in order of date.

@@ -81,6 +81,11 @@ pub fn Pool.is_outstanding(self, candidate: Candidate) -> Bool {
   @states[candidate.id] != :matched
 }
 
+// Whether an entry's paying-in slip has cleared without it, since it seems to be made twice.
+pub fn Pool.is_left_off_slip(self, entry: Candidate) -> Bool {
+  @states[entry.id] is :on_slip(deposit_id) and @states[deposit_id] == :matched
+}
+
 // One side's open entries, oldest first.
 pub fn Pool.entries(self, side: Side) -> List<Candidate> {
   claim @are_unmatched(result)
