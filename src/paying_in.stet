@@ -5,6 +5,7 @@ import ./miscopy { Mistake }
 import ./money { Money }
 import ./pairs
 import ./pool { Candidate, by_number }
+import ./takings
 
 // `entries` are oldest first.
 pub data Slip { deposit: Candidate, entries: List<Candidate>, verdict: Verdict }
@@ -29,6 +30,7 @@ pub fn find(all: [Candidate]) -> Map<Int, Slip> {
   lines = all.filter(each => each.side == :bank and each.kind == :entry)
   deposits = by_number(lines.filter(is_deposit))
   debits = by_number(lines.filter(line => line.amount < 0))
+  returned = Set.of(lines.filter(line => line.clues.is_correction).map(line => line.amount))
   var numbered = Map<Int, List<Candidate>>()
   for entry in all.filter(each => each.side == :cashbook and each.kind == :entry) {
     number = entry.clues.references.first() else continue
@@ -39,7 +41,14 @@ pub fn find(all: [Candidate]) -> Map<Int, Slip> {
   var slips = Map<Int, Slip>()
   for id, entries in numbered {
     paid = all[id].clues.numbers().filter_map(number => debits.get(number)).join([])
-    if slip_of(all[id], entries, paid) is some(slip) { slips[id] = slip }
+    slip = slip_of(all[id], entries, paid) else continue
+
+    // A member's cheque that bounces was still part of the deposit.
+    corrections = entries.filter(entry => {
+      is_later_correction(entry, slip.deposit) and not returned.has(entry.amount)
+    })
+
+    slips[id] = slip.with_corrections(not_paid_out(corrections, paid))
   }
 
   slips
@@ -47,12 +56,29 @@ pub fn find(all: [Candidate]) -> Map<Int, Slip> {
 
 // `numbered` and `debits` are the entries and the bank's payments that have the deposit's number.
 fn slip_of(deposit: Candidate, numbered: [Candidate], debits: [Candidate]) -> Slip? {
-  // A correction that's made after the deposit is matched with the slip, and isn't on it.
-  fees = numbered.filter(entry => not entry.clues.is_correction or entry.day <= deposit.day)
-  receipts = fees.filter(entry => entry.amount > 0)
-  entries = if total(receipts) == deposit.amount { receipts } else { not_paid_out(fees, debits) }
+  written = numbered.filter(entry => not is_later_correction(entry, deposit))
+  receipts = written.filter(entry => entry.amount > 0)
+
+  // A cheque that's canceled under the slip's number looks like a receipt, so that's tried last.
+  entries = [receipts.filter(entry => not entry.clues.is_correction), receipts].first_where(
+    alone => total(alone) == deposit.amount
+  ) else not_paid_out(written, debits)
   if entries.size < 2 or entries.any(entry => entry.amount == deposit.amount) { return none }
   Slip(deposit, entries)
+}
+
+fn is_later_correction(entry: Candidate, deposit: Candidate) -> Bool {
+  entry.clues.is_correction and entry.day > deposit.day
+}
+
+// Corrections that go only part of the way count as entries, so that what's still wrong is found.
+// But they mustn't hide the one mistake that would explain the slip without them.
+fn Slip.with_corrections(self, corrections: [Candidate]) -> Slip {
+  is_settled = @verdict is :adds_up | :repeated(_, _)
+    or takings.latest_run(corrections, @shortfall()) is not none
+  if is_settled or corrections.is_empty() { return self }
+  corrected = Slip(@deposit, (@entries + corrections).sorted_by(entry => entry.id))
+  if @verdict is :miscopied(_) and corrected.verdict is :unexplained { self } else { corrected }
 }
 
 // A cheque may have a slip's number by chance. Each of the bank's payments accounts for one entry,

@@ -156,6 +156,38 @@ test "an entry that's on a slip twice is reversed by itself, and clears with no 
   expect matches(cashbook + ["04-01,,Correction Chen,18"], bank) == ["batch: Abel, Chen, DEPOSIT"]
 }
 
+test "a correction that goes part of the way clears nothing, and what's still wrong is found" {
+  (deposit, correction, expected) = each(
+    (99, "Correction,20", "The deposit is 7.00 above"),
+    (27, "Correction,-18", "Misplaced decimal point? Change cashbook:3 from +30.00 to +3.00"),
+    (54, "Correction,-81", "Swapped digits? Change cashbook:5 from -81.00 to -18.00"),
+    (54, "Correction,-11", "Swapped digits? Change cashbook:4 from +42.00 to +24.00"),
+  )
+
+  (entry, line) = ("03-20,501,{correction}", "03-09,501,DEPOSIT,{deposit}")
+  expect matches(swapped_fee + [entry[..]], [line]) == []
+  expect advice(swapped_fee + [entry[..]], [line]) is [only] and only.starts_with(expected)
+}
+
+test "a member's cheque that bounces isn't taken off its slip" {
+  cashbook = swapped_fee + ["03-03,,Diaz,7", "03-20,501,Chen returned,-42"]
+  expect matches(cashbook, ["03-09,501,DEPOSIT,79", "03-19,,UNPAID,-42"])
+    == ["batch: Abel, Chen, Diaz, DEPOSIT", "near: UNPAID, Chen returned"]
+}
+
+test "a cheque with a slip's number is canceled by itself" {
+  cashbook = swapped_fee + ["01-05,501,Rope,-80", "{each("02-01", "04-01")},501,Cancel,80"]
+  expect matches(cashbook, ["03-09,501,DEPOSIT,72"])
+    == ["batch: Abel, Chen, DEPOSIT", "correction: Rope, Cancel"]
+}
+
+test "a fee with a word such as unpaid is on its slip like any other" {
+  cashbook = swapped_fee + ["03-03,501,Diaz (unpaid last year),54"]
+  bank = ["03-03,,TFR DIAZ,54", "03-09,501,DEPOSIT,117"]
+  expect matches(cashbook, bank) == []
+  expect advice(cashbook, bank)[0].starts_with("Swapped digits? Change cashbook:5")
+}
+
 // The rest are made-up slips with mistakes on them, among lines that their fees could be taken for.
 
 // The entries that are on a slip, as they were written, in order of date.
