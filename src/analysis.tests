@@ -172,8 +172,9 @@ test "however the cash is banked, a month's total is only out by deposits that i
   expect wrong_months <= most_wrong_months
 }
 
-test "with paying-in slip numbers, every fee clears with its own deposit, however it was banked" {
-  var year = club_year.new(u64(each(0..60)), Habits { fees_a_week: each(2, 8), held_over: 0.1 })
+// A year with a tenth of its cash held over, and each paying-in slip's number in both records.
+fn numbered_year(seed: Int, fees_a_week: Int) -> Year {
+  var year = club_year.new(u64(seed), Habits { fees_a_week, held_over: 0.1 })
   for at in 0..year.cashbook.size {
     if year.paid_in_cash.has(at) { year.cashbook[at].reference = "{500_000 + year.clears[at]}" }
   }
@@ -182,5 +183,30 @@ test "with paying-in slip numbers, every fee clears with its own deposit, howeve
     if line.description == "DEPOSIT" { line.reference = "{500_000 + line.day}" }
   }
 
+  year
+}
+
+test "with paying-in slip numbers, every fee clears with its own deposit, however it was banked" {
+  year = numbered_year(each(0..60), each(2, 8))
   expect_references_to_clear(year, analyzed(year))
+}
+
+// Two mistakes on one slip hide each other, and sometimes several fees would explain a slip.
+test "with paying-in slip numbers, most of eight mistakes a year are pinpointed" {
+  set_time_limit(120s)
+  (fees_a_week, percent) = each((2, 80), (8, 70))
+  var pinpointed = 0
+  for seed in 0..100 {
+    var year = numbered_year(seed, fees_a_week), rng = random.new(u64(seed))
+    var planted = List<(Planted, Event)>()
+    for at in 0..8 {
+      mistake = Planted.all[(seed + at) % 3]
+      planted.push((mistake, plant(edit year, mistake, edit rng)))
+    }
+
+    found = analyzed(year)
+    pinpointed += planted.count(((mistake, entry)) => is_pinpointed(found, mistake, entry))
+  }
+
+  expect pinpointed >= percent * 8
 }
