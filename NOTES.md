@@ -1,23 +1,15 @@
 # Notes
 
 ## Open questions
-- **Is cash often held over to a later deposit?** SPEC.md only says that fees are banked together,
-  and the search expects them mostly in order. If they aren't, and have no paying-in slip numbers,
-  it leaves some deposits unmatched. README.md has the rates. Doing better needs a new search.
-- **What do the records look like?** SPEC.md doesn't say. Both are read as CSV files with a header.
-- **What if the two opening balances differ?** Both are listed as items, month after month. No
-  entry is suggested for the difference, since that would be a balancing entry.
-- **What if a statement's own running balance doesn't add up?** A line or a statement must be
-  missing or mistyped, so the run is refused, with the place and the amount. A slip in the
-  cashbook's running balance is listed as an item instead.
-- **What counts as "corrected"?** An edit to the cashbook, or a later entry whose description calls
-  it a correction, a reversal or the like, or which takes back a payment under its own number. Two
-  entries that merely cancel out stay outstanding.
 - **Does a correction to a paying-in slip come before the slip's five steps?** It comes before
   receipts with no number. But a slip that adds up without an entry that's made twice clears on its
   own date, and the correction then clears just that entry.
 - **May a correction have a name from a slip, and some other number?** It doesn't clear the slip,
   since a slip's deposit takes no entry that has another number.
+- **Should a copying mistake really come before a receipt with no number?** It does, as asked. So if
+  a fee of 36.00 is missing its number, and its slip has a 48.00, the report suggests 84.00.
+- **Does the spreadsheet put 0.00 under Balance on ordinary rows too?** There it's read as a balance
+  of nothing, and so shows up as a slip in the running balance.
 
 ## Rules that must always hold
 1. Each month's two balances differ by exactly the listed items, to the cent.
@@ -43,6 +35,9 @@
   made.
 - A file whose dates only run backward is read from the bottom up. One that has a single date is
   read from the top, unless it adds up better from the bottom. Statements may not overlap.
+- A statement whose running balance doesn't add up is refused, with the place and the amount. A slip
+  in the cashbook's running balance is listed as an item instead.
+- Opening balances that differ are both listed, month after month, and no entry is suggested.
 - If one record begins earlier, its first lines may account for the difference in the openings.
 - Words that many rows have aren't names: "hut", "fee", "sub", "subs", "subscription",
   "subscriptions", "membership" and the like.
@@ -73,6 +68,9 @@
   "check". A credit that names someone gets no such batch, but a suggestion.
 - A receipt isn't put in a batch if the bank paid out a cheque with its number and amount, unless
   the bank says that the cheque was returned. It's suspected of a reversed sign.
+- An item is "corrected" by an edit to the cashbook, or by a later entry whose description calls it
+  a correction, a reversal or the like, or which takes back a payment under its own number. Two
+  entries that merely cancel out stay outstanding.
 - A payment is only written back by its number alone if no other outstanding receipt or deposit has
   that number.
 - Several bank charges may be entered as one.
