@@ -115,6 +115,7 @@ pub fn Pool.put_back(edit self, members: [Candidate]) {
   }
 }
 
+// allow(slow-guard): settling goes through the members anyway
 pub fn Pool.settle(edit self, basis: Basis, members: [Candidate]) {
   require @keeps_to_slips(members)
 
@@ -123,9 +124,10 @@ pub fn Pool.settle(edit self, basis: Basis, members: [Candidate]) {
 
 // Nothing on a paying-in slip may clear with any bank line but its deposit.
 fn Pool.keeps_to_slips(self, members: [Candidate]) -> Bool {
+  lines = members.filter(member => member.side == :bank)
   members.all(member => {
     :on_slip(deposit_id) = @states[member.id] else return true
-    members.all(other => other.side == :cashbook or other.id == deposit_id)
+    lines.all(line => line.id == deposit_id)
   })
 }
 
