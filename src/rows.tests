@@ -94,6 +94,12 @@ test "every balance row states its figure, and only a cashbook is ruled off unde
   expect refusal("date,details,amount\n2026-01-31,{description},").ends_with("balance is missing")
 }
 
+test "a balance row is one whatever is under Payee" {
+  payee = each("Treasurer", "Balance c/f", "0.00")
+  rows = cashbook("date,details,payee,in,out\n2026-01-31,Balance c/f,{payee},,950")
+  expect rows is [Row { amount: 0, balance: some(950), .. }]
+}
+
 test "a longer description is an ordinary entry" {
   (words, _) = each_balance_description()
   description = each("Booking {words}", "{words} Ito", "Balance balance {words}")
