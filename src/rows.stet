@@ -106,7 +106,9 @@ spec fn Cells.are_figures_of(self, row: Row, side: Side) -> Bool {
     and (@cents_under(:money_in) else 0) == 0
     and (@cents_under(:balance) else 0) == 0
   if not only_states_balance(row.description) {
-    amount == (@cents_moved() else 0) and balance == @cents_under(:balance)
+    not (@by_column.get(:description) is some(written) and only_states_balance(written))
+      and amount == (@cents_moved() else 0)
+      and balance == @cents_under(:balance)
   } else if is_ruled_off {
     amount == 0 and balance == @cents_under(:money_out)
   } else {
