@@ -279,7 +279,7 @@ fn Cells.row(self, side: Side, order: dates.Order?) -> Row {
   row = Row {
     place: @place,
     date: @date(order),
-    description: "{@text(:description)} {@text(:party)}".trim(),
+    description: @description(),
     reference: @reference(),
   }
 
@@ -308,6 +308,19 @@ fn Cells.ruled_off(self) -> Money? {
 }
 
 fn Cells.text(self, column: Column) -> Text { @by_column.get(column) else "" }
+
+// The payee joins the description, unless that would hide that the row states a balance.
+fn Cells.description(self) -> Text {
+  claim if @by_column.get(:description) is some(written) and only_states_balance(written) {
+    only_states_balance(result)
+  }
+
+  if @by_column.get(:description) is some(written) and balance_row(written) is not none {
+    return written
+  }
+
+  "{@text(:description)} {@text(:party)}".trim()
+}
 
 fn Cells.reference(self) -> Text {
   cheque = @text(:cheque)
