@@ -272,6 +272,28 @@ test "a slip takes a fee that has no number, and leaves a cheque that has its ow
   })
 }
 
+test "a fee is on its slip though the member's cheque has a number too" with scenarios {
+  with_records([], ["01-12,501,COUNTER CREDIT,99", "01-20,,TFR CHEN,45"], () => {
+    write_file(
+      "book",
+      """
+        Date,Ref,Cheque,Details,Amount
+        2026-01-01,,,Opening balance,1000
+        2026-01-03,501,,Hut fee Abel,30
+        2026-01-04,501,000777,Hut fee Chen,45
+        2026-01-05,501,,Hut fee Diaz,24
+        """,
+    )
+
+    expect run_command("book bank").stdout.contains("""
+      Cashbook balance at 2026-01-31          1,099.00
+        Other bank lines not in the cashbook
+          2026-01-20  TFR CHEN                  +45.00  bank:4  see suggestion 1
+      Bank balance at 2026-01-31              1,144.00
+      """)
+  })
+}
+
 test "a balance that's carried forward is no payment" with scenarios {
   with_records([], ["01-09,,CARD ROPE SHOP,-50,950"], () => {
     closing = each("Balance carried forward,,950,,", "Closing balance,,950,,", "Balance c/f,,,950,")
