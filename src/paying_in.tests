@@ -375,3 +375,35 @@ test "whatever is wrong with a slip, a correction for the difference leaves none
     group.basis == :correction and written(found, group.ids, :cashbook).has(correction)
   })
 }
+
+// Adds a Cheque column, in which some of the numbered receipts have a number of their own.
+fn file_with_cheques(events: [Event], side: Side, edit rng: Rng) -> File {
+  by_day = events.sorted_by(event => event.day)
+  var text = ""
+  for at, line in club_year.csv_of(by_day).lines() {
+    is_numbered_receipt =
+      by_day.get(at - 2) is some(event) and event.amount > 0 and not event.reference.is_empty()
+    cheque = if is_numbered_receipt and rng.chance(0.5) {
+      "{rng.between(1000, 999_999)}"
+    } else {
+      ""
+    }
+
+    text.add("{line},{if at == 0 { "cheque" } else { cheque }}\n")
+  }
+
+  File { name: side.name, rows: rows.read(side.name, text, side, none) }
+}
+
+test "a number under Cheque doesn't change what a slip's number finds" {
+  seed = each(0..1000)
+  made = books(seed)
+  var rng = random.new(u64(seed))
+  found = analysis.of(
+    records.cashbook(file_with_cheques(made.cashbook, :cashbook, edit rng)),
+    records.bank([file_with_cheques(made.bank, :bank, edit rng)]),
+  )
+
+  expected = made.analyzed()
+  expect found.matches == expected.matches and found.suggestions == expected.suggestions
+}
