@@ -52,7 +52,8 @@
   line. It's only taken to enter a whole deposit if neither has a better partner in that way.
 - Different cheque numbers never pair, and a bank charge doesn't pair with a named purchase.
 - An entry is on a paying-in slip by its reference, and not by a number that its description only
-  mentions. The deposit may have the number in either place, and any date.
+  mentions. The deposit may have the number in either place, and any date. A row with numbers under
+  both Reference and Cheque has them both, and the one under Reference is tried first.
 - Each payment that the bank made under a slip's number keeps one entry off the slip: one for that
   amount, or else for a miscopy of it.
 - Of several mistakes that would explain a slip, the one that leaves the fewest payments on it comes

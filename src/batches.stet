@@ -41,9 +41,14 @@ pub fn by_reference(edit pool: Pool) {
 fn with_total(edit pool: Pool, fits: fn(Candidate, Candidate) -> Bool) {
   for (many, one) in [(Side.cashbook, Side.bank), (Side.bank, Side.cashbook)] {
     by_cents = pool.entries(one).group_by(line => line.amount.units)
-    for reference, group in pool.entries(many)
-        .group_by(entry => entry.clues.references.first() else "") {
-      if reference.is_empty() or group.size < 2 { continue }
+    var numbered = Map<Text, List<Candidate>>()
+    for entry in pool.entries(many) {
+      for number in entry.clues.own { numbered.get_or_insert(number, []).push(entry) }
+    }
+
+    for _, with_number in numbered {
+      group = with_number.filter(entry => pool.is_open(entry))
+      if group.size < 2 { continue }
       last = group[group.size - 1]
       totals = by_cents.get(group.sum(entry => entry.amount.units)) else continue
       line = totals.first_where(line => pool.is_open(line) and fits(last, line)) else continue

@@ -6,6 +6,7 @@ import ./rows { Row }
 // A number is kept as its digits with no leading zeros, so "CHQ 000104" and "104" are the same.
 pub data Clues {
   references: List<Text>,  // the numbers that identify the row
+  own: List<Text>,         // the same, but without a cheque in its description if it has others
   mentions: List<Text>,    // other long numbers in its description
   cheque: Text?,           // a number that it calls a cheque's
   words: List<Text>,
@@ -47,9 +48,14 @@ pub fn of(row: Row) -> Clues {
   reference_words = words_in(row.reference)
   cheque = cheque_number(reference_words) else cheque_number(words)
   is_charge = describes_charge(words, row.amount)
-  var references = List<Text>()
-  if number_in(row.reference) is some(number) { references.push(number) }
+  var in_cells = List<Text>()
+  for cell in [row.other_reference[..], row.reference[..]] {
+    if number_in(cell) is some(number) { in_cells.push_unique(number) }
+  }
+
+  var references = copy in_cells
   if cheque is some(number) { references.push_unique(number) }
+  own = if in_cells.is_empty() { copy references } else { in_cells }
 
   // A treasurer's "Bank charges" and a bank's "Account fee" have no word in common.
   var names = (words + reference_words).filter(is_name)
@@ -62,7 +68,7 @@ pub fn of(row: Row) -> Clues {
     .filter_map(number_in)
   is_deposit = words.any(word => deposit_words.has(word))
   is_correction = not is_charge and describes_correction(words)
-  Clues { references, mentions, cheque, words, names, is_charge, is_deposit, is_correction }
+  Clues { references, own, mentions, cheque, words, names, is_charge, is_deposit, is_correction }
 }
 
 // Splits text into runs of letters and runs of digits, in lower case.

@@ -33,8 +33,8 @@ pub fn find(all: [Candidate]) -> Map<Int, Slip> {
   returned = Set.of(lines.filter(line => line.clues.is_correction).map(line => line.amount))
   var numbered = Map<Int, List<Candidate>>()
   for entry in all.filter(each => each.side == :cashbook and each.kind == :entry) {
-    number = entry.clues.references.first() else continue
-    some([deposit]) = deposits.get(number) else continue
+    with_number = entry.clues.own.filter_map(number => deposits.get(number))
+    some([deposit]) = with_number.first() else continue
     numbered.get_or_insert(deposit.id, []).push(entry)
   }
 

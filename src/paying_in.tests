@@ -407,3 +407,12 @@ test "a number under Cheque doesn't change what a slip's number finds" {
   expected = made.analyzed()
   expect found.matches == expected.matches and found.suggestions == expected.suggestions
 }
+
+test "the slip's number may be under Cheque, beside a receipt's under Reference" {
+  text = "date,ref,cheque,details,amount,balance\n2026-01-01,,,,,5000\n"
+    + "2026-03-01,R7,501,Abel,30\n2026-03-02,R8,501,Chen,42"
+  book = File { name: "book", rows: rows.read("book", text, :cashbook, none) }
+  deposit = Event { day: 70, reference: "501", description: "DEPOSIT", amount: 54 }
+  found = analysis.of(records.cashbook(book), records.bank([file([deposit], :bank)]))
+  expect found.suggestions is [only] and only.ids.size == 3
+}

@@ -18,6 +18,7 @@ pub data Row {
   date: Date,
   description: Text = "",
   reference: Text = "",
+  other_reference: Text = "",  // what's under Reference, if `reference` is a cheque's number
   amount: Money = 0,
   balance: Money? = none,
 }
@@ -276,11 +277,13 @@ fn Cells.row(self, side: Side, order: dates.Order?) -> Row {
     }
   }
 
+  (reference, other_reference) = @references()
   row = Row {
     place: @place,
     date: @date(order),
     description: @description(),
-    reference: @reference(),
+    reference,
+    other_reference,
   }
 
   amount = @signed_amount()
@@ -322,10 +325,13 @@ fn Cells.description(self) -> Text {
   "{@text(:description)} {@text(:party)}".trim()
 }
 
-fn Cells.reference(self) -> Text {
+fn Cells.references(self) -> (Text, Text) {
   cheque = @text(:cheque)
-  if cheque.to_u64() is some(number) and number > 0 { return "cheque {cheque}" }
-  @by_column.get(:reference) else cheque
+  if cheque.to_u64() is some(number) and number > 0 {
+    return ("cheque {cheque}", @text(:reference))
+  }
+
+  (@by_column.get(:reference) else cheque, "")
 }
 
 fn Cells.date(self, order: dates.Order?) -> Date {
