@@ -156,12 +156,12 @@ fn is_on_slip(line: Written, written: [Written]) -> Bool {
     and (line.side == :cashbook or line == deposit)
 }
 
-test "nothing outstanding within 31 days fits better than the line that paired by name" {
+test "nothing outstanding within 31 days fits better than a line that paired by name or number" {
   written = confusing_records(each(0..2000), each(false, true))
   (matches, outstanding) = outcome(written)
   for (basis, pair) in matches {
-    if basis != "name" { continue }
-    expect names_shared(pair[0], pair[1]) > 0
+    if basis != "name" and basis != "reference" { continue }
+    if basis == "name" { expect names_shared(pair[0], pair[1]) > 0 }
     for rival in outstanding {
       (replaced, other) = if rival.side == pair[0].side {
         (pair[0], pair[1])
@@ -171,6 +171,7 @@ test "nothing outstanding within 31 days fits better than the line that paired b
 
       if rival.amount != other.amount or days_apart(rival, other) > 31 { continue }
       if are_different_cheques(rival, other) or is_on_slip(rival, written) { continue }
+      if basis == "reference" and not share_number(rival, other) { continue }
       expect names_shared(rival, other) <= names_shared(replaced, other)
 
       // With equally many names the nearer date wins, but a correcting entry waits its turn.
@@ -185,6 +186,7 @@ test "nothing outstanding within 31 days fits better than the line that paired b
 test "whatever everyone pays for, only those who haven't paid are left outstanding" {
   var rng = random.new(each(0..100)), written = List<Written>(), unpaid = List<Written>()
   purpose = each("Subs", "Dinner", "Skye trip")
+  number: Number? = each(none, Number { value: 2026, is_cheque: false })
   for member in ["Adams", "Brook", "Clark", "Dunne", "Evans", "Fox"] {
     entry = Written {
       side: :cashbook,
@@ -192,6 +194,7 @@ test "whatever everyone pays for, only those who haven't paid are left outstandi
       amount: 30,
       names: [member],
       other_words: if rng.chance(0.1) { "{purpose} (unpaid last year)" } else { purpose },
+      number,
     }
 
     written.push(entry)
