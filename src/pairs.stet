@@ -24,22 +24,40 @@ pub fn are_different_cheques(entry: Candidate, line: Candidate) -> Bool {
   line.amount < 0 and entry.clues.is_other_cheque(line.clues)
 }
 
+// A reference such as "Subs 2026" may be on everyone's line, so names still come before dates.
 pub fn by_reference(edit pool: Pool) {
-  pair(
-    edit pool,
-    :reference,
-    any_distance,
-    (entry, line) => entry.clues.shares_reference(line.clues),
+  named = most_names_first(edit pool, share_reference)
+  others = nearest_first(edit pool, any_distance, share_reference)
+  settle(edit pool, :reference, named + others)
+}
+
+fn share_reference(entry: Candidate, line: Candidate) -> Bool {
+  entry.clues.shares_reference(line.clues)
+}
+
+pub fn by_most_names(edit pool: Pool) {
+  found = most_names_first(edit pool, (_, _) => true)
+  settle(edit pool, :name, found)
+}
+
+// An entry and its bank line, which are set aside until they're settled.
+data Pair { entry: Candidate, line: Candidate }
+
+// The report lists a day's matches as they're settled, so the nearest go first.
+fn settle(edit pool: Pool, basis: Basis, take found: List<Pair>) {
+  found.sort_by(
+    pair => (distances.count(limit => limit < distance(pair.entry, pair.line)), pair.line.id)
   )
+  for pair in found { pool.settle(basis, [pair.entry, pair.line]) }
 }
 
 // Pairs the lines that are near in date and share a name. A word such as "dinner" counts as a name
 // and may be on everyone's line, so the pairs that share the most names go first.
-pub fn by_most_names(edit pool: Pool) {
+fn most_names_first(edit pool: Pool, fits: fn(Candidate, Candidate) -> Bool) -> List<Pair> {
   entries = pool.entries(:cashbook)
   by_cents = entries.group_by(entry => entry.amount.units)
   lines = with_most_shared(pool.entries(:bank), entries)
-  var found = List<(Candidate, Candidate)>()
+  var found = List<Pair>()
   for wanted in reverse 1..=(lines.map(((_, most)) => most).max() else 0) {
     hopeful = lines.filter(((_, most)) => most >= wanted)
     for days in 0..=near_days {
@@ -47,18 +65,15 @@ pub fn by_most_names(edit pool: Pool) {
         if not pool.is_open(line) { continue }
         same_amount = by_cents.get(line.amount.units) else panic("it shares a name with one")
         open = at_distance(same_amount, line, days).filter(entry => pool.is_open(entry))
-        entry = open.first_where(entry => near_names(entry, line) >= wanted) else continue
+        entry = open.first_where(entry => near_names(entry, line) >= wanted and fits(entry, line))
+          else continue
         pool.set_aside([entry, line])
-        found.push((entry, line))
+        found.push(Pair { entry, line })
       }
     }
   }
 
-  // The report lists a day's matches as they're settled, so these go in the order that `pair` has.
-  found.sort_by(
-    ((entry, line)) => (distances.count(limit => limit < distance(entry, line)), line.id)
-  )
-  for (entry, line) in found { pool.settle(:name, [entry, line]) }
+  found
 }
 
 // How many names two lines share, or 0 if they're too far apart or are different cheques.
@@ -101,27 +116,37 @@ fn at_distance(entries: [Candidate], line: Candidate, days: Int) -> List<Candida
   before + dated(entries, line.day + days / 2, line.day + days / 2)
 }
 
-// Undoes each pair by name, date or amount whose bank line is more like an entry that was held
-// back. The entry that this frees may suit another line, so that amount's pairs by name all go too.
+// Undoes each pair whose bank line is more like an entry that was held back. The entry that this
+// frees may suit another line, so that amount's pairs by name all go too, and if it had a shared
+// reference, so do all its other pairs.
 pub fn reopen_for(edit pool: Pool, held_back: [Candidate]) {
-  var beaten = Set<Int>(), amounts = Set<Int>()
-  for found in pool.matches.filter(found => found.basis is :name | :near | :amount) {
+  var beaten = Set<Int>(), amounts = Set<Int>(), referenced_amounts = Set<Int>()
+  for found in pool.matches.filter(found => is_pair(found.basis)) {
     (entry, line) = (pool.all[found.ids[0]], pool.all[found.ids[1]])
     fit = likeness(entry, line)
     if held_back.any(rival => rival.amount == line.amount and likeness(rival, line) > fit) {
       beaten.add(entry.id)
       amounts.add(entry.amount.units)
+      if found.basis == :reference { referenced_amounts.add(entry.amount.units) }
     }
   }
 
   pool.reopen((basis, entry) => {
-    beaten.has(entry.id) or (basis == :name and amounts.has(entry.amount.units))
+    beaten.has(entry.id)
+      or (basis == :name and amounts.has(entry.amount.units))
+      or (is_pair(basis) and referenced_amounts.has(entry.amount.units))
   })
 }
 
+fn is_pair(basis: Basis) -> Bool { basis is :reference | :name | :near | :amount }
+
 // Pairs what's left that shares a name, however far apart, nearest first.
 pub fn by_name(edit pool: Pool) {
-  pair(edit pool, :name, any_distance, (entry, line) => entry.clues.shared_names(line.clues) > 0)
+  found = nearest_first(edit pool, any_distance, (entry, line) => {
+    entry.clues.shared_names(line.clues) > 0
+  })
+
+  settle(edit pool, :name, found)
 }
 
 pub fn by_date(edit pool: Pool, within_days: Int, is_chosen: fn(Candidate) -> Bool) {
@@ -144,12 +169,14 @@ pub fn could_be_same(entry: Candidate, line: Candidate) -> Bool {
 
 fn guess(edit pool: Pool, basis: Basis, within_days: Int, is_chosen: fn(Candidate) -> Bool) {
   spoken_for = miscopied_by_reference(pool)
-  pair(edit pool, basis, within_days, (entry, line) => {
+  found = nearest_first(edit pool, within_days, (entry, line) => {
     is_chosen(line)
       and could_be_same(entry, line)
       and not spoken_for.has(entry.id)
       and not spoken_for.has(line.id)
   })
+
+  settle(edit pool, basis, found)
 }
 
 // If cheque 104 is 54.00 in the cashbook and 45.00 at the bank, neither is some other payment.
@@ -167,7 +194,12 @@ fn miscopied_by_reference(pool: Pool) -> Set<Int> {
   ids
 }
 
-fn pair(edit pool: Pool, basis: Basis, within_days: Int, fits: fn(Candidate, Candidate) -> Bool) {
+fn nearest_first(
+  edit pool: Pool,
+  within_days: Int,
+  fits: fn(Candidate, Candidate) -> Bool,
+) -> List<Pair> {
+  var found = List<Pair>()
   by_cents = pool.entries(:cashbook).group_by(entry => entry.amount.units)
   for limit in distances {
     if limit > within_days { break }
@@ -178,7 +210,11 @@ fn pair(edit pool: Pool, basis: Basis, within_days: Int, fits: fn(Candidate, Can
       })
 
       best = fitting.min_by(entry => (-entry.clues.shared_names(line.clues), distance(entry, line)))
-      if best is some(entry) { pool.settle(basis, [entry, line]) }
+      entry = best else continue
+      pool.set_aside([entry, line])
+      found.push(Pair { entry, line })
     }
   }
+
+  found
 }
