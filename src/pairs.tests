@@ -100,3 +100,10 @@ test "of two entries that share the reference, the one that shares more names ta
   expect matches(cashbook, ["01-12,SUBS 2026,FPI B ADAMS,30"])
     == ["reference: Subs 2026 Ben Adams, FPI B ADAMS"]
 }
+
+test "a cheque that turns up isn't taken for the one that replaced it" {
+  (number, words) = each(("chq 105", "Replaces 104"), ("105", "Replaces cheque 104"))
+  replacement = "01-20,{number},{words},-80"
+  expect matches(["01-05,104,Rope,-80", replacement[..]], ["01-22,,CHQ 104,-80"])
+    == ["reference: Rope, CHQ 104"]
+}
