@@ -1,3 +1,4 @@
+import random
 import ./samples { matches }
 
 test "a cheque is known by its number, however late it clears" {
@@ -106,4 +107,31 @@ test "a cheque that turns up isn't taken for the one that replaced it" {
   replacement = "01-20,{number},{words},-80"
   expect matches(["01-05,104,Rope,-80", replacement[..]], ["01-22,,CHQ 104,-80"])
     == ["reference: Rope, CHQ 104"]
+}
+
+// Cheques for one amount, whose entries may mention each other's numbers.
+test "each cheque clears with its own entry, whatever numbers the others mention" {
+  var rng = random.new(each(0..500)), cashbook = List<Text>(), bank = List<Text>()
+  prefix = each("", "chq ")
+  var expected = List<Text>()
+  for number in 101..=104 {
+    mention = "{["for", "replaces", "replaces cheque"][rng.below(3)]} {rng.between(101, 104)}"
+    words = "{["Rope", "Maps", "Paint", "Coach"][number - 101]} {mention}"
+    cashbook.push("01-{rng.between(10, 19)},{prefix}{number},{words},-80")
+    if rng.chance(0.6) {
+      bank.push("01-{rng.between(20, 29)},,CHQ {number},-80")
+      expected.push("reference: {words}, CHQ {number}")
+    }
+  }
+
+  (entries, lines) = (cashbook.sorted(), bank.sorted())
+  expect matches(entries.map(entry => entry[..]), lines.map(line => line[..])).sorted()
+    == expected.sorted()
+}
+
+test "a cheque that's only mentioned by another's entry neither pairs with it nor mends it" {
+  line = "01-22,,CHQ 104,{each(-54, -45, -70)}"
+  cashbook: [Str] = ["01-20,chq 105,Replaces 104,-54"]
+  expect matches(cashbook, [line[..]]) == []
+  expect not samples.advice(cashbook, [line[..]]).any(text => text.contains("Change"))
 }
