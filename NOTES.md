@@ -51,6 +51,9 @@
   none, it takes a bank line from another entry if it shares a reference or more names with that
   line. It's only taken to enter a whole deposit if neither has a better partner in that way.
 - Different cheque numbers never pair, and a bank charge doesn't pair with a named purchase.
+- A payment goes to the entry that has its number under Reference or Cheque, before one whose
+  description has it. An entry with a bare reference and "104" in its description may still be
+  cheque 104, since that reference may be a voucher's.
 - An entry is on a paying-in slip by its reference, and not by a number that its description only
   mentions. The deposit may have the number in either place, and any date. A row with numbers under
   both Reference and Cheque has them both, and the one under Reference is tried first.

@@ -138,8 +138,11 @@ pub fn Clues.shared_names(self, other: Clues) -> Int { @names.count(name => othe
 // Whether two payments are different cheques. A bare reference counts as a cheque's number if it
 // could come from the same chequebook as the other.
 pub fn Clues.is_other_cheque(self, other: Clues) -> Bool {
+  if @cheque is not none and other.cheque is not none {
+    return not @references.any(number => other.references.has(number))
+  }
+
   if @shares_reference(other) { return false }
-  if @cheque is not none and other.cheque is not none { return true }
   mine = @references.last()?.to_int() else return false
   theirs = other.references.last()?.to_int() else return false
   min(mine, theirs) >= 100 and (mine - theirs).abs() < 100

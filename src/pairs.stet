@@ -24,15 +24,20 @@ pub fn are_different_cheques(entry: Candidate, line: Candidate) -> Bool {
   line.amount < 0 and entry.clues.is_other_cheque(line.clues)
 }
 
-// A reference such as "Subs 2026" may be on everyone's line, so names still come before dates.
+// A cheque's own entry comes before one that mentions it, as that of its replacement may.
 pub fn by_reference(edit pool: Pool) {
-  named = most_names_first(edit pool, share_reference)
-  others = nearest_first(edit pool, any_distance, share_reference)
-  settle(edit pool, :reference, named + others)
+  cheques = likeliest_first(edit pool, (entry, line) => {
+    line.amount < 0 and entry.clues.own.any(number => line.clues.references.has(number))
+  })
+
+  others = likeliest_first(edit pool, (entry, line) => entry.clues.shares_reference(line.clues))
+  settle(edit pool, :reference, cheques + others)
 }
 
-fn share_reference(entry: Candidate, line: Candidate) -> Bool {
-  entry.clues.shares_reference(line.clues)
+// A reference such as "Subs 2026" may be on everyone's line, so names still come before dates.
+fn likeliest_first(edit pool: Pool, fits: fn(Candidate, Candidate) -> Bool) -> List<Pair> {
+  named = most_names_first(edit pool, fits)
+  named + nearest_first(edit pool, any_distance, fits)
 }
 
 pub fn by_most_names(edit pool: Pool) {

@@ -173,13 +173,13 @@ fn Leftovers.test_pairs(edit self, link: Link) {
 }
 
 fn is_linked(link: Link, entry: Candidate, line: Candidate) -> Bool {
-  match link {
+  fits = match link {
     :reference => entry.clues.shares_reference(line.clues)
-    :name => entry.clues.shared_names(line.clues) > 0
-      and pairs.distance(entry, line) <= 366
-      and not pairs.are_different_cheques(entry, line)
-    :date => pairs.could_be_same(entry, line) and not pairs.are_different_cheques(entry, line)
+    :name => entry.clues.shared_names(line.clues) > 0 and pairs.distance(entry, line) <= 366
+    :date => pairs.could_be_same(entry, line)
   }
+
+  fits and not pairs.are_different_cheques(entry, line)
 }
 
 // Finds a reference that only one entry has, on a bank line for some other amount.
