@@ -22,6 +22,12 @@ test "either record may begin earlier than the other" {
   expect unmatched(longer, shorter) == [] and unmatched(shorter, longer) == []
 }
 
+test "an entry doesn't make up a difference in openings that are on the same day" {
+  bank = ["01-01,,Opening balance,1030", "01-09,,FPI B ADAMS,30"]
+  expect unmatched(["01-02,,Subs Ben Adams,30"], bank)
+    == ["cashbook opening 1000.00", "bank opening 1030.00"]
+}
+
 // A made-up line of either record. `names` are the words of its description that count as names.
 data Written {
   side: Side,
