@@ -28,6 +28,32 @@ test "an entry doesn't make up a difference in openings that are on the same day
     == ["cashbook opening 1000.00", "bank opening 1030.00"]
 }
 
+test "just the lines from before the other record opens can explain the opening balances" {
+  var rng = random.new(each(0..300))
+  amounts = List.filled_by(rng.between(1, 5), _ => [30, 45, 60][rng.below(3)])
+  is_cashbook_earlier = each(false, true)
+
+  // The later record opens after `missed` lines, with a balance that takes in `counted` of them.
+  missed = rng.between(0, amounts.size)
+  counted = rng.between(missed, amounts.size)
+  var earlier = List<Text>()
+  var later: List<Text> = ["01-{1 + 2 * missed},,Opening balance,{1000 + amounts[..counted].sum()}"]
+  for at, amount in amounts {
+    earlier.push("01-{2 + 2 * at},{101 + at},Gift,{amount}")
+    if at >= missed { later.push("01-{20 + at},{101 + at},Gift,{amount}") }
+  }
+
+  (cashbook, bank) = if is_cashbook_earlier { (earlier, later) } else { (later, earlier) }
+  left = unmatched(cashbook.map(line => line[..]), bank.map(line => line[..]))
+  if counted == missed {
+    expect left == []
+  } else if missed == 0 {
+    expect left.size == 2 and left.all(item => item.contains("opening"))
+  } else {
+    expect left.count(item => item.contains("opening")) == 2 and left.size == 2 + missed
+  }
+}
+
 // A made-up line of either record. `names` are the words of its description that count as names.
 data Written {
   side: Side,
