@@ -38,7 +38,8 @@
 - A statement whose running balance doesn't add up is refused, with the place and the amount. A slip
   in the cashbook's running balance is listed as an item instead.
 - Opening balances that differ are both listed, month after month, and no entry is suggested.
-- If one record begins earlier, its first lines may account for the difference in the openings.
+- If one record begins earlier, its first lines may account for the difference in the openings, up
+  to the date on which the other opens.
 - Words that many rows have aren't names: "hut", "fee", "sub", "subs", "subscription",
   "subscriptions", "membership" and the like.
 - Equal amounts pair at any distance if they share a reference number or a name. Otherwise they pair

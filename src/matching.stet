@@ -9,7 +9,7 @@ import ./rows { Side }
 
 pub fn run(all_items: [Item]) -> Pool {
   var pool = Pool.new(all_items)
-  match_openings(edit pool)
+  match_openings(edit pool, all_items)
   corrections.undone_slips(edit pool)
 
   // An entry that reverses a mistake may look just like the bank's line, so corrections wait.
@@ -50,7 +50,7 @@ pub fn run(all_items: [Item]) -> Pool {
 }
 
 // If one record begins earlier, its balance may only reach the other's opening after some lines.
-fn match_openings(edit pool: Pool) {
+fn match_openings(edit pool: Pool, all_items: [Item]) {
   openings = pool.of_kind(:opening)
   if total_effect(openings) == 0 {
     pool.settle(:opening, openings)
@@ -58,10 +58,10 @@ fn match_openings(edit pool: Pool) {
   }
 
   for (earlier, later) in [(Side.bank, Side.cashbook), (Side.cashbook, Side.bank)] {
-    first = pool.all.first_where(each => each.side == later and each.kind == :entry) else continue
+    last_day = last_day_before(all_items, later)
     var members = copy openings, difference = total_effect(openings)
     for entry in pool.entries(earlier) {
-      if entry.day >= first.day { break }
+      if entry.day > last_day { break }
       members.push(entry)
       difference += entry.effect()
       if difference == 0 {
@@ -70,4 +70,14 @@ fn match_openings(edit pool: Pool) {
       }
     }
   }
+}
+
+// The last day that a record's opening balance could take in: the date of the row that states it,
+// or the day before the first entry if that's earlier.
+fn last_day_before(all_items: [Item], side: Side) -> Int {
+  all_items
+      .filter(item => item.side == side)
+      .map(item => if item.kind == :opening { item.row.date.day_number() } else { item.day - 1 })
+      .min()
+    else panic("a record has an opening balance")
 }
