@@ -79,3 +79,9 @@ test "a member's cheque that bounces was still part of its deposit" {
   bank = ["03-05,,DEPOSIT,84", "03-09,,RETURNED CHQ 555,-60"]
   expect matches(["03-01,,A,24", "03-02,555,B,60"], bank) == ["batch: A, B, DEPOSIT"]
 }
+
+test "a fee with a word such as unpaid is banked like any other" {
+  cashbook = ["01-03,,Subs Adams (unpaid last year),30", "01-04,,Chen,45"]
+  expect matches(cashbook, ["01-12,,DEPOSIT,75"])
+    == ["batch: Subs Adams (unpaid last year), Chen, DEPOSIT"]
+}
