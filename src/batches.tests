@@ -1,3 +1,4 @@
+import random
 import ./samples { matches }
 
 test "the fees since the last deposit are banked together" {
@@ -84,4 +85,22 @@ test "a fee with a word such as unpaid is banked like any other" {
   cashbook = ["01-03,,Subs Adams (unpaid last year),30", "01-04,,Chen,45"]
   expect matches(cashbook, ["01-12,,DEPOSIT,75"])
     == ["batch: Subs Adams (unpaid last year), Chen, DEPOSIT"]
+}
+
+test "whatever words its fees have, a sound deposit clears with all of them" {
+  var rng = random.new(each(0..300)), cashbook = List<Text>(), bank = List<Text>()
+  for month in 1..=3 {
+    var total = 0
+    for at in 0..rng.between(2, 5) {
+      words = ["Hut fee", "Subs", "Unpaid subs", "Lapsed member", "Key returned"][rng.below(5)]
+      amount = rng.between(1000, 900_000)
+      total += amount
+      cashbook.push("{month}-{1 + 3 * at},,{words} {month}{at},{amount}")
+    }
+
+    bank.push("{month}-20,,DEPOSIT,{total}")
+  }
+
+  found = matches(cashbook.map(line => line[..]), bank.map(line => line[..]))
+  expect found.size == 3 and found.all(each => each.starts_with("batch: "))
 }
