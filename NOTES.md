@@ -50,7 +50,8 @@
   brings to the bank's amount chooses its bank line in the same way.
 - An entry with a word such as "correction" or "unpaid" is first tried as a correction. If it's
   none, it takes a bank line from another entry if it shares a reference or more names with that
-  line. It's only taken to enter a whole deposit if neither has a better partner in that way.
+  line, or is banked like any other receipt. It's only taken to enter a whole deposit if neither has
+  a better partner in that way.
 - Different cheque numbers never pair, and a bank charge doesn't pair with a named purchase.
 - A payment goes to the entry that has its number under Reference or Cheque, before one whose
   description has it. An entry with a bare reference and "104" in its description may still be

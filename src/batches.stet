@@ -165,11 +165,7 @@ pub fn takings_for(pool: Pool, line: Candidate) -> Takings {
 
 // Whether an item is a receipt that may still be part of a deposit.
 fn is_waiting(pool: Pool, item: Candidate) -> Bool {
-  item.side == :cashbook
-    and item.kind == :entry
-    and item.amount > 0
-    and pool.is_open(item)
-    and not item.clues.is_correction
+  item.side == :cashbook and item.kind == :entry and item.amount > 0 and pool.is_open(item)
 }
 
 fn basis(members: [Candidate], line: Candidate, is_sure: Bool) -> Basis {

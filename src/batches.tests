@@ -89,18 +89,21 @@ test "a fee with a word such as unpaid is banked like any other" {
 
 test "whatever words its fees have, a sound deposit clears with all of them" {
   var rng = random.new(each(0..300)), cashbook = List<Text>(), bank = List<Text>()
+  var expected = List<Text>()
   for month in 1..=3 {
-    var total = 0
+    var total = 0, fees = ""
     for at in 0..rng.between(2, 5) {
       words = ["Hut fee", "Subs", "Unpaid subs", "Lapsed member", "Key returned"][rng.below(5)]
       amount = rng.between(1000, 900_000)
       total += amount
+      fees.add("{words} {month}{at}, ")
       cashbook.push("{month}-{1 + 3 * at},,{words} {month}{at},{amount}")
     }
 
     bank.push("{month}-20,,DEPOSIT,{total}")
+    expected.push("{fees}DEPOSIT")
   }
 
   found = matches(cashbook.map(line => line[..]), bank.map(line => line[..]))
-  expect found.size == 3 and found.all(each => each.starts_with("batch: "))
+  expect found.size == 3 and expected.all(batch => found.any(each => each.ends_with(": {batch}")))
 }

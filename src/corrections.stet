@@ -16,12 +16,15 @@ pub fn apply(edit pool: Pool, evidence: Evidence) {
   for side in Side.all {
     for correction in pool.entries(side).filter(entry => entry.clues.is_correction) {
       if not pool.is_open(correction) { continue }
-      targets = reversed(pool, correction, evidence)
+
+      // While it's tried as a correction, it isn't one of a deposit's receipts too.
+      pool.set_aside([correction])
+      found = reversed(pool, correction, evidence)
         else adjusted(pool, correction, evidence)
         else completed_deposit(pool, correction)
         else openings(pool, correction)
-        else continue
-      pool.settle(:correction, targets + [correction])
+      pool.put_back([correction])
+      if found is some(targets) { pool.settle(:correction, targets + [correction]) }
     }
   }
 }
