@@ -57,6 +57,32 @@ test "a fee in a batch is corrected" {
   expect matches(cashbook, ["03-09,,DEPOSIT,65"]) == ["correction: A, B, DEPOSIT, Correction"]
 }
 
+test "a fee in a batch may be corrected before it's banked" {
+  cashbook = ["03-01,,Abel,20", "03-02,,Chen,54", "03-03,,Correction Chen,-9"]
+  expect matches(cashbook, ["03-09,,DEPOSIT,65"])
+    == ["correction: Abel, Chen, Correction Chen, DEPOSIT"]
+}
+
+test "a fee with the wrong sign in a batch is corrected by the difference" {
+  cashbook = ["03-01,,Abel,20", "03-02,,Chen,-45", "03-20,,Correction Chen,90"]
+  expect matches(cashbook, ["03-09,,DEPOSIT,65"])
+    == ["correction: Abel, Chen, DEPOSIT, Correction Chen"]
+}
+
+test "two fees in one batch are corrected" {
+  fees: [Str] = ["03-01,,Abel,20", "03-02,,Chen,42"]
+  cashbook = fees + ["03-20,,Correct Chen,-18", "03-21,,Correct Abel,7"]
+  expect matches(cashbook, ["03-09,,DEPOSIT,51"])
+    == ["correction: Abel, Chen, DEPOSIT, Correct Chen, Correct Abel"]
+}
+
+test "a correction doesn't put a cheque that's entered the wrong way in a batch" {
+  cashbook = ["03-01,,A,24", "03-02,118,Rope,60", "03-30,,Correction,7"]
+  (deposit, expected) = each((91, ""), (31, "correction: A, DEPOSIT, Correction"))
+  line = "03-20,,DEPOSIT,{deposit}"
+  expect matches(cashbook, ["03-09,,CHQ 118,-60", line[..]]).join("") == expected
+}
+
 test "a correction may just enter what was left out" {
   expect matches(["12-31,,Correction: insurance omitted,-99"], ["01-09,,INSURANCE,-99"])
     == ["name: INSURANCE, Correction: insurance omitted"]
