@@ -1,3 +1,5 @@
+import random
+import ./matching
 import ./samples { matches }
 
 test "a lapsed cheque is written back, and its replacement clears" {
@@ -160,4 +162,31 @@ test "a corrected entry clears with its own member's bank line, however near ano
   cashbook = ["01-10,7041,Dinner Ben Adams,40", "03-01,,Correction Ben Adams,2"]
   bank = ["01-10,,E BROOK DINNER,42", "{own_day},{reference},{own},42"].sorted()
   expect matches(cashbook, bank.map(line => line[..])) is [only] and only.contains(own)
+}
+
+// The amounts are uneven, so that no other fees add up alike.
+test "whichever fees are wrong, and whenever they're corrected by name, nothing stays listed" {
+  var rng = random.new(each(0..1000)), cashbook = List<Text>(), bank = List<Text>()
+  for month in 1..=2 {
+    var total = 0
+    for at in 0..rng.between(2, 4) {
+      member = ["Abel", "Chen", "Diaz", "Evans", "Fox", "Gray", "Haas", "Ito"][4 * (month - 1) + at]
+      (day, amount) = (10 + at, rng.between(1000, 900_000))
+      total += amount
+      written =
+        [amount, amount, -amount, amount * 10, amount + rng.between(1, 99_999)][rng.below(5)]
+      cashbook.push("0{month}-{day},,Hut fee {member},{written}")
+      if written != amount {
+        date = "0{month + rng.below(2)}-{rng.between(day + 1, 28)}"
+        cashbook.push("{date},,Correction {member},{amount - written}")
+      }
+    }
+
+    bank.push("0{month}-20,,DEPOSIT,{total}")
+  }
+
+  entries = cashbook.sorted()
+  all_items = samples.items_of(entries.map(entry => entry[..]), bank.map(line => line[..]))
+  pool = matching.run(all_items)
+  expect not pool.all.any(item => pool.is_outstanding(item))
 }
