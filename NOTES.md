@@ -77,6 +77,9 @@
 - An item is "corrected" by an edit to the cashbook, or by a later entry whose description calls it
   a correction, a reversal or the like, or which takes back a payment under its own number. Two
   entries that merely cancel out stay outstanding.
+- A fee in any other deposit may be corrected before or after it's banked. Several corrections clear
+  one deposit between them if each has a name or a reference from it. A fee with the wrong sign has
+  to be from the 31 days before the deposit.
 - A payment is only written back by its number alone if no other outstanding receipt or deposit has
   that number.
 - Several bank charges may be entered as one.

@@ -143,7 +143,7 @@ fn settle_deposit(edit pool: Pool, receipts: [Candidate], line: Candidate, is_su
 }
 
 // If the bank paid cheque 104 and the cashbook has it coming in, it's no part of any deposit.
-fn reversed_cheques(pool: Pool) -> List<Candidate> {
+pub fn reversed_cheques(pool: Pool) -> List<Candidate> {
   paid = pool.entries(:bank).filter(is_paid_cheque).group_by(line => line.amount.units)
   pool.entries(:cashbook).filter(entry => {
     paid.get(-entry.amount.units) is some(lines)

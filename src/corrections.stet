@@ -5,7 +5,7 @@ import ./batches
 import ./miscopy
 import ./pairs
 import ./paying_in { Slip }
-import ./pool { Candidate, Pool, by_number, total_effect }
+import ./pool { Candidate, Pool, by_number, dated, total_effect }
 import ./rows { Side }
 import ./takings
 
@@ -21,7 +21,7 @@ pub fn apply(edit pool: Pool, evidence: Evidence) {
       pool.set_aside([correction])
       found = reversed(pool, correction, evidence)
         else adjusted(pool, correction, evidence)
-        else completed_deposit(pool, correction)
+        else completed_deposit(edit pool, correction, evidence)
         else openings(pool, correction)
       pool.put_back([correction])
       if found is some(targets) { pool.settle(:correction, targets + [correction]) }
@@ -111,10 +111,9 @@ fn targets(pool: Pool, correction: Candidate, evidence: Evidence) -> List<Candid
       each.side == correction.side
         and each.kind != :opening
         and each.id != correction.id
-        and each.day <= correction.day
         and (pool.is_open(each) or pool.is_left_off_slip(each))
         and not each.clues.is_other_cheque(correction.clues)
-        and (evidence == :amount_only or are_linked(each, correction))
+        and may_correct(correction, each, evidence)
     })
     .sorted_by(
       each => (
@@ -160,21 +159,94 @@ fn adjusted(pool: Pool, correction: Candidate, evidence: Evidence) -> List<Candi
   none
 }
 
-// An earlier deposit whose batch is out by just the correction.
-fn completed_deposit(pool: Pool, correction: Candidate) -> List<Candidate>? {
+// A deposit whose batch is out by just the correction, or by that and the ones before it.
+fn completed_deposit(
+  edit pool: Pool,
+  correction: Candidate,
+  evidence: Evidence,
+) -> List<Candidate>? {
   if correction.side != :cashbook { return none }
+  cheques = batches.reversed_cheques(pool)
+  pool.set_aside(cheques)
+  var found: List<Candidate>? = none
   for line in pool.entries(:bank).filter(batches.is_deposit) {
-    if line.day > correction.day { break }
+    if found is not none or line.day > correction.day + takings.longest_gap_days { break }
 
     // To make up the whole of a deposit is just to pair with it.
     is_whole = line.amount == correction.amount
     if is_whole and pairs.have_better_partner(pool, correction, line) { continue }
-    waiting = batches.takings_for(pool, line)
-    batch = waiting.batches(2).get(line.amount - correction.amount) else continue
-    return waiting.members(batch) + [line]
+    found = corrected_batch(pool, line, [correction], evidence)
+      else with_earlier_corrections(edit pool, line, correction)
+  }
+
+  pool.put_back(cheques)
+  found.map(members => members.filter(member => member.id != correction.id))
+}
+
+// Several fees in one deposit may be wrong. Each correction then has to say which it's about.
+fn with_earlier_corrections(edit pool: Pool, line: Candidate, last: Candidate) -> List<Candidate>? {
+  fees = (batches.takings_for(pool, line).usual() + recent_payments(pool, line)).filter(
+    fee => not fee.clues.is_correction
+  )
+  if not fees.any(fee => may_correct(last, fee, :reference_or_name)) { return none }
+  earlier = pool.all[..last.id].filter(each => {
+    each.side == :cashbook
+      and each.kind == :entry
+      and each.clues.is_correction
+      and pool.is_open(each)
+      and fees.any(fee => may_correct(each, fee, :reference_or_name))
+  })
+
+  pool.set_aside(earlier)
+  var found: List<Candidate>? = none
+  for start in reverse 0..earlier.size {
+    found = found else corrected_batch(pool, line, earlier[start..] + [last], :reference_or_name)
+  }
+
+  pool.put_back(earlier)
+  found
+}
+
+// A deposit, with the corrections and the fees that add up to it. The corrections are set aside.
+fn corrected_batch(
+  pool: Pool,
+  line: Candidate,
+  corrections: [Candidate],
+  evidence: Evidence,
+) -> List<Candidate>? {
+  // It takes twice a fee's amount to correct its sign.
+  wrong_way = recent_payments(pool, line).filter(fee => {
+    corrections.any(each => each.amount == -fee.amount * 2 and may_correct(each, fee, evidence))
+  })
+
+  waiting = batches.takings_for(pool, line)
+  by_total = waiting.batches(2)
+  for count in reverse 0..=min(wrong_way.size, corrections.size) {
+    payments = wrong_way.last_items(count)
+    batch =
+      by_total.get(line.amount - (payments + corrections).sum(each => each.amount)) else continue
+    fees = waiting.members(batch) + payments
+
+    // A correction that's made before the cash is banked has to be about one of its fees.
+    if corrections.all(
+      each => line.day <= each.day or fees.any(fee => may_correct(each, fee, evidence))
+    ) {
+      return fees + [line] + corrections
+    }
   }
 
   none
+}
+
+// The payments that could be a deposit's fees, entered with the wrong sign.
+fn recent_payments(pool: Pool, line: Candidate) -> List<Candidate> {
+  dated(pool.all, line.day - pairs.near_days, line.day).filter(each => {
+    each.side == :cashbook and each.kind == :entry and each.amount < 0 and pool.is_open(each)
+  })
+}
+
+fn may_correct(correction: Candidate, entry: Candidate, evidence: Evidence) -> Bool {
+  entry.day <= correction.day and (evidence == :amount_only or are_linked(entry, correction))
 }
 
 fn openings(pool: Pool, correction: Candidate) -> List<Candidate>? {
