@@ -57,6 +57,10 @@ test "a payment entered again months later, under the same reference" {
   expect advice(rents, rents[..2]) == []
 }
 
+test "once an entry that was made twice is reversed, the real one isn't suspected" {
+  expect advice(["01-05,104,Rope,-80", "01-06,104,Rope,-80", "01-20,104,Reversal,80"], []) == []
+}
+
 test "two equal entries that both cleared are no mistake" {
   expect advice(["01-05,,Gas,-9", "01-05,,Gas,-9"], ["01-06,,GAS,-9", "01-06,,GAS,-9"]) == []
 }
