@@ -130,3 +130,19 @@ test "fees that add up to a named credit are pointed out before it's entered aga
   expect advice(["03-01,,A,20", "03-02,,B,400", "03-03,,C,30"], ["03-20,,WARDEN,50"])
     == ["Banked together? If so, give these the same reference. If not, enter +50.00."]
 }
+
+test "whichever way a mistake is put right, nothing more is suggested" {
+  amount = each(-54, 54)
+  reference = each("", "104")
+  (real, mistake) = ("03-05,{reference},Alpine,{amount}", "03-04,{reference},Alpine")
+  correction = "03-{each("05", "20")},{each("", reference)},{each("Reversal", "Cancel")} Alpine"
+  swapped = amount / 54 * 45
+  cashbook: List<Text> = each(
+    ["{mistake},{amount}", real, "{correction},{-amount}"],
+    ["{mistake},{-amount}", real, "{correction},{amount}"],
+    ["{mistake},{swapped}", real, "{correction},{-swapped}"],
+  )
+
+  bank: List<Text> = each([], ["03-{each("06", "25")},{reference},ALPINE,{amount}"])
+  expect advice(cashbook.map(line => line[..]), bank.map(line => line[..])) == []
+}
