@@ -85,7 +85,8 @@
 - Several bank charges may be entered as one.
 - An entry may be "entered twice" if another for the same amount has the same names within 21 days,
   the same words on the same day, or a reference that only those two have. On a paying-in slip, both
-  have to be on it, and of several such entries the latest is suspected.
+  have to be on it, and of several such entries the latest is suspected. An entry that was reversed
+  doesn't count.
 - A payment is called overdue after 183 days, and a receipt after 31.
 - Headings, and the words for cheques, deposits, charges and corrections, are English.
 - An amount has to be below ten billion, and a two-digit year is in the 2000s.

@@ -217,10 +217,13 @@ fn Leftovers.test_batches(edit self) {
   }
 }
 
-// Of two that are both outstanding, the later is the suspect.
+// Of two that are both outstanding, the later is the suspect. An entry that was reversed is
+// nobody's twin, and nor is its reversal.
 fn Leftovers.test_twins(edit self) {
+  reversals = @pool.matches.filter(found => found.ids.all(id => @pool.all[id].side == :cashbook))
+  taken_back = Set.of(reversals.flat_map(found => found.ids))
   by_cents = @pool.all
-    .filter(each => each.side == :cashbook and each.kind == :entry)
+    .filter(each => each.side == :cashbook and each.kind == :entry and not taken_back.has(each.id))
     .group_by(entry => entry.amount.units)
   for entry in @pool.entries(:cashbook) {
     same_amount = by_cents.get(entry.amount.units) else panic("the entry itself is there")
