@@ -37,6 +37,11 @@ test "a fee with the wrong sign isn't written back by another fee that has its s
     == ["Reversed sign? Change cashbook:4 from -60.00 to +60.00, and these add up to the deposit."]
 }
 
+test "canceling one member's subs doesn't clear another's" {
+  cashbook = ["01-05,,Subs Ben Adams,30", "01-10,,Subs Emma Brook,30", "01-20,,Cancel Adams,-30"]
+  expect matches(cashbook, ["01-05,,FPI B ADAMS,30"]) == ["name: Subs Ben Adams, FPI B ADAMS"]
+}
+
 test "canceling one cheque doesn't cancel another" {
   expect matches(["01-05,104,Rope,-80", "08-01,,Cancel cheque 105,80"], []) == []
 }
