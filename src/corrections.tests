@@ -195,3 +195,38 @@ test "whichever fees are wrong, and whenever they're corrected by name, nothing 
   pool = matching.run(all_items)
   expect not pool.all.any(item => pool.is_outstanding(item))
 }
+
+test "a correction for a member whose money is known to be banked clears nobody else's" {
+  var rng = random.new(each(0..100)), cashbook = List<Text>(), bank = List<Text>()
+  purpose = each("Subs", "Dinner", "Skye trip")
+  is_on_slip = each(false, true)
+  var unpaid = List<Text>(), banked = 0
+  for at, member in ["Adams", "Brook", "Clark", "Dunne", "Evans"] {
+    has_paid = at < 2 or rng.chance(0.5)
+    (day, words) = (rng.between(10, 19), "{purpose} {member}")
+    cashbook.push("01-{day},{if has_paid and is_on_slip { "501" } else { "" }},{words},30")
+    if not has_paid {
+      unpaid.push(words)
+      continue
+    }
+
+    banked += 30
+    if not is_on_slip { bank.push("01-{day},,{words},30") }
+    if rng.chance(0.5) {
+      cashbook.push("02-{day},,{["Cancel", "Returned"][rng.below(2)]} {words},-30")
+    }
+  }
+
+  if is_on_slip { bank.push("01-20,501,DEPOSIT,{banked}") }
+  (entries, lines) = (cashbook.sorted(), bank.sorted())
+  found = matches(entries.map(entry => entry[..]), lines.map(line => line[..]))
+  expect not found.any(
+    each => each.starts_with("correction") or unpaid.any(fee => each.contains(fee))
+  )
+}
+
+test "a duplicate is still reversed by the name on the entry that cleared" {
+  duplicate = "01-10,,{each("Dinner Ben Adams", "Dinner Adams", "Subs")},30"
+  cashbook = ["01-05,,Dinner Ben Adams,30", duplicate[..], "01-20,,Reverse dinner Ben Adams,-30"]
+  expect matches(cashbook, ["01-05,,BEN ADAMS DINNER,30"]).size == 2
+}
