@@ -130,8 +130,32 @@ fn are_linked(a: Candidate, b: Candidate) -> Bool {
 
 // A canceled cheque, a duplicate that's taken back, or a slip that's made good.
 fn reversed(pool: Pool, correction: Candidate, evidence: Evidence) -> List<Candidate>? {
-  candidates = targets(pool, correction, evidence)
-  [try candidates.first_where(each => each.amount == -correction.amount)]
+  candidates = targets(pool, correction, evidence).filter(each => each.amount == -correction.amount)
+  if candidates.is_empty() { return none }
+  named = accounted_for(pool).filter(each => {
+    each.side == correction.side
+      and each.amount == -correction.amount
+      and may_correct(correction, each, :reference_or_name)
+  })
+
+  [try candidates.first_where(each => not is_someone_elses(each, correction, named))]
+}
+
+// The lines whose place is known from a number or a name. Which fees are in other deposits is a
+// guess.
+fn accounted_for(pool: Pool) -> List<Candidate> {
+  paired = pool.matches.filter(found => found.basis is :reference | :name)
+  paired.flat_map(found => found.ids.map(id => pool.all[id]))
+    + pool.slips.values().flat_map(slip => slip.entries)
+}
+
+// Whether a correction has more of another line's names, and the entry is no duplicate of that
+// line.
+fn is_someone_elses(entry: Candidate, correction: Candidate, others: [Candidate]) -> Bool {
+  not entry.clues.shares_reference(correction.clues) and others.any(other => {
+    other.clues.shared_names(correction.clues) > entry.clues.shared_names(correction.clues)
+      and entry.clues.shared_names(other.clues) < entry.clues.names.size
+  })
 }
 
 // An entry and a bank line that differ by just the correction.
