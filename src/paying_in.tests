@@ -147,6 +147,12 @@ test "a correction goes to the slip that has most of its names, and before a gue
     == "correction: Ben Adams, Chen, DEPOSIT 1, Correction Ben Adams"
 }
 
+test "a correction goes to the slip that it mentions, though its member is on a later one too" {
+  later: [Str] = ["03-12,502,Chen,42", "03-13,502,Diaz,60", "03-30,,Correction Chen slip 501,-18"]
+  expect matches(swapped_fee + later, ["03-09,501,DEPOSIT 1,54", "03-19,502,DEPOSIT 2,84"])
+    == ["correction: Abel, Chen, DEPOSIT 1, Correction Chen slip 501"]
+}
+
 test "an entry that's on a slip twice is reversed by itself, and clears with no bank line" {
   cashbook: [Str] = ["03-01,501,Abel,30", "03-02,501,Chen,24", "03-02,501,Chen,24"]
   reversal = each("04-01,501,Reversal,-24", "04-01,,Reversal,-24")
