@@ -422,3 +422,21 @@ test "the slip's number may be under Cheque, beside a receipt's under Reference"
   found = analysis.of(records.cashbook(book), records.bank([file([deposit], :bank)]))
   expect found.suggestions is [only] and only.ids.size == 3
 }
+
+test "of slips that are out alike, a correction clears the one whose number it has anywhere" {
+  number = each(501..=503)
+  (reference, words) = each(("{number}", ""), ("", "slip {number}"), ("", "{number}"))
+  var cashbook = List<Text>(), bank = List<Text>()
+  for at, member in ["Abel", "Diaz", "Evans"] {
+    cashbook.push("0{at + 1}-02,{501 + at},Chen,42")
+    cashbook.push("0{at + 1}-03,{501 + at},{member},30")
+    bank.push("0{at + 1}-09,,DEPOSIT {501 + at},54")
+  }
+
+  // An earlier correction that only has a name has to make do with another slip.
+  if each(false, true) { cashbook.push("04-01,,Correction Chen,-18") }
+  correction = "Correct {each("fee", "Chen", "Chen Evans")} {words}".trim()
+  cashbook.push("04-02,{reference},{correction},-18")
+  found = matches(cashbook.map(line => line[..]), bank.map(line => line[..]))
+  expect found.any(each => each.ends_with("DEPOSIT {number}, {correction}"))
+}
