@@ -63,6 +63,7 @@
   amount, or else for a miscopy of it.
 - Of several mistakes that would explain a slip, the one that leaves the fewest payments on it comes
   first. Then a misplaced point goes last, and a change to an amount that's often entered first.
+- A correction may have a slip's number in its description, and then it clears no other slip.
 - Several corrections in a row may make up a slip's difference between them. One that has its
   number and goes only part of the way clears nothing, even if it reverses a fee, and counts as one
   of its entries. If it's dated after the deposit, it doesn't count where that would hide the slip's

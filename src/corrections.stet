@@ -33,14 +33,15 @@ pub fn apply(edit pool: Pool, evidence: Evidence) {
 // corrections that have a slip's number go first, since a member may be on several slips.
 pub fn completed_slips(edit pool: Pool, waiting: [Candidate]) {
   unsettled = pool.slips.values().filter(slip => slip.verdict is not :adds_up)
-  for correction in waiting.sorted_by(each => each.clues.references.is_empty()) {
+  numbers = Set.of(pool.slips.values().flat_map(slip => slip.numbers()))
+  for correction in waiting.sorted_by(each => not has_number(each, numbers)) {
     if not pool.is_outstanding(correction) { continue }
-    linked = unsettled.filter(slip => is_about(correction, slip))
+    linked = unsettled.filter(slip => is_about(correction, slip, numbers))
     for slip in linked.sorted_by(slip => (-most_names(correction, slip), -slip.deposit.id)) {
       rest = slip.members().filter(member => pool.is_outstanding(member))
       if rest.is_empty() { continue }
       so_far = waiting.filter(each => {
-        each.id <= correction.id and pool.is_outstanding(each) and is_about(each, slip)
+        each.id <= correction.id and pool.is_outstanding(each) and is_about(each, slip, numbers)
       })
 
       run = takings.latest_run(so_far, total_effect(rest)) else continue
@@ -51,9 +52,16 @@ pub fn completed_slips(edit pool: Pool, waiting: [Candidate]) {
 }
 
 // A slip's deposit takes no entry that has another number, whatever names it has.
-fn is_about(correction: Candidate, slip: Slip) -> Bool {
+fn is_about(correction: Candidate, slip: Slip, slip_numbers: Set<Text>) -> Bool {
   correction.clues.shares_reference(slip.deposit.clues)
-    or (correction.clues.references.is_empty() and most_names(correction, slip) > 0)
+    or correction.clues.mentions.any(number => slip.numbers().has(number))
+    or (not has_number(correction, slip_numbers) and most_names(correction, slip) > 0)
+}
+
+// A number in a description may be a year or an amount, so it only counts if it's a slip's.
+fn has_number(correction: Candidate, slip_numbers: Set<Text>) -> Bool {
+  not correction.clues.references.is_empty()
+    or correction.clues.mentions.any(number => slip_numbers.has(number))
 }
 
 // The most names that a correction shares with one of a slip's entries up to its date.

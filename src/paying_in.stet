@@ -22,6 +22,11 @@ pub data Suspect { entry: Candidate, mistake: Mistake, amount: Money }
 
 pub fn Slip.members(self) -> List<Candidate> { @entries + [@deposit] }
 
+// The numbers that the deposit shares with its entries. It may mention others, such as a year.
+pub fn Slip.numbers(self) -> List<Text> {
+  @deposit.clues.numbers().filter(number => @entries.any(entry => entry.clues.own.has(number)))
+}
+
 // How much the deposit is above the entries.
 pub fn Slip.shortfall(self) -> Money { @deposit.amount - total(@entries) }
 
