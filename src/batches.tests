@@ -46,6 +46,11 @@ test "a named gift isn't explained by picking out fees" {
   expect matches(cashbook, ["03-20,,GIFT MRS BROWN,50"]) == []
 }
 
+test "a member's transfer for hut fees isn't a deposit" {
+  cashbook = ["03-01,,A,20", "03-02,,B,400", "03-03,,C,30"]
+  expect matches(cashbook, ["03-20,,FPI K HAAS HUT FEES,50"]) == []
+}
+
 test "fees aren't banked long before they're taken" {
   expect matches(["03-20,,A,20", "03-21,,B,30"], ["03-10,,DEPOSIT,50"]) == []
 }
