@@ -210,3 +210,19 @@ test "with paying-in slip numbers, most of eight mistakes a year are pinpointed"
 
   expect pinpointed >= percent * 8
 }
+
+test "what a member says a transfer is for changes nothing that's matched or suggested" {
+  seed = each(0..30)
+  var year = club_year.new(u64(seed)), rng = random.new(u64(seed))
+  for mistake in Planted.all { _ = plant(edit year, mistake, edit rng) }
+  expected = analyzed(year)
+  (how, purpose) = each(("TFR", "HUT FEES"), ("FPI", "DEPOSIT"), ("BACS", "CASH"))
+  for edit line in year.bank {
+    if line.description.strip_prefix("TFR ") is some(member) {
+      line.description = "{how} {member} {purpose}"
+    }
+  }
+
+  found = analyzed(year)
+  expect found.matches == expected.matches and found.suggestions == expected.suggestions
+}
