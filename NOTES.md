@@ -56,6 +56,8 @@
 - A payment goes to the entry that has its number under Reference or Cheque, before one whose
   description has it. An entry with a bare reference and "104" in its description may still be
   cheque 104, since that reference may be a voucher's.
+- A credit is a deposit if it names nobody, or has a word such as "deposit", "counter", "cash" or
+  "fees" and none such as "transfer", "TFR", "FPI" or "BACS".
 - An entry is on a paying-in slip by its reference, and not by a number that its description only
   mentions. The deposit may have the number in either place, and any date. A row with numbers under
   both Reference and Cheque has them both, and the one under Reference is tried first.

@@ -22,6 +22,9 @@ const charge_words = set_of("charge charges chg fee fees commission")
 const deposit_words =
   set_of("deposit deposits dep lodgement takings banked banking counter cash fees")
 
+// A member's transfer may be for "hut fees", or a trip's "deposit".
+const transfer_words = set_of("transfer tfr trf fpi faster bacs sepa")
+
 const correction_words = set_of(
   "correction correct corrects corrected correcting adjustment adjust error duplicate reversal "
     + "reverse reverses reversed cancel canceled cancelled void voided stale stopped lapsed "
@@ -66,7 +69,8 @@ pub fn of(row: Row) -> Clues {
   mentions = row.description.words()
     .filter(word => word.bytes.count(byte => byte.is_digit()) >= 3)
     .filter_map(number_in)
-  is_deposit = words.any(word => deposit_words.has(word))
+  is_deposit =
+    words.any(word => deposit_words.has(word)) and not words.any(word => transfer_words.has(word))
   is_correction = not is_charge and describes_correction(words)
   Clues { references, own, mentions, cheque, words, names, is_charge, is_deposit, is_correction }
 }
