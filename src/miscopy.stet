@@ -1,6 +1,6 @@
 // Recognizes the common copying mistakes.
 import ./money { Money }
-import ./pool { Candidate }
+import ./pool { Candidate, dated }
 
 pub table Mistake | title: Str {
   reversed_sign   | "Reversed sign"
@@ -39,6 +39,9 @@ pub fn mistake(written: Money, actual: Money) -> Mistake? {
   originals(written).first_where(((amount, _)) => amount == actual)?.1
 }
 
+// Entries with the same names may be one entry made twice if they're no further apart than this.
+const twin_days = 21
+
 // Whether two cashbook entries may be one entry made twice. Many members pay the same fee, so
 // entries that name nobody only count if they're on the same day.
 pub fn are_twins(a: Candidate, b: Candidate) -> Bool {
@@ -50,7 +53,7 @@ pub fn are_twins(a: Candidate, b: Candidate) -> Bool {
   }
 
   fewest_names = min(a.clues.names.size, b.clues.names.size)
-  days_apart <= 21
+  days_apart <= twin_days
     and a.clues.shared_names(b.clues) == fewest_names
     and not have_own_references(a, b)
 }
@@ -63,13 +66,25 @@ pub fn is_only_repeat(entry: Candidate, other: Candidate, same_reference: [Candi
     and (entry.amount < 0 or entry.clues.words == other.clues.words)
 }
 
-// For each entry, whether it's the twin of an earlier one.
+// For each entry, whether it's the twin of an earlier one. They're oldest first.
 pub fn repeats(entries: [Candidate]) -> List<Bool> {
+  if not entries.any(entry => entry.may_repeat) { return List.filled(entries.size, false) }
   by_cents = entries.group_by(entry => entry.amount.units)
+  by_cheque = entries
+    .filter(entry => entry.clues.cheque is not none)
+    .group_by(entry => entry.clues.cheque else "")
   entries.map(entry => {
-    by_cents.get(entry.amount.units) is some(others)
-      and others.any(other => other.id < entry.id and are_twins(other, entry))
+    if not entry.may_repeat { return false }
+    same_amount = by_cents.get(entry.amount.units) else panic("the entry itself is there")
+    repeats_one_of(entry, dated(same_amount, entry.day - twin_days, entry.day))
+      or (entry.clues.cheque is some(number)
+        and by_cheque.get(number) is some(same_cheque)
+        and repeats_one_of(entry, same_cheque))
   })
+}
+
+fn repeats_one_of(entry: Candidate, others: [Candidate]) -> Bool {
+  others.any(other => other.id < entry.id and are_twins(other, entry))
 }
 
 fn have_own_references(a: Candidate, b: Candidate) -> Bool {

@@ -1,3 +1,4 @@
+import random
 import ./pool { Pool }
 import ./samples
 
@@ -41,4 +42,19 @@ test "an entry made twice is told from two that are alike" {
   expect not twins("01-05,,Hut fee Ann Lee,20", "01-05,,Hut fee Bob Lee,20")
   expect not twins("01-05,104,Rope,-80", "01-05,105,Rope,-80")
   expect not twins("01-05,,Rent,-80", "02-05,,Rent,-80")
+}
+
+test "the repeats among any receipts are those with an earlier twin among them" {
+  var rng = random.new(each(0..300))
+  lines = List
+    .filled_by(12, _ => {
+      words = ["Hut fee", "Ann", "Ann Lee", "Bob Lee", "Cheque 7", "Ann cheque 7"][rng.below(6)]
+      "0{rng.between(1, 2)}-{rng.between(10, 28)},,{words},{[20, 30][rng.below(2)]}"
+    })
+    .sorted()
+
+  pool = Pool.new(samples.items_of(lines.map(line => line[..]), []))
+  receipts = pool.entries(:cashbook).filter(_ => rng.chance(0.7))
+  expect repeats(receipts)
+    == receipts.map(entry => receipts.any(other => other.id < entry.id and are_twins(other, entry)))
 }

@@ -1,6 +1,7 @@
 // The items that are still to be matched, and the matches found so far.
 import ./clues { Clues }
 import ./items { Item, Kind }
+import ./miscopy
 import ./money { Money }
 import ./paying_in { Slip }
 import ./rows { Side }
@@ -13,6 +14,7 @@ pub data Candidate {
   day: Int,
   amount: Money,
   clues: Frozen<Clues>,
+  may_repeat: Bool = true,  // false if it's known to be no earlier receipt's twin
 }
 
 // Why some items were taken to belong together.
@@ -54,10 +56,14 @@ pub spec fn Pool.are_unmatched(self, members: [Candidate]) -> Bool {
 }
 
 pub fn Pool.new(all_items: [Item]) -> Pool {
-  all = List.filled_by(all_items.size, id => {
+  var all = List.filled_by(all_items.size, id => {
     Item { side, kind, day, amount, row } = all_items[id]
     Candidate { id, side, kind, day, amount, clues: Frozen.of(clues.of(row)) }
   })
+
+  // Each search for a batch asks which receipts are repeats, so most are ruled out once, here.
+  receipts = all.filter(each => each.side == :cashbook and each.kind == :entry and each.amount > 0)
+  for at, is_repeat in miscopy.repeats(receipts) { all[receipts[at].id].may_repeat = is_repeat }
 
   slips = paying_in.find(all)
   var states = List.filled(all.size, State.open)
