@@ -149,16 +149,14 @@ fn reversed(pool: Pool, correction: Candidate, evidence: Evidence) -> List<Candi
   [try candidates.first_where(each => not is_someone_elses(each, correction, named))]
 }
 
-// The lines whose place is known from a number or a name. Which fees are in other deposits is a
-// guess.
+// The lines whose place is known from a number or a name, and isn't a guess.
 fn accounted_for(pool: Pool) -> List<Candidate> {
   paired = pool.matches.filter(found => found.basis is :reference | :name)
   paired.flat_map(found => found.ids.map(id => pool.all[id]))
     + pool.slips.values().flat_map(slip => slip.entries)
 }
 
-// Whether a correction has more of another line's names, and the entry is no duplicate of that
-// line.
+// Whether a correction has more names from another line, of which the entry is no duplicate.
 fn is_someone_elses(entry: Candidate, correction: Candidate, others: [Candidate]) -> Bool {
   not entry.clues.shares_reference(correction.clues) and others.any(other => {
     other.clues.shared_names(correction.clues) > entry.clues.shared_names(correction.clues)
@@ -200,6 +198,8 @@ fn completed_deposit(
   if correction.side != :cashbook { return none }
   cheques = batches.reversed_cheques(pool)
   pool.set_aside(cheques)
+  earlier =
+    pool.entries(:cashbook).filter(each => each.clues.is_correction and each.id < correction.id)
   var found: List<Candidate>? = none
   for line in pool.entries(:bank).filter(batches.is_deposit) {
     if found is not none or line.day > correction.day + takings.longest_gap_days { break }
@@ -208,7 +208,7 @@ fn completed_deposit(
     is_whole = line.amount == correction.amount
     if is_whole and pairs.have_better_partner(pool, correction, line) { continue }
     found = corrected_batch(pool, line, [correction], evidence)
-      else with_earlier_corrections(edit pool, line, correction)
+      else with_earlier(edit pool, line, earlier, correction)
   }
 
   pool.put_back(cheques)
@@ -216,54 +216,53 @@ fn completed_deposit(
 }
 
 // Several fees in one deposit may be wrong. Each correction then has to say which it's about.
-fn with_earlier_corrections(edit pool: Pool, line: Candidate, last: Candidate) -> List<Candidate>? {
-  fees = (batches.takings_for(pool, line).usual() + recent_payments(pool, line)).filter(
-    fee => not fee.clues.is_correction
-  )
-  if not fees.any(fee => may_correct(last, fee, :reference_or_name)) { return none }
-  earlier = pool.all[..last.id].filter(each => {
-    each.side == :cashbook
-      and each.kind == :entry
-      and each.clues.is_correction
-      and pool.is_open(each)
-      and fees.any(fee => may_correct(each, fee, :reference_or_name))
-  })
-
-  pool.set_aside(earlier)
-  var found: List<Candidate>? = none
-  for start in reverse 0..earlier.size {
-    found = found else corrected_batch(pool, line, earlier[start..] + [last], :reference_or_name)
-  }
-
-  pool.put_back(earlier)
+fn with_earlier(
+  edit pool: Pool,
+  line: Candidate,
+  earlier: [Candidate],
+  last: Candidate,
+) -> List<Candidate>? {
+  if earlier.is_empty() { return none }
+  nearby = batches.takings_for(pool, line).usual() + recent_payments(pool, line)
+  fees = nearby.filter(fee => not fee.clues.is_correction)
+  if not is_about_one_of(last, fees, :reference_or_name) { return none }
+  linked = earlier.filter(each => is_about_one_of(each, fees, :reference_or_name))
+  pool.set_aside(linked)
+  found = corrected_batch(pool, line, linked + [last], :reference_or_name)
+  pool.put_back(linked)
   found
 }
 
-// A deposit, with the corrections and the fees that add up to it. The corrections are set aside.
+// A deposit, with the fees and the fewest of the latest corrections that add up to it. The
+// corrections are set aside, so that none is taken for a fee.
 fn corrected_batch(
   pool: Pool,
   line: Candidate,
   corrections: [Candidate],
   evidence: Evidence,
 ) -> List<Candidate>? {
-  // It takes twice a fee's amount to correct its sign.
-  wrong_way = recent_payments(pool, line).filter(fee => {
-    corrections.any(each => each.amount == -fee.amount * 2 and may_correct(each, fee, evidence))
-  })
-
   waiting = batches.takings_for(pool, line)
   by_total = waiting.batches(2)
-  for count in reverse 0..=min(wrong_way.size, corrections.size) {
-    payments = wrong_way.last_items(count)
-    batch =
-      by_total.get(line.amount - (payments + corrections).sum(each => each.amount)) else continue
-    fees = waiting.members(batch) + payments
+  var payments = recent_payments(pool, line), wrong_way = List<Candidate>(), rest = line.amount
+  for first, correction in reverse corrections {
+    rest -= correction.amount
 
-    // A correction that's made before the cash is banked has to be about one of its fees.
-    if corrections.all(
-      each => line.day <= each.day or fees.any(fee => may_correct(each, fee, evidence))
-    ) {
-      return fees + [line] + corrections
+    // It takes twice a fee's amount to correct its sign.
+    if payments.find_last_where(
+      fee => fee.amount * 2 == -correction.amount and may_correct(correction, fee, evidence)
+    ) is some(at) {
+      wrong_way.push(payments.remove(at))
+    }
+
+    for count in reverse 0..=wrong_way.size {
+      batch = by_total.get(rest - wrong_way[..count].sum(fee => fee.amount)) else continue
+      fees = waiting.members(batch) + wrong_way[..count]
+
+      // A correction that's made before the cash is banked has to be about one of its fees.
+      used = corrections[first..]
+      if used.all(each => line.day <= each.day or is_about_one_of(each, fees, evidence)) {
+        return fees + [line] + used
+      }
     }
   }
 
@@ -275,6 +274,10 @@ fn recent_payments(pool: Pool, line: Candidate) -> List<Candidate> {
   dated(pool.all, line.day - pairs.near_days, line.day).filter(each => {
     each.side == :cashbook and each.kind == :entry and each.amount < 0 and pool.is_open(each)
   })
+}
+
+fn is_about_one_of(correction: Candidate, fees: [Candidate], evidence: Evidence) -> Bool {
+  fees.any(fee => may_correct(correction, fee, evidence))
 }
 
 fn may_correct(correction: Candidate, entry: Candidate, evidence: Evidence) -> Bool {
