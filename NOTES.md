@@ -81,8 +81,8 @@
   a correction, a reversal or the like, or which takes back a payment under its own number. Two
   entries that merely cancel out stay outstanding.
 - A correction that shares no name or reference may still reverse an entry of its amount. But if its
-  names better fit a line that paired by name or reference, or that's on a slip, it reverses no
-  entry that has other names, unless they share a reference.
+  names best fit a line that paired by name or reference, or that's on a slip, it reverses no entry
+  that has other names, unless they share a reference.
 - A fee in any other deposit may be corrected before or after it's banked. Several corrections clear
   one deposit between them if each has a name or a reference from it. A fee with the wrong sign has
   to be from the 31 days before the deposit.

@@ -140,20 +140,27 @@ fn are_linked(a: Candidate, b: Candidate) -> Bool {
 fn reversed(pool: Pool, correction: Candidate, evidence: Evidence) -> List<Candidate>? {
   candidates = targets(pool, correction, evidence).filter(each => each.amount == -correction.amount)
   if candidates.is_empty() { return none }
-  named = accounted_for(pool).filter(each => {
-    each.side == correction.side
-      and each.amount == -correction.amount
-      and may_correct(correction, each, :reference_or_name)
-  })
-
+  named = surely_named(pool, correction)
   [try candidates.first_where(each => not is_someone_elses(each, correction, named))]
 }
 
-// The lines whose place is known from a number or a name, and isn't a guess.
-fn accounted_for(pool: Pool) -> List<Candidate> {
+// The lines that a correction names and would cancel, if they paired by a name or a number, or are
+// on a slip. There are none if it fits a guess as well, since that may have left the wrong fee
+// over.
+fn surely_named(pool: Pool, correction: Candidate) -> List<Candidate> {
   paired = pool.matches.filter(found => found.basis is :reference | :name)
-  paired.flat_map(found => found.ids.map(id => pool.all[id]))
-    + pool.slips.values().flat_map(slip => slip.entries)
+  on_slips = pool.slips.values().flat_map(slip => slip.entries.map(entry => entry.id))
+  sure = Set.of(paired.flat_map(found => found.ids) + on_slips)
+  taken = pool.all.filter(each => {
+    each.side == correction.side
+      and each.amount == -correction.amount
+      and not pool.is_open(each)
+      and may_correct(correction, each, :reference_or_name)
+  })
+
+  guessed = taken.filter(each => not sure.has(each.id))
+  most = guessed.map(each => each.clues.shared_names(correction.clues)).max() else 0
+  taken.filter(each => each.clues.shared_names(correction.clues) > most)
 }
 
 // Whether a correction has more names from another line, of which the entry is no duplicate.

@@ -230,3 +230,16 @@ test "a duplicate is still reversed by the name on the entry that cleared" {
   cashbook = ["01-05,,Dinner Ben Adams,30", duplicate[..], "01-20,,Reverse dinner Ben Adams,-30"]
   expect matches(cashbook, ["01-05,,BEN ADAMS DINNER,30"]).size == 2
 }
+
+// The deposit is guessed to hold both of Ito's fees, which leaves Lund's.
+test "a correction may be about a fee in a batch, though the same member once paid by transfer" {
+  cashbook = [
+    "01-05,,Ito,24",
+    "03-01,,Ito,24",
+    "03-01,,Ito,24",
+    "03-08,,Lund,24",
+    "03-20,,Correction Ito,-24",
+  ]
+
+  expect matches(cashbook, ["01-05,,TFR ITO,24", "03-09,,DEPOSIT,48"]).size == 3
+}
