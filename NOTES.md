@@ -9,7 +9,24 @@
 - **Should a copying mistake really come before a receipt with no number?** It does, as asked. So if
   a fee of 36.00 is missing its number, and its slip has a 48.00, the report suggests 84.00.
 - **Does the spreadsheet put 0.00 under Balance on ordinary rows too?** There it's read as a balance
-  of nothing, and so shows up as a slip in the running balance.
+  of nothing, and so shows up as a slip in the running balance. Beside "Opening balance" it also
+  beats the figure under In. The alternative is to take 0.00 there for an empty cell, which would
+  miss a balance that really is nothing.
+- **How does your bank word a deposit?** "PAID IN AT KENDAL" seems to name someone, so it gets no
+  paying-in slip. If its fees are then miscopied, it's reported as not in the cashbook. And "K HAAS
+  HUT FEES", with no word such as "transfer", is taken for a deposit.
+- **Is a year a reference?** "SUBS 2026" under Reference is the number 2026, which comes before any
+  name. So a transfer that wasn't entered can take another member's "Subs 2026". The alternative is
+  to ignore years, and with them cheque 2026.
+- **Should a correction have to share a name or a reference with what it reverses?** It needn't. So
+  "Ann's cheque returned" can clear Bob's equal fee, if hers was in a deposit with no slip number
+  and the statements don't show the return yet. Insisting would leave both listed whenever a batch
+  was guessed to hold the wrong fee.
+- **Should one cheque or transfer clear with several corrections?** Only a deposit does. And a fee
+  that's reversed and entered again after its deposit needs a word such as "correct", or the slip's
+  number.
+- **Should statements that meet on one day need a balance there?** With none, a line that's in both
+  counts twice. Two statements that each cover only the same day have to be given in order.
 
 ## Rules that must always hold
 1. Each month's two balances differ by exactly the listed items, to the cent.
@@ -19,8 +36,9 @@
 5. No balancing entry is invented: every listed item comes from a line of my files.
 6. The balances are the ones in my records, and every wrong running balance is pointed out.
 7. My files are never changed.
-8. When two lines pair by name, no outstanding line that could have taken the place of either,
-   within 31 days, shares more names with the other. A line on a paying-in slip couldn't have.
+8. When two lines pair by name or reference, no outstanding line that could have taken the place of
+   either, within 31 days, shares more names with the other. A line on a paying-in slip couldn't
+   have, and nor could one with a weaker claim to the reference.
 9. A row that only states a balance is never counted as a receipt or a payment.
 10. A fee on a deposit's slip never clears with another bank line.
 11. If an uncorrected slip doesn't add up, and just one copying mistake would explain it, that
@@ -39,7 +57,7 @@
   in the cashbook's running balance is listed as an item instead.
 - Opening balances that differ are both listed, month after month, and no entry is suggested.
 - If one record begins earlier, its first lines may account for the difference in the openings, up
-  to the date on which the other opens.
+  to the date on which the other opens. A statement with no opening row opens at its first line.
 - Words that many rows have aren't names: "hut", "fee", "sub", "subs", "subscription",
   "subscriptions", "membership" and the like.
 - Equal amounts pair at any distance if they share a reference number or a name. Otherwise they pair
@@ -74,7 +92,8 @@
   with a deposit of their total in the next 14 days.
 - Any other deposit is first taken to hold the receipts since the last one, give or take three days.
   Failing that, it's any unbroken run of receipts, or a batch that varies up to 16 of them, marked
-  "check". A credit that names someone gets no such batch, but a suggestion.
+  "check". A credit that isn't a deposit may take the usual receipts or an unbroken run, marked
+  "check". If it would take a batch that varies more, it only gets a suggestion.
 - A receipt isn't put in a batch if the bank paid out a cheque with its number and amount, unless
   the bank says that the cheque was returned. It's suspected of a reversed sign.
 - An item is "corrected" by an edit to the cashbook, or by a later entry whose description calls it
