@@ -414,3 +414,32 @@ test "both records may close overdrawn, and a booking carried forward is an entr
       """)
   })
 }
+
+test "a year under Reference doesn't pair one member's subs with another's" with scenarios {
+  cashbook = [
+    "01-05,Subs 2026,Ann Smith,30",
+    "01-06,Subs 2026/27,Carl Dunne,45",
+    "01-07,2026,Rope,-50",
+    "01-08,2027,Paint,-50",
+  ]
+
+  bank = [
+    "01-09,SUBS 2026,FPI BOB JONES,30",
+    "01-10,SUBS 2026/27,FPI EVE FORD,45",
+    "01-12,,FPI ANN SMITH,30",
+    "01-13,,FPI CARL DUNNE,45",
+    "01-20,CHQ 2026,PAID,-50",
+  ]
+
+  with_records(cashbook, bank, () => {
+    expect run_command("book bank").stdout.contains("""
+      Cashbook balance at 2026-01-31                 975.00
+        Payments not yet through the bank
+          2026-01-08  Paint [2027]                   +50.00  book:6
+        Other bank lines not in the cashbook
+          2026-01-09  FPI BOB JONES [SUBS 2026]      +30.00  bank:3  see suggestion 1
+          2026-01-10  FPI EVE FORD [SUBS 2026/27]    +45.00  bank:4  see suggestion 2
+      Bank balance at 2026-01-31                   1,100.00
+      """)
+  })
+}
