@@ -1,6 +1,7 @@
 import random { Rng }
 import ./club_year
 import ./money { Money }
+import ./pool { Match }
 import ./records
 import ./samples
 
@@ -270,4 +271,32 @@ test "a payment is written back by its number just if nothing else that came in 
     [only] = came_in.filter(line => share_number(line, payment)) else continue
     expect only.side == :bank or only.amount != -payment.amount or only.day <= payment.day
   }
+}
+
+// The matches in confusing records, some of whose lines get a reference with a word and a year.
+fn matches_with_years(seed: Int, reference_for: fn(Int) -> Text) -> List<Match> {
+  var rng = random.new(u64(seed))
+  written = confusing_records(seed, true).sorted_by(line => line.day)
+  both = Side.all.map(side => {
+    var dated = copy record(written.filter(line => line.side == side), side).rows
+    for edit row in dated {
+      year = 2000 + [0, 25, 26, 26, 99][rng.below(5)]
+      if rng.chance(0.7) { row.reference = "{reference_for(year)} {row.reference}" }
+    }
+
+    records.cashbook(records.File { name: side.name, rows: dated })
+  })
+
+  run(items.of(both[0], both[1])).matches
+}
+
+test "whatever year or season stands beside a word under Reference, the same things clear" {
+  seed = each(0..300)
+  form = each("Subs Y", "Y subs", "SUBSY", "Subs Y/N", "Subs Y-N", "Y/Z Subs")
+  found = matches_with_years(seed, year => {
+    next = "{year + 1}"
+    "{form} fee".replace("Y", "{year}").replace("N", next[2..]).replace("Z", next)
+  })
+
+  expect found == matches_with_years(seed, _ => "Subs fee")
 }
