@@ -15,9 +15,6 @@
 - **How does your bank word a deposit?** "PAID IN AT KENDAL" seems to name someone, so it gets no
   paying-in slip. If its fees are then miscopied, it's reported as not in the cashbook. And "K HAAS
   HUT FEES", with no word such as "transfer", is taken for a deposit.
-- **Is a year a reference?** "SUBS 2026" under Reference is the number 2026, which comes before any
-  name. So a transfer that wasn't entered can take another member's "Subs 2026". The alternative is
-  to ignore years, and with them cheque 2026.
 - **Should a correction have to share a name or a reference with what it reverses?** It needn't. So
   "Ann's cheque returned" can clear Bob's equal fee, if hers was in a deposit with no slip number
   and the statements don't show the return yet. Insisting would leave both listed whenever a batch
@@ -43,6 +40,7 @@
 10. A fee on a deposit's slip never clears with another bank line.
 11. If an uncorrected slip doesn't add up, and just one copying mistake would explain it, that
     mistake is the one suggested.
+12. Changing the year in a reference such as "Subs 2026" changes nothing that clears.
 
 ## Other rules
 - The report runs from the first statement line or cashbook balance to the last date in either
@@ -60,6 +58,8 @@
   to the date on which the other opens. A statement with no opening row opens at its first line.
 - Words that many rows have aren't names: "hut", "fee", "sub", "subs", "subscription",
   "subscriptions", "membership" and the like.
+- A year that's joined to other digits, as in INV-2026-014, is part of a number. A number that
+  stands apart from the year, as in "Subs 2026 slip 502", counts by itself.
 - Equal amounts pair at any distance if they share a reference number or a name. Otherwise they pair
   within 62 days, or 366 if the bank's line is later and names nobody, and past 31 days the pair is
   marked "check". Days by which the bank is earlier count double.

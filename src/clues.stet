@@ -53,7 +53,7 @@ pub fn of(row: Row) -> Clues {
   is_charge = describes_charge(words, row.amount)
   var in_cells = List<Text>()
   for cell in [row.other_reference[..], row.reference[..]] {
-    if number_in(cell) is some(number) { in_cells.push_unique(number) }
+    if number_in(without_years(cell)) is some(number) { in_cells.push_unique(number) }
   }
 
   var references = copy in_cells
@@ -75,16 +75,43 @@ pub fn of(row: Row) -> Clues {
   Clues { references, own, mentions, cheque, words, names, is_charge, is_deposit, is_correction }
 }
 
-// Splits text into runs of letters and runs of digits, in lower case.
-fn words_in(text: Str) -> List<Text> {
+// Splits text into runs of letters and runs of digits, in lower case. A run of digits keeps any
+// `joiners` that follow its first digit.
+fn words_in(text: Str, joiners: [Char] = []) -> List<Text> {
   var spaced = "", was_digit = false
   for char in unicode.name_key(text).chars {
-    if char.is_digit() != was_digit { spaced.add(" ") }
-    was_digit = char.is_digit()
-    spaced.push_char(if was_digit or unicode.is_letter(char) { char } else { ' ' })
+    is_digit = char.is_digit() or (was_digit and joiners.has(char))
+    if is_digit != was_digit { spaced.add(" ") }
+    was_digit = is_digit
+    spaced.push_char(if is_digit or unicode.is_letter(char) { char } else { ' ' })
   }
 
   spaced.words().map(word => Text(word))
+}
+
+// The year in "Subs 2026" is on everyone's line, so it's no number. "INV-2026-014" is one number.
+fn without_years(reference: Str) -> Text {
+  var parts = words_in(reference, ['/', '-', '–', '.'])
+  for at in reverse 0..parts.size {
+    size = [2, 1].first_where(size => is_year_or_season(parts[at..].first_items(size).join(" ")))
+      else continue
+    end = min(at + size, parts.size)
+    beside = parts[..at].last_items(1) + parts[end..].first_items(1)
+    is_number = parts[..at].last_where(word => not is_filler(word)) is some(label)
+      and (label == "slip" or cheque_words.has(label))
+    if not is_number and beside.any(part => not part[0].is_digit()) { parts.remove_range(at, end) }
+  }
+
+  parts.join(" ")
+}
+
+// A bank may print the season 2026/27 as 2026 27.
+fn is_year_or_season(text: Str) -> Bool {
+  figures = words_in(text)
+  year = figures.first()?.to_int() else return false
+  if figures[0].size != 4 or not (2000 <= year <= 2099) { return false }
+  next = "{year + 1}"
+  figures is [_] or (figures is [_, end] and (end == next or end == next[2..]))
 }
 
 fn number_in(text: Str) -> Text? {
@@ -97,7 +124,7 @@ fn number_in(text: Str) -> Text? {
 }
 
 fn cheque_number(words: [Text]) -> Text? {
-  telling = words.filter(word => word is not ("no" | "nr" | "number" | "paid"))
+  telling = words.filter(word => not is_filler(word))
   for at in 1..telling.size {
     if cheque_words.has(telling[at - 1]) and number_in(telling[at]) is some(number) {
       return number
@@ -106,6 +133,9 @@ fn cheque_number(words: [Text]) -> Text? {
 
   none
 }
+
+// These may come between "cheque" and its number.
+fn is_filler(word: Str) -> Bool { word is "no" | "nr" | "number" | "paid" }
 
 fn is_name(word: Str) -> Bool {
   word.char_count() >= 3

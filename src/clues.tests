@@ -17,6 +17,31 @@ test "a year or a count isn't a reference" {
   expect not clues("2", "").shares_reference(clues("", "2 nights"))
 }
 
+test "under Reference, a year or a season beside a word is no number" {
+  year = each("2000", "2099", "2026/27", "2026-27", "2026/2027", "2099/00", "2026 – 27", "2026 27")
+  reference = each("Subs {year}", "{year} subs", "SUBS{year}", "{year}-subs", "Paid ({year}).")
+  expect clues(reference, "").references == []
+}
+
+test "any other figure under Reference is still a number" {
+  (reference, number) = each(
+    ("2026", "2026"),
+    ("2026/27", "202627"),
+    ("CHQ 2026", "2026"),
+    ("Slip 2026", "2026"),
+    ("Paying-in slip no. 2026 subs", "2026"),
+    ("Subs 1999", "1999"),
+    ("Subs 2100", "2100"),
+    ("DEP 002026", "2026"),
+    ("INV-2026-014", "2026014"),
+    ("Subs 2026 slip 502", "502"),
+    ("502 subs 2026/27", "502"),
+    ("Subs 9223372036854775807", "9223372036854775807"),
+  )
+
+  expect clues(reference, "").references == [number]
+}
+
 test "cheques are told apart, but a bank's own numbering is no cheque" {
   expect clues("", "Cheque 7").is_other_cheque(clues("", "CHQ 8"))
   expect clues("104", "Rope").is_other_cheque(clues("105", "Payment"))

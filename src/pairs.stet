@@ -34,7 +34,7 @@ pub fn by_reference(edit pool: Pool) {
   settle(edit pool, :reference, cheques + others)
 }
 
-// A reference such as "Subs 2026" may be on everyone's line, so names still come before dates.
+// One reference may be on everyone's line, so names still come before dates.
 fn likeliest_first(edit pool: Pool, fits: fn(Candidate, Candidate) -> Bool) -> List<Pair> {
   named = most_names_first(edit pool, fits)
   named + nearest_first(edit pool, any_distance, fits)

@@ -98,7 +98,7 @@ test "different cheques don't pair, however many names they share" {
 
 test "of two entries that share the reference, the one that shares more names takes the line" {
   cashbook = ["01-10,,Subs 2026 Ben Adams,30", "01-12,,Subs 2026 Emma Brook,30"]
-  expect matches(cashbook, ["01-12,SUBS 2026,FPI B ADAMS,30"])
+  expect matches(cashbook, ["01-12,2026,FPI B ADAMS,30"])
     == ["reference: Subs 2026 Ben Adams, FPI B ADAMS"]
 }
 
