@@ -443,3 +443,45 @@ test "a year under Reference doesn't pair one member's subs with another's" with
       """)
   })
 }
+
+test "a deposit may be paid in, at a post office, or by bank giro credit" with scenarios {
+  cashbook = [
+    "01-05,502,Hut fee Abel,12",
+    "01-06,502,Hut fee Chen,42",
+    "01-07,502,Hut fee Diaz,48",
+    "01-12,,Hut fee Evans,30",
+    "01-13,,Hut fee Ford,45",
+    "01-19,,Hut fee Gray,24",
+    "01-20,,Hut fee Hill,36",
+  ]
+
+  bank = ["01-09,502,PAID IN AT KENDAL,84", "01-16,,POST OFFICE,75", "01-23,,BGC,60"]
+  with_records(cashbook, bank, () => {
+    expect run_command("book bank").stdout.contains("""
+      Cleared this month
+        - one total for several entries
+           cashbook  2026-01-12      +30.00  Hut fee Evans (book:6)
+           cashbook  2026-01-13      +45.00  Hut fee Ford (book:7)
+           bank      2026-01-16      +75.00  POST OFFICE (bank:4)
+        - one total for several entries
+           cashbook  2026-01-19      +24.00  Hut fee Gray (book:8)
+           cashbook  2026-01-20      +36.00  Hut fee Hill (book:9)
+           bank      2026-01-23      +60.00  BGC (bank:5)
+
+      Suggested corrections
+        1. Swapped digits? Change book:4 from +42.00 to +24.00, and these add up to the deposit.
+      """)
+  })
+}
+
+test "a member's hut fees that weren't entered don't clear other members' cash" with scenarios {
+  cashbook = ["01-05,,Hut fee Abel,12", "01-06,,Hut fee Chen,24", "01-12,,Hut fee Diaz,48"]
+  with_records(cashbook, ["01-07,,K HAAS HUT FEES,36", "01-19,,COUNTER CREDIT,84"], () => {
+    expect run_command("book bank").stdout.ends_with("""
+      =========================
+        1. Not in the cashbook. If the bank is right, enter +36.00.
+           bank      2026-01-07      +36.00  K HAAS HUT FEES (bank:3)
+
+      """)
+  })
+}
