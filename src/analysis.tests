@@ -216,11 +216,33 @@ test "what a member says a transfer is for changes nothing that's matched or sug
   var year = club_year.new(u64(seed)), rng = random.new(u64(seed))
   for mistake in Planted.all { _ = plant(edit year, mistake, edit rng) }
   expected = analyzed(year)
-  (how, purpose) = each(("TFR", "HUT FEES"), ("FPI", "DEPOSIT"), ("BACS", "CASH"))
+  (how, purpose) = each(
+    ("TFR", "HUT FEES"),
+    ("FPI", "DEPOSIT"),
+    ("BACS", "CASH"),
+    ("TFR", "PAID IN FULL"),
+    ("", "HUT FEES"),
+    ("BGC", "FEES"),
+  )
+
   for edit line in year.bank {
     if line.description.strip_prefix("TFR ") is some(member) {
       line.description = "{how} {member} {purpose}"
     }
+  }
+
+  found = analyzed(year)
+  expect found.matches == expected.matches and found.suggestions == expected.suggestions
+}
+
+test "how the bank words a deposit changes nothing that's matched or suggested" {
+  seed = each(0..15)
+  var year = each(club_year.new(u64(seed)), numbered_year(seed, 2)), rng = random.new(u64(seed))
+  for mistake in Planted.all { _ = plant(edit year, mistake, edit rng) }
+  expected = analyzed(year)
+  words = each("PAID IN AT KENDAL", "Paid-in Kendal", "POST OFFICE KENDAL", "BGC", "HUT FEES", "")
+  for edit line in year.bank {
+    if line.description == "DEPOSIT" { line.description = words }
   }
 
   found = analyzed(year)
