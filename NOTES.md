@@ -12,9 +12,6 @@
   of nothing, and so shows up as a slip in the running balance. Beside "Opening balance" it also
   beats the figure under In. The alternative is to take 0.00 there for an empty cell, which would
   miss a balance that really is nothing.
-- **How does your bank word a deposit?** "PAID IN AT KENDAL" seems to name someone, so it gets no
-  paying-in slip. If its fees are then miscopied, it's reported as not in the cashbook. And "K HAAS
-  HUT FEES", with no word such as "transfer", is taken for a deposit.
 - **Should a correction have to share a name or a reference with what it reverses?** It needn't. So
   "Ann's cheque returned" can clear Bob's equal fee, if hers was in a deposit with no slip number
   and the statements don't show the return yet. Insisting would leave both listed whenever a batch
@@ -74,8 +71,6 @@
 - A payment goes to the entry that has its number under Reference or Cheque, before one whose
   description has it. An entry with a bare reference and "104" in its description may still be
   cheque 104, since that reference may be a voucher's.
-- A credit is a deposit if it names nobody, or has a word such as "deposit", "counter", "cash" or
-  "fees" and none such as "transfer", "TFR", "FPI" or "BACS".
 - An entry is on a paying-in slip by its reference, and not by a number that its description only
   mentions. The deposit may have the number in either place, and any date. A row with numbers under
   both Reference and Cheque has them both, and the one under Reference is tried first.

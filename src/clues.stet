@@ -19,10 +19,9 @@ pub data Clues {
 const cheque_words = set_of("cheque chq check chk")
 const charge_words = set_of("charge charges chg fee fees commission")
 
-const deposit_words =
-  set_of("deposit deposits dep lodgement takings banked banking counter cash fees")
+const deposit_words = set_of("deposit deposits dep lodgement takings banked banking counter cash")
 
-// A member's transfer may be for "hut fees", or a trip's "deposit".
+// A member's transfer may be for a trip's "deposit", or say "paid in full".
 const transfer_words = set_of("transfer tfr trf fpi faster bacs sepa")
 
 const correction_words = set_of(
@@ -40,7 +39,7 @@ const bank_words = set_of(
 const common_words = set_of(
   "and the for from ltd inc ref number hut fee fees night nights club member members cash card "
     + "bank payment payments paid paying receipt deposit deposits banked credit debit direct "
-    + "transfer tfr standing order online faster bacs giro counter branch presented cleared "
+    + "transfer tfr standing order online faster bacs bgc giro counter branch presented cleared "
     + "sub subs subscription subscriptions membership"
 )
 
@@ -69,8 +68,7 @@ pub fn of(row: Row) -> Clues {
   mentions = row.description.words()
     .filter(word => word.bytes.count(byte => byte.is_digit()) >= 3)
     .filter_map(number_in)
-  is_deposit =
-    words.any(word => deposit_words.has(word)) and not words.any(word => transfer_words.has(word))
+  is_deposit = describes_deposit(words)
   is_correction = not is_charge and describes_correction(words)
   Clues { references, own, mentions, cheque, words, names, is_charge, is_deposit, is_correction }
 }
@@ -151,6 +149,14 @@ fn describes_charge(words: [Text], amount: Money) -> Bool {
   at = words.find_where(word => charge_words.has(word)) else return false
   if amount > 0 or words.has("hut") { return false }
   at == 0 or bank_words.has(words[at - 1]) or words[0] == "bank"
+}
+
+fn describes_deposit(words: [Text]) -> Bool {
+  phrase = " {words.join(" ")} "
+  says_so = words.any(word => deposit_words.has(word))
+    or phrase.contains(" paid in ")
+    or phrase.contains(" post office ")
+  says_so and not words.any(word => transfer_words.has(word))
 }
 
 // The refund for a canceled booking is a real payment.
