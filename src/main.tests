@@ -485,3 +485,28 @@ test "a member's hut fees that weren't entered don't clear other members' cash" 
       """)
   })
 }
+
+test "a correction that shares nothing with what it clears is marked as a guess" with scenarios {
+  cashbook = [
+    "01-05,,Subs Ben Adams,30",
+    "01-06,,Hut fee Chen,36",
+    "01-12,101,Rope,-50",
+    "01-20,,Subs Emma Brook,30",
+    "01-22,,Cancel rope,50",
+    "01-25,,Cancel Adams,-30",
+  ]
+
+  with_records(cashbook, ["01-09,,COUNTER CREDIT,66"], () => {
+    expect run_command("book bank").stdout.contains("""
+           bank      2026-01-09      +66.00  COUNTER CREDIT (bank:3)
+        - put right by a correcting entry
+           cashbook  2026-01-12      -50.00  Rope [101] (book:5)
+           cashbook  2026-01-22      +50.00  Cancel rope (book:7)
+        - perhaps put right by a correcting entry: check this
+           cashbook  2026-01-20      +30.00  Subs Emma Brook (book:6)
+           cashbook  2026-01-25      -30.00  Cancel Adams (book:8)
+
+      All suggested corrections
+      """)
+  })
+}
