@@ -300,3 +300,29 @@ test "whatever year or season stands beside a word under Reference, the same thi
 
   expect found == matches_with_years(seed, _ => "Subs fee")
 }
+
+fn share_anything(a: Written, b: Written) -> Bool { share_number(a, b) or names_shared(a, b) > 0 }
+
+test "a correction is shown as certain just if it shares a name or a number with what it clears" {
+  seed = each(0..2000)
+  var written = confusing_records(seed, each(false, true)), rng = random.new(u64(seed))
+  for edit line in written {
+    if rng.chance(0.3) { line.other_words = "Corrected" }
+    line.names.truncate(1)
+  }
+
+  for (basis, members) in outcome(written).0 {
+    if not basis.ends_with("correction") { continue }
+    side: Side = if members.any(line => line.side == :cashbook) { :cashbook } else { :bank }
+    corrections = members.filter(line => line.side == side and line.other_words == "Corrected")
+    others = members.filter(line => not corrections.has(line))
+    if basis == "correction" {
+      for at, line in members {
+        rest = members[..at] + members[at + 1..]
+        expect not corrections.has(line) or rest.any(other => share_anything(line, other))
+      }
+    } else {
+      expect corrections.any(line => not others.any(other => share_anything(line, other)))
+    }
+  }
+}
