@@ -12,10 +12,6 @@
   of nothing, and so shows up as a slip in the running balance. Beside "Opening balance" it also
   beats the figure under In. The alternative is to take 0.00 there for an empty cell, which would
   miss a balance that really is nothing.
-- **Should a correction have to share a name or a reference with what it reverses?** It needn't. So
-  "Ann's cheque returned" can clear Bob's equal fee, if hers was in a deposit with no slip number
-  and the statements don't show the return yet. Insisting would leave both listed whenever a batch
-  was guessed to hold the wrong fee.
 - **Should one cheque or transfer clear with several corrections?** Only a deposit does. And a fee
   that's reversed and entered again after its deposit needs a word such as "correct", or the slip's
   number.
@@ -38,6 +34,7 @@
 11. If an uncorrected slip doesn't add up, and just one copying mistake would explain it, that
     mistake is the one suggested.
 12. Changing the year in a reference such as "Subs 2026" changes nothing that clears.
+13. A correction that shares no name or number with what it clears is always marked "check".
 
 ## Other rules
 - The report runs from the first statement line or cashbook balance to the last date in either
@@ -97,6 +94,8 @@
 - A correction that shares no name or reference may still reverse an entry of its amount. But if its
   names best fit a line that paired by name or reference, or that's on a slip, it reverses no entry
   that has other names, unless they share a reference.
+- The bank's own reversals are marked "check" in the same way as yours. So are corrections that only
+  share a name with each other, and not with what they put right.
 - A fee in any other deposit may be corrected before or after it's banked. Several corrections clear
   one deposit between them if each has a name or a reference from it. A fee with the wrong sign has
   to be from the 31 days before the deposit.

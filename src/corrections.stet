@@ -12,6 +12,25 @@ import ./takings
 // What a correction has to share with its target.
 pub type Evidence = reference_or_name | amount_only
 
+// Correcting entries, oldest first, and the lines that they put right.
+data Remedy { targets: List<Candidate>, corrections: List<Candidate> }
+
+fn Remedy.members(self) -> List<Candidate> { @targets + @corrections }
+
+// Whether a correction only fits by its amount. One may also be among a deposit's receipts.
+fn Remedy.is_guess(self) -> Bool {
+  members = @members()
+  banked = @targets.filter(each => is_cashbook_entry(each) and each.clues.is_correction)
+  @corrections.any(each => not @targets.any(target => are_linked(each, target)))
+    or banked.any(each => not members.any(other => other.id != each.id and are_linked(each, other)))
+}
+
+fn is_cashbook_entry(item: Candidate) -> Bool { item.side == :cashbook and item.kind == :entry }
+
+fn settle(edit pool: Pool, remedy: Remedy) {
+  pool.settle(if remedy.is_guess() { :loose_correction } else { :correction }, remedy.members())
+}
+
 pub fn apply(edit pool: Pool, evidence: Evidence) {
   for side in Side.all {
     for correction in pool.entries(side).filter(entry => entry.clues.is_correction) {
@@ -24,7 +43,7 @@ pub fn apply(edit pool: Pool, evidence: Evidence) {
         else completed_deposit(edit pool, correction, evidence)
         else openings(pool, correction)
       pool.put_back([correction])
-      if found is some(targets) { pool.settle(:correction, targets + [correction]) }
+      if found is some(remedy) { settle(edit pool, remedy) }
     }
   }
 }
@@ -45,7 +64,7 @@ pub fn completed_slips(edit pool: Pool, waiting: [Candidate]) {
       })
 
       run = takings.latest_run(so_far, total_effect(rest)) else continue
-      pool.settle(:correction, rest + run)
+      settle(edit pool, Remedy { targets: rest, corrections: run })
       if not pool.is_outstanding(correction) { break }
     }
   }
@@ -91,7 +110,9 @@ pub fn written_back(edit pool: Pool) {
       })
     })
 
-    if not is_shared { pool.settle(:correction, [payment, receipt]) }
+    if not is_shared {
+      settle(edit pool, Remedy { targets: [payment], corrections: [receipt] })
+    }
   }
 }
 
@@ -137,11 +158,12 @@ fn are_linked(a: Candidate, b: Candidate) -> Bool {
 }
 
 // A canceled cheque, a duplicate that's taken back, or a slip that's made good.
-fn reversed(pool: Pool, correction: Candidate, evidence: Evidence) -> List<Candidate>? {
+fn reversed(pool: Pool, correction: Candidate, evidence: Evidence) -> Remedy? {
   candidates = targets(pool, correction, evidence).filter(each => each.amount == -correction.amount)
   if candidates.is_empty() { return none }
   named = surely_named(pool, correction)
-  [try candidates.first_where(each => not is_someone_elses(each, correction, named))]
+  target = try candidates.first_where(each => not is_someone_elses(each, correction, named))
+  Remedy { targets: [target], corrections: [correction] }
 }
 
 // The lines that a correction names and would cancel, if they paired by a name or a number, or are
@@ -172,7 +194,7 @@ fn is_someone_elses(entry: Candidate, correction: Candidate, others: [Candidate]
 }
 
 // An entry and a bank line that differ by just the correction.
-fn adjusted(pool: Pool, correction: Candidate, evidence: Evidence) -> List<Candidate>? {
+fn adjusted(pool: Pool, correction: Candidate, evidence: Evidence) -> Remedy? {
   if correction.side != :cashbook { return none }
   by_cents = pool.entries(:bank).group_by(line => line.amount.units)
   for entry in targets(pool, correction, evidence) {
@@ -190,24 +212,22 @@ fn adjusted(pool: Pool, correction: Candidate, evidence: Evidence) -> List<Candi
       (not shares_reference, -pairs.near_names(entry, line), pairs.distance(entry, line))
     })
 
-    if best is some(line) { return [entry, line] }
+    if best is some(line) {
+      return Remedy { targets: [entry, line], corrections: [correction] }
+    }
   }
 
   none
 }
 
 // A deposit whose batch is out by just the correction, or by that and the ones before it.
-fn completed_deposit(
-  edit pool: Pool,
-  correction: Candidate,
-  evidence: Evidence,
-) -> List<Candidate>? {
+fn completed_deposit(edit pool: Pool, correction: Candidate, evidence: Evidence) -> Remedy? {
   if correction.side != :cashbook { return none }
   cheques = batches.reversed_cheques(pool)
   pool.set_aside(cheques)
   earlier =
     pool.entries(:cashbook).filter(each => each.clues.is_correction and each.id < correction.id)
-  var found: List<Candidate>? = none
+  var found: Remedy? = none
   for line in pool.entries(:bank).filter(batches.is_deposit) {
     if found is not none or line.day > correction.day + takings.longest_gap_days { break }
 
@@ -219,7 +239,7 @@ fn completed_deposit(
   }
 
   pool.put_back(cheques)
-  found.map(members => members.filter(member => member.id != correction.id))
+  found
 }
 
 // Several fees in one deposit may be wrong. Each correction then has to say which it's about.
@@ -228,7 +248,7 @@ fn with_earlier(
   line: Candidate,
   earlier: [Candidate],
   last: Candidate,
-) -> List<Candidate>? {
+) -> Remedy? {
   if earlier.is_empty() { return none }
   nearby = batches.takings_for(pool, line).usual() + recent_payments(pool, line)
   fees = nearby.filter(fee => not fee.clues.is_correction)
@@ -247,7 +267,7 @@ fn corrected_batch(
   line: Candidate,
   corrections: [Candidate],
   evidence: Evidence,
-) -> List<Candidate>? {
+) -> Remedy? {
   waiting = batches.takings_for(pool, line)
   by_total = waiting.batches(2)
   var payments = recent_payments(pool, line), wrong_way = List<Candidate>(), rest = line.amount
@@ -268,7 +288,7 @@ fn corrected_batch(
       // A correction that's made before the cash is banked has to be about one of its fees.
       used = corrections[first..]
       if used.all(each => line.day <= each.day or is_about_one_of(each, fees, evidence)) {
-        return fees + [line] + used
+        return Remedy { targets: fees + [line], corrections: used }
       }
     }
   }
@@ -279,7 +299,7 @@ fn corrected_batch(
 // The payments that could be a deposit's fees, entered with the wrong sign.
 fn recent_payments(pool: Pool, line: Candidate) -> List<Candidate> {
   dated(pool.all, line.day - pairs.near_days, line.day).filter(each => {
-    each.side == :cashbook and each.kind == :entry and each.amount < 0 and pool.is_open(each)
+    is_cashbook_entry(each) and each.amount < 0 and pool.is_open(each)
   })
 }
 
@@ -291,7 +311,8 @@ fn may_correct(correction: Candidate, entry: Candidate, evidence: Evidence) -> B
   entry.day <= correction.day and (evidence == :amount_only or are_linked(entry, correction))
 }
 
-fn openings(pool: Pool, correction: Candidate) -> List<Candidate>? {
+fn openings(pool: Pool, correction: Candidate) -> Remedy? {
   both = pool.of_kind(:opening)
-  if total_effect(both) + correction.effect() == 0 { both } else { none }
+  if total_effect(both) + correction.effect() != 0 { return none }
+  Remedy { targets: both, corrections: [correction] }
 }

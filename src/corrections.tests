@@ -48,9 +48,9 @@ test "canceling one cheque doesn't cancel another" {
 
 test "a mistake is corrected by the difference" {
   (wrong, difference) = each(("-54", "9"), ("45", "-90"))
-  words = each("Correction", "Correct rope")
+  (words, basis) = each(("Correction", "loose_correction"), ("Correct rope", "correction"))
   expect matches(["01-05,,Rope,{wrong}", "12-31,,{words},{difference}"], ["01-09,,CARD,-45"])
-    == ["correction: Rope, CARD, {words}"]
+    == ["{basis}: Rope, CARD, {words}"]
 }
 
 test "a mistake is reversed, and entered again" {
@@ -61,7 +61,7 @@ test "a mistake is reversed, and entered again" {
 
 test "a fee in a batch is corrected" {
   cashbook = ["03-01,,A,20", "03-02,,B,54", "12-31,,Correction,-9"]
-  expect matches(cashbook, ["03-09,,DEPOSIT,65"]) == ["correction: A, B, DEPOSIT, Correction"]
+  expect matches(cashbook, ["03-09,,DEPOSIT,65"]) == ["loose_correction: A, B, DEPOSIT, Correction"]
 }
 
 test "a fee in a batch may be corrected before it's banked" {
@@ -85,7 +85,7 @@ test "two fees in one batch are corrected" {
 
 test "a correction doesn't put a cheque that's entered the wrong way in a batch" {
   cashbook = ["03-01,,A,24", "03-02,118,Rope,60", "03-30,,Correction,7"]
-  (deposit, expected) = each((91, ""), (31, "correction: A, DEPOSIT, Correction"))
+  (deposit, expected) = each((91, ""), (31, "loose_correction: A, DEPOSIT, Correction"))
   line = "03-20,,DEPOSIT,{deposit}"
   expect matches(cashbook, ["03-09,,CHQ 118,-60", line[..]]).join("") == expected
 }
@@ -97,18 +97,18 @@ test "a correction may just enter what was left out" {
 
 test "a slip is corrected by an entry, or undone by a later balance" {
   expect matches(["01-05,,Rope,-80,921", "02-01,,Adding error,-1,920"], [])
-    == ["correction: Rope, Adding error"]
+    == ["loose_correction: Rope, Adding error"]
   expect matches(["01-05,,Rope,-80,902", "02-01,,Gas,-10,910"], []) == ["undone_slip: Rope, Gas"]
 }
 
 test "the treasurer may correct the opening balance" {
   expect matches(["01-01,,Opening balance,990", "02-01,,Correction,10"], [])
-    == ["correction: Opening balance, Opening balance, Correction"]
+    == ["loose_correction: Opening balance, Opening balance, Correction"]
 }
 
 test "the bank reverses its own mistake" {
   expect matches([], ["01-05,,DD ACME,-70", "02-02,,REVERSAL,70"])
-    == ["correction: DD ACME, REVERSAL"]
+    == ["loose_correction: DD ACME, REVERSAL"]
 }
 
 test "a member's cheque bounces in both records" {
@@ -146,7 +146,7 @@ test "a deposit goes to the entry that has its number, though another entry was 
 
 test "a correction may enter a whole deposit that was left out" {
   expect matches(["12-31,,Correction,30"], ["01-05,,DEPOSIT,30"])
-    == ["correction: DEPOSIT, Correction"]
+    == ["loose_correction: DEPOSIT, Correction"]
 }
 
 test "the entry that gives way may take another bank line in turn" {
@@ -221,7 +221,7 @@ test "a correction for a member whose money is known to be banked clears nobody 
   (entries, lines) = (cashbook.sorted(), bank.sorted())
   found = matches(entries.map(entry => entry[..]), lines.map(line => line[..]))
   expect not found.any(
-    each => each.starts_with("correction") or unpaid.any(fee => each.contains(fee))
+    each => each.contains("correction:") or unpaid.any(fee => each.contains(fee))
   )
 }
 

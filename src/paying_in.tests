@@ -155,9 +155,10 @@ test "a correction goes to the slip that it mentions, though its member is on a 
 
 test "an entry that's on a slip twice is reversed by itself, and clears with no bank line" {
   cashbook: [Str] = ["03-01,501,Abel,30", "03-02,501,Chen,24", "03-02,501,Chen,24"]
-  reversal = each("04-01,501,Reversal,-24", "04-01,,Reversal,-24")
+  (reversal, basis) =
+    each(("04-01,501,Reversal,-24", "correction"), ("04-01,,Reversal,-24", "loose_correction"))
   expect matches(cashbook + [reversal], ["03-09,501,DEPOSIT,54"])
-    == ["batch: Abel, Chen, DEPOSIT", "correction: Chen, Reversal"]
+    == ["batch: Abel, Chen, DEPOSIT", "{basis}: Chen, Reversal"]
   bank = ["03-02,,TFR CHEN,42", "03-09,501,DEPOSIT,54"]
   expect matches(cashbook + ["04-01,,Correction Chen,18"], bank) == ["batch: Abel, Chen, DEPOSIT"]
 }
@@ -378,7 +379,10 @@ test "whatever is wrong with a slip, a correction for the difference leaves none
   expect not written(found, listed, :cashbook)
     .any(entry => entry == correction or slip.entries.has(entry))
   expect found.matches.any(group => {
-    group.basis == :correction and written(found, group.ids, :cashbook).has(correction)
+    // If the slip cleared without a repeated entry, the correction may name some other member.
+    entries = written(found, group.ids, :cashbook)
+    is_sure = not has_name or entries.any(entry => entry.description == slip.entries[0].description)
+    entries.has(correction) and group.basis == if is_sure { :correction } else { :loose_correction }
   })
 }
 

@@ -18,16 +18,17 @@ pub data Candidate {
 }
 
 // Why some items were taken to belong together.
-pub table Basis | text: Str {
-  opening       | "the opening balances agree"
-  reference     | "same amount and reference"
-  name          | "same amount and name"
-  near          | "same amount, close in date"
-  amount        | "same amount only: check this"
-  batch         | "one total for several entries"
-  loose_batch   | "these add up, but others might too: check the paying-in slip"
-  correction    | "put right by a correcting entry"
-  undone_slip   | "a slip in the running balance, which a later balance undoes"
+pub table Basis    | text: Str {
+  opening          | "the opening balances agree"
+  reference        | "same amount and reference"
+  name             | "same amount and name"
+  near             | "same amount, close in date"
+  amount           | "same amount only: check this"
+  batch            | "one total for several entries"
+  loose_batch      | "these add up, but others might too: check the paying-in slip"
+  correction       | "put right by a correcting entry"
+  loose_correction | "perhaps put right by a correcting entry: check this"
+  undone_slip      | "a slip in the running balance, which a later balance undoes"
 }
 
 pub data Match { basis: Basis, ids: List<Int> }
