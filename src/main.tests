@@ -510,3 +510,37 @@ test "a correction that shares nothing with what it clears is marked as a guess"
       """)
   })
 }
+
+test "a cheque clears with two corrections, and a fee's replacement with its transfer"
+    with scenarios {
+  cashbook = [
+    "01-05,101,Rope,-186",
+    "01-20,101,Correction rope,10",
+    "02-02,,Hut fee Chen,42",
+    "02-03,,Reversal Chen,-42",
+    "02-03,,Hut fee Chen,24",
+    "02-12,101,Correction rope,8",
+  ]
+
+  with_records(cashbook, ["01-09,,CHQ 101,-168", "02-09,,FPI L CHEN,24"], () => {
+    expect run_command("book bank").stdout.ends_with("""
+      Cashbook balance at 2026-02-28  856.00
+      Bank balance at 2026-02-28      856.00
+
+      Cleared this month
+        - put right by a correcting entry
+           cashbook  2026-02-02      +42.00  Hut fee Chen (book:5)
+           cashbook  2026-02-03      -42.00  Reversal Chen (book:6)
+        - put right by a correcting entry
+           cashbook  2026-01-05     -186.00  Rope [101] (book:3)
+           bank      2026-01-09     -168.00  CHQ 101 (bank:3)
+           cashbook  2026-01-20      +10.00  Correction rope [101] (book:4)
+           cashbook  2026-02-12       +8.00  Correction rope [101] (book:8)
+
+      All suggested corrections
+      =========================
+      None.
+
+      """)
+  })
+}
