@@ -1,6 +1,7 @@
-import random
+import random { Rng }
 import ./matching
 import ./samples { matches }
+import ./suggestions
 
 test "a lapsed cheque is written back, and its replacement clears" {
   cashbook = ["01-05,104,Rope,-80", "08-01,,Cancel cheque 104,80", "08-01,131,Rope again,-80"]
@@ -242,4 +243,78 @@ test "a correction may be about a fee in a batch, though the same member once pa
   ]
 
   expect matches(cashbook, ["01-05,,TFR ITO,24", "03-09,,DEPOSIT,48"]).size == 3
+}
+
+// From one to four amounts, none of them 0, that come to a total.
+fn parts_of(total: Int, edit rng: Rng) -> List<Int> {
+  parts = List.filled_by(rng.below(4), _ => rng.between(-9, 9))
+  (parts + [total - parts.sum()]).filter(part => part != 0)
+}
+
+// Cheque 101 is paid as 168.00. The lines around it could take its entry, its bank line or one of
+// its corrections by their amounts and names.
+test "once corrections with a cheque's number make up its difference, it's never corrected again" {
+  var rng = random.new(each(0..1000)), cashbook = List<Text>()
+  var bank: List<Text> = ["01-09,,CHQ 101,-168"]
+  written: List<Int> = each([-186], [168], [-150], [-100, -86])
+  for amount in written { cashbook.push("01-05,101,Rope,{amount}") }
+  parts = parts_of(-168 - written.sum(), edit rng)
+  for part in parts {
+    words = ["101,Correction", "101,Correct rope", ",Adjust cheque 101"][rng.below(3)]
+    cashbook.push("0{rng.between(1, 2)}-{rng.between(10, 28)},{words},{part}")
+  }
+
+  part = parts[rng.below(parts.size)]
+  if rng.chance(0.3) { bank.push("01-06,,CARD,{written[0]}") }
+  if rng.chance(0.3) { cashbook.push("01-08,,Gas,-168") }
+  if rng.chance(0.3) { cashbook.push("01-07,,Rope clips,{-part}") }
+  if rng.chance(0.3) {
+    cashbook.push("01-19,,Correct rope,{rng.between(1000, 2000)}")
+  }
+
+  if rng.chance(0.5) {
+    slip = ["", "101"][rng.below(2)]
+    cashbook.extend(["01-02,{slip},Abel,3000", "01-03,{slip},Chen,4000"])
+    bank.push(
+      "01-{["04", "30"][rng.below(2)]},{slip},DEPOSIT,{7000 + [0, 777, part][rng.below(3)]}"
+    )
+  }
+
+  (entries, lines) = (cashbook.sorted(), bank.sorted())
+  all_items = samples.items_of(entries.map(entry => entry[..]), lines.map(line => line[..]))
+  pool = matching.run(all_items)
+  expect not pool.all.any(
+    item => item.clues.cheque == "101" and item.side == :bank and pool.is_outstanding(item)
+  )
+  for suggestion in suggestions.find(pool, samples.day("02-28")) {
+    if suggestion.finding is :overdue(_) { continue }
+    expect all_items[suggestion.ids[0]].row.description != "Rope"
+  }
+}
+
+// The amounts are uneven, so that no other member's corrections add up alike.
+test "each member's transfer clears with that member's corrections, however many there are" {
+  var rng = random.new(each(0..300)), cashbook = List<Text>(), bank = List<Text>()
+  purpose = each("Subs", "Dinner")
+  members = ["Adams", "Brook", "Clark"]
+  for member in members {
+    parts = List.filled_by(rng.between(2, 3), _ => rng.between(-90_000, 90_000))
+    cashbook.push("01-{rng.between(10, 19)},,{purpose} {member},{500_000 - parts.sum()}")
+    bank.push("01-20,,FPI {member} Mc{member} {purpose},500000")
+    for part in parts {
+      name = ["{member}", "Mc{member}", "{purpose} {member}"][rng.below(3)]
+      cashbook.push("02-{rng.between(10, 28)},,Correction {name},{part}")
+    }
+  }
+
+  entries = cashbook.sorted()
+  found = matches(entries.map(entry => entry[..]), bank.map(line => line[..]))
+  for member in members {
+    own = entries.count(entry => entry.contains(member))
+    expect found.any(each => {
+      each.starts_with("correction:")
+        and each.split(',').count() == own + 1
+        and each.split(',').all(line => line.contains(member))
+    })
+  }
 }
