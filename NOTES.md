@@ -12,9 +12,6 @@
   of nothing, and so shows up as a slip in the running balance. Beside "Opening balance" it also
   beats the figure under In. The alternative is to take 0.00 there for an empty cell, which would
   miss a balance that really is nothing.
-- **Should one cheque or transfer clear with several corrections?** Only a deposit does. And a fee
-  that's reversed and entered again after its deposit needs a word such as "correct", or the slip's
-  number.
 - **Should statements that meet on one day need a balance there?** With none, a line that's in both
   counts twice. Two statements that each cover only the same day have to be given in order.
 
@@ -35,6 +32,8 @@
     mistake is the one suggested.
 12. Changing the year in a reference such as "Subs 2026" changes nothing that clears.
 13. A correction that shares no name or number with what it clears is always marked "check".
+14. Once corrections with a slip's or a cheque's number make up its difference, I'm never told to
+    correct it again.
 
 ## Other rules
 - The report runs from the first statement line or cashbook balance to the last date in either
@@ -99,6 +98,13 @@
 - A fee in any other deposit may be corrected before or after it's banked. Several corrections clear
   one deposit between them if each has a name or a reference from it. A fee with the wrong sign has
   to be from the 31 days before the deposit.
+- Corrections with a cheque's number come before any pairing of it by name or date. It may be
+  entered in several lines. Fees that share a number are treated alike, if their deposit has no
+  number and is within 14 days.
+- A cheque or a transfer may also be canceled in parts. Its corrections needn't be in a row, but
+  picking them out from among others is only sure for ten in all.
+- If a slip and a cheque have the same number, a correction that would put either right is the
+  slip's.
 - A payment is only written back by its number alone if no other outstanding receipt or deposit has
   that number.
 - Several bank charges may be entered as one.

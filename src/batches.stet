@@ -34,7 +34,12 @@ pub fn slips(edit pool: Pool) {
 // of its own, so failing that, the total is found by its date.
 pub fn by_reference(edit pool: Pool) {
   with_total(edit pool, (last, line) => line.clues.shares_reference(last.clues))
-  with_total(edit pool, (last, line) => is_deposit(line) and 0 <= line.day - last.day <= 14)
+  with_total(edit pool, is_next_deposit)
+}
+
+// Whether a line is a deposit that comes soon enough after the last of some fees to be theirs.
+pub fn is_next_deposit(last: Candidate, line: Candidate) -> Bool {
+  is_deposit(line) and 0 <= line.day - last.day <= 14
 }
 
 // `fits` is given the last entry of a group, and a line that's for the group's total.

@@ -2,6 +2,7 @@
 // and a payment may cancel out by chance, so it takes a word such as "reversal", or a shared
 // number.
 import ./batches
+import ./in_parts
 import ./miscopy
 import ./pairs
 import ./paying_in { Slip }
@@ -10,12 +11,25 @@ import ./rows { Side }
 import ./takings
 
 // What a correction has to share with its target.
-pub type Evidence = reference_or_name | amount_only
+pub type Evidence = reference | reference_or_name | amount_only
 
-// Correcting entries, oldest first, and the lines that they put right.
-data Remedy { targets: List<Candidate>, corrections: List<Candidate> }
+pub fn Evidence.links(self, a: Candidate, b: Candidate) -> Bool {
+  match self {
+    :reference => a.clues.shares_reference(b.clues)
+    :reference_or_name => are_linked(a, b)
+    :amount_only => true
+  }
+}
 
-fn Remedy.members(self) -> List<Candidate> { @targets + @corrections }
+// Correcting entries, and the lines that they put right.
+pub data Remedy { targets: List<Candidate>, corrections: List<Candidate> }
+
+pub fn Remedy.members(self) -> List<Candidate> { @targets + @corrections }
+
+// The correction in whose turn it's settled.
+fn Remedy.last_id(self) -> Int {
+  @corrections.map(each => each.id).max() else panic("a remedy has a correction")
+}
 
 // Whether a correction only fits by its amount. One may also be among a deposit's receipts.
 fn Remedy.is_guess(self) -> Bool {
@@ -31,21 +45,42 @@ fn settle(edit pool: Pool, remedy: Remedy) {
   pool.settle(if remedy.is_guess() { :loose_correction } else { :correction }, remedy.members())
 }
 
-pub fn apply(edit pool: Pool, evidence: Evidence) {
-  for side in Side.all {
-    for correction in pool.entries(side).filter(entry => entry.clues.is_correction) {
-      if not pool.is_open(correction) { continue }
+// Tries each correction in turn. The `held` remedies are certain, and only wait for their turn.
+pub fn apply(edit pool: Pool, evidence: Evidence, held: [Remedy] = []) {
+  pool.set_aside(held.flat_map(remedy => remedy.members()))
+  due = Map.of(held, remedy => (remedy.last_id(), remedy))
+  var shared = Map<Int, Remedy>()
+  for remedy in in_parts.find(edit pool) {
+    for member in remedy.members() { shared[member.id] = remedy }
+  }
 
-      // While it's tried as a correction, it isn't one of a deposit's receipts too.
-      pool.set_aside([correction])
-      found = reversed(pool, correction, evidence)
-        else adjusted(pool, correction, evidence)
-        else completed_deposit(edit pool, correction, evidence)
-        else openings(pool, correction)
-      pool.put_back([correction])
-      if found is some(remedy) { settle(edit pool, remedy) }
+  for side in Side.all {
+    for correction in pool.all.filter(each => each.side == side and each.clues.is_correction) {
+      if due.get(correction.id) is some(remedy) { settle(edit pool, remedy) }
+      if correction.kind != :entry or not pool.is_open(correction) { continue }
+      found = by_itself(edit pool, correction, evidence)
+
+      // Its part among several corrections comes before a guess.
+      if (found?.is_guess() else true)
+          and shared.get(correction.id) is some(remedy)
+          and remedy.members().all(member => pool.is_open(member)) {
+        if remedy.last_id() == correction.id { settle(edit pool, remedy) }
+      } else if found is some(remedy) {
+        settle(edit pool, remedy)
+      }
     }
   }
+}
+
+fn by_itself(edit pool: Pool, correction: Candidate, evidence: Evidence) -> Remedy? {
+  // While it's tried as a correction, it isn't one of a deposit's receipts too.
+  pool.set_aside([correction])
+  found = reversed(pool, correction, evidence)
+    else adjusted(pool, correction, evidence)
+    else completed_deposit(edit pool, correction, evidence)
+    else openings(pool, correction)
+  pool.put_back([correction])
+  found
 }
 
 // Matches what's left of each paying-in slip with the corrections that make up its difference. The
@@ -158,7 +193,7 @@ fn are_linked(a: Candidate, b: Candidate) -> Bool {
 }
 
 // A canceled cheque, a duplicate that's taken back, or a slip that's made good.
-fn reversed(pool: Pool, correction: Candidate, evidence: Evidence) -> Remedy? {
+pub fn reversed(pool: Pool, correction: Candidate, evidence: Evidence) -> Remedy? {
   candidates = targets(pool, correction, evidence).filter(each => each.amount == -correction.amount)
   if candidates.is_empty() { return none }
   named = surely_named(pool, correction)
@@ -186,7 +221,7 @@ fn surely_named(pool: Pool, correction: Candidate) -> List<Candidate> {
 }
 
 // Whether a correction has more names from another line, of which the entry is no duplicate.
-fn is_someone_elses(entry: Candidate, correction: Candidate, others: [Candidate]) -> Bool {
+pub fn is_someone_elses(entry: Candidate, correction: Candidate, others: [Candidate]) -> Bool {
   not entry.clues.shares_reference(correction.clues) and others.any(other => {
     other.clues.shared_names(correction.clues) > entry.clues.shared_names(correction.clues)
       and entry.clues.shared_names(other.clues) < entry.clues.names.size
@@ -200,24 +235,29 @@ fn adjusted(pool: Pool, correction: Candidate, evidence: Evidence) -> Remedy? {
   for entry in targets(pool, correction, evidence) {
     if entry.kind != :entry or not pool.is_open(entry) { continue }
     lines = by_cents.get((entry.amount + correction.amount).units) else continue
-    fitting = lines.filter(line => {
-      is_miscopy = miscopy.mistake(entry.amount, line.amount) is not none
-      not pairs.are_different_cheques(entry, line)
-        and (are_linked(entry, line)
-          or (pairs.could_be_same(entry, line) and (is_miscopy or are_linked(entry, correction))))
-    })
-
-    best = fitting.min_by(line => {
-      shares_reference = entry.clues.shares_reference(line.clues)
-      (not shares_reference, -pairs.near_names(entry, line), pairs.distance(entry, line))
-    })
-
+    fitting = lines.filter(line => could_be_for(entry, line, [correction]))
+    best = fitting.min_by(line => unlikeness(entry, line))
     if best is some(line) {
       return Remedy { targets: [entry, line], corrections: [correction] }
     }
   }
 
   none
+}
+
+// Whether an entry could be for a bank line of another amount.
+pub fn could_be_for(entry: Candidate, line: Candidate, corrections: [Candidate]) -> Bool {
+  if pairs.are_different_cheques(entry, line) { return false }
+  if are_linked(entry, line) { return true }
+  pairs.could_be_same(entry, line)
+    and (corrections.any(each => are_linked(entry, each))
+      or miscopy.mistake(entry.amount, line.amount) is not none)
+}
+
+// Puts a corrected entry's likeliest bank line first.
+pub fn unlikeness(entry: Candidate, line: Candidate) -> (Bool, Int, Int) {
+  shares_reference = entry.clues.shares_reference(line.clues)
+  (not shares_reference, -pairs.near_names(entry, line), pairs.distance(entry, line))
 }
 
 // A deposit whose batch is out by just the correction, or by that and the ones before it.
@@ -307,8 +347,8 @@ fn is_about_one_of(correction: Candidate, fees: [Candidate], evidence: Evidence)
   fees.any(fee => may_correct(correction, fee, evidence))
 }
 
-fn may_correct(correction: Candidate, entry: Candidate, evidence: Evidence) -> Bool {
-  entry.day <= correction.day and (evidence == :amount_only or are_linked(entry, correction))
+pub fn may_correct(correction: Candidate, entry: Candidate, evidence: Evidence) -> Bool {
+  entry.day <= correction.day and evidence.links(entry, correction)
 }
 
 fn openings(pool: Pool, correction: Candidate) -> Remedy? {

@@ -275,9 +275,10 @@ test "once corrections with a cheque's number make up its difference, it's never
   if rng.chance(0.5) {
     slip = ["", "101"][rng.below(2)]
     cashbook.extend(["01-02,{slip},Abel,3000", "01-03,{slip},Chen,4000"])
-    bank.push(
-      "01-{["04", "30"][rng.below(2)]},{slip},DEPOSIT,{7000 + [0, 777, part][rng.below(3)]}"
-    )
+
+    // A correction that makes up the difference of a slip with its number is that slip's.
+    excess = [0, 777, if slip.is_empty() { part } else { -777 }][rng.below(3)]
+    bank.push("01-{["04", "30"][rng.below(2)]},{slip},DEPOSIT,{7000 + excess}")
   }
 
   (entries, lines) = (cashbook.sorted(), bank.sorted())
@@ -317,4 +318,55 @@ test "each member's transfer clears with that member's corrections, however many
         and each.split(',').all(line => line.contains(member))
     })
   }
+}
+
+test "each of several corrections needs the cheque's number or a name from it" {
+  (second, clears) = each(
+    (",Correct rope", true),
+    (",Correct Alpine", true),
+    ("101,Correct", true),
+    (",Correct", false),
+    (",Correct rope cheque 102", false),
+  )
+
+  line = "02-01,{second},8"
+  cashbook = ["01-05,101,Rope,-186", "01-20,,Correct rope,10", line[..]]
+  expect matches(cashbook, ["01-09,,CHQ 101 ALPINE,-168"]).size == Int(clears)
+}
+
+test "there's no limit to a cheque's corrections" {
+  parts = List.filled_by(30, at => "02-01,101,Correction,{2.pow(at)}")
+  line = "01-09,,CHQ 101,{2.pow(30) - 2_000_000_001}"
+  cashbook = parts.map(part => part[..]) + ["01-05,101,Rope,-2000000000"]
+  expect matches(cashbook, [line[..]]) is [only] and only.count("Correction") == 30
+}
+
+test "the first of a transfer's corrections isn't taken for a deposit that's out by as much" {
+  fees: [Str] = ["01-02,,Abel,200", "01-03,,Chen,400"]
+  cashbook = fees + ["01-10,,Subs Ito,40", "02-01,,Correct Ito,-7", "02-09,,Correct Ito,-3"]
+  expect matches(cashbook, ["01-08,,DEPOSIT,593", "01-11,,FPI ITO,30"])
+    == ["correction: Subs Ito, FPI ITO, Correct Ito, Correct Ito"]
+}
+
+test "a cheque may be canceled in parts" {
+  cashbook = ["01-05,101,Rope,-80", "02-01,,Cancel rope,50", "03-01,101,Cancel,30"]
+  expect matches(cashbook, []) == ["correction: Rope, Cancel rope, Cancel"]
+}
+
+test "two members' cancellations don't clear a third member's entry between them" {
+  paid: [Str] = ["01-05,,Dinner Adams,15", "01-05,,Dinner Brook,15"]
+  canceled: [Str] = ["02-01,,Cancel dinner Adams,-15", "02-02,,Cancel dinner Brook,-15"]
+  expect matches(paid + ["01-09,,Dinner Clark,30"] + canceled, paid).size == 2
+}
+
+test "corrections clear a slip that's only numbered in the cashbook, though cash was held over" {
+  fees: [Str] = ["01-04,502,Evans,12", "01-05,501,Abel,36", "01-24,502,Chen,42"]
+  (wrong, corrections, size): (List<Str>, List<Str>, Int) = each(
+    ([], ["02-01,502,Correction,-10", "02-02,502,Correction,-8"], 2),
+    (["01-25,502,Diaz,-18", "01-25,502,Ford,50"], ["02-01,502,Reversal,-50"], 3),
+  )
+
+  bank = ["01-12,,DEPOSIT,36", "01-31,,DEPOSIT,36"]
+  found = matches(fees + wrong + corrections, bank)
+  expect found.size == size and found.any(each => each.contains("Evans, Chen"))
 }

@@ -2,6 +2,7 @@
 // can't take an item that's needed for a better one.
 import ./batches { is_credit, is_deposit, loose_searches, sure_searches }
 import ./corrections
+import ./in_parts
 import ./items { Item }
 import ./pairs { near_days }
 import ./pool { Pool, total_effect }
@@ -19,6 +20,7 @@ pub fn run(all_items: [Item]) -> Pool {
   batches.slips(edit pool)
   corrections.completed_slips(edit pool, waiting)
   batches.by_reference(edit pool)
+  held = in_parts.hold_by_number(edit pool, waiting)
   pairs.by_most_names(edit pool)
 
   // Deposits go before pairs by date, which could take one fee out of the middle of a batch.
@@ -28,7 +30,7 @@ pub fn run(all_items: [Item]) -> Pool {
   batches.deposits(edit pool, sure_searches, is_deposit)
 
   pool.put_back(waiting)
-  corrections.apply(edit pool, :reference_or_name)
+  corrections.apply(edit pool, :reference_or_name, held)
   pairs.reopen_for(edit pool, waiting.filter(entry => pool.is_open(entry)))
   pairs.by_reference(edit pool)
   pairs.by_most_names(edit pool)

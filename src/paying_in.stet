@@ -6,6 +6,7 @@ import ./money { Money }
 import ./pairs
 import ./pool { Candidate, by_number }
 import ./takings
+import ./totals { Totals }
 
 // `entries` are oldest first.
 pub data Slip { deposit: Candidate, entries: List<Candidate>, verdict: Verdict }
@@ -44,8 +45,9 @@ pub fn find(all: [Candidate]) -> Map<Int, Slip> {
   }
 
   var slips = Map<Int, Slip>()
-  for id, entries in numbered {
-    paid = all[id].clues.numbers().filter_map(number => debits.get(number)).join([])
+  for id, with_number in numbered {
+    all_paid = all[id].clues.numbers().filter_map(number => debits.get(number)).join([])
+    (entries, paid) = without_corrected_cheques(with_number, all_paid)
     slip = slip_of(all[id], entries, paid) else continue
 
     // A member's cheque that bounces was still part of the deposit.
@@ -57,6 +59,38 @@ pub fn find(all: [Candidate]) -> Map<Int, Slip> {
   }
 
   slips
+}
+
+// A cheque that has a slip's number by chance may have been corrected under it too. Returns the
+// other entries, and the bank's other payments.
+fn without_corrected_cheques(
+  numbered: [Candidate],
+  debits: [Candidate],
+) -> (List<Candidate>, List<Candidate>) {
+  var entries = copy numbered, other_debits = List<Candidate>()
+  for debit in debits {
+    if corrected_to(debit, entries) is some(cheque) {
+      entries.retain(entry => not cheque.any(part => part.id == entry.id))
+    } else {
+      other_debits.push(debit)
+    }
+  }
+
+  (entries, other_debits)
+}
+
+// The entries that a payment was written as, with the corrections that bring them to its amount.
+fn corrected_to(debit: Candidate, entries: [Candidate]) -> List<Candidate>? {
+  written = entries.filter(entry => not entry.clues.is_correction)
+  if written.any(entry => entry.amount == debit.amount) { return none }
+  sums = Totals(entries.filter(entry => entry.clues.is_correction))
+  payments = written.filter(entry => entry.amount < 0)
+  alone = written.filter(entry => entry.amount < 0 or could_be_paid_by(entry, debit))
+  for cheque in alone.map(entry => List.filled(1, entry)) + [payments] {
+    if sums.making(debit.amount - total(cheque)) is some(used) { return cheque + used }
+  }
+
+  none
 }
 
 // `numbered` and `debits` are the entries and the bank's payments that have the deposit's number.

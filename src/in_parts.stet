@@ -1,0 +1,156 @@
+// Finds the cheques and transfers whose corrections make up the difference between them. These are
+// found ahead of their turn, so that no guess takes the first correction before the last is made.
+import ./batches
+import ./corrections { Evidence, Remedy, is_someone_elses, may_correct }
+import ./pairs
+import ./pool { Candidate, Pool }
+import ./totals { Totals }
+
+// Sets aside each cheque that's put right by the corrections with its number. `waiting` are all the
+// corrections, which are set aside already.
+pub fn hold_by_number(edit pool: Pool, waiting: [Candidate]) -> List<Remedy> {
+  numbered =
+    waiting.filter(each => pool.is_outstanding(each) and not each.clues.numbers().is_empty())
+  if numbered.is_empty() { return [] }
+
+  // A correction that takes back a whole entry clears with just that, in its turn.
+  pool.put_back(numbered)
+  var taken_back = List<Candidate>()
+  for correction in numbered {
+    reversal = corrections.reversed(pool, correction, :reference) else continue
+    pool.set_aside(reversal.members())
+    taken_back.extend(reversal.targets)
+  }
+
+  by_one = hold(edit pool, :reference, count => count == 1)
+  by_several = hold(edit pool, :reference, _ => true)
+  pool.set_aside(numbered)
+  batches.by_reference(edit pool)
+  pool.put_back(taken_back.filter(entry => not entry.clues.is_correction))
+  by_one + by_several
+}
+
+// The cheques and transfers that several corrections would put right, by a reference or a name.
+pub fn find(edit pool: Pool) -> List<Remedy> {
+  found = hold(edit pool, :reference_or_name, count => count > 1)
+  pool.put_back(found.flat_map(remedy => remedy.members()))
+  found
+}
+
+// `is_wanted` is given the number of corrections. What's found is set aside.
+fn hold(edit pool: Pool, evidence: Evidence, is_wanted: fn(Int) -> Bool) -> List<Remedy> {
+  entries = pool.entries(:cashbook)
+  all_corrections = entries.filter(entry => entry.clues.is_correction)
+  if all_corrections.is_empty() { return [] }
+  lines = pool.entries(:bank)
+  by_cents = lines.group_by(line => line.amount.units)
+  named = lines.filter(line => all_corrections.any(each => evidence.links(each, line)))
+  var found = List<Remedy>()
+  for written in ways_written(entries, all_corrections) {
+    if not written.all(entry => pool.is_open(entry)) { continue }
+
+    // A correction may have the bank's words for it, and not the cashbook's.
+    last = written[written.size - 1]
+    at_bank = named
+      .filter(line => pool.is_open(line) and corrections.could_be_for(last, line, []))
+      .min_by(line => corrections.unlikeness(last, line))
+    about = all_corrections
+      .filter(each => pool.is_open(each) and is_about(each, written, at_bank, evidence))
+      .sorted_by(each => (not Evidence.reference.links(each, last), -names_from(each, written)))
+    sums = Totals(about)
+    remedies =
+      with_lines(pool, written, sums, by_cents, evidence) + canceled(pool, written, sums, evidence)
+    remedy = remedies.first_where(each => is_wanted(each.corrections.size)) else continue
+    pool.set_aside(remedy.members())
+    found.push(remedy)
+  }
+
+  found
+}
+
+// Each entry by itself, likeliest first, and then the entries that share a number, since one cheque
+// may be entered under several heads. A correction may be what enters a line that was left out.
+fn ways_written(entries: [Candidate], all_corrections: [Candidate]) -> List<List<Candidate>> {
+  ordinary = entries.filter(entry => not entry.clues.is_correction)
+  var numbered = Map<Text, List<Candidate>>()
+  for entry in ordinary {
+    for number in entry.clues.own { numbered.get_or_insert(number, []).push(entry) }
+  }
+
+  alone = ordinary
+    .map(entry => (names_from(entry, all_corrections), entry))
+    .sorted_by(((names, entry)) => (-names, -entry.id))
+    .map(((_, entry)) => List.filled(1, entry))
+  alone
+    + numbered.values().filter(group => group.size > 1)
+    + all_corrections.map(entry => List.filled(1, entry))
+}
+
+// The most names that a line shares with one of the others.
+fn names_from(line: Candidate, others: [Candidate]) -> Int {
+  others.map(other => line.clues.shared_names(other.clues)).max() else 0
+}
+
+fn is_about(
+  correction: Candidate,
+  written: [Candidate],
+  line: Candidate?,
+  evidence: Evidence,
+) -> Bool {
+  first = written[0]
+  is_linked = written.any(entry => evidence.links(correction, entry))
+    or (line is some(at_bank) and evidence.links(correction, at_bank))
+  is_linked
+    and first.id != correction.id
+    and first.day <= correction.day
+    and not first.clues.is_other_cheque(correction.clues)
+}
+
+// Each bank line that the entries come to with some of their corrections, likeliest first.
+fn with_lines(
+  pool: Pool,
+  written: [Candidate],
+  about: Totals,
+  by_cents: Map<Int, List<Candidate>>,
+  evidence: Evidence,
+) -> List<Remedy> {
+  last = written[written.size - 1]
+  amount = written.sum(entry => entry.amount)
+  var found = List<Remedy>()
+  for total in about.all() {
+    lines = by_cents.get((amount + total).units) else continue
+    used = about.making(total) else panic("it's one of the totals")
+    line = lines
+        .filter(line => {
+          is_same = if written.size > 1 {
+            Evidence.reference.links(last, line) or batches.is_next_deposit(last, line)
+          } else {
+            corrections.could_be_for(last, line, used)
+              and (evidence != :reference or evidence.links(last, line))
+          }
+
+          is_same
+            and pool.is_open(line)
+            and used.all(each => is_about(each, written, line, evidence))
+        })
+        .min_by(line => corrections.unlikeness(last, line))
+      else continue
+
+    found.push(Remedy { targets: written + [line], corrections: used })
+  }
+
+  found.sorted_by(remedy => corrections.unlikeness(last, remedy.targets[written.size]))
+}
+
+// An entry that's taken back in parts. That's left until it has had its chance of a bank line.
+fn canceled(pool: Pool, written: [Candidate], about: Totals, evidence: Evidence) -> List<Remedy> {
+  [entry] = written else return []
+  if evidence == :reference { return [] }
+  used = about.making(-entry.amount) else return []
+  others = pool.all.filter(each => each.side == :cashbook and not each.clues.is_correction)
+  are_its_own = used.all(each => {
+    may_correct(each, entry, evidence) and not is_someone_elses(entry, each, others)
+  })
+
+  if are_its_own { [Remedy { targets: written, corrections: used }] } else { [] }
+}
