@@ -127,6 +127,15 @@ test "a fee on a slip may be reversed and entered again" {
     and only.starts_with("correction: Abel, Chen, DEPOSIT, Reverse Chen, ")
 }
 
+test "a slip clears with its own corrections, though a member's other one lies between them" {
+  between = ["04-01,501,Correction,-10", "04-02,,Cancel Chen,-25", "04-03,501,Correction,-8"]
+  cashbook = swapped_fee + ["03-20,,Dinner Chen,25"] + between
+  expect matches(cashbook, ["03-09,501,DEPOSIT,54"]) == [
+    "correction: Abel, Chen, DEPOSIT, Correction, Correction",
+    "correction: Dinner Chen, Cancel Chen",
+  ]
+}
+
 test "a correction may happen to be for the deposit's amount" {
   cashbook = ["03-01,501,Abel,60", "03-02,501,Chen,-60", "04-01,501,Correction,120"]
   expect matches(cashbook, ["03-09,501,DEPOSIT,120"])
