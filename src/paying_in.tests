@@ -395,6 +395,40 @@ test "whatever is wrong with a slip, a correction for the difference leaves none
   })
 }
 
+test "once corrections with a slip's number make up its difference, it's never corrected again" {
+  seed = each(0..2000)
+  var made = books(seed), rng = random.new(u64(seed))
+  slip = copy (made.slips.first_where(slip => slip.shortfall() != 0) else return)
+  number = slip.deposit.reference
+  parts = List.filled_by(rng.below(4), _ => Money.units(rng.between(-5000, 5000)))
+  for amount in parts + [slip.shortfall() - parts.sum()] {
+    (reference, words) = if rng.chance(0.7) { (Text(number), "") } else { ("", "slip {number}") }
+    made.cashbook.push(Event {
+      day: rng.between(40, 50),
+      reference,
+      description: "Correction {words}",
+      amount,
+    })
+  }
+
+  // Its members have other corrections, and one's cheque may bounce.
+  for _ in 0..rng.below(3) {
+    description = "Cancel {slip.entries[rng.below(slip.entries.size)].description}"
+    made.cashbook.push(Event { day: rng.between(40, 50), description, amount: -7000 })
+  }
+
+  if rng.chance(0.3) {
+    bounced = Event { day: 45, reference: number, description: "Returned", amount: -9000 }
+    made.cashbook.push(bounced)
+    made.bank.push(Event { ..bounced, reference: "" })
+  }
+
+  found = made.analyzed()
+  listed = found.ledger.reconcile(club_year.date(50).day_number()).outstanding.map(line => line.id)
+  expect not written(found, listed, :bank).has(slip.deposit)
+  expect not written(found, listed, :cashbook).any(entry => slip.entries.has(entry))
+}
+
 // Adds a Cheque column, in which some of the numbered receipts have a number of their own.
 fn file_with_cheques(events: [Event], side: Side, edit rng: Rng) -> File {
   by_day = events.sorted_by(event => event.day)
