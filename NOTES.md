@@ -75,9 +75,10 @@
 - Of several mistakes that would explain a slip, the one that leaves the fewest payments on it comes
   first. Then a misplaced point goes last, and a change to an amount that's often entered first.
 - A correction may have a slip's number in its description, and then it clears no other slip.
-- Several corrections in a row may make up a slip's difference between them. One that has its
-  number and goes only part of the way clears nothing, even if it reverses a fee, and counts as one
-  of its entries. If it's dated after the deposit, it doesn't count where that would hide the slip's
+- Several corrections may make up a slip's difference between them. Those with its number are tried
+  first, and needn't be in a row, but those with only a name have to be. One that has its number and
+  goes only part of the way clears nothing, even if it reverses a fee, and counts as one of its
+  entries. If it's dated after the deposit, it doesn't count where that would hide the slip's
   copying mistake, or where the bank returned a cheque for that amount.
 - Other fees that share a reference go with a line for their total that has it too, or failing that,
   with a deposit of their total in the next 14 days.

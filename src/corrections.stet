@@ -9,6 +9,7 @@ import ./paying_in { Slip }
 import ./pool { Candidate, Pool, by_number, dated, total_effect }
 import ./rows { Side }
 import ./takings
+import ./totals
 
 // What a correction has to share with its target.
 pub type Evidence = reference | reference_or_name | amount_only
@@ -94,12 +95,14 @@ pub fn completed_slips(edit pool: Pool, waiting: [Candidate]) {
     for slip in linked.sorted_by(slip => (-most_names(correction, slip), -slip.deposit.id)) {
       rest = slip.members().filter(member => pool.is_outstanding(member))
       if rest.is_empty() { continue }
-      so_far = waiting.filter(each => {
-        each.id <= correction.id and pool.is_outstanding(each) and is_about(each, slip, numbers)
-      })
-
-      run = takings.latest_run(so_far, total_effect(rest)) else continue
-      settle(edit pool, Remedy { targets: rest, corrections: run })
+      about = waiting.filter(each => pool.is_outstanding(each) and is_about(each, slip, numbers))
+      so_far = about.filter(each => each.id <= correction.id)
+      difference = total_effect(rest)
+      used = totals.first_making(about.filter(each => has_its_number(each, slip)), difference)
+        else copy (takings.latest_run(so_far, difference) else continue)
+      remedy = Remedy { targets: rest, corrections: used }
+      if remedy.last_id() > correction.id { continue }
+      settle(edit pool, remedy)
       if not pool.is_outstanding(correction) { break }
     }
   }
@@ -107,9 +110,13 @@ pub fn completed_slips(edit pool: Pool, waiting: [Candidate]) {
 
 // A slip's deposit takes no entry that has another number, whatever names it has.
 fn is_about(correction: Candidate, slip: Slip, slip_numbers: Set<Text>) -> Bool {
+  has_its_number(correction, slip)
+    or (not has_number(correction, slip_numbers) and most_names(correction, slip) > 0)
+}
+
+fn has_its_number(correction: Candidate, slip: Slip) -> Bool {
   correction.clues.shares_reference(slip.deposit.clues)
     or correction.clues.mentions.any(number => slip.numbers().has(number))
-    or (not has_number(correction, slip_numbers) and most_names(correction, slip) > 0)
 }
 
 // A number in a description may be a year or an amount, so it only counts if it's a slip's.

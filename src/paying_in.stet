@@ -5,7 +5,6 @@ import ./miscopy { Mistake }
 import ./money { Money }
 import ./pairs
 import ./pool { Candidate, by_number }
-import ./takings
 import ./totals { Totals }
 
 // `entries` are oldest first.
@@ -114,7 +113,7 @@ fn is_later_correction(entry: Candidate, deposit: Candidate) -> Bool {
 // But they mustn't hide the one mistake that would explain the slip without them.
 fn Slip.with_corrections(self, corrections: [Candidate]) -> Slip {
   is_settled = @verdict is :adds_up | :repeated(_, _)
-    or takings.latest_run(corrections, @shortfall()) is not none
+    or totals.first_making(corrections, @shortfall()) is not none
   if is_settled or corrections.is_empty() { return self }
   corrected = Slip(@deposit, (@entries + corrections).sorted_by(entry => entry.id))
   if @verdict is :miscopied(_) and corrected.verdict is :unexplained { self } else { corrected }

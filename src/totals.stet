@@ -1,6 +1,7 @@
 // Finds which of some correcting entries come to a total, where others may lie between them.
 import ./money { Money }
 import ./pool { Candidate }
+import ./takings
 
 // Each entry may double the totals. Past this many, it's only added to all those before it.
 const max_totals = 1024
@@ -35,4 +36,13 @@ pub fn Totals.making(self, total: Money) -> List<Candidate>? {
   }
 
   found.reversed()
+}
+
+// The first unbroken run of entries that comes to a total, or failing that, any of them that do.
+pub fn first_making(entries: [Candidate], total: Money) -> List<Candidate>? {
+  for end in 1..=entries.size {
+    if takings.latest_run(entries[..end], total) is some(run) { return copy run }
+  }
+
+  Totals(entries).making(total)
 }
