@@ -544,3 +544,31 @@ test "a cheque clears with two corrections, and a fee's replacement with its tra
       """)
   })
 }
+
+test "a fee that's reversed and entered again, with no number, clears its slip" with scenarios {
+  cashbook = [
+    "01-05,502,Hut fee Abel,12",
+    "01-06,502,Hut fee Chen,42",
+    "01-07,502,Hut fee Diaz,48",
+    "02-10,,Reversal Chen,-42",
+    "02-10,,Hut fee Chen,24",
+  ]
+
+  with_records(cashbook, ["01-09,502,COUNTER CREDIT,84"], () => {
+    expect run_command("book bank").stdout.ends_with("""
+      Cleared this month
+        - put right by a correcting entry
+           cashbook  2026-01-05      +12.00  Hut fee Abel [502] (book:3)
+           cashbook  2026-01-06      +42.00  Hut fee Chen [502] (book:4)
+           cashbook  2026-01-07      +48.00  Hut fee Diaz [502] (book:5)
+           bank      2026-01-09      +84.00  COUNTER CREDIT [502] (bank:3)
+           cashbook  2026-02-10      -42.00  Reversal Chen (book:6)
+           cashbook  2026-02-10      +24.00  Hut fee Chen (book:7)
+
+      All suggested corrections
+      =========================
+      None.
+
+      """)
+  })
+}
