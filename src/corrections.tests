@@ -370,3 +370,46 @@ test "corrections clear a slip that's only numbered in the cashbook, though cash
   found = matches(fees + wrong + corrections, bank)
   expect found.size == size and found.any(each => each.contains("Evans, Chen"))
 }
+
+// The amounts are uneven, so that no other fees add up alike.
+test "however wrong fees are reversed and entered again, nothing stays listed" {
+  var rng = random.new(each(0..500)), cashbook = List<Text>(), bank = List<Text>()
+  is_numbered = each(false, true)
+  for month in 1..=2 {
+    var total = 0
+    slip = if is_numbered { "50{month}" } else { "" }
+    wrong = rng.below(3)
+    for at in 0..3 {
+      member = ["Abel", "Chen", "Diaz", "Evans", "Fox", "Gray"][3 * (month - 1) + at]
+      amount = rng.between(1000, 900_000)
+      total += amount
+      is_wrong = at == wrong or (is_numbered and rng.chance(0.3))
+      written = if is_wrong { amount + rng.between(1, 99_999) } else { amount }
+      cashbook.push("0{month}-1{at},{slip},Hut fee {member},{written}")
+      if not is_wrong { continue }
+
+      day = ["0{month}-15", "0{month}-25", "03-10"][rng.below(3)]
+      var mended: List<Text> = [
+        "{day},{if rng.chance(0.3) { slip[..] } else { "" }},Reversal {member},{-written}",
+        "{day},,Hut fee {member},{amount}",
+      ]
+
+      // The member may pay for something else on that day.
+      if rng.chance(0.3) {
+        other = rng.between(1000, 900_000)
+        mended.push("{day},,Subs {member},{other}")
+        bank.push("{day},,FPI {member},{other}")
+      }
+
+      rng.shuffle(edit mended)
+      cashbook.extend(mended)
+    }
+
+    bank.push("0{month}-20,{slip},DEPOSIT,{total}")
+  }
+
+  (entries, lines) = (cashbook.sorted_by(entry => entry[..5]), bank.sorted())
+  all_items = samples.items_of(entries.map(entry => entry[..]), lines.map(line => line[..]))
+  pool = matching.run(all_items)
+  expect not pool.all.any(item => pool.is_outstanding(item))
+}
