@@ -106,6 +106,10 @@
   picking them out from among others is only sure for ten in all.
 - If a slip and a cheque have the same number, a correction that would put either right is the
   slip's.
+- If a fee in a deposit with no number is reversed and entered again, the reversal clears the old
+  fee, and the new one clears the deposit, marked "check". It doesn't clear a deposit that's more
+  than three days older than the fee that it replaces. Only one fee in such a deposit can be
+  replaced afterward: correct any others by their differences.
 - A payment is only written back by its number alone if no other outstanding receipt or deposit has
   that number.
 - Several bank charges may be entered as one.

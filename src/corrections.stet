@@ -4,6 +4,7 @@
 import ./batches
 import ./in_parts
 import ./miscopy
+import ./money { Money }
 import ./pairs
 import ./paying_in { Slip }
 import ./pool { Candidate, Pool, by_number, dated, total_effect }
@@ -35,12 +36,10 @@ fn Remedy.last_id(self) -> Int {
 // Whether a correction only fits by its amount. One may also be among a deposit's receipts.
 fn Remedy.is_guess(self) -> Bool {
   members = @members()
-  banked = @targets.filter(each => is_cashbook_entry(each) and each.clues.is_correction)
+  banked = @targets.filter(each => each.is_worded_correction())
   @corrections.any(each => not @targets.any(target => are_linked(each, target)))
     or banked.any(each => not members.any(other => other.id != each.id and are_linked(each, other)))
 }
-
-fn is_cashbook_entry(item: Candidate) -> Bool { item.side == :cashbook and item.kind == :entry }
 
 fn settle(edit pool: Pool, remedy: Remedy) {
   pool.settle(if remedy.is_guess() { :loose_correction } else { :correction }, remedy.members())
@@ -99,13 +98,30 @@ pub fn completed_slips(edit pool: Pool, waiting: [Candidate]) {
       so_far = about.filter(each => each.id <= correction.id)
       difference = total_effect(rest)
       used = totals.first_making(about.filter(each => has_its_number(each, slip)), difference)
-        else copy (takings.latest_run(so_far, difference) else continue)
+        else takings.latest_run(so_far, difference).map(run => copy run)
+        else with_some_replacements(so_far, difference)
+        else continue
       remedy = Remedy { targets: rest, corrections: used }
       if remedy.last_id() > correction.id { continue }
       settle(edit pool, remedy)
       if not pool.is_outstanding(correction) { break }
     }
   }
+}
+
+// The latest corrections in a row, with just some of the receipts that are tried as replacements,
+// since the others may be ordinary ones.
+fn with_some_replacements(so_far: [Candidate], difference: Money) -> List<Candidate>? {
+  sums = totals.Totals(so_far.filter(each => each.is_replacement))
+  worded = so_far.filter(each => not each.is_replacement)
+  for count in 0..=worded.size {
+    latest = worded.last_items(count)
+    if sums.making(difference - latest.sum(each => each.amount)) is some(receipts) {
+      return latest + receipts
+    }
+  }
+
+  none
 }
 
 // A slip's deposit takes no entry that has another number, whatever names it has.
@@ -346,7 +362,7 @@ fn corrected_batch(
 // The payments that could be a deposit's fees, entered with the wrong sign.
 fn recent_payments(pool: Pool, line: Candidate) -> List<Candidate> {
   dated(pool.all, line.day - pairs.near_days, line.day).filter(each => {
-    is_cashbook_entry(each) and each.amount < 0 and pool.is_open(each)
+    each.is_cashbook_entry() and each.amount < 0 and pool.is_open(each)
   })
 }
 

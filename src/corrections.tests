@@ -413,3 +413,37 @@ test "however wrong fees are reversed and entered again, nothing stays listed" {
   pool = matching.run(all_items)
   expect not pool.all.any(item => pool.is_outstanding(item))
 }
+
+const wrong_fee: [Str] = ["01-05,,Abel,12", "01-06,,Chen,42", "01-07,,Diaz,48"]
+
+test "a receipt only replaces a fee on the day of a correction that shares a name with it" {
+  (again, clears) = each(("02-10,,Chen", true), ("02-11,,Chen", false), ("02-10,,Diaz", false))
+  line = "{again},24"
+  cashbook = wrong_fee + ["02-10,,Reversal Chen,-42", line[..]]
+  found = matches(cashbook, ["01-09,,DEPOSIT,84"])
+  expect found.any(each => each.contains("DEPOSIT")) == clears
+}
+
+test "a receipt is tried as a replacement before it takes a bank line of its own" {
+  cashbook = wrong_fee + ["02-10,,Reversal Chen,-42", "02-10,,Fee Chen,24"]
+  expect matches(cashbook, ["01-09,,DEPOSIT,84", "02-10,,FPI CHEN,24"])
+    == ["correction: Chen, Reversal Chen", "loose_correction: Abel, Diaz, DEPOSIT, Fee Chen"]
+}
+
+test "a replacement doesn't make up a deposit from before the fee that it replaces" {
+  later: [Str] = ["02-02,,Ito,42", "02-03,,Reversal Ito,-42", "02-03,,Fee Ito,24"]
+  expect matches(wrong_fee + later, ["01-09,,DEPOSIT,126", "02-09,,FPI ITO,24"])
+    == ["name: Fee Ito, FPI ITO", "correction: Ito, Reversal Ito"]
+}
+
+test "a receipt that replaces nothing is banked with the others" {
+  later: [Str] = ["01-07,,Rope,-80", "01-07,,Cancel rope Diaz,80"]
+  expect matches(wrong_fee + later, ["01-29,,DEPOSIT,102"])
+    == ["batch: Abel, Chen, Diaz, DEPOSIT", "correction: Rope, Cancel rope Diaz"]
+}
+
+test "a receipt that replaces nothing doesn't make a guess of its deposit's correction" {
+  later: [Str] = ["01-07,,Rope,-80", "01-07,,Cancel rope Diaz,80", "02-01,,Correct Chen,-18"]
+  expect matches(wrong_fee + later, ["01-29,,DEPOSIT,84"])
+    .has("correction: Abel, Chen, Diaz, DEPOSIT, Correct Chen")
+}

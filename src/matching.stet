@@ -6,10 +6,25 @@ import ./in_parts
 import ./items { Item }
 import ./pairs { near_days }
 import ./pool { Pool, total_effect }
+import ./replacements
 import ./rows { Side }
 
 pub fn run(all_items: [Item]) -> Pool {
-  var pool = Pool.new(all_items)
+  unmatched = Pool.new(all_items)
+
+  // A receipt that turns out to replace no fee is an ordinary one from the start.
+  var tried = replacements.suspects(unmatched)
+  loop {
+    var pool = copy unmatched
+    pool.mark_replacements(tried)
+    match_all(edit pool, all_items)
+    confirmed = replacements.confirmed(pool, tried)
+    if confirmed.size == tried.size { return pool }
+    tried = confirmed
+  }
+}
+
+fn match_all(edit pool: Pool, all_items: [Item]) {
   match_openings(edit pool, all_items)
   corrections.undone_slips(edit pool)
 
@@ -48,7 +63,6 @@ pub fn run(all_items: [Item]) -> Pool {
 
   // A receipt that kept a payment from being written back may have cleared since.
   corrections.written_back(edit pool)
-  pool
 }
 
 // If one record begins earlier, its balance may only reach the other's opening after some lines.

@@ -14,7 +14,8 @@ pub data Candidate {
   day: Int,
   amount: Money,
   clues: Frozen<Clues>,
-  may_repeat: Bool = true,  // false if it's known to be no earlier receipt's twin
+  may_repeat: Bool = true,       // false if it's known to be no earlier receipt's twin
+  is_replacement: Bool = false,  // it's taken for a correction, though its words don't say so
 }
 
 // Why some items were taken to belong together.
@@ -73,6 +74,14 @@ pub fn Pool.new(all_items: [Item]) -> Pool {
   }
 
   Pool { all, slips, states }
+}
+
+// Takes receipts as if they said "Correct".
+pub fn Pool.mark_replacements(edit self, receipts: [Candidate]) {
+  for receipt in receipts {
+    @all[receipt.id].is_replacement = true
+    @all[receipt.id].clues.edit_value(said => { said.is_correction = true })
+  }
 }
 
 pub fn Pool.is_open(self, candidate: Candidate) -> Bool {
@@ -156,6 +165,13 @@ pub fn Pool.reopen(edit self, is_chosen: fn(Basis, Candidate) -> Bool) {
 
   // An item that's also in a match which is kept mustn't be left open.
   for found in take kept { @add(found) }
+}
+
+pub fn Candidate.is_cashbook_entry(self) -> Bool { @side == :cashbook and @kind == :entry }
+
+// Whether it's an entry in the cashbook whose own words call it a correction.
+pub fn Candidate.is_worded_correction(self) -> Bool {
+  @is_cashbook_entry() and @clues.is_correction and not @is_replacement
 }
 
 pub fn Candidate.effect(self) -> Money {

@@ -1,0 +1,39 @@
+// A fee may be reversed and entered again, with no word to say that the new entry is a correction.
+// So such a receipt is first tried as one, and stays one if a deposit then adds up.
+import ./batches { is_deposit }
+import ./pool { Candidate, Match, Pool, dated }
+import ./takings { lag_days }
+
+// The receipts that share a day and a name with a correction.
+pub fn suspects(pool: Pool) -> List<Candidate> {
+  corrections = pool.all.filter(each => each.is_worded_correction())
+  pool.entries(:cashbook).filter(entry => {
+    entry.amount > 0 and not entry.clues.is_correction and not beside(entry, corrections).is_empty()
+  })
+}
+
+// The receipts that made a deposit add up, in a pool where they were tried as corrections.
+pub fn confirmed(matched: Pool, tried: [Candidate]) -> List<Candidate> {
+  corrections = matched.all.filter(each => each.is_worded_correction())
+  var match_of = Map<Int, Match>()
+  for found in matched.matches.filter(found => found.basis is :correction | :loose_correction) {
+    for id in found.ids { match_of[id] = found }
+  }
+
+  tried.filter(receipt => {
+    found = match_of.get(receipt.id) else return false
+    deposit = found.ids.map(id => matched.all[id]).first_where(is_deposit) else return false
+
+    // If it only fits by its amount, the fee that it replaces has to be old enough for the deposit.
+    found.basis == :correction or beside(receipt, corrections).any(correction => {
+      match_of.get(correction.id) is some(reversal)
+        and reversal.ids.any(id => matched.all[id].day <= deposit.day + lag_days)
+    })
+  })
+}
+
+// The corrections that have a receipt's day, and a name from it.
+fn beside(receipt: Candidate, corrections: [Candidate]) -> List<Candidate> {
+  dated(corrections, receipt.day, receipt.day)
+    .filter(each => each.clues.shared_names(receipt.clues) > 0)
+}
