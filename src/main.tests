@@ -572,3 +572,13 @@ test "a fee that's reversed and entered again, with no number, clears its slip" 
       """)
   })
 }
+
+test "a cheque that's in two downloads isn't counted twice" with scenarios {
+  with_records(["01-25,102,Paint,-50", "02-05,103,Gas,-20"], ["01-31,,CHQ 102,-50"], () => {
+    write_file("february", "Date,Details,Amount\n2026-01-31,CHQ 102,-50\n2026-02-09,CHQ 103,-20\n")
+    expect run_command("book bank february") == CommandResult {
+      exit_code: 2,
+      stderr: "reconcile: february:2: this overlaps bank, which runs to 2026-01-31\n",
+    }
+  })
+}
