@@ -85,3 +85,30 @@ test "a record with no balance is refused" {
   expect refusal([each(file("jan", ["01-02,1,"]), file("jan", []))])
     .starts_with("jan: no balance is given")
 }
+
+// Three downloads all have some of 31 January's lines. The last may repeat one from the others.
+test "statements that meet on a day are never accepted with a line counted twice" {
+  var rng = random.new(each(0..500)), statements = List<File>()
+  amounts = [1, 2, 4, 8, 16]
+  is_repeated = rng.chance(0.5)
+  var downloads: List<List<Int>> = [[0, 1], [2], [3, 4]]
+  if is_repeated { downloads[2].insert(rng.below(2), rng.between(1, 2)) }
+  with_balances = rng.below(3)
+  for part, positions in downloads {
+    has_balances = part == with_balances or rng.chance(0.3)
+    lines = positions.map(at => {
+      balance = if has_balances and at == positions.last() {
+        "{amounts[..at + 1].sum()}"
+      } else {
+        ""
+      }
+
+      "{["01-05", "01-31", "01-31", "01-31", "02-09"][at]},{amounts[at]},{balance}"
+    })
+
+    statements.push(file("part {part}", lines.map(line => line[..])))
+  }
+
+  rng.shuffle(edit statements)
+  expect (refusal(statements) == "accepted") == not is_repeated
+}
