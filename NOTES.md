@@ -12,8 +12,6 @@
   of nothing, and so shows up as a slip in the running balance. Beside "Opening balance" it also
   beats the figure under In. The alternative is to take 0.00 there for an empty cell, which would
   miss a balance that really is nothing.
-- **Should statements that meet on one day need a balance there?** With none, a line that's in both
-  counts twice. Two statements that each cover only the same day have to be given in order.
 
 ## Rules that must always hold
 1. Each month's two balances differ by exactly the listed items, to the cent.
@@ -43,7 +41,8 @@
 - A record's first written balance is taken as right. A later slip is listed once, where it was
   made.
 - A file whose dates only run backward is read from the bottom up. One that has a single date is
-  read from the top, unless it adds up better from the bottom. Statements may not overlap.
+  read from the top, unless it adds up better from the bottom.
+- Two statements that each cover only the same day have to be given in order.
 - A statement whose running balance doesn't add up is refused, with the place and the amount. A slip
   in the cashbook's running balance is listed as an item instead.
 - Opening balances that differ are both listed, month after month, and no entry is suggested.

@@ -1,6 +1,7 @@
 // Puts the cashbook, or all of the bank's statements, together as one record with checked balances.
+import time { Date }
 import ./balances { Running }
-import ./money
+import ./money { Money }
 import ./rows { BadRecord, Row, bad_line }
 
 pub data File { name: Text, rows: List<Row> }
@@ -107,17 +108,29 @@ fn joined(statements: [File]) -> List<Row> {
   spec unsorted = parts
   parts.sort_by(part => (part[0].date, part[part.size - 1].date))
   for at in 1..parts.size {
-    last = parts[at - 1][parts[at - 1].size - 1]
-    first = parts[at][0]
-    if first.date < last.date or first.place.file == last.place.file {
-      fail bad_line(first.place, "this overlaps {last.place.file}, which runs to {last.date}")
-    }
+    earlier = parts[..at].last_where(part => overlap(part, parts[at])) else continue
+    last = earlier[earlier.size - 1]
+    fail bad_line(parts[at][0].place, "this overlaps {last.place.file}, which runs to {last.date}")
   }
 
   proof same_rows_in_each(each_in_order, statements)
   proof filter_flat_map(each_in_order, part => not part.is_empty(), part => part)
   proof same_rows_in_any_order(parts, unsorted)
   parts.flat_map(part => part)
+}
+
+// Statements may meet on one day. If a line may be in both, it takes a balance in each to tell.
+fn overlap(earlier: [Row], later: [Row]) -> Bool {
+  (last, first) = (earlier[earlier.size - 1], later[0])
+  if first.date < last.date or first.place.file == last.place.file { return true }
+  if last.date < first.date or (has_balance(earlier) and has_balance(later)) { return false }
+  amounts_on(earlier, last.date).has_any(amounts_on(later, last.date))
+}
+
+fn has_balance(statement: [Row]) -> Bool { statement.any(row => row.balance is not none) }
+
+fn amounts_on(statement: [Row], date: Date) -> Set<Money> {
+  Set.of(statement.filter(row => row.date == date and row.amount != 0).map(row => row.amount))
 }
 
 // Many banks list the newest day first, with each day's lines in either order.

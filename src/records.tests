@@ -112,3 +112,11 @@ test "statements that meet on a day are never accepted with a line counted twice
   rng.shuffle(edit statements)
   expect (refusal(statements) == "accepted") == not is_repeated
 }
+
+test "equal lines on the day when statements meet are two payments, if each has a balance" {
+  january = file("jan", ["01-01,,100", "01-31,-50,"])
+  expect refusal([january, file("feb", ["01-31,-50,", "02-28,,0"])]) == "accepted"
+  expect refusal([january, file("feb", [each("01-31,50,", "02-01,-50,")])]) == "accepted"
+  expect refusal([file("jan", ["01-01,,100", "01-31,,100"]), file("feb", ["01-31,0,"])])
+    == "accepted"
+}
