@@ -582,3 +582,23 @@ test "a cheque that's in two downloads isn't counted twice" with scenarios {
     }
   })
 }
+
+test "a statement whose newest day comes first closes at its closing balance" with scenarios {
+  with_records(["01-05,101,Rope,-186", "01-25,102,Paint,-50", "01-26,103,Gas,-20"], [], () => {
+    write_file(
+      "bank",
+      """
+        Date,Details,Amount,Balance
+        2026-01-31,CHQ 102,-50.00,
+        2026-01-31,CHQ 103,-20.00,
+        2026-01-31,Closing balance,,744.00
+        2026-01-09,CHQ 101,-186.00,
+        """,
+    )
+
+    expect run_command("book bank").stdout.contains("""
+      Cashbook balance at 2026-01-31  744.00
+      Bank balance at 2026-01-31      744.00
+      """)
+  })
+}
