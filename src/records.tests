@@ -120,3 +120,25 @@ test "equal lines on the day when statements meet are two payments, if each has 
   expect refusal([file("jan", ["01-01,,100", "01-31,,100"]), file("feb", ["01-31,0,"])])
     == "accepted"
 }
+
+test "however a record with just an opening or a closing row is listed, it opens as it really did" {
+  var rng = random.new(each(0..200)), days = List<List<Text>>(), balance = 1000
+  for day in 1..=rng.between(1, 3) {
+    amounts = List.filled_by(rng.between(1, 3), _ => rng.between(-900, 900))
+    balance += amounts.sum()
+    days.push(amounts.map(amount => "2026-1-{day},Line,{amount},"))
+  }
+
+  if each(false, true) {
+    days[0].insert(0, "2026-1-1,{each("Opening balance", "Balance b/f")},,1000")
+  } else {
+    closing = "2026-1-{days.size},{each("Closing balance", "Carried forward")},,{balance}"
+    days[days.size - 1].push(closing)
+  }
+
+  forward = days.flat_map(lines => lines)
+  listed = each(forward, forward.reversed(), days.reversed().flat_map(lines => lines))
+  text = "date,details,amount,balance\n{listed.join("\n")}"
+  written = File { name: "file", rows: rows.read("file", text, :bank, none) }
+  expect bank([written]).running.opening == 1000 and cashbook(written).running.opening == 1000
+}
