@@ -40,8 +40,9 @@
   late entry, a month's cashbook balance may not be one that's written down.
 - A record's first written balance is taken as right. A later slip is listed once, where it was
   made.
-- A file whose dates only run backward is read from the bottom up. One that has a single date is
-  read from the top, unless it adds up better from the bottom.
+- A file whose dates only run backward is read from the bottom up, and one that has a single date
+  from the top. Each day's lines are read the other way if they then add up better. If both ways add
+  up, it's the one that has an opening row first in its day, or a closing row last.
 - Two statements that each cover only the same day have to be given in order.
 - A statement whose running balance doesn't add up is refused, with the place and the amount. A slip
   in the cashbook's running balance is listed as an item instead.

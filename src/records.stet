@@ -148,7 +148,22 @@ fn oldest_first(written: [Row]) -> List<Row> {
 
   by_date = written.sorted_by(row => row.date)
   readings = if by_date == written { [by_date, backwards] } else { [backwards, by_date] }
-  if slip_count(readings[1]) < slip_count(readings[0]) { readings[1] } else { readings[0] }
+  if is_likelier(readings[1], readings[0]) { readings[1] } else { readings[0] }
+}
+
+fn is_likelier(reading: [Row], usual: [Row]) -> Bool {
+  (slips, usual_slips) = (slip_count(reading), slip_count(usual))
+  slips < usual_slips or (slips == 0 and misplaced_count(reading) < misplaced_count(usual))
+}
+
+// How many opening rows come after an entry of their day, and closing rows before one.
+fn misplaced_count(record: [Row]) -> Int {
+  record.chunks_by(row => row.date).sum(day => {
+    first = day.find_where(row => row.amount != 0) else return 0
+    last = day.find_last_where(row => row.amount != 0) else first
+    day[first..].count(row => rows.balance_row(row.description) == :opening)
+      + day[..last].count(row => rows.balance_row(row.description) == :closing)
+  })
 }
 
 fn slip_count(record: [Row]) -> Int {

@@ -43,10 +43,10 @@ table Column  | headings: Str {
   balance     | "balance,running balance"
 }
 
-type BalanceRow = opening | closing
+pub type BalanceRow = opening | closing
 
 // A row with one of these descriptions states a balance, whichever column its figure is in.
-fn balance_row(description: Str) -> BalanceRow? {
+pub fn balance_row(description: Str) -> BalanceRow? {
   claim (result is not none) == only_states_balance(description)
   claim (result == :closing) == is_closing(description)
 
