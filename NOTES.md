@@ -100,8 +100,9 @@
   one deposit between them if each has a name or a reference from it. A fee with the wrong sign has
   to be from the 31 days before the deposit.
 - Corrections with a cheque's number come before any pairing of it by name or date. It may be
-  entered in several lines. Fees that share a number are treated alike, if their deposit has no
-  number and is within 14 days.
+  entered in several lines.
+- Fees and corrections that share a number which no deposit has are first matched like any others.
+  If they're left over, they clear with a deposit of their total within 14 days of the last fee.
 - A cheque or a transfer may also be canceled in parts. Its corrections needn't be in a row, but
   picking them out from among others is only sure for ten in all.
 - If a slip and a cheque have the same number, a correction that would put either right is the

@@ -41,7 +41,7 @@ fn Remedy.is_guess(self) -> Bool {
     or banked.any(each => not members.any(other => other.id != each.id and are_linked(each, other)))
 }
 
-fn settle(edit pool: Pool, remedy: Remedy) {
+pub fn settle(edit pool: Pool, remedy: Remedy) {
   pool.settle(if remedy.is_guess() { :loose_correction } else { :correction }, remedy.members())
 }
 

@@ -22,23 +22,36 @@ pub fn hold_by_number(edit pool: Pool, waiting: [Candidate]) -> List<Remedy> {
     taken_back.extend(reversal.targets)
   }
 
-  by_one = hold(edit pool, :reference, count => count == 1)
-  by_several = hold(edit pool, :reference, _ => true)
+  by_one = hold(edit pool, :reference, each => has_number(each) and each.corrections.size == 1)
+  by_several = hold(edit pool, :reference, has_number)
+  pool.put_back(taken_back)
   pool.set_aside(numbered)
-  batches.by_reference(edit pool)
-  pool.put_back(taken_back.filter(entry => not entry.clues.is_correction))
   by_one + by_several
+}
+
+// Whether the bank's line has the entry's number.
+fn has_number(remedy: Remedy) -> Bool {
+  remedy.targets is [entry, .., line] and entry.clues.shares_reference(line.clues)
+}
+
+// Matches the fees and corrections that share a number which their deposit lacks. The deposit is
+// only known by its date, so this is for what's left over.
+pub fn unnumbered_deposits(edit pool: Pool) {
+  batches.by_reference(edit pool)
+  for remedy in hold(edit pool, :reference, each => each.targets.size > 2) {
+    corrections.settle(edit pool, remedy)
+  }
 }
 
 // The cheques and transfers that several corrections would put right, by a reference or a name.
 pub fn find(edit pool: Pool) -> List<Remedy> {
-  found = hold(edit pool, :reference_or_name, count => count > 1)
+  found = hold(edit pool, :reference_or_name, each => each.corrections.size > 1)
   pool.put_back(found.flat_map(remedy => remedy.members()))
   found
 }
 
-// `is_wanted` is given the number of corrections. What's found is set aside.
-fn hold(edit pool: Pool, evidence: Evidence, is_wanted: fn(Int) -> Bool) -> List<Remedy> {
+// What's found is set aside.
+fn hold(edit pool: Pool, evidence: Evidence, is_wanted: fn(Remedy) -> Bool) -> List<Remedy> {
   entries = pool.entries(:cashbook)
   all_corrections = entries.filter(entry => entry.clues.is_correction)
   if all_corrections.is_empty() { return [] }
@@ -60,7 +73,7 @@ fn hold(edit pool: Pool, evidence: Evidence, is_wanted: fn(Int) -> Bool) -> List
     sums = Totals(about)
     remedies =
       with_lines(pool, written, sums, by_cents, evidence) + canceled(pool, written, sums, evidence)
-    remedy = remedies.first_where(each => is_wanted(each.corrections.size)) else continue
+    remedy = remedies.first_where(is_wanted) else continue
     pool.set_aside(remedy.members())
     found.push(remedy)
   }
@@ -120,32 +133,28 @@ fn with_lines(
   for total in about.all() {
     lines = by_cents.get((amount + total).units) else continue
     used = about.making(total) else panic("it's one of the totals")
-    line = lines
-        .filter(line => {
-          is_same = if written.size > 1 {
-            Evidence.reference.links(last, line) or batches.is_next_deposit(last, line)
-          } else {
-            corrections.could_be_for(last, line, used)
-              and (evidence != :reference or evidence.links(last, line))
-          }
+    fitting = lines.filter(line => {
+      pool.is_open(line)
+        and could_be_for(written, line, used)
+        and used.all(each => is_about(each, written, line, evidence))
+    })
 
-          is_same
-            and pool.is_open(line)
-            and used.all(each => is_about(each, written, line, evidence))
-        })
-        .min_by(line => corrections.unlikeness(last, line))
-      else continue
-
+    line = fitting.min_by(line => corrections.unlikeness(last, line)) else continue
     found.push(Remedy { targets: written + [line], corrections: used })
   }
 
   found.sorted_by(remedy => corrections.unlikeness(last, remedy.targets[written.size]))
 }
 
-// An entry that's taken back in parts. That's left until it has had its chance of a bank line.
+fn could_be_for(written: [Candidate], line: Candidate, used: [Candidate]) -> Bool {
+  last = written[written.size - 1]
+  if written.size == 1 { return corrections.could_be_for(last, line, used) }
+  last.clues.shares_reference(line.clues) or batches.is_next_deposit(last, line)
+}
+
+// An entry that's taken back in parts.
 fn canceled(pool: Pool, written: [Candidate], about: Totals, evidence: Evidence) -> List<Remedy> {
   [entry] = written else return []
-  if evidence == :reference { return [] }
   used = about.making(-entry.amount) else return []
   others = pool.all.filter(each => each.side == :cashbook and not each.clues.is_correction)
   are_its_own = used.all(each => {

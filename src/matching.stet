@@ -60,6 +60,7 @@ fn match_all(edit pool: Pool, all_items: [Item]) {
   batches.charges(edit pool)
   batches.deposits(edit pool, [:run], is_credit)
   pairs.by_amount(edit pool)
+  in_parts.unnumbered_deposits(edit pool)
 
   // A receipt that kept a payment from being written back may have cleared since.
   corrections.written_back(edit pool)
