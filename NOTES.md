@@ -103,8 +103,8 @@
   entered in several lines.
 - Fees and corrections that share a number which no deposit has are first matched like any others.
   If they're left over, they clear with a deposit of their total within 14 days of the last fee.
-- A cheque or a transfer may also be canceled in parts. Its corrections needn't be in a row, but
-  picking them out from among others is only sure for ten in all.
+- A payment may be canceled in parts. A cheque's or a transfer's corrections needn't be in a row,
+  but picking them out from among others is only sure for ten in all.
 - If a slip and a cheque have the same number, a correction that would put either right is the
   slip's.
 - If a fee in a deposit with no number is reversed and entered again, the reversal clears the old

@@ -353,10 +353,14 @@ test "a cheque may be canceled in parts" {
   expect matches(cashbook, []) == ["correction: Rope, Cancel rope, Cancel"]
 }
 
-test "two members' cancellations don't clear a third member's entry between them" {
-  paid: [Str] = ["01-05,,Dinner Adams,15", "01-05,,Dinner Brook,15"]
-  canceled: [Str] = ["02-01,,Cancel dinner Adams,-15", "02-02,,Cancel dinner Brook,-15"]
-  expect matches(paid + ["01-09,,Dinner Clark,30"] + canceled, paid).size == 2
+test "two shops' cancellations don't clear a third's payment between them" {
+  paid: [Str] = ["01-05,,Rope Alpine,-15", "01-05,,Rope Basecamp,-15"]
+  canceled: [Str] = ["02-01,,Cancel rope Alpine,15", "02-02,,Cancel rope Basecamp,15"]
+  expect matches(paid + ["01-09,,Rope Cairn,-30"] + canceled, paid).size == 2
+}
+
+test "a fee isn't canceled by two of its member's corrections that happen to come to it" {
+  expect matches(["01-05,,Chen,12", "02-01,,Correct Chen,-18", "02-09,,Correct Chen,6"], []) == []
 }
 
 test "corrections clear a slip that's only numbered in the cashbook, though cash was held over" {

@@ -152,9 +152,11 @@ fn could_be_for(written: [Candidate], line: Candidate, used: [Candidate]) -> Boo
   last.clues.shares_reference(line.clues) or batches.is_next_deposit(last, line)
 }
 
-// An entry that's taken back in parts.
+// A payment that's taken back in parts. A member's round fee too often fits two corrections by
+// chance.
 fn canceled(pool: Pool, written: [Candidate], about: Totals, evidence: Evidence) -> List<Remedy> {
   [entry] = written else return []
+  if entry.amount > 0 { return [] }
   used = about.making(-entry.amount) else return []
   others = pool.all.filter(each => each.side == :cashbook and not each.clues.is_correction)
   are_its_own = used.all(each => {
