@@ -111,6 +111,8 @@
   fee, and the new one clears the deposit, marked "check". It doesn't clear a deposit that's more
   than three days older than the fee that it replaces. Only one fee in such a deposit can be
   replaced afterward: correct any others by their differences.
+- A receipt that's entered before its deposit is only a replacement if its correction clears with
+  that deposit too. Otherwise it's banked like any other.
 - A payment is only written back by its number alone if no other outstanding receipt or deposit has
   that number.
 - Several bank charges may be entered as one.

@@ -444,6 +444,8 @@ test "a receipt that replaces nothing is banked with the others" {
   later: [Str] = ["01-07,,Rope,-80", "01-07,,Cancel rope Diaz,80"]
   expect matches(wrong_fee + later, ["01-29,,DEPOSIT,102"])
     == ["batch: Abel, Chen, Diaz, DEPOSIT", "correction: Rope, Cancel rope Diaz"]
+  expect matches(["01-04,,Diaz,5"] + wrong_fee + later, ["01-29,,DEPOSIT,107"])
+    == ["batch: Diaz, Abel, Chen, Diaz, DEPOSIT", "correction: Rope, Cancel rope Diaz"]
 }
 
 test "a receipt that replaces nothing doesn't make a guess of its deposit's correction" {

@@ -24,11 +24,16 @@ pub fn confirmed(matched: Pool, tried: [Candidate]) -> List<Candidate> {
     found = match_of.get(receipt.id) else return false
     deposit = found.ids.map(id => matched.all[id]).first_where(is_deposit) else return false
 
-    // If it only fits by its amount, the fee that it replaces has to be old enough for the deposit.
-    found.basis == :correction or beside(receipt, corrections).any(correction => {
-      match_of.get(correction.id) is some(reversal)
-        and reversal.ids.any(id => matched.all[id].day <= deposit.day + lag_days)
-    })
+    reversals = beside(receipt, corrections).filter_map(each => match_of.get(each.id))
+    if receipt.day <= deposit.day {
+      // It's banked like any other, unless the deposit needs its correction too.
+      reversals.has(found)
+    } else {
+      // If it only fits by its amount, the fee that it replaces can't be newer than the deposit.
+      found.basis == :correction or reversals.any(reversal => {
+        reversal.ids.any(id => matched.all[id].day <= deposit.day + lag_days)
+      })
+    }
   })
 }
 
