@@ -45,9 +45,8 @@ pub fn settle(edit pool: Pool, remedy: Remedy) {
   pool.settle(if remedy.is_guess() { :loose_correction } else { :correction }, remedy.members())
 }
 
-// Tries each correction in turn. The `held` remedies are certain, and only wait for their turn.
+// Tries each correction in turn. The `held` remedies are set aside, and only wait for their turn.
 pub fn apply(edit pool: Pool, evidence: Evidence, held: [Remedy] = []) {
-  pool.set_aside(held.flat_map(remedy => remedy.members()))
   due = Map.of(held, remedy => (remedy.last_id(), remedy))
   var shared = Map<Int, Remedy>()
   for remedy in in_parts.find(edit pool) {

@@ -258,7 +258,14 @@ test "once corrections with a cheque's number make up its difference, it's never
   var bank: List<Text> = ["01-09,,CHQ 101,-168"]
   written: List<Int> = each([-186], [168], [-150], [-100, -86])
   for amount in written { cashbook.push("01-05,101,Rope,{amount}") }
-  parts = parts_of(-168 - written.sum(), edit rng)
+
+  // The corrections may make up the difference, or reverse the entry and make it again.
+  parts = if each(false, true) {
+    written.map(amount => -amount) + parts_of(-168, edit rng)
+  } else {
+    parts_of(-168 - written.sum(), edit rng)
+  }
+
   for part in parts {
     words = ["101,Correction", "101,Correct rope", ",Adjust cheque 101"][rng.below(3)]
     cashbook.push("0{rng.between(1, 2)}-{rng.between(10, 28)},{words},{part}")

@@ -2,16 +2,23 @@
 // found ahead of their turn, so that no guess takes the first correction before the last is made.
 import ./batches
 import ./corrections { Evidence, Remedy, is_someone_elses, may_correct }
-import ./pairs
 import ./pool { Candidate, Pool }
 import ./totals { Totals }
 
+// What's kept from every guess. `entered_again` has corrections that each make a reversed cheque's
+// entry afresh, with their bank lines. They only have to pair.
+pub data Held { remedies: List<Remedy> = [], entered_again: List<Candidate> = [] }
+
+pub fn Held.members(self) -> List<Candidate> {
+  @remedies.flat_map(remedy => remedy.members()) + @entered_again
+}
+
 // Sets aside each cheque that's put right by the corrections with its number. `waiting` are all the
 // corrections, which are set aside already.
-pub fn hold_by_number(edit pool: Pool, waiting: [Candidate]) -> List<Remedy> {
+pub fn hold_by_number(edit pool: Pool, waiting: [Candidate]) -> Held {
   numbered =
     waiting.filter(each => pool.is_outstanding(each) and not each.clues.numbers().is_empty())
-  if numbered.is_empty() { return [] }
+  if numbered.is_empty() { return Held {} }
 
   // A correction that takes back a whole entry clears with just that, in its turn.
   pool.put_back(numbered)
@@ -22,11 +29,27 @@ pub fn hold_by_number(edit pool: Pool, waiting: [Candidate]) -> List<Remedy> {
     taken_back.extend(reversal.targets)
   }
 
+  entered_again = taken_back.flat_map(entry => hold_new_entry(edit pool, entry, numbered))
   by_one = hold(edit pool, :reference, each => has_number(each) and each.corrections.size == 1)
   by_several = hold(edit pool, :reference, has_number)
   pool.put_back(taken_back)
   pool.set_aside(numbered)
-  by_one + by_several
+  Held { remedies: by_one + by_several, entered_again }
+}
+
+// Sets aside the correction that makes a reversed entry afresh, and its bank line.
+fn hold_new_entry(edit pool: Pool, entry: Candidate, numbered: [Candidate]) -> List<Candidate> {
+  lines = pool.entries(:bank).filter(line => line.clues.shares_reference(entry.clues))
+  for line in lines.filter(line => not batches.is_deposit(line)) {
+    again = numbered.first_where(each => {
+      pool.is_open(each) and each.amount == line.amount and each.clues.shares_reference(line.clues)
+    }) else continue
+
+    pool.set_aside([again, line])
+    return [again, line]
+  }
+
+  []
 }
 
 // Whether the bank's line has the entry's number.

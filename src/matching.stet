@@ -45,7 +45,9 @@ fn match_all(edit pool: Pool, all_items: [Item]) {
   batches.deposits(edit pool, sure_searches, is_deposit)
 
   pool.put_back(waiting)
-  corrections.apply(edit pool, :reference_or_name, held)
+  pool.set_aside(held.members())
+  corrections.apply(edit pool, :reference_or_name, held.remedies)
+  pool.put_back(held.entered_again)
   pairs.reopen_for(edit pool, waiting.filter(entry => pool.is_open(entry)))
   pairs.by_reference(edit pool)
   pairs.by_most_names(edit pool)
