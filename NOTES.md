@@ -1,17 +1,15 @@
 # Notes
 
 ## Open questions
-- **Does a correction to a paying-in slip come before the slip's five steps?** It comes before
-  receipts with no number. But a slip that adds up without an entry that's made twice clears on its
-  own date, and the correction then clears just that entry.
-- **May a correction have a name from a slip, and some other number?** It doesn't clear the slip,
-  since a slip's deposit takes no entry that has another number.
-- **Should a copying mistake really come before a receipt with no number?** It does, as asked. So if
-  a fee of 36.00 is missing its number, and its slip has a 48.00, the report suggests 84.00.
-- **Does the spreadsheet put 0.00 under Balance on ordinary rows too?** There it's read as a balance
-  of nothing, and so shows up as a slip in the running balance. Beside "Opening balance" it also
-  beats the figure under In. The alternative is to take 0.00 there for an empty cell, which would
-  miss a balance that really is nothing.
+- **Does a balance anywhere in a statement count, when two meet on one day?** It does. If each has
+  one, a line that's in both puts the running balance out, and is refused for that. So two real
+  payments of one amount are accepted.
+- **Is "Subs Adams (unpaid last year)" a correction that needs "check"?** Not if it corrects
+  nothing. It then pairs or is banked like any other entry, under that heading.
+- **Should a replacement in a deposit with no number be marked "check"?** It is. The reversal clears
+  the old fee, so the new one shares no name with the rest of the deposit.
+- **Should "J SMITH PAID IN FULL" be a deposit?** It is, as "J SMITH DEPOSIT" is, unless it has a
+  word such as "transfer".
 
 ## Rules that must always hold
 1. Each month's two balances differ by exactly the listed items, to the cent.
@@ -74,6 +72,8 @@
   amount, or else for a miscopy of it.
 - Of several mistakes that would explain a slip, the one that leaves the fewest payments on it comes
   first. Then a misplaced point goes last, and a change to an amount that's often entered first.
+- A correction to a slip comes before receipts with no number. But a slip that adds up without an
+  entry that's made twice clears on its own date, and the correction then clears just that entry.
 - A correction may have a slip's number in its description, and then it clears no other slip.
 - Several corrections may make up a slip's difference between them. Those with its number are tried
   first, and needn't be in a row, but those with only a name have to be. One that has its number and
@@ -108,9 +108,8 @@
 - If a slip and a cheque have the same number, a correction that would put either right is the
   slip's.
 - If a fee in a deposit with no number is reversed and entered again, the reversal clears the old
-  fee, and the new one clears the deposit, marked "check". It doesn't clear a deposit that's more
-  than three days older than the fee that it replaces. Only one fee in such a deposit can be
-  replaced afterward: correct any others by their differences.
+  fee, and the new one clears the deposit, unless that's more than three days older than the old
+  fee. Two such replacements don't clear one deposit, though two corrections by the difference do.
 - A receipt that's entered before its deposit is only a replacement if its correction clears with
   that deposit too. Otherwise it's banked like any other.
 - A payment is only written back by its number alone if no other outstanding receipt or deposit has
