@@ -460,3 +460,17 @@ test "a receipt that replaces nothing doesn't make a guess of its deposit's corr
   expect matches(wrong_fee + later, ["01-29,,DEPOSIT,84"])
     .has("correction: Abel, Chen, Diaz, DEPOSIT, Correct Chen")
 }
+
+test "a cheque with the wrong sign isn't banked while it waits to be reversed and entered again" {
+  again: List<Str> = each(["-60"], ["-50", "-10"])
+  mended = (["-60"] + again).map(amount => "03-30,118,Correction,{amount}")
+  cashbook = ["03-01,,A,24", "03-02,118,Rope,60"] + mended.map(line => line[..])
+  found = matches(cashbook, ["03-09,,CHQ 118,-60", "03-20,,DEPOSIT,84"])
+  expect found.size == 2 and found.has("correction: Rope, Correction")
+}
+
+test "two numbered corrections that reverse each other only clear once" {
+  cashbook = ["01-05,101,Rope,-186", "02-01,101,Reversal,5", "02-01,101,Reversal,-5"]
+  expect matches(cashbook + ["02-02,101,Correction,18"], ["01-09,,CHQ 101,-168"])
+    == ["correction: Reversal, Reversal", "correction: Rope, CHQ 101, Correction"]
+}

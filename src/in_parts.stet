@@ -22,19 +22,31 @@ pub fn hold_by_number(edit pool: Pool, waiting: [Candidate]) -> Held {
 
   // A correction that takes back a whole entry clears with just that, in its turn.
   pool.put_back(numbered)
-  var taken_back = List<Candidate>()
+  var reversals = List<Remedy>()
   for correction in numbered {
     reversal = corrections.reversed(pool, correction, :reference) else continue
+    if not reversal.members().all(member => pool.is_open(member)) { continue }
     pool.set_aside(reversal.members())
-    taken_back.extend(reversal.targets)
+    reversals.push(reversal)
   }
 
-  entered_again = taken_back.flat_map(entry => hold_new_entry(edit pool, entry, numbered))
+  entered_again = reversals.flat_map(each => hold_new_entry(edit pool, each.targets[0], numbered))
   by_one = hold(edit pool, :reference, each => has_number(each) and each.corrections.size == 1)
   by_several = hold(edit pool, :reference, has_number)
-  pool.put_back(taken_back)
+  var held = Held { remedies: by_one + by_several, entered_again }
+
+  // A reversed entry may still have a bank line, unless the one with its number is spoken for.
+  lines = held.members().filter(member => member.side == :bank)
+  for reversal in reversals {
+    if lines.any(line => line.clues.shares_reference(reversal.targets[0].clues)) {
+      held.remedies.push(reversal)
+    } else {
+      pool.put_back(reversal.targets)
+    }
+  }
+
   pool.set_aside(numbered)
-  Held { remedies: by_one + by_several, entered_again }
+  held
 }
 
 // Sets aside the correction that makes a reversed entry afresh, and its bank line.
