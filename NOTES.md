@@ -1,15 +1,14 @@
 # Notes
 
 ## Open questions
-- **Does a balance anywhere in a statement count, when two meet on one day?** It does. If each has
-  one, a line that's in both puts the running balance out, and is refused for that. So two real
-  payments of one amount are accepted.
-- **Is "Subs Adams (unpaid last year)" a correction that needs "check"?** Not if it corrects
-  nothing. It then pairs or is banked like any other entry, under that heading.
-- **Should a replacement in a deposit with no number be marked "check"?** It is. The reversal clears
-  the old fee, so the new one shares no name with the rest of the deposit.
-- **Should "J SMITH PAID IN FULL" be a deposit?** It is, as "J SMITH DEPOSIT" is, unless it has a
-  word such as "transfer".
+- **If the later of two twins is `right`, is the earlier one "entered twice"?** Not while both are
+  outstanding, or on one slip. It's the later that would be blamed, so that step is passed over.
+- **Does `right` stop your own correcting entry from clearing with that entry?** It doesn't, since a
+  cheque that was entered rightly may still be canceled or adjusted. Use `apart` for that.
+- **Which of two entries on one slip stays on it, if they're `apart`?** The one with which the slip
+  gets to the earlier of its five steps, or else the older. The other is matched like any entry.
+- **Is a row that's `apart` from itself refused?** It isn't. That keeps rows that read alike from
+  each other, and does nothing if there's only one.
 
 ## Rules that must always hold
 1. Each month's two balances differ by exactly the listed items, to the cent.
@@ -30,6 +29,11 @@
 13. A correction that shares no name or number with what it clears is always marked "check".
 14. Once corrections with a slip's or a cheque's number make up its difference, I'm never told to
     correct it again.
+15. No report goes against one of my decisions. Each is obeyed, or the file is refused.
+16. A decision never changes a balance, and never clears lines that differ by even a cent.
+
+For its own lines, a decision outranks the rules about shared names, slips and corrections (8, 10,
+11, 13 and 14).
 
 ## Other rules
 - The report runs from the first statement line or cashbook balance to the last date in either
@@ -41,6 +45,7 @@
 - A file whose dates only run backward is read from the bottom up, and one that has a single date
   from the top. Each day's lines are read the other way if they then add up better. If both ways add
   up, it's the one that has an opening row first in its day, or a closing row last.
+- When two statements meet on one day, a balance anywhere in a statement counts as its having one.
 - Two statements that each cover only the same day have to be given in order.
 - A statement whose running balance doesn't add up is refused, with the place and the amount. A slip
   in the cashbook's running balance is listed as an item instead.
@@ -60,7 +65,7 @@
 - An entry with a word such as "correction" or "unpaid" is first tried as a correction. If it's
   none, it takes a bank line from another entry if it shares a reference or more names with that
   line, or is banked like any other receipt. It's only taken to enter a whole deposit if neither has
-  a better partner in that way.
+  a better partner in that way. If it corrects nothing, the word doesn't get it marked "check".
 - Different cheque numbers never pair, and a bank charge doesn't pair with a named purchase.
 - A payment goes to the entry that has its number under Reference or Cheque, before one whose
   description has it. An entry with a bare reference and "104" in its description may still be
@@ -109,7 +114,8 @@
   slip's.
 - If a fee in a deposit with no number is reversed and entered again, the reversal clears the old
   fee, and the new one clears the deposit, unless that's more than three days older than the old
-  fee. Two such replacements don't clear one deposit, though two corrections by the difference do.
+  fee. That's marked "check". Two such replacements don't clear one deposit, though two corrections
+  by the difference do.
 - A receipt that's entered before its deposit is only a replacement if its correction clears with
   that deposit too. Otherwise it's banked like any other.
 - A payment is only written back by its number alone if no other outstanding receipt or deposit has
@@ -119,6 +125,16 @@
   the same words on the same day, or a reference that only those two have. On a paying-in slip, both
   have to be on it, and of several such entries the latest is suspected. An entry that was reversed
   doesn't count.
+- Of rows that read alike, the first is the first in the order in which the balance runs.
+- A decision's words are first read whole, and then without a place, so "Dinner (19:30)" can be
+  named with or without one.
+- If a fault in a decision is in one of its lines, the refusal names that line and the decision's
+  first. For rows that are both together and apart, it names both decisions.
+- Entries that are `together` with no bank line count as reversed, so neither is anyone's twin.
+- A receipt that's `apart` from the deposits after it is as likely as any to be in the next one.
+- A `right` entry isn't left out of a deposit as a likely twin, and doesn't keep a deposit from a
+  looser batch as a likely swap of digits. If a bank line has its number and a miscopy of its
+  amount, the two are still kept for "Ask the bank".
 - A payment is called overdue after 183 days, and a receipt after 31.
 - Headings, and the words for cheques, deposits, charges and corrections, are English.
 - An amount has to be below ten billion, and a two-digit year is in the 2000s.
