@@ -1,0 +1,117 @@
+import ./samples
+
+const cashbook: List<Text> = [
+  "01-05,,Maps,-42",
+  "01-05,,Maps,-42",
+  "01-14,101,Rope (blue),-1186.50",
+  "01-15,,Dinner (19:30),42",
+  "01-16,,,42",
+  "01-17,,Café Müller,42,-100",
+]
+
+const bank: List<Text> = ["01-08,,CARD,-42", "01-09,,CARD,-42", "01-21,,CHQ 101,-1186.50"]
+
+const maps: Str = "cashbook 2026-01-05 -42.00 Maps"
+const card: Str = "bank 2026-01-08 -42.00 CARD"
+const rope: Str = "cashbook 2026-01-14 -1,186.50 Rope (blue) [101]"
+const cheque: Str = "bank 2026-01-21 -1,186.50 CHQ 101"
+
+fn sample_items() -> List<Item> {
+  samples.items_of(cashbook.map(line => line[..]), bank.map(line => line[..]))
+}
+
+fn read_lines(lines: [Str]) -> Decisions { read("file", lines.join("\n"), sample_items()) }
+
+fn places(ids: [Int]) -> Text {
+  all_items = sample_items()
+  ids.map(id => "{all_items[id].row.place}").join(" ")
+}
+
+fn groups(lines: [Str]) -> List<Text> { read_lines(lines).together.map(ids => places(ids)) }
+
+fn refusal(lines: [Str]) -> Text {
+  _ = read_lines(lines) catch e { return e.message }
+  "accepted"
+}
+
+test "a file with no decisions is fine" {
+  expect read("file", each("", "\u{feff}", "\n  \r\n# together\n  # Later\n"), []) == Decisions {}
+}
+
+test "spacing, capitals, thousands commas and the place don't matter" {
+  line = each(
+    "     cashbook  2026-01-14   -1,186.50  Rope (blue) [101] (cashbook.csv:5)",
+    "CASHBOOK\t2026-01-14\u{a0}-1186.50 ROPE  (Blue)[101]  \r",
+    "cashbook 2026-01-14 -1186.50 Rope (blue) [101] (C:\\Club\\book (2).csv:99)",
+  )
+
+  expect groups(["\u{feff} Together ", "", line, "# The cheque", cheque]) == ["cashbook:5 bank:5"]
+}
+
+test "a row is named by its words as they're printed, with or without a plus sign" {
+  (line, place) = each(
+    ("cashbook 2026-01-15 +42.00 Dinner (19:30)", "cashbook:6"),
+    ("cashbook 2026-01-15 42.00 Dinner (19:30) (book:6)", "cashbook:6"),
+    ("cashbook 2026-01-16 42.00 (no description) (book:7)", "cashbook:7"),
+    ("cashbook 2026-01-17 42.00 CAFÉ MÜLLER", "cashbook:8"),
+  )
+
+  expect groups(["together", line, maps]) == ["{place} cashbook:3"]
+}
+
+test "of rows that read alike, together takes the first that isn't taken yet" {
+  other_card = "bank 2026-01-09 -42.00 CARD"
+  expect groups(["together", "{maps} (cashbook:4)", card, "together", other_card, maps])
+    == ["cashbook:3 bank:3", "bank:4 cashbook:4"]
+  expect groups(["together", maps, maps, card, other_card])
+    == ["cashbook:3 cashbook:4 bank:3 bank:4"]
+}
+
+test "a line that can't be read is refused" {
+  line = each(
+    "togther",
+    "together at last",
+    "ledger 2026-01-05 -42.00 Maps",
+    "cashbook 05/01/2026 -42.00 Maps",
+    "cashbook 2026-01-05 Maps",
+    "cashbook 2026-01-05",
+  )
+
+  expect refusal(["# Checked", "together", card, line]).starts_with("file:4: expected ")
+  expect refusal(["", maps]) == "file:2: a row needs a decision above it"
+}
+
+test "a line that names no receipt or payment is refused" {
+  line = each(
+    "bank 2026-01-05 -42.00 Maps",
+    "cashbook 2026-01-06 -42.00 Maps",
+    "cashbook 2026-01-05 42.00 Maps",
+    "cashbook 2026-01-05 -42.01 Maps",
+    "cashbook 2026-01-05 -42.00 Map",
+    "cashbook 2026-01-05 -42.00",
+    "cashbook 2026-01-05 -42.00 Maps (old)",
+    "cashbook 2026-01-05 -42.00 Maps (old) (book:3)",
+    "cashbook 2026-01-14 -1,186.50 Rope (blue)",
+    "cashbook 2026-01-01 +1,000.00 Opening balance in the cashbook",
+    "cashbook 2026-01-17 +44.50 Balance after Café Müller",
+  )
+
+  expect refusal(["together", card, line]).starts_with("file:3: no receipt or payment ")
+}
+
+test "together is refused if it has too few lines, or they don't cancel" {
+  expect refusal(["together", "together", maps, card])
+    == "file:1: \"together\" needs two or more lines, but has 0"
+  expect refusal(["together", maps, card, "", "together", rope])
+    == "file:5: \"together\" needs two or more lines, but has 1"
+  expect refusal(["", "together", rope, card])
+    == "file:2: these lines don't cancel: they differ by 1,144.50"
+  expect refusal(["together", maps, maps])
+    == "file:1: these lines don't cancel: they differ by 84.00"
+}
+
+test "together is refused if a row is already taken" {
+  expect refusal(["together", maps, card, "together", maps, card])
+    == "file:6: this row is already taken, so the decision at file:4 can't have it"
+  expect refusal(["together", rope, cheque, rope, cheque]).starts_with("file:4: this row is ")
+}
