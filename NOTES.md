@@ -1,6 +1,9 @@
 # Notes
 
 ## Open questions
+- **Should `--decisions` drop "The cashbook doesn't reach this month"?** It does, since three of
+  your sample reports have such a month without that line. The ticket's words don't ask for it, so
+  it may be an oversight. It's one condition in `warnings`, in src/report.stet.
 - **If the later of two twins is `right`, is the earlier one "entered twice"?** Not while both are
   outstanding, or on one slip. It's the later that would be blamed, so that step is passed over.
 - **Does `right` stop your own correcting entry from clearing with that entry?** It doesn't, since a
@@ -37,7 +40,8 @@ For its own lines, a decision outranks the rules about shared names, slips and c
 
 ## Other rules
 - The report runs from the first statement line or cashbook balance to the last date in either
-  record. A month that one record doesn't reach says so.
+  record. A month that one record doesn't reach says so, but with `--decisions`, only if that
+  record is the bank's.
 - Rows count by their dates, and running balances are checked in the order of the rows. So with a
   late entry, a month's cashbook balance may not be one that's written down.
 - A record's first written balance is taken as right. A later slip is listed once, where it was

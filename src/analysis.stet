@@ -1,4 +1,5 @@
 // Works out everything that the report says.
+import ./decisions { Decisions }
 import ./items { Item }
 import ./ledger { Ledger, Line, balance_cents, have_cleared_together }
 import ./matching
@@ -14,6 +15,7 @@ pub data Analysis {
   matches: List<Match>,
   charges: Set<Int>,
   suggestions: List<Suggestion>,
+  decision_count: Int?,
 }
 
 pub fn Analysis.item(self, id: Int) -> read Item { @ledger.lines[id].item }
@@ -27,7 +29,7 @@ spec fn follows(lines: [Line], matches: [Match]) -> Bool {
   }
 }
 
-pub fn of(cashbook: Record, bank: Record) -> Analysis {
+pub fn of(cashbook: Record, bank: Record, decided: Decisions = Decisions {}) -> Analysis {
   // The ledger has every opening balance, entry and slip just once, and nothing else.
   spec first = items.opening_day(cashbook, bank)
   spec lines = result.ledger.lines
@@ -56,7 +58,7 @@ pub fn of(cashbook: Record, bank: Record) -> Analysis {
 
   // What clears is just what matching found, which is settled before anything is suggested.
   claim follows(lines, result.matches)
-  claim result.matches == matching.run(items.of(cashbook, bank)).matches
+  claim result.matches == matching.run(items.of(cashbook, bank), decided).matches
 
   // An item that a suggestion accounts for never clears.
   claim every suggestion in result.suggestions {
@@ -66,7 +68,7 @@ pub fn of(cashbook: Record, bank: Record) -> Analysis {
   }
 
   all_items = items.of(cashbook, bank)
-  matched = matching.run(all_items)
+  matched = matching.run(all_items, decided)
   covered = period.of(cashbook, bank)
   suggested = suggestions.find(matched, covered.bank.last.day_number())
   settled = cleared(all_items, matched.matches)
@@ -78,6 +80,7 @@ pub fn of(cashbook: Record, bank: Record) -> Analysis {
     matches: matched.matches,
     charges: Set.of(matched.all.filter(each => each.clues.is_charge).map(each => each.id)),
     suggestions: suggested.sorted_by(found => found.last_id()),
+    decision_count: decided.count,
   }
 }
 

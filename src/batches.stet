@@ -162,8 +162,10 @@ pub fn takings_for(pool: Pool, line: Candidate) -> Takings {
   }
 
   nearby = dated(pool.all, line.day - takings.longest_gap_days, line.day + lag_days)
-  previous =
-    nearby.last_where(other => other.day < line.day and other.kind == :entry and is_deposit(other))
+  previous = nearby.last_where(other => {
+    other.day < line.day and other.kind == :entry and is_deposit(other) and not other.is_confirmed
+  })
+
   waiting = nearby.filter(entry => is_waiting(pool, entry) and may_hold(pool, line, entry))
   Takings.new(waiting, line.day, previous?.day)
 }

@@ -234,6 +234,7 @@ fn surely_named(pool: Pool, correction: Candidate) -> List<Candidate> {
     each.side == correction.side
       and each.amount == -correction.amount
       and not pool.is_open(each)
+      and not each.is_confirmed
       and may_correct(correction, each, :reference_or_name)
   })
 

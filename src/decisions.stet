@@ -7,8 +7,8 @@ import ./money { Money }
 import ./rows { BadRecord, Place, Side, bad_line }
 import ./wording
 
-// Items are given by their ids.
-pub data Decisions { count: Int = 0, together: List<List<Int>> = [] }
+// Items are given by their ids. `count` is none if no file of decisions was given.
+pub data Decisions { count: Int? = none, together: List<List<Int>> = [] }
 
 table Verb | fewest: Int | most: Int? | wanted: Str {
   together | 2           | none       | "two or more lines"
@@ -24,8 +24,9 @@ data Line { place: Place, ids: List<Int> }
 data Reading { side: Side, date: Date, amount: Money, words: Text }
 
 pub fn read(file: Str, text: Str, all_items: [Item]) -> Decisions {
-  var decided = Decisions {}, taken = Set<Int>()
-  for decision in parse(file, text, all_items) {
+  written = parse(file, text, all_items)
+  var decided = Decisions { count: written.size }, taken = Set<Int>()
+  for decision in written {
     Decision { place, verb, lines } = decision
     if lines.size < verb.fewest or (verb.most is some(most) and lines.size > most) {
       fail bad_line(place, "\"{verb}\" needs {verb.wanted}, but has {lines.size}")
@@ -34,8 +35,6 @@ pub fn read(file: Str, text: Str, all_items: [Item]) -> Decisions {
     match verb {
       :together => decided.together.push(take_rows(decision, all_items, edit taken))
     }
-
-    decided.count += 1
   }
 
   decided

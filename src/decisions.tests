@@ -35,7 +35,8 @@ fn refusal(lines: [Str]) -> Text {
 }
 
 test "a file with no decisions is fine" {
-  expect read("file", each("", "\u{feff}", "\n  \r\n# together\n  # Later\n"), []) == Decisions {}
+  text = each("", "\u{feff}", "\n  \r\n# together\n  # Later\n")
+  expect read("file", text, []) == Decisions { count: 0 }
 }
 
 test "spacing, capitals, thousands commas and the place don't matter" {

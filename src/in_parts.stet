@@ -193,7 +193,10 @@ fn canceled(pool: Pool, written: [Candidate], about: Totals, evidence: Evidence)
   [entry] = written else return []
   if entry.amount > 0 { return [] }
   used = about.making(-entry.amount) else return []
-  others = pool.all.filter(each => each.side == :cashbook and not each.clues.is_correction)
+  others = pool.all.filter(each => {
+    each.side == :cashbook and not each.clues.is_correction and not each.is_confirmed
+  })
+
   are_its_own = used.all(each => {
     may_correct(each, entry, evidence) and not is_someone_elses(entry, each, others)
   })

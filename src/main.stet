@@ -6,6 +6,8 @@ import io
 import system
 import ./analysis { Analysis }
 import ./dates
+import ./decisions
+import ./items
 import ./records
 import ./report
 import ./rows { BadRecord, Side }
@@ -17,6 +19,7 @@ data Options {
   statements: Statements,
   date_order: dates.Order?,  // how to read a date such as 03/04/2026
   all_pairs: Bool,           // also list the pairs that cleared within a month
+  decisions: cli.File?,      // a file that says which lines are together, apart or right
 }
 
 type Statements = List<cli.File> where it.size > 0
@@ -25,19 +28,24 @@ Options is cli.Cli {
   cashbook as "CASHBOOK", statements as "STATEMENT", date_order as "--dates"
 }
 
-fn load(file: cli.File, side: Side, order: dates.Order?) -> records.File {
-  text = io.read_text(file.path()) catch e {
-    hint = if e.reason is :not_utf8 { ": save it as CSV in UTF-8" } else { "" }
+fn text_of(file: cli.File, format: Str) -> Text {
+  io.read_text(file.path()) catch e {
+    hint = if e.reason is :not_utf8 { ": save it as {format} in UTF-8" } else { "" }
     fail BadRecord { message: "{e.unquoted()}{hint}" }
   }
+}
 
+fn load(file: cli.File, side: Side, order: dates.Order?) -> records.File {
+  text = text_of(file, "CSV")
   records.File { name: file.text(), rows: rows.read(file.text(), text, side, order) }
 }
 
 fn analyze(options: Options) -> Analysis {
   cashbook = records.cashbook(load(options.cashbook, :cashbook, options.date_order))
   bank = records.bank(options.statements.map(file => load(file, :bank, options.date_order)))
-  analysis.of(cashbook, bank)
+  file = options.decisions else return analysis.of(cashbook, bank)
+  decided = decisions.read(file.text(), text_of(file, "text"), items.of(cashbook, bank))
+  analysis.of(cashbook, bank, decided)
 }
 
 // Prints the message on standard error, with any control characters escaped, and returns the code.

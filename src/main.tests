@@ -602,3 +602,153 @@ test "a statement whose newest day comes first closes at its closing balance" wi
       """)
   })
 }
+
+// Runs the command with a file of decisions, on records that both open at 1,000.00.
+fn with_decisions(cashbook: Str, bank: Str, decided: Str, check: fn(CommandResult)) {
+  opening = "Date,Details,Ref,Amount,Balance\n2026-01-01,Opening balance,,,1000.00\n"
+  scenarios.run(main, autostart: false, () => {
+    write_file("cashbook.csv", opening + cashbook)
+    write_file("bank.csv", opening + bank)
+    write_file("decisions.txt", decided)
+    check(run_command("cashbook.csv bank.csv --decisions decisions.txt"))
+  })
+}
+
+test "one transfer clears the two claims that it's together with" with scenarios {
+  cashbook = """
+    2026-01-24,Fuel Ann Smith,,-45.00,955.00
+    2026-01-27,Food Ann Smith,,-30.00,925.00
+    """
+
+  bank = """
+    2026-02-03,TFR ANN SMITH,,-75.00,925.00
+    """
+
+  decided = """
+    together
+    cashbook  2026-01-24  -45.00  Fuel Ann Smith
+    cashbook  2026-01-27  -30.00  Food Ann Smith (cashbook.csv:4)
+    bank      2026-02-03  -75.00  TFR ANN SMITH
+    """
+
+  with_decisions(cashbook, bank, decided, outcome => {
+    expect outcome == CommandResult { stdout: two_claims }
+  })
+}
+
+const two_claims: Str = embed "../test/reports/two_claims.txt"
+
+test "once a deposit is confirmed, the next one takes the fees that it left" with scenarios {
+  cashbook = """
+    2026-01-05,Hut fee Abel,,36.00,1036.00
+    2026-01-06,Hut fee Chen,,48.00,1084.00
+    2026-01-08,Hut fee Diaz,,24.00,1108.00
+    2026-01-09,Hut fee Evans,,12.00,1120.00
+    2026-01-25,Hut fee Gray,,60.00,1180.00
+    """
+
+  bank = """
+    2026-01-12,DEPOSIT,,84.00,1084.00
+    2026-02-02,DEPOSIT,,96.00,1180.00
+    """
+
+  decided = """
+    # From the paying-in book. The rows have moved since.
+
+    Together
+         bank      2026-01-12      +84.00  DEPOSIT (january.csv:9)
+         cashbook  2026-01-05      +36.00  Hut fee Abel (cashbook.csv:5)
+    cashbook 2026-01-06 48.00 hut  fee chen
+    """
+
+  with_decisions(cashbook, bank, decided, outcome => {
+    expect outcome == CommandResult { stdout: confirmed_deposit }
+  })
+}
+
+const confirmed_deposit: Str = embed "../test/reports/confirmed_deposit.txt"
+
+test "a confirmed fee leaves its slip, and a confirmed entry may still be a twin" with scenarios {
+  cashbook = """
+    2026-01-05,Hut fee Abel,502,36.00,1036.00
+    2026-01-05,Maps,,-42.00,994.00
+    2026-01-05,Maps,,-42.00,952.00
+    2026-01-06,Hut fee Chen,502,48.00,1000.00
+    2026-01-06,Gas bottles,,-64.00,936.00
+    2026-01-08,Hut fee Diaz,502,24.00,960.00
+    """
+
+  bank = """
+    2026-01-08,CARD OUTDOOR SHOP,,-42.00,958.00
+    2026-01-09,FPI M DIAZ,,24.00,982.00
+    2026-01-12,DEPOSIT,502,84.00,1066.00
+    2026-02-20,CARD VALLEY LTD,,-64.00,1002.00
+    """
+
+  decided = """
+    together
+    cashbook  2026-01-08  +24.00  Hut fee Diaz [502]
+    bank      2026-01-09  +24.00  FPI M DIAZ
+
+    together
+    cashbook  2026-01-05  -42.00  Maps (cashbook.csv:5)
+    bank      2026-01-08  -42.00  CARD OUTDOOR SHOP
+    """
+
+  with_decisions(cashbook, bank, decided, outcome => {
+    expect outcome == CommandResult { stdout: confirmed_twin }
+  })
+}
+
+const confirmed_twin: Str = embed "../test/reports/confirmed_twin.txt"
+
+test "lines that don't cancel are refused, with the difference" with scenarios {
+  cashbook = """
+    2026-01-14,Rope,101,-186.00,814.00
+    """
+
+  bank = """
+    2026-01-21,CHQ 000101,,-168.00,832.00
+    """
+
+  decided = """
+    together
+    cashbook  2026-01-14  -186.00  Rope [101]
+    bank      2026-01-21  -168.00  CHQ 000101
+    """
+
+  with_decisions(cashbook, bank, decided, outcome => {
+    expect outcome.exit_code == 2 and outcome.stdout == ""
+    expect outcome.stderr.contains(
+      "decisions.txt:1: these lines don't cancel: they differ by 18.00"
+    )
+  })
+}
+
+test "a file of decisions that can't be read is refused" with scenarios {
+  with_records([], [], () => {
+    write_file("latin", [0x64, 0xe9])
+    (file, message) = each(("x", "x: no such file or folder"), ("latin", "as text in UTF-8"))
+    outcome = run_command("book bank --decisions {file}")
+    expect outcome.exit_code == 2 and outcome.stdout == "" and outcome.stderr.contains(message)
+  })
+}
+
+test "a file with no decisions only adds the count of guesses" with scenarios {
+  cashbook = ["01-05,,Gas,-64", "01-06,,Fee Abel,30", "01-07,,Fee Chen,15", "01-08,,Rope,-9"]
+  with_records(cashbook + ["02-09,,Reversal,9"], ["01-12,,K HAAS,45", "02-20,,VALLEY,-64"], () => {
+    write_file("empty", "")
+    usual = run_command("book bank").stdout
+    expect run_command("book bank --decisions empty").stdout
+      == usual.replace("here.\n", "here.\nDecisions: 0. Guesses still to check: 3.\n")
+  })
+}
+
+test "with decisions, only the statements are said not to reach a month" with scenarios {
+  with_records(["01-05,,Gas,-64"], ["02-05,,GAS,-64"], () => {
+    write_file("empty", "")
+    expect run_command("book bank").stdout.contains("The cashbook doesn't reach")
+    expect not run_command("book bank --decisions empty").stdout.contains("reach")
+    expect run_command("bank book --decisions empty").stdout.contains("The statements don't reach")
+  })
+}

@@ -2,6 +2,7 @@
 // can't take an item that's needed for a better one.
 import ./batches { is_credit, is_deposit, loose_searches, sure_searches }
 import ./corrections
+import ./decisions { Decisions }
 import ./in_parts
 import ./items { Item }
 import ./pairs { near_days }
@@ -9,8 +10,8 @@ import ./pool { Pool, total_effect }
 import ./replacements
 import ./rows { Side }
 
-pub fn run(all_items: [Item]) -> Pool {
-  unmatched = Pool.new(all_items)
+pub fn run(all_items: [Item], decided: Decisions = Decisions {}) -> Pool {
+  unmatched = Pool.new(all_items, decided)
 
   // A receipt that turns out to replace no fee is an ordinary one from the start.
   var tried = replacements.suspects(unmatched)
@@ -77,7 +78,7 @@ fn match_openings(edit pool: Pool, all_items: [Item]) {
   }
 
   for (earlier, later) in [(Side.bank, Side.cashbook), (Side.cashbook, Side.bank)] {
-    last_day = last_day_before(all_items, later)
+    last_day = last_day_before(pool, all_items, later)
     var members = copy openings, difference = total_effect(openings)
     for entry in pool.entries(earlier) {
       if entry.day > last_day { break }
@@ -93,9 +94,10 @@ fn match_openings(edit pool: Pool, all_items: [Item]) {
 
 // The last day that a record's opening balance could take in: the date of the row that states it,
 // or the day before the first entry if that's earlier.
-fn last_day_before(all_items: [Item], side: Side) -> Int {
-  all_items
-      .filter(item => item.side == side)
+fn last_day_before(pool: Pool, all_items: [Item], side: Side) -> Int {
+  pool.all
+      .filter(each => each.side == side and not each.is_confirmed)
+      .map(each => all_items[each.id])
       .map(item => if item.kind == :opening { item.row.date.day_number() } else { item.day - 1 })
       .min()
     else panic("a record has an opening balance")

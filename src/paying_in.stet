@@ -32,12 +32,13 @@ pub fn Slip.shortfall(self) -> Money { @deposit.amount - total(@entries) }
 
 // Returns the slips by their deposits' ids, in the order of their first entries.
 pub fn find(all: [Candidate]) -> Map<Int, Slip> {
-  lines = all.filter(each => each.side == :bank and each.kind == :entry)
+  undecided = all.filter(each => each.kind == :entry and not each.is_confirmed)
+  lines = undecided.filter(each => each.side == :bank)
   deposits = by_number(lines.filter(is_deposit))
   debits = by_number(lines.filter(line => line.amount < 0))
   returned = Set.of(lines.filter(line => line.clues.is_correction).map(line => line.amount))
   var numbered = Map<Int, List<Candidate>>()
-  for entry in all.filter(each => each.side == :cashbook and each.kind == :entry) {
+  for entry in undecided.filter(each => each.side == :cashbook) {
     with_number = entry.clues.own.filter_map(number => deposits.get(number))
     some([deposit]) = with_number.first() else continue
     numbered.get_or_insert(deposit.id, []).push(entry)

@@ -1,5 +1,6 @@
 // The items that are still to be matched, and the matches found so far.
 import ./clues { Clues }
+import ./decisions { Decisions }
 import ./items { Item, Kind }
 import ./miscopy
 import ./money { Money }
@@ -16,10 +17,12 @@ pub data Candidate {
   clues: Frozen<Clues>,
   may_repeat: Bool = true,       // false if it's known to be no earlier receipt's twin
   is_replacement: Bool = false,  // it's taken for a correction, though its words don't say so
+  is_confirmed: Bool = false,    // the treasurer matched it, so no search may notice it
 }
 
 // Why some items were taken to belong together.
 pub table Basis    | text: Str {
+  confirmed        | "confirmed by the treasurer"
   opening          | "the opening balances agree"
   reference        | "same amount and reference"
   name             | "same amount and name"
@@ -31,6 +34,8 @@ pub table Basis    | text: Str {
   loose_correction | "perhaps put right by a correcting entry: check this"
   undone_slip      | "a slip in the running balance, which a later balance undoes"
 }
+
+pub fn Basis.is_guess(self) -> Bool { @text.contains("check") }
 
 pub data Match { basis: Basis, ids: List<Int> }
 
@@ -57,11 +62,13 @@ pub spec fn Pool.are_unmatched(self, members: [Candidate]) -> Bool {
   every member in members { not is_matched(@matches, member.id) }
 }
 
-pub fn Pool.new(all_items: [Item]) -> Pool {
+pub fn Pool.new(all_items: [Item], decided: Decisions = Decisions {}) -> Pool {
   var all = List.filled_by(all_items.size, id => {
     Item { side, kind, day, amount, row } = all_items[id]
     Candidate { id, side, kind, day, amount, clues: Frozen.of(clues.of(row)) }
   })
+
+  for id in decided.together.join([]) { all[id].is_confirmed = true }
 
   // Each search for a batch asks which receipts are repeats, so most are ruled out once, here.
   receipts = all.filter(each => each.side == :cashbook and each.kind == :entry and each.amount > 0)
@@ -73,7 +80,9 @@ pub fn Pool.new(all_items: [Item]) -> Pool {
     for member in slip.members() { states[member.id] = :on_slip(deposit_id) }
   }
 
-  Pool { all, slips, states }
+  var pool = Pool { all, slips, states }
+  for ids in decided.together { pool.add(Match { basis: :confirmed, ids }) }
+  pool
 }
 
 // Takes receipts as if they said "Correct".

@@ -6,7 +6,7 @@ import ./takings { lag_days }
 
 // The receipts that share a day and a name with a correction.
 pub fn suspects(pool: Pool) -> List<Candidate> {
-  corrections = pool.all.filter(each => each.is_worded_correction())
+  corrections = worded_corrections(pool)
   pool.entries(:cashbook).filter(entry => {
     entry.amount > 0 and not entry.clues.is_correction and not beside(entry, corrections).is_empty()
   })
@@ -14,7 +14,7 @@ pub fn suspects(pool: Pool) -> List<Candidate> {
 
 // The receipts that made a deposit add up, in a pool where they were tried as corrections.
 pub fn confirmed(matched: Pool, tried: [Candidate]) -> List<Candidate> {
-  corrections = matched.all.filter(each => each.is_worded_correction())
+  corrections = worded_corrections(matched)
   var match_of = Map<Int, Match>()
   for found in matched.matches.filter(found => found.basis is :correction | :loose_correction) {
     for id in found.ids { match_of[id] = found }
@@ -35,6 +35,10 @@ pub fn confirmed(matched: Pool, tried: [Candidate]) -> List<Candidate> {
       })
     }
   })
+}
+
+fn worded_corrections(pool: Pool) -> List<Candidate> {
+  pool.all.filter(each => each.is_worded_correction() and not each.is_confirmed)
 }
 
 // The corrections that have a receipt's day, and a name from it.

@@ -73,6 +73,13 @@ fn summary(found: Analysis) -> Text {
     + "The statements run from {bank.first} to {bank.last}.\n\n"
     + unicode.format_table(lines, [:left, :right, :right, :right, :right])
     + "\nSuggested corrections: {found.suggestions.size}. None is applied to any figure here.\n"
+    + progress(found)
+}
+
+fn progress(found: Analysis) -> Text {
+  count = found.decision_count else return ""
+  guesses = found.matches.count(each => each.basis.is_guess())
+  "Decisions: {count}. Guesses still to check: {guesses}.\n"
 }
 
 fn heading(title: Str) -> Text { "{title}\n{"=".repeat(title.size)}\n" }
@@ -94,7 +101,7 @@ fn month_report(found: Analysis, month: YearMonth, numbers: Map<Int, Int>) -> Te
   lines.push(["Bank balance at {end}", money.show(balances.bank)])
   "\n"
     + heading(zone.format("%B %Y", end.start_of_day()))
-    + warnings(found.period, month)
+    + warnings(found, month)
     + unicode.format_table(lines, [:left, :right])
 }
 
@@ -147,13 +154,14 @@ fn as_written(found: Analysis, ids: [Int]) -> Text {
   unicode.format_table(lines, [:left, :left, :right])
 }
 
-fn warnings(covered: Period, month: YearMonth) -> Text {
+fn warnings(found: Analysis, month: YearMonth) -> Text {
   var text = ""
-  if not covered.bank.covers(month) {
+  if not found.period.bank.covers(month) {
     text.add("The statements don't reach this month, so the bank balance is the nearest known.\n")
   }
 
-  if not covered.cashbook.covers(month) {
+  // The owner's sample reports with decisions don't have this line. NOTES.md asks if that's meant.
+  if not found.period.cashbook.covers(month) and found.decision_count is none {
     text.add("The cashbook doesn't reach this month, so its balance is the nearest known.\n")
   }
 

@@ -100,7 +100,7 @@ type Usage { times_seen: Map<Money, Int> }
 fn Usage.new(pool: Pool) -> Usage {
   var times_seen = Map<Money, Int>()
   for each in pool.all {
-    if each.side == :cashbook { times_seen.increment(each.amount) }
+    if each.side == :cashbook and not each.is_confirmed { times_seen.increment(each.amount) }
   }
 
   Usage { times_seen }
