@@ -1,3 +1,6 @@
+import random
+import ./analysis { Analysis }
+import ./muddle
 import ./samples
 
 const cashbook: List<Text> = [
@@ -115,4 +118,35 @@ test "together is refused if a row is already taken" {
   expect refusal(["together", maps, card, "together", maps, card])
     == "file:6: this row is already taken, so the decision at file:4 can't have it"
   expect refusal(["together", rope, cheque, rope, cheque]).starts_with("file:4: this row is ")
+}
+
+fn suggested(found: Analysis) -> List<Text> {
+  found.suggestions.map(each => "{each.finding}: {muddle.places(found, each.ids + each.evidence)}")
+}
+
+test "the other lines clear as if those that are together were in neither record" {
+  var rng = random.new(each(0..1500))
+  plain = muddle.new(edit rng)
+  var more = copy plain
+  more.add_event(edit rng)
+  difference =
+    more.items().filter(item => item.row.place.line > plain.rows.size).sum(item => item.effect())
+  if difference != 0 {
+    more.add(:cashbook, rng.below(50), "", "Abel", difference.units / 100)
+  }
+
+  all_items = more.items()
+  ids = List
+    .filled_by(all_items.size, id => id)
+    .filter(id => all_items[id].row.place.line > plain.rows.size)
+
+  (before, after) = (plain.analyzed(), more.analyzed(Decisions { together: [ids] }))
+  last_day = ids.map(id => Int(all_items[id].day)).max()
+  expect ids.all(id => after.ledger.lines[id].cleared == last_day)
+  expect muddle.matches(after) == muddle.matches(before)
+
+  // A confirmed entry may still be a twin, or show that a reference is used more than twice.
+  if not (before.suggestions + after.suggestions).any(each => each.finding == :entered_twice) {
+    expect suggested(after) == suggested(before)
+  }
 }
