@@ -112,3 +112,17 @@ test "whatever words its fees have, a sound deposit clears with all of them" {
   found = matches(cashbook.map(line => line[..]), bank.map(line => line[..]))
   expect found.size == 3 and expected.all(batch => found.any(each => each.ends_with(": {batch}")))
 }
+
+test "a fee that's right isn't taken for swapped digits, which would rule out a loose batch" {
+  cashbook = ["03-01,,Abel,42", "03-02,,Chen,18", "03-03,,Diaz,30"]
+  expect samples.matches(cashbook, ["03-19,,DEPOSIT,72"]) == []
+  expect samples.matches(cashbook, ["03-19,,DEPOSIT,72"], ["right: Abel"])
+    == ["loose_batch: Abel, Diaz, DEPOSIT"]
+}
+
+test "it's only a guess to leave a fee out of a deposit, if it's right and so no twin" {
+  cashbook = ["03-01,,Abel,40", "03-02,,Fee Abel,40", "03-03,,Diaz,30"]
+  expect samples.matches(cashbook, ["03-19,,DEPOSIT,70"]) == ["batch: Abel, Diaz, DEPOSIT"]
+  expect samples.matches(cashbook, ["03-19,,DEPOSIT,70"], ["right: Fee Abel"])
+    == ["loose_batch: Fee Abel, Diaz, DEPOSIT"]
+}

@@ -274,7 +274,7 @@ pub fn could_be_for(entry: Candidate, line: Candidate, corrections: [Candidate])
   if are_linked(entry, line) { return true }
   pairs.could_be_same(entry, line)
     and (corrections.any(each => are_linked(entry, each))
-      or miscopy.mistake(entry.amount, line.amount) is not none)
+      or miscopy.suspected(entry, line.amount) is not none)
 }
 
 // Puts a corrected entry's likeliest bank line first.
@@ -337,10 +337,7 @@ fn corrected_batch(
   for first, correction in reverse corrections {
     rest -= correction.amount
 
-    // It takes twice a fee's amount to correct its sign.
-    if payments.find_last_where(
-      fee => fee.amount * 2 == -correction.amount and may_correct(correction, fee, evidence)
-    ) is some(at) {
+    if payments.find_last_where(fee => has_wrong_sign(fee, correction, evidence)) is some(at) {
       wrong_way.push(payments.remove(at))
     }
 
@@ -357,6 +354,12 @@ fn corrected_batch(
   }
 
   none
+}
+
+// It takes twice a fee's amount to correct its sign. An entry that's right is never guessed at.
+fn has_wrong_sign(fee: Candidate, correction: Candidate, evidence: Evidence) -> Bool {
+  fee.amount * 2 == -correction.amount
+    and may_correct(correction, fee, if fee.is_right { :reference_or_name } else { evidence })
 }
 
 // The payments that could be a deposit's fees, entered with the wrong sign.

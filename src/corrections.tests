@@ -474,3 +474,17 @@ test "two numbered corrections that reverse each other only clear once" {
   expect matches(cashbook + ["02-02,101,Correction,18"], ["01-09,,CHQ 101,-168"])
     == ["correction: Reversal, Reversal", "correction: Rope, CHQ 101, Correction"]
 }
+
+test "an entry that's right may still be corrected, but isn't guessed to be miscopied" {
+  cashbook = ["03-01,,Rope,-54", "03-20,,Adjustment,9"]
+  expect samples.matches(cashbook, ["03-05,,ROPE,-45"], ["right: Rope"])
+    == ["loose_correction: Rope, ROPE, Adjustment"]
+  expect samples.matches(cashbook, ["03-05,,CARD,-45"]).size == 1
+  expect samples.matches(cashbook, ["03-05,,CARD,-45"], ["right: Rope"]) == []
+}
+
+test "a payment that's right isn't guessed to be a fee with the wrong sign" {
+  cashbook = ["03-01,,Abel,20", "03-02,,Gas,-30", "03-20,,Adjustment,60"]
+  expect samples.matches(cashbook, ["03-05,,DEPOSIT,50"]).size == 1
+  expect samples.matches(cashbook, ["03-05,,DEPOSIT,50"], ["right: Gas"]) == []
+}

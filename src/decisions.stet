@@ -8,10 +8,11 @@ import ./rows { BadRecord, Place, Side, bad_line }
 import ./wording
 
 // Items are given by their ids. `count` is none if no file of decisions was given.
-pub data Decisions { count: Int? = none, together: List<List<Int>> = [] }
+pub data Decisions { count: Int? = none, together: List<List<Int>> = [], right: Set<Int> = Set() }
 
 table Verb | fewest: Int | most: Int? | wanted: Str {
   together | 2           | none       | "two or more lines"
+  right    | 1           | none       | "one or more cashbook entries"
 }
 
 // A decision as it's written. `place` is its first line.
@@ -34,6 +35,7 @@ pub fn read(file: Str, text: Str, all_items: [Item]) -> Decisions {
 
     match verb {
       :together => decided.together.push(take_rows(decision, all_items, edit taken))
+      :right => decided.right.extend(entries_of(decision, all_items))
     }
   }
 
@@ -62,6 +64,14 @@ fn take_rows(together: Decision, all_items: [Item], edit taken: Set<Int>) -> Lis
   }
 
   ids
+}
+
+fn entries_of(right: Decision, all_items: [Item]) -> List<Int> {
+  if right.lines.first_where(line => all_items[line.ids[0]].side == :bank) is some(line) {
+    fail bad_line(right.place, "\"right\" is for cashbook entries, but {line.place} is a bank line")
+  }
+
+  right.lines.flat_map(line => line.ids)
 }
 
 fn parse(file: Str, text: Str, all_items: [Item]) -> List<Decision> {

@@ -120,6 +120,17 @@ test "together is refused if a row is already taken" {
   expect refusal(["together", rope, cheque, rope, cheque]).starts_with("file:4: this row is ")
 }
 
+test "right covers all the rows that read alike" {
+  expect places(read_lines(["right", maps, rope]).right.keys())
+    == "cashbook:3 cashbook:4 cashbook:5"
+}
+
+test "right is refused if it has no lines, or a bank line" {
+  expect refusal(["right"]) == "file:1: \"right\" needs one or more cashbook entries, but has 0"
+  expect refusal(["right", maps, card])
+    == "file:1: \"right\" is for cashbook entries, but file:3 is a bank line"
+}
+
 fn suggested(found: Analysis) -> List<Text> {
   found.suggestions.map(each => "{each.finding}: {muddle.places(found, each.ids + each.evidence)}")
 }

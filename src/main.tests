@@ -752,3 +752,50 @@ test "with decisions, only the statements are said not to reach a month" with sc
     expect run_command("bank book --decisions empty").stdout.contains("The statements don't reach")
   })
 }
+
+test "entries that are right aren't blamed, on a slip or for a cheque" with scenarios {
+  cashbook = """
+    2026-01-05,Hut fee Abel,502,42.00,1042.00
+    2026-01-06,Hut fee Chen,502,53.00,1095.00
+    2026-01-08,Hut fee Diaz,502,12.00,1107.00
+    2026-01-14,Rope,101,-186.00,921.00
+    """
+
+  bank = """
+    2026-01-12,DEPOSIT,502,89.00,1089.00
+    2026-01-21,CHQ 000101,,-168.00,921.00
+    """
+
+  decided = """
+    right
+    cashbook  2026-01-05   +42.00  Hut fee Abel [502]
+    cashbook  2026-01-14  -186.00  Rope [101]
+    """
+
+  with_decisions(cashbook, bank, decided, outcome => {
+    expect outcome == CommandResult { stdout: right_entries }
+  })
+}
+
+const right_entries: Str = embed "../test/reports/right_entries.txt"
+
+test "a decision about a row that's been edited is refused, with its place" with scenarios {
+  cashbook = """
+    2026-01-14,Rope,101,-168.00,832.00
+    """
+
+  bank = """
+    2026-01-21,CHQ 000101,,-168.00,832.00
+    """
+
+  decided = """
+    # The rope has been mended in the cashbook since.
+    right
+    cashbook  2026-01-14  -186.00  Rope [101] (cashbook.csv:3)
+    """
+
+  with_decisions(cashbook, bank, decided, outcome => {
+    expect outcome.exit_code == 2 and outcome.stdout == ""
+    expect outcome.stderr.contains("decisions.txt:3: no receipt or payment")
+  })
+}

@@ -39,6 +39,11 @@ pub fn mistake(written: Money, actual: Money) -> Mistake? {
   originals(written).first_where(((amount, _)) => amount == actual)?.1
 }
 
+// The mistake that an entry is suspected of, if it should have been for another amount.
+pub fn suspected(entry: Candidate, actual: Money) -> Mistake? {
+  if entry.is_right { none } else { mistake(entry.amount, actual) }
+}
+
 // Entries with the same names may be one entry made twice if they're no further apart than this.
 const twin_days = 21
 

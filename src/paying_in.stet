@@ -152,6 +152,7 @@ fn verdict(entries: [Candidate], shortfall: Money) -> Verdict {
   if shortfall == 0 { return :adds_up }
   same_amount = entries.filter(entry => entry.amount == -shortfall)
   for at, later in reverse same_amount {
+    if later.is_right { continue }
     earlier = same_amount[..at].last_where(other => {
       miscopy.are_twins(later, other) or miscopy.is_only_repeat(later, other, same_amount)
     }) else continue
@@ -161,7 +162,7 @@ fn verdict(entries: [Candidate], shortfall: Money) -> Verdict {
 
   suspects = entries.filter_map(entry => {
     amount = entry.amount + shortfall
-    Suspect { entry, mistake: try miscopy.mistake(entry.amount, amount), amount }
+    Suspect { entry, mistake: try miscopy.suspected(entry, amount), amount }
   })
 
   if suspects.is_empty() { :unexplained } else { :miscopied(suspects) }

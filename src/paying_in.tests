@@ -487,3 +487,21 @@ test "of slips that are out alike, a correction clears the one whose number it h
   found = matches(cashbook.map(line => line[..]), bank.map(line => line[..]))
   expect found.any(each => each.ends_with("DEPOSIT {number}, {correction}"))
 }
+
+test "a slip passes over each step that would blame only entries that are right" {
+  cashbook = ["03-01,502,Abel,18", "03-02,502,Fee Abel,18", "03-03,502,Chen,42"]
+  bank = ["03-09,502,DEPOSIT,60"]
+  expect samples.matches(cashbook, bank, ["right: Abel"]) == ["batch: Abel, Chen, DEPOSIT"]
+  expect samples.matches(cashbook, bank, ["right: Fee Abel"]) == []
+  expect samples.advice(cashbook, bank, ["right: Fee Abel"])
+    == ["Swapped digits? Change cashbook:5 from +42.00 to +24.00, and these add up to the deposit."]
+  expect samples.advice(cashbook, bank, ["right: Fee Abel, Chen"])
+    == ["The deposit is 18.00 below the receipts before it. Check its paying-in slip."]
+}
+
+test "once a slip's suspect is right, a receipt with no number may make up the rest" {
+  cashbook = ["03-01,502,Abel,48", "03-02,502,Chen,20", "03-03,,Diaz,36"]
+  bank = ["03-09,502,DEPOSIT,104"]
+  expect samples.matches(cashbook, bank) == []
+  expect samples.matches(cashbook, bank, ["right: Abel"]) == ["batch: Abel, Chen, Diaz, DEPOSIT"]
+}

@@ -18,6 +18,7 @@ pub data Candidate {
   may_repeat: Bool = true,       // false if it's known to be no earlier receipt's twin
   is_replacement: Bool = false,  // it's taken for a correction, though its words don't say so
   is_confirmed: Bool = false,    // the treasurer matched it, so no search may notice it
+  is_right: Bool = false,        // the treasurer checked it against its voucher
 }
 
 // Why some items were taken to belong together.
@@ -69,6 +70,10 @@ pub fn Pool.new(all_items: [Item], decided: Decisions = Decisions {}) -> Pool {
   })
 
   for id in decided.together.join([]) { all[id].is_confirmed = true }
+  for id in decided.right {
+    all[id].is_right = true
+    all[id].may_repeat = false
+  }
 
   // Each search for a batch asks which receipts are repeats, so most are ruled out once, here.
   receipts = all.filter(each => each.side == :cashbook and each.kind == :entry and each.amount > 0)

@@ -1,6 +1,7 @@
 // Small records for tests. Each line is "MM-DD,reference,description,amount", with an optional
 // balance after that, and is dated in 2026.
 import ./dates
+import ./decisions { Decisions }
 import ./items { Item }
 import ./matching
 import ./records { File }
@@ -29,18 +30,40 @@ fn file(lines: [Str], side: Side) -> File {
 
 pub fn day(month_and_day: Str) -> Int { dates.parse("2026-{month_and_day}", none).day_number() }
 
+// A row as the report prints it.
+pub fn pasted(item: Item) -> Text {
+  "{item.side} {item.date()} {item.amount} {wording.title(item)} ({wording.place(item)})"
+}
+
+// Each decision names its rows by their descriptions, as in "apart: Fee Abel, DEPOSIT".
+fn decide(all_items: [Item], decided: [Str]) -> Decisions {
+  var text = ""
+  for decision in decided {
+    (verb, some(named)) = decision.cut(':') else panic("a decision has a colon")
+    text.add("{verb}\n")
+    for words in named.split(',') {
+      item = all_items.first_where(item => item.row.description == words.trim())
+        else panic("a row has that description")
+      text.add("{pasted(item)}\n")
+    }
+  }
+
+  decisions.read("decisions", text, all_items)
+}
+
 // Each match of entries, as its basis and its items' descriptions in order of date.
-pub fn matches(cashbook: [Str], bank: [Str]) -> List<Text> {
+pub fn matches(cashbook: [Str], bank: [Str], decided: [Str] = []) -> List<Text> {
   all_items = items_of(cashbook, bank)
-  matching.run(all_items).matches.filter(found => found.basis != :opening).map(found => {
+  matched = matching.run(all_items, decide(all_items, decided))
+  matched.matches.filter(found => found.basis != :opening).map(found => {
     "{found.basis.name}: {found.ids.sorted().map(id => all_items[id].row.description).join(", ")}"
   })
 }
 
 // Each suggestion's advice at the end of March. A record's first line after its opening balance is
 // line 3.
-pub fn advice(cashbook: [Str], bank: [Str]) -> List<Text> {
+pub fn advice(cashbook: [Str], bank: [Str], decided: [Str] = []) -> List<Text> {
   all_items = items_of(cashbook, bank)
-  suggestions.find(matching.run(all_items), day("03-31"))
+  suggestions.find(matching.run(all_items, decide(all_items, decided)), day("03-31"))
     .map(found => wording.advice(found.finding, all_items[found.ids[0]]))
 }

@@ -14,6 +14,7 @@ pub type Finding =
   | miscopied(Mistake, Money)
   | miscopied_in_batch(Mistake, Money)
   | other_amount(Money)
+  | ask_bank  // an entry that's right, and a bank line with its number
   | entered_twice
   | same_amount             // an entry and a bank line that were too unlike to pair
   | from_before_opening     // bank lines that add up to the difference in the openings
@@ -154,6 +155,7 @@ fn Leftovers.add_if_outstanding(
 fn Leftovers.test_pairs(edit self, link: Link) {
   by_cents = @pool.entries(:bank).group_by(line => line.amount.units)
   for entry in @pool.entries(:cashbook) {
+    if entry.is_right and link != :reference { continue }
     var suspects = List<(Candidate, Mistake)>()
     for (amount, mistake) in miscopy.originals(entry.amount) {
       invariant every suspect in suspects { not is_matched(@pool.matches, suspect.0.id) }
@@ -168,7 +170,7 @@ fn Leftovers.test_pairs(edit self, link: Link) {
     }
 
     (line, mistake) = suspects.min_by(((line, _)) => pairs.distance(entry, line)) else continue
-    @add(:miscopied(mistake, line.amount), [entry, line])
+    @add(if entry.is_right { :ask_bank } else { :miscopied(mistake, line.amount) }, [entry, line])
   }
 }
 
@@ -189,7 +191,7 @@ fn Leftovers.test_references(edit self) {
     nearby = dated(entries, line.day - 366, line.day + pairs.near_days)
     [entry] = nearby.filter(each => is_linked(:reference, each, line)) else continue
     if @pool.is_open(entry) and entry.amount != line.amount {
-      @add(:other_amount(line.amount), [entry, line])
+      @add(if entry.is_right { :ask_bank } else { :other_amount(line.amount) }, [entry, line])
     }
   }
 }
@@ -226,6 +228,7 @@ fn Leftovers.test_twins(edit self) {
     .filter(each => each.side == :cashbook and each.kind == :entry and not taken_back.has(each.id))
     .group_by(entry => entry.amount.units)
   for entry in @pool.entries(:cashbook) {
+    if entry.is_right { continue }
     same_amount = by_cents.get(entry.amount.units) else panic("the entry itself is there")
     same_reference = same_amount.filter(other => other.clues.shares_reference(entry.clues))
     twins = same_amount.filter(other => {

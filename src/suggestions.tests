@@ -146,3 +146,40 @@ test "whichever way a mistake is put right, nothing more is suggested" {
   bank: List<Text> = each([], ["03-{each("06", "25")},{reference},ALPINE,{amount}"])
   expect advice(cashbook.map(line => line[..]), bank.map(line => line[..])) == []
 }
+
+test "if an entry is right and a bank line has its number, the bank is asked" {
+  amount = each("-45", "54", "-540", "-30")
+  expect advice(["03-05,104,Rope,{amount}"], ["03-09,,CHQ 104,-54"], ["right: Rope"])
+    == ["The entry is right. Ask the bank about the difference."]
+}
+
+test "a wrong balance beside an entry that's right gets its own suggestion" {
+  expect advice(["03-05,104,Rope,-45,946"], ["03-09,,CHQ 104,-54"], ["right: Rope"]) == [
+    "The entry is right. Ask the bank about the difference.",
+    "Slip in the balance, or a line left out? cashbook:3 has 946.00, but the sum is 955.00.",
+  ]
+}
+
+test "the next likeliest entry is suspected in place of one that's right" {
+  cashbook = ["03-05,,Rope,-54", "03-06,,Gas,45"]
+  bank = ["03-09,,{each("ROPE SHOP", "CARD")},-45"]
+  expect advice(cashbook, [bank[0]], ["right: Rope"])
+    == ["Reversed sign? Change cashbook:4 from +45.00 to -45.00."]
+  expect advice(cashbook, [bank[0]], ["right: Rope, Gas"])
+    == ["Not in the cashbook. If the bank is right, enter -45.00."]
+}
+
+test "a fee that's right isn't blamed for its deposit" {
+  cashbook = ["03-01,,Abel,42", "03-02,,Chen,53", "03-03,,Diaz,-12"]
+  expect advice(cashbook[..2], ["03-09,,DEPOSIT,77"], ["right: Abel"])
+    == ["Swapped digits? Change cashbook:4 from +53.00 to +35.00, and these add up to the deposit."]
+  expect advice(cashbook, ["03-09,,DEPOSIT,107"], ["right: Diaz"])
+    == ["The deposit is 12.00 above the receipts before it. Check its paying-in slip."]
+}
+
+test "an entry that's right isn't entered twice, but may be the twin of one that is" {
+  cashbook = ["03-05,,Maps,-42", "03-09,,New maps,-42"]
+  expect advice(cashbook, ["03-06,,MAPS,-42"], ["right: New maps"]) == []
+  expect advice(cashbook, ["03-06,,MAPS,-42"], ["right: Maps"])
+    == ["Entered twice? If so, remove or reverse cashbook:4."]
+}

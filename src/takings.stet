@@ -116,13 +116,15 @@ pub fn Takings.near_misses(self, deposit: Money, payments: [Candidate]) -> List<
     members = @members(batch)
     for entry in members {
       amount = entry.amount + deposit - total
-      mistake = miscopy.mistake(entry.amount, amount) else continue
+      mistake = miscopy.suspected(entry, amount) else continue
       if mistake == :reversed_sign { continue }
       others = members.filter(member => member.id != entry.id)
       found.push(NearMiss { mistake, entry, amount, others, cost: batch.cost })
     }
 
-    for entry in payments.filter(payment => total - payment.amount == deposit) {
+    for entry in payments.filter(
+      payment => not payment.is_right and total - payment.amount == deposit
+    ) {
       found.push(NearMiss {
         mistake: :reversed_sign,
         entry,

@@ -31,6 +31,7 @@ pub fn advice(finding: Finding, subject: Item) -> Text {
     :miscopied_in_batch(mistake, amount) =>
       "{mistake.title}? {change} {show_signed(amount)}, and these add up to the deposit."
     :other_amount(amount) => "Same reference, different amount. {change} {show_signed(amount)}?"
+    :ask_bank => "The entry is right. Ask the bank about the difference."
     :entered_twice => "Entered twice? If so, remove or reverse {place(subject)}."
     :same_amount => "If these are the same, mend the date, reference or words at {place(subject)}."
     :from_before_opening =>
