@@ -270,7 +270,7 @@ fn adjusted(pool: Pool, correction: Candidate, evidence: Evidence) -> Remedy? {
 
 // Whether an entry could be for a bank line of another amount.
 pub fn could_be_for(entry: Candidate, line: Candidate, corrections: [Candidate]) -> Bool {
-  if pairs.are_different_cheques(entry, line) { return false }
+  if pairs.are_ruled_out(entry, line) { return false }
   if are_linked(entry, line) { return true }
   pairs.could_be_same(entry, line)
     and (corrections.any(each => are_linked(entry, each))

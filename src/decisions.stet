@@ -8,10 +8,16 @@ import ./rows { BadRecord, Place, Side, bad_line }
 import ./wording
 
 // Items are given by their ids. `count` is none if no file of decisions was given.
-pub data Decisions { count: Int? = none, together: List<List<Int>> = [], right: Set<Int> = Set() }
+pub data Decisions {
+  count: Int? = none,
+  together: List<List<Int>> = [],
+  apart: Map<Int, Set<Int>> = Map(),  // for each item, the others that it's apart from
+  right: Set<Int> = Set(),
+}
 
 table Verb | fewest: Int | most: Int? | wanted: Str {
   together | 2           | none       | "two or more lines"
+  apart    | 2           | 2          | "two lines"
   right    | 1           | none       | "one or more cashbook entries"
 }
 
@@ -26,7 +32,7 @@ data Reading { side: Side, date: Date, amount: Money, words: Text }
 
 pub fn read(file: Str, text: Str, all_items: [Item]) -> Decisions {
   written = parse(file, text, all_items)
-  var decided = Decisions { count: written.size }, taken = Set<Int>()
+  var decided = Decisions { count: written.size }, taken = Map<Int, Place>()
   for decision in written {
     Decision { place, verb, lines } = decision
     if lines.size < verb.fewest or (verb.most is some(most) and lines.size > most) {
@@ -35,15 +41,40 @@ pub fn read(file: Str, text: Str, all_items: [Item]) -> Decisions {
 
     match verb {
       :together => decided.together.push(take_rows(decision, all_items, edit taken))
+      :apart => decided.keep_apart(lines[0].ids, lines[1].ids)
       :right => decided.right.extend(entries_of(decision, all_items))
     }
+  }
+
+  for decision in written.filter(each => each.verb == :apart) {
+    together = joined_at(decision, taken) else continue
+    fail bad_line(decision.place, "these rows can't be apart, since they're together at {together}")
   }
 
   decided
 }
 
-// Each line takes the first row that reads like it and isn't taken yet.
-fn take_rows(together: Decision, all_items: [Item], edit taken: Set<Int>) -> List<Int> {
+fn Decisions.keep_apart(edit self, some_ids: [Int], other_ids: [Int]) {
+  for (ids, others) in [(some_ids, other_ids), (other_ids, some_ids)] {
+    for id in ids {
+      @apart.get_or_insert(id, Set()).extend(others.filter(other => other != id))
+    }
+  }
+}
+
+// The place of a `together` that took two rows which are to be apart.
+fn joined_at(apart: Decision, taken: Map<Int, Place>) -> Place? {
+  for id in apart.lines[0].ids {
+    place = taken.get(id) else continue
+    if apart.lines[1].ids.any(other => other != id and taken.get(other) == place) { return place }
+  }
+
+  none
+}
+
+// Each line takes the first row that reads like it and isn't taken yet. `taken` has the place of
+// the decision that took each row.
+fn take_rows(together: Decision, all_items: [Item], edit taken: Map<Int, Place>) -> List<Int> {
   var ids = List<Int>()
   for line in together.lines {
     id = line.ids.first_where(id => not taken.has(id)) else fail bad_line(
@@ -51,7 +82,7 @@ fn take_rows(together: Decision, all_items: [Item], edit taken: Set<Int>) -> Lis
       "this row is already taken, so the decision at {together.place} can't have it",
     )
 
-    taken.add(id)
+    taken[id] = together.place
     ids.push(id)
   }
 

@@ -120,6 +120,28 @@ test "together is refused if a row is already taken" {
   expect refusal(["together", rope, cheque, rope, cheque]).starts_with("file:4: this row is ")
 }
 
+test "apart covers all the rows that read alike, and keeps no row from itself" {
+  id = read_lines(["right", maps]).right.keys()[0]
+  expect places(read_lines(["apart", card, maps]).apart[id].keys()) == "bank:3"
+  expect places(read_lines(["apart", card, maps]).apart.keys()) == "bank:3 cashbook:3 cashbook:4"
+  expect places(read_lines(["apart", maps, maps]).apart[id].keys()) == "cashbook:4"
+}
+
+test "apart is refused unless it has two lines" {
+  expect refusal(["apart", maps]) == "file:1: \"apart\" needs two lines, but has 1"
+  expect refusal(["apart", maps, card, rope]) == "file:1: \"apart\" needs two lines, but has 3"
+}
+
+test "two rows can't be both together and apart" {
+  expect refusal(["together", maps, card, "apart", card, maps])
+    == "file:4: these rows can't be apart, since they're together at file:1"
+  expect refusal(["apart", maps, rope, "together", rope, cheque, card, maps])
+    == "file:1: these rows can't be apart, since they're together at file:4"
+  expect refusal(["together", maps, card, "together", rope, cheque, "apart", maps, rope])
+    == "accepted"
+  expect refusal(["together", maps, card, "apart", maps, maps]) == "accepted"
+}
+
 test "right covers all the rows that read alike" {
   expect places(read_lines(["right", maps, rope]).right.keys())
     == "cashbook:3 cashbook:4 cashbook:5"

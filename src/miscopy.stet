@@ -50,7 +50,7 @@ const twin_days = 21
 // Whether two cashbook entries may be one entry made twice. Many members pay the same fee, so
 // entries that name nobody only count if they're on the same day.
 pub fn are_twins(a: Candidate, b: Candidate) -> Bool {
-  if a.id == b.id or a.amount != b.amount { return false }
+  if a.id == b.id or a.amount != b.amount or a.is_apart_from(b) { return false }
   if a.clues.cheque is not none and a.clues.cheque == b.clues.cheque { return true }
   days_apart = (a.day - b.day).abs()
   if a.clues.names.is_empty() or b.clues.names.is_empty() {
@@ -67,6 +67,7 @@ pub fn are_twins(a: Candidate, b: Candidate) -> Bool {
 // order's is used more often, and a paying-in slip's is shared by different people's fees.
 pub fn is_only_repeat(entry: Candidate, other: Candidate, same_reference: [Candidate]) -> Bool {
   same_reference.size == 2
+    and not entry.is_apart_from(other)
     and same_reference.any(each => each.id == other.id)
     and (entry.amount < 0 or entry.clues.words == other.clues.words)
 }

@@ -20,8 +20,9 @@ pub fn distance(entry: Candidate, line: Candidate) -> Int {
   if line.day >= entry.day { line.day - entry.day } else { 2 * (entry.day - line.day) }
 }
 
-pub fn are_different_cheques(entry: Candidate, line: Candidate) -> Bool {
-  line.amount < 0 and entry.clues.is_other_cheque(line.clues)
+// Whether two lines are different cheques, or the treasurer says that they're apart.
+pub fn are_ruled_out(entry: Candidate, line: Candidate) -> Bool {
+  entry.is_apart_from(line) or (line.amount < 0 and entry.clues.is_other_cheque(line.clues))
 }
 
 // A cheque's own entry comes before one that mentions it, as that of its replacement may.
@@ -81,15 +82,15 @@ fn most_names_first(edit pool: Pool, fits: fn(Candidate, Candidate) -> Bool) -> 
   found
 }
 
-// How many names two lines share, or 0 if they're too far apart or are different cheques.
+// How many names two lines share, or 0 if they're too far apart in date or are ruled out.
 pub fn near_names(entry: Candidate, line: Candidate) -> Int {
-  if distance(entry, line) > near_days or are_different_cheques(entry, line) { return 0 }
+  if distance(entry, line) > near_days or are_ruled_out(entry, line) { return 0 }
   entry.clues.shared_names(line.clues)
 }
 
 // How well two lines of one amount fit: a shared reference counts for more than any names.
 fn likeness(entry: Candidate, line: Candidate) -> (Bool, Int) {
-  (entry.clues.shares_reference(line.clues), near_names(entry, line))
+  (entry.shares_reference(line), near_names(entry, line))
 }
 
 // Whether either of two lines is more like some other that's still unmatched.
@@ -191,7 +192,7 @@ fn miscopied_by_reference(pool: Pool) -> Set<Int> {
   for entry in pool.entries(:cashbook).filter(entry => not entry.clues.references.is_empty()) {
     for (amount, _) in miscopy.originals(entry.amount) {
       lines = by_cents.get(amount.units) else continue
-      line = lines.first_where(line => entry.clues.shares_reference(line.clues)) else continue
+      line = lines.first_where(line => entry.shares_reference(line)) else continue
       ids.extend([entry.id, line.id])
     }
   }
@@ -211,7 +212,7 @@ fn nearest_first(
     for line in pool.entries(:bank) {
       same_amount = by_cents.get(line.amount.units) else continue
       fitting = dated(same_amount, line.day - limit, line.day + limit / 2).filter(entry => {
-        pool.is_open(entry) and fits(entry, line) and not are_different_cheques(entry, line)
+        pool.is_open(entry) and fits(entry, line) and not are_ruled_out(entry, line)
       })
 
       best = fitting.min_by(entry => (-entry.clues.shared_names(line.clues), distance(entry, line)))

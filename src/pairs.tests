@@ -135,3 +135,19 @@ test "a cheque that's only mentioned by another's entry neither pairs with it no
   expect matches(cashbook, [line[..]]) == []
   expect not samples.advice(cashbook, [line[..]]).any(text => text.contains("Change"))
 }
+
+test "a line that's apart from its likeliest entry pairs with the next" {
+  (reference, words, basis) =
+    each(("104", "CHQ", "reference"), ("", "ANN", "name"), ("", "X", "near"))
+  cashbook = ["03-01,{reference},Ann Smith,-30", "03-04,{reference},Ann Jones,-30"]
+  bank = ["03-05,{reference},{words},-30"]
+  expect samples.matches([cashbook[0], cashbook[1]], [bank[0]], ["apart: Ann Jones, {words}"])
+    == ["{basis}: Ann Smith, {words}"]
+}
+
+test "a cheque isn't kept for a miscopy of it that it's apart from" {
+  bank = ["03-05,,CHQ 104,-45", "03-06,,CARD,-54"]
+  expect samples.matches(["03-01,104,Rope,-54"], bank) == []
+  expect samples.matches(["03-01,104,Rope,-54"], bank, ["apart: Rope, CHQ 104"])
+    == ["near: Rope, CARD"]
+}

@@ -19,6 +19,7 @@ pub data Candidate {
   is_replacement: Bool = false,  // it's taken for a correction, though its words don't say so
   is_confirmed: Bool = false,    // the treasurer matched it, so no search may notice it
   is_right: Bool = false,        // the treasurer checked it against its voucher
+  apart_from: Frozen<Set<Int>>? = none,
 }
 
 // Why some items were taken to belong together.
@@ -70,6 +71,7 @@ pub fn Pool.new(all_items: [Item], decided: Decisions = Decisions {}) -> Pool {
   })
 
   for id in decided.together.join([]) { all[id].is_confirmed = true }
+  for id, others in decided.apart { all[id].apart_from = Frozen.of(others) }
   for id in decided.right {
     all[id].is_right = true
     all[id].may_repeat = false
@@ -179,6 +181,15 @@ pub fn Pool.reopen(edit self, is_chosen: fn(Basis, Candidate) -> Bool) {
 
   // An item that's also in a match which is kept mustn't be left open.
   for found in take kept { @add(found) }
+}
+
+pub fn Candidate.is_apart_from(self, other: Candidate) -> Bool {
+  @apart_from is some(ids) and ids.has(other.id)
+}
+
+// A number doesn't tie two lines that are apart.
+pub fn Candidate.shares_reference(self, other: Candidate) -> Bool {
+  @clues.shares_reference(other.clues) and not @is_apart_from(other)
 }
 
 pub fn Candidate.is_cashbook_entry(self) -> Bool { @side == :cashbook and @kind == :entry }

@@ -181,7 +181,7 @@ fn is_linked(link: Link, entry: Candidate, line: Candidate) -> Bool {
     :date => pairs.could_be_same(entry, line)
   }
 
-  fits and not pairs.are_different_cheques(entry, line)
+  fits and not pairs.are_ruled_out(entry, line)
 }
 
 // Finds a reference that only one entry has, on a bank line for some other amount.
@@ -230,7 +230,7 @@ fn Leftovers.test_twins(edit self) {
   for entry in @pool.entries(:cashbook) {
     if entry.is_right { continue }
     same_amount = by_cents.get(entry.amount.units) else panic("the entry itself is there")
-    same_reference = same_amount.filter(other => other.clues.shares_reference(entry.clues))
+    same_reference = same_amount.filter(other => other.shares_reference(entry))
     twins = same_amount.filter(other => {
       (other.id < entry.id or not @pool.is_open(other))
         and (miscopy.are_twins(entry, other)
@@ -269,7 +269,7 @@ fn Leftovers.test_equal_amounts(edit self) {
   by_cents = @pool.entries(:cashbook).group_by(entry => entry.amount.units)
   for line in @pool.entries(:bank) {
     same_amount = by_cents.get(line.amount.units) else continue
-    open = same_amount.filter(entry => @pool.is_open(entry))
+    open = same_amount.filter(entry => @pool.is_open(entry) and not entry.is_apart_from(line))
     entry = open.min_by(entry => pairs.distance(entry, line)) else continue
     if line.clues.is_charge and pairs.distance(entry, line) > takings.lag_days { continue }
     @add(:same_amount, [entry, line])

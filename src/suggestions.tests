@@ -183,3 +183,15 @@ test "an entry that's right isn't entered twice, but may be the twin of one that
   expect advice(cashbook, ["03-06,,MAPS,-42"], ["right: Maps"])
     == ["Entered twice? If so, remove or reverse cashbook:4."]
 }
+
+test "no suggestion links an entry with a bank line that it's apart from" {
+  entry = "03-05,{each("", "104")},Rope,{each("-45", "54", "-54", "-30")}"
+  expect advice([entry], ["03-09,104,ROPE,-54"], ["apart: Rope, ROPE"])
+    == ["Not in the cashbook. If the bank is right, enter -54.00."]
+}
+
+test "entries that are apart aren't twins" {
+  reference = each("", "104")
+  cashbook = ["03-05,{reference},Maps,-42", "03-09,{reference},New maps,-42"]
+  expect advice([cashbook[0], cashbook[1]], [], ["apart: Maps, New maps"]) == []
+}
