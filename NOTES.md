@@ -135,7 +135,8 @@ For its own lines, a decision outranks the rules about shared names, slips and c
 - If a fault in a decision is in one of its lines, the refusal names that line and the decision's
   first. For rows that are both together and apart, it names both decisions.
 - Entries that are `together` with no bank line count as reversed, so neither is anyone's twin.
-- A receipt that's `apart` from the deposits after it is as likely as any to be in the next one.
+- A receipt that's `apart` from the deposits after it may be in the next one with no "check", like
+  one from just before the last deposit. That deposit may also add up without it.
 - A `right` entry isn't left out of a deposit as a likely twin, and doesn't keep a deposit from a
   looser batch as a likely swap of digits. If a bank line has its number and a miscopy of its
   amount, the two are still kept for "Ask the bank".

@@ -1,9 +1,10 @@
 // Matches one line with several in the other record, such as hut fees that were banked together.
+import ./apart
 import ./in_order
 import ./pairs
 import ./pool { Basis, Candidate, Pool, dated, is_matched }
 import ./rows { Side }
-import ./takings { Takings, lag_days, latest_run }
+import ./takings { Takings, lag_days }
 
 // A way to look for a deposit's receipts: the usual ones, varied up to a cost, or an unbroken run.
 pub type Search = varied(Int) | run
@@ -68,7 +69,8 @@ pub fn charges(edit pool: Pool) {
   for entry in pool.entries(:cashbook).filter(entry => entry.clues.is_charge) {
     open = dated(all_charges, entry.day - 2 * 366, entry.day + lag_days)
       .filter(line => pool.is_open(line) and (line.amount < 0) == (entry.amount < 0))
-    if latest_run(open, entry.amount) is some(run) { pool.settle(:batch, run + [entry]) }
+      .filter(line => not line.is_apart_from(entry))
+    if apart.latest_run(open, entry.amount) is some(run) { pool.settle(:batch, run + [entry]) }
   }
 }
 
@@ -92,7 +94,9 @@ pub fn deposits_in_order(edit pool: Pool) {
   pool.set_aside(cheques)
   receipts = pool.all.filter(item => is_waiting(pool, item))
   pool.put_back(cheques)
-  for (members, line) in in_order.share_out(receipts, to_make_up(pool, is_deposit)) {
+  lines = to_make_up(pool, is_deposit)
+  shares = in_order.share_out(receipts, lines, (line, receipt) => is_kept_out(pool, line, receipt))
+  for (members, line) in shares {
     if members.all(member => may_hold(pool, line, member)) {
       settle_deposit(edit pool, members, line, is_sure: true)
     }
@@ -115,7 +119,7 @@ pub fn deposits(edit pool: Pool, searches: [Search], is_chosen: fn(Candidate) ->
 
       members = match search {
         :varied(cost) => waiting.members(waiting.batches(cost).get(line.amount) else continue)
-        :run => copy (latest_run(waiting.up_to(line.day), line.amount) else continue)
+        :run => apart.latest_run(waiting.up_to(line.day), line.amount) else continue
       }
 
       settle_deposit(edit pool, members, line, sure_searches.has(search))
@@ -142,6 +146,13 @@ fn may_hold(pool: Pool, line: Candidate, receipt: Candidate) -> Bool {
   receipt.clues.references.is_empty() or not pool.slips.has(line.id)
 }
 
+// Whether a receipt is apart from a deposit, or from an entry on its slip.
+fn is_kept_out(pool: Pool, line: Candidate, receipt: Candidate) -> Bool {
+  receipt.apart_from is not none
+    and (receipt.is_apart_from(line)
+      or (pool.slips.get(line.id) is some(slip) and receipt.is_apart_from_any(slip.entries)))
+}
+
 fn settle_deposit(edit pool: Pool, receipts: [Candidate], line: Candidate, is_sure: Bool) {
   members = receipts + (pool.slips.get(line.id)?.entries else [])
   pool.settle(basis(members, line, is_sure), members + [line])
@@ -151,8 +162,7 @@ fn settle_deposit(edit pool: Pool, receipts: [Candidate], line: Candidate, is_su
 pub fn reversed_cheques(pool: Pool) -> List<Candidate> {
   paid = pool.entries(:bank).filter(is_paid_cheque).group_by(line => line.amount.units)
   pool.entries(:cashbook).filter(entry => {
-    paid.get(-entry.amount.units) is some(lines)
-      and lines.any(line => entry.clues.shares_reference(line.clues))
+    paid.get(-entry.amount.units) is some(lines) and lines.any(line => entry.shares_reference(line))
   })
 }
 
@@ -162,12 +172,26 @@ pub fn takings_for(pool: Pool, line: Candidate) -> Takings {
   }
 
   nearby = dated(pool.all, line.day - takings.longest_gap_days, line.day + lag_days)
-  previous = nearby.last_where(other => {
-    other.day < line.day and other.kind == :entry and is_deposit(other) and not other.is_confirmed
+  previous = nearby.last_where(other => is_deposit_before(other, line))
+  waiting = nearby.filter(entry => {
+    is_waiting(pool, entry) and may_hold(pool, line, entry) and not is_kept_out(pool, line, entry)
   })
 
-  waiting = nearby.filter(entry => is_waiting(pool, entry) and may_hold(pool, line, entry))
-  Takings.new(waiting, line.day, previous?.day)
+  held_over = waiting.filter(entry => {
+    entry.apart_from is not none and dated(nearby, entry.day, line.day).all(other => {
+      not is_deposit_before(other, line) or other.is_apart_from(entry)
+    })
+  })
+
+  Takings.new(waiting, line.day, previous?.day, Set.of(held_over.map(entry => entry.id)))
+}
+
+fn is_deposit_before(other: Candidate, line: Candidate) -> Bool {
+  other.day < line.day
+    and other.kind == :entry
+    and is_deposit(other)
+    and not other.is_confirmed
+    and not other.is_apart_from(line)
 }
 
 // Whether an item is a receipt that may still be part of a deposit.

@@ -126,3 +126,40 @@ test "it's only a guess to leave a fee out of a deposit, if it's right and so no
   expect samples.matches(cashbook, ["03-19,,DEPOSIT,70"], ["right: Fee Abel"])
     == ["loose_batch: Fee Abel, Diaz, DEPOSIT"]
 }
+
+test "a deposit takes the usual receipts, but for one that it's apart from" {
+  cashbook = ["03-01,,Abel,36", "03-02,,Chen,36", "03-03,,Diaz,48"]
+  (fee, expected) = each(("Abel", "Chen"), ("Chen", "Abel"))
+  expect samples.matches(cashbook, ["03-19,,DEPOSIT,84"], ["apart: {fee}, DEPOSIT"])
+    == ["batch: {expected}, Diaz, DEPOSIT"]
+}
+
+test "a fee that's apart from one deposit waits for the next, if that adds up with it" {
+  cashbook = [
+    "03-01,,Abel,10", "03-02,,Chen,20", "03-03,,Diaz,40", "03-22,,Evans,7", "03-23,,Fox,8",
+  ]
+  (total, expected) = each((35, "batch: Chen, Evans, Fox, CASH"), (15, "batch: Evans, Fox, CASH"))
+  bank = ["03-19,,DEPOSIT,50", "03-29,,CASH,{total}"]
+  expect samples.matches(cashbook, [bank[0], bank[1]], ["apart: Chen, DEPOSIT"])
+    == ["batch: Abel, Diaz, DEPOSIT", expected]
+}
+
+test "a deposit takes either of two fees that are apart, as if the other weren't there" {
+  cashbook = ["03-01,,Abel,10", "03-02,,Chen,20", "03-03,,Diaz,40", "03-04,,Evans,80"]
+  (total, expected) = each(
+    (130, "batch: Abel, Diaz, Evans, DEPOSIT"),
+    (110, "batch: Abel, Chen, Evans, DEPOSIT"),
+    (90, "loose_batch: Abel, Evans, DEPOSIT"),
+    (150, ""),
+  )
+
+  bank = "03-19,,DEPOSIT,{total}"
+  expect samples.matches(cashbook, [bank], ["apart: Chen, Diaz"]).join("") == expected
+}
+
+test "an entry for several charges passes over one that's apart" {
+  bank = ["01-31,,CHARGE A,-5", "02-28,,CHARGE B,-5", "03-28,,CHARGE C,-5"]
+  decision = each("apart: Bank charges, CHARGE B", "apart: CHARGE B, CHARGE C")
+  expect samples.matches(["03-30,,Bank charges,-10"], bank, [decision])
+    == ["batch: CHARGE A, CHARGE C, Bank charges"]
+}

@@ -54,7 +54,7 @@ pub fn read(file: Str, text: Str, all_items: [Item]) -> Decisions {
   decided
 }
 
-fn Decisions.keep_apart(edit self, some_ids: [Int], other_ids: [Int]) {
+pub fn Decisions.keep_apart(edit self, some_ids: [Int], other_ids: [Int]) {
   for (ids, others) in [(some_ids, other_ids), (other_ids, some_ids)] {
     for id in ids {
       @apart.get_or_insert(id, Set()).extend(others.filter(other => other != id))

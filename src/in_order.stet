@@ -4,6 +4,7 @@
 // round fees, picking one by itself often takes a fee that the next deposit needs. So this keeps
 // the best plan for each place where a deposit may end, and chooses among them after the last
 // deposit.
+import ./apart
 import ./miscopy
 import ./money { Money }
 import ./pool { Candidate }
@@ -11,6 +12,12 @@ import ./takings { lag_days }
 
 // The receipts from `start` up to `end`, perhaps without one that seems to be entered twice.
 data Run { start: Int, end: Int, repeat: Int? }
+
+fn Run.members(self, receipts: [Candidate]) -> List<Candidate> {
+  var members = copy receipts[@start..@end]
+  if @repeat is some(repeat) { _ = members.remove(repeat - @start) }
+  members
+}
 
 // `before` is the position of the step before this one.
 data Step { deposit: Int, run: Run, before: Int? }
@@ -22,16 +29,18 @@ data Plan { score: Int = 0, end: Int = 0, is_unbroken: Bool = false, last_step: 
 const deposit_score = 5
 const max_gap_cost = 3
 
-// Both lists are oldest first. Returns groups of receipts, each with its deposit.
+// Both lists are oldest first. Returns groups of receipts, each with its deposit. A deposit
+// passes over the receipts that `is_kept_out` of it.
 pub fn share_out(
   receipts: [Candidate],
   deposits: [Candidate],
+  is_kept_out: fn(Candidate, Candidate) -> Bool,
 ) -> List<(List<Candidate>, Candidate)> {
   var steps = List<Step>(), plans: List<Plan> = [Plan {}]
   for at, deposit in deposits {
     since = if at == 0 { deposit.day - takings.longest_gap_days } else { deposits[at - 1].day }
     var next = still_useful(plans, count_before(receipts, since - lag_days))
-    for run in runs(receipts, deposit, since) {
+    for run in runs(receipts, deposit, since, receipt => is_kept_out(deposit, receipt)) {
       best = plans.filter(plan => plan.end <= run.start).max_by(plan => score_with(plan, run))
         else continue
       next.push(Plan {
@@ -51,8 +60,7 @@ pub fn share_out(
   var groups = List<(List<Candidate>, Candidate)>(), position = winner.last_step
   while position is some(at) {
     Step { deposit, run, before } = steps[at]
-    var members = copy receipts[run.start..run.end]
-    if run.repeat is some(repeat) { _ = members.remove(repeat - run.start) }
+    members = run.members(receipts).filter(each => not is_kept_out(deposits[deposit], each))
     groups.push((members, deposits[deposit]))
     position = before
   }
@@ -83,9 +91,18 @@ fn count_before(receipts: [Candidate], day: Int) -> Int {
 
 // The ways to make up a deposit from a run that begins close to the last deposit and ends close to
 // this one.
-fn runs(receipts: [Candidate], deposit: Candidate, since: Int) -> List<Run> {
+fn runs(
+  receipts: [Candidate],
+  deposit: Candidate,
+  since: Int,
+  is_kept_out: fn(Candidate) -> Bool,
+) -> List<Run> {
   first = count_before(receipts, since - lag_days)
-  nearby = receipts[first..count_before(receipts, deposit.day + 1)]
+  positions = List
+    .filled_by(count_before(receipts, deposit.day + 1) - first, at => first + at)
+    .filter(at => not is_kept_out(receipts[at]))
+  nearby = positions.map(at => receipts[at])
+  may_clash = apart.has_clash(nearby)
   is_repeat = miscopy.repeats(nearby)
   var totals: List<Money> = [0], repeats = Map<Money, List<Int>>()
   for at, receipt in nearby {
@@ -99,13 +116,13 @@ fn runs(receipts: [Candidate], deposit: Candidate, since: Int) -> List<Run> {
         ..nearby.size + 1 {
       excess = totals[end] - totals[start] - deposit.amount
       repeat = repeats.get(excess)?.first_where(at => start < at < end)
-      if excess == 0 or repeat is not none {
-        found.push(Run {
-          start: first + start,
-          end: first + end,
-          repeat: repeat.map(at => first + at),
-        })
-      }
+      if excess != 0 and repeat is none { continue }
+      if may_clash and apart.has_clash(Run { start, end, repeat }.members(nearby)) { continue }
+      found.push(Run {
+        start: positions[start],
+        end: positions[end - 1] + 1,
+        repeat: repeat.map(at => positions[at]),
+      })
     }
   }
 

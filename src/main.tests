@@ -799,3 +799,55 @@ test "a decision about a row that's been edited is refused, with its place" with
     expect outcome.stderr.contains("decisions.txt:3: no receipt or payment")
   })
 }
+
+test "lines that are apart neither pair nor share a suggestion" with scenarios {
+  cashbook = """
+    2026-01-05,Hut fee Ann Smith,,30.00,1030.00
+    2026-01-10,Dinner Chen,,45.00,1075.00
+    """
+
+  bank = """
+    2026-01-13,FPI K HAAS DINNER,,54.00,1054.00
+    2026-01-25,FPI BOB JONES,,30.00,1084.00
+    """
+
+  decided = """
+    apart
+    cashbook  2026-01-05  +30.00  Hut fee Ann Smith
+    bank      2026-01-25  +30.00  FPI BOB JONES
+
+    apart
+    cashbook  2026-01-10  +45.00  Dinner Chen
+    bank      2026-01-13  +54.00  FPI K HAAS DINNER
+    """
+
+  with_decisions(cashbook, bank, decided, outcome => {
+    expect outcome == CommandResult { stdout: apart_pairs }
+  })
+}
+
+const apart_pairs: Str = embed "../test/reports/apart_pairs.txt"
+
+test "a deposit takes other fees in place of one that it's apart from" with scenarios {
+  cashbook = """
+    2026-01-05,Hut fee Abel,,36.00,1036.00
+    2026-01-06,Hut fee Chen,,48.00,1084.00
+    2026-01-08,Hut fee Diaz,,36.00,1120.00
+    """
+
+  bank = """
+    2026-01-12,DEPOSIT,,84.00,1084.00
+    """
+
+  decided = """
+    apart
+    bank      2026-01-12  +84.00  DEPOSIT
+    cashbook  2026-01-08  +36.00  Hut fee Diaz
+    """
+
+  with_decisions(cashbook, bank, decided, outcome => {
+    expect outcome == CommandResult { stdout: apart_deposit }
+  })
+}
+
+const apart_deposit: Str = embed "../test/reports/apart_deposit.txt"

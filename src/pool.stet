@@ -187,6 +187,10 @@ pub fn Candidate.is_apart_from(self, other: Candidate) -> Bool {
   @apart_from is some(ids) and ids.has(other.id)
 }
 
+pub fn Candidate.is_apart_from_any(self, others: [Candidate]) -> Bool {
+  @apart_from is not none and others.any(other => @is_apart_from(other))
+}
+
 // A number doesn't tie two lines that are apart.
 pub fn Candidate.shares_reference(self, other: Candidate) -> Bool {
   @clues.shares_reference(other.clues) and not @is_apart_from(other)

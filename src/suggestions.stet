@@ -1,5 +1,6 @@
 // Tests what matching left over for likely causes. This works on its own copy of the leftovers, and
 // never sees the ledger, so a suggestion can't change a balance or clear an item.
+import ./apart
 import ./batches
 import ./miscopy { Mistake }
 import ./money { Money }
@@ -203,8 +204,8 @@ fn Leftovers.test_batches(edit self) {
     @pool.entries(:cashbook).filter(entry => entry.amount < 0 and entry.clues.cheque is none)
   usage = Usage(@pool)
   for line in @pool.entries(:bank).filter(batches.is_deposit) {
-    recent =
-      dated(payments, line.day - pairs.near_days, line.day).filter(entry => @pool.is_open(entry))
+    recent = dated(payments, line.day - pairs.near_days, line.day)
+      .filter(entry => @pool.is_open(entry) and not entry.is_apart_from(line))
     miss = batches.takings_for(@pool, line).near_misses(line.amount, recent).min_by(miss => {
       (miss.cost, usage.rank(miss.mistake, miss.entry.amount, miss.amount))
     }) else continue
@@ -288,7 +289,7 @@ fn Leftovers.test_other_credits(edit self) {
 fn Leftovers.advise_on_rest(edit self, last_day: Int) {
   // Entering such a deposit whole would count its receipts twice.
   for line in @pool.entries(:bank).filter(batches.is_deposit) {
-    waiting = batches.takings_for(@pool, line).usual()
+    waiting = apart.ways(batches.takings_for(@pool, line).usual())[0]
     if waiting.is_empty() { continue }
     @add(:deposit_differs(waiting.sum(entry => entry.amount)), [line] + waiting)
   }

@@ -195,3 +195,12 @@ test "entries that are apart aren't twins" {
   cashbook = ["03-05,{reference},Maps,-42", "03-09,{reference},New maps,-42"]
   expect advice([cashbook[0], cashbook[1]], [], ["apart: Maps, New maps"]) == []
 }
+
+test "a deposit's suggestion never shows two lines that are apart" {
+  cashbook = ["03-01,,Abel,42", "03-02,,Chen,20", "03-03,,Diaz,7"]
+  decision = each("apart: Diaz, DEPOSIT", "apart: Diaz, Chen")
+  expect advice(cashbook, ["03-19,,DEPOSIT,44"], [decision])
+    == ["Swapped digits? Change cashbook:3 from +42.00 to +24.00, and these add up to the deposit."]
+  expect advice(cashbook, ["03-19,,DEPOSIT,63"], [decision])
+    == ["The deposit is 1.00 above the receipts before it. Check its paying-in slip."]
+}

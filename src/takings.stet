@@ -3,9 +3,10 @@
 // Among enough receipts, some always add up to any amount by chance. So the search starts from what
 // treasurers usually do, which is to bank everything taken since the last deposit, and counts a
 // cost for each receipt that it has to leave out or add.
+import ./apart
 import ./miscopy { Mistake }
 import ./money { Money }
-import ./pool { Candidate, dated }
+import ./pool { Candidate }
 
 // A deposit may take this many days to reach the statement, or a receipt to reach the cashbook.
 pub const lag_days = 3
@@ -37,14 +38,23 @@ pub spec fn Takings.has(self, entry: Candidate) -> Bool {
 pub type Batch { pub readonly cost: Int, varied: List<Int> }
 
 // `open` is all the unmatched receipts, oldest first, and `previous_day` is the last deposit's.
-pub fn Takings.new(open: [Candidate], deposit_day: Int, previous_day: Int?) -> Takings {
+// `held_over` has the ids of those that are apart from every deposit since their dates.
+pub fn Takings.new(
+  open: [Candidate],
+  deposit_day: Int,
+  previous_day: Int?,
+  held_over: Set<Int>,
+) -> Takings {
   claim every entry: Candidate {
     if result.has(entry) { open.has(entry) }
   }
 
   since = previous_day else deposit_day - longest_gap_days
-  nearby =
-    dated(open, min(since - lag_days, deposit_day - longest_wait_days), deposit_day + lag_days)
+  first_day = min(since - lag_days, deposit_day - longest_wait_days)
+  nearby = open.filter(entry => {
+    (first_day <= entry.day or held_over.has(entry.id)) and entry.day <= deposit_day + lag_days
+  })
+
   is_repeat = miscopy.repeats(nearby)
   Takings {
     receipts: List.filled_by(nearby.size, at => {
@@ -52,7 +62,8 @@ pub fn Takings.new(open: [Candidate], deposit_day: Int, previous_day: Int?) -> T
       is_usual = since < day <= deposit_day
       is_borderline =
         since - lag_days <= day <= since or deposit_day - lag_days <= day <= deposit_day
-      is_likely = is_borderline or (is_usual and is_repeat[at])
+      is_held_over = day <= since and held_over.has(nearby[at].id)
+      is_likely = is_borderline or is_held_over or (is_usual and is_repeat[at])
       Receipt { entry: nearby[at], is_usual, cost: if is_likely { likely } else { unlikely } }
     }),
   }
@@ -67,10 +78,35 @@ pub fn Takings.usual(self) -> List<Candidate> {
 
 // For each total that can be reached within a cost, the cheapest batch.
 pub fn Takings.batches(self, max_cost: Int) -> Map<Money, Batch> {
+  entries = @receipts.map(receipt => receipt.entry)
+  if not apart.has_clash(entries) { return @batches_without([], max_cost) }
   var cheapest = Map<Money, Batch>()
-  usual_total = @usual().sum(entry => entry.amount)
-  cheapest[usual_total] = Batch { cost: 0, varied: [] }
-  by_cost = List.filled_by(@receipts.size, at => at).sorted_by(at => (@receipts[at].cost, -at))
+  for way in apart.ways(entries) {
+    absent = @positions().filter(at => entries[at].is_apart_from_any(way))
+    for total, batch in @batches_without(absent, max_cost) {
+      // It only costs nothing to leave a receipt out of a batch that has one it's apart from.
+      members = @members(batch)
+      unexplained = absent.filter(at => {
+        @receipts[at].is_usual and not entries[at].is_apart_from_any(members)
+      })
+
+      cost = batch.cost + unexplained.sum(at => @receipts[at].cost)
+      is_beaten = cheapest.get(total) is some(rival) and rival.cost <= cost
+      if cost <= max_cost and not is_beaten { cheapest[total] = Batch { ..batch, cost } }
+    }
+  }
+
+  cheapest
+}
+
+fn Takings.positions(self) -> List<Int> { List.filled_by(@receipts.size, at => at) }
+
+// The same, as if the receipts at some positions weren't there.
+fn Takings.batches_without(self, absent: [Int], max_cost: Int) -> Map<Money, Batch> {
+  var cheapest = Map<Money, Batch>()
+  usual = Batch { cost: 0, varied: absent.filter(at => @receipts[at].is_usual) }
+  cheapest[@members(usual).sum(entry => entry.amount)] = usual
+  by_cost = @positions().filter(at => not absent.has(at)).sorted_by(at => (@receipts[at].cost, -at))
   for at in by_cost.first_items(max_varied) {
     Receipt { entry, is_usual, cost } = @receipts[at]
     change = if is_usual { -entry.amount } else { entry.amount }
@@ -125,6 +161,7 @@ pub fn Takings.near_misses(self, deposit: Money, payments: [Candidate]) -> List<
     for entry in payments.filter(
       payment => not payment.is_right and total - payment.amount == deposit
     ) {
+      if entry.is_apart_from_any(members) { continue }
       found.push(NearMiss {
         mistake: :reversed_sign,
         entry,
