@@ -137,6 +137,9 @@ For its own lines, a decision outranks the rules about shared names, slips and c
 - Entries that are `together` with no bank line count as reversed, so neither is anyone's twin.
 - A receipt that's `apart` from the deposits after it may be in the next one with no "check", like
   one from just before the last deposit. That deposit may also add up without it.
+- If two deposits have one number, it's only a slip's once each of its entries is `apart` from one.
+- If many lines that could be in one group are `apart` from each other, 64 ways to choose among them
+  are tried. They're kept apart all the same.
 - A `right` entry isn't left out of a deposit as a likely twin, and doesn't keep a deposit from a
   looser batch as a likely swap of digits. If a bank line has its number and a miscopy of its
   amount, the two are still kept for "Ask the bank".

@@ -22,7 +22,7 @@ pub fn ways(candidates: [Candidate]) -> List<List<Candidate>> {
     var grown = List<List<Candidate>>()
     for kept in choices {
       if next.is_apart_from_any(kept) { grown.push(kept) }
-      with_next = kept.filter(each => not each.is_apart_from(next)) + [next]
+      with_next = without(kept, [next]) + [next]
       is_known = grown.any(other => ids(other) == ids(with_next))
       if not is_known and accounts_for(with_next, disputed[..at]) { grown.push(with_next) }
     }
@@ -30,7 +30,19 @@ pub fn ways(candidates: [Candidate]) -> List<List<Candidate>> {
     choices = grown.first_items(max_ways)
   }
 
-  choices.map(kept => candidates.filter(each => not each.is_apart_from_any(kept)))
+  choices.map(kept => without(candidates, kept))
+}
+
+// The same, and then the ways that are left for each line which is apart from some of them.
+pub fn ways_for(lines: [Candidate], candidates: [Candidate]) -> List<List<Candidate>> {
+  if candidates.all(each => each.apart_from is none) { return [copy candidates] }
+  disputed = lines.filter(line => line.is_apart_from_any(candidates))
+  ways(candidates) + disputed.flat_map(line => ways(without(candidates, [line])))
+}
+
+// The candidates that aren't apart from any member of a group.
+pub fn without(candidates: [Candidate], group: [Candidate]) -> List<Candidate> {
+  candidates.filter(each => not each.is_apart_from_any(group))
 }
 
 fn ids(members: [Candidate]) -> List<Int> { members.map(member => member.id) }

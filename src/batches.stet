@@ -46,19 +46,29 @@ pub fn is_next_deposit(last: Candidate, line: Candidate) -> Bool {
 // `fits` is given the last entry of a group, and a line that's for the group's total.
 fn with_total(edit pool: Pool, fits: fn(Candidate, Candidate) -> Bool) {
   for (many, one) in [(Side.cashbook, Side.bank), (Side.bank, Side.cashbook)] {
-    by_cents = pool.entries(one).group_by(line => line.amount.units)
+    lines = pool.entries(one)
+    by_cents = lines.group_by(line => line.amount.units)
     var numbered = Map<Text, List<Candidate>>()
     for entry in pool.entries(many) {
       for number in entry.clues.own { numbered.get_or_insert(number, []).push(entry) }
     }
 
     for _, with_number in numbered {
-      group = with_number.filter(entry => pool.is_open(entry))
-      if group.size < 2 { continue }
-      last = group[group.size - 1]
-      totals = by_cents.get(group.sum(entry => entry.amount.units)) else continue
-      line = totals.first_where(line => pool.is_open(line) and fits(last, line)) else continue
-      pool.settle(:batch, group + [line])
+      open = with_number.filter(entry => pool.is_open(entry))
+      if open.size < 2 { continue }
+      for group in apart.ways_for(lines, open) {
+        if group.size < 2 or not group.all(entry => pool.is_open(entry)) { continue }
+        last = group[group.size - 1]
+        totals = by_cents.get(group.sum(entry => entry.amount.units)) else continue
+        line = totals.first_where(line => {
+          pool.is_open(line)
+            and fits(last, line)
+            and not line.is_apart_from_any(group)
+            and (group.size == open.size or apart.accounts_for(group + [line], open))
+        }) else continue
+
+        pool.settle(:batch, group + [line])
+      }
     }
   }
 }

@@ -163,3 +163,15 @@ test "an entry for several charges passes over one that's apart" {
   expect samples.matches(["03-30,,Bank charges,-10"], bank, [decision])
     == ["batch: CHARGE A, CHARGE C, Bank charges"]
 }
+
+test "entries that share a number go with their total, but for one that's apart" {
+  cashbook = ["03-01,104,Rope,-10", "03-02,104,Gas,-20", "03-03,104,Maps,-40"]
+  decision = each("apart: Gas, CHQ 104", "apart: Gas, Maps")
+  expect samples.matches(cashbook, ["03-09,,CHQ 104,-50"], [decision])
+    == ["batch: Rope, Maps, CHQ 104"]
+  expect samples.matches(cashbook, ["03-09,,CHQ 104,-70"], [decision]) == []
+
+  // An entry is only left out of a group that it's apart from.
+  bank = ["03-09,,CHQ 104,-50", "03-10,,CARD,-1"]
+  expect samples.matches(cashbook, bank, ["apart: Gas, CARD"]) == []
+}

@@ -1,12 +1,14 @@
 // Decides which items belong together. The surest evidence is used first, so that a weaker guess
 // can't take an item that's needed for a better one.
+import ./apart
 import ./batches { is_credit, is_deposit, loose_searches, sure_searches }
 import ./corrections
 import ./decisions { Decisions }
 import ./in_parts
 import ./items { Item }
+import ./money { Money }
 import ./pairs { near_days }
-import ./pool { Pool, total_effect }
+import ./pool { Candidate, Pool, total_effect }
 import ./replacements
 import ./rows { Side }
 
@@ -79,17 +81,27 @@ fn match_openings(edit pool: Pool, all_items: [Item]) {
 
   for (earlier, later) in [(Side.bank, Side.cashbook), (Side.cashbook, Side.bank)] {
     last_day = last_day_before(pool, all_items, later)
-    var members = copy openings, difference = total_effect(openings)
-    for entry in pool.entries(earlier) {
-      if entry.day > last_day { break }
-      members.push(entry)
-      difference += entry.effect()
-      if difference == 0 {
-        pool.settle(:opening, members)
+    early = pool.entries(earlier).filter(entry => entry.day <= last_day)
+    for way in apart.ways(early) {
+      lines = first_canceling(way, total_effect(openings)) else continue
+      so_far = early.filter(entry => entry.id <= lines[lines.size - 1].id)
+      if lines.size == so_far.size or apart.accounts_for(lines, so_far) {
+        pool.settle(:opening, openings + lines)
         return
       }
     }
   }
+}
+
+// The fewest of the first entries that cancel a difference.
+fn first_canceling(entries: [Candidate], difference: Money) -> [Candidate]? {
+  var rest = difference
+  for at, entry in entries {
+    rest += entry.effect()
+    if rest == 0 { return entries[..at + 1] }
+  }
+
+  none
 }
 
 // The last day that a record's opening balance could take in: the date of the row that states it,

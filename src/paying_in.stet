@@ -1,5 +1,6 @@
 // Finds the paying-in slips whose number is in both records, and tests whether each adds up. Its
 // number says which fees a deposit holds, so a slip is kept out of the searches that have to guess.
+import ./apart
 import ./batches { is_deposit }
 import ./miscopy { Mistake }
 import ./money { Money }
@@ -37,13 +38,7 @@ pub fn find(all: [Candidate]) -> Map<Int, Slip> {
   deposits = by_number(lines.filter(is_deposit))
   debits = by_number(lines.filter(line => line.amount < 0))
   returned = Set.of(lines.filter(line => line.clues.is_correction).map(line => line.amount))
-  var numbered = Map<Int, List<Candidate>>()
-  for entry in undecided.filter(each => each.side == :cashbook) {
-    with_number = entry.clues.own.filter_map(number => deposits.get(number))
-    some([deposit]) = with_number.first() else continue
-    numbered.get_or_insert(deposit.id, []).push(entry)
-  }
-
+  numbered = by_deposit(undecided.filter(each => each.side == :cashbook), deposits)
   var slips = Map<Int, Slip>()
   for id, with_number in numbered {
     all_paid = all[id].clues.numbers().filter_map(number => debits.get(number)).join([])
@@ -55,10 +50,37 @@ pub fn find(all: [Candidate]) -> Map<Int, Slip> {
       is_later_correction(entry, slip.deposit) and not returned.has(entry.amount)
     })
 
-    slips[id] = slip.with_corrections(not_paid_out(corrections, paid))
+    slips[id] = slip.with_corrections(not_paid_out(apart.without(corrections, slip.entries), paid))
   }
 
   slips
+}
+
+// For each deposit's id, the entries for which it's the only one with their number. If some entry
+// could be in either of two deposits, that number is no slip's.
+fn by_deposit(
+  entries: [Candidate],
+  deposits: Map<Text, List<Candidate>>,
+) -> Map<Int, List<Candidate>> {
+  var placed = List<(Text, Int, Candidate)>(), shared = Set<Text>()
+  for entry in entries {
+    for number in entry.clues.own {
+      match apart.without(deposits.get(number) else continue, [entry]) {
+        [] => continue
+        [deposit] => placed.push((number, deposit.id, entry))
+        else => shared.add(number)
+      }
+
+      break
+    }
+  }
+
+  var found = Map<Int, List<Candidate>>()
+  for (number, id, entry) in placed {
+    if not shared.has(number) { found.get_or_insert(id, []).push(entry) }
+  }
+
+  found
 }
 
 // A cheque that has a slip's number by chance may have been corrected under it too. Returns the
@@ -69,7 +91,8 @@ fn without_corrected_cheques(
 ) -> (List<Candidate>, List<Candidate>) {
   var entries = copy numbered, other_debits = List<Candidate>()
   for debit in debits {
-    if corrected_to(debit, entries) is some(cheque) {
+    ways = apart.ways(apart.without(entries, [debit]))
+    if ways.filter_map(way => corrected_to(debit, way)).first() is some(cheque) {
       entries.retain(entry => not cheque.any(part => part.id == entry.id))
     } else {
       other_debits.push(debit)
@@ -94,7 +117,25 @@ fn corrected_to(debit: Candidate, entries: [Candidate]) -> List<Candidate>? {
 }
 
 // `numbered` and `debits` are the entries and the bank's payments that have the deposit's number.
+// Of entries that are apart, it keeps those that give the earliest verdict.
 fn slip_of(deposit: Candidate, numbered: [Candidate], debits: [Candidate]) -> Slip? {
+  whole = try whole_slip(deposit, numbered, debits)
+  if not apart.has_clash(whole.entries) { return whole }
+  apart.ways(whole.entries)
+    .filter_map(way => whole_slip(deposit, way, []))
+    .min_by(slip => slip.verdict.step())
+}
+
+fn Verdict.step(self) -> Int {
+  match self {
+    :adds_up => 1
+    :repeated(_, _) => 2
+    :miscopied(_) => 3
+    :unexplained => 4
+  }
+}
+
+fn whole_slip(deposit: Candidate, numbered: [Candidate], debits: [Candidate]) -> Slip? {
   written = numbered.filter(entry => not is_later_correction(entry, deposit))
   receipts = written.filter(entry => entry.amount > 0)
 
@@ -116,7 +157,7 @@ fn Slip.with_corrections(self, corrections: [Candidate]) -> Slip {
   is_settled = @verdict is :adds_up | :repeated(_, _)
     or totals.first_making(corrections, @shortfall()) is not none
   if is_settled or corrections.is_empty() { return self }
-  corrected = Slip(@deposit, (@entries + corrections).sorted_by(entry => entry.id))
+  corrected = Slip(@deposit, (@entries + apart.ways(corrections)[0]).sorted_by(entry => entry.id))
   if @verdict is :miscopied(_) and corrected.verdict is :unexplained { self } else { corrected }
 }
 
@@ -137,6 +178,7 @@ fn not_paid_out(entries: [Candidate], debits: [Candidate]) -> List<Candidate> {
 }
 
 fn could_be_paid_by(entry: Candidate, debit: Candidate) -> Bool {
+  if entry.is_apart_from(debit) { return false }
   if entry.amount > 0 {
     return entry.amount == -debit.amount and batches.is_paid_cheque(debit)
   }

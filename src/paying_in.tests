@@ -505,3 +505,39 @@ test "once a slip's suspect is right, a receipt with no number may make up the r
   expect samples.matches(cashbook, bank) == []
   expect samples.matches(cashbook, bank, ["right: Abel"]) == ["batch: Abel, Chen, Diaz, DEPOSIT"]
 }
+
+test "a fee that's apart from a deposit isn't on its slip" {
+  cashbook = ["03-01,502,Abel,36", "03-02,502,Chen,48", "03-03,502,Diaz,24"]
+  bank = ["03-04,,FPI DIAZ,24", "03-09,502,DEPOSIT,84"]
+  expect samples.matches(cashbook, bank) == []
+  expect samples.matches(cashbook, bank, ["apart: Diaz, DEPOSIT"])
+    == ["batch: Abel, Chen, DEPOSIT", "name: Diaz, FPI DIAZ"]
+}
+
+test "of two fees that are apart, a slip keeps the one that explains it best" {
+  cashbook = ["03-01,502,Abel,36", "03-02,502,Chen,48", "03-03,502,Diaz,25"]
+  decided = ["apart: Chen, Diaz"]
+  expect samples.matches(cashbook, ["03-09,502,DEPOSIT,84"], decided)
+    == ["batch: Abel, Chen, DEPOSIT"]
+  expect samples.matches(cashbook, ["03-09,502,DEPOSIT,61"], decided)
+    == ["batch: Abel, Diaz, DEPOSIT"]
+  expect samples.advice(cashbook, ["03-09,502,DEPOSIT,88"], decided)
+    == ["Swapped digits? Change cashbook:3 from +36.00 to +63.00, and these add up to the deposit."]
+  expect samples.advice(cashbook, ["03-09,502,DEPOSIT,109"], decided)
+    == ["The deposit is 25.00 above the receipts before it. Check its paying-in slip."]
+}
+
+test "a receipt with no number doesn't make up a slip if it's apart from an entry on it" {
+  cashbook = ["03-01,502,Abel,10", "03-02,502,Chen,20", "03-03,,Diaz,7"]
+  expect samples.matches(cashbook, ["03-09,502,DEPOSIT,37"], ["apart: Diaz, Abel"]) == []
+}
+
+test "fees are on one of two slips with their number, once all are apart from the other" {
+  cashbook = ["03-01,502,Abel,10", "03-02,502,Chen,20", "03-03,502,Diaz,40"]
+  bank = ["01-09,502,CASH,5", "03-29,502,DEPOSIT,{each(70, 71)}"]
+  decided = ["apart: Abel, CASH", "apart: Chen, CASH", "apart: Diaz, CASH"]
+  for count in [2, 3] {
+    expect samples.matches(cashbook, [bank[0], bank[1]], decided[..count])
+      == samples.matches(cashbook, [bank[1]])
+  }
+}

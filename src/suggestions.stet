@@ -249,9 +249,19 @@ fn Leftovers.test_openings(edit self) {
   if openings.is_empty() { return }
   difference = total_effect(openings)
   lines = @pool.entries(:bank).filter(line => not line.clues.is_charge)
+  choices = apart.ways(lines.first_items(max_early_lines))
+  if choices.filter_map(way => fewest_making(way, -difference)).min_by(found => found.size)
+      is some(early) {
+    @add(:from_before_opening, openings + early)
+  } else {
+    @add(:openings_differ(difference), openings)
+  }
+}
+
+fn fewest_making(lines: [Candidate], wanted: Money) -> List<Candidate>? {
   var fewest = Map<Money, List<Candidate>>()
   fewest[0] = []
-  for line in lines.first_items(max_early_lines) {
+  for line in lines {
     for known in fewest.entry_list() {
       total = known.key + line.amount
       is_beaten = fewest.get(total) is some(rival) and rival.size <= known.value.size + 1
@@ -259,11 +269,7 @@ fn Leftovers.test_openings(edit self) {
     }
   }
 
-  if fewest.get(-difference) is some(early) {
-    @add(:from_before_opening, openings + early)
-  } else {
-    @add(:openings_differ(difference), openings)
-  }
+  fewest.get(wanted)
 }
 
 fn Leftovers.test_equal_amounts(edit self) {

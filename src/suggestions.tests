@@ -204,3 +204,15 @@ test "a deposit's suggestion never shows two lines that are apart" {
   expect advice(cashbook, ["03-19,,DEPOSIT,63"], [decision])
     == ["The deposit is 1.00 above the receipts before it. Check its paying-in slip."]
 }
+
+test "two lines that are apart don't explain the openings between them" {
+  cashbook = ["01-01,,Opening balance,970"]
+  bank = ["01-05,,CHQ 98,-10", "01-06,,CHQ 99,-20"]
+  expect advice(cashbook, bank)[0].starts_with("The openings differ by just these")
+  expect advice(cashbook, bank, ["apart: CHQ 98, CHQ 99"])[0].starts_with("The bank opens 30.00")
+
+  // Here the cashbook opens after them.
+  late = ["02-01,,Opening balance,970"]
+  expect advice(late, bank) == []
+  expect advice(late, bank, ["apart: CHQ 98, CHQ 99"])[0].starts_with("The bank opens 30.00")
+}

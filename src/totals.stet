@@ -1,7 +1,7 @@
 // Finds which of some correcting entries come to a total, where others may lie between them.
+import ./apart
 import ./money { Money }
 import ./pool { Candidate }
-import ./takings
 
 // Each entry may double the totals. Past this many, it's only added to all those before it.
 const max_totals = 1024
@@ -39,10 +39,11 @@ pub fn Totals.making(self, total: Money) -> List<Candidate>? {
 }
 
 // The first unbroken run of entries that comes to a total, or failing that, any of them that do.
+// No two of them are apart.
 pub fn first_making(entries: [Candidate], total: Money) -> List<Candidate>? {
   for end in 1..=entries.size {
-    if takings.latest_run(entries[..end], total) is some(run) { return copy run }
+    if apart.latest_run(entries[..end], total) is some(run) { return run }
   }
 
-  Totals(entries).making(total)
+  apart.ways(entries).filter_map(way => Totals(way).making(total)).first()
 }
