@@ -40,6 +40,16 @@ pub fn ways_for(lines: [Candidate], candidates: [Candidate]) -> List<List<Candid
   ways(candidates) + disputed.flat_map(line => ways(without(candidates, [line])))
 }
 
+// What a search finds in the first of the ways where it finds anything.
+pub fn first_found<T: Owned>(candidates: [Candidate], search: fn([Candidate]) -> T?) -> T? {
+  if not has_clash(candidates) { return search(candidates) }
+  for way in ways(candidates) {
+    if search(way) is some(found) { return found }
+  }
+
+  none
+}
+
 // The candidates that aren't apart from any member of a group.
 pub fn without(candidates: [Candidate], group: [Candidate]) -> List<Candidate> {
   candidates.filter(each => not each.is_apart_from_any(group))

@@ -176,7 +176,8 @@ pub fn reversed_cheques(pool: Pool) -> List<Candidate> {
   })
 }
 
-pub fn takings_for(pool: Pool, line: Candidate) -> Takings {
+// `corrections` are to clear with the line too.
+pub fn takings_for(pool: Pool, line: Candidate, corrections: [Candidate] = []) -> Takings {
   claim every entry: Candidate {
     if result.has(entry) { not is_matched(pool.matches, entry.id) }
   }
@@ -184,7 +185,10 @@ pub fn takings_for(pool: Pool, line: Candidate) -> Takings {
   nearby = dated(pool.all, line.day - takings.longest_gap_days, line.day + lag_days)
   previous = nearby.last_where(other => is_deposit_before(other, line))
   waiting = nearby.filter(entry => {
-    is_waiting(pool, entry) and may_hold(pool, line, entry) and not is_kept_out(pool, line, entry)
+    is_waiting(pool, entry)
+      and may_hold(pool, line, entry)
+      and not is_kept_out(pool, line, entry)
+      and not entry.is_apart_from_any(corrections)
   })
 
   held_over = waiting.filter(entry => {

@@ -1,6 +1,7 @@
 // Matches the treasurer's own correcting entries, and the bank's, with what they put right. A fee
 // and a payment may cancel out by chance, so it takes a word such as "reversal", or a shared
 // number.
+import ./apart
 import ./batches
 import ./in_parts
 import ./miscopy
@@ -16,6 +17,7 @@ import ./totals
 pub type Evidence = reference | reference_or_name | amount_only
 
 pub fn Evidence.links(self, a: Candidate, b: Candidate) -> Bool {
+  if a.is_apart_from(b) { return false }
   match self {
     :reference => a.clues.shares_reference(b.clues)
     :reference_or_name => are_linked(a, b)
@@ -93,12 +95,17 @@ pub fn completed_slips(edit pool: Pool, waiting: [Candidate]) {
     for slip in linked.sorted_by(slip => (-most_names(correction, slip), -slip.deposit.id)) {
       rest = slip.members().filter(member => pool.is_outstanding(member))
       if rest.is_empty() { continue }
-      about = waiting.filter(each => pool.is_outstanding(each) and is_about(each, slip, numbers))
+      about = waiting.filter(each => {
+        pool.is_outstanding(each)
+          and is_about(each, slip, numbers)
+          and not each.is_apart_from_any(rest)
+      })
+
       so_far = about.filter(each => each.id <= correction.id)
       difference = total_effect(rest)
       used = totals.first_making(about.filter(each => has_its_number(each, slip)), difference)
-        else takings.latest_run(so_far, difference).map(run => copy run)
-        else with_some_replacements(so_far, difference)
+        else apart.latest_run(so_far, difference)
+        else apart.first_found(so_far, way => with_some_replacements(way, difference))
         else continue
       remedy = Remedy { targets: rest, corrections: used }
       if remedy.last_id() > correction.id { continue }
@@ -158,12 +165,14 @@ pub fn written_back(edit pool: Pool) {
   for receipt in entries.filter(entry => entry.amount > 0) {
     payments = by_cents.get(-receipt.amount.units) else continue
     payment = payments.last_where(each => {
-      each.id < receipt.id and pool.is_open(each) and each.clues.shares_reference(receipt.clues)
+      each.id < receipt.id and pool.is_open(each) and each.shares_reference(receipt)
     }) else continue
 
     is_shared = payment.clues.numbers().any(number => {
       came_in.get(number) is some(others) and others.any(other => {
-        other.id != receipt.id and other.clues.shares_reference(payment.clues)
+        other.id != receipt.id
+          and other.shares_reference(payment)
+          and not other.is_apart_from(receipt)
       })
     })
 
@@ -248,6 +257,7 @@ pub fn is_someone_elses(entry: Candidate, correction: Candidate, others: [Candid
   not entry.clues.shares_reference(correction.clues) and others.any(other => {
     other.clues.shared_names(correction.clues) > entry.clues.shared_names(correction.clues)
       and entry.clues.shared_names(other.clues) < entry.clues.names.size
+      and not other.is_apart_from(correction)
   })
 }
 
@@ -270,7 +280,7 @@ fn adjusted(pool: Pool, correction: Candidate, evidence: Evidence) -> Remedy? {
 
 // Whether an entry could be for a bank line of another amount.
 pub fn could_be_for(entry: Candidate, line: Candidate, corrections: [Candidate]) -> Bool {
-  if pairs.are_ruled_out(entry, line) { return false }
+  if pairs.are_ruled_out(entry, line) or line.is_apart_from_any(corrections) { return false }
   if are_linked(entry, line) { return true }
   pairs.could_be_same(entry, line)
     and (corrections.any(each => are_linked(entry, each))
@@ -293,6 +303,7 @@ fn completed_deposit(edit pool: Pool, correction: Candidate, evidence: Evidence)
   var found: Remedy? = none
   for line in pool.entries(:bank).filter(batches.is_deposit) {
     if found is not none or line.day > correction.day + takings.longest_gap_days { break }
+    if line.is_apart_from(correction) { continue }
 
     // To make up the whole of a deposit is just to pair with it.
     is_whole = line.amount == correction.amount
@@ -318,7 +329,10 @@ fn with_earlier(
   if not is_about_one_of(last, fees, :reference_or_name) { return none }
   linked = earlier.filter(each => is_about_one_of(each, fees, :reference_or_name))
   pool.set_aside(linked)
-  found = corrected_batch(pool, line, linked + [last], :reference_or_name)
+  found = apart.first_found(apart.without(linked, [line, last]), way => {
+    corrected_batch(pool, line, way + [last], :reference_or_name)
+  })
+
   pool.put_back(linked)
   found
 }
@@ -331,11 +345,16 @@ fn corrected_batch(
   corrections: [Candidate],
   evidence: Evidence,
 ) -> Remedy? {
-  waiting = batches.takings_for(pool, line)
-  by_total = waiting.batches(2)
+  var waiting = batches.takings_for(pool, line)
+  var by_total = waiting.batches(2)
   var payments = recent_payments(pool, line), wrong_way = List<Candidate>(), rest = line.amount
   for first, correction in reverse corrections {
     rest -= correction.amount
+    used = corrections[first..]
+    if correction.apart_from is not none {
+      waiting = batches.takings_for(pool, line, used)
+      by_total = waiting.batches(2)
+    }
 
     if payments.find_last_where(fee => has_wrong_sign(fee, correction, evidence)) is some(at) {
       wrong_way.push(payments.remove(at))
@@ -344,9 +363,9 @@ fn corrected_batch(
     for count in reverse 0..=wrong_way.size {
       batch = by_total.get(rest - wrong_way[..count].sum(fee => fee.amount)) else continue
       fees = waiting.members(batch) + wrong_way[..count]
+      if apart.has_clash(fees + used) { continue }
 
       // A correction that's made before the cash is banked has to be about one of its fees.
-      used = corrections[first..]
       if used.all(each => line.day <= each.day or is_about_one_of(each, fees, evidence)) {
         return Remedy { targets: fees + [line], corrections: used }
       }
@@ -365,7 +384,10 @@ fn has_wrong_sign(fee: Candidate, correction: Candidate, evidence: Evidence) -> 
 // The payments that could be a deposit's fees, entered with the wrong sign.
 fn recent_payments(pool: Pool, line: Candidate) -> List<Candidate> {
   dated(pool.all, line.day - pairs.near_days, line.day).filter(each => {
-    each.is_cashbook_entry() and each.amount < 0 and pool.is_open(each)
+    each.is_cashbook_entry()
+      and each.amount < 0
+      and pool.is_open(each)
+      and not each.is_apart_from(line)
   })
 }
 

@@ -488,3 +488,40 @@ test "a payment that's right isn't guessed to be a fee with the wrong sign" {
   expect samples.matches(cashbook, ["03-05,,DEPOSIT,50"]).size == 1
   expect samples.matches(cashbook, ["03-05,,DEPOSIT,50"], ["right: Gas"]) == []
 }
+
+test "a correction that's apart from an entry reverses the next likeliest" {
+  cashbook = ["03-01,,Subs Adams,30", "03-02,,Subs Brook,30", "03-20,,Cancel,-30"]
+  expect samples.matches(cashbook, [], ["apart: Cancel, Subs Brook"])
+    == ["loose_correction: Subs Adams, Cancel"]
+}
+
+test "a correction clears nothing that it's apart from, even with its number" {
+  cashbook = ["03-01,502,Abel,10", "03-02,502,Chen,20", "03-20,502,Correction,7"]
+  bank = "03-09,{each("502", "")},DEPOSIT,37"
+  expect samples.matches(cashbook, [bank]).size == 1
+  decision = "apart: Correction, {each("Abel", "DEPOSIT")}"
+  expect samples.matches(cashbook, [bank], [decision]) == []
+}
+
+test "a corrected deposit passes over a fee that its correction is apart from" {
+  cashbook = ["03-01,,Abel,10", "03-02,,Chen,20", "03-03,,Diaz,40", "03-25,,Correct Abel,7"]
+  expect samples.matches(cashbook, ["03-19,,DEPOSIT,57"], ["apart: Correct Abel, Chen"])
+    == ["correction: Abel, Diaz, DEPOSIT, Correct Abel"]
+}
+
+test "a cheque takes other corrections in place of one that's apart" {
+  cashbook = [
+    "03-01,104,Rope,-50",
+    "03-10,104,Error A,2",
+    "03-11,104,Error B,2",
+    "03-12,104,Error C,3",
+  ]
+  decision = "apart: Error A, {each("Rope", "CHQ 104", "Error C")}"
+  expect samples.matches(cashbook, ["03-05,,CHQ 104,-45"], [decision])
+    == ["correction: Rope, CHQ 104, Error B, Error C"]
+}
+
+test "a payment isn't written back by a receipt that it's apart from" {
+  cashbook = ["03-01,104,Rope,-50", "03-10,104,Gift,50"]
+  expect samples.matches(cashbook, [], ["apart: Rope, Gift"]) == []
+}

@@ -1,6 +1,7 @@
-import random
+import random { Rng }
 import ./analysis { Analysis }
 import ./muddle
+import ./pool { Basis }
 import ./samples
 
 const cashbook: List<Text> = [
@@ -182,4 +183,53 @@ test "the other lines clear as if those that are together were in neither record
   if not (before.suggestions + after.suggestions).any(each => each.finding == :entered_twice) {
     expect suggested(after) == suggested(before)
   }
+}
+
+// The items of each cleared group and each suggestion.
+fn shown(found: Analysis) -> List<List<Int>> {
+  found.matches.map(each => each.ids) + found.suggestions.map(each => each.ids + each.evidence)
+}
+
+// Decisions against much of what a report says: two lines of a group are apart, or its first entry
+// is right. They're pasted as the treasurer would.
+fn objections(found: Analysis, edit rng: Rng) -> Text {
+  var text = ""
+  for ids in shown(found) {
+    lines = ids.map(id => found.item(id)).filter(item => item.kind == :entry)
+    if lines.size >= 2 and rng.chance(0.5) {
+      text.add("apart\n{rng.sample(lines, 2).map(samples.pasted).join("\n")}\n")
+    } else if lines.first() is some(item) and item.side == :cashbook and rng.chance(0.3) {
+      text.add("right\n{samples.pasted(item)}\n")
+    }
+  }
+
+  text
+}
+
+test "however often the treasurer objects, no report goes against a decision" {
+  var rng = random.new(each(0..1500)), text = ""
+  drawn = muddle.new(edit rng)
+  var found = drawn.analyzed()
+  for _ in 0..4 {
+    text.add(objections(found, edit rng))
+    decided = read("file", text, drawn.items())
+    found = drawn.analyzed(decided)
+    for id, others in decided.apart {
+      expect not shown(found).any(ids => ids.has(id) and ids.any(other => others.has(other)))
+    }
+
+    for suggestion in found.suggestions.filter(each => decided.right.has(each.ids[0])) {
+      expect suggestion.finding is :ask_bank | :same_amount | :overdue(_)
+    }
+  }
+}
+
+test "the drawn records reach every way to clear, but for those that they have no rows for" {
+  var seen = Set<Basis>()
+  for seed in 0..1500 {
+    var rng = random.new(u64(seed))
+    seen.extend(muddle.new(edit rng).analyzed().matches.map(each => each.basis))
+  }
+
+  expect Basis.all.filter(basis => not seen.has(basis)) == [:confirmed, :undone_slip]
 }

@@ -1,5 +1,6 @@
 // Finds the cheques and transfers whose corrections make up the difference between them. These are
 // found ahead of their turn, so that no guess takes the first correction before the last is made.
+import ./apart
 import ./batches
 import ./corrections { Evidence, Remedy, is_someone_elses, may_correct }
 import ./pool { Candidate, Pool }
@@ -54,7 +55,7 @@ fn hold_new_entry(edit pool: Pool, entry: Candidate, numbered: [Candidate]) -> L
   lines = pool.entries(:bank).filter(line => line.clues.shares_reference(entry.clues))
   for line in lines.filter(line => not batches.is_deposit(line)) {
     again = numbered.first_where(each => {
-      pool.is_open(each) and each.amount == line.amount and each.clues.shares_reference(line.clues)
+      pool.is_open(each) and each.amount == line.amount and each.shares_reference(line)
     }) else continue
 
     pool.set_aside([again, line])
@@ -94,7 +95,7 @@ fn hold(edit pool: Pool, evidence: Evidence, is_wanted: fn(Remedy) -> Bool) -> L
   by_cents = lines.group_by(line => line.amount.units)
   named = lines.filter(line => all_corrections.any(each => evidence.links(each, line)))
   var found = List<Remedy>()
-  for written in ways_written(entries, all_corrections) {
+  for written in ways_written(entries, all_corrections, lines) {
     if not written.all(entry => pool.is_open(entry)) { continue }
 
     // A correction may have the bank's words for it, and not the cashbook's.
@@ -105,9 +106,11 @@ fn hold(edit pool: Pool, evidence: Evidence, is_wanted: fn(Remedy) -> Bool) -> L
     about = all_corrections
       .filter(each => pool.is_open(each) and is_about(each, written, at_bank, evidence))
       .sorted_by(each => (not Evidence.reference.links(each, last), -names_from(each, written)))
-    sums = Totals(about)
-    remedies =
+    remedies = apart.ways_for(lines, about).flat_map(way => {
+      sums = Totals(way)
       with_lines(pool, written, sums, by_cents, evidence) + canceled(pool, written, sums, evidence)
+    })
+
     remedy = remedies.first_where(is_wanted) else continue
     pool.set_aside(remedy.members())
     found.push(remedy)
@@ -118,7 +121,11 @@ fn hold(edit pool: Pool, evidence: Evidence, is_wanted: fn(Remedy) -> Bool) -> L
 
 // Each entry by itself, likeliest first, and then the entries that share a number, since one cheque
 // may be entered under several heads. A correction may be what enters a line that was left out.
-fn ways_written(entries: [Candidate], all_corrections: [Candidate]) -> List<List<Candidate>> {
+fn ways_written(
+  entries: [Candidate],
+  all_corrections: [Candidate],
+  lines: [Candidate],
+) -> List<List<Candidate>> {
   ordinary = entries.filter(entry => not entry.clues.is_correction)
   var numbered = Map<Text, List<Candidate>>()
   for entry in ordinary {
@@ -129,8 +136,9 @@ fn ways_written(entries: [Candidate], all_corrections: [Candidate]) -> List<List
     .map(entry => (names_from(entry, all_corrections), entry))
     .sorted_by(((names, entry)) => (-names, -entry.id))
     .map(((_, entry)) => List.filled(1, entry))
+  groups = numbered.values().filter(group => group.size > 1)
   alone
-    + numbered.values().filter(group => group.size > 1)
+    + groups.flat_map(group => apart.ways_for(lines, group)).filter(group => group.size > 1)
     + all_corrections.map(entry => List.filled(1, entry))
 }
 
@@ -149,6 +157,7 @@ fn is_about(
   is_linked = written.any(entry => evidence.links(correction, entry))
     or (line is some(at_bank) and evidence.links(correction, at_bank))
   is_linked
+    and not correction.is_apart_from_any(written)
     and first.id != correction.id
     and first.day <= correction.day
     and not first.clues.is_other_cheque(correction.clues)
@@ -184,6 +193,7 @@ fn with_lines(
 fn could_be_for(written: [Candidate], line: Candidate, used: [Candidate]) -> Bool {
   last = written[written.size - 1]
   if written.size == 1 { return corrections.could_be_for(last, line, used) }
+  if line.is_apart_from_any(written) or line.is_apart_from_any(used) { return false }
   last.clues.shares_reference(line.clues) or batches.is_next_deposit(last, line)
 }
 

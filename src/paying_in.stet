@@ -91,8 +91,8 @@ fn without_corrected_cheques(
 ) -> (List<Candidate>, List<Candidate>) {
   var entries = copy numbered, other_debits = List<Candidate>()
   for debit in debits {
-    ways = apart.ways(apart.without(entries, [debit]))
-    if ways.filter_map(way => corrected_to(debit, way)).first() is some(cheque) {
+    possible = apart.without(entries, [debit])
+    if apart.first_found(possible, way => corrected_to(debit, way)) is some(cheque) {
       entries.retain(entry => not cheque.any(part => part.id == entry.id))
     } else {
       other_debits.push(debit)

@@ -44,5 +44,5 @@ fn worded_corrections(pool: Pool) -> List<Candidate> {
 // The corrections that have a receipt's day, and a name from it.
 fn beside(receipt: Candidate, corrections: [Candidate]) -> List<Candidate> {
   dated(corrections, receipt.day, receipt.day)
-    .filter(each => each.clues.shared_names(receipt.clues) > 0)
+    .filter(each => each.clues.shared_names(receipt.clues) > 0 and not each.is_apart_from(receipt))
 }

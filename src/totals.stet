@@ -45,5 +45,5 @@ pub fn first_making(entries: [Candidate], total: Money) -> List<Candidate>? {
     if apart.latest_run(entries[..end], total) is some(run) { return run }
   }
 
-  apart.ways(entries).filter_map(way => Totals(way).making(total)).first()
+  apart.first_found(entries, way => Totals(way).making(total))
 }
