@@ -2,6 +2,7 @@ import random { Rng }
 import ./analysis { Analysis }
 import ./muddle
 import ./pool { Basis }
+import ./rows { Row }
 import ./samples
 
 const cashbook: List<Text> = [
@@ -232,4 +233,29 @@ test "the drawn records reach every way to clear, but for those that they have n
   }
 
   expect Basis.all.filter(basis => not seen.has(basis)) == [:confirmed, :undone_slip]
+}
+
+test "a bank line is matched as if an entry that it's apart from weren't there" {
+  var rng = random.new(each(0..3000)), drawn = muddle.Muddle {}
+  drawn.add_event(edit rng)
+  [line] = drawn.items().filter(item => item.kind == :entry and item.side == :bank) else return
+  entries = drawn.items().filter(item => item.kind == :entry and item.side == :cashbook)
+  entry = entries[rng.below(entries.size)]
+  decided = read("file", "apart\n{samples.pasted(line)}\n{samples.pasted(entry)}", drawn.items())
+  found = drawn.analyzed(decided)
+
+  // If the entry clears with another one, that one isn't free for the bank line.
+  if found.matches.any(each => each.ids.any(id => is_alike(found.item(id), entry))) { return }
+  var without = copy drawn
+  gone = entries.filter(other => is_alike(other, entry)).map(other => other.row.place)
+  without.rows.retain(row => not gone.has(row.place))
+  expect group_of(line, found) == group_of(line, without.analyzed())
+}
+
+fn group_of(line: Item, found: Analysis) -> List<Text> {
+  muddle.matches(found).filter(text => text.words().has("{line.row.place}"))
+}
+
+fn is_alike(a: Item, b: Item) -> Bool {
+  a.side == b.side and Row { ..a.row, place: b.row.place } == b.row
 }
