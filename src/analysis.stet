@@ -3,6 +3,7 @@ import ./decisions { Decisions }
 import ./items { Item }
 import ./ledger { Ledger, Line, balance_cents, have_cleared_together }
 import ./matching
+import ./obedience
 import ./period { Period }
 import ./pool { Match }
 import ./records { Record }
@@ -67,10 +68,16 @@ pub fn of(cashbook: Record, bank: Record, decided: Decisions = Decisions {}) -> 
     }
   }
 
+  // No report goes against a decision, and lines that are together clear on the latest one's date.
+  claim obedience.are_obeyed(decided, result.matches, result.suggestions)
+  claim every ids in decided.together { have_cleared_together(lines, ids) }
+
   all_items = items.of(cashbook, bank)
   matched = matching.run(all_items, decided)
   covered = period.of(cashbook, bank)
-  suggested = suggestions.find(matched, covered.bank.last.day_number())
+  suggested =
+    suggestions.find(matched, covered.bank.last.day_number()).sorted_by(found => found.last_id())
+  if not obedience.check(decided, matched.matches, suggested) { panic("every decision is obeyed") }
   settled = cleared(all_items, matched.matches)
   prove settled.lines.map(line => line.item) == all_items
 
@@ -79,7 +86,7 @@ pub fn of(cashbook: Record, bank: Record, decided: Decisions = Decisions {}) -> 
     ledger: settled,
     matches: matched.matches,
     charges: Set.of(matched.all.filter(each => each.clues.is_charge).map(each => each.id)),
-    suggestions: suggested.sorted_by(found => found.last_id()),
+    suggestions: suggested,
     decision_count: decided.count,
   }
 }
