@@ -19,15 +19,19 @@ pub fn ways(candidates: [Candidate]) -> List<List<Candidate>> {
   disputed = candidates.filter(each => each.is_apart_from_any(candidates))
   var choices: List<List<Candidate>> = [[]]
   for at, next in disputed {
-    var grown = List<List<Candidate>>()
+    var grown = List<List<Candidate>>(), known = Set<List<Int>>()
     for kept in choices {
-      if next.is_apart_from_any(kept) { grown.push(kept) }
+      if grown.size >= max_ways { break }
+      is_rival = next.is_apart_from_any(kept)
+      if is_rival { grown.push(kept) }
       with_next = without(kept, [next]) + [next]
-      is_known = grown.any(other => ids(other) == ids(with_next))
-      if not is_known and accounts_for(with_next, disputed[..at]) { grown.push(with_next) }
+      if known.add(ids(with_next)) and (not is_rival or accounts_for(with_next, disputed[..at])) {
+        grown.push(with_next)
+      }
     }
 
-    choices = grown.first_items(max_ways)
+    grown.truncate(max_ways)
+    choices = grown
   }
 
   choices.map(kept => without(candidates, kept))

@@ -197,7 +197,7 @@ pub fn takings_for(pool: Pool, line: Candidate, corrections: [Candidate] = []) -
     })
   })
 
-  Takings.new(waiting, line.day, previous?.day, Set.of(held_over.map(entry => entry.id)))
+  Takings.new(waiting, line.day, previous?.day, held_over)
 }
 
 fn is_deposit_before(other: Candidate, line: Candidate) -> Bool {

@@ -6,7 +6,7 @@
 import ./apart
 import ./miscopy { Mistake }
 import ./money { Money }
-import ./pool { Candidate }
+import ./pool { Candidate, dated }
 
 // A deposit may take this many days to reach the statement, or a receipt to reach the cashbook.
 pub const lag_days = 3
@@ -38,12 +38,12 @@ pub spec fn Takings.has(self, entry: Candidate) -> Bool {
 pub type Batch { pub readonly cost: Int, varied: List<Int> }
 
 // `open` is all the unmatched receipts, oldest first, and `previous_day` is the last deposit's.
-// `held_over` has the ids of those that are apart from every deposit since their dates.
+// `held_over` are those that are apart from every deposit since their dates.
 pub fn Takings.new(
   open: [Candidate],
   deposit_day: Int,
   previous_day: Int?,
-  held_over: Set<Int>,
+  held_over: [Candidate],
 ) -> Takings {
   claim every entry: Candidate {
     if result.has(entry) { open.has(entry) }
@@ -51,10 +51,8 @@ pub fn Takings.new(
 
   since = previous_day else deposit_day - longest_gap_days
   first_day = min(since - lag_days, deposit_day - longest_wait_days)
-  nearby = open.filter(entry => {
-    (first_day <= entry.day or held_over.has(entry.id)) and entry.day <= deposit_day + lag_days
-  })
-
+  nearby =
+    dated(open, min(first_day, held_over.first()?.day else first_day), deposit_day + lag_days)
   is_repeat = miscopy.repeats(nearby)
   Takings {
     receipts: List.filled_by(nearby.size, at => {
@@ -62,7 +60,7 @@ pub fn Takings.new(
       is_usual = since < day <= deposit_day
       is_borderline =
         since - lag_days <= day <= since or deposit_day - lag_days <= day <= deposit_day
-      is_held_over = day <= since and held_over.has(nearby[at].id)
+      is_held_over = day <= since and held_over.any(entry => entry.id == nearby[at].id)
       is_likely = is_borderline or is_held_over or (is_usual and is_repeat[at])
       Receipt { entry: nearby[at], is_usual, cost: if is_likely { likely } else { unlikely } }
     }),
@@ -78,18 +76,17 @@ pub fn Takings.usual(self) -> List<Candidate> {
 
 // For each total that can be reached within a cost, the cheapest batch.
 pub fn Takings.batches(self, max_cost: Int) -> Map<Money, Batch> {
-  entries = @receipts.map(receipt => receipt.entry)
-  if not apart.has_clash(entries) { return @batches_without([], max_cost) }
+  disputed = @receipts.filter_map(receipt => {
+    if receipt.entry.apart_from is none { none } else { receipt.entry }
+  })
+
+  if not apart.has_clash(disputed) { return @batches_without([], max_cost) }
   var cheapest = Map<Money, Batch>()
-  for way in apart.ways(entries) {
-    absent = @positions().filter(at => entries[at].is_apart_from_any(way))
+  for way in apart.ways(disputed) {
+    absent = @positions().filter(at => @receipts[at].entry.is_apart_from_any(way))
     for total, batch in @batches_without(absent, max_cost) {
       // It only costs nothing to leave a receipt out of a batch that has one it's apart from.
-      members = @members(batch)
-      unexplained = absent.filter(at => {
-        @receipts[at].is_usual and not entries[at].is_apart_from_any(members)
-      })
-
+      unexplained = absent.filter(at => @receipts[at].is_usual and not @keeps_out(batch, at))
       cost = batch.cost + unexplained.sum(at => @receipts[at].cost)
       is_beaten = cheapest.get(total) is some(rival) and rival.cost <= cost
       if cost <= max_cost and not is_beaten { cheapest[total] = Batch { ..batch, cost } }
@@ -99,13 +96,25 @@ pub fn Takings.batches(self, max_cost: Int) -> Map<Money, Batch> {
   cheapest
 }
 
+// Whether a batch has a member that's apart from the receipt at a position.
+fn Takings.keeps_out(self, batch: Batch, position: Int) -> Bool {
+  for at, receipt in @receipts {
+    is_apart = receipt.entry.is_apart_from(@receipts[position].entry)
+    if is_apart and receipt.is_usual != batch.varied.has(at) { return true }
+  }
+
+  false
+}
+
 fn Takings.positions(self) -> List<Int> { List.filled_by(@receipts.size, at => at) }
 
 // The same, as if the receipts at some positions weren't there.
 fn Takings.batches_without(self, absent: [Int], max_cost: Int) -> Map<Money, Batch> {
   var cheapest = Map<Money, Batch>()
-  usual = Batch { cost: 0, varied: absent.filter(at => @receipts[at].is_usual) }
-  cheapest[@members(usual).sum(entry => entry.amount)] = usual
+  left_out = absent.filter(at => @receipts[at].is_usual)
+  usual_total = @receipts.sum(receipt => if receipt.is_usual { receipt.entry.amount } else { 0 })
+    - left_out.sum(at => @receipts[at].entry.amount)
+  cheapest[usual_total] = Batch { cost: 0, varied: left_out }
   by_cost = @positions().filter(at => not absent.has(at)).sorted_by(at => (@receipts[at].cost, -at))
   for at in by_cost.first_items(max_varied) {
     Receipt { entry, is_usual, cost } = @receipts[at]
