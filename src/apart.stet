@@ -15,6 +15,10 @@ pub fn has_clash(members: [Candidate]) -> Bool {
 // The ways to leave out just enough candidates that no two are apart. Each keeps their order, and
 // those that keep the earlier candidates come first.
 pub fn ways(candidates: [Candidate]) -> List<List<Candidate>> {
+  claim every way in result {
+    every each in way { candidates.has(each) }
+  }
+
   if not has_clash(candidates) { return [copy candidates] }
   disputed = candidates.filter(each => each.is_apart_from_any(candidates))
   var choices: List<List<Candidate>> = [[]]

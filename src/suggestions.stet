@@ -259,6 +259,10 @@ fn Leftovers.test_openings(edit self) {
 }
 
 fn fewest_making(lines: [Candidate], wanted: Money) -> List<Candidate>? {
+  claim if result is some(found) {
+    every line in found { lines.has(line) }
+  }
+
   var fewest = Map<Money, List<Candidate>>()
   fewest[0] = []
   for line in lines {
