@@ -1,4 +1,6 @@
 // Reads the printed report back, and checks it against records that are generated to be confusing.
+import ./decisions
+import ./items
 import ./money { Money }
 import ./records { File }
 import ./rows { Place, Row }
@@ -166,4 +168,38 @@ test "however the cashbook is kept, every month is printed, and so is every wron
 
     expect is_pointed_out == (slips[at] != 0)
   }
+}
+
+// Whether both lines of a printed pair can be pasted under "together", and then are confirmed.
+fn can_be_pasted(description: Str, reference: Str) -> Bool {
+  var book = file_of("my book (2).csv", 45, [], false), statement = file_of("bank", 45, [], false)
+  row = Row { place: book.rows[0].place, date: date_of(:late_jan), amount: 1234.5 }
+  book.rows.push(Row { ..row, description, reference })
+  statement.rows.push(Row { ..row, description: "Deposit" })
+  (cashbook, bank) = (records.cashbook(book), records.bank([statement]))
+  found = analysis.of(cashbook, bank)
+  text = "together\n{as_written(found, [2, 3])}"
+  decisions.read("file", text, items.of(cashbook, bank)).together == [[2, 3]]
+}
+
+test "whatever a row's words are, it can be pasted into a decision" (
+  description: Text,
+  reference: Text,
+) {
+  expect can_be_pasted(description, reference)
+}
+
+test "a row with marks that don't print can be pasted too" {
+  mark = each(
+    "\t",
+    "\r\n",
+    "\u{85}",
+    "\u{200e}",
+    "\u{61c}",
+    "\u{202e}",
+    "\u{2028}",
+    "\u{feff}",
+    "\u{301}",
+  )
+  expect can_be_pasted("{mark}a{mark}b{mark}", each("", ")", "(a:1)"))
 }
