@@ -57,6 +57,8 @@ pub fn check(record: [Row]) -> Running? {
     invariant slips.size == done
     invariant balance == opening + record[..done].sum(earlier => earlier.amount) + slips.sum()
     invariant if done <= first { slips.sum() == 0 }
+
+    // A slip is only found at a written balance after the first.
     invariant every at in 0..done {
       if at <= first or record[at].balance is none { slips[at] == 0 }
     }

@@ -169,6 +169,7 @@ fn Header.rows(self, lines: [Line], side: Side, order: dates.Order?) -> List<Row
 
   var rows = List<Row>()
   for done, line in lines {
+    // Each line so far has given its row.
     invariant @gives(rows, lines[..done], side)
 
     rows.push(@cells(line.cells, line.place).row(side, order))
