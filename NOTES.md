@@ -1,17 +1,15 @@
 # Notes
 
 ## Open questions
-- **Should `--decisions` drop "The cashbook doesn't reach this month"?** It does, since three of
-  your sample reports have such a month without that line. The ticket's words don't ask for it, so
-  it may be an oversight. It's one condition in `warnings`, in src/report.stet.
-- **If the later of two twins is `right`, is the earlier one "entered twice"?** Not while both are
-  outstanding, or on one slip. It's the later that would be blamed, so that step is passed over.
-- **Does `right` stop your own correcting entry from clearing with that entry?** It doesn't, since a
-  cheque that was entered rightly may still be canceled or adjusted. Use `apart` for that.
-- **Which of two entries on one slip stays on it, if they're `apart`?** The one with which the slip
-  gets to the earlier of its five steps, or else the older. The other is matched like any entry.
-- **Is a row that's `apart` from itself refused?** It isn't. That keeps rows that read alike from
-  each other, and does nothing if there's only one.
+- **Are two lines that read alike one line, if the balances show two?** They're two, as they were
+  before, where one statement ends on the day when the next begins. Counting one would go against
+  rule 6. Where the balances allow either, they're one.
+- **What if two statements end on the same day, and each has a line there that the other hasn't?**
+  They're refused, and so are two that begin like that. It may be one line that the bank reworded,
+  and counting both would give a balance that's in neither statement (rule 6).
+- **Does a back-dated line make statements overlap?** It does, since a statement's first and last
+  days are its earliest and latest dates. So if February's has a line dated 30 January, and January's
+  runs to the 31st without it, they're now refused.
 
 ## Rules that must always hold
 1. Each month's two balances differ by exactly the listed items, to the cent.
@@ -34,14 +32,15 @@
     correct it again.
 15. No report goes against one of my decisions. Each is obeyed, or the file is refused.
 16. A decision never changes a balance, and never clears lines that differ by even a cent.
+17. If a statement has a balance, giving it twice changes no figure but the count of repeated lines.
+18. A month that either record doesn't reach always says so.
 
 For its own lines, a decision outranks the rules about shared names, slips and corrections (8, 10,
 11, 13 and 14).
 
 ## Other rules
 - The report runs from the first statement line or cashbook balance to the last date in either
-  record. A month that one record doesn't reach says so, but with `--decisions`, only if that
-  record is the bank's.
+  record.
 - Rows count by their dates, and running balances are checked in the order of the rows. So with a
   late entry, a month's cashbook balance may not be one that's written down.
 - A record's first written balance is taken as right. A later slip is listed once, where it was
@@ -49,8 +48,12 @@ For its own lines, a decision outranks the rules about shared names, slips and c
 - A file whose dates only run backward is read from the bottom up, and one that has a single date
   from the top. Each day's lines are read the other way if they then add up better. If both ways add
   up, it's the one that has an opening row first in its day, or a closing row last.
-- When two statements meet on one day, a balance anywhere in a statement counts as its having one.
-- Two statements that each cover only the same day have to be given in order.
+- A statement that covers only one day and has no balance has to be given in order with any others
+  that cover only that day.
+- A statement may begin or end partway through a day, and may list a day's lines in another order
+  than one that it overlaps. Its balances have to agree with the other's all the same.
+- Lines that read alike in one statement are all counted, and a statement that spans their day needs
+  as many. A row with numbers under both Reference and Cheque is only repeated if both are the same.
 - A statement whose running balance doesn't add up is refused, with the place and the amount. A slip
   in the cashbook's running balance is listed as an item instead.
 - Opening balances that differ are both listed, month after month, and no entry is suggested.
@@ -129,6 +132,12 @@ For its own lines, a decision outranks the rules about shared names, slips and c
   the same words on the same day, or a reference that only those two have. On a paying-in slip, both
   have to be on it, and of several such entries the latest is suspected. An entry that was reversed
   doesn't count.
+- If the later of two twins is `right`, the earlier isn't "entered twice" while both are
+  outstanding, or on one slip.
+- `right` doesn't stop a correcting entry from clearing with that entry. `apart` does.
+- Of two entries on one slip that are `apart`, the one with which the slip gets to the earlier of its
+  five steps stays on it, or else the older. The other is matched like any entry.
+- A row may be `apart` from itself, which keeps rows that read alike from each other.
 - Of rows that read alike, the first is the first in the order in which the balance runs.
 - A decision's words are first read whole, and then without a place, so "Dinner (19:30)" can be
   named with or without one.
