@@ -744,12 +744,12 @@ test "a file with no decisions only adds the count of guesses" with scenarios {
   })
 }
 
-test "with decisions, only the statements are said not to reach a month" with scenarios {
+test "a month that a record doesn't reach says so, with decisions or without" with scenarios {
   with_records(["01-05,,Gas,-64"], ["02-05,,GAS,-64"], () => {
     write_file("empty", "")
-    expect run_command("book bank").stdout.contains("The cashbook doesn't reach")
-    expect not run_command("book bank --decisions empty").stdout.contains("reach")
-    expect run_command("bank book --decisions empty").stdout.contains("The statements don't reach")
+    options = each("", " --decisions empty")
+    expect run_command("book bank{options}").stdout.contains("The cashbook doesn't reach")
+    expect run_command("bank book{options}").stdout.contains("The statements don't reach")
   })
 }
 

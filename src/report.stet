@@ -160,8 +160,7 @@ fn warnings(found: Analysis, month: YearMonth) -> Text {
     text.add("The statements don't reach this month, so the bank balance is the nearest known.\n")
   }
 
-  // The owner's sample reports with decisions don't have this line. NOTES.md asks if that's meant.
-  if not found.period.cashbook.covers(month) and found.decision_count is none {
+  if not found.period.cashbook.covers(month) {
     text.add("The cashbook doesn't reach this month, so its balance is the nearest known.\n")
   }
 

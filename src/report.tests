@@ -116,6 +116,31 @@ test "the printed months add up, and carry each item until it clears" (
   }
 }
 
+test "just the months that a record doesn't reach say so" (
+  entries: List<Written>,
+  lines: List<Written>,
+  has_decisions: Bool,
+  is_late: (Bool, Bool),
+) {
+  // A record that's late has no opening row, and so may begin after January.
+  files = [(entries, is_late.0), (lines, is_late.1)].map(((written, has_no_opening)) => {
+    var file = file_of("file", 45, written, false)
+    if has_no_opening and file.rows.size > 1 { _ = file.rows.remove(0) }
+    file
+  })
+
+  decided = decisions.Decisions { count: if has_decisions { 0 } else { none } }
+  found = analysis.of(records.cashbook(files[0]), records.bank([files[1]]), decided)
+  for month in found.period.months {
+    text = month_report(found, month, Map())
+    for at, warning in ["The cashbook doesn't reach", "The statements don't reach"] {
+      is_before = files[at].rows.all(row => row.date > month.last_day())
+      is_after = files[at].rows.all(row => row.date < month.first_day())
+      expect text.contains(warning) == (is_before or is_after)
+    }
+  }
+}
+
 // A cashbook as it was really kept, with late entries, and a balance on only some of its rows.
 // Returns it with each row's slip.
 fn untidy_file(entries: [(Written, Bool)]) -> (File, List<Money>) {

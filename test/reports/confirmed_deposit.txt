@@ -27,6 +27,7 @@ Cleared this month
 
 February 2026
 =============
+The cashbook doesn't reach this month, so its balance is the nearest known.
 Cashbook balance at 2026-02-28  1,180.00
 Bank balance at 2026-02-28      1,180.00
 

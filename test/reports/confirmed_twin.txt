@@ -37,6 +37,7 @@ Suggested corrections
 
 February 2026
 =============
+The cashbook doesn't reach this month, so its balance is the nearest known.
 Cashbook balance at 2026-02-28         960.00
   Payments not yet through the bank
     2026-01-05  Maps                   +42.00  cashbook.csv:5  brought forward, see suggestion 1

@@ -20,6 +20,7 @@ Bank balance at 2026-01-31           1,000.00
 
 February 2026
 =============
+The cashbook doesn't reach this month, so its balance is the nearest known.
 Cashbook balance at 2026-02-28  925.00
 Bank balance at 2026-02-28      925.00
 
