@@ -17,6 +17,7 @@ pub data Analysis {
   charges: Set<Int>,
   suggestions: List<Suggestion>,
   decision_count: Int?,
+  repeated_count: Int,
 }
 
 pub fn Analysis.item(self, id: Int) -> read Item { @ledger.lines[id].item }
@@ -88,6 +89,7 @@ pub fn of(cashbook: Record, bank: Record, decided: Decisions = Decisions {}) -> 
     charges: Set.of(matched.all.filter(each => each.clues.is_charge).map(each => each.id)),
     suggestions: suggested,
     decision_count: decided.count,
+    repeated_count: bank.repeated_count,
   }
 }
 

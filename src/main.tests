@@ -583,6 +583,19 @@ test "a cheque that's in two downloads isn't counted twice" with scenarios {
   })
 }
 
+test "a statement that's given again only adds the count of repeated lines" with scenarios {
+  bank = ["01-07,,GAS,-9", "01-07,,GAS,-9", "01-08,,REFUND,18", "01-31,,Closing balance,1000"]
+  with_records(["01-06,,Gas,-9"], bank, () => {
+    write_file("saved", samples.csv_of(bank))
+    (again, count) = each(("bank", 3), ("saved", 3), ("saved bank", 6))
+    line = "The statements run from 2026-01-01 to 2026-01-31.\n"
+    expect run_command("book bank {again}") == CommandResult {
+      stdout: run_command("book bank").stdout
+        .replace(line, "{line}Repeated bank lines, counted once: {count}.\n"),
+    }
+  })
+}
+
 test "a statement whose newest day comes first closes at its closing balance" with scenarios {
   with_records(["01-05,101,Rope,-186", "01-25,102,Paint,-50", "01-26,103,Gas,-20"], [], () => {
     write_file(

@@ -6,9 +6,13 @@ import ./rows { BadRecord, Row, bad_line }
 
 pub data File { name: Text, rows: List<Row> }
 
-// The rows are in the order in which the balance runs.
-pub type Record { pub readonly rows: List<Row>, pub readonly running: Running }
-  where rows.size > 0 and running.slips.size == rows.size
+// The rows are in the order in which the balance runs. `repeated_count` is how many receipts and
+// payments were left out, since another statement has them too.
+pub type Record {
+  pub readonly rows: List<Row>,
+  pub readonly running: Running,
+  pub readonly repeated_count: Int = 0,
+} where rows.size > 0 and running.slips.size == rows.size
   claim @rows.any(row => row.balance is not none)
   claim balances.adds_up(@rows, @running) and balances.has_no_stray_slip(@rows, @running)
 
@@ -77,10 +81,12 @@ pub fn bank(statements: [File]) -> Record {
   require statements.size > 0
   claim if succeeds { result.running.slips.all(slip => slip == 0) }
 
-  // Every row of every statement is kept just once.
-  claim if succeeds { is_permutation(result.rows, rows_of(statements)) }
+  // Every row of every statement is kept just once, unless the statement was given before.
+  claim if succeeds {
+    is_permutation(result.rows, rows_of(without_copies(statements)))
+  }
 
-  record = checked(statements[0].name, joined(statements))
+  record = checked(statements[0].name, joined(without_copies(statements)))
   if record.running.slips.find_where(slip => slip != 0) is some(at) {
     fail bad_line(
       record.rows[at].place,
@@ -89,7 +95,30 @@ pub fn bank(statements: [File]) -> Record {
     )
   }
 
-  record
+  given_count = statements.sum(file => entry_count(file.rows))
+  Record { ..record, repeated_count: given_count - entry_count(record.rows) }
+}
+
+fn entry_count(record: [Row]) -> Int { record.count(row => row.amount != 0) }
+
+// Leaves out each statement that has a balance and was given before, under any name.
+fn without_copies(statements: [File]) -> List<File> {
+  var kept = List<File>()
+  for file in statements {
+    is_copy = has_balance(file.rows) and kept.any(earlier => read_alike(earlier.rows, file.rows))
+    if not is_copy { kept.push(file) }
+  }
+
+  kept
+}
+
+fn read_alike(a: [Row], b: [Row]) -> Bool {
+  if a.size != b.size { return false }
+  for at, row in a {
+    if Row { ..row, place: b[at].place } != b[at] { return false }
+  }
+
+  true
 }
 
 fn checked(name: Str, take all_rows: List<Row>) -> Record {

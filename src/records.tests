@@ -142,3 +142,9 @@ test "however a record with just an opening or a closing row is listed, it opens
   written = File { name: "file", rows: rows.read("file", text, :bank, none) }
   expect bank([written]).running.opening == 1000 and cashbook(written).running.opening == 1000
 }
+
+test "a statement may be given again after one that has no balance" {
+  first = file("first", ["01-31,5,105"])
+  record = bank([first, file("second", ["01-31,2,"]), first])
+  expect record.rows.map(row => row.amount) == [5, 2] and record.repeated_count == 1
+}

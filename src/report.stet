@@ -70,10 +70,17 @@ fn summary(found: Analysis) -> Text {
   Period { cashbook, bank, .. } = found.period
   heading("Bank reconciliation")
     + "The cashbook runs from {cashbook.first} to {cashbook.last}.\n"
-    + "The statements run from {bank.first} to {bank.last}.\n\n"
+    + "The statements run from {bank.first} to {bank.last}.\n"
+    + repeats(found)
+    + "\n"
     + unicode.format_table(lines, [:left, :right, :right, :right, :right])
     + "\nSuggested corrections: {found.suggestions.size}. None is applied to any figure here.\n"
     + progress(found)
+}
+
+fn repeats(found: Analysis) -> Text {
+  count = found.repeated_count
+  if count == 0 { "" } else { "Repeated bank lines, counted once: {count}.\n" }
 }
 
 fn progress(found: Analysis) -> Text {
