@@ -2,6 +2,7 @@
 import time { Date }
 import ./balances { Running }
 import ./money { Money }
+import ./overlaps { Statement }
 import ./rows { BadRecord, Row, bad_line }
 
 pub data File { name: Text, rows: List<Row> }
@@ -135,6 +136,8 @@ fn joined(statements: [File]) -> List<Row> {
   each_in_order = statements.map(file => oldest_first(file.rows))
   var parts = each_in_order.filter(part => not part.is_empty())
   spec unsorted = parts
+  given = List.filled_by(parts.size, at => Statement.of(at, parts[at]))
+  overlaps.refuse_missing_lines(given.filter(statement => has_balance(statement.rows)))
   parts.sort_by(part => (part[0].date, part[part.size - 1].date))
   for at in 1..parts.size {
     earlier = parts[..at].last_where(part => overlap(part, parts[at])) else continue
