@@ -1,6 +1,6 @@
 // Checks a record's running balances.
 import ./money { Money }
-import ./rows { Row }
+import ./rows { BadRecord, Row, bad_line }
 
 // There's a slip for each row: how much more its balance moved than the amounts explain. A slip is
 // counted once, where it's made, though it stays in every later balance.
@@ -75,4 +75,20 @@ pub fn check(record: [Row]) -> Running? {
   }
 
   Running { opening, slips }
+}
+
+// A bank's own sums are right, so a slip in its statements means that lines are missing, repeated
+// or mistyped, and every pairing after it would be in doubt.
+pub fn refuse_slips(record: [Row], running: Running) {
+  if running.slips.find_where(slip => slip != 0) is some(at) {
+    fail wrong_balance(record[at], running.slips[at])
+  }
+}
+
+pub fn wrong_balance(row: Row, slip: Money) -> BadRecord {
+  bad_line(
+    row.place,
+    "the balance is {money.above_or_below(slip)} what the lines before it add up to: a line or a "
+      + "statement is missing, repeated or mistyped",
+  )
 }

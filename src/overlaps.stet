@@ -1,9 +1,11 @@
-// Compares statements that overlap, and that each have a balance.
+// Merges statements that share days. The first has a balance, and so has any that may repeat a
+// line.
 import time { Date }
 import unicode
+import ./balances
 import ./money { Money }
 import ./period { Span }
-import ./rows { Row, bad_line }
+import ./rows { BadRecord, Row, bad_line }
 
 // The rows are in the order in which the balance runs. `position` is among the statements as they
 // were given.
@@ -42,8 +44,37 @@ fn reading_of(row: Row) -> Reading {
 
 fn plain(words: Str) -> Text { unicode.words(unicode.name_key(words)).join(" ") }
 
+// The rows of all the statements, with each repeated line just once.
+pub fn merged(statements: [Statement]) -> List<Row> {
+  require statements.size > 0
+
+  refuse_missing_lines(statements)
+
+  // One that ends on the day when it begins comes before those that go on.
+  in_order = statements.sorted_by(each => {
+    (each.span.first, each.span.first < each.span.last, each.position)
+  })
+
+  var so_far = Stretch.of(in_order[0]) else panic("the first has a balance")
+  for statement in in_order[1..] {
+    next = Stretch.of(statement) else {
+      so_far.append(lines_of(statement), statement.span.last)
+      continue
+    }
+
+    repeats = so_far.repeats_in(next) catch e {
+      so_far.refuse_slips()
+      fail e
+    }
+
+    so_far.absorb(next, repeats)
+  }
+
+  so_far.rows()
+}
+
 // A statement may have only part of its first and last days, but it has all of those in between.
-pub fn refuse_missing_lines(statements: [Statement]) {
+fn refuse_missing_lines(statements: [Statement]) {
   // Each line is numbered among those that read like it in its statement.
   var held = List.filled(statements.size, Map<Reading, Int>()), lines = Map<(Reading, Int), Row>()
   by_rank = statements.sorted_by(statement => statement.rank())
@@ -65,4 +96,129 @@ pub fn refuse_missing_lines(statements: [Statement]) {
       }
     }
   }
+}
+
+data Line { row: Row, reading: Reading }
+
+// The lines of one statement or of several, and the balance before them.
+type Stretch { opening: Money, span: Span, lines: List<Line> }
+
+// The positions of one line in an earlier stretch and in a later one.
+data Repeat { earlier: Int, later: Int }
+
+fn lines_of(statement: Statement) -> List<Line> {
+  statement.rows.map(row => Line { row, reading: reading_of(row) })
+}
+
+// Returns none if the statement has no balance.
+fn Stretch.of(statement: Statement) -> Stretch? {
+  running = try balances.check(statement.rows)
+  Stretch { opening: running.opening, span: statement.span, lines: lines_of(statement) }
+}
+
+fn Stretch.rows(self) -> List<Row> { @lines.map(line => line.row) }
+
+fn Stretch.refuse_slips(self) {
+  written = @rows()
+  balances.refuse_slips(written, balances.check(written) else panic("a stretch has a balance"))
+}
+
+// The lines that a later stretch repeats. Fails if its balance doesn't follow from this one's.
+fn Stretch.repeats_in(self, later: Stretch) -> List<Repeat> {
+  most = @alike(later)
+  misfit = @misfit(later, most) else return most
+
+  // Where they only meet, the balances may show that two lines which read alike are two payments.
+  if @span.last == later.span.first {
+    for count in reverse 0..most.size {
+      if @misfit(later, most[..count]) is none { return most[..count] }
+    }
+  }
+
+  fail misfit
+}
+
+// Pairs as many lines as it can with those that read like them, in the later stretch's order.
+fn Stretch.alike(self, later: Stretch) -> List<Repeat> {
+  var waiting = Map<Reading, List<Int>>(), found = List<Repeat>()
+  for at, line in reverse @lines {
+    if line.row.date >= later.span.first { waiting.get_or_insert(line.reading, []).push(at) }
+  }
+
+  for at, line in later.lines {
+    edit positions = waiting.get(line.reading) else continue
+    earlier = positions.pop() else continue
+    found.push(Repeat { earlier, later: at })
+  }
+
+  found
+}
+
+// Why the two can't both be parts of one account, if they have just these lines in common.
+fn Stretch.misfit(self, later: Stretch, repeats: [Repeat]) -> BadRecord? {
+  day = later.span.first
+  lacked = @entries_from(day, repeats.map(each => each.earlier))
+  added = later.entries_from(day, repeats.map(each => each.later))
+
+  // What the later one lacks of its first day came before it. If it lies inside that one day, some
+  // may have come after it instead.
+  var balance = @opening + @lines.sum(line => if line.row.date < day { line.row.amount } else { 0 })
+  for row in lacked.filter(row => row.date == day) {
+    if later.span.last == day and added.is_empty() and balance == later.opening { return none }
+    balance += row.amount
+  }
+
+  if balance != later.opening {
+    stated = later.lines.first_where(line => line.row.balance is not none)
+      else panic("a stretch has a balance")
+    return balances.wrong_balance(stated.row, later.opening - balance)
+  }
+
+  // It can't change the balance at the end of a day that this one goes past. And if both stop on
+  // one day, one of them has to have all of the other's lines.
+  is_changed = day < @span.last and added.filter(row => row.date == day).sum(row => row.amount) != 0
+  stray = try added.first_where(row => {
+    if row.date == day { is_changed } else { lacked.any(other => other.date == row.date) }
+  })
+
+  bad_line(stray.place, "a statement that overlaps this hasn't got it, so their balances disagree")
+}
+
+// The receipts and payments from a day on, but for those at some positions.
+fn Stretch.entries_from(self, day: Date, except: [Int]) -> List<Row> {
+  skipped = Set.of(except)
+  var found = List<Row>()
+  for at, line in @lines {
+    if line.row.date >= day and line.row.amount != 0 and not skipped.has(at) {
+      found.push(line.row)
+    }
+  }
+
+  found
+}
+
+// Adds the other lines of a later stretch that fits, once its own balances are checked.
+fn Stretch.absorb(edit self, later: Stretch, repeats: [Repeat]) {
+  later.refuse_slips()
+  repeated = Set.of(repeats.map(each => each.later))
+  var others = List<Line>()
+  for at, line in later.lines {
+    if not repeated.has(at) { others.push(line) }
+  }
+
+  @append(others, later.span.last)
+}
+
+fn Stretch.append(edit self, lines: [Line], last: Date) {
+  var balance = @opening + @lines.sum(line => line.row.amount)
+  for line in lines {
+    if line.row.amount == 0 and line.row.date < @span.last { continue }
+    balance += line.row.amount
+
+    // A balance that differs here is right for the order that its own statement has the day in.
+    written = if line.row.balance == balance { line.row.balance } else { none }
+    @lines.push(Line { ..line, row: Row { ..line.row, balance: written } })
+  }
+
+  @span.last = max(@span.last, last)
 }

@@ -76,26 +76,26 @@ spec fn runs_backward(written: [Row]) -> Bool {
 
 spec fn rows_of(statements: [File]) -> [Row] { statements.flat_map(file => file.rows) }
 
-// Joins statements that are given in any order. A bank's own sums are right, so a slip here means
-// that lines are missing, repeated or mistyped, and every pairing after it would be in doubt.
+spec fn reaches(written: [Row], day: Date) -> Bool {
+  written.any(row => row.date <= day) and written.any(row => row.date >= day)
+}
+
+spec fn share_no_day(statements: [File]) -> Bool {
+  every day: Date { statements.count(file => reaches(file.rows, day)) <= 1 }
+}
+
+// Joins statements that are given in any order, and may overlap.
 pub fn bank(statements: [File]) -> Record {
   require statements.size > 0
   claim if succeeds { result.running.slips.all(slip => slip == 0) }
 
-  // Every row of every statement is kept just once, unless the statement was given before.
-  claim if succeeds {
-    is_permutation(result.rows, rows_of(without_copies(statements)))
+  // Unless two statements share a day, every row of every statement is kept just once.
+  claim if succeeds and share_no_day(statements) {
+    is_permutation(result.rows, rows_of(statements))
   }
 
   record = checked(statements[0].name, joined(without_copies(statements)))
-  if record.running.slips.find_where(slip => slip != 0) is some(at) {
-    fail bad_line(
-      record.rows[at].place,
-      "the balance is {money.above_or_below(record.running.slips[at])} what the lines before it "
-        + "add up to: a line or a statement is missing, repeated or mistyped",
-    )
-  }
-
+  balances.refuse_slips(record.rows, record.running)
   given_count = statements.sum(file => entry_count(file.rows))
   Record { ..record, repeated_count: given_count - entry_count(record.rows) }
 }
@@ -130,33 +130,59 @@ fn checked(name: Str, take all_rows: List<Row>) -> Record {
   Record { rows: all_rows, running }
 }
 
-fn joined(statements: [File]) -> List<Row> {
-  claim if succeeds { is_permutation(result, rows_of(statements)) }
-
-  each_in_order = statements.map(file => oldest_first(file.rows))
-  var parts = each_in_order.filter(part => not part.is_empty())
-  spec unsorted = parts
-  given = List.filled_by(parts.size, at => Statement.of(at, parts[at]))
-  overlaps.refuse_missing_lines(given.filter(statement => has_balance(statement.rows)))
-  parts.sort_by(part => (part[0].date, part[part.size - 1].date))
-  for at in 1..parts.size {
-    earlier = parts[..at].last_where(part => overlap(part, parts[at])) else continue
-    last = earlier[earlier.size - 1]
-    fail bad_line(parts[at][0].place, "this overlaps {last.place.file}, which runs to {last.date}")
+fn joined(files: [File]) -> List<Row> {
+  each_in_order = files.map(file => oldest_first(file.rows))
+  proof same_rows_in_each(each_in_order, files)
+  parts = each_in_order.filter(part => not part.is_empty())
+  statements = List
+    .filled_by(parts.size, at => Statement.of(at, parts[at]))
+    .sorted_by(statement => (statement.span.first, statement.span.last))
+  for at, later in statements {
+    earlier = statements[..at].last_where(other => overlap_blindly(other, later)) else continue
+    fail bad_line(
+      later.rows[0].place,
+      "this overlaps {earlier.name()}, which runs to {earlier.span.last}",
+    )
   }
 
-  proof same_rows_in_each(each_in_order, statements)
-  proof filter_flat_map(each_in_order, part => not part.is_empty(), part => part)
-  proof same_rows_in_any_order(parts, unsorted)
-  parts.flat_map(part => part)
+  var all_rows = List<Row>(), start = 0
+  while start < statements.size {
+    end = start + linked_count(statements[start..])
+    all_rows.append(
+      if end == start + 1 {
+        statements[start].rows
+      } else {
+        overlaps.merged(statements[start..end])
+      }
+    )
+
+    start = end
+  }
+
+  all_rows
 }
 
-// Statements may meet on one day. If a line may be in both, it takes a balance in each to tell.
-fn overlap(earlier: [Row], later: [Row]) -> Bool {
-  (last, first) = (earlier[earlier.size - 1], later[0])
-  if first.date < last.date or first.place.file == last.place.file { return true }
-  if last.date < first.date or (has_balance(earlier) and has_balance(later)) { return false }
-  amounts_on(earlier, last.date).has_any(amounts_on(later, last.date))
+// How many statements are linked to the first by days that they share, if that has a balance.
+fn linked_count(statements: [Statement]) -> Int {
+  require statements.size > 0
+
+  if not has_balance(statements[0].rows) { return 1 }
+  var last = statements[0].span.last
+  for at in 1..statements.size {
+    if statements[at].span.first > last { return at }
+    last = max(last, statements[at].span.last)
+  }
+
+  statements.size
+}
+
+// If a line may be in both statements, it takes a balance in each to tell.
+fn overlap_blindly(earlier: Statement, later: Statement) -> Bool {
+  (last, first) = (earlier.span.last, later.span.first)
+  if last < first or (has_balance(earlier.rows) and has_balance(later.rows)) { return false }
+  first < last
+    or earlier.name() == later.name()
+    or amounts_on(earlier.rows, last).has_any(amounts_on(later.rows, last))
 }
 
 fn has_balance(statement: [Row]) -> Bool { statement.any(row => row.balance is not none) }

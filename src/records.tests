@@ -92,10 +92,13 @@ test "statements that meet on a day are never accepted with a line counted twice
   amounts = [1, 2, 4, 8, 16]
   is_repeated = rng.chance(0.5)
   var downloads: List<List<Int>> = [[0, 1], [2], [3, 4]]
-  if is_repeated { downloads[2].insert(rng.below(2), rng.between(1, 2)) }
+  repeated = rng.between(1, 2)
+  if is_repeated { downloads[2].insert(rng.below(2), repeated) }
   with_balances = rng.below(3)
+  var can_tell = true
   for part, positions in downloads {
     has_balances = part == with_balances or rng.chance(0.3)
+    if is_repeated and positions.has(repeated) and not has_balances { can_tell = false }
     lines = positions.map(at => {
       balance = if has_balances and at == positions.last() {
         "{amounts[..at + 1].sum()}"
@@ -110,7 +113,13 @@ test "statements that meet on a day are never accepted with a line counted twice
   }
 
   rng.shuffle(edit statements)
-  expect (refusal(statements) == "accepted") == not is_repeated
+  if can_tell {
+    record = bank(statements)
+    expect record.rows.map(row => row.amount.units / 100).sorted() == amounts
+    expect record.repeated_count == Int(is_repeated)
+  } else {
+    expect refusal(statements).contains("overlaps")
+  }
 }
 
 test "equal lines on the day when statements meet are two payments, if each has a balance" {
