@@ -864,3 +864,219 @@ test "a deposit takes other fees in place of one that it's apart from" with scen
 }
 
 const apart_deposit: Str = embed "../test/reports/apart_deposit.txt"
+
+// Runs the command on these files, and gives each CSV a row of headings.
+fn with_files(files: [(Str, Str)], arguments: Str, check: fn(CommandResult)) {
+  scenarios.run(main, autostart: false, () => {
+    for (name, lines) in files {
+      headings = if name.ends_with(".csv") { "Date,Details,Ref,Amount,Balance\n" } else { "" }
+      write_file(name, headings + lines)
+    }
+
+    check(run_command(arguments))
+  })
+}
+
+const winter_cashbook: Str = """
+  2026-01-01,Opening balance,,,1000.00
+  2026-01-05,Hut fee Ann Abel,,30.00,1030.00
+  2026-01-06,Hut fee Bob Chen,,45.00,1075.00
+  2026-01-14,Rope,101,-186.00,889.00
+  2026-01-26,Chimney sweep,102,-95.00,794.00
+  2026-02-16,Paint,103,-42.00,752.00
+  """
+
+const first_download: Str = """
+  2026-01-01,Opening balance,,,1000.00
+  2026-01-09,COUNTER CREDIT,,75.00,1075.00
+  2026-01-21,CHQ 101,,-186.00,889.00
+  2026-01-27,CARD VALLEY GAS,,-64.00,825.00
+  """
+
+test "lines that are in two statements count once" with scenarios {
+  second = """
+    2026-01-21,CHQ 101,,-186.00,889.00
+    2026-01-27,CARD VALLEY GAS,,-64.00,825.00
+    2026-02-10,CHQ 102,,-95.00,730.00
+    """
+
+  files = [("cashbook.csv", winter_cashbook), ("first.csv", first_download), ("second.csv", second)]
+  with_files(files, "cashbook.csv first.csv second.csv", outcome => {
+    expect outcome == CommandResult { stdout: overlap }
+  })
+}
+
+const overlap: Str = embed "../test/reports/overlap.txt"
+
+test "the statement that begins earliest gives the words, though it's named last" with scenarios {
+  second = """
+    2026-02-10,CHQ 102,,-95.00,730.00
+    2026-01-27,Card  Valley Gas,,-64.00,825.00
+    2026-01-21,Chq 101,,-186.00,889.00
+    """
+
+  files = [("cashbook.csv", winter_cashbook), ("second.csv", second), ("first.csv", first_download)]
+  with_files(files, "cashbook.csv second.csv first.csv", outcome => {
+    expect outcome == CommandResult { stdout: overlap_reversed }
+  })
+}
+
+const overlap_reversed: Str = embed "../test/reports/overlap_reversed.txt"
+
+test "a statement may lie inside another, which may be given twice" with scenarios {
+  part = """
+    2026-01-21,CHQ 101,,-186.00,889.00
+    2026-01-27,CARD VALLEY GAS,,-64.00,825.00
+    """
+
+  whole = """
+    2026-01-01,Opening balance,,,1000.00
+    2026-01-09,COUNTER CREDIT,,75.00,1075.00
+    2026-01-21,CHQ 101,,-186.00,889.00
+    2026-01-27,CARD VALLEY GAS,,-64.00,825.00
+    2026-02-10,CHQ 102,,-95.00,730.00
+    """
+
+  files = [("cashbook.csv", winter_cashbook), ("part.csv", part), ("whole.csv", whole)]
+  with_files(files, "cashbook.csv part.csv whole.csv whole.csv", outcome => {
+    expect outcome == CommandResult { stdout: overlap_inside }
+  })
+}
+
+const overlap_inside: Str = embed "../test/reports/overlap_inside.txt"
+
+test "of two that begin on one day, the one that's named first gives the place" with scenarios {
+  early = """
+    2026-01-01,Opening balance,,,1000.00
+    2026-01-09,COUNTER CREDIT,,75.00,
+    2026-01-15,Closing balance,,,1075.00
+    """
+
+  january = """
+    2026-01-01,Opening balance,,,1000.00
+    2026-01-09,COUNTER CREDIT,,75.00,
+    2026-01-21,CHQ 101,,-186.00,
+    2026-01-27,CARD VALLEY GAS,,-64.00,
+    2026-01-31,Closing balance,,,825.00
+    """
+
+  latest = """
+    2026-01-25,Opening balance,,,889.00
+    2026-01-27,CARD VALLEY GAS,,-64.00,
+    2026-02-10,CHQ 102,,-95.00,
+    """
+
+  files = [
+    ("cashbook.csv", winter_cashbook),
+    ("early.csv", early),
+    ("january.csv", january),
+    ("latest.csv", latest),
+  ]
+  with_files(files, "cashbook.csv early.csv january.csv latest.csv", outcome => {
+    expect outcome == CommandResult { stdout: overlap_same_day }
+  })
+}
+
+const overlap_same_day: Str = embed "../test/reports/overlap_same_day.txt"
+
+test "statements that meet on a day may repeat some of its lines" with scenarios {
+  cashbook = """
+    2026-01-01,Opening balance,,,1000.00
+    2026-01-30,Subs Ann Abel,,30.00,1030.00
+    2026-02-02,Hut fee Cy Diaz,,45.00,1075.00
+    """
+
+  first = """
+    2026-01-01,Opening balance,,,1000.00
+    2026-01-30,TFR ANN ABEL,,30.00,1030.00
+    """
+
+  second = """
+    2026-01-30,TFR ANN ABEL,,30.00,1030.00
+    2026-01-30,TFR BOB CHEN,,30.00,1060.00
+    2026-02-03,TFR CY DIAZ,,45.00,1105.00
+    """
+
+  files = [("cashbook.csv", cashbook), ("first.csv", first), ("second.csv", second)]
+  with_files(files, "cashbook.csv first.csv second.csv", outcome => {
+    expect outcome == CommandResult { stdout: overlap_one_day }
+  })
+}
+
+const overlap_one_day: Str = embed "../test/reports/overlap_one_day.txt"
+
+test "a decision may name a repeated line by either place" with scenarios {
+  cashbook = """
+    2026-01-01,Opening balance,,,1000.00
+    2026-01-14,Rope,101,-186.00,814.00
+    2026-01-20,Fuel Ann Smith,,-45.00,769.00
+    2026-01-22,Food Ann Smith,,-30.00,739.00
+    2026-01-26,Chimney sweep,102,-95.00,644.00
+    """
+
+  first = """
+    2026-01-01,Opening balance,,,1000.00
+    2026-01-21,CHQ 101,,-186.00,814.00
+    2026-01-28,TFR ANN SMITH,,-75.00,739.00
+    """
+
+  second = """
+    2026-01-21,CHQ 101,,-186.00,814.00
+    2026-01-28,TFR ANN SMITH,,-75.00,739.00
+    2026-02-10,CHQ 102,,-95.00,644.00
+    """
+
+  decided = """
+    together
+    cashbook  2026-01-20  -45.00  Fuel Ann Smith
+    cashbook  2026-01-22  -30.00  Food Ann Smith
+    bank      2026-01-28  -75.00  TFR ANN SMITH (second.csv:3)
+    """
+
+  files = [
+    ("cashbook.csv", cashbook),
+    ("first.csv", first),
+    ("second.csv", second),
+    ("decisions.txt", decided),
+  ]
+  with_files(files, "cashbook.csv first.csv second.csv --decisions decisions.txt", outcome => {
+    expect outcome == CommandResult { stdout: overlap_decided }
+  })
+}
+
+const overlap_decided: Str = embed "../test/reports/overlap_decided.txt"
+
+test "a line that a later statement lacks is refused, with its place" with scenarios {
+  first = """
+    2026-01-01,Opening balance,,,1000.00
+    2026-01-09,COUNTER CREDIT,,75.00,
+    2026-01-21,CHQ 101,,-186.00,
+    2026-01-27,CARD VALLEY GAS,,-64.00,
+    """
+
+  second = """
+    2026-01-09,COUNTER CREDIT,,75.00,1075.00
+    2026-01-27,CARD VALLEY GAS,,-64.00,
+    2026-02-10,CHQ 102,,-95.00,
+    """
+
+  files = [("cashbook.csv", winter_cashbook), ("first.csv", first), ("second.csv", second)]
+  with_files(files, "cashbook.csv first.csv second.csv", outcome => {
+    expect outcome.exit_code == 2 and outcome.stdout == ""
+    expect outcome.stderr.contains("first.csv:4")
+  })
+}
+
+test "an overlap with a statement that has no balance is refused" with scenarios {
+  second = """
+    2026-01-21,CHQ 101,,-186.00,
+    2026-01-27,CARD VALLEY GAS,,-64.00,
+    2026-02-10,CHQ 102,,-95.00,
+    """
+
+  files = [("cashbook.csv", winter_cashbook), ("first.csv", first_download), ("second.csv", second)]
+  with_files(files, "cashbook.csv first.csv second.csv", outcome => {
+    expect outcome.exit_code == 2 and outcome.stdout == ""
+    expect outcome.stderr.contains("overlaps")
+  })
+}
