@@ -51,25 +51,12 @@ pub fn merged(statements: [Statement]) -> List<Row> {
   refuse_missing_lines(statements)
 
   // One that ends on the day when it begins comes before those that go on.
-  in_order = statements.sorted_by(each => {
+  var waiting = statements.sorted_by(each => {
     (each.span.first, each.span.first < each.span.last, each.position)
   })
 
-  var so_far = Stretch.of(in_order[0]) else panic("the first has a balance")
-  for statement in in_order[1..] {
-    next = Stretch.of(statement) else {
-      so_far.append(lines_of(statement), statement.span.last)
-      continue
-    }
-
-    repeats = so_far.repeats_in(next) catch e {
-      so_far.refuse_slips()
-      fail e
-    }
-
-    so_far.absorb(next, repeats)
-  }
-
+  var so_far = Stretch.of(waiting.remove(0)) else panic("the first has a balance")
+  while not waiting.is_empty() { _ = waiting.remove(so_far.join_one_of(waiting)) }
   so_far.rows()
 }
 
@@ -98,7 +85,7 @@ fn refuse_missing_lines(statements: [Statement]) {
   }
 }
 
-data Line { row: Row, reading: Reading }
+data Line { row: Row, reading: Reading, rank: (Date, Int) }
 
 // The lines of one statement or of several, and the balance before them.
 type Stretch { opening: Money, span: Span, lines: List<Line> }
@@ -107,7 +94,7 @@ type Stretch { opening: Money, span: Span, lines: List<Line> }
 data Repeat { earlier: Int, later: Int }
 
 fn lines_of(statement: Statement) -> List<Line> {
-  statement.rows.map(row => Line { row, reading: reading_of(row) })
+  statement.rows.map(row => Line { row, reading: reading_of(row), rank: statement.rank() })
 }
 
 // Returns none if the statement has no balance.
@@ -121,6 +108,48 @@ fn Stretch.rows(self) -> List<Row> { @lines.map(line => line.row) }
 fn Stretch.refuse_slips(self) {
   written = @rows()
   balances.refuse_slips(written, balances.check(written) else panic("a stretch has a balance"))
+}
+
+// Joins the next statement, and returns its position. The dates don't say which comes next of those
+// that begin on one day, so it's the first of them whose balance fits.
+fn Stretch.join_one_of(edit self, waiting: [Statement]) -> Int {
+  require waiting.size > 0
+
+  @join(waiting[0]) catch e {
+    for at in 1..waiting.size {
+      if waiting[at].span.first > waiting[0].span.first { break }
+      @join(waiting[at]) catch _ { continue }
+      return at
+    }
+
+    @refuse_slips()
+    fail e
+  }
+
+  0
+}
+
+// Changes nothing if it fails.
+fn Stretch.join(edit self, statement: Statement) {
+  var next = Stretch.of(statement) else {
+    @append(lines_of(statement), statement.span.last)
+    return
+  }
+
+  if @span.first == next.span.first and next.comes_before(self) {
+    next.refuse_slips()
+    next.absorb(self, next.repeats_in(self))
+    self = next
+  } else {
+    @absorb(next, @repeats_in(next))
+  }
+}
+
+// Whether the other fits after this, and either not before it or with fewer lines in common.
+fn Stretch.comes_before(self, other: Stretch) -> Bool {
+  in_this_order = @repeats_in(other) catch _ { return false }
+  other_way = other.repeats_in(self) catch _ { return true }
+  in_this_order.size > other_way.size
 }
 
 // The lines that a later stretch repeats. Fails if its balance doesn't follow from this one's.
@@ -139,16 +168,18 @@ fn Stretch.repeats_in(self, later: Stretch) -> List<Repeat> {
 }
 
 // Pairs as many lines as it can with those that read like them, in the later stretch's order.
+// Of several, a line takes one with its own balance, or else the first.
 fn Stretch.alike(self, later: Stretch) -> List<Repeat> {
   var waiting = Map<Reading, List<Int>>(), found = List<Repeat>()
-  for at, line in reverse @lines {
+  for at, line in @lines {
     if line.row.date >= later.span.first { waiting.get_or_insert(line.reading, []).push(at) }
   }
 
   for at, line in later.lines {
     edit positions = waiting.get(line.reading) else continue
-    earlier = positions.pop() else continue
-    found.push(Repeat { earlier, later: at })
+    if positions.is_empty() { continue }
+    choice = positions.find_where(other => @lines[other].row.balance == line.row.balance) else 0
+    found.push(Repeat { earlier: positions.remove(choice), later: at })
   }
 
   found
@@ -200,6 +231,13 @@ fn Stretch.entries_from(self, day: Date, except: [Int]) -> List<Row> {
 // Adds the other lines of a later stretch that fits, once its own balances are checked.
 fn Stretch.absorb(edit self, later: Stretch, repeats: [Repeat]) {
   later.refuse_slips()
+  for each in repeats {
+    (kept, line) = (@lines[each.earlier], later.lines[each.later])
+    if line.rank < kept.rank {
+      @lines[each.earlier] = Line { ..line, row: Row { ..line.row, balance: kept.row.balance } }
+    }
+  }
+
   repeated = Set.of(repeats.map(each => each.later))
   var others = List<Line>()
   for at, line in later.lines {

@@ -126,3 +126,30 @@ test "statements that overlap are refused if either has no balance" {
   expect either_way(["01-01,w,1,{a}", "01-05,x,2,", "01-12,y,4,"], ["01-05,x,2,{b}", "01-20,z,8,"])
     == "b:2: this overlaps a, which runs to 2026-01-12"
 }
+
+test "of two that begin on one day, either may have more of that day" {
+  fewer = file("a", ["01-05,x,2,105", "01-12,y,4,109", "01-20,z,8,117"])
+  more = file("b", ["01-05,w,1,101", "01-05,x,2,103", "01-05,x,2,105", "01-12,y,4,109"])
+  expect outcome([fewer, more]) == "b:2 b:3 a:2 a:3 a:4"
+  expect outcome([more, fewer]) == "b:2 b:3 b:4 b:5 a:4"
+}
+
+test "the statement that closes a gap may be named after the one beyond it" {
+  december = file("a", ["01-01,v,16,100", "01-05,w,1,101"])
+  fewer = file("b", ["01-05,y,4,107", "01-20,z,8,115"])
+  more = file("c", ["01-05,x,2,103", "01-05,y,4,107", "01-06,Closing balance,,107"])
+  expect outcome([december, fewer, more]) == "a:2 a:3 c:2 b:2 b:3"
+}
+
+test "a statement may lie inside one day of another" {
+  whole = file("a", ["01-05,w,1,101", "01-05,x,2,103", "01-05,y,4,107", "01-20,z,8,115"])
+  part = file("b", ["01-05,x,2,103"])
+  expect outcome([whole, part]) == "a:2 a:3 a:4 a:5"
+  expect outcome([part, whole]) == "a:2 b:2 a:4 a:5"
+}
+
+test "statements that cover the same single day may be named in any order" {
+  a = file("a", ["01-05,w,1,101", "01-05,x,2,103"])
+  b = file("b", ["01-05,x,2,103", "01-05,y,4,107"])
+  expect outcome([b, a]) == "a:2 b:2 b:3"
+}
