@@ -105,6 +105,15 @@ fn Stretch.of(statement: Statement) -> Stretch? {
 
 fn Stretch.rows(self) -> List<Row> { @lines.map(line => line.row) }
 
+// The balance after each line, whether it's written or not.
+fn Stretch.balances(self) -> List<Money> {
+  var balance = @opening
+  @lines.map(line => {
+    balance += line.row.amount
+    balance
+  })
+}
+
 fn Stretch.refuse_slips(self) {
   written = @rows()
   balances.refuse_slips(written, balances.check(written) else panic("a stretch has a balance"))
@@ -171,6 +180,7 @@ fn Stretch.repeats_in(self, later: Stretch) -> List<Repeat> {
 // Of several, a line takes one with its own balance, or else the first.
 fn Stretch.alike(self, later: Stretch) -> List<Repeat> {
   var waiting = Map<Reading, List<Int>>(), found = List<Repeat>()
+  (balances_here, later_balances) = (@balances(), later.balances())
   for at, line in @lines {
     if line.row.date >= later.span.first { waiting.get_or_insert(line.reading, []).push(at) }
   }
@@ -178,7 +188,7 @@ fn Stretch.alike(self, later: Stretch) -> List<Repeat> {
   for at, line in later.lines {
     edit positions = waiting.get(line.reading) else continue
     if positions.is_empty() { continue }
-    choice = positions.find_where(other => @lines[other].row.balance == line.row.balance) else 0
+    choice = positions.find_where(other => balances_here[other] == later_balances[at]) else 0
     found.push(Repeat { earlier: positions.remove(choice), later: at })
   }
 

@@ -1,3 +1,4 @@
+import random
 import ./records { File }
 
 // Each line is "MM-DD,description,amount", in 2026, with an optional balance and then a reference.
@@ -152,4 +153,128 @@ test "statements that cover the same single day may be named in any order" {
   a = file("a", ["01-05,w,1,101", "01-05,x,2,103"])
   b = file("b", ["01-05,x,2,103", "01-05,y,4,107"])
   expect outcome([b, a]) == "a:2 b:2 b:3"
+}
+
+test "a statement inside one day finds its own line among those that read alike" {
+  whole = ["01-01,v,8,100", "01-05,x,2,", "01-05,y,1,", "01-05,x,2,", "01-20,z,8,"]
+  expect either_way(whole, ["01-05,x,2,105"]) == "a:2 a:3 a:4 a:5 a:6"
+}
+
+// A line of a made-up account, with the balance after it.
+data Posted { day: Int, words: Text, amount: Int, balance: Int }
+
+// The lines from `start` up to `end`, as they were downloaded.
+data Download { start: Int, end: Int, file: File }
+
+// A few busy days, from a balance of 1,000. Lines that read alike are all receipts, since the
+// balances can't show whether a run of lines that cancel out was made once or twice.
+fn account(edit rng: random.Rng, has_alike: Bool) -> List<Posted> {
+  var lines = List<Posted>(), day = 1, balance = 1000
+  for at in 0..rng.between(1, 12) {
+    if rng.chance(0.4) { day += rng.between(1, 2) }
+    amount = if has_alike { rng.between(1, 2) } else { (1 << at) * [1, -1][rng.below(2)] }
+    balance += amount
+    lines.push(Posted { day, words: "Card shop {amount}", amount, balance })
+  }
+
+  lines
+}
+
+// Each has a balance on every line, on one, or in a row of its own.
+fn download(edit rng: random.Rng, name: Str, lines: [Posted]) -> File {
+  (style, stated, is_upper) = (rng.below(4), rng.below(lines.size), rng.chance(0.5))
+  var written = List<Text>()
+  for at, line in lines {
+    words = if is_upper { line.words.upper_ascii().replace(" ", "  ") } else { line.words }
+    balance = if style == 0 or (style == 1 and at == stated) { "{line.balance}" } else { "" }
+    written.push("1-{line.day},{words},{line.amount},{balance}")
+  }
+
+  (first, last) = (lines[0], lines[lines.size - 1])
+  if style == 2 {
+    written.insert(0, "1-{first.day},Opening balance,,{first.balance - first.amount}")
+  }
+
+  if style == 3 { written.push("1-{last.day},Closing balance,,{last.balance}") }
+  if style != 1 and rng.chance(0.3) { written.reverse() }
+  file(name, written.map(line => line[..]))
+}
+
+// They're cut anywhere, and have every line between them.
+fn downloads(edit rng: random.Rng, lines: [Posted]) -> List<Download> {
+  var found = List<Download>(), reached = 0
+  while reached < lines.size or rng.chance(0.3) {
+    start = rng.between(0, min(reached, lines.size - 1))
+    end = rng.between(start + 1, lines.size)
+    found.push(Download {
+      start,
+      end,
+      file: download(edit rng, "f{found.size}", lines[start..end]),
+    })
+
+    reached = max(reached, end)
+  }
+
+  rng.shuffle(edit found)
+  found
+}
+
+// The row for a line, from the statement that has it and begins earliest, or was named first.
+fn first_row(given: [Download], lines: [Posted], at: Int) -> Row {
+  source = given.filter(each => each.start <= at < each.end).min_by(each => lines[each.start].day)
+    else panic("every line was downloaded")
+  source.file.rows.first_where(row => row.amount.units == lines[at].amount * 100)
+    else panic("each line has an amount of its own")
+}
+
+fn days_and_cents(record: [Row]) -> List<(Int, Int)> {
+  record.filter(row => row.amount != 0).map(row => (Int(row.date.day), row.amount.units)).sorted()
+}
+
+test "however an account is downloaded, it's put together again with each line once" {
+  has_alike = each(false, true)
+  var rng = random.new(each(0..3000))
+  lines = account(edit rng, has_alike)
+  given = downloads(edit rng, lines)
+  record = records.bank(given.map(each => each.file))
+  expect record.running.opening == 1000
+  expect days_and_cents(record.rows) == lines.map(line => (line.day, line.amount * 100)).sorted()
+  expect record.repeated_count == given.sum(each => each.end - each.start) - lines.size
+  if not has_alike {
+    expect record.rows.filter(row => row.amount != 0).map(row => (row.place, row.description))
+      == List
+        .filled_by(lines.size, at => first_row(given, lines, at))
+        .map(row => (row.place, row.description))
+  }
+}
+
+test "a line that's dropped from the middle of a download is named where it's first given" {
+  var rng = random.new(each(0..2000))
+  lines = account(edit rng, false)
+  var given = downloads(edit rng, lines)
+  (start, end) = (given[0].start, given[0].end)
+  dropped = rng.between(start, end - 1)
+  if not (lines[start].day < lines[dropped].day < lines[end - 1].day) { return }
+  if not given[1..].any(each => each.start <= dropped < each.end) { return }
+  given[0].file.rows.retain(row => row.amount.units != lines[dropped].amount * 100)
+  if given[0].file.rows.all(row => row.balance is none) {
+    expect outcome(given.map(each => each.file)).contains("this overlaps")
+    return
+  }
+
+  expect outcome(given.map(each => each.file))
+    == "{first_row(given[1..], lines, dropped).place}: {given[0].file.name} overlaps this date, "
+      + "but hasn't got this line"
+}
+
+test "no download is accepted with a balance that's out by a cent" {
+  var rng = random.new(each(0..2000))
+  lines = account(edit rng, rng.chance(0.5))
+  var given = downloads(edit rng, lines).map(each => each.file)
+  if given.size == 1 { return }
+  stated =
+    List.filled_by(given[0].rows.size, at => at).filter(at => given[0].rows[at].balance is not none)
+  edit row = given[0].rows[stated[rng.below(stated.size)]]
+  row.balance = row.balance.map(balance => balance + 0.01)
+  expect outcome(given).contains("the balance is")
 }
