@@ -44,8 +44,9 @@ fn reading_of(row: Row) -> Reading {
 
 fn plain(words: Str) -> Text { unicode.words(unicode.name_key(words)).join(" ") }
 
-// The rows of all the statements, with each repeated line just once.
-pub fn merged(statements: [Statement]) -> List<Row> {
+// The rows of all the statements, with each repeated line just once. `before` has the rows of
+// earlier statements, which may show whose balance is wrong if these don't fit together.
+pub fn merged(statements: [Statement], before: [Row]) -> List<Row> {
   require statements.size > 0
 
   refuse_missing_lines(statements)
@@ -56,7 +57,15 @@ pub fn merged(statements: [Statement]) -> List<Row> {
   })
 
   var so_far = Stretch.of(waiting.remove(0)) else panic("the first has a balance")
-  while not waiting.is_empty() { _ = waiting.remove(so_far.join_one_of(waiting)) }
+  while not waiting.is_empty() {
+    joined = so_far.join_one_of(waiting) catch e {
+      refuse_slips(before + so_far.rows())
+      fail e
+    }
+
+    _ = waiting.remove(joined)
+  }
+
   so_far.rows()
 }
 
@@ -90,8 +99,9 @@ data Line { row: Row, reading: Reading, rank: (Date, Int) }
 // The lines of one statement or of several, and the balance before them.
 type Stretch { opening: Money, span: Span, lines: List<Line> }
 
-// The positions of one line in an earlier stretch and in a later one.
-data Repeat { earlier: Int, later: Int }
+// The positions of one line in an earlier stretch and in a later one, and whether it has the same
+// balance in both.
+data Repeat { earlier: Int, later: Int, is_in_step: Bool }
 
 fn lines_of(statement: Statement) -> List<Line> {
   statement.rows.map(row => Line { row, reading: reading_of(row), rank: statement.rank() })
@@ -114,8 +124,7 @@ fn Stretch.balances(self) -> List<Money> {
   })
 }
 
-fn Stretch.refuse_slips(self) {
-  written = @rows()
+fn refuse_slips(written: [Row]) {
   balances.refuse_slips(written, balances.check(written) else panic("a stretch has a balance"))
 }
 
@@ -131,7 +140,6 @@ fn Stretch.join_one_of(edit self, waiting: [Statement]) -> Int {
       return at
     }
 
-    @refuse_slips()
     fail e
   }
 
@@ -146,7 +154,7 @@ fn Stretch.join(edit self, statement: Statement) {
   }
 
   if @span.first == next.span.first and next.comes_before(self) {
-    next.refuse_slips()
+    refuse_slips(next.rows())
     next.absorb(self, next.repeats_in(self))
     self = next
   } else {
@@ -177,7 +185,7 @@ fn Stretch.repeats_in(self, later: Stretch) -> List<Repeat> {
 }
 
 // Pairs as many lines as it can with those that read like them, in the later stretch's order.
-// Of several, a line takes one with its own balance, or else the first.
+// A line takes one with its own balance. Failing that, a receipt or a payment takes the first.
 fn Stretch.alike(self, later: Stretch) -> List<Repeat> {
   var waiting = Map<Reading, List<Int>>(), found = List<Repeat>()
   (balances_here, later_balances) = (@balances(), later.balances())
@@ -188,8 +196,10 @@ fn Stretch.alike(self, later: Stretch) -> List<Repeat> {
   for at, line in later.lines {
     edit positions = waiting.get(line.reading) else continue
     if positions.is_empty() { continue }
-    choice = positions.find_where(other => balances_here[other] == later_balances[at]) else 0
-    found.push(Repeat { earlier: positions.remove(choice), later: at })
+    in_step = positions.find_where(other => balances_here[other] == later_balances[at])
+    if in_step is none and line.row.amount == 0 { continue }
+    earlier = positions.remove(in_step else 0)
+    found.push(Repeat { earlier, later: at, is_in_step: in_step is not none })
   }
 
   found
@@ -203,9 +213,10 @@ fn Stretch.misfit(self, later: Stretch, repeats: [Repeat]) -> BadRecord? {
 
   // What the later one lacks of its first day came before it. If it lies inside that one day, some
   // may have come after it instead.
+  is_inside = later.span.last == day and added.is_empty() and repeats.all(each => each.is_in_step)
   var balance = @opening + @lines.sum(line => if line.row.date < day { line.row.amount } else { 0 })
   for row in lacked.filter(row => row.date == day) {
-    if later.span.last == day and added.is_empty() and balance == later.opening { return none }
+    if is_inside and balance == later.opening { return none }
     balance += row.amount
   }
 
@@ -240,7 +251,7 @@ fn Stretch.entries_from(self, day: Date, except: [Int]) -> List<Row> {
 
 // Adds the other lines of a later stretch that fits, once its own balances are checked.
 fn Stretch.absorb(edit self, later: Stretch, repeats: [Repeat]) {
-  later.refuse_slips()
+  refuse_slips(later.rows())
   for each in repeats {
     (kept, line) = (@lines[each.earlier], later.lines[each.later])
     if line.rank < kept.rank {

@@ -89,6 +89,17 @@ test "a payment that's returned and made again, in the next statement, is no rep
   expect either_way(a, ["01-31,x,-5,96", "02-09,z,8,"]) == "a:2 a:3 a:4 b:2 b:3"
 }
 
+test "nor is one that's made again in a statement of one day" {
+  a = ["01-01,w,1,101", "01-31,refund,5,106", "01-31,x,-5,101"]
+  expect either_way(a, ["01-31,x,-5,96"]) == "a:2 a:3 a:4 b:2"
+}
+
+test "the opening balance keeps its place, though another statement opens later that day" {
+  a = file("a", ["01-05,Opening balance,,100", "01-05,x,2,"])
+  b = file("b", ["01-05,Opening balance,,102", "01-09,y,4,"])
+  expect "{records.bank([b, a]).first_stated().place}" == "a:2"
+}
+
 test "a day's lines may be in another order, with the balances that go with it" {
   a = ["01-01,w,1,101", "01-31,x,2,103", "01-31,y,4,107"]
   b = ["01-31,v,16,117", "01-31,y,4,121", "01-31,x,2,123", "02-09,z,8,131"]
@@ -107,6 +118,14 @@ test "a wrong balance is refused, even on a line that's left out" {
 test "a slip in the earlier statement isn't blamed on the later" {
   a = ["01-01,w,1,101", "01-05,x,2,113", "01-12,y,4,117"]
   expect either_way(a, ["01-12,y,4,117", "01-20,z,8,125"]).starts_with("a:3: the balance is 10.00")
+}
+
+test "a wrong balance that an earlier statement shows up isn't blamed on a later one" {
+  expect outcome([
+    file("a", ["01-05,w,1,101"]),
+    file("b", ["02-05,x,2,", "02-28,Closing balance,,130"]),
+    file("c", ["02-28,Opening balance,,103", "03-05,y,4,"]),
+  ]).starts_with("b:3: the balance is 27.00 above")
 }
 
 test "a line that the bank has reworded isn't counted twice, on a first day or a last" {

@@ -152,7 +152,7 @@ fn joined(files: [File]) -> List<Row> {
       if end == start + 1 {
         statements[start].rows
       } else {
-        overlaps.merged(statements[start..end])
+        overlaps.merged(statements[start..end], all_rows)
       }
     )
 
