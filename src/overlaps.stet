@@ -13,6 +13,10 @@ pub data Statement { position: Int, rows: List<Row>, span: Span }
 
 pub fn Statement.of(position: Int, take in_order: List<Row>) -> Statement {
   require in_order.size > 0
+  claim result.rows == in_order
+  claim in_order.any(row => row.date == result.span.first)
+  claim in_order.any(row => row.date == result.span.last)
+  claim result.span.first <= result.span.last
 
   span = period.span(in_order.map(row => row.date))
   Statement { position, rows: in_order, span }
@@ -44,10 +48,31 @@ fn reading_of(row: Row) -> Reading {
 
 fn plain(words: Str) -> Text { unicode.words(unicode.name_key(words)).join(" ") }
 
+// How often a row is there, with its balance or without.
+pub spec fn times_in(record: [Row], row: Row) -> Int { record.count(each => is_row(each, row)) }
+
+spec fn is_row(a: Row, b: Row) -> Bool { Row { ..a, balance: none } == Row { ..b, balance: none } }
+
+// Whether money moved, by this amount on this date.
+pub spec fn has_entry(record: [Row], date: Date, amount: Money) -> Bool {
+  amount != 0 and record.any(row => row.date == date and row.amount == amount)
+}
+
+// No row is made up or used twice, and money moves by the same amounts on the same dates.
+pub spec fn are_merged(record: [Row], statements: [Statement]) -> Bool {
+  (every row: Row {
+    times_in(record, row) <= statements.sum(each => times_in(each.rows, row))
+  })
+    and every date: Date, amount: Money {
+      has_entry(record, date, amount) == statements.any(each => has_entry(each.rows, date, amount))
+    }
+}
+
 // The rows of all the statements, with each repeated line just once. `before` has the rows of
 // earlier statements, which may show whose balance is wrong if these don't fit together.
 pub fn merged(statements: [Statement], before: [Row]) -> List<Row> {
   require statements.size > 0
+  claim if succeeds { are_merged(result, statements) }
 
   refuse_missing_lines(statements)
 
@@ -58,6 +83,16 @@ pub fn merged(statements: [Statement], before: [Row]) -> List<Row> {
 
   var so_far = Stretch.of(waiting.remove(0)) else panic("the first has a balance")
   while not waiting.is_empty() {
+    invariant every row: Row {
+      times_among(so_far.lines, row) + waiting.sum(each => times_in(each.rows, row))
+        <= statements.sum(each => times_in(each.rows, row))
+    }
+
+    invariant every date: Date, amount: Money {
+      (moves(so_far.lines, date, amount) or waiting.any(each => has_entry(each.rows, date, amount)))
+        == statements.any(each => has_entry(each.rows, date, amount))
+    }
+
     joined = so_far.join_one_of(waiting) catch e {
       refuse_slips(before + so_far.rows())
       fail e
@@ -94,7 +129,41 @@ fn refuse_missing_lines(statements: [Statement]) {
   }
 }
 
-data Line { row: Row, reading: Reading, rank: (Date, Int) }
+type Line { row: Row, reading: Reading, rank: (Date, Int) }
+  claim @reading.date == @row.date and @reading.amount == @row.amount
+
+spec fn times_among(lines: [Line], row: Row) -> Int { lines.count(line => is_row(line.row, row)) }
+
+spec fn moves(lines: [Line], date: Date, amount: Money) -> Bool {
+  amount != 0 and lines.any(line => line.row.date == date and line.row.amount == amount)
+}
+
+// Whether `all` has no rows but those of `a` and `b`, none twice, and each of their amounts.
+spec fn is_merger(all: [Line], a: [Line], b: [Line]) -> Bool {
+  (every row: Row {
+    times_among(all, row) <= times_among(a, row) + times_among(b, row)
+  })
+    and every date: Date, amount: Money {
+      moves(all, date, amount) == (moves(a, date, amount) or moves(b, date, amount))
+    }
+}
+
+spec fn takes_in(after: [Line], before: [Line], record: [Row]) -> Bool {
+  (every row: Row {
+    times_among(after, row) <= times_among(before, row) + times_in(record, row)
+  })
+    and every date: Date, amount: Money {
+      moves(after, date, amount) == (moves(before, date, amount) or has_entry(record, date, amount))
+    }
+}
+
+spec fn are_alike(repeats: [Repeat], earlier: [Line], later: [Line]) -> Bool {
+  every each in repeats {
+    0 <= each.earlier < earlier.size
+      and 0 <= each.later < later.size
+      and earlier[each.earlier].reading == later[each.later].reading
+  }
+}
 
 // The lines of one statement or of several, and the balance before them.
 type Stretch { opening: Money, span: Span, lines: List<Line> }
@@ -104,6 +173,8 @@ type Stretch { opening: Money, span: Span, lines: List<Line> }
 data Repeat { earlier: Int, later: Int, is_in_step: Bool }
 
 fn lines_of(statement: Statement) -> List<Line> {
+  claim takes_in(result, [], statement.rows)
+
   statement.rows.map(row => Line { row, reading: reading_of(row), rank: statement.rank() })
 }
 
@@ -113,7 +184,14 @@ fn Stretch.of(statement: Statement) -> Stretch? {
   Stretch { opening: running.opening, span: statement.span, lines: lines_of(statement) }
 }
 
-fn Stretch.rows(self) -> List<Row> { @lines.map(line => line.row) }
+fn Stretch.rows(self) -> List<Row> {
+  claim every row: Row { times_in(result, row) == times_among(@lines, row) }
+  claim every date: Date, amount: Money {
+    has_entry(result, date, amount) == moves(@lines, date, amount)
+  }
+
+  @lines.map(line => line.row)
+}
 
 // The balance after each line, whether it's written or not.
 fn Stretch.balances(self) -> List<Money> {
@@ -132,6 +210,9 @@ fn refuse_slips(written: [Row]) {
 // that begin on one day, so it's the first of them whose balance fits.
 fn Stretch.join_one_of(edit self, waiting: [Statement]) -> Int {
   require waiting.size > 0
+  claim if succeeds {
+    0 <= result < waiting.size and takes_in(@lines, old @lines, waiting[result].rows)
+  }
 
   @join(waiting[0]) catch e {
     for at in 1..waiting.size {
@@ -146,8 +227,9 @@ fn Stretch.join_one_of(edit self, waiting: [Statement]) -> Int {
   0
 }
 
-// Changes nothing if it fails.
 fn Stretch.join(edit self, statement: Statement) {
+  claim if succeeds { takes_in(@lines, old @lines, statement.rows) } else { self == old self }
+
   var next = Stretch.of(statement) else {
     @append(lines_of(statement), statement.span.last)
     return
@@ -171,6 +253,8 @@ fn Stretch.comes_before(self, other: Stretch) -> Bool {
 
 // The lines that a later stretch repeats. Fails if its balance doesn't follow from this one's.
 fn Stretch.repeats_in(self, later: Stretch) -> List<Repeat> {
+  claim if succeeds { are_alike(result, @lines, later.lines) }
+
   most = @alike(later)
   misfit = @misfit(later, most) else return most
 
@@ -187,13 +271,19 @@ fn Stretch.repeats_in(self, later: Stretch) -> List<Repeat> {
 // Pairs as many lines as it can with those that read like them, in the later stretch's order.
 // A line takes one with its own balance. Failing that, a receipt or a payment takes the first.
 fn Stretch.alike(self, later: Stretch) -> List<Repeat> {
+  claim are_alike(result, @lines, later.lines)
+
   var waiting = Map<Reading, List<Int>>(), found = List<Repeat>()
   (balances_here, later_balances) = (@balances(), later.balances())
   for at, line in @lines {
+    invariant are_filed(waiting, @lines)
+
     if line.row.date >= later.span.first { waiting.get_or_insert(line.reading, []).push(at) }
   }
 
   for at, line in later.lines {
+    invariant are_filed(waiting, @lines) and are_alike(found, @lines, later.lines)
+
     edit positions = waiting.get(line.reading) else continue
     if positions.is_empty() { continue }
     in_step = positions.find_where(other => balances_here[other] == later_balances[at])
@@ -203,6 +293,12 @@ fn Stretch.alike(self, later: Stretch) -> List<Repeat> {
   }
 
   found
+}
+
+spec fn are_filed(positions: Map<Reading, List<Int>>, lines: [Line]) -> Bool {
+  every reading, found in positions {
+    every at in found { 0 <= at < lines.size and lines[at].reading == reading }
+  }
 }
 
 // Why the two can't both be parts of one account, if they have just these lines in common.
@@ -251,26 +347,45 @@ fn Stretch.entries_from(self, day: Date, except: [Int]) -> List<Row> {
 
 // Adds the other lines of a later stretch that fits, once its own balances are checked.
 fn Stretch.absorb(edit self, later: Stretch, repeats: [Repeat]) {
-  refuse_slips(later.rows())
-  for each in repeats {
-    (kept, line) = (@lines[each.earlier], later.lines[each.later])
-    if line.rank < kept.rank {
-      @lines[each.earlier] = Line { ..line, row: Row { ..line.row, balance: kept.row.balance } }
-    }
-  }
+  proved require are_alike(repeats, @lines, later.lines)
+  claim if succeeds { is_merger(@lines, old @lines, later.lines) } else { self == old self }
 
-  repeated = Set.of(repeats.map(each => each.later))
+  refuse_slips(later.rows())
+  twins = Map.of(repeats, each => (each.later, each.earlier))
   var others = List<Line>()
   for at, line in later.lines {
-    if not repeated.has(at) { others.push(line) }
+    invariant @lines.size == (old @lines).size
+    invariant every other, kept in @lines { kept.reading == (old @lines)[other].reading }
+    invariant every row: Row {
+      times_among(@lines, row) + times_among(others, row)
+        <= times_among(old @lines, row) + times_among(later.lines[..at], row)
+    }
+
+    invariant every date: Date, amount: Money {
+      (moves(old @lines, date, amount) or moves(others, date, amount))
+        == (moves(old @lines, date, amount) or moves(later.lines[..at], date, amount))
+    }
+
+    twin = twins.get(at) else {
+      others.push(line)
+      continue
+    }
+
+    if line.rank < @lines[twin].rank {
+      @lines[twin] = Line { ..line, row: Row { ..line.row, balance: @lines[twin].row.balance } }
+    }
   }
 
   @append(others, later.span.last)
 }
 
 fn Stretch.append(edit self, lines: [Line], last: Date) {
+  claim is_merger(@lines, old @lines, lines)
+
   var balance = @opening + @lines.sum(line => line.row.amount)
-  for line in lines {
+  for done, line in lines {
+    invariant is_merger(@lines, old @lines, lines[..done])
+
     if line.row.amount == 0 and line.row.date < @span.last { continue }
     balance += line.row.amount
 

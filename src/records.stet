@@ -2,7 +2,7 @@
 import time { Date }
 import ./balances { Running }
 import ./money { Money }
-import ./overlaps { Statement }
+import ./overlaps { Statement, has_entry, times_in }
 import ./rows { BadRecord, Row, bad_line }
 
 pub data File { name: Text, rows: List<Row> }
@@ -84,6 +84,16 @@ spec fn share_no_day(statements: [File]) -> Bool {
   every day: Date { statements.count(file => reaches(file.rows, day)) <= 1 }
 }
 
+// No row is made up or used twice, and money moves by the same amounts on the same dates.
+spec fn is_merger(record: [Row], statements: [File]) -> Bool {
+  (every row: Row {
+    times_in(record, row) <= statements.sum(file => times_in(file.rows, row))
+  })
+    and every date: Date, amount: Money {
+      has_entry(record, date, amount) == statements.any(file => has_entry(file.rows, date, amount))
+    }
+}
+
 // Joins statements that are given in any order, and may overlap.
 pub fn bank(statements: [File]) -> Record {
   require statements.size > 0
@@ -94,26 +104,80 @@ pub fn bank(statements: [File]) -> Record {
     is_permutation(result.rows, rows_of(statements))
   }
 
+  // However they overlap, a receipt or a payment is only left out if one of its date and amount is
+  // kept, and then it's counted.
+  claim if succeeds { is_merger(result.rows, statements) }
+  claim if succeeds {
+    result.rows.count(row => row.amount != 0) + result.repeated_count
+      == statements.sum(file => file.rows.count(row => row.amount != 0))
+  }
+
   record = checked(statements[0].name, joined(without_copies(statements)))
   balances.refuse_slips(record.rows, record.running)
   given_count = statements.sum(file => entry_count(file.rows))
   Record { ..record, repeated_count: given_count - entry_count(record.rows) }
 }
 
+// Giving a statement that has a balance again, anywhere after the first time, changes no row and
+// no balance.
+pub proof fn copy_changes_nothing(before: [File], again: File, after: [File]) {
+  require is_copy(again, before), before.size + after.size < Size.max_items()
+  claim if bank(before + after) returns once and bank(before + [again] + after) returns twice {
+    twice.rows == once.rows and twice.running == once.running
+  }
+
+  copy_is_left_out(before, again, after)
+}
+
 fn entry_count(record: [Row]) -> Int { record.count(row => row.amount != 0) }
 
-// Leaves out each statement that has a balance and was given before, under any name.
+spec fn are_copies(a: [Row], b: [Row]) -> Bool {
+  a.size == b.size and every at, row in a { Row { ..row, place: b[at].place } == b[at] }
+}
+
+// Whether a statement has a balance, and was given before under any name.
+pub spec fn is_copy(file: File, before: [File]) -> Bool {
+  file.rows.any(row => row.balance is not none)
+    and before.any(earlier => are_copies(earlier.rows, file.rows))
+}
+
+spec fn originals(files: [File]) -> [File] {
+  last = files.last() else return []
+  before = files[..files.size - 1]
+  if is_copy(last, before) { originals(before) } else { originals(before) + [last] }
+}
+
 fn without_copies(statements: [File]) -> List<File> {
+  claim result == originals(statements)
+  claim if share_no_day(statements) { result == statements }
+  claim every record: List<Row> {
+    if is_merger(record, result) { is_merger(record, statements) }
+  }
+
   var kept = List<File>()
-  for file in statements {
-    is_copy = has_balance(file.rows) and kept.any(earlier => read_alike(earlier.rows, file.rows))
-    if not is_copy { kept.push(file) }
+  for at, file in statements {
+    invariant kept == originals(statements[..at])
+    invariant if share_no_day(statements) { kept == statements[..at] }
+    invariant every row: Row {
+      kept.sum(each => times_in(each.rows, row))
+        <= statements[..at].sum(each => times_in(each.rows, row))
+    }
+
+    invariant every date: Date, amount: Money {
+      kept.any(each => has_entry(each.rows, date, amount))
+        == statements[..at].any(each => has_entry(each.rows, date, amount))
+    }
+
+    is_repeat = statements[..at].any(earlier => read_alike(earlier.rows, file.rows))
+    if not (is_repeat and has_balance(file.rows)) { kept.push(file) }
   }
 
   kept
 }
 
 fn read_alike(a: [Row], b: [Row]) -> Bool {
+  claim result == are_copies(a, b)
+
   if a.size != b.size { return false }
   for at, row in a {
     if Row { ..row, place: b[at].place } != b[at] { return false }
@@ -131,12 +195,10 @@ fn checked(name: Str, take all_rows: List<Row>) -> Record {
 }
 
 fn joined(files: [File]) -> List<Row> {
-  each_in_order = files.map(file => oldest_first(file.rows))
-  proof same_rows_in_each(each_in_order, files)
-  parts = each_in_order.filter(part => not part.is_empty())
-  statements = List
-    .filled_by(parts.size, at => Statement.of(at, parts[at]))
-    .sorted_by(statement => (statement.span.first, statement.span.last))
+  claim if succeeds { is_merger(result, files) }
+  claim if succeeds and share_no_day(files) { is_permutation(result, rows_of(files)) }
+
+  statements = by_date(files)
   for at, later in statements {
     earlier = statements[..at].last_where(other => overlap_blindly(other, later)) else continue
     fail bad_line(
@@ -145,16 +207,87 @@ fn joined(files: [File]) -> List<Row> {
     )
   }
 
+  prove every row: Row {
+    rows_of(files).count_of(row) == files.sum(file => file.rows.count_of(row))
+  } by {
+    count_in_files(files, row)
+  }
+
+  end_to_end(statements)
+}
+
+// Whether the statements have the files' rows, and cover no day more often than they do.
+spec fn stand_for(statements: [Statement], files: [File]) -> Bool {
+  (every row: Row {
+    statements.sum(each => each.rows.count_of(row)) == files.sum(file => file.rows.count_of(row))
+      and statements.sum(each => times_in(each.rows, row))
+        == files.sum(file => times_in(file.rows, row))
+  })
+    and (every date: Date, amount: Money {
+      statements.any(each => has_entry(each.rows, date, amount))
+        == files.any(file => has_entry(file.rows, date, amount))
+    })
+    and every day: Date {
+      statements.count(each => each.span.first <= day <= each.span.last)
+        <= files.count(file => reaches(file.rows, day))
+    }
+}
+
+// The statements that have any rows, by their first days and then their last.
+fn by_date(files: [File]) -> List<Statement> {
+  claim stand_for(result, files)
+  claim every each in result { each.span.first <= each.span.last }
+  claim every at in 1..result.size { result[at - 1].span.first <= result[at].span.first }
+
+  var statements = List<Statement>()
+  for position, file in files {
+    invariant stand_for(statements, files[..position])
+    invariant every each in statements { each.span.first <= each.span.last }
+
+    if file.rows.is_empty() { continue }
+    in_order = oldest_first(file.rows)
+    proof same_entries(in_order, file.rows)
+    statements.push(Statement.of(position, in_order))
+  }
+
+  statements.sorted_by(statement => (statement.span.first, statement.span.last))
+}
+
+// Merges those that share days, and leaves the others as they are.
+fn end_to_end(statements: [Statement]) -> List<Row> {
+  proved require every each in statements { each.span.first <= each.span.last }
+  proved require every at in 1..statements.size {
+    statements[at - 1].span.first <= statements[at].span.first
+  }
+
+  spec are_apart = every day: Date {
+    statements.count(each => each.span.first <= day <= each.span.last) <= 1
+  }
+
+  claim if succeeds { overlaps.are_merged(result, statements) }
+  claim if succeeds and are_apart {
+    every row: Row {
+      result.count_of(row) == statements.sum(each => each.rows.count_of(row))
+    }
+  }
+
   var all_rows = List<Row>(), start = 0
   while start < statements.size {
-    end = start + linked_count(statements[start..])
-    all_rows.append(
-      if end == start + 1 {
-        statements[start].rows
-      } else {
-        overlaps.merged(statements[start..end], all_rows)
+    invariant 0 <= start <= statements.size and overlaps.are_merged(all_rows, statements[..start])
+    invariant if are_apart {
+      every row: Row {
+        all_rows.count_of(row) == statements[..start].sum(each => each.rows.count_of(row))
       }
-    )
+    }
+
+    end = start + linked_count(statements[start..])
+    if end == start + 1 {
+      all_rows.extend(statements[start].rows)
+    } else {
+      spec day = statements[start + 1].span.first
+      prove statements.count(each => each.span.first <= day <= each.span.last) >= 2
+      all_rows.append(overlaps.merged(statements[start..end], all_rows))
+    }
 
     start = end
   }
@@ -165,6 +298,8 @@ fn joined(files: [File]) -> List<Row> {
 // How many statements are linked to the first by days that they share, if that has a balance.
 fn linked_count(statements: [Statement]) -> Int {
   require statements.size > 0
+  claim 1 <= result <= statements.size
+  claim if result > 1 { statements[1].span.first <= statements[0].span.last }
 
   if not has_balance(statements[0].rows) { return 1 }
   var last = statements[0].span.last
@@ -229,31 +364,23 @@ fn slip_count(record: [Row]) -> Int {
   running.slips.count(slip => slip != 0)
 }
 
-proof fn same_rows_in_each(parts: [List<Row>], statements: [File]) {
-  require parts.size == statements.size
-  require every at, part in parts { is_permutation(part, statements[at].rows) }
-  claim is_permutation(parts.flat_map(part => part), rows_of(statements))
-
-  spec written = statements.map(file => file.rows)
-  permutation_flat_map(parts, written, part => part)
-  flat_map_same(written, part => part, statements, file => file.rows)
-}
-
-proof fn same_rows_in_any_order(a: [List<Row>], b: [List<Row>]) {
+proof fn same_entries(a: [Row], b: [Row]) {
   require is_permutation(a, b)
-  claim is_permutation(a.flat_map(part => part), b.flat_map(part => part))
-
-  prove every row in a.flat_map(part => part) + b.flat_map(part => part) {
-    a.flat_map(part => part).count_of(row) == b.flat_map(part => part).count_of(row)
-  } by {
-    count_in_parts(a, row)
-    count_in_parts(b, row)  // In each list, the row's count is a sum over the parts.
-
-    // The order of the parts doesn't change that sum.
-    permutation_sum(a, b, part => part.count_of(row))
+  claim every row: Row {
+    times_in(a, row) == times_in(b, row) and a.count_of(row) == b.count_of(row)
   }
+
+  claim every date: Date, amount: Money { has_entry(a, date, amount) == has_entry(b, date, amount) }
+  claim every day: Date { reaches(a, day) == reaches(b, day) }
 }
 
-proof fn count_in_parts(parts: [List<Row>], row: Row) {
-  claim parts.flat_map(part => part).count_of(row) == parts.sum(part => part.count_of(row))
+proof fn count_in_files(files: [File], row: Row) {
+  claim rows_of(files).count_of(row) == files.sum(file => file.rows.count_of(row))
+}
+
+proof fn copy_is_left_out(before: [File], again: File, after: [File]) {
+  require is_copy(again, before)
+  claim originals(before + [again] + after) == originals(before + after)
+
+  if after.size > 0 { copy_is_left_out(before, again, after[..after.size - 1]) }
 }

@@ -162,6 +162,19 @@ fn as_written(found: Analysis, ids: [Int]) -> Text {
 }
 
 fn warnings(found: Analysis, month: YearMonth) -> Text {
+  // A month that either record doesn't reach says so, whatever the options are.
+  spec cashbook = found.period.cashbook
+  spec bank = found.period.bank
+  claim if month < bank.first.year_month() or month > bank.last.year_month() {
+    result.starts_with("The statements don't reach this month")
+  }
+
+  claim if month < cashbook.first.year_month() or month > cashbook.last.year_month() {
+    result.ends_with(
+      "The cashbook doesn't reach this month, so its balance is the nearest known.\n"
+    )
+  }
+
   var text = ""
   if not found.period.bank.covers(month) {
     text.add("The statements don't reach this month, so the bank balance is the nearest known.\n")
