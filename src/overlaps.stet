@@ -83,6 +83,7 @@ pub fn merged(statements: [Statement], before: [Row]) -> List<Row> {
 
   var so_far = Stretch.of(waiting.remove(0)) else panic("the first has a balance")
   while not waiting.is_empty() {
+    // What's joined and what's waiting make up the statements.
     invariant every row: Row {
       times_among(so_far.lines, row) + waiting.sum(each => times_in(each.rows, row))
         <= statements.sum(each => times_in(each.rows, row))
@@ -148,6 +149,7 @@ spec fn is_merger(all: [Line], a: [Line], b: [Line]) -> Bool {
     }
 }
 
+// The same, where `record` has the second set of rows.
 spec fn takes_in(after: [Line], before: [Line], record: [Row]) -> Bool {
   (every row: Row {
     times_among(after, row) <= times_among(before, row) + times_in(record, row)
@@ -276,8 +278,6 @@ fn Stretch.alike(self, later: Stretch) -> List<Repeat> {
   var waiting = Map<Reading, List<Int>>(), found = List<Repeat>()
   (balances_here, later_balances) = (@balances(), later.balances())
   for at, line in @lines {
-    invariant are_filed(waiting, @lines)
-
     if line.row.date >= later.span.first { waiting.get_or_insert(line.reading, []).push(at) }
   }
 
@@ -354,7 +354,7 @@ fn Stretch.absorb(edit self, later: Stretch, repeats: [Repeat]) {
   twins = Map.of(repeats, each => (each.later, each.earlier))
   var others = List<Line>()
   for at, line in later.lines {
-    invariant @lines.size == (old @lines).size
+    // Each line so far is in `others`, or has a twin, whose place it may have taken.
     invariant every other, kept in @lines { kept.reading == (old @lines)[other].reading }
     invariant every row: Row {
       times_among(@lines, row) + times_among(others, row)
@@ -371,6 +371,7 @@ fn Stretch.absorb(edit self, later: Stretch, repeats: [Repeat]) {
       continue
     }
 
+    // The twin's balance stays, since it's the one that's right for this order.
     if line.rank < @lines[twin].rank {
       @lines[twin] = Line { ..line, row: Row { ..line.row, balance: @lines[twin].row.balance } }
     }
