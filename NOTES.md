@@ -48,10 +48,10 @@ For its own lines, a decision outranks the rules about shared names, slips and c
 - A file whose dates only run backward is read from the bottom up, and one that has a single date
   from the top. Each day's lines are read the other way if they then add up better. If both ways add
   up, it's the one that has an opening row first in its day, or a closing row last.
-- A statement that covers only one day and has no balance has to be given in order with any others
-  that cover only that day.
+- Statements that each cover only the same day have to be given in order if one has no balance.
 - A statement may begin or end partway through a day, and may list a day's lines in another order
-  than one that it overlaps. Its balances have to agree with the other's all the same.
+  than one that it overlaps, unless it has only some lines from the middle of one day.
+- Two files with the same rows and a balance are one statement that's given twice.
 - Lines that read alike in one statement are all counted, and a statement that spans their day needs
   as many. A row with numbers under both Reference and Cheque is only repeated if both are the same.
 - A statement whose running balance doesn't add up is refused, with the place and the amount. A slip
