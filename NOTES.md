@@ -8,8 +8,8 @@
   They're refused, and so are two that begin like that. It may be one line that the bank reworded,
   and counting both would give a balance that's in neither statement (rule 6).
 - **Does a back-dated line make statements overlap?** It does, since a statement's first and last
-  days are its earliest and latest dates. So if February's has a line dated 30 January, and January's
-  runs to the 31st without it, they're now refused.
+  days are its earliest and latest dates. So if February's has a line dated 30 January, and
+  January's runs to the 31st without it, they're now refused.
 
 ## Rules that must always hold
 1. Each month's two balances differ by exactly the listed items, to the cent.
@@ -50,7 +50,7 @@ For its own lines, a decision outranks the rules about shared names, slips and c
   up, it's the one that has an opening row first in its day, or a closing row last.
 - Statements that each cover only the same day have to be given in order if one has no balance.
 - A statement may begin or end partway through a day, and may list a day's lines in another order
-  than one that it overlaps, unless it has only some lines from the middle of one day.
+  than one that it overlaps, unless it's part of a single day and stops short of the other.
 - Two files with the same rows and a balance are one statement that's given twice.
 - Lines that read alike in one statement are all counted, and a statement that spans their day needs
   as many. A row with numbers under both Reference and Cheque is only repeated if both are the same.
@@ -135,8 +135,8 @@ For its own lines, a decision outranks the rules about shared names, slips and c
 - If the later of two twins is `right`, the earlier isn't "entered twice" while both are
   outstanding, or on one slip.
 - `right` doesn't stop a correcting entry from clearing with that entry. `apart` does.
-- Of two entries on one slip that are `apart`, the one with which the slip gets to the earlier of its
-  five steps stays on it, or else the older. The other is matched like any entry.
+- Of two entries on one slip that are `apart`, the one with which the slip gets to the earlier of
+  its five steps stays on it, or else the older. The other is matched like any entry.
 - A row may be `apart` from itself, which keeps rows that read alike from each other.
 - Of rows that read alike, the first is the first in the order in which the balance runs.
 - A decision's words are first read whole, and then without a place, so "Dinner (19:30)" can be
