@@ -1080,3 +1080,46 @@ test "an overlap with a statement that has no balance is refused" with scenarios
     expect outcome.stderr.contains("overlaps")
   })
 }
+
+test "last year's transfer clears with the openings, and not this year's fee" with scenarios {
+  cashbook = """
+    2025-12-19,Christmas dinner,100,-210.00,
+    2026-01-01,Opening balance,,,1500.00
+    2026-01-28,Hut fee Abel,,60.00,1560.00
+    """
+
+  bank = """
+    2025-12-22,TFR ABEL,,60.00,1710.00
+    2026-01-06,CHQ 000100,,-210.00,1500.00
+    2026-01-31,Closing balance,,,1500.00
+    """
+
+  files = [("cashbook.csv", cashbook), ("bank.csv", bank)]
+  with_files(files, "cashbook.csv bank.csv", outcome => {
+    expect outcome == CommandResult { stdout: last_years_transfer }
+  })
+}
+
+const last_years_transfer: Str = embed "../test/reports/last_years_transfer.txt"
+
+test "all of last year's lines clear, in months that the cashbook doesn't reach" with scenarios {
+  cashbook = """
+    2025-11-01,Guide,100,-210.00,
+    2026-01-01,Opening balance,,,1500.00
+    """
+
+  bank = """
+    2025-11-03,ACCOUNT FEE,,-5.00,1295.00
+    2025-11-20,DEPOSIT,,415.00,1710.00
+    2025-12-05,DEPOSIT,,240.00,1950.00
+    2025-12-15,CHQ 000099,,-240.00,1710.00
+    2026-01-06,CHQ 000100,,-210.00,1500.00
+    """
+
+  files = [("cashbook.csv", cashbook), ("bank.csv", bank)]
+  with_files(files, "cashbook.csv bank.csv", outcome => {
+    expect outcome == CommandResult { stdout: last_years_lines }
+  })
+}
+
+const last_years_lines: Str = embed "../test/reports/last_years_lines.txt"
