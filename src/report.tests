@@ -141,6 +141,23 @@ test "just the months that a record doesn't reach say so" (
   }
 }
 
+test "a month that ends before the cashbook's opening row says so, whatever is listed above it" (
+  listed: List<Written>,
+  opens: Day,
+) {
+  above = file_of("book", 0, listed, false).rows[1..].map(row => Row { ..row, balance: none })
+  place = Place { file: "book", line: 0 }
+  opening = Row { place, date: date_of(opens), description: "Balance b/f", balance: 45 }
+  last = Row { place, date: date_of(:end_of_may), amount: 9 }
+  book = File { name: "book", rows: above.filter(row => row.date < opening.date) + [opening, last] }
+  found = analysis.of(records.cashbook(book), records.bank([file_of("bank", 45, [], false)]))
+  expect found.period.cashbook.first == book.rows[0].date
+  for month in found.period.months {
+    expect month_report(found, month, Map()).contains("The cashbook doesn't reach")
+      == (month.last_day() < opening.date)
+  }
+}
+
 // A cashbook as it was really kept, with late entries, and a balance on only some of its rows.
 // Returns it with each row's slip.
 fn untidy_file(entries: [(Written, Bool)]) -> (File, List<Money>) {

@@ -1,0 +1,1 @@
+// Matches the two opening balances.
