@@ -34,6 +34,8 @@
 16. A decision never changes a balance, and never clears lines that differ by even a cent.
 17. If a statement has a balance, giving it twice changes no figure but the count of repeated lines.
 18. A month that either record doesn't reach always says so.
+19. If the statements cover my opening date, and then differ from my balance by just last year's
+    listed items, the openings agree.
 
 For its own lines, a decision outranks the rules about shared names, slips and corrections (8, 10,
 11, 13 and 14).
@@ -59,6 +61,10 @@ For its own lines, a decision outranks the rules about shared names, slips and c
 - Opening balances that differ are both listed, month after month, and no entry is suggested.
 - If one record begins earlier, its first lines may account for the difference in the openings, up
   to the date on which the other opens. A statement with no opening row opens at its first line.
+- The cashbook's opening row is its first with a balance, if that says "opening balance", "b/f" or
+  the like. A bank line that clears with the openings there is no slip's deposit.
+- If nothing is listed above the opening row, the bank's lines on that date only count toward the
+  openings up to one for which the cashbook has an entry of that date and amount.
 - Words that many rows have aren't names: "hut", "fee", "sub", "subs", "subscription",
   "subscriptions", "membership" and the like.
 - A year that's joined to other digits, as in INV-2026-014, is part of a number. A number that

@@ -1,19 +1,20 @@
 // Decides which items belong together. The surest evidence is used first, so that a weaker guess
 // can't take an item that's needed for a better one.
-import ./apart
 import ./batches { is_credit, is_deposit, loose_searches, sure_searches }
 import ./corrections
 import ./decisions { Decisions }
 import ./in_parts
 import ./items { Item }
-import ./money { Money }
+import ./openings
 import ./pairs { near_days }
-import ./pool { Candidate, Pool, total_effect }
+import ./pool { Pool }
 import ./replacements
-import ./rows { Side }
 
 pub fn run(all_items: [Item], decided: Decisions = Decisions {}) -> Pool {
-  unmatched = Pool.new(all_items, decided)
+  // Last year's lines go first, since none of them is a deposit for this year's slips.
+  var unmatched = Pool.new(all_items, decided)
+  openings.at_opening_row(edit unmatched, all_items)
+  unmatched.find_slips()
 
   // A receipt that turns out to replace no fee is an ordinary one from the start.
   var tried = replacements.suspects(unmatched)
@@ -28,7 +29,7 @@ pub fn run(all_items: [Item], decided: Decisions = Decisions {}) -> Pool {
 }
 
 fn match_all(edit pool: Pool, all_items: [Item]) {
-  match_openings(edit pool, all_items)
+  openings.by_first_lines(edit pool, all_items)
   corrections.undone_slips(edit pool)
 
   // An entry that reverses a mistake may look just like the bank's line, so corrections wait.
@@ -69,48 +70,4 @@ fn match_all(edit pool: Pool, all_items: [Item]) {
 
   // A receipt that kept a payment from being written back may have cleared since.
   corrections.written_back(edit pool)
-}
-
-// If one record begins earlier, its balance may only reach the other's opening after some lines.
-fn match_openings(edit pool: Pool, all_items: [Item]) {
-  openings = pool.of_kind(:opening)
-  if total_effect(openings) == 0 {
-    pool.settle(:opening, openings)
-    return
-  }
-
-  for (earlier, later) in [(Side.bank, Side.cashbook), (Side.cashbook, Side.bank)] {
-    last_day = last_day_before(pool, all_items, later)
-    early = pool.entries(earlier).filter(entry => entry.day <= last_day)
-    for way in apart.ways(early) {
-      lines = first_canceling(way, total_effect(openings)) else continue
-      so_far = early.filter(entry => entry.id <= lines[lines.size - 1].id)
-      if lines.size == so_far.size or apart.accounts_for(lines, so_far) {
-        pool.settle(:opening, openings + lines)
-        return
-      }
-    }
-  }
-}
-
-// The fewest of the first entries that cancel a difference.
-fn first_canceling(entries: [Candidate], difference: Money) -> [Candidate]? {
-  var rest = difference
-  for at, entry in entries {
-    rest += entry.effect()
-    if rest == 0 { return entries[..at + 1] }
-  }
-
-  none
-}
-
-// The last day that a record's opening balance could take in: the date of the row that states it,
-// or the day before the first entry if that's earlier.
-fn last_day_before(pool: Pool, all_items: [Item], side: Side) -> Int {
-  pool.all
-      .filter(each => each.side == side and not each.is_confirmed)
-      .map(each => all_items[each.id])
-      .map(item => if item.kind == :opening { item.row.date.day_number() } else { item.day - 1 })
-      .min()
-    else panic("a record has an opening balance")
 }

@@ -3,6 +3,7 @@ import ./club_year
 import ./money { Money }
 import ./pool { Match }
 import ./records
+import ./rows { Side }
 import ./samples
 
 fn unmatched(cashbook: [Str], bank: [Str]) -> List<Text> {

@@ -3,7 +3,8 @@ import ./analysis { Analysis }
 import ./club_year
 import ./money { Money }
 import ./records { File }
-import ./rows { Place, Row, Side }
+import ./rows { Place, Row }
+import ./samples
 
 // Last year's lines and this year's have the same few words, numbers and amounts.
 fn line(edit rng: Rng, side: Side, day: Int) -> Row {
@@ -34,7 +35,9 @@ fn total(written: [Row]) -> Money { written.sum(row => row.amount) }
 // The cashbook opens at 1,000.00 on day 0, below what's listed. The bank differs from that by just
 // those items, once it has taken in `last_year`.
 fn analyzed(edit rng: Rng, listed: [Row], last_year: [Row]) -> Analysis {
-  book = listed + [opening_row(:cashbook, 0, 1000)] + lines(edit rng, :cashbook, 0, 9)
+  // With no later date, the cashbook could be newest first, and then nothing would be listed.
+  this_year = lines(edit rng, :cashbook, 0, 9) + [line(edit rng, :cashbook, 9)]
+  book = listed + [opening_row(:cashbook, 0, 1000)] + this_year
   start = opening_row(:bank, -60, 1000 - total(listed) - total(last_year))
   statement = [start] + last_year + lines(edit rng, :bank, 1, 9)
   analysis.of(
@@ -57,8 +60,22 @@ test "whatever is listed, just the bank's lines from before the opening row clea
 
 test "the openings agree if the bank only reaches that balance on the opening row's date" {
   var rng = random.new(each(0..2000))
-  listed = [line(edit rng, :cashbook, -20)] + lines(edit rng, :cashbook, -1, 0)
+  listed = lines(edit rng, :cashbook, -1, 0) + [line(edit rng, :cashbook, 0)]
   last_year = lines(edit rng, :bank, -50, -1) + lines(edit rng, :bank, 0, 0)
   expect with_openings(analyzed(edit rng, listed, last_year)) is some(cleared)
     and total(cleared) == total(last_year)
+}
+
+test "a bank line on the opening row's date goes to that day's entry, if it has one" {
+  (amount, expected) = each(("30", "name: Abel, TFR ABEL"), ("12", ""))
+  entry = "01-01,,Abel,{amount}"
+  bank = ["01-01,,Opening balance,970", "01-01,,TFR ABEL,30"]
+  expect samples.matches([entry[..]], bank).join("") == expected
+  expect samples.advice([entry[..]], bank).any(text => text.contains("opens")) == (amount == "30")
+}
+
+test "two of last year's lines that are apart don't both clear with the openings" {
+  bank = ["01-05,,Gift,30", "01-06,,Gas,-30"]
+  expect samples.advice(["02-01,,Opening balance,1000"], bank) == []
+  expect samples.advice(["02-01,,Opening balance,1000"], bank, ["apart: Gift, Gas"]).size == 2
 }

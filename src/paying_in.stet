@@ -5,7 +5,7 @@ import ./batches { is_deposit }
 import ./miscopy { Mistake }
 import ./money { Money }
 import ./pairs
-import ./pool { Candidate, by_number }
+import ./pool { Candidate, Pool, by_number }
 import ./totals { Totals }
 
 // `entries` are oldest first.
@@ -32,18 +32,17 @@ pub fn Slip.numbers(self) -> List<Text> {
 pub fn Slip.shortfall(self) -> Money { @deposit.amount - total(@entries) }
 
 // Returns the slips by their deposits' ids, in the order of their first entries.
-pub fn find(all: [Candidate]) -> Map<Int, Slip> {
-  undecided = all.filter(each => each.kind == :entry and not each.is_confirmed)
-  lines = undecided.filter(each => each.side == :bank)
+pub fn find(pool: Pool) -> Map<Int, Slip> {
+  lines = pool.entries(:bank)
   deposits = by_number(lines.filter(is_deposit))
   debits = by_number(lines.filter(line => line.amount < 0))
   returned = Set.of(lines.filter(line => line.clues.is_correction).map(line => line.amount))
-  numbered = by_deposit(undecided.filter(each => each.side == :cashbook), deposits)
+  numbered = by_deposit(pool.entries(:cashbook), deposits)
   var slips = Map<Int, Slip>()
   for id, with_number in numbered {
-    all_paid = all[id].clues.numbers().filter_map(number => debits.get(number)).join([])
+    all_paid = pool.all[id].clues.numbers().filter_map(number => debits.get(number)).join([])
     (entries, paid) = without_corrected_cheques(with_number, all_paid)
-    slip = slip_of(all[id], entries, paid) else continue
+    slip = slip_of(pool.all[id], entries, paid) else continue
 
     // A member's cheque that bounces was still part of the deposit.
     corrections = entries.filter(entry => {

@@ -46,7 +46,7 @@ type State = open | set_aside | on_slip(deposit_id: Int) | matched
 
 pub type Pool {
   pub readonly all: List<Candidate>,
-  pub readonly slips: Map<Int, Slip>,  // the paying-in slips, by their deposits' ids
+  pub readonly slips: Map<Int, Slip> = Map(),  // the paying-in slips, by their deposits' ids
   pub readonly matches: List<Match> = [],
   states: List<State>,
 }
@@ -81,15 +81,20 @@ pub fn Pool.new(all_items: [Item], decided: Decisions = Decisions {}) -> Pool {
   receipts = all.filter(each => each.side == :cashbook and each.kind == :entry and each.amount > 0)
   for at, is_repeat in miscopy.repeats(receipts) { all[receipts[at].id].may_repeat = is_repeat }
 
-  slips = paying_in.find(all)
-  var states = List.filled(all.size, State.open)
-  for deposit_id, slip in slips {
-    for member in slip.members() { states[member.id] = :on_slip(deposit_id) }
-  }
-
-  var pool = Pool { all, slips, states }
+  states = List.filled(all.size, State.open)
+  var pool = Pool { all, states }
   for ids in decided.together { pool.add(Match { basis: :confirmed, ids }) }
   pool
+}
+
+// Finds the paying-in slips among the open entries.
+pub fn Pool.find_slips(edit self) {
+  @slips = paying_in.find(self)
+  for deposit_id, slip in @slips {
+    for member in slip.members() {
+      if @states[member.id] == :open { @states[member.id] = :on_slip(deposit_id) }
+    }
+  }
 }
 
 // Takes receipts as if they said "Correct".

@@ -163,7 +163,7 @@ fn as_written(found: Analysis, ids: [Int]) -> Text {
 
 fn warnings(found: Analysis, month: YearMonth) -> Text {
   // A month that either record doesn't reach says so, whatever the options are.
-  spec cashbook = found.period.cashbook
+  spec cashbook = found.period.kept
   spec bank = found.period.bank
   claim if month < bank.first.year_month() or month > bank.last.year_month() {
     result.starts_with("The statements don't reach this month")
@@ -180,7 +180,7 @@ fn warnings(found: Analysis, month: YearMonth) -> Text {
     text.add("The statements don't reach this month, so the bank balance is the nearest known.\n")
   }
 
-  if not found.period.cashbook.covers(month) {
+  if not found.period.kept.covers(month) {
     text.add("The cashbook doesn't reach this month, so its balance is the nearest known.\n")
   }
 

@@ -60,6 +60,8 @@ pub fn balance_row(description: Str) -> BalanceRow? {
   }
 }
 
+pub fn Row.is_opening(self) -> Bool { balance_row(@description) == :opening }
+
 data Line { place: Place, cells: List<Text> }
 
 fn Line.is_blank(self) -> Bool {
