@@ -525,3 +525,9 @@ test "a payment isn't written back by a receipt that it's apart from" {
   cashbook = ["03-01,104,Rope,-50", "03-10,104,Gift,50"]
   expect samples.matches(cashbook, [], ["apart: Rope, Gift"]) == []
 }
+
+test "a bank charge is corrected by the difference" {
+  cashbook = ["01-10,,Bank charges,-12.30", "01-28,,Correction bank charges,-0.90"]
+  expect matches(cashbook, ["01-12,,ACCOUNT FEE,-13.20"])
+    == ["correction: Bank charges, ACCOUNT FEE, Correction bank charges"]
+}

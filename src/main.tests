@@ -1123,3 +1123,32 @@ test "all of last year's lines clear, in months that the cashbook doesn't reach"
 }
 
 const last_years_lines: Str = embed "../test/reports/last_years_lines.txt"
+
+test "a refund, a cash fee and interest are corrected like any other entry" with scenarios {
+  cashbook = """
+    2026-01-01,Opening balance,,,1000.00
+    2026-01-08,Refund Abel,,-45.00,955.00
+    2026-01-09,Hut fee Chen,,78.00,1033.00
+    2026-01-14,Refund Diaz,,-30.00,1003.00
+    2026-01-20,Interest,,4.00,1007.00
+    2026-01-20,Interest,,4.00,1011.00
+    2026-01-26,Correction refund Abel,,-9.00,1002.00
+    2026-01-27,Correction cash fee Chen,,-6.00,996.00
+    2026-01-28,Cancel refund Diaz,,30.00,1026.00
+    2026-01-29,Reversal interest,,-4.00,1022.00
+    """
+
+  bank = """
+    2026-01-01,Opening balance,,,1000.00
+    2026-01-10,TFR ABEL,,-54.00,946.00
+    2026-01-12,DEPOSIT,,72.00,1018.00
+    2026-01-20,INTEREST,,4.00,1022.00
+    """
+
+  files = [("cashbook.csv", cashbook), ("bank.csv", bank)]
+  with_files(files, "cashbook.csv bank.csv", outcome => {
+    expect outcome == CommandResult { stdout: corrected_refund }
+  })
+}
+
+const corrected_refund: Str = embed "../test/reports/corrected_refund.txt"
