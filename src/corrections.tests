@@ -531,3 +531,45 @@ test "a bank charge is corrected by the difference" {
   expect matches(cashbook, ["01-12,,ACCOUNT FEE,-13.20"])
     == ["correction: Bank charges, ACCOUNT FEE, Correction bank charges"]
 }
+
+test "whatever an entry was for, its correction clears it" {
+  purpose = each("fuel", "refund", "bank charges", "charges", "interest", "cash fee", "cash")
+  form = each("Correction X", "Reversal X", "Cancel X", "Adjust X", "X corrected", "X written back")
+  (sign, is_reversed) = (each(1, -1), each(false, true))
+  words = "{purpose} Abel"
+  cashbook = [
+    "01-10,,{words},{45 * sign}",
+    "01-28,,{form.replace("X", words)},{sign * if is_reversed { -45 } else { each(-7, 7) }}",
+  ]
+
+  corrected = cashbook.sum(entry => entry.cut_last(',').1?.to_int() else panic("it's an amount"))
+  line = "01-12,,TFR ABEL,{corrected}"
+  expect matches([cashbook[0], cashbook[1]], if is_reversed { [] } else { [line[..]] }) is [only]
+    and only.starts_with("correction")
+}
+
+test "whatever an entry was for, any word for a correction takes it back" {
+  words = "{each("Fuel", "Refund", "Bank charges", "Interest", "Cash fee")} Abel"
+  word = each("cancelled", "returned", "stale", "duplicate", "error", "void")
+  sign = if words.starts_with("Interest") { 1 } else { -1 }
+  cashbook = [
+    "01-10,,{words},{45 * sign}",
+    "01-28,,{each("{word} {words}", "{words} ({word})")},{-45 * sign}",
+  ]
+
+  expect matches([cashbook[0], cashbook[1]], []) is [only] and only.starts_with("correction")
+}
+
+test "a refund or a charge that only says why it was made takes nothing back" {
+  (words, sign) = each(
+    ("Cancelled booking refund Ann", -1),
+    ("Refund Ann paid in error", -1),
+    ("Refund of duplicate payment Ann", -1),
+    ("Refund for Ann's cancelled coach", 1),
+    ("Returned cheque fee Ann", -1),
+    ("Unpaid cheque charge Ann", -1),
+  )
+
+  cashbook = ["01-05,,Ann,{-20 * sign}", "01-06,,{words},{20 * sign}"]
+  expect matches([cashbook[0], cashbook[1]], []) == []
+}
