@@ -36,6 +36,7 @@
 18. A month that either record doesn't reach always says so.
 19. If the statements cover my opening date, and then differ from my balance by just last year's
     listed items, the openings agree.
+20. The word "refund", "charges", "interest" or "cash" never stops a correction from clearing.
 
 For its own lines, a decision outranks the rules about shared names, slips and corrections (8, 10,
 11, 13 and 14).
@@ -109,6 +110,10 @@ For its own lines, a decision outranks the rules about shared names, slips and c
 - An item is "corrected" by an edit to the cashbook, or by a later entry whose description calls it
   a correction, a reversal or the like, or which takes back a payment under its own number. Two
   entries that merely cancel out stay outstanding.
+- A refund or a bank charge that only has a word such as "canceled", "duplicate" or "unpaid" is a
+  real one, since that may be why it was made. But it's a correction if it begins with "Cancel" or
+  "Error", if it's a charge with "error" anywhere, or if it takes back the whole of an earlier
+  refund and has all of its names.
 - A correction that shares no name or reference may still reverse an entry of its amount. But if its
   names best fit a line that paired by name or reference, or that's on a slip, it reverses no entry
   that has other names, unless they share a reference.

@@ -25,10 +25,13 @@ const deposit_words = set_of("deposit deposits dep lodgement takings banked bank
 const transfer_words = set_of("transfer tfr trf fpi faster bacs sepa")
 
 const correction_words = set_of(
-  "correction correct corrects corrected correcting adjustment adjust error duplicate reversal "
-    + "reverse reverses reversed cancel canceled cancelled void voided stale stopped lapsed "
-    + "returned bounced unpaid"
+  "correction correct corrects corrected correcting adjustment adjust reversal reverse reverses "
+    + "reversed void voided"
 )
+
+// These make a correction too, unless they only say why a refund or a charge was made.
+const mishap_words =
+  set_of("error duplicate cancel canceled cancelled stale stopped lapsed returned bounced unpaid")
 
 const bank_words = set_of(
   "bank account service monthly quarterly maintenance transaction overdraft handling card cheque "
@@ -69,7 +72,7 @@ pub fn of(row: Row) -> Clues {
     .filter(word => word.bytes.count(byte => byte.is_digit()) >= 3)
     .filter_map(number_in)
   is_deposit = describes_deposit(words)
-  is_correction = not is_charge and describes_correction(words)
+  is_correction = describes_correction(words, is_charge)
   Clues { references, own, mentions, cheque, words, names, is_charge, is_deposit, is_correction }
 }
 
@@ -141,6 +144,7 @@ fn is_name(word: Str) -> Bool {
     and not common_words.has(word)
     and not cheque_words.has(word)
     and not correction_words.has(word)
+    and not mishap_words.has(word)
 }
 
 // "Account fee" and "Charges" are the bank's, but "Hut fee" and "Fees banked" aren't.
@@ -159,11 +163,21 @@ fn describes_deposit(words: [Text]) -> Bool {
   says_so and not words.any(word => transfer_words.has(word))
 }
 
-// The refund for a canceled booking is a real payment.
-fn describes_correction(words: [Text]) -> Bool {
+fn describes_correction(words: [Text], is_charge: Bool) -> Bool {
   is_written_back = words.has("back") and (words.has("write") or words.has("written"))
-  not words.has("refund") and (is_written_back or words.any(word => correction_words.has(word)))
+  if is_written_back or words.any(word => correction_words.has(word)) { return true }
+  if words is ["cancel" | "error", ..] { return true }
+
+  // The refund for a canceled booking is a real payment, and so is the fee for an unpaid cheque.
+  is_real =
+    words.has("refund") or (is_charge and not words.has("interest") and not words.has("error"))
+  not is_real and tells_of_mishap(words)
 }
+
+fn tells_of_mishap(words: [Text]) -> Bool { words.any(word => mishap_words.has(word)) }
+
+// Whether it's like "Refund Abel canceled", which may be a refund or may take one back.
+pub fn Clues.may_cancel_refund(self) -> Bool { @words.has("refund") and tells_of_mishap(@words) }
 
 // Every number by which the row could share a reference, once each.
 pub fn Clues.numbers(self) -> List<Text> { Set.of(@references + @mentions).keys() }

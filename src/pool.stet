@@ -77,6 +77,14 @@ pub fn Pool.new(all_items: [Item], decided: Decisions = Decisions {}) -> Pool {
     all[id].may_repeat = false
   }
 
+  refunds = all.filter(
+    each => each.kind == :entry and not each.is_confirmed and each.clues.words.has("refund")
+  )
+
+  for each in refunds.filter(each => each.takes_back_one_of(refunds)) {
+    all[each.id].clues.edit_value(said => { said.is_correction = true })
+  }
+
   // Each search for a batch asks which receipts are repeats, so most are ruled out once, here.
   receipts = all.filter(each => each.side == :cashbook and each.kind == :entry and each.amount > 0)
   for at, is_repeat in miscopy.repeats(receipts) { all[receipts[at].id].may_repeat = is_repeat }
@@ -85,6 +93,17 @@ pub fn Pool.new(all_items: [Item], decided: Decisions = Decisions {}) -> Pool {
   var pool = Pool { all, states }
   for ids in decided.together { pool.add(Match { basis: :confirmed, ids }) }
   pool
+}
+
+// Whether it says that a refund was canceled or the like, and has its amount and all of its names.
+fn Candidate.takes_back_one_of(self, refunds: [Candidate]) -> Bool {
+  @clues.may_cancel_refund() and refunds.any(refund => {
+    refund.side == @side
+      and refund.id < @id
+      and refund.amount == -@amount
+      and refund.clues.shared_names(@clues) == refund.clues.names.size
+      and not refund.is_apart_from(self)
+  })
 }
 
 // Finds the paying-in slips among the open entries.
