@@ -1152,3 +1152,31 @@ test "a refund, a cash fee and interest are corrected like any other entry" with
 }
 
 const corrected_refund: Str = embed "../test/reports/corrected_refund.txt"
+
+test "a slip's or a cheque's lines all clear, though a few of them add up too" with scenarios {
+  cashbook = """
+    2026-01-01,Opening balance,,,1000.00
+    2026-01-05,Hut fee Abel,502,45.00,1045.00
+    2026-01-06,Hut fee Chen,502,150.00,1195.00
+    2026-01-07,Hut fee Diaz,502,90.00,1285.00
+    2026-01-08,Rope,417,29.00,1314.00
+    2026-01-20,Correction,417,7.00,1321.00
+    2026-01-21,Correction,417,-36.00,1285.00
+    2026-01-22,Correction,417,7.00,1292.00
+    2026-01-23,Correction,417,-36.00,1256.00
+    2026-01-28,Correction Chen,502,-135.00,1121.00
+    """
+
+  bank = """
+    2026-01-01,Opening balance,,,1000.00
+    2026-01-09,DEPOSIT 502,,150.00,1150.00
+    2026-01-12,CHQ 000417,,-29.00,1121.00
+    """
+
+  files = [("cashbook.csv", cashbook), ("bank.csv", bank)]
+  with_files(files, "cashbook.csv bank.csv", outcome => {
+    expect outcome == CommandResult { stdout: whole_numbers }
+  })
+}
+
+const whole_numbers: Str = embed "../test/reports/whole_numbers.txt"
