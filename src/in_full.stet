@@ -1,0 +1,1 @@
+// Finds the slips and cheques that add up with their corrections.
