@@ -124,6 +124,10 @@ For its own lines, a decision outranks the rules about shared names, slips and c
   to be from the 31 days before the deposit.
 - Corrections with a cheque's number come before any pairing of it by name or date. It may be
   entered in several lines.
+- If a slip's or a cheque's entries and corrections come to the bank's amount, they may clear in
+  several groups, as when an entry is reversed and made again. They clear as one if that would leave
+  any of them listed, or if a correction names the one entry that's for the whole amount. That
+  doesn't apply to a number that more than two bank lines have.
 - Fees and corrections that share a number which no deposit has are first matched like any others.
   If they're left over, they clear with a deposit of their total within 14 days of the last fee.
 - A payment may be canceled in parts. A cheque's or a transfer's corrections needn't be in a row,

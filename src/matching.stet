@@ -3,6 +3,7 @@
 import ./batches { is_credit, is_deposit, loose_searches, sure_searches }
 import ./corrections
 import ./decisions { Decisions }
+import ./in_full
 import ./in_parts
 import ./items { Item }
 import ./openings
@@ -14,6 +15,21 @@ pub fn run(all_items: [Item], decided: Decisions = Decisions {}) -> Pool {
   // Last year's lines go first, since none of them is a deposit for this year's slips.
   var unmatched = Pool.new(all_items, decided)
   openings.at_opening_row(edit unmatched, all_items)
+
+  // A slip or a cheque that the searches break up is settled whole, and they start again.
+  loop {
+    matched = search(unmatched, all_items)
+    broken = in_full.broken_up(unmatched, matched)
+    if broken.is_empty() { return matched }
+    for remedy in broken {
+      if remedy.members().all(member => unmatched.is_open(member)) {
+        corrections.settle(edit unmatched, remedy)
+      }
+    }
+  }
+}
+
+fn search(take unmatched: Pool, all_items: [Item]) -> Pool {
   unmatched.find_slips()
 
   // A receipt that turns out to replace no fee is an ordinary one from the start.
