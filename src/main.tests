@@ -1180,3 +1180,27 @@ test "a slip's or a cheque's lines all clear, though a few of them add up too" w
 }
 
 const whole_numbers: Str = embed "../test/reports/whole_numbers.txt"
+
+test "a closing row at the top comes last, and an opening row at the bottom first" with scenarios {
+  cashbook = """
+    2026-01-26,Chimney sweep,102,-95.00,
+    2026-01-20,Hut fee Abel,,36.00,
+    2026-01-09,Rope,,-40.00,
+    2026-01-10,Maps,,-25.00,
+    2026-01-01,Opening balance,,,1000.00
+    """
+
+  bank = """
+    2026-01-31,Closing balance,,,971.00
+    2026-01-20,TFR ABEL,,36.00,
+    2026-01-09,CARD ROPE,,-40.00,
+    2026-01-10,CARD MAPS,,-25.00,
+    """
+
+  files = [("cashbook.csv", cashbook), ("bank.csv", bank)]
+  with_files(files, "cashbook.csv bank.csv", outcome => {
+    expect outcome == CommandResult { stdout: closing_at_top }
+  })
+}
+
+const closing_at_top: Str = embed "../test/reports/closing_at_top.txt"

@@ -157,3 +157,9 @@ test "a statement may be given again after one that has no balance" {
   record = bank([first, file("second", ["01-31,2,"]), first])
   expect record.rows.map(row => row.amount) == [5, 2] and record.repeated_count == 1
 }
+
+test "an opening balance and then last year's payment add up, and have no slip" {
+  text = "date,details,amount,balance\n2026-01-01,Opening balance,,1000\n2025-12-30,Rope,-50,950"
+  book = cashbook(File { name: "book", rows: rows.read("book", text, :cashbook, none) })
+  expect book.running == Running { opening: 1000, slips: [0, 0] }
+}
