@@ -67,7 +67,18 @@ pub fn cashbook(file: File) -> Record {
   claim if succeeds { is_permutation(result.rows, file.rows) }
   claim if succeeds and not runs_backward(file.rows) { result.rows == file.rows }
 
+  // A closing row at the top, with no later date below it, is that day's balance.
+  claim if succeeds and closes_at_top(file.rows) and file.rows[0].balance is some(written) {
+    result.cents_on(file.rows[0].date.day_number()) == written.units
+  }
+
   checked(file.name, oldest_first(file.rows))
+}
+
+spec fn closes_at_top(written: [Row]) -> Bool {
+  written.first() is some(top)
+    and rows.is_closing(top.description)
+    and every row in written { row.date <= top.date }
 }
 
 spec fn runs_backward(written: [Row]) -> Bool {

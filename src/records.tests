@@ -163,3 +163,48 @@ test "an opening balance and then last year's payment add up, and have no slip" 
   book = cashbook(File { name: "book", rows: rows.read("book", text, :cashbook, none) })
   expect book.running == Running { opening: 1000, slips: [0, 0] }
 }
+
+// Lines from a balance of 1,000 in the order in which they were entered, with any dates in January.
+// Returns them with the closing balance.
+fn entered(edit rng: random.Rng, has_balances: Bool) -> (List<Text>, Int) {
+  var lines = List<Text>(), balance = 1000
+  for _ in 0..rng.between(1, 5) {
+    amount = rng.between(1, 900_000) * [1, -1][rng.below(2)]
+    balance += amount
+    lines.push(
+      "2026-1-{rng.between(2, 5)},Line,{amount},{if has_balances { "{balance}" } else { "" }}"
+    )
+  }
+
+  (lines, balance)
+}
+
+fn file_of(lines: [Text]) -> File {
+  text = "date,details,amount,balance\n{lines.join("\n")}"
+  File { name: "file", rows: rows.read("file", text, :bank, none) }
+}
+
+test "whatever order the lines are in, a closing row may be at the top and an opening row last" {
+  var rng = random.new(each(0..300))
+  (forward, closing) = entered(edit rng, each(false, true))
+  var lines = each(forward, forward.reversed())
+  (has_top, has_bottom) = each((true, false), (false, true), (true, true))
+  if has_top {
+    lines.insert(0, "2026-1-{rng.between(5, 6)},Closing balance,,{closing}")
+  }
+
+  if has_bottom {
+    lines.push("2026-1-{rng.between(1, 2)},Opening balance,,1000")
+  }
+
+  for record in [cashbook(file_of(lines)), bank([file_of(lines)])] {
+    expect record.running.opening == 1000 and record.running.slips.all(slip => slip == 0)
+  }
+}
+
+test "a cashbook that adds up from the top has no slip, whatever its dates are" {
+  var rng = random.new(each(0..500))
+  opening: List<Text> = each([], ["2026-1-{rng.between(1, 6)},Opening balance,,1000"])
+  book = cashbook(file_of(opening + entered(edit rng, true).0))
+  expect book.running.opening == 1000 and book.running.slips.all(slip => slip == 0)
+}

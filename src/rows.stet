@@ -81,7 +81,7 @@ spec fn only_states_balance(description: Str) -> Bool {
     | "balance carried forward" | "balance carried down" | "balance c/f" | "balance c/d"
 }
 
-spec fn is_closing(description: Str) -> Bool {
+pub spec fn is_closing(description: Str) -> Bool {
   description.lower_ascii() is "closing balance" | "carried forward" | "carried down" | "c/f"
     | "c/d" | "balance carried forward" | "balance carried down" | "balance c/f" | "balance c/d"
 }
