@@ -37,6 +37,7 @@
 19. If the statements cover my opening date, and then differ from my balance by just last year's
     listed items, the openings agree.
 20. The word "refund", "charges", "interest" or "cash" never stops a correction from clearing.
+21. A closing row at the top, with no later date below it, is that day's balance.
 
 For its own lines, a decision outranks the rules about shared names, slips and corrections (8, 10,
 11, 13 and 14).
@@ -50,7 +51,10 @@ For its own lines, a decision outranks the rules about shared names, slips and c
   made.
 - A file whose dates only run backward is read from the bottom up, and one that has a single date
   from the top. Each day's lines are read the other way if they then add up better. If both ways add
-  up, it's the one that has an opening row first in its day, or a closing row last.
+  up, it's the one that has an opening row first in its day, or a closing row last. But a file that
+  only adds up from the top is read from the top.
+- If a file has a closing row at the top or an opening row at the bottom, and its dates run both
+  ways, its other rows are read from the top unless they add up better from the bottom.
 - Statements that each cover only the same day have to be given in order if one has no balance.
 - A statement may begin or end partway through a day, and may list a day's lines in another order
   than one that it overlaps, unless it's part of a single day and stops short of the other.

@@ -63,22 +63,43 @@ pub proof fn written_balance_stands(record: Record, at: Int, day: Int) {
 pub fn cashbook(file: File) -> Record {
   claim fails == file.rows.all(row => row.balance is none)
 
-  // Every row is kept just once, and they stay in their order unless the dates run backward.
+  // Every row is kept just once. They stay in their order unless the dates run backward, or the
+  // file closes at the top or opens at the bottom.
   claim if succeeds { is_permutation(result.rows, file.rows) }
-  claim if succeeds and not runs_backward(file.rows) { result.rows == file.rows }
+  claim if succeeds and not may_be_reordered(file.rows) { result.rows == file.rows }
 
   // A closing row at the top, with no later date below it, is that day's balance.
   claim if succeeds and closes_at_top(file.rows) and file.rows[0].balance is some(written) {
     result.cents_on(file.rows[0].date.day_number()) == written.units
   }
 
-  checked(file.name, oldest_first(file.rows))
+  // An opening row at the bottom, with no earlier date above it, comes first.
+  claim if succeeds and opens_at_bottom(file.rows) { result.rows.first() == file.rows.last() }
+
+  record = checked(file.name, oldest_first(file.rows))
+  spec (last, day) = (record.rows.size - 1, file.rows[0].date.day_number())
+  prove if closes_at_top(file.rows) {
+    record.closes(last, day) and record.rows[last] == file.rows[0]
+  }
+
+  record
 }
 
 spec fn closes_at_top(written: [Row]) -> Bool {
   written.first() is some(top)
     and rows.is_closing(top.description)
     and every row in written { row.date <= top.date }
+}
+
+spec fn opens_at_bottom(written: [Row]) -> Bool {
+  written.last() is some(bottom)
+    and rows.only_states_balance(bottom.description)
+    and not rows.is_closing(bottom.description)
+    and every row in written { row.date >= bottom.date }
+}
+
+spec fn may_be_reordered(written: [Row]) -> Bool {
+  runs_backward(written) or closes_at_top(written) or opens_at_bottom(written)
 }
 
 spec fn runs_backward(written: [Row]) -> Bool {
@@ -340,19 +361,57 @@ fn amounts_on(statement: [Row], date: Date) -> Set<Money> {
 // Many banks list the newest day first, with each day's lines in either order.
 fn oldest_first(written: [Row]) -> List<Row> {
   claim is_permutation(result, written)
-  claim if runs_backward(written) {
+  claim if closes_at_top(written) { result.last() == written[0] }
+  claim if opens_at_bottom(written) { result[0] == written[written.size - 1] }
+  claim if not may_be_reordered(written) { result == written }
+  claim if not (closes_at_top(written) or opens_at_bottom(written)) and result != written {
     every at in 1..result.size { result[at - 1].date <= result[at].date }
-  } else {
-    result == written
   }
 
+  ends = Ends(written)
   backwards = written.reversed()
-  if not backwards.map(row => row.date).is_sorted() { return written }
-  prove every at in 1..written.size { written[at].date <= written[at - 1].date }
+  is_backward = backwards.map(row => row.date).is_sorted()
+  if not is_backward and ends.are_absent() { return written }
+  prove if is_backward { runs_backward(written) }
 
   by_date = written.sorted_by(row => row.date)
-  readings = if by_date == written { [by_date, backwards] } else { [backwards, by_date] }
-  if is_likelier(readings[1], readings[0]) { readings[1] } else { readings[0] }
+  readings = if not is_backward or (by_date == written and ends.are_absent()) {
+    [copy written, backwards]
+  } else {
+    [backwards, by_date]
+  }
+
+  (usual, other) = (ends.in_place(readings[0]), ends.in_place(readings[1]))
+  likelier = if is_likelier(other, usual) { other } else { usual }
+  if slip_count(likelier) == 0 { return likelier }
+
+  // The dates may only run backward because of a late entry.
+  from_top = ends.in_place(written)
+  if slip_count(from_top) == 0 { from_top } else { likelier }
+}
+
+// A file's opening row if that's at the bottom, with no earlier date above it, and its closing row
+// if that's at the top, with no later date below it.
+data Ends { opening: Row?, closing: Row? }
+
+fn Ends.new(written: [Row]) -> Ends {
+  claim result.opening == if opens_at_bottom(written) { written.last() } else { none }
+  claim result.closing == if closes_at_top(written) { written.first() } else { none }
+
+  (some(top), some(bottom)) = (written.first(), written.last())
+    else return Ends { opening: none, closing: none }
+  opens = bottom.is_opening() and written.all(row => row.date >= bottom.date)
+  closes =
+    rows.balance_row(top.description) == :closing and written.all(row => row.date <= top.date)
+  Ends { opening: if opens { bottom } else { none }, closing: if closes { top } else { none } }
+}
+
+fn Ends.are_absent(self) -> Bool { @opening is none and @closing is none }
+
+// Moves the opening row before all the others, and the closing row after them.
+fn Ends.in_place(self, reading: [Row]) -> List<Row> {
+  if @are_absent() { return reading }
+  reading.sorted_by(row => if @closing == row { 2 } else if @opening == row { 0 } else { 1 })
 }
 
 fn is_likelier(reading: [Row], usual: [Row]) -> Bool {

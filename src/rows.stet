@@ -74,7 +74,7 @@ type Header { positions: Map<Column, Int>, size: Int }
 
 type Cells { place: Place, by_column: Map<Column, Text> }
 
-spec fn only_states_balance(description: Str) -> Bool {
+pub spec fn only_states_balance(description: Str) -> Bool {
   description.lower_ascii() is "opening balance" | "closing balance" | "brought forward"
     | "brought down" | "b/f" | "b/d" | "carried forward" | "carried down" | "c/f" | "c/d"
     | "balance brought forward" | "balance brought down" | "balance b/f" | "balance b/d"
