@@ -1204,3 +1204,31 @@ test "a closing row at the top comes last, and an opening row at the bottom firs
 }
 
 const closing_at_top: Str = embed "../test/reports/closing_at_top.txt"
+
+test "neither a receipt's number nor an abbreviated balance is counted as money" with scenarios {
+  cashbook = """
+    Date,Details,Receipt,Income,Expenses,Balance
+    2026-01-01,Opening balance,,,,1000.00
+    2026-01-10,Hut fee Abel,17,36.00,,
+    2026-01-12,Rope,18,,40.00,
+    2026-01-31,Balance  c/d,,,996.00,
+    2026-02-01,Bal b/fwd,,996.00,,
+    2026-02-03,Hut fee Chen,19,48.00,,
+    """
+
+  bank = """
+    Date,Details,Ref,Amount,Balance
+    2026-01-01,Opening balance,,,1000.00
+    2026-01-11,TFR ABEL,,36.00,1036.00
+    2026-01-13,CARD ROPE,,-40.00,996.00
+    2026-02-28,Closing balance,,,996.00
+    """
+
+  scenarios.run(main, autostart: false, () => {
+    write_file("cashbook.csv", cashbook)
+    write_file("bank.csv", bank)
+    expect run_command("cashbook.csv bank.csv") == CommandResult { stdout: not_money }
+  })
+}
+
+const not_money: Str = embed "../test/reports/not_money.txt"
