@@ -1,6 +1,7 @@
 // Reads the rows of a cashbook or a bank statement from CSV.
 import csv
 import time { Date }
+import unicode
 import ./dates
 import ./money { Amount, Money }
 
@@ -75,16 +76,22 @@ type Header { positions: Map<Column, Int>, size: Int }
 type Cells { place: Place, by_column: Map<Column, Text> }
 
 pub spec fn only_states_balance(description: Str) -> Bool {
-  description.lower_ascii() is "opening balance" | "closing balance" | "brought forward"
-    | "brought down" | "b/f" | "b/d" | "carried forward" | "carried down" | "c/f" | "c/d"
-    | "balance brought forward" | "balance brought down" | "balance b/f" | "balance b/d"
-    | "balance carried forward" | "balance carried down" | "balance c/f" | "balance c/d"
+  is_closing(description)
+    or squeezed(description) is "openingbalance" | "openingbal" | "broughtforward" | "broughtdown"
+      | "b/f" | "b/fwd" | "b/d" | "balancebroughtforward" | "balancebroughtdown" | "balanceb/f"
+      | "balanceb/fwd" | "balanceb/d" | "balbroughtforward" | "balbroughtdown" | "balb/f"
+      | "balb/fwd" | "balb/d"
 }
 
 pub spec fn is_closing(description: Str) -> Bool {
-  description.lower_ascii() is "closing balance" | "carried forward" | "carried down" | "c/f"
-    | "c/d" | "balance carried forward" | "balance carried down" | "balance c/f" | "balance c/d"
+  squeezed(description) is "closingbalance" | "closingbal" | "carriedforward" | "carrieddown"
+    | "c/f" | "c/fwd" | "c/d" | "balancecarriedforward" | "balancecarrieddown" | "balancec/f"
+    | "balancec/fwd" | "balancec/d" | "balcarriedforward" | "balcarrieddown" | "balc/f" | "balc/fwd"
+    | "balc/d"
 }
+
+// In lower case, and with no spaces.
+fn squeezed(description: Str) -> Text { unicode.words(description.lower_ascii()).join("") }
 
 spec fn Cells.cents_under(self, column: Column) -> Int? {
   (try money.parse(try @by_column.get(column))).units

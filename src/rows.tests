@@ -94,6 +94,31 @@ test "every balance row states its figure, and only a cashbook is ruled off unde
   expect refusal("date,details,amount\n2026-01-31,{description},").ends_with("balance is missing")
 }
 
+test "a balance row reads the same with extra spaces, and with its words cut short" {
+  (description, _) = each_balance_description()
+  words = description.lower_ascii()
+    .replace("balance", each("balance", "Bal"))
+    .replace("/f", each("/f", "/fwd"))
+    .replace(" ", each(" ", "   ", "\u{a0}"))
+    .replace("/", each("/", " / "))
+  row = row_of(:cashbook, words, ",50,,")
+  expect Row { ..row, description } == row_of(:cashbook, description, ",50,,")
+}
+
+test "beside any other column for money in, Receipt changes no row" {
+  money_in =
+    each(Column.money_in.headings.split(',').filter(name => name != "receipt") + ["amount"])
+  money_out = each(Column.money_out.headings.split(',').filter(name => name != "payment"))
+  text = "date,X,{money_in},{money_out}\n2026-01-05,17,36,\n2026-01-06,{each("18", "R18")},,40"
+  expect read("file", text.replace("X", each("Receipt", "RECEIPT (no.)")), :bank, none)
+    == read("file", text.replace("X", "Voucher"), :bank, none)
+}
+
+test "Receipt is money beside Payment, or if nothing else is for money in" {
+  headings = each("receipt,payment,income", "receipt,payment,amount", "receipt,expenses,voucher")
+  expect cashbook("date,{headings}\n2026-01-05,17,,")[0].amount == 17
+}
+
 test "a balance row is one whatever is under Payee" {
   payee = each("Treasurer", "Balance c/f", "0.00")
   rows = cashbook("date,details,payee,in,out\n2026-01-31,Balance c/f,{payee},,950")
