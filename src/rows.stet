@@ -51,12 +51,12 @@ pub fn balance_row(description: Str) -> BalanceRow? {
   claim (result is not none) == only_states_balance(description)
   claim (result == :closing) == is_closing(description)
 
-  words = description.lower_ascii()
-  if words == "opening balance" { return :opening }
-  if words == "closing balance" { return :closing }
-  match words.trim_prefix("balance ") {
-    "brought forward" | "brought down" | "b/f" | "b/d" => :opening
-    "carried forward" | "carried down" | "c/f" | "c/d" => :closing
+  words = squeezed(description)
+  if words is "openingbalance" | "openingbal" { return :opening }
+  if words is "closingbalance" | "closingbal" { return :closing }
+  match words.strip_prefix("balance") else words.trim_prefix("bal") {
+    "broughtforward" | "broughtdown" | "b/f" | "b/fwd" | "b/d" => :opening
+    "carriedforward" | "carrieddown" | "c/f" | "c/fwd" | "c/d" => :closing
     else => none
   }
 }
@@ -215,7 +215,7 @@ fn next_line(edit reader: csv.Reader, file: Str) -> Bool {
 
 // Returns none for a title, or anything else that comes before the headings.
 fn read_header(cells: [Text], place: Place, side: Side) -> Header? {
-  headings = cells.map(plain_heading)
+  headings = without_receipt_numbers(cells.map(plain_heading))
   var positions = Map<Column, Int>()
   for column in Column.all {
     heading = column.headings.split(',').first_where(name => headings.has(name)) else continue
@@ -241,6 +241,14 @@ fn read_header(cells: [Text], place: Place, side: Side) -> Header? {
 // Turns "Paid In (£)" into "paid in".
 fn plain_heading(cell: Str) -> Text {
   cell.cut('(').0.replace("_", " ").replace(".", "").trim().lower_ascii()
+}
+
+// Beside another column for money in, Receipt holds numbers, unless it goes with Payment.
+fn without_receipt_numbers(headings: [Text]) -> List<Text> {
+  others = headings.map(heading => Text(if heading == "receipt" { "" } else { heading }))
+  has_money_in =
+    others.has("amount") or Column.money_in.headings.split(',').any(name => others.has(name))
+  if has_money_in and not headings.has("payment") { others } else { headings }
 }
 
 fn is_bookkeeping_term(heading: Str) -> Bool {
@@ -371,7 +379,7 @@ fn Cells.signed_amount(self) -> Money? {
     fail bad_line(@place, "money in and money out are written without a minus sign")
   }
 
-  // A column such as Receipt may hold a voucher's number. Some banks repeat the figure unsigned.
+  // A column such as Receipts may hold a voucher's number. Some banks repeat the figure unsigned.
   moved = (money_in else 0) - (money_out else 0)
   if money.parse(@text(:amount)) is some(amount) and amount != 0 and amount.abs() != moved.abs() {
     fail bad_line(@place, "Amount differs from money in or out: rename the column that isn't money")

@@ -132,7 +132,8 @@ test "a longer description is an ordinary entry" {
 }
 
 test "a receipt's number is never taken for the amount beside it" {
-  expect refusal("date,details,receipt,amount\n2026-01-05,Rope,1042,-80")
+  expect cashbook("date,details,receipt,amount\n2026-01-05,Rope,1042,-80")[0].amount == -80
+  expect refusal("date,details,receipts,amount\n2026-01-05,Rope,1042,-80")
     == "book.csv:2: Amount differs from money in or out: rename the column that isn't money"
   expect row_of(:cashbook, "Rope", each(",80,-80,", ",80,80,", ",80,0,", ",,-80,")).amount == -80
 }
