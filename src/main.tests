@@ -1232,3 +1232,33 @@ test "neither a receipt's number nor an abbreviated balance is counted as money"
 }
 
 const not_money: Str = embed "../test/reports/not_money.txt"
+
+test "a back-dated line counts by its date, in the statement that has it" with scenarios {
+  cashbook = """
+    2026-01-01,Opening balance,,,1000.00
+    2026-01-08,Hut fee Abel,,36.00,1036.00
+    2026-01-20,Rope,101,-50.00,986.00
+    2026-01-28,Maps,102,-20.00,966.00
+    2026-01-30,Valley gas,,-64.00,902.00
+    2026-02-01,Hut fee Chen,,24.00,926.00
+    """
+
+  january = """
+    2026-01-01,Opening balance,,,1000.00
+    2026-01-09,TFR ABEL,,36.00,1036.00
+    2026-01-31,CHQ 000101,,-50.00,986.00
+    """
+
+  february = """
+    2026-02-02,TFR CHEN,,24.00,1010.00
+    2026-01-30,CARD VALLEY GAS,,-64.00,946.00
+    2026-02-09,CHQ 000102,,-20.00,926.00
+    """
+
+  files = [("cashbook.csv", cashbook), ("january.csv", january), ("february.csv", february)]
+  with_files(files, "cashbook.csv january.csv february.csv", outcome => {
+    expect outcome == CommandResult { stdout: back_dated }
+  })
+}
+
+const back_dated: Str = embed "../test/reports/back_dated.txt"
