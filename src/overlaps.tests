@@ -297,3 +297,67 @@ test "no download is accepted with a balance that's out by a cent" {
   row.balance = row.balance.map(balance => balance + 0.01)
   expect outcome(given).contains("the balance is")
 }
+
+// A few months' statements, whose lines may be dated up to 40 days before they were posted.
+fn back_dated_months(edit rng: random.Rng) -> List<List<Text>> {
+  var months = List<List<Text>>(), balance = 1000
+  for month in 3..=rng.between(4, 6) {
+    count = rng.between(1, 4)
+    months.push(List.filled_by(count, at => {
+      amount = rng.between(1, 900_000) * [1, -1][rng.below(2)]
+      balance += amount
+      is_late = at != count - 1 and rng.chance(0.5)
+      date = if is_late {
+        "{month - rng.between(1, 2)}-{rng.between(20, 28)}"
+      } else {
+        "{month}-2{at}"
+      }
+
+      "{date},Card {amount},{amount},{balance}"
+    }))
+  }
+
+  months
+}
+
+test "statements that follow on are read as one file would be, however their lines are dated" {
+  var rng = random.new(each(0..2000))
+  months = back_dated_months(edit rng)
+  var given = List<File>()
+  for at, lines in months {
+    listed = if rng.chance(0.3) { lines.reversed() } else { copy lines }
+    given.push(file("month {at}", listed.map(line => line[..])))
+  }
+
+  // The last month may also be in a later download.
+  last = months[months.size - 1]
+  more: List<Text> = if rng.chance(0.3) { ["7-1,Gas,-5,"] } else { [] }
+  if not more.is_empty() {
+    given.push(file("again", (last + more).map(line => line[..])))
+  }
+
+  rng.shuffle(edit given)
+  record = records.bank(given)
+  whole = records.bank([file("all", (months.join([]) + more).map(line => line[..]))])
+  expect record.running.opening == 1000
+  expect record.rows.map(row => (row.date, row.amount))
+    == whole.rows.map(row => (row.date, row.amount))
+  expect record.repeated_count == last.size * more.size
+}
+
+test "a back-dated statement is still refused if it doesn't follow on, or shares a line" {
+  a = ["01-01,w,1,101", "01-29,x,2,103", "01-31,y,-2,101"]
+  expect either_way(a, ["02-01,v,4,105", "01-30,late,8,", "02-09,z,1,"])
+    == "a:2 a:3 a:4 b:2 b:3 b:4"
+  expect either_way(a, ["02-01,v,4,106", "01-30,late,8,", "02-09,z,1,"])
+    .starts_with("b:3: a overlaps")
+  expect either_way(a, ["02-01,v,4,105", "01-29,x,2,", "02-09,z,1,"]).starts_with("a:4: b overlaps")
+  expect either_way(a, ["02-01,v,4,", "01-30,late,8,", "02-09,z,1,"]).contains("this overlaps")
+}
+
+test "a wrong balance in a back-dated statement is named, and not the back-dated line" {
+  expect either_way(
+    ["01-01,w,1,101", "01-31,x,2,103"],
+    ["02-01,y,4,107", "01-30,late,8,115", "02-09,z,1,117"],
+  ).starts_with("b:4: the balance is 1.00 above")
+}
