@@ -7,9 +7,6 @@
 - **What if two statements end on the same day, and each has a line there that the other hasn't?**
   They're refused, and so are two that begin like that. It may be one line that the bank reworded,
   and counting both would give a balance that's in neither statement (rule 6).
-- **Does a back-dated line make statements overlap?** It does, since a statement's first and last
-  days are its earliest and latest dates. So if February's has a line dated 30 January, and
-  January's runs to the 31st without it, they're now refused.
 
 ## Rules that must always hold
 1. Each month's two balances differ by exactly the listed items, to the cent.
@@ -58,6 +55,10 @@ For its own lines, a decision outranks the rules about shared names, slips and c
 - Statements that each cover only the same day have to be given in order if one has no balance.
 - A statement may begin or end partway through a day, and may list a day's lines in another order
   than one that it overlaps, unless it's part of a single day and stops short of the other.
+- A statement's first and last days are its earliest and latest dates. One with a back-dated line
+  may follow several, if it shares no line with any of them. A download that has lines from both
+  sides of that break gets them refused.
+- A statement whose dates run both ways is read from the bottom if it only adds up that way.
 - Two files with the same rows and a balance are one statement that's given twice.
 - Lines that read alike in one statement are all counted, and a statement that spans their day needs
   as many. A row with numbers under both Reference and Cheque is only repeated if both are the same.

@@ -68,6 +68,62 @@ pub spec fn are_merged(record: [Row], statements: [Statement]) -> Bool {
     }
 }
 
+// The days after which the statements follow on, though a back-dated line makes them seem to
+// overlap. Those that end later share no line with those that end by then, and open at their
+// closing balance.
+pub fn breaks(by_first_day: [Statement]) -> List<Date> {
+  var found = List<Date>()
+  if not any_overlap(by_first_day) { return found }
+  statements = by_first_day.sorted_by(each => each.span.last)
+  starts = unshared_starts(statements)
+  for at in 1..starts.size {
+    (earlier, later) = (statements[..starts[at]], statements[starts[at]..])
+    last = earlier[earlier.size - 1].span.last
+    if later.all(each => each.span.first >= last) { continue }
+
+    next = statements[starts[at]..(starts.get(at + 1) else statements.size)]
+    first = next.map(each => each.span.first).min()
+    closings = earlier.filter(each => each.span.last == last).filter_map(each => each.closing())
+    openings = next.filter(each => each.span.first == first).filter_map(each => each.opening())
+    if openings.any(opening => closings.has(opening)) { found.push(last) }
+  }
+
+  found
+}
+
+fn any_overlap(by_first_day: [Statement]) -> Bool {
+  for at in 1..by_first_day.size {
+    if by_first_day[at].span.first < by_first_day[at - 1].span.last { return true }
+  }
+
+  false
+}
+
+// The positions from which on the statements share no line, nor their last day, with any before.
+fn unshared_starts(by_last_day: [Statement]) -> List<Int> {
+  var starts = List<Int>(), first_in = Map<Reading, Int>()
+  for at, statement in by_last_day {
+    var linked = by_last_day.partition_point(each => each.span.last < statement.span.last)
+    for row in statement.rows {
+      if row.amount != 0 {
+        linked = min(linked, first_in.get_or_insert(reading_of(row), at))
+      }
+    }
+
+    starts.push(at)
+    starts.retain(start => start <= linked)
+  }
+
+  starts
+}
+
+fn Statement.opening(self) -> Money? { balances.check(@rows)?.opening }
+
+fn Statement.closing(self) -> Money? {
+  running = try balances.check(@rows)
+  running.opening + @rows.sum(row => row.amount) + running.slips.sum()
+}
+
 // The rows of all the statements, with each repeated line just once. `before` has the rows of
 // earlier statements, which may show whose balance is wrong if these don't fit together.
 pub fn merged(statements: [Statement], before: [Row]) -> List<Row> {

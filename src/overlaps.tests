@@ -63,7 +63,7 @@ test "a line with another date, amount, description or reference is another line
 test "a statement's first and last days are its earliest and latest dates" {
   expect either_way(
     ["01-01,w,1,101", "01-31,x,2,"],
-    ["02-01,y,4,107", "01-30,late,8,", "02-09,z,1,"],
+    ["02-01,y,4,108", "01-30,late,8,", "02-09,z,1,"],
   ).starts_with("b:3: a overlaps")
 }
 

@@ -245,7 +245,13 @@ fn joined(files: [File]) -> List<Row> {
     count_in_files(files, row)
   }
 
-  end_to_end(statements)
+  breaks = overlaps.breaks(statements)
+  end_to_end(statements.sorted_by(each => (turn_of(each, breaks), each.span.first)), breaks)
+}
+
+// Statements only overlap if they have the same turn, and otherwise follow on in that order.
+fn turn_of(statement: Statement, breaks: [Date]) -> Int {
+  breaks.count(day => day < statement.span.last)
 }
 
 // Whether the statements have the files' rows, and cover no day more often than they do.
@@ -277,7 +283,7 @@ fn by_date(files: [File]) -> List<Statement> {
     invariant every each in statements { each.span.first <= each.span.last }
 
     if file.rows.is_empty() { continue }
-    in_order = oldest_first(file.rows)
+    in_order = as_posted(file.rows)
     proof same_entries(in_order, file.rows)
     statements.push(Statement.of(position, in_order))
   }
@@ -286,10 +292,12 @@ fn by_date(files: [File]) -> List<Statement> {
 }
 
 // Merges those that share days, and leaves the others as they are.
-fn end_to_end(statements: [Statement]) -> List<Row> {
+fn end_to_end(statements: [Statement], breaks: [Date]) -> List<Row> {
   proved require every each in statements { each.span.first <= each.span.last }
   proved require every at in 1..statements.size {
-    statements[at - 1].span.first <= statements[at].span.first
+    if turn_of(statements[at - 1], breaks) == turn_of(statements[at], breaks) {
+      statements[at - 1].span.first <= statements[at].span.first
+    }
   }
 
   spec are_apart = every day: Date {
@@ -312,7 +320,7 @@ fn end_to_end(statements: [Statement]) -> List<Row> {
       }
     }
 
-    end = start + linked_count(statements[start..])
+    end = start + linked_count(statements[start..], breaks)
     if end == start + 1 {
       all_rows.extend(statements[start].rows)
     } else {
@@ -328,15 +336,19 @@ fn end_to_end(statements: [Statement]) -> List<Row> {
 }
 
 // How many statements are linked to the first by days that they share, if that has a balance.
-fn linked_count(statements: [Statement]) -> Int {
+fn linked_count(statements: [Statement], breaks: [Date]) -> Int {
   require statements.size > 0
   claim 1 <= result <= statements.size
-  claim if result > 1 { statements[1].span.first <= statements[0].span.last }
+  claim if result > 1 {
+    statements[1].span.first <= statements[0].span.last
+      and turn_of(statements[1], breaks) == turn_of(statements[0], breaks)
+  }
 
   if not has_balance(statements[0].rows) { return 1 }
   var last = statements[0].span.last
+  turn = turn_of(statements[0], breaks)
   for at in 1..statements.size {
-    if statements[at].span.first > last { return at }
+    if statements[at].span.first > last or turn_of(statements[at], breaks) != turn { return at }
     last = max(last, statements[at].span.last)
   }
 
@@ -356,6 +368,17 @@ fn has_balance(statement: [Row]) -> Bool { statement.any(row => row.balance is n
 
 fn amounts_on(statement: [Row], date: Date) -> Set<Money> {
   Set.of(statement.filter(row => row.date == date and row.amount != 0).map(row => row.amount))
+}
+
+// A back-dated line keeps a statement's dates from showing that it's newest first, but its balances
+// still do.
+fn as_posted(written: [Row]) -> List<Row> {
+  claim is_permutation(result, written)
+
+  usual = oldest_first(written)
+  if slip_count(usual) == 0 or written.map(row => row.date).is_sorted() { return usual }
+  from_bottom = Ends(written).in_place(written.reversed())
+  if slip_count(from_bottom) == 0 { from_bottom } else { usual }
 }
 
 // Many banks list the newest day first, with each day's lines in either order.
