@@ -1262,3 +1262,25 @@ test "a back-dated line counts by its date, in the statement that has it" with s
 }
 
 const back_dated: Str = embed "../test/reports/back_dated.txt"
+
+test "a transfer clears the member whose initial it has" with scenarios {
+  cashbook = """
+    2026-01-01,Opening balance,,,1000.00
+    2026-01-02,Subs Gita Adams,,30.00,1030.00
+    2026-01-03,Subs Anna Adams,,30.00,1060.00
+    2026-02-02,Hut fee Anna Adams,,24.00,1084.00
+    """
+
+  bank = """
+    2026-01-01,Opening balance,,,1000.00
+    2026-01-03,FPI G ADAMS SUBS,,30.00,1030.00
+    2026-02-28,Closing balance,,,1030.00
+    """
+
+  files = [("cashbook.csv", cashbook), ("bank.csv", bank)]
+  with_files(files, "cashbook.csv bank.csv", outcome => {
+    expect outcome == CommandResult { stdout: initials }
+  })
+}
+
+const initials: Str = embed "../test/reports/initials.txt"
