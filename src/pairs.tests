@@ -151,3 +151,55 @@ test "a cheque isn't kept for a miscopy of it that it's apart from" {
   expect samples.matches(["03-01,104,Rope,-54"], bank, ["apart: Rope, CHQ 104"])
     == ["near: Rope, CARD"]
 }
+
+test "of members who share a surname, only those who haven't paid are left" {
+  var rng = random.new(each(0..300)), cashbook = List<Text>(), bank = List<Text>()
+  (is_short_here, is_short_at_bank) = each((false, true), (true, false), (true, true))
+  reference = each("", "7041")
+  var expected = List<Text>()
+  for name in ["Anna", "Ben", "Gita", "Zoë"] {
+    note = if rng.chance(0.2) { " (unpaid last year)" } else { "" }
+    entry = "Subs {if is_short_here { name[..1] } else { name }} Adams{note}"
+    cashbook.push("01-{rng.between(10, 24)},{reference},{entry},30")
+    if rng.chance(0.6) {
+      line = "FPI {if is_short_at_bank { name[..1] } else { name }}. ADAMS"
+      bank.push("01-{rng.between(10, 24)},{reference},{line},30")
+      expected.push("{line} {entry}")
+    }
+  }
+
+  (entries, lines) = (cashbook.sorted(), bank.sorted())
+  found = matches(entries.map(entry => entry[..]), lines.map(line => line[..]))
+  pairs =
+    found.map(each => (each.cut_text(": ").1 else "").split_text(", ").list().sorted().join(" "))
+  expect pairs.sorted() == expected.sorted()
+}
+
+// Which entry a line takes, if the first is further from it in date.
+fn winner(further: Str, nearer: Str, line: Str, day: Str = "03-20") -> Text {
+  (first, second) = ("{day},,{further},30", "04-01,,{nearer},30")
+  at_bank = "04-01,,{line},30"
+  [only] = matches([first[..], second[..]], [at_bank[..]]) else panic("one of them pairs")
+  if only.contains(further) { "further" } else { "nearer" }
+}
+
+test "an initial only breaks a tie, within 31 days, from just before a shared name" {
+  expect winner("Gita Adams", "Anna Adams", "TFR G ADAMS", "03-01") == "further"
+  expect winner("Gita Adams", "Anna Adams", "TFR G ADAMS", "02-28") == "nearer"
+  expect winner("Gita Adams", "Dinner Anna Adams", "TFR G ADAMS DINNER") == "nearer"
+  expect winner("Gita Adams", "Anna Adams", "TFR ADAMS G") == "nearer"
+  expect winner("Gita Adams", "Anna Adams", "TFR GRACE ADAMS") == "nearer"
+  expect winner("Gita Brook", "Anna Chen", "TFR G ADAMS") == "nearer"
+  expect winner("Subs Adams", "Anna Adams", "TFR S ADAMS") == "nearer"
+  expect winner("2 Adams", "Anna Adams", "TFR 2 ADAMS") == "nearer"
+}
+
+test "an initial that doesn't fit rules nothing out" {
+  expect matches(["01-05,,Anna Adams,30"], ["01-06,,G ADAMS,30"]) == ["name: Anna Adams, G ADAMS"]
+}
+
+test "a corrected entry takes the bank line that has its initial" {
+  cashbook = ["01-10,,Gita Adams,40", "03-01,,Correction Gita,2"]
+  expect matches(cashbook, ["01-10,,A ADAMS,42", "01-20,,G ADAMS,42"])
+    == ["correction: Gita Adams, G ADAMS, Correction Gita"]
+}
