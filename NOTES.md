@@ -78,13 +78,14 @@ For its own lines, a decision outranks the rules about shared names, slips and c
 - Equal amounts pair at any distance if they share a reference number or a name. Otherwise they pair
   within 62 days, or 366 if the bank's line is later and names nobody, and past 31 days the pair is
   marked "check". Days by which the bank is earlier count double.
-- Within 31 days, a shared reference comes first, then the pair that shares the most names, and then
-  the nearest. Further apart, the date comes before the number of names. An entry that a correction
-  brings to the bank's amount chooses its bank line in the same way.
+- Within 31 days, a shared reference comes first, then the pair that shares the most names, then one
+  whose initial fits, and then the nearest. Further apart, the date comes before the number of
+  names. An entry that a correction brings to the bank's amount chooses its bank line in the same
+  way.
 - An entry with a word such as "correction" or "unpaid" is first tried as a correction. If it's
-  none, it takes a bank line from another entry if it shares a reference or more names with that
-  line, or is banked like any other receipt. It's only taken to enter a whole deposit if neither has
-  a better partner in that way. If it corrects nothing, the word doesn't get it marked "check".
+  none, it takes a bank line from another entry if it fits that line better by reference, names or
+  initial, or is banked like any other receipt. It's only taken to enter a whole deposit if neither
+  has a better partner in that way. If it corrects nothing, the word doesn't get it marked "check".
 - Different cheque numbers never pair, and a bank charge doesn't pair with a named purchase.
 - A payment goes to the entry that has its number under Reference or Cheque, before one whose
   description has it. An entry with a bare reference and "104" in its description may still be

@@ -10,11 +10,15 @@ pub data Clues {
   mentions: List<Text>,    // other long numbers in its description
   cheque: Text?,           // a number that it calls a cheque's
   words: List<Text>,
-  names: List<Text>,    // the words that could tell it from other rows
+  names: List<Text>,  // the words that could tell it from other rows
+  initials: List<Initial>,
   is_charge: Bool,      // a bank's charge, or interest
   is_deposit: Bool,     // money that was taken to the bank
   is_correction: Bool,  // it says that it puts right or takes back an earlier line
 }
+
+// How the word just before a name begins, if that's a single letter or another name.
+pub data Initial { name: Text, letter: Char, is_alone: Bool }
 
 const cheque_words = set_of("cheque chq check chk")
 const charge_words = set_of("charge charges chg fee fees commission")
@@ -73,7 +77,19 @@ pub fn of(row: Row) -> Clues {
     .filter_map(number_in)
   is_deposit = describes_deposit(words)
   is_correction = describes_correction(words, is_charge)
-  Clues { references, own, mentions, cheque, words, names, is_charge, is_deposit, is_correction }
+  initials = initials_in(words) + initials_in(reference_words)
+  Clues {
+    references,
+    own,
+    mentions,
+    cheque,
+    words,
+    names,
+    initials,
+    is_charge,
+    is_deposit,
+    is_correction,
+  }
 }
 
 // Splits text into runs of letters and runs of digits, in lower case. A run of digits keeps any
@@ -147,6 +163,20 @@ fn is_name(word: Str) -> Bool {
     and not mishap_words.has(word)
 }
 
+fn initials_in(words: [Text]) -> List<Initial> {
+  var found = List<Initial>()
+  for at in 1..words.size {
+    (before, name) = (words[at - 1], words[at])
+    letter = before.chars.first() else panic("a word isn't empty")
+    is_alone = before.char_count() == 1 and not letter.is_digit()
+    if (is_alone or is_name(before)) and is_name(name) {
+      found.push(Initial { name, letter, is_alone })
+    }
+  }
+
+  found
+}
+
 // "Account fee" and "Charges" are the bank's, but "Hut fee" and "Fees banked" aren't.
 fn describes_charge(words: [Text], amount: Money) -> Bool {
   if words.has("interest") { return true }
@@ -188,6 +218,14 @@ pub fn Clues.shares_reference(self, other: Clues) -> Bool {
 }
 
 pub fn Clues.shared_names(self, other: Clues) -> Int { @names.count(name => other.names.has(name)) }
+
+// Whether, just before a shared name, one has a single letter, and the other has that letter or a
+// name that begins with it.
+pub fn Clues.shares_initial(self, other: Clues) -> Bool {
+  @initials.any(mine => other.initials.any(theirs => {
+    (mine.is_alone or theirs.is_alone) and mine.letter == theirs.letter and mine.name == theirs.name
+  }))
+}
 
 // Whether two payments are different cheques. A bare reference counts as a cheque's number if it
 // could come from the same chequebook as the other.

@@ -290,7 +290,7 @@ pub fn could_be_for(entry: Candidate, line: Candidate, corrections: [Candidate])
 // Puts a corrected entry's likeliest bank line first.
 pub fn unlikeness(entry: Candidate, line: Candidate) -> (Bool, Int, Int) {
   shares_reference = entry.clues.shares_reference(line.clues)
-  (not shares_reference, -pairs.near_names(entry, line), pairs.distance(entry, line))
+  (not shares_reference, -pairs.name_score(entry, line), pairs.distance(entry, line))
 }
 
 // A deposit whose batch is out by just the correction, or by that and the ones before it.

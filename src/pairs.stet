@@ -58,20 +58,21 @@ fn settle(edit pool: Pool, basis: Basis, take found: List<Pair>) {
 }
 
 // Pairs the lines that are near in date and share a name. A word such as "dinner" counts as a name
-// and may be on everyone's line, so the pairs that share the most names go first.
+// and may be on everyone's line, so the pairs that share the most names go first, and of those, the
+// ones whose initial fits.
 fn most_names_first(edit pool: Pool, fits: fn(Candidate, Candidate) -> Bool) -> List<Pair> {
   entries = pool.entries(:cashbook)
   by_cents = entries.group_by(entry => entry.amount.units)
   lines = with_most_shared(pool.entries(:bank), entries)
   var found = List<Pair>()
-  for wanted in reverse 1..=(lines.map(((_, most)) => most).max() else 0) {
+  for wanted in reverse per_name..=(lines.map(((_, most)) => most).max() else 0) {
     hopeful = lines.filter(((_, most)) => most >= wanted)
     for days in 0..=near_days {
       for (line, _) in hopeful {
         if not pool.is_open(line) { continue }
         same_amount = by_cents.get(line.amount.units) else panic("it shares a name with one")
         open = at_distance(same_amount, line, days).filter(entry => pool.is_open(entry))
-        entry = open.first_where(entry => near_names(entry, line) >= wanted and fits(entry, line))
+        entry = open.first_where(entry => name_score(entry, line) >= wanted and fits(entry, line))
           else continue
         pool.set_aside([entry, line])
         found.push(Pair { entry, line })
@@ -82,15 +83,18 @@ fn most_names_first(edit pool: Pool, fits: fn(Candidate, Candidate) -> Bool) -> 
   found
 }
 
-// How many names two lines share, or 0 if they're too far apart in date or are ruled out.
-pub fn near_names(entry: Candidate, line: Candidate) -> Int {
+// An initial counts for 1, so it only tells apart pairs that share equally many names.
+const per_name = 2
+
+// How well two lines' names agree, or 0 if they're too far apart in date or are ruled out.
+pub fn name_score(entry: Candidate, line: Candidate) -> Int {
   if distance(entry, line) > near_days or are_ruled_out(entry, line) { return 0 }
-  entry.clues.shared_names(line.clues)
+  per_name * entry.clues.shared_names(line.clues) + Int(entry.clues.shares_initial(line.clues))
 }
 
 // How well two lines of one amount fit: a shared reference counts for more than any names.
 fn likeness(entry: Candidate, line: Candidate) -> (Bool, Int) {
-  (entry.shares_reference(line), near_names(entry, line))
+  (entry.shares_reference(line), name_score(entry, line))
 }
 
 // Whether either of two lines is more like some other that's still unmatched.
@@ -104,15 +108,21 @@ pub fn have_better_partner(pool: Pool, entry: Candidate, line: Candidate) -> Boo
   })
 }
 
-// Each line, with how many of its names the entries of its amount have between them. No one entry
-// shares more, so the search for it can begin there.
+// Each line, with the score for the names that the entries of its amount have between them. No one
+// entry scores more, so the search for it can begin there.
 fn with_most_shared(lines: [Candidate], entries: [Candidate]) -> List<(Candidate, Int)> {
   entered = Set.of(
     entries.flat_map(entry => entry.clues.names.map(name => (entry.amount.units, Text(name))))
   )
-  lines.map(
-    line => (line, line.clues.names.count(name => entered.has((line.amount.units, Text(name)))))
-  )
+  any_letter = entries.any(has_single_letter)
+  lines.map(line => {
+    count = line.clues.names.count(name => entered.has((line.amount.units, Text(name))))
+    (line, per_name * count + Int(any_letter or has_single_letter(line)))
+  })
+}
+
+fn has_single_letter(line: Candidate) -> Bool {
+  line.clues.initials.any(initial => initial.is_alone)
 }
 
 // The entries whose `distance` from the line is just this many days, oldest first.
