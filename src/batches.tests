@@ -175,3 +175,11 @@ test "entries that share a number go with their total, but for one that's apart"
   bank = ["03-09,,CHQ 104,-50", "03-10,,CARD,-1"]
   expect samples.matches(cashbook, bank, ["apart: Gas, CARD"]) == []
 }
+
+test "a cheque with the wrong sign keeps just its own entry out of the deposit" {
+  cashbook = ["01-05,104,Rope,50", "01-06,104,Abel,50", "01-07,,Diaz,20"]
+  bank = ["01-08,,CHQ 104,-50", "01-09,,DEPOSIT,70"]
+  expect samples.matches(cashbook, bank) == ["batch: Abel, Diaz, DEPOSIT"]
+  expect samples.advice(cashbook, bank)
+    == ["Reversed sign? Change cashbook:3 from +50.00 to -50.00."]
+}
