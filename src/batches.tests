@@ -183,3 +183,28 @@ test "a cheque with the wrong sign keeps just its own entry out of the deposit" 
   expect samples.advice(cashbook, bank)
     == ["Reversed sign? Change cashbook:3 from +50.00 to -50.00."]
 }
+
+test "whenever a cheque is entered with the wrong sign, the fees that look like it are banked" {
+  var rng = random.new(each(0..1000)), cashbook = List<Text>()
+  fee = each("Hut fee ", "Subs ")
+  count = rng.between(1, 2)
+  for name in ["Abel", "Chen"][..count] {
+    cashbook.push("01-{rng.between(10, 19)},104,{fee}{name},50")
+  }
+
+  written = rng.between(10, 27)
+  cashbook.extend(["01-{written},104,Rope,50", "01-{rng.between(10, 19)},,{fee}Diaz,20"])
+  bank = ["01-{rng.between(written, 31)},,CHQ 104,-50", "01-20,,DEPOSIT,{50 * count + 20}"].sorted()
+  entries = cashbook.sorted()
+  expect samples.matches(entries.map(entry => entry[..]), bank.map(line => line[..])) is [only]
+    and only.split(',').count() == count + 2
+    and not only.contains("Rope")
+}
+
+test "with no words to go by, a cheque keeps the entry that no deposit needs" {
+  (rope, cheque) = each(("01-02", "01-03"), ("01-02", "01-30"), ("01-25", "01-30"))
+  cashbook = ["{rope},104,Rope,50", "01-10,104,Abel,50", "01-11,,Diaz,20"].sorted()
+  bank = ["{cheque},,CHQ 104,-50", "01-19,,DEPOSIT,70"].sorted()
+  expect samples.matches(cashbook.map(entry => entry[..]), bank.map(line => line[..]))
+    == ["batch: Abel, Diaz, DEPOSIT"]
+}
