@@ -112,7 +112,9 @@ For its own lines, a decision outranks the rules about shared names, slips and c
   "check". A credit that isn't a deposit may take the usual receipts or an unbroken run, marked
   "check". If it would take a batch that varies more, it only gets a suggestion.
 - A receipt isn't put in a batch if the bank paid out a cheque with its number and amount, unless
-  the bank says that the cheque was returned. It's suspected of a reversed sign.
+  the bank says that the cheque was returned. It's suspected of a reversed sign. Each cheque keeps
+  out just one receipt: the one with most of its names, then one that the next deposit doesn't need,
+  then one that doesn't say "fee", "subs" or the like, and then the oldest.
 - An item is "corrected" by an edit to the cashbook, or by a later entry whose description calls it
   a correction, a reversal or the like, or which takes back a payment under its own number. Two
   entries that merely cancel out stay outstanding.

@@ -168,12 +168,39 @@ fn settle_deposit(edit pool: Pool, receipts: [Candidate], line: Candidate, is_su
   pool.settle(basis(members, line, is_sure), members + [line])
 }
 
-// If the bank paid cheque 104 and the cashbook has it coming in, it's no part of any deposit.
+// If the bank paid cheque 104 and the cashbook has it coming in, it's no part of any deposit. A fee
+// may have that number and amount too, so each cheque accounts for just its likeliest entry.
 pub fn reversed_cheques(pool: Pool) -> List<Candidate> {
-  paid = pool.entries(:bank).filter(is_paid_cheque).group_by(line => line.amount.units)
-  pool.entries(:cashbook).filter(entry => {
-    paid.get(-entry.amount.units) is some(lines) and lines.any(line => entry.shares_reference(line))
-  })
+  paid = pool.entries(:bank).filter(is_paid_cheque)
+  amounts = Set.of(paid.map(line => -line.amount))
+  by_amount = pool.entries(:cashbook)
+    .filter(entry => amounts.has(entry.amount))
+    .group_by(entry => entry.amount)
+  var found = Map<Int, Candidate>()
+  for line in paid {
+    same_amount = by_amount.get(-line.amount) else continue
+    entries = same_amount.filter(entry => entry.shares_reference(line) and not found.has(entry.id))
+    likeliest = entries.min_by(
+      entry => (
+        -entry.clues.shared_names(line.clues),
+        entries.size > 1 and is_needed_by_deposit(pool, entry),
+        entry.clues.is_for_fee(),
+      )
+    ) else continue
+
+    found[likeliest.id] = likeliest
+  }
+
+  found.values()
+}
+
+// Whether a receipt is among the usual ones for the next deposit, and those add up to it.
+fn is_needed_by_deposit(pool: Pool, receipt: Candidate) -> Bool {
+  line = pool.all.first_where(
+    each => each.day >= receipt.day and each.kind == :entry and is_deposit(each)
+  ) else return false
+  usual = takings_for(pool, line).usual()
+  usual.any(each => each.id == receipt.id) and usual.sum(each => each.amount) == line.amount
 }
 
 // `corrections` are to clear with the line too.

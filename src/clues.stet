@@ -25,6 +25,8 @@ const charge_words = set_of("charge charges chg fee fees commission")
 
 const deposit_words = set_of("deposit deposits dep lodgement takings banked banking counter cash")
 
+const fee_words = set_of("hut fee fees night nights sub subs subscription subscriptions membership")
+
 // A member's transfer may be for a trip's "deposit", or say "paid in full".
 const transfer_words = set_of("transfer tfr trf fpi faster bacs sepa")
 
@@ -208,6 +210,8 @@ fn tells_of_mishap(words: [Text]) -> Bool { words.any(word => mishap_words.has(w
 
 // Whether it's like "Refund Abel canceled", which may be a refund or may take one back.
 pub fn Clues.may_cancel_refund(self) -> Bool { @words.has("refund") and tells_of_mishap(@words) }
+
+pub fn Clues.is_for_fee(self) -> Bool { @words.any(word => fee_words.has(word)) }
 
 // Every number by which the row could share a reference, once each.
 pub fn Clues.numbers(self) -> List<Text> { Set.of(@references + @mentions).keys() }
