@@ -216,3 +216,10 @@ test "two lines that are apart don't explain the openings between them" {
   expect advice(late, bank) == []
   expect advice(late, bank, ["apart: CHQ 98, CHQ 99"])[0].starts_with("The bank opens 30.00")
 }
+
+// Gas may be a swapped 24.00, so the deposit doesn't clear without it. Then its cheque explains it.
+test "a deposit that's left with just its receipts is shown with them" {
+  cashbook = ["02-12,503,Gas,42", "02-13,,Diaz,24", "02-15,,Abel,24"]
+  expect samples.advice(cashbook, ["02-13,,CHQ 503,-54", "02-17,,DEPOSIT,48"])[1]
+    == "Banked together? If so, give these the same reference. If not, enter +48.00."
+}
