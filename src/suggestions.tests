@@ -1,3 +1,4 @@
+import random
 import ./matching
 import ./samples { advice }
 
@@ -222,4 +223,22 @@ test "a deposit that's left with just its receipts is shown with them" {
   cashbook = ["02-12,503,Gas,42", "02-13,,Diaz,24", "02-15,,Abel,24"]
   expect samples.advice(cashbook, ["02-13,,CHQ 503,-54", "02-17,,DEPOSIT,48"])[1]
     == "Banked together? If so, give these the same reference. If not, enter +48.00."
+}
+
+test "no deposit is said to differ from its receipts by nothing" {
+  var rng = random.new(each(0..2000))
+  amounts = List.filled_by(4, _ => [12, 21, 24, 42][rng.below(4)])
+  cashbook = [
+    "02-{rng.between(10, 19)},503,Gas,{amounts[0]}",
+    "02-{rng.between(10, 19)},{["", "503"][rng.below(2)]},Diaz,{amounts[1]}",
+    "02-{rng.between(10, 19)},,Abel,{amounts[2]}",
+  ].sorted()
+
+  bank = [
+    "02-19,503,{["CHQ", "CARD"][rng.below(2)]},{-amounts[[0, 3][rng.below(2)]]}",
+    "02-20,,DEPOSIT,{amounts[1] + amounts[2]}",
+  ]
+
+  expect not samples.advice(cashbook.map(entry => entry[..]), [bank[0], bank[1]])
+    .any(text => text.contains(" is 0.00 "))
 }
