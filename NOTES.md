@@ -115,6 +115,8 @@ For its own lines, a decision outranks the rules about shared names, slips and c
   the bank says that the cheque was returned. It's suspected of a reversed sign. Each cheque keeps
   out just one receipt: the one with most of its names, then one that the next deposit doesn't need,
   then one that doesn't say "fee", "subs" or the like, and then the oldest.
+- If a deposit's receipts only add up once another suggestion has explained one of those around
+  them, they get "Banked together?", and don't clear.
 - An item is "corrected" by an edit to the cashbook, or by a later entry whose description calls it
   a correction, a reversal or the like, or which takes back a payment under its own number. Two
   entries that merely cancel out stay outstanding.

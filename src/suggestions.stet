@@ -21,7 +21,7 @@ pub type Finding =
   | from_before_opening     // bank lines that add up to the difference in the openings
   | openings_differ(Money)  // by how much the bank's is higher
   | deposit_differs(Money)  // the total of the receipts that were waiting
-  | maybe_batch             // receipts that add up to a credit which doesn't look like a deposit
+  | maybe_batch             // receipts that add up to a credit, but were too doubtful to clear
   | not_entered
   | slip
   | overdue(Int)  // the days from the entry to the statements' end
@@ -301,7 +301,11 @@ fn Leftovers.advise_on_rest(edit self, last_day: Int) {
   for line in @pool.entries(:bank).filter(batches.is_deposit) {
     waiting = apart.ways(batches.takings_for(@pool, line).usual())[0]
     if waiting.is_empty() { continue }
-    @add(:deposit_differs(waiting.sum(entry => entry.amount)), [line] + waiting)
+    total = waiting.sum(entry => entry.amount)
+    @add(
+      if total == line.amount { :maybe_batch } else { :deposit_differs(total) },
+      [line] + waiting,
+    )
   }
 
   for line in @pool.entries(:bank) { @add(:not_entered, [line]) }
