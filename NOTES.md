@@ -7,6 +7,11 @@
 - **What if two statements end on the same day, and each has a line there that the other hasn't?**
   They're refused, and so are two that begin like that. It may be one line that the bank reworded,
   and counting both would give a balance that's in neither statement (rule 6).
+- **Does a back-dated line change the last statement's closing balance?** It does, since each line
+  counts by its date. If January's closes at 986.00, and February's has -64.00 dated 30 January, the
+  report has 922.00 for January. So rule 21 holds for each file by itself.
+- **Is a first balance with other words, such as "Start of year", an opening row?** It isn't, since
+  it could as well be a check partway through the year. Rule 19 needs an opening row.
 
 ## Rules that must always hold
 1. Each month's two balances differ by exactly the listed items, to the cent.
