@@ -54,8 +54,11 @@ pub fn check(record: [Row]) -> Running? {
   opening = first_balance - record[..first + 1].sum(row => row.amount)
   var balance = opening, slips = List<Money>()
   for done, row in record {
+    // Each row so far has its slip, and the balance takes them in.
     invariant slips.size == done
     invariant balance == opening + record[..done].sum(earlier => earlier.amount) + slips.sum()
+
+    // Up to the first written balance, it's just the amounts.
     invariant if done <= first { slips.sum() == 0 }
 
     // A slip is only found at a written balance after the first.
