@@ -106,7 +106,7 @@ spec fn Cells.cents_moved(self) -> Int? {
   (@cents_under(:money_in) else 0) - (@cents_under(:money_out) else 0)
 }
 
-// Whether a row has the amount and the balance that README.md gives for these cells.
+// Whether a row has the amount and the balance that README.md and NOTES.md give for these cells.
 spec fn Cells.are_figures_of(self, row: Row, side: Side) -> Bool {
   amount = row.amount.units
   balance = row.balance.map(written => written.units)
