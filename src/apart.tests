@@ -6,7 +6,7 @@ import ./samples
 test "the ways are just the largest choices in which no two are apart" {
   var rng = random.new(each(0..200)), decided = Decisions {}
   for _ in 0..rng.below(8) { decided.keep_apart([2 + rng.below(6)], [2 + rng.below(6)]) }
-  all_items = samples.items_of(List.filled(6, "01-05,,Fee,12"[..]), [])
+  all_items = samples.items_of(List.filled(6, "01-05,,Fee,12"), [])
   fees = Pool.new(all_items, decided).entries(:cashbook)
   choices = List.filled_by(64, bits => fees.filter(fee => (bits >> (fee.id - 2)) % 2 == 1))
   largest = choices.filter(chosen => {

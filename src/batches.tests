@@ -26,7 +26,7 @@ test "a batch with gaps in it is found, and marked to be checked" {
 
 test "a batch may have more fees than the search can vary" {
   lines = List.filled_by(80, at => "03-{1 + at / 4},,Fee,{100 + at}")
-  found = matches(lines.map(line => line[..]), ["03-25,,DEPOSIT,4780"])
+  found = matches(lines, ["03-25,,DEPOSIT,4780"])
   expect found.size == 1 and found[0].count("Fee") == 40
 }
 
@@ -109,7 +109,7 @@ test "whatever words its fees have, a sound deposit clears with all of them" {
     expected.push("{fees}DEPOSIT")
   }
 
-  found = matches(cashbook.map(line => line[..]), bank.map(line => line[..]))
+  found = matches(cashbook, bank)
   expect found.size == 3 and expected.all(batch => found.any(each => each.ends_with(": {batch}")))
 }
 
@@ -140,7 +140,7 @@ test "a fee that's apart from one deposit waits for the next, if that adds up wi
   ]
   (total, expected) = each((35, "batch: Chen, Evans, Fox, CASH"), (15, "batch: Evans, Fox, CASH"))
   bank = ["03-19,,DEPOSIT,50", "03-29,,CASH,{total}"]
-  expect samples.matches(cashbook, [bank[0], bank[1]], ["apart: Chen, DEPOSIT"])
+  expect samples.matches(cashbook, bank, ["apart: Chen, DEPOSIT"])
     == ["batch: Abel, Diaz, DEPOSIT", expected]
 }
 
@@ -196,7 +196,7 @@ test "whenever a cheque is entered with the wrong sign, the fees that look like 
   cashbook.extend(["01-{written},104,Rope,50", "01-{rng.between(10, 19)},,{fee}Diaz,20"])
   bank = ["01-{rng.between(written, 31)},,CHQ 104,-50", "01-20,,DEPOSIT,{50 * count + 20}"].sorted()
   entries = cashbook.sorted()
-  expect samples.matches(entries.map(entry => entry[..]), bank.map(line => line[..])) is [only]
+  expect samples.matches(entries, bank) is [only]
     and only.split(',').count() == count + 2
     and not only.contains("Rope")
 }
@@ -205,6 +205,5 @@ test "with no words to go by, a cheque keeps the entry that no deposit needs" {
   (rope, cheque) = each(("01-02", "01-03"), ("01-02", "01-30"), ("01-25", "01-30"))
   cashbook = ["{rope},104,Rope,50", "01-10,104,Abel,50", "01-11,,Diaz,20"].sorted()
   bank = ["{cheque},,CHQ 104,-50", "01-19,,DEPOSIT,70"].sorted()
-  expect samples.matches(cashbook.map(entry => entry[..]), bank.map(line => line[..]))
-    == ["batch: Abel, Diaz, DEPOSIT"]
+  expect samples.matches(cashbook, bank) == ["batch: Abel, Diaz, DEPOSIT"]
 }

@@ -88,7 +88,7 @@ test "a correction doesn't put a cheque that's entered the wrong way in a batch"
   cashbook = ["03-01,,A,24", "03-02,118,Rope,60", "03-30,,Correction,7"]
   (deposit, expected) = each((91, ""), (31, "loose_correction: A, DEPOSIT, Correction"))
   line = "03-20,,DEPOSIT,{deposit}"
-  expect matches(cashbook, ["03-09,,CHQ 118,-60", line[..]]).join("") == expected
+  expect matches(cashbook, ["03-09,,CHQ 118,-60", line]).join("") == expected
 }
 
 test "a correction may just enter what was left out" {
@@ -167,7 +167,7 @@ test "a corrected entry clears with its own member's bank line, however near ano
   (reference, own) = each(("", "B ADAMS DINNER"), ("7041", "TFR"))
   cashbook = ["01-10,7041,Dinner Ben Adams,40", "03-01,,Correction Ben Adams,2"]
   bank = ["01-10,,E BROOK DINNER,42", "{own_day},{reference},{own},42"].sorted()
-  expect matches(cashbook, bank.map(line => line[..])) is [only] and only.contains(own)
+  expect matches(cashbook, bank) is [only] and only.contains(own)
 }
 
 // The amounts are uneven, so that no other fees add up alike.
@@ -192,7 +192,7 @@ test "whichever fees are wrong, and whenever they're corrected by name, nothing 
   }
 
   entries = cashbook.sorted()
-  all_items = samples.items_of(entries.map(entry => entry[..]), bank.map(line => line[..]))
+  all_items = samples.items_of(entries, bank)
   pool = matching.run(all_items)
   expect not pool.all.any(item => pool.is_outstanding(item))
 }
@@ -220,7 +220,7 @@ test "a correction for a member whose money is known to be banked clears nobody 
 
   if is_on_slip { bank.push("01-20,501,DEPOSIT,{banked}") }
   (entries, lines) = (cashbook.sorted(), bank.sorted())
-  found = matches(entries.map(entry => entry[..]), lines.map(line => line[..]))
+  found = matches(entries, lines)
   expect not found.any(
     each => each.contains("correction:") or unpaid.any(fee => each.contains(fee))
   )
@@ -228,7 +228,7 @@ test "a correction for a member whose money is known to be banked clears nobody 
 
 test "a duplicate is still reversed by the name on the entry that cleared" {
   duplicate = "01-10,,{each("Dinner Ben Adams", "Dinner Adams", "Subs")},30"
-  cashbook = ["01-05,,Dinner Ben Adams,30", duplicate[..], "01-20,,Reverse dinner Ben Adams,-30"]
+  cashbook = ["01-05,,Dinner Ben Adams,30", duplicate, "01-20,,Reverse dinner Ben Adams,-30"]
   expect matches(cashbook, ["01-05,,BEN ADAMS DINNER,30"]).size == 2
 }
 
@@ -289,7 +289,7 @@ test "once corrections with a cheque's number make up its difference, it's never
   }
 
   (entries, lines) = (cashbook.sorted(), bank.sorted())
-  all_items = samples.items_of(entries.map(entry => entry[..]), lines.map(line => line[..]))
+  all_items = samples.items_of(entries, lines)
   pool = matching.run(all_items)
   expect not pool.all.any(
     item => item.clues.cheque == "101" and item.side == :bank and pool.is_outstanding(item)
@@ -316,7 +316,7 @@ test "each member's transfer clears with that member's corrections, however many
   }
 
   entries = cashbook.sorted()
-  found = matches(entries.map(entry => entry[..]), bank.map(line => line[..]))
+  found = matches(entries, bank)
   for member in members {
     own = entries.count(entry => entry.contains(member))
     expect found.any(each => {
@@ -337,15 +337,15 @@ test "each of several corrections needs the cheque's number or a name from it" {
   )
 
   line = "02-01,{second},8"
-  cashbook = ["01-05,101,Rope,-186", "01-20,,Correct rope,10", line[..]]
+  cashbook = ["01-05,101,Rope,-186", "01-20,,Correct rope,10", line]
   expect matches(cashbook, ["01-09,,CHQ 101 ALPINE,-168"]).size == Int(clears)
 }
 
 test "there's no limit to a cheque's corrections" {
   parts = List.filled_by(30, at => "02-01,101,Correction,{2.pow(at)}")
   line = "01-09,,CHQ 101,{2.pow(30) - 2_000_000_001}"
-  cashbook = parts.map(part => part[..]) + ["01-05,101,Rope,-2000000000"]
-  expect matches(cashbook, [line[..]]) is [only] and only.count("Correction") == 30
+  cashbook = parts + ["01-05,101,Rope,-2000000000"]
+  expect matches(cashbook, [line]) is [only] and only.count("Correction") == 30
 }
 
 test "the first of a transfer's corrections isn't taken for a deposit that's out by as much" {
@@ -401,7 +401,7 @@ test "however wrong fees are reversed and entered again, nothing stays listed" {
 
       day = ["0{month}-15", "0{month}-25", "03-10"][rng.below(3)]
       var mended: List<Text> = [
-        "{day},{if rng.chance(0.3) { slip[..] } else { "" }},Reversal {member},{-written}",
+        "{day},{if rng.chance(0.3) { slip } else { "" }},Reversal {member},{-written}",
         "{day},,Hut fee {member},{amount}",
       ]
 
@@ -420,7 +420,7 @@ test "however wrong fees are reversed and entered again, nothing stays listed" {
   }
 
   (entries, lines) = (cashbook.sorted_by(entry => entry[..5]), bank.sorted())
-  all_items = samples.items_of(entries.map(entry => entry[..]), lines.map(line => line[..]))
+  all_items = samples.items_of(entries, lines)
   pool = matching.run(all_items)
   expect not pool.all.any(item => pool.is_outstanding(item))
 }
@@ -430,7 +430,7 @@ const wrong_fee: [Str] = ["01-05,,Abel,12", "01-06,,Chen,42", "01-07,,Diaz,48"]
 test "a receipt only replaces a fee on the day of a correction that shares a name with it" {
   (again, clears) = each(("02-10,,Chen", true), ("02-11,,Chen", false), ("02-10,,Diaz", false))
   line = "{again},24"
-  cashbook = wrong_fee + ["02-10,,Reversal Chen,-42", line[..]]
+  cashbook = wrong_fee + ["02-10,,Reversal Chen,-42", line]
   found = matches(cashbook, ["01-09,,DEPOSIT,84"])
   expect found.any(each => each.contains("DEPOSIT")) == clears
 }
@@ -464,7 +464,7 @@ test "a receipt that replaces nothing doesn't make a guess of its deposit's corr
 test "a cheque with the wrong sign isn't banked while it waits to be reversed and entered again" {
   again: List<Str> = each(["-60"], ["-50", "-10"])
   mended = (["-60"] + again).map(amount => "03-30,118,Correction,{amount}")
-  cashbook = ["03-01,,A,24", "03-02,118,Rope,60"] + mended.map(line => line[..])
+  cashbook = ["03-01,,A,24", "03-02,118,Rope,60"] + mended
   found = matches(cashbook, ["03-09,,CHQ 118,-60", "03-20,,DEPOSIT,84"])
   expect found.size == 2 and found.has("correction: Rope, Correction")
 }
@@ -544,7 +544,7 @@ test "whatever an entry was for, its correction clears it" {
 
   corrected = cashbook.sum(entry => entry.cut_last(',').1?.to_int() else panic("it's an amount"))
   line = "01-12,,TFR ABEL,{corrected}"
-  expect matches([cashbook[0], cashbook[1]], if is_reversed { [] } else { [line[..]] }) is [only]
+  expect matches(cashbook, if is_reversed { [] } else { [line] }) is [only]
     and only.starts_with("correction")
 }
 
@@ -557,7 +557,7 @@ test "whatever an entry was for, any word for a correction takes it back" {
     "01-28,,{each("{word} {words}", "{words} ({word})")},{-45 * sign}",
   ]
 
-  expect matches([cashbook[0], cashbook[1]], []) is [only] and only.starts_with("correction")
+  expect matches(cashbook, []) is [only] and only.starts_with("correction")
 }
 
 test "a refund or a charge that only says why it was made takes nothing back" {
@@ -571,5 +571,5 @@ test "a refund or a charge that only says why it was made takes nothing back" {
   )
 
   cashbook = ["01-05,,Ann,{-20 * sign}", "01-06,,{words},{20 * sign}"]
-  expect matches([cashbook[0], cashbook[1]], []) == []
+  expect matches(cashbook, []) == []
 }

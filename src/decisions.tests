@@ -21,9 +21,7 @@ const card: Str = "bank 2026-01-08 -42.00 CARD"
 const rope: Str = "cashbook 2026-01-14 -1,186.50 Rope (blue) [101]"
 const cheque: Str = "bank 2026-01-21 -1,186.50 CHQ 101"
 
-fn sample_items() -> List<Item> {
-  samples.items_of(cashbook.map(line => line[..]), bank.map(line => line[..]))
-}
+fn sample_items() -> List<Item> { samples.items_of(cashbook, bank) }
 
 fn read_lines(lines: [Str]) -> Decisions { read("file", lines.join("\n"), sample_items()) }
 

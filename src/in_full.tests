@@ -31,7 +31,7 @@ test "once corrections make up the difference, no line with that number stays li
   }
 
   entries = cashbook.sorted()
-  pool = matching.run(samples.items_of(entries.map(entry => entry[..]), bank.map(line => line[..])))
+  pool = matching.run(samples.items_of(entries, bank))
   expect not pool.all.any(item => pool.is_outstanding(item))
 }
 
@@ -46,7 +46,7 @@ test "however a fee for the whole deposit is corrected, it clears with the other
     ["{day},{number},Reversal Chen,-150", "{day},{number},Fee Chen,{150 - rest}"],
   )
 
-  cashbook = others + ["01-06,502,Chen,150"] + corrections.map(line => line[..])
+  cashbook = others + ["01-06,502,Chen,150"] + corrections
   expect matches(cashbook, [each("01-09,,DEPOSIT 502,150", "01-09,502,DEPOSIT,150")]) is [only]
     and only.starts_with("correction:")
     and only.split(',').count() == cashbook.size + 1
@@ -56,7 +56,7 @@ test "a fee for the whole deposit keeps it, if the others with its number are ta
   (other, amount) = each(("Abel", 45), ("Chen", 150))
   (fee, reversal) =
     ("01-07,502,{other},{amount}", "01-28,{each("502", "")},Cancel {other},{-amount}")
-  expect matches(["01-06,502,Chen,150", fee[..], reversal[..]], ["01-06,502,DEPOSIT,150"])
+  expect matches(["01-06,502,Chen,150", fee, reversal], ["01-06,502,DEPOSIT,150"])
     == ["reference: Chen, DEPOSIT", "correction: {other}, Cancel {other}"]
 }
 

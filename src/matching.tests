@@ -46,7 +46,7 @@ test "just the lines from before the other record opens can explain the opening 
   }
 
   (cashbook, bank) = if is_cashbook_earlier { (earlier, later) } else { (later, earlier) }
-  left = unmatched(cashbook.map(line => line[..]), bank.map(line => line[..]))
+  left = unmatched(cashbook, bank)
   if counted == missed {
     expect left == []
   } else if missed == 0 {

@@ -53,7 +53,7 @@ test "the repeats among any receipts are those with an earlier twin among them" 
     })
     .sorted()
 
-  pool = Pool.new(samples.items_of(lines.map(line => line[..]), []))
+  pool = Pool.new(samples.items_of(lines, []))
   receipts = pool.entries(:cashbook).filter(_ => rng.chance(0.7))
   expect repeats(receipts)
     == receipts.map(entry => receipts.any(other => other.id < entry.id and are_twins(other, entry)))

@@ -70,8 +70,8 @@ test "a bank line on the opening row's date goes to that day's entry, if it has 
   (amount, expected) = each(("30", "name: Abel, TFR ABEL"), ("12", ""))
   entry = "01-01,,Abel,{amount}"
   bank = ["01-01,,Opening balance,970", "01-01,,TFR ABEL,30"]
-  expect samples.matches([entry[..]], bank).join("") == expected
-  expect samples.advice([entry[..]], bank).any(text => text.contains("opens")) == (amount == "30")
+  expect samples.matches([entry], bank).join("") == expected
+  expect samples.advice([entry], bank).any(text => text.contains("opens")) == (amount == "30")
 }
 
 test "two of last year's lines that are apart don't both clear with the openings" {

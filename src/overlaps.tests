@@ -216,7 +216,7 @@ fn download(edit rng: random.Rng, name: Str, lines: [Posted]) -> File {
 
   if style == 3 { written.push("1-{last.day},Closing balance,,{last.balance}") }
   if style != 1 and rng.chance(0.3) { written.reverse() }
-  file(name, written.map(line => line[..]))
+  file(name, written)
 }
 
 // They're cut anywhere, and have every line between them.
@@ -326,19 +326,17 @@ test "statements that follow on are read as one file would be, however their lin
   var given = List<File>()
   for at, lines in months {
     listed = if rng.chance(0.3) { lines.reversed() } else { copy lines }
-    given.push(file("month {at}", listed.map(line => line[..])))
+    given.push(file("month {at}", listed))
   }
 
   // The last month may also be in a later download.
   last = months[months.size - 1]
   more: List<Text> = if rng.chance(0.3) { ["7-1,Gas,-5,"] } else { [] }
-  if not more.is_empty() {
-    given.push(file("again", (last + more).map(line => line[..])))
-  }
+  if not more.is_empty() { given.push(file("again", (last + more))) }
 
   rng.shuffle(edit given)
   record = records.bank(given)
-  whole = records.bank([file("all", (months.join([]) + more).map(line => line[..]))])
+  whole = records.bank([file("all", (months.join([]) + more))])
   expect record.running.opening == 1000
   expect record.rows.map(row => (row.date, row.amount))
     == whole.rows.map(row => (row.date, row.amount))

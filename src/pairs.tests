@@ -77,8 +77,7 @@ test "more names win for 31 days, and days by which the bank is earlier count do
   (day, winner) =
     each(("03-01", "Adams"), ("02-28", "Brook"), ("04-16", "Adams"), ("04-17", "Brook"))
   cashbook = ["{day},,Dinner Adams,42", "04-01,,Dinner Brook,42"].sorted()
-  expect matches(cashbook.map(line => line[..]), ["04-01,,ADAMS DINNER,42"]) is [only]
-    and only.contains(winner)
+  expect matches(cashbook, ["04-01,,ADAMS DINNER,42"]) is [only] and only.contains(winner)
 }
 
 test "a reference comes before any number of names" {
@@ -105,7 +104,7 @@ test "of two entries that share the reference, the one that shares more names ta
 test "a cheque that turns up isn't taken for the one that replaced it" {
   (number, words) = each(("chq 105", "Replaces 104"), ("105", "Replaces cheque 104"))
   replacement = "01-20,{number},{words},-80"
-  expect matches(["01-05,104,Rope,-80", replacement[..]], ["01-22,,CHQ 104,-80"])
+  expect matches(["01-05,104,Rope,-80", replacement], ["01-22,,CHQ 104,-80"])
     == ["reference: Rope, CHQ 104"]
 }
 
@@ -125,15 +124,14 @@ test "each cheque clears with its own entry, whatever numbers the others mention
   }
 
   (entries, lines) = (cashbook.sorted(), bank.sorted())
-  expect matches(entries.map(entry => entry[..]), lines.map(line => line[..])).sorted()
-    == expected.sorted()
+  expect matches(entries, lines).sorted() == expected.sorted()
 }
 
 test "a cheque that's only mentioned by another's entry neither pairs with it nor mends it" {
   line = "01-22,,CHQ 104,{each(-54, -45, -70)}"
   cashbook: [Str] = ["01-20,chq 105,Replaces 104,-54"]
-  expect matches(cashbook, [line[..]]) == []
-  expect not samples.advice(cashbook, [line[..]]).any(text => text.contains("Change"))
+  expect matches(cashbook, [line]) == []
+  expect not samples.advice(cashbook, [line]).any(text => text.contains("Change"))
 }
 
 test "a line that's apart from its likeliest entry pairs with the next" {
@@ -141,7 +139,7 @@ test "a line that's apart from its likeliest entry pairs with the next" {
     each(("104", "CHQ", "reference"), ("", "ANN", "name"), ("", "X", "near"))
   cashbook = ["03-01,{reference},Ann Smith,-30", "03-04,{reference},Ann Jones,-30"]
   bank = ["03-05,{reference},{words},-30"]
-  expect samples.matches([cashbook[0], cashbook[1]], [bank[0]], ["apart: Ann Jones, {words}"])
+  expect samples.matches(cashbook, bank, ["apart: Ann Jones, {words}"])
     == ["{basis}: Ann Smith, {words}"]
 }
 
@@ -169,7 +167,7 @@ test "of members who share a surname, only those who haven't paid are left" {
   }
 
   (entries, lines) = (cashbook.sorted(), bank.sorted())
-  found = matches(entries.map(entry => entry[..]), lines.map(line => line[..]))
+  found = matches(entries, lines)
   pairs =
     found.map(each => (each.cut_text(": ").1 else "").split_text(", ").list().sorted().join(" "))
   expect pairs.sorted() == expected.sorted()
@@ -179,7 +177,7 @@ test "of members who share a surname, only those who haven't paid are left" {
 fn winner(further: Str, nearer: Str, line: Str, day: Str = "03-20") -> Text {
   (first, second) = ("{day},,{further},30", "04-01,,{nearer},30")
   at_bank = "04-01,,{line},30"
-  [only] = matches([first[..], second[..]], [at_bank[..]]) else panic("one of them pairs")
+  [only] = matches([first, second], [at_bank]) else panic("one of them pairs")
   if only.contains(further) { "further" } else { "nearer" }
 }
 

@@ -51,14 +51,13 @@ test "the later of two like entries on a slip is left out, and pairs with no oth
 test "an entry that's made twice comes before swapped digits, but two members' fees aren't one" {
   (member, expected) = each(("Chen", "Entered twice?"), ("Diaz", "Swapped digits?"))
   cashbook = ["03-01,501,Chen,18", "03-02,501,{member},18", "03-03,501,Abel,42"]
-  expect advice(cashbook.map(line => line[..]), ["03-09,501,DEPOSIT,60"]) is [only]
-    and only.starts_with(expected)
+  expect advice(cashbook, ["03-09,501,DEPOSIT,60"]) is [only] and only.starts_with(expected)
 }
 
 test "receipts with no number make up the rest of a slip, and those with another number don't" {
   (number, expected) = each(("", "batch: Abel, Diaz, Chen, DEPOSIT"), ("502", ""))
   cashbook = ["03-01,501,Abel,30", "03-02,{number},Diaz,24", "03-03,501,Chen,45"]
-  expect matches(cashbook.map(line => line[..]), ["03-09,501,DEPOSIT,99"]).join("") == expected
+  expect matches(cashbook, ["03-09,501,DEPOSIT,99"]).join("") == expected
 }
 
 test "the rest of a slip is found past another slip's fees, and is marked if it's picked out" {
@@ -70,8 +69,7 @@ test "the rest of a slip is found past another slip's fees, and is marked if it'
     "03-04,,D,14",
     "03-05,501,E,45",
   ]
-  expect matches(cashbook.map(line => line[..]), ["03-19,501,DEPOSIT,99"])
-    == ["{basis}: A, B, D, E, DEPOSIT"]
+  expect matches(cashbook, ["03-19,501,DEPOSIT,99"]) == ["{basis}: A, B, D, E, DEPOSIT"]
 }
 
 test "the rest of a slip isn't a fee that was paid by transfer, or that the next deposit needs" {
@@ -97,7 +95,7 @@ test "of several mistakes on a slip, the one is chosen that any other deposit wo
 
   number = each("501", "")
   cashbook = ["03-01,{number},A,{first}", "03-02,{number},B,{second}", "03-20,,C,96"]
-  expect advice(cashbook.map(line => line[..]), ["03-09,{number},DEPOSIT,{deposit}"])
+  expect advice(cashbook, ["03-09,{number},DEPOSIT,{deposit}"])
     == ["{expected}, and these add up to the deposit."]
 }
 
@@ -116,7 +114,7 @@ test "a correction needs the slip's number, or a name that's on it and no other 
   )
 
   line = "{correction},-18"
-  found = matches(swapped_fee + [line[..]], ["03-09,501,DEPOSIT,54"])
+  found = matches(swapped_fee + [line], ["03-09,501,DEPOSIT,54"])
   expect if clears { found is [only] and only.starts_with("correction") } else { found == [] }
 }
 
@@ -181,8 +179,8 @@ test "a correction that goes part of the way clears nothing, and what's still wr
   )
 
   (entry, line) = ("03-20,501,{correction}", "03-09,501,DEPOSIT,{deposit}")
-  expect matches(swapped_fee + [entry[..]], [line]) == []
-  expect advice(swapped_fee + [entry[..]], [line]) is [only] and only.starts_with(expected)
+  expect matches(swapped_fee + [entry], [line]) == []
+  expect advice(swapped_fee + [entry], [line]) is [only] and only.starts_with(expected)
 }
 
 test "a member's cheque that bounces isn't taken off its slip" {
@@ -484,7 +482,7 @@ test "of slips that are out alike, a correction clears the one whose number it h
   if each(false, true) { cashbook.push("04-01,,Correction Chen,-18") }
   correction = "Correct {each("fee", "Chen", "Chen Evans")} {words}".trim()
   cashbook.push("04-02,{reference},{correction},-18")
-  found = matches(cashbook.map(line => line[..]), bank.map(line => line[..]))
+  found = matches(cashbook, bank)
   expect found.any(each => each.ends_with("DEPOSIT {number}, {correction}"))
 }
 
@@ -537,7 +535,6 @@ test "fees are on one of two slips with their number, once all are apart from th
   bank = ["01-09,502,CASH,5", "03-29,502,DEPOSIT,{each(70, 71)}"]
   decided = ["apart: Abel, CASH", "apart: Chen, CASH", "apart: Diaz, CASH"]
   for count in [2, 3] {
-    expect samples.matches(cashbook, [bank[0], bank[1]], decided[..count])
-      == samples.matches(cashbook, [bank[1]])
+    expect samples.matches(cashbook, bank, decided[..count]) == samples.matches(cashbook, [bank[1]])
   }
 }

@@ -55,7 +55,7 @@ test "however a run of lines is cut into statements and listed, it's put togethe
 
     forward = days.flat_map(lines => lines)
     listed = [forward, forward.reversed(), days.reversed().flat_map(lines => lines)][rng.below(3)]
-    statements.push(file("month {month}", listed.map(line => line[..])))
+    statements.push(file("month {month}", listed))
   }
 
   rng.shuffle(edit statements)
@@ -109,7 +109,7 @@ test "statements that meet on a day are never accepted with a line counted twice
       "{["01-05", "01-31", "01-31", "01-31", "02-09"][at]},{amounts[at]},{balance}"
     })
 
-    statements.push(file("part {part}", lines.map(line => line[..])))
+    statements.push(file("part {part}", lines))
   }
 
   rng.shuffle(edit statements)

@@ -145,7 +145,7 @@ test "whichever way a mistake is put right, nothing more is suggested" {
   )
 
   bank: List<Text> = each([], ["03-{each("06", "25")},{reference},ALPINE,{amount}"])
-  expect advice(cashbook.map(line => line[..]), bank.map(line => line[..])) == []
+  expect advice(cashbook, bank) == []
 }
 
 test "if an entry is right and a bank line has its number, the bank is asked" {
@@ -194,7 +194,7 @@ test "no suggestion links an entry with a bank line that it's apart from" {
 test "entries that are apart aren't twins" {
   reference = each("", "104")
   cashbook = ["03-05,{reference},Maps,-42", "03-09,{reference},New maps,-42"]
-  expect advice([cashbook[0], cashbook[1]], [], ["apart: Maps, New maps"]) == []
+  expect advice(cashbook, [], ["apart: Maps, New maps"]) == []
 }
 
 test "a deposit's suggestion never shows two lines that are apart" {
@@ -239,6 +239,5 @@ test "no deposit is said to differ from its receipts by nothing" {
     "02-20,,DEPOSIT,{amounts[1] + amounts[2]}",
   ]
 
-  expect not samples.advice(cashbook.map(entry => entry[..]), [bank[0], bank[1]])
-    .any(text => text.contains(" is 0.00 "))
+  expect not samples.advice(cashbook, bank).any(text => text.contains(" is 0.00 "))
 }
