@@ -2,16 +2,8 @@
 import random { Rng }
 import ./club_year { Event, Habits, Year }
 import ./money { Money }
-import ./records { File }
-import ./rows { Side }
 
-fn analyzed(year: Year) -> Analysis {
-  of(records.cashbook(file(year.cashbook, :cashbook)), records.bank([file(year.bank, :bank)]))
-}
-
-fn file(events: [Event], side: Side) -> File {
-  File { name: side.name, rows: rows.read(side.name, club_year.csv_of(events), side, none) }
-}
+fn analyzed(year: Year) -> Analysis { club_year.analyzed(year.cashbook, year.bank) }
 
 // The suggestions, apart from those that a faultless year has too.
 fn suspicions(found: Analysis) -> List<Suggestion> {

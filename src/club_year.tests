@@ -1,7 +1,10 @@
 // Makes up a hiking club's year, in which it's known what really happened.
 import random { Rng }
 import time { Date }
+import ./analysis { Analysis }
 import ./money { Money }
+import ./rows { File, Side }
+import ./samples
 
 pub data Event { day: Int, reference: Text = "", description: Text, amount: Money }
 
@@ -103,13 +106,20 @@ fn Year.add(edit self, entry: Event, clears: Int, at_bank: Str) {
 
 pub fn date(day: Int) -> Date { Date.from_day_number(20_454 + day) }
 
-// Both records open at 5,000.00. An event's line is its position plus 3.
-pub fn csv_of(events: [Event]) -> Text {
-  var text = "date,reference,description,amount,balance\n{date(0)},,,,5000\n", balance: Money = 5000
-  for event in events {
+// The events by date, after an opening balance of 5,000.00.
+pub fn lines_of(events: [Event]) -> List<Text> {
+  var lines: List<Text> = ["{date(0)},,,,5000"], balance: Money = 5000
+  for event in events.sorted_by(event => event.day) {
     balance += event.amount
-    text.add("{date(event.day)},{event.reference},{event.description},{event.amount},{balance}\n")
+    lines.push("{date(event.day)},{event.reference},{event.description},{event.amount},{balance}")
   }
 
-  text
+  lines
+}
+
+// If the events are in order of date, each one's line is its position plus 3.
+pub fn file(events: [Event], side: Side) -> File { samples.file(side.name, lines_of(events), side) }
+
+pub fn analyzed(cashbook: [Event], bank: [Event]) -> Analysis {
+  samples.analyzed(file(cashbook, :cashbook), file(bank, :bank))
 }

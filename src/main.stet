@@ -10,7 +10,7 @@ import ./decisions
 import ./items
 import ./records
 import ./report
-import ./rows { BadRecord, Side }
+import ./rows { BadRecord, File, Side }
 
 // Reconciles a club's cashbook with its bank statements, month by month. Each file is a CSV with
 // the columns Date, Description, Reference, Amount (or In and Out) and Balance.
@@ -35,9 +35,8 @@ fn text_of(file: cli.File, format: Str) -> Text {
   }
 }
 
-fn load(file: cli.File, side: Side, order: dates.Order?) -> records.File {
-  text = text_of(file, "CSV")
-  records.File { name: file.text(), rows: rows.read(file.text(), text, side, order) }
+fn load(file: cli.File, side: Side, order: dates.Order?) -> File {
+  File.parse(file.text(), text_of(file, "CSV"), side, order)
 }
 
 fn analyze(options: Options) -> Analysis {

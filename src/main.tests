@@ -5,8 +5,8 @@ import ./samples
 // Runs a test's commands on a machine with these records in the files book and bank.
 fn with_records(cashbook: [Str], bank: [Str], scene: fn()) {
   scenarios.run(main, autostart: false, () => {
-    write_file("book", samples.csv_of(cashbook))
-    write_file("bank", samples.csv_of(bank))
+    write_file("book", samples.csv_of(samples.opened(cashbook)))
+    write_file("bank", samples.csv_of(samples.opened(bank)))
     scene()
   })
 }
@@ -586,7 +586,7 @@ test "a cheque that's in two downloads isn't counted twice" with scenarios {
 test "a statement that's given again only adds the count of repeated lines" with scenarios {
   bank = ["01-07,,GAS,-9", "01-07,,GAS,-9", "01-08,,REFUND,18", "01-31,,Closing balance,1000"]
   with_records(["01-06,,Gas,-9"], bank, () => {
-    write_file("saved", samples.csv_of(bank))
+    write_file("saved", samples.csv_of(samples.opened(bank)))
     (again, count) = each(("bank", 3), ("saved", 3), ("saved bank", 6))
     line = "The statements run from 2026-01-01 to 2026-01-31.\n"
     expect run_command("book bank {again}") == CommandResult {

@@ -3,7 +3,7 @@ import ./club_year
 import ./money { Money }
 import ./pool { Match }
 import ./records
-import ./rows { Side }
+import ./rows { File, Side }
 import ./samples
 
 fn unmatched(cashbook: [Str], bank: [Str]) -> List<Text> {
@@ -91,16 +91,16 @@ fn outcome(written: [Written]) -> (List<(Text, List<Written>)>, List<Written>) {
 }
 
 fn record(lines: [Written], side: Side) -> records.Record {
-  text = club_year.csv_of(lines.map(line => club_year.Event {
+  events = lines.map(line => club_year.Event {
     day: line.day,
     reference: line.number.map(
       number => "{if number.is_cheque { "chq " } else { "" }}{number.value}"
     ) else "",
     description: "{line.other_words} {line.names.join(" ")}",
     amount: Money(line.amount),
-  }))
+  })
 
-  records.cashbook(records.File { name: side.name, rows: rows.read(side.name, text, side, none) })
+  records.cashbook(club_year.file(events, side))
 }
 
 // There are few words and amounts, so that many lines could take each other's places.
@@ -285,7 +285,7 @@ fn matches_with_years(seed: Int, reference_for: fn(Int) -> Text) -> List<Match> 
       if rng.chance(0.7) { row.reference = "{reference_for(year)} {row.reference}" }
     }
 
-    records.cashbook(records.File { name: side.name, rows: dated })
+    records.cashbook(File { name: side.name, rows: dated })
   })
 
   run(items.of(both[0], both[1])).matches

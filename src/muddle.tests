@@ -5,8 +5,8 @@ import ./club_year
 import ./decisions { Decisions }
 import ./items { Item }
 import ./money { Money }
-import ./records { File, Record }
-import ./rows { Place, Row, Side }
+import ./records { Record }
+import ./rows { File, Place, Row, Side }
 
 // Each row's place is its own, whatever rows are added or left out.
 pub data Muddle { rows: List<Row> = [], bank_opening: Money = 1000 }

@@ -2,8 +2,7 @@ import random { Rng }
 import ./analysis { Analysis }
 import ./club_year
 import ./money { Money }
-import ./records { File }
-import ./rows { Place, Row }
+import ./rows { File, Place, Row }
 import ./samples
 
 // Last year's lines and this year's have the same few words, numbers and amounts.
@@ -40,10 +39,7 @@ fn analyzed(edit rng: Rng, listed: [Row], last_year: [Row]) -> Analysis {
   book = listed + [opening_row(:cashbook, 0, 1000)] + this_year
   start = opening_row(:bank, -60, 1000 - total(listed) - total(last_year))
   statement = [start] + last_year + lines(edit rng, :bank, 1, 9)
-  analysis.of(
-    records.cashbook(File { name: "cashbook", rows: book }),
-    records.bank([File { name: "bank", rows: statement }]),
-  )
+  samples.analyzed(File { name: "cashbook", rows: book }, File { name: "bank", rows: statement })
 }
 
 // The rows that cleared with the openings, if those agree.

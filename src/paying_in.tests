@@ -2,8 +2,7 @@ import random { Rng }
 import ./analysis { Analysis }
 import ./club_year { Event }
 import ./money { Money }
-import ./records { File }
-import ./rows { Side }
+import ./rows { File, Side }
 import ./samples { advice, matches }
 
 test "a fee on a slip isn't paired by its name, its number or its date" {
@@ -280,14 +279,7 @@ fn books(seed: Int) -> Books {
   made
 }
 
-fn Books.analyzed(self) -> Analysis {
-  analysis.of(records.cashbook(file(@cashbook, :cashbook)), records.bank([file(@bank, :bank)]))
-}
-
-fn file(events: [Event], side: Side) -> File {
-  text = club_year.csv_of(events.sorted_by(event => event.day))
-  File { name: side.name, rows: rows.read(side.name, text, side, none) }
-}
+fn Books.analyzed(self) -> Analysis { club_year.analyzed(@cashbook, @bank) }
 
 // One side's lines among some items.
 fn written(found: Analysis, ids: [Int], side: Side) -> List<Event> {
@@ -431,7 +423,7 @@ test "once corrections with a slip's number make up its difference, it's never c
 fn file_with_cheques(events: [Event], side: Side, edit rng: Rng) -> File {
   by_day = events.sorted_by(event => event.day)
   var text = ""
-  for at, line in club_year.csv_of(by_day).lines() {
+  for at, line in samples.csv_of(club_year.lines_of(by_day)).lines() {
     is_numbered_receipt =
       by_day.get(at - 2) is some(event) and event.amount > 0 and not event.reference.is_empty()
     cheque = if is_numbered_receipt and rng.chance(0.5) {
@@ -443,16 +435,16 @@ fn file_with_cheques(events: [Event], side: Side, edit rng: Rng) -> File {
     text.add("{line},{if at == 0 { "cheque" } else { cheque }}\n")
   }
 
-  File { name: side.name, rows: rows.read(side.name, text, side, none) }
+  File.parse(side.name, text, side)
 }
 
 test "a number under Cheque doesn't change what a slip's number finds" {
   seed = each(0..1000)
   made = books(seed)
   var rng = random.new(u64(seed))
-  found = analysis.of(
-    records.cashbook(file_with_cheques(made.cashbook, :cashbook, edit rng)),
-    records.bank([file_with_cheques(made.bank, :bank, edit rng)]),
+  found = samples.analyzed(
+    file_with_cheques(made.cashbook, :cashbook, edit rng),
+    file_with_cheques(made.bank, :bank, edit rng),
   )
 
   expected = made.analyzed()
@@ -462,9 +454,9 @@ test "a number under Cheque doesn't change what a slip's number finds" {
 test "the slip's number may be under Cheque, beside a receipt's under Reference" {
   text = "date,ref,cheque,details,amount,balance\n2026-01-01,,,,,5000\n"
     + "2026-03-01,R7,501,Abel,30\n2026-03-02,R8,501,Chen,42"
-  book = File { name: "book", rows: rows.read("book", text, :cashbook, none) }
+  book = File.parse("book", text, :cashbook)
   deposit = Event { day: 70, reference: "501", description: "DEPOSIT", amount: 54 }
-  found = analysis.of(records.cashbook(book), records.bank([file([deposit], :bank)]))
+  found = samples.analyzed(book, club_year.file([deposit], :bank))
   expect found.suggestions is [only] and only.ids.size == 3
 }
 

@@ -3,9 +3,7 @@ import time { Date }
 import ./balances { Running }
 import ./money { Money }
 import ./overlaps { Statement, has_entry, times_in }
-import ./rows { BadRecord, Row, bad_line }
-
-pub data File { name: Text, rows: List<Row> }
+import ./rows { BadRecord, File, Row, bad_line }
 
 // The rows are in the order in which the balance runs. `repeated_count` is how many receipts and
 // payments were left out, since another statement has them too.

@@ -2,8 +2,9 @@
 import ./decisions
 import ./items
 import ./money { Money }
-import ./records { File }
-import ./rows { Place, Row }
+import ./records
+import ./rows { File, Place, Row }
+import ./samples
 
 // There are few of each, so that lines often pair, batch, repeat and correct each other.
 table Words  | text: Str {
@@ -150,7 +151,8 @@ test "a month that ends before the cashbook's opening row says so, whatever is l
   opening = Row { place, date: date_of(opens), description: "Balance b/f", balance: 45 }
   last = Row { place, date: date_of(:end_of_may), amount: 9 }
   book = File { name: "book", rows: above.filter(row => row.date < opening.date) + [opening, last] }
-  found = analysis.of(records.cashbook(book), records.bank([file_of("bank", 45, [], false)]))
+
+  found = samples.analyzed(book, file_of("bank", 45, [], false))
   expect found.period.cashbook.first == book.rows[0].date
   for month in found.period.months {
     expect month_report(found, month, Map()).contains("The cashbook doesn't reach")
@@ -184,11 +186,7 @@ test "however the cashbook is kept, every month is printed, and so is every wron
   (book, slips) = untidy_file(entries)
   statement = file_of("bank", 45, lines, false)
   var printed = List<u8>()
-  write(
-    analysis.of(records.cashbook(book), records.bank([statement])),
-    false,
-    piece => printed.extend(piece),
-  )
+  write(samples.analyzed(book, statement), false, piece => printed.extend(piece))
   text = printed.utf8_lossy()
   months = (book.rows + statement.rows).map(row => Int(row.date.month)).max() else 0
   expect text.count("Bank balance at") == months

@@ -24,6 +24,13 @@ pub data Row {
   balance: Money? = none,
 }
 
+// The rows are in the order in which they're written.
+pub data File { name: Text, rows: List<Row> }
+
+pub fn File.parse(name: Str, text: Str, side: Side, order: dates.Order? = none) -> File {
+  File { name, rows: read(name, text, side, order) }
+}
+
 // Why a record can't be used. The message begins with the file, and the line if there is one.
 pub data BadRecord { message: Text }
 

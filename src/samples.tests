@@ -1,31 +1,45 @@
-// Small records for tests. Each line is "MM-DD,reference,description,amount", with an optional
-// balance after that, and is dated in 2026.
+// Small records for tests. Each line is "date,reference,description,amount", with an optional
+// balance after that. A date such as 01-31 is in 2026.
+import ./analysis { Analysis }
 import ./dates
 import ./decisions { Decisions }
 import ./items { Item }
 import ./matching
-import ./records { File }
-import ./rows { Side }
+import ./records
+import ./rows { File, Side }
 import ./suggestions
 import ./wording
 
-// Both records open at 1,000.00, unless their first line is an opening balance of its own.
-pub fn items_of(cashbook: [Str], bank: [Str]) -> List<Item> {
-  items.of(records.cashbook(file(cashbook, :cashbook)), records.bank([file(bank, :bank)]))
-}
-
 pub fn csv_of(lines: [Str]) -> Text {
   var text = "date,reference,description,amount,balance\n"
-  if not (lines.first() is some(first) and first.contains("Opening balance")) {
-    text.add("2026-01-01,,Opening balance,1000\n")
+  for line in lines {
+    has_year = line.cut(',').0.count("-") == 2
+    text.add(if has_year { "{line}\n" } else { "2026-{line}\n" })
   }
 
-  for line in lines { text.add("2026-{line}\n") }
   text
 }
 
-fn file(lines: [Str], side: Side) -> File {
-  File { name: side.name, rows: rows.read(side.name, csv_of(lines), side, none) }
+pub fn file(name: Str, lines: [Str], side: Side = :bank) -> File {
+  File.parse(name, csv_of(lines), side)
+}
+
+// Opens a record at 1,000.00, unless its first line is an opening balance of its own.
+pub fn opened(lines: [Str]) -> List<Str> {
+  is_open = lines.first() is some(first) and first.contains("Opening balance")
+  if is_open { lines } else { ["01-01,,Opening balance,1000"] + lines }
+}
+
+// The items of two records, which are `opened` first.
+pub fn items_of(cashbook: [Str], bank: [Str]) -> List<Item> {
+  items.of(
+    records.cashbook(file("cashbook", opened(cashbook), :cashbook)),
+    records.bank([file("bank", opened(bank))]),
+  )
+}
+
+pub fn analyzed(cashbook: File, statement: File) -> Analysis {
+  analysis.of(records.cashbook(cashbook), records.bank([statement]))
 }
 
 pub fn day(month_and_day: Str) -> Int { dates.parse("2026-{month_and_day}", none).day_number() }
