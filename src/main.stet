@@ -52,7 +52,7 @@ fn report_error(exit_code: u8, message: Str) -> u8 {
   io.report(exit_code, "reconcile: {system.unquoted_line(message)}")
 }
 
-fn main() -> u8 {
+pub fn main() -> u8 {
   options = cli.read<Options>("reconcile") catch e { return cli.report(e) }
   found = analyze(options) catch e { return report_error(2, e.message) }
   io.with_stdout(add => report.write(found, options.all_pairs, add)) catch e {

@@ -1,27 +1,20 @@
 // These tests run the real main on a simulated machine.
 import server/scenarios { CommandResult, run_command, start_command, write_file }
-import ./samples
-
-// Runs a test's commands on a machine with these records in the files book and bank.
-fn with_records(cashbook: [Str], bank: [Str], scene: fn()) {
-  scenarios.run(main, autostart: false, () => {
-    write_file("book", samples.csv_of(samples.opened(cashbook)))
-    write_file("bank", samples.csv_of(samples.opened(bank)))
-    scene()
-  })
-}
+import ./machine { on_machine, printed, write_lines, write_record }
 
 test "each month's column adds up from the cashbook's balance to the bank's" with scenarios {
   cashbook = ["01-01,,Opening balance,900", "01-20,104,Rope,-80,821", "02-27,,Hut fee,30,851"]
-  with_records(cashbook, ["01-31,,Gift,2500"], () => {
-    expect run_command("book bank") == CommandResult { stdout: two_months }
+  on_machine(() => {
+    write_record("book", cashbook)
+    write_record("bank", ["01-31,,Gift,2500"])
+    expect run_command("book bank") == printed("two_months.txt")
   })
 }
 
-const two_months: Str = embed "../test/two_months.txt"
-
 test "a record that can't be used is refused, and nothing is printed" with scenarios {
-  with_records([], ["01-05,,Gift,20,1030"], () => {
+  on_machine(() => {
+    write_record("book", [])
+    write_record("bank", ["01-05,,Gift,20,1030"])
     write_file("latin", [0x64, 0xe9])
     (arguments, message) = each(
       ("x bank", "x: no such file or folder"),
@@ -37,12 +30,9 @@ test "a record that can't be used is refused, and nothing is printed" with scena
 }
 
 test "last year's outstanding cheque goes above the opening balance" with scenarios {
-  with_records([], ["02-10,,CHQ 98,-80"], () => {
-    write_file(
-      "book",
-      "date,ref,details,amount\n2025-11-03,98,Gas,-80\n2026-01-01,,Opening balance,920\n",
-    )
-
+  on_machine(() => {
+    write_lines("book", ["2025-11-03,98,Gas,-80", "01-01,,Opening balance,920"])
+    write_record("bank", ["02-10,,CHQ 98,-80"])
     expect run_command("book bank").stdout.contains("""
       Month    Cashbook      Bank  Difference  Items
       2026-01    920.00  1,000.00      +80.00      1
@@ -52,7 +42,9 @@ test "last year's outstanding cheque goes above the opening balance" with scenar
 }
 
 test "a suspected mistake stays a suggestion, and both of its lines stay listed" with scenarios {
-  with_records(["01-05,104,Rope,-54"], ["01-09,,CHQ 104,-45"], () => {
+  on_machine(() => {
+    write_record("book", ["01-05,104,Rope,-54"])
+    write_record("bank", ["01-09,,CHQ 104,-45"])
     expect run_command("book bank").stdout.contains("""
       Cashbook balance at 2026-01-31          946.00
         Payments not yet through the bank
@@ -70,35 +62,35 @@ test "a suspected mistake stays a suggestion, and both of its lines stay listed"
 }
 
 test "what was carried forward is shown clearing, and the rest with --all-pairs" with scenarios {
-  with_records(
-    ["01-05,104,Rope,-80", "01-06,,Gas,-9"],
-    ["01-07,,GAS,-9", "03-09,,CHQ 104,-80"],
-    () => {
-      usual = run_command("book bank").stdout
-      expect usual.count("+80.00  book:3") == 2 and not usual.contains("GAS")
-      expect usual.contains("""
-        Cashbook balance at 2026-03-31  911.00
-        Bank balance at 2026-03-31      911.00
+  on_machine(() => {
+    write_record("book", ["01-05,104,Rope,-80", "01-06,,Gas,-9"])
+    write_record("bank", ["01-07,,GAS,-9", "03-09,,CHQ 104,-80"])
+    usual = run_command("book bank").stdout
+    expect usual.count("+80.00  book:3") == 2 and not usual.contains("GAS")
+    expect usual.contains("""
+      Cashbook balance at 2026-03-31  911.00
+      Bank balance at 2026-03-31      911.00
 
-        Cleared this month
-          - same amount and reference
-             cashbook  2026-01-05      -80.00  Rope [104] (book:3)
-             bank      2026-03-09      -80.00  CHQ 104 (bank:4)
-        """)
+      Cleared this month
+        - same amount and reference
+           cashbook  2026-01-05      -80.00  Rope [104] (book:3)
+           bank      2026-03-09      -80.00  CHQ 104 (bank:4)
+      """)
 
-      expect run_command("book bank --all-pairs").stdout.contains("GAS (bank:3)")
-    },
-  )
+    expect run_command("book bank --all-pairs").stdout.contains("GAS (bank:3)")
+  })
 }
 
 test "a description can't send commands to the terminal" with scenarios {
-  with_records(["01-05,,\"a\u{1b}[2J\nb\",-80"], [], () => {
+  on_machine(() => {
+    write_record("book", ["01-05,,\"a\u{1b}[2J\nb\",-80"])
+    write_record("bank", [])
     expect run_command("book bank").stdout.contains("a\u{fffd}[2J\u{fffd}b")
   })
 }
 
 test "--dates says which month a date is in" with scenarios {
-  with_records([], [], () => {
+  on_machine(() => {
     write_file("both", "date,amount,balance\n03/04/2026,,5\n")
     expect run_command("both both --dates dmy").stdout.contains("April 2026")
     expect run_command("both both --dates mdy").stdout.contains("March 2026")
@@ -106,7 +98,9 @@ test "--dates says which month a date is in" with scenarios {
 }
 
 test "a reader that goes away ends the tool with 141" with scenarios {
-  with_records([], [], () => {
+  on_machine(() => {
+    write_record("book", [])
+    write_record("bank", [])
     process = start_command("book bank")
     process.close_output()
     expect process.wait_for_exit(1m) == 141
@@ -115,7 +109,9 @@ test "a reader that goes away ends the tool with 141" with scenarios {
 
 test "the member who hasn't paid is the one who's listed" with scenarios {
   cashbook = ["01-10,,Subs Ben Adams,30,1030", "01-12,,Subs Emma Brook,30,1060"]
-  with_records(cashbook, ["01-12,,FPI B ADAMS SUBS,30,1030"], () => {
+  on_machine(() => {
+    write_record("book", cashbook)
+    write_record("bank", ["01-12,,FPI B ADAMS SUBS,30,1030"])
     expect run_command("book bank").stdout.contains("""
       Cashbook balance at 2026-01-31   1,060.00
         Receipts not yet banked
@@ -131,7 +127,9 @@ test "a reversed sign on a numbered slip is blamed on its own fee" with scenario
     "01-04,501,Hut fee Chen,-60",
     "01-05,501,Hut fee Diaz,60",
   ]
-  with_records(cashbook, ["01-12,501,COUNTER CREDIT,150"], () => {
+  on_machine(() => {
+    write_record("book", cashbook)
+    write_record("bank", ["01-12,501,COUNTER CREDIT,150"])
     expect run_command("book bank").stdout.contains("""
       Bank balance at 2026-01-31              1,150.00
 
@@ -159,7 +157,9 @@ const held_over_fees: [Str] = [
 const held_over_deposits: [Str] = ["01-12,501,COUNTER CREDIT,60", "01-22,502,COUNTER CREDIT,84"]
 
 test "swapped digits are found on a numbered slip that has cash held over" with scenarios {
-  with_records(held_over_fees, held_over_deposits, () => {
+  on_machine(() => {
+    write_record("book", held_over_fees)
+    write_record("bank", held_over_deposits)
     expect run_command("book bank").stdout.contains("""
            bank      2026-01-12      +60.00  COUNTER CREDIT [501] (bank:3)
 
@@ -177,7 +177,9 @@ test "swapped digits are found on a numbered slip that has cash held over" with 
 
 test "a correction clears a numbered slip that has cash held over" with scenarios {
   cashbook = held_over_fees + ["02-10,502,Correction Chen,-18"]
-  with_records(cashbook, held_over_deposits + ["02-28,,Closing balance,1144"], () => {
+  on_machine(() => {
+    write_record("book", cashbook)
+    write_record("bank", held_over_deposits + ["02-28,,Closing balance,1144"])
     expect run_command("book bank").stdout.contains("""
       Cashbook balance at 2026-02-28  1,144.00
       Bank balance at 2026-02-28      1,144.00
@@ -205,7 +207,9 @@ test "a fee that was forgotten isn't made up from another slip" with scenarios {
     "01-20,502,Hut fee Evans,36",
   ]
 
-  with_records(cashbook, ["01-12,501,COUNTER CREDIT,99"], () => {
+  on_machine(() => {
+    write_record("book", cashbook)
+    write_record("bank", ["01-12,501,COUNTER CREDIT,99"])
     expect run_command("book bank").stdout.contains("""
       Bank balance at 2026-01-31              1,099.00
 
@@ -230,7 +234,9 @@ test "a slip clears without the fee that's on it twice" with scenarios {
     "01-16,503,Hut fee Ford,24",
   ]
 
-  with_records(cashbook, ["01-12,501,COUNTER CREDIT,84", "01-22,502,COUNTER CREDIT,84"], () => {
+  on_machine(() => {
+    write_record("book", cashbook)
+    write_record("bank", ["01-12,501,COUNTER CREDIT,84", "01-22,502,COUNTER CREDIT,84"])
     expect run_command("book bank").stdout.contains("""
         - one total for several entries
            cashbook  2026-01-04      +24.00  Hut fee Chen [502] (book:4)
@@ -255,7 +261,9 @@ test "a slip takes a fee that has no number, and leaves a cheque that has its ow
     "01-08,,Hut fee Diaz,24",
   ]
 
-  with_records(cashbook, ["01-12,501,COUNTER CREDIT,99", "01-15,,CHQ 000501,-50"], () => {
+  on_machine(() => {
+    write_record("book", cashbook)
+    write_record("bank", ["01-12,501,COUNTER CREDIT,99", "01-15,,CHQ 000501,-50"])
     expect run_command("book bank").stdout.contains("""
       Cashbook balance at 2026-01-31  1,049.00
       Bank balance at 2026-01-31      1,049.00
@@ -273,7 +281,8 @@ test "a slip takes a fee that has no number, and leaves a cheque that has its ow
 }
 
 test "a fee is on its slip though the member's cheque has a number too" with scenarios {
-  with_records([], ["01-12,501,COUNTER CREDIT,99", "01-20,,TFR CHEN,45"], () => {
+  on_machine(() => {
+    write_record("bank", ["01-12,501,COUNTER CREDIT,99", "01-20,,TFR CHEN,45"])
     write_file(
       "book",
       """
@@ -295,7 +304,8 @@ test "a fee is on its slip though the member's cheque has a number too" with sce
 }
 
 test "a balance that's carried forward is no payment" with scenarios {
-  with_records([], ["01-09,,CARD ROPE SHOP,-50,950"], () => {
+  on_machine(() => {
+    write_record("bank", ["01-09,,CARD ROPE SHOP,-50,950"])
     closing = each("Balance carried forward,,950,,", "Closing balance,,950,,", "Balance c/f,,,950,")
     write_file(
       "book",
@@ -315,7 +325,8 @@ test "a balance that's carried forward is no payment" with scenarios {
 }
 
 test "a book may be ruled off to nothing, and opened again" with scenarios {
-  with_records([], ["01-09,,CARD ROPE SHOP,-50,950", "02-28,,Carried forward,950"], () => {
+  on_machine(() => {
+    write_record("bank", ["01-09,,CARD ROPE SHOP,-50,950", "02-28,,Carried forward,950"])
     write_file(
       "book",
       """
@@ -340,7 +351,8 @@ test "a book may be ruled off to nothing, and opened again" with scenarios {
 }
 
 test "a book may be ruled off by a spreadsheet that fills empty cells with 0.00" with scenarios {
-  with_records([], ["01-09,,CARD ROPE SHOP,-50,950", "02-21,,CARD MAPS,-42,908"], () => {
+  on_machine(() => {
+    write_record("bank", ["01-09,,CARD ROPE SHOP,-50,950", "02-21,,CARD MAPS,-42,908"])
     write_file(
       "book",
       """
@@ -365,7 +377,8 @@ test "a book may be ruled off by a spreadsheet that fills empty cells with 0.00"
 }
 
 test "a balance that's miscopied as it's carried forward is a slip" with scenarios {
-  with_records([], ["01-09,,CARD ROPE SHOP,-50,950"], () => {
+  on_machine(() => {
+    write_record("bank", ["01-09,,CARD ROPE SHOP,-50,950"])
     write_file(
       "book",
       """
@@ -395,7 +408,8 @@ test "both records may close overdrawn, and a booking carried forward is an entr
     "01-31,,Balance c/f,-175",
   ]
 
-  with_records(cashbook, [], () => {
+  on_machine(() => {
+    write_record("book", cashbook)
     write_file(
       "bank",
       """
@@ -431,7 +445,9 @@ test "a year under Reference doesn't pair one member's subs with another's" with
     "01-20,CHQ 2026,PAID,-50",
   ]
 
-  with_records(cashbook, bank, () => {
+  on_machine(() => {
+    write_record("book", cashbook)
+    write_record("bank", bank)
     expect run_command("book bank").stdout.contains("""
       Cashbook balance at 2026-01-31                 975.00
         Payments not yet through the bank
@@ -456,7 +472,9 @@ test "a deposit may be paid in, at a post office, or by bank giro credit" with s
   ]
 
   bank = ["01-09,502,PAID IN AT KENDAL,84", "01-16,,POST OFFICE,75", "01-23,,BGC,60"]
-  with_records(cashbook, bank, () => {
+  on_machine(() => {
+    write_record("book", cashbook)
+    write_record("bank", bank)
     expect run_command("book bank").stdout.contains("""
       Cleared this month
         - one total for several entries
@@ -476,7 +494,9 @@ test "a deposit may be paid in, at a post office, or by bank giro credit" with s
 
 test "a member's hut fees that weren't entered don't clear other members' cash" with scenarios {
   cashbook = ["01-05,,Hut fee Abel,12", "01-06,,Hut fee Chen,24", "01-12,,Hut fee Diaz,48"]
-  with_records(cashbook, ["01-07,,K HAAS HUT FEES,36", "01-19,,COUNTER CREDIT,84"], () => {
+  on_machine(() => {
+    write_record("book", cashbook)
+    write_record("bank", ["01-07,,K HAAS HUT FEES,36", "01-19,,COUNTER CREDIT,84"])
     expect run_command("book bank").stdout.ends_with("""
       =========================
         1. Not in the cashbook. If the bank is right, enter +36.00.
@@ -496,7 +516,9 @@ test "a correction that shares nothing with what it clears is marked as a guess"
     "01-25,,Cancel Adams,-30",
   ]
 
-  with_records(cashbook, ["01-09,,COUNTER CREDIT,66"], () => {
+  on_machine(() => {
+    write_record("book", cashbook)
+    write_record("bank", ["01-09,,COUNTER CREDIT,66"])
     expect run_command("book bank").stdout.contains("""
            bank      2026-01-09      +66.00  COUNTER CREDIT (bank:3)
         - put right by a correcting entry
@@ -522,7 +544,9 @@ test "a cheque clears with two corrections, and a fee's replacement with its tra
     "02-12,101,Correction rope,8",
   ]
 
-  with_records(cashbook, ["01-09,,CHQ 101,-168", "02-09,,FPI L CHEN,24"], () => {
+  on_machine(() => {
+    write_record("book", cashbook)
+    write_record("bank", ["01-09,,CHQ 101,-168", "02-09,,FPI L CHEN,24"])
     expect run_command("book bank").stdout.ends_with("""
       Cashbook balance at 2026-02-28  856.00
       Bank balance at 2026-02-28      856.00
@@ -554,7 +578,9 @@ test "a fee that's reversed and entered again, with no number, clears its slip" 
     "02-10,,Hut fee Chen,24",
   ]
 
-  with_records(cashbook, ["01-09,502,COUNTER CREDIT,84"], () => {
+  on_machine(() => {
+    write_record("book", cashbook)
+    write_record("bank", ["01-09,502,COUNTER CREDIT,84"])
     expect run_command("book bank").stdout.ends_with("""
       Cleared this month
         - put right by a correcting entry
@@ -574,7 +600,9 @@ test "a fee that's reversed and entered again, with no number, clears its slip" 
 }
 
 test "a cheque that's in two downloads isn't counted twice" with scenarios {
-  with_records(["01-25,102,Paint,-50", "02-05,103,Gas,-20"], ["01-31,,CHQ 102,-50"], () => {
+  on_machine(() => {
+    write_record("book", ["01-25,102,Paint,-50", "02-05,103,Gas,-20"])
+    write_record("bank", ["01-31,,CHQ 102,-50"])
     write_file("february", "Date,Details,Amount\n2026-01-31,CHQ 102,-50\n2026-02-09,CHQ 103,-20\n")
     expect run_command("book bank february") == CommandResult {
       exit_code: 2,
@@ -585,8 +613,10 @@ test "a cheque that's in two downloads isn't counted twice" with scenarios {
 
 test "a statement that's given again only adds the count of repeated lines" with scenarios {
   bank = ["01-07,,GAS,-9", "01-07,,GAS,-9", "01-08,,REFUND,18", "01-31,,Closing balance,1000"]
-  with_records(["01-06,,Gas,-9"], bank, () => {
-    write_file("saved", samples.csv_of(samples.opened(bank)))
+  on_machine(() => {
+    write_record("book", ["01-06,,Gas,-9"])
+    write_record("bank", bank)
+    write_record("saved", bank)
     (again, count) = each(("bank", 3), ("saved", 3), ("saved bank", 6))
     line = "The statements run from 2026-01-01 to 2026-01-31.\n"
     expect run_command("book bank {again}") == CommandResult {
@@ -597,7 +627,8 @@ test "a statement that's given again only adds the count of repeated lines" with
 }
 
 test "a statement whose newest day comes first closes at its closing balance" with scenarios {
-  with_records(["01-05,101,Rope,-186", "01-25,102,Paint,-50", "01-26,103,Gas,-20"], [], () => {
+  on_machine(() => {
+    write_record("book", ["01-05,101,Rope,-186", "01-25,102,Paint,-50", "01-26,103,Gas,-20"])
     write_file(
       "bank",
       """
@@ -616,27 +647,9 @@ test "a statement whose newest day comes first closes at its closing balance" wi
   })
 }
 
-// Runs the command with a file of decisions, on records that both open at 1,000.00.
-fn with_decisions(cashbook: Str, bank: Str, decided: Str, check: fn(CommandResult)) {
-  opening = "Date,Details,Ref,Amount,Balance\n2026-01-01,Opening balance,,,1000.00\n"
-  scenarios.run(main, autostart: false, () => {
-    write_file("cashbook.csv", opening + cashbook)
-    write_file("bank.csv", opening + bank)
-    write_file("decisions.txt", decided)
-    check(run_command("cashbook.csv bank.csv --decisions decisions.txt"))
-  })
-}
-
 test "one transfer clears the two claims that it's together with" with scenarios {
-  cashbook = """
-    2026-01-24,Fuel Ann Smith,,-45.00,955.00
-    2026-01-27,Food Ann Smith,,-30.00,925.00
-    """
-
-  bank = """
-    2026-02-03,TFR ANN SMITH,,-75.00,925.00
-    """
-
+  cashbook = ["01-24,,Fuel Ann Smith,-45.00,955.00", "01-27,,Food Ann Smith,-30.00,925.00"]
+  bank = ["02-03,,TFR ANN SMITH,-75.00,925.00"]
   decided = """
     together
     cashbook  2026-01-24  -45.00  Fuel Ann Smith
@@ -644,27 +657,25 @@ test "one transfer clears the two claims that it's together with" with scenarios
     bank      2026-02-03  -75.00  TFR ANN SMITH
     """
 
-  with_decisions(cashbook, bank, decided, outcome => {
-    expect outcome == CommandResult { stdout: two_claims }
+  on_machine(() => {
+    write_record("cashbook.csv", cashbook)
+    write_record("bank.csv", bank)
+    write_file("decisions.txt", decided)
+    expect run_command("cashbook.csv bank.csv --decisions decisions.txt")
+      == printed("two_claims.txt")
   })
 }
 
-const two_claims: Str = embed "../test/reports/two_claims.txt"
-
 test "once a deposit is confirmed, the next one takes the fees that it left" with scenarios {
-  cashbook = """
-    2026-01-05,Hut fee Abel,,36.00,1036.00
-    2026-01-06,Hut fee Chen,,48.00,1084.00
-    2026-01-08,Hut fee Diaz,,24.00,1108.00
-    2026-01-09,Hut fee Evans,,12.00,1120.00
-    2026-01-25,Hut fee Gray,,60.00,1180.00
-    """
+  cashbook = [
+    "01-05,,Hut fee Abel,36.00,1036.00",
+    "01-06,,Hut fee Chen,48.00,1084.00",
+    "01-08,,Hut fee Diaz,24.00,1108.00",
+    "01-09,,Hut fee Evans,12.00,1120.00",
+    "01-25,,Hut fee Gray,60.00,1180.00",
+  ]
 
-  bank = """
-    2026-01-12,DEPOSIT,,84.00,1084.00
-    2026-02-02,DEPOSIT,,96.00,1180.00
-    """
-
+  bank = ["01-12,,DEPOSIT,84.00,1084.00", "02-02,,DEPOSIT,96.00,1180.00"]
   decided = """
     # From the paying-in book. The rows have moved since.
 
@@ -674,29 +685,31 @@ test "once a deposit is confirmed, the next one takes the fees that it left" wit
     cashbook 2026-01-06 48.00 hut  fee chen
     """
 
-  with_decisions(cashbook, bank, decided, outcome => {
-    expect outcome == CommandResult { stdout: confirmed_deposit }
+  on_machine(() => {
+    write_record("cashbook.csv", cashbook)
+    write_record("bank.csv", bank)
+    write_file("decisions.txt", decided)
+    expect run_command("cashbook.csv bank.csv --decisions decisions.txt")
+      == printed("confirmed_deposit.txt")
   })
 }
 
-const confirmed_deposit: Str = embed "../test/reports/confirmed_deposit.txt"
-
 test "a confirmed fee leaves its slip, and a confirmed entry may still be a twin" with scenarios {
-  cashbook = """
-    2026-01-05,Hut fee Abel,502,36.00,1036.00
-    2026-01-05,Maps,,-42.00,994.00
-    2026-01-05,Maps,,-42.00,952.00
-    2026-01-06,Hut fee Chen,502,48.00,1000.00
-    2026-01-06,Gas bottles,,-64.00,936.00
-    2026-01-08,Hut fee Diaz,502,24.00,960.00
-    """
+  cashbook = [
+    "01-05,502,Hut fee Abel,36.00,1036.00",
+    "01-05,,Maps,-42.00,994.00",
+    "01-05,,Maps,-42.00,952.00",
+    "01-06,502,Hut fee Chen,48.00,1000.00",
+    "01-06,,Gas bottles,-64.00,936.00",
+    "01-08,502,Hut fee Diaz,24.00,960.00",
+  ]
 
-  bank = """
-    2026-01-08,CARD OUTDOOR SHOP,,-42.00,958.00
-    2026-01-09,FPI M DIAZ,,24.00,982.00
-    2026-01-12,DEPOSIT,502,84.00,1066.00
-    2026-02-20,CARD VALLEY LTD,,-64.00,1002.00
-    """
+  bank = [
+    "01-08,,CARD OUTDOOR SHOP,-42.00,958.00",
+    "01-09,,FPI M DIAZ,24.00,982.00",
+    "01-12,502,DEPOSIT,84.00,1066.00",
+    "02-20,,CARD VALLEY LTD,-64.00,1002.00",
+  ]
 
   decided = """
     together
@@ -708,29 +721,29 @@ test "a confirmed fee leaves its slip, and a confirmed entry may still be a twin
     bank      2026-01-08  -42.00  CARD OUTDOOR SHOP
     """
 
-  with_decisions(cashbook, bank, decided, outcome => {
-    expect outcome == CommandResult { stdout: confirmed_twin }
+  on_machine(() => {
+    write_record("cashbook.csv", cashbook)
+    write_record("bank.csv", bank)
+    write_file("decisions.txt", decided)
+    expect run_command("cashbook.csv bank.csv --decisions decisions.txt")
+      == printed("confirmed_twin.txt")
   })
 }
 
-const confirmed_twin: Str = embed "../test/reports/confirmed_twin.txt"
-
 test "lines that don't cancel are refused, with the difference" with scenarios {
-  cashbook = """
-    2026-01-14,Rope,101,-186.00,814.00
-    """
-
-  bank = """
-    2026-01-21,CHQ 000101,,-168.00,832.00
-    """
-
+  cashbook = ["01-14,101,Rope,-186.00,814.00"]
+  bank = ["01-21,,CHQ 000101,-168.00,832.00"]
   decided = """
     together
     cashbook  2026-01-14  -186.00  Rope [101]
     bank      2026-01-21  -168.00  CHQ 000101
     """
 
-  with_decisions(cashbook, bank, decided, outcome => {
+  on_machine(() => {
+    write_record("cashbook.csv", cashbook)
+    write_record("bank.csv", bank)
+    write_file("decisions.txt", decided)
+    outcome = run_command("cashbook.csv bank.csv --decisions decisions.txt")
     expect outcome.exit_code == 2 and outcome.stdout == ""
     expect outcome.stderr.contains(
       "decisions.txt:1: these lines don't cancel: they differ by 18.00"
@@ -739,7 +752,9 @@ test "lines that don't cancel are refused, with the difference" with scenarios {
 }
 
 test "a file of decisions that can't be read is refused" with scenarios {
-  with_records([], [], () => {
+  on_machine(() => {
+    write_record("book", [])
+    write_record("bank", [])
     write_file("latin", [0x64, 0xe9])
     (file, message) = each(("x", "x: no such file or folder"), ("latin", "as text in UTF-8"))
     outcome = run_command("book bank --decisions {file}")
@@ -749,7 +764,9 @@ test "a file of decisions that can't be read is refused" with scenarios {
 
 test "a file with no decisions only adds the count of guesses" with scenarios {
   cashbook = ["01-05,,Gas,-64", "01-06,,Fee Abel,30", "01-07,,Fee Chen,15", "01-08,,Rope,-9"]
-  with_records(cashbook + ["02-09,,Reversal,9"], ["01-12,,K HAAS,45", "02-20,,VALLEY,-64"], () => {
+  on_machine(() => {
+    write_record("book", cashbook + ["02-09,,Reversal,9"])
+    write_record("bank", ["01-12,,K HAAS,45", "02-20,,VALLEY,-64"])
     write_file("empty", "")
     usual = run_command("book bank").stdout
     expect run_command("book bank --decisions empty").stdout
@@ -758,7 +775,9 @@ test "a file with no decisions only adds the count of guesses" with scenarios {
 }
 
 test "a month that a record doesn't reach says so, with decisions or without" with scenarios {
-  with_records(["01-05,,Gas,-64"], ["02-05,,GAS,-64"], () => {
+  on_machine(() => {
+    write_record("book", ["01-05,,Gas,-64"])
+    write_record("bank", ["02-05,,GAS,-64"])
     write_file("empty", "")
     options = each("", " --decisions empty")
     expect run_command("book bank{options}").stdout.contains("The cashbook doesn't reach")
@@ -767,63 +786,51 @@ test "a month that a record doesn't reach says so, with decisions or without" wi
 }
 
 test "entries that are right aren't blamed, on a slip or for a cheque" with scenarios {
-  cashbook = """
-    2026-01-05,Hut fee Abel,502,42.00,1042.00
-    2026-01-06,Hut fee Chen,502,53.00,1095.00
-    2026-01-08,Hut fee Diaz,502,12.00,1107.00
-    2026-01-14,Rope,101,-186.00,921.00
-    """
+  cashbook = [
+    "01-05,502,Hut fee Abel,42.00,1042.00",
+    "01-06,502,Hut fee Chen,53.00,1095.00",
+    "01-08,502,Hut fee Diaz,12.00,1107.00",
+    "01-14,101,Rope,-186.00,921.00",
+  ]
 
-  bank = """
-    2026-01-12,DEPOSIT,502,89.00,1089.00
-    2026-01-21,CHQ 000101,,-168.00,921.00
-    """
-
+  bank = ["01-12,502,DEPOSIT,89.00,1089.00", "01-21,,CHQ 000101,-168.00,921.00"]
   decided = """
     right
     cashbook  2026-01-05   +42.00  Hut fee Abel [502]
     cashbook  2026-01-14  -186.00  Rope [101]
     """
 
-  with_decisions(cashbook, bank, decided, outcome => {
-    expect outcome == CommandResult { stdout: right_entries }
+  on_machine(() => {
+    write_record("cashbook.csv", cashbook)
+    write_record("bank.csv", bank)
+    write_file("decisions.txt", decided)
+    expect run_command("cashbook.csv bank.csv --decisions decisions.txt")
+      == printed("right_entries.txt")
   })
 }
 
-const right_entries: Str = embed "../test/reports/right_entries.txt"
-
 test "a decision about a row that's been edited is refused, with its place" with scenarios {
-  cashbook = """
-    2026-01-14,Rope,101,-168.00,832.00
-    """
-
-  bank = """
-    2026-01-21,CHQ 000101,,-168.00,832.00
-    """
-
+  cashbook = ["01-14,101,Rope,-168.00,832.00"]
+  bank = ["01-21,,CHQ 000101,-168.00,832.00"]
   decided = """
     # The rope has been mended in the cashbook since.
     right
     cashbook  2026-01-14  -186.00  Rope [101] (cashbook.csv:3)
     """
 
-  with_decisions(cashbook, bank, decided, outcome => {
+  on_machine(() => {
+    write_record("cashbook.csv", cashbook)
+    write_record("bank.csv", bank)
+    write_file("decisions.txt", decided)
+    outcome = run_command("cashbook.csv bank.csv --decisions decisions.txt")
     expect outcome.exit_code == 2 and outcome.stdout == ""
     expect outcome.stderr.contains("decisions.txt:3: no receipt or payment")
   })
 }
 
 test "lines that are apart neither pair nor share a suggestion" with scenarios {
-  cashbook = """
-    2026-01-05,Hut fee Ann Smith,,30.00,1030.00
-    2026-01-10,Dinner Chen,,45.00,1075.00
-    """
-
-  bank = """
-    2026-01-13,FPI K HAAS DINNER,,54.00,1054.00
-    2026-01-25,FPI BOB JONES,,30.00,1084.00
-    """
-
+  cashbook = ["01-05,,Hut fee Ann Smith,30.00,1030.00", "01-10,,Dinner Chen,45.00,1075.00"]
+  bank = ["01-13,,FPI K HAAS DINNER,54.00,1054.00", "01-25,,FPI BOB JONES,30.00,1084.00"]
   decided = """
     apart
     cashbook  2026-01-05  +30.00  Hut fee Ann Smith
@@ -834,197 +841,155 @@ test "lines that are apart neither pair nor share a suggestion" with scenarios {
     bank      2026-01-13  +54.00  FPI K HAAS DINNER
     """
 
-  with_decisions(cashbook, bank, decided, outcome => {
-    expect outcome == CommandResult { stdout: apart_pairs }
+  on_machine(() => {
+    write_record("cashbook.csv", cashbook)
+    write_record("bank.csv", bank)
+    write_file("decisions.txt", decided)
+    expect run_command("cashbook.csv bank.csv --decisions decisions.txt")
+      == printed("apart_pairs.txt")
   })
 }
 
-const apart_pairs: Str = embed "../test/reports/apart_pairs.txt"
-
 test "a deposit takes other fees in place of one that it's apart from" with scenarios {
-  cashbook = """
-    2026-01-05,Hut fee Abel,,36.00,1036.00
-    2026-01-06,Hut fee Chen,,48.00,1084.00
-    2026-01-08,Hut fee Diaz,,36.00,1120.00
-    """
+  cashbook = [
+    "01-05,,Hut fee Abel,36.00,1036.00",
+    "01-06,,Hut fee Chen,48.00,1084.00",
+    "01-08,,Hut fee Diaz,36.00,1120.00",
+  ]
 
-  bank = """
-    2026-01-12,DEPOSIT,,84.00,1084.00
-    """
-
+  bank = ["01-12,,DEPOSIT,84.00,1084.00"]
   decided = """
     apart
     bank      2026-01-12  +84.00  DEPOSIT
     cashbook  2026-01-08  +36.00  Hut fee Diaz
     """
 
-  with_decisions(cashbook, bank, decided, outcome => {
-    expect outcome == CommandResult { stdout: apart_deposit }
+  on_machine(() => {
+    write_record("cashbook.csv", cashbook)
+    write_record("bank.csv", bank)
+    write_file("decisions.txt", decided)
+    expect run_command("cashbook.csv bank.csv --decisions decisions.txt")
+      == printed("apart_deposit.txt")
   })
 }
 
-const apart_deposit: Str = embed "../test/reports/apart_deposit.txt"
+const winter_cashbook: [Str] = [
+  "01-05,,Hut fee Ann Abel,30.00,1030.00",
+  "01-06,,Hut fee Bob Chen,45.00,1075.00",
+  "01-14,101,Rope,-186.00,889.00",
+  "01-26,102,Chimney sweep,-95.00,794.00",
+  "02-16,103,Paint,-42.00,752.00",
+]
 
-// Runs the command on these files, and gives each CSV a row of headings.
-fn with_files(files: [(Str, Str)], arguments: Str, check: fn(CommandResult)) {
-  scenarios.run(main, autostart: false, () => {
-    for (name, lines) in files {
-      headings = if name.ends_with(".csv") { "Date,Details,Ref,Amount,Balance\n" } else { "" }
-      write_file(name, headings + lines)
-    }
-
-    check(run_command(arguments))
-  })
-}
-
-const winter_cashbook: Str = """
-  2026-01-01,Opening balance,,,1000.00
-  2026-01-05,Hut fee Ann Abel,,30.00,1030.00
-  2026-01-06,Hut fee Bob Chen,,45.00,1075.00
-  2026-01-14,Rope,101,-186.00,889.00
-  2026-01-26,Chimney sweep,102,-95.00,794.00
-  2026-02-16,Paint,103,-42.00,752.00
-  """
-
-const first_download: Str = """
-  2026-01-01,Opening balance,,,1000.00
-  2026-01-09,COUNTER CREDIT,,75.00,1075.00
-  2026-01-21,CHQ 101,,-186.00,889.00
-  2026-01-27,CARD VALLEY GAS,,-64.00,825.00
-  """
+const first_download: [Str] = [
+  "01-09,,COUNTER CREDIT,75.00,1075.00",
+  "01-21,,CHQ 101,-186.00,889.00",
+  "01-27,,CARD VALLEY GAS,-64.00,825.00",
+]
 
 test "lines that are in two statements count once" with scenarios {
-  second = """
-    2026-01-21,CHQ 101,,-186.00,889.00
-    2026-01-27,CARD VALLEY GAS,,-64.00,825.00
-    2026-02-10,CHQ 102,,-95.00,730.00
-    """
+  second = [
+    "01-21,,CHQ 101,-186.00,889.00",
+    "01-27,,CARD VALLEY GAS,-64.00,825.00",
+    "02-10,,CHQ 102,-95.00,730.00",
+  ]
 
-  files = [("cashbook.csv", winter_cashbook), ("first.csv", first_download), ("second.csv", second)]
-  with_files(files, "cashbook.csv first.csv second.csv", outcome => {
-    expect outcome == CommandResult { stdout: overlap }
+  on_machine(() => {
+    write_record("cashbook.csv", winter_cashbook)
+    write_record("first.csv", first_download)
+    write_lines("second.csv", second)
+    expect run_command("cashbook.csv first.csv second.csv") == printed("overlap.txt")
   })
 }
-
-const overlap: Str = embed "../test/reports/overlap.txt"
 
 test "the statement that begins earliest gives the words, though it's named last" with scenarios {
-  second = """
-    2026-02-10,CHQ 102,,-95.00,730.00
-    2026-01-27,Card  Valley Gas,,-64.00,825.00
-    2026-01-21,Chq 101,,-186.00,889.00
-    """
+  second = [
+    "02-10,,CHQ 102,-95.00,730.00",
+    "01-27,,Card  Valley Gas,-64.00,825.00",
+    "01-21,,Chq 101,-186.00,889.00",
+  ]
 
-  files = [("cashbook.csv", winter_cashbook), ("second.csv", second), ("first.csv", first_download)]
-  with_files(files, "cashbook.csv second.csv first.csv", outcome => {
-    expect outcome == CommandResult { stdout: overlap_reversed }
+  on_machine(() => {
+    write_record("cashbook.csv", winter_cashbook)
+    write_lines("second.csv", second)
+    write_record("first.csv", first_download)
+    expect run_command("cashbook.csv second.csv first.csv") == printed("overlap_reversed.txt")
   })
 }
-
-const overlap_reversed: Str = embed "../test/reports/overlap_reversed.txt"
 
 test "a statement may lie inside another, which may be given twice" with scenarios {
-  part = """
-    2026-01-21,CHQ 101,,-186.00,889.00
-    2026-01-27,CARD VALLEY GAS,,-64.00,825.00
-    """
+  part = ["01-21,,CHQ 101,-186.00,889.00", "01-27,,CARD VALLEY GAS,-64.00,825.00"]
+  whole = [
+    "01-09,,COUNTER CREDIT,75.00,1075.00",
+    "01-21,,CHQ 101,-186.00,889.00",
+    "01-27,,CARD VALLEY GAS,-64.00,825.00",
+    "02-10,,CHQ 102,-95.00,730.00",
+  ]
 
-  whole = """
-    2026-01-01,Opening balance,,,1000.00
-    2026-01-09,COUNTER CREDIT,,75.00,1075.00
-    2026-01-21,CHQ 101,,-186.00,889.00
-    2026-01-27,CARD VALLEY GAS,,-64.00,825.00
-    2026-02-10,CHQ 102,,-95.00,730.00
-    """
-
-  files = [("cashbook.csv", winter_cashbook), ("part.csv", part), ("whole.csv", whole)]
-  with_files(files, "cashbook.csv part.csv whole.csv whole.csv", outcome => {
-    expect outcome == CommandResult { stdout: overlap_inside }
+  on_machine(() => {
+    write_record("cashbook.csv", winter_cashbook)
+    write_lines("part.csv", part)
+    write_record("whole.csv", whole)
+    expect run_command("cashbook.csv part.csv whole.csv whole.csv") == printed("overlap_inside.txt")
   })
 }
-
-const overlap_inside: Str = embed "../test/reports/overlap_inside.txt"
 
 test "of two that begin on one day, the one that's named first gives the place" with scenarios {
-  early = """
-    2026-01-01,Opening balance,,,1000.00
-    2026-01-09,COUNTER CREDIT,,75.00,
-    2026-01-15,Closing balance,,,1075.00
-    """
-
-  january = """
-    2026-01-01,Opening balance,,,1000.00
-    2026-01-09,COUNTER CREDIT,,75.00,
-    2026-01-21,CHQ 101,,-186.00,
-    2026-01-27,CARD VALLEY GAS,,-64.00,
-    2026-01-31,Closing balance,,,825.00
-    """
-
-  latest = """
-    2026-01-25,Opening balance,,,889.00
-    2026-01-27,CARD VALLEY GAS,,-64.00,
-    2026-02-10,CHQ 102,,-95.00,
-    """
-
-  files = [
-    ("cashbook.csv", winter_cashbook),
-    ("early.csv", early),
-    ("january.csv", january),
-    ("latest.csv", latest),
+  early = ["01-09,,COUNTER CREDIT,75.00", "01-15,,Closing balance,,1075.00"]
+  january = [
+    "01-09,,COUNTER CREDIT,75.00",
+    "01-21,,CHQ 101,-186.00",
+    "01-27,,CARD VALLEY GAS,-64.00",
+    "01-31,,Closing balance,,825.00",
   ]
-  with_files(files, "cashbook.csv early.csv january.csv latest.csv", outcome => {
-    expect outcome == CommandResult { stdout: overlap_same_day }
+
+  latest = [
+    "01-25,,Opening balance,,889.00",
+    "01-27,,CARD VALLEY GAS,-64.00",
+    "02-10,,CHQ 102,-95.00",
+  ]
+
+  on_machine(() => {
+    write_record("cashbook.csv", winter_cashbook)
+    write_record("early.csv", early)
+    write_record("january.csv", january)
+    write_lines("latest.csv", latest)
+    expect run_command("cashbook.csv early.csv january.csv latest.csv")
+      == printed("overlap_same_day.txt")
   })
 }
-
-const overlap_same_day: Str = embed "../test/reports/overlap_same_day.txt"
 
 test "statements that meet on a day may repeat some of its lines" with scenarios {
-  cashbook = """
-    2026-01-01,Opening balance,,,1000.00
-    2026-01-30,Subs Ann Abel,,30.00,1030.00
-    2026-02-02,Hut fee Cy Diaz,,45.00,1075.00
-    """
+  cashbook = ["01-30,,Subs Ann Abel,30.00,1030.00", "02-02,,Hut fee Cy Diaz,45.00,1075.00"]
+  first = ["01-30,,TFR ANN ABEL,30.00,1030.00"]
+  second = [
+    "01-30,,TFR ANN ABEL,30.00,1030.00",
+    "01-30,,TFR BOB CHEN,30.00,1060.00",
+    "02-03,,TFR CY DIAZ,45.00,1105.00",
+  ]
 
-  first = """
-    2026-01-01,Opening balance,,,1000.00
-    2026-01-30,TFR ANN ABEL,,30.00,1030.00
-    """
-
-  second = """
-    2026-01-30,TFR ANN ABEL,,30.00,1030.00
-    2026-01-30,TFR BOB CHEN,,30.00,1060.00
-    2026-02-03,TFR CY DIAZ,,45.00,1105.00
-    """
-
-  files = [("cashbook.csv", cashbook), ("first.csv", first), ("second.csv", second)]
-  with_files(files, "cashbook.csv first.csv second.csv", outcome => {
-    expect outcome == CommandResult { stdout: overlap_one_day }
+  on_machine(() => {
+    write_record("cashbook.csv", cashbook)
+    write_record("first.csv", first)
+    write_lines("second.csv", second)
+    expect run_command("cashbook.csv first.csv second.csv") == printed("overlap_one_day.txt")
   })
 }
 
-const overlap_one_day: Str = embed "../test/reports/overlap_one_day.txt"
-
 test "a decision may name a repeated line by either place" with scenarios {
-  cashbook = """
-    2026-01-01,Opening balance,,,1000.00
-    2026-01-14,Rope,101,-186.00,814.00
-    2026-01-20,Fuel Ann Smith,,-45.00,769.00
-    2026-01-22,Food Ann Smith,,-30.00,739.00
-    2026-01-26,Chimney sweep,102,-95.00,644.00
-    """
+  cashbook = [
+    "01-14,101,Rope,-186.00,814.00",
+    "01-20,,Fuel Ann Smith,-45.00,769.00",
+    "01-22,,Food Ann Smith,-30.00,739.00",
+    "01-26,102,Chimney sweep,-95.00,644.00",
+  ]
 
-  first = """
-    2026-01-01,Opening balance,,,1000.00
-    2026-01-21,CHQ 101,,-186.00,814.00
-    2026-01-28,TFR ANN SMITH,,-75.00,739.00
-    """
-
-  second = """
-    2026-01-21,CHQ 101,,-186.00,814.00
-    2026-01-28,TFR ANN SMITH,,-75.00,739.00
-    2026-02-10,CHQ 102,,-95.00,644.00
-    """
+  first = ["01-21,,CHQ 101,-186.00,814.00", "01-28,,TFR ANN SMITH,-75.00,739.00"]
+  second = [
+    "01-21,,CHQ 101,-186.00,814.00",
+    "01-28,,TFR ANN SMITH,-75.00,739.00",
+    "02-10,,CHQ 102,-95.00,644.00",
+  ]
 
   decided = """
     together
@@ -1033,177 +998,152 @@ test "a decision may name a repeated line by either place" with scenarios {
     bank      2026-01-28  -75.00  TFR ANN SMITH (second.csv:3)
     """
 
-  files = [
-    ("cashbook.csv", cashbook),
-    ("first.csv", first),
-    ("second.csv", second),
-    ("decisions.txt", decided),
-  ]
-  with_files(files, "cashbook.csv first.csv second.csv --decisions decisions.txt", outcome => {
-    expect outcome == CommandResult { stdout: overlap_decided }
+  on_machine(() => {
+    write_record("cashbook.csv", cashbook)
+    write_record("first.csv", first)
+    write_lines("second.csv", second)
+    write_file("decisions.txt", decided)
+    expect run_command("cashbook.csv first.csv second.csv --decisions decisions.txt")
+      == printed("overlap_decided.txt")
   })
 }
 
-const overlap_decided: Str = embed "../test/reports/overlap_decided.txt"
-
 test "a line that a later statement lacks is refused, with its place" with scenarios {
-  first = """
-    2026-01-01,Opening balance,,,1000.00
-    2026-01-09,COUNTER CREDIT,,75.00,
-    2026-01-21,CHQ 101,,-186.00,
-    2026-01-27,CARD VALLEY GAS,,-64.00,
-    """
+  first = ["01-09,,COUNTER CREDIT,75.00", "01-21,,CHQ 101,-186.00", "01-27,,CARD VALLEY GAS,-64.00"]
+  second = [
+    "01-09,,COUNTER CREDIT,75.00,1075.00",
+    "01-27,,CARD VALLEY GAS,-64.00",
+    "02-10,,CHQ 102,-95.00",
+  ]
 
-  second = """
-    2026-01-09,COUNTER CREDIT,,75.00,1075.00
-    2026-01-27,CARD VALLEY GAS,,-64.00,
-    2026-02-10,CHQ 102,,-95.00,
-    """
-
-  files = [("cashbook.csv", winter_cashbook), ("first.csv", first), ("second.csv", second)]
-  with_files(files, "cashbook.csv first.csv second.csv", outcome => {
+  on_machine(() => {
+    write_record("cashbook.csv", winter_cashbook)
+    write_record("first.csv", first)
+    write_lines("second.csv", second)
+    outcome = run_command("cashbook.csv first.csv second.csv")
     expect outcome.exit_code == 2 and outcome.stdout == ""
     expect outcome.stderr.contains("first.csv:4")
   })
 }
 
 test "an overlap with a statement that has no balance is refused" with scenarios {
-  second = """
-    2026-01-21,CHQ 101,,-186.00,
-    2026-01-27,CARD VALLEY GAS,,-64.00,
-    2026-02-10,CHQ 102,,-95.00,
-    """
-
-  files = [("cashbook.csv", winter_cashbook), ("first.csv", first_download), ("second.csv", second)]
-  with_files(files, "cashbook.csv first.csv second.csv", outcome => {
+  second = ["01-21,,CHQ 101,-186.00", "01-27,,CARD VALLEY GAS,-64.00", "02-10,,CHQ 102,-95.00"]
+  on_machine(() => {
+    write_record("cashbook.csv", winter_cashbook)
+    write_record("first.csv", first_download)
+    write_lines("second.csv", second)
+    outcome = run_command("cashbook.csv first.csv second.csv")
     expect outcome.exit_code == 2 and outcome.stdout == ""
     expect outcome.stderr.contains("overlaps")
   })
 }
 
 test "last year's transfer clears with the openings, and not this year's fee" with scenarios {
-  cashbook = """
-    2025-12-19,Christmas dinner,100,-210.00,
-    2026-01-01,Opening balance,,,1500.00
-    2026-01-28,Hut fee Abel,,60.00,1560.00
-    """
+  cashbook = [
+    "2025-12-19,100,Christmas dinner,-210.00",
+    "01-01,,Opening balance,,1500.00",
+    "01-28,,Hut fee Abel,60.00,1560.00",
+  ]
 
-  bank = """
-    2025-12-22,TFR ABEL,,60.00,1710.00
-    2026-01-06,CHQ 000100,,-210.00,1500.00
-    2026-01-31,Closing balance,,,1500.00
-    """
+  bank = [
+    "2025-12-22,,TFR ABEL,60.00,1710.00",
+    "01-06,,CHQ 000100,-210.00,1500.00",
+    "01-31,,Closing balance,,1500.00",
+  ]
 
-  files = [("cashbook.csv", cashbook), ("bank.csv", bank)]
-  with_files(files, "cashbook.csv bank.csv", outcome => {
-    expect outcome == CommandResult { stdout: last_years_transfer }
+  on_machine(() => {
+    write_lines("cashbook.csv", cashbook)
+    write_lines("bank.csv", bank)
+    expect run_command("cashbook.csv bank.csv") == printed("last_years_transfer.txt")
   })
 }
-
-const last_years_transfer: Str = embed "../test/reports/last_years_transfer.txt"
 
 test "all of last year's lines clear, in months that the cashbook doesn't reach" with scenarios {
-  cashbook = """
-    2025-11-01,Guide,100,-210.00,
-    2026-01-01,Opening balance,,,1500.00
-    """
+  cashbook = ["2025-11-01,100,Guide,-210.00", "01-01,,Opening balance,,1500.00"]
+  bank = [
+    "2025-11-03,,ACCOUNT FEE,-5.00,1295.00",
+    "2025-11-20,,DEPOSIT,415.00,1710.00",
+    "2025-12-05,,DEPOSIT,240.00,1950.00",
+    "2025-12-15,,CHQ 000099,-240.00,1710.00",
+    "01-06,,CHQ 000100,-210.00,1500.00",
+  ]
 
-  bank = """
-    2025-11-03,ACCOUNT FEE,,-5.00,1295.00
-    2025-11-20,DEPOSIT,,415.00,1710.00
-    2025-12-05,DEPOSIT,,240.00,1950.00
-    2025-12-15,CHQ 000099,,-240.00,1710.00
-    2026-01-06,CHQ 000100,,-210.00,1500.00
-    """
-
-  files = [("cashbook.csv", cashbook), ("bank.csv", bank)]
-  with_files(files, "cashbook.csv bank.csv", outcome => {
-    expect outcome == CommandResult { stdout: last_years_lines }
+  on_machine(() => {
+    write_lines("cashbook.csv", cashbook)
+    write_lines("bank.csv", bank)
+    expect run_command("cashbook.csv bank.csv") == printed("last_years_lines.txt")
   })
 }
-
-const last_years_lines: Str = embed "../test/reports/last_years_lines.txt"
 
 test "a refund, a cash fee and interest are corrected like any other entry" with scenarios {
-  cashbook = """
-    2026-01-01,Opening balance,,,1000.00
-    2026-01-08,Refund Abel,,-45.00,955.00
-    2026-01-09,Hut fee Chen,,78.00,1033.00
-    2026-01-14,Refund Diaz,,-30.00,1003.00
-    2026-01-20,Interest,,4.00,1007.00
-    2026-01-20,Interest,,4.00,1011.00
-    2026-01-26,Correction refund Abel,,-9.00,1002.00
-    2026-01-27,Correction cash fee Chen,,-6.00,996.00
-    2026-01-28,Cancel refund Diaz,,30.00,1026.00
-    2026-01-29,Reversal interest,,-4.00,1022.00
-    """
+  cashbook = [
+    "01-08,,Refund Abel,-45.00,955.00",
+    "01-09,,Hut fee Chen,78.00,1033.00",
+    "01-14,,Refund Diaz,-30.00,1003.00",
+    "01-20,,Interest,4.00,1007.00",
+    "01-20,,Interest,4.00,1011.00",
+    "01-26,,Correction refund Abel,-9.00,1002.00",
+    "01-27,,Correction cash fee Chen,-6.00,996.00",
+    "01-28,,Cancel refund Diaz,30.00,1026.00",
+    "01-29,,Reversal interest,-4.00,1022.00",
+  ]
 
-  bank = """
-    2026-01-01,Opening balance,,,1000.00
-    2026-01-10,TFR ABEL,,-54.00,946.00
-    2026-01-12,DEPOSIT,,72.00,1018.00
-    2026-01-20,INTEREST,,4.00,1022.00
-    """
+  bank = [
+    "01-10,,TFR ABEL,-54.00,946.00",
+    "01-12,,DEPOSIT,72.00,1018.00",
+    "01-20,,INTEREST,4.00,1022.00",
+  ]
 
-  files = [("cashbook.csv", cashbook), ("bank.csv", bank)]
-  with_files(files, "cashbook.csv bank.csv", outcome => {
-    expect outcome == CommandResult { stdout: corrected_refund }
+  on_machine(() => {
+    write_record("cashbook.csv", cashbook)
+    write_record("bank.csv", bank)
+    expect run_command("cashbook.csv bank.csv") == printed("corrected_refund.txt")
   })
 }
-
-const corrected_refund: Str = embed "../test/reports/corrected_refund.txt"
 
 test "a slip's or a cheque's lines all clear, though a few of them add up too" with scenarios {
-  cashbook = """
-    2026-01-01,Opening balance,,,1000.00
-    2026-01-05,Hut fee Abel,502,45.00,1045.00
-    2026-01-06,Hut fee Chen,502,150.00,1195.00
-    2026-01-07,Hut fee Diaz,502,90.00,1285.00
-    2026-01-08,Rope,417,29.00,1314.00
-    2026-01-20,Correction,417,7.00,1321.00
-    2026-01-21,Correction,417,-36.00,1285.00
-    2026-01-22,Correction,417,7.00,1292.00
-    2026-01-23,Correction,417,-36.00,1256.00
-    2026-01-28,Correction Chen,502,-135.00,1121.00
-    """
+  cashbook = [
+    "01-05,502,Hut fee Abel,45.00,1045.00",
+    "01-06,502,Hut fee Chen,150.00,1195.00",
+    "01-07,502,Hut fee Diaz,90.00,1285.00",
+    "01-08,417,Rope,29.00,1314.00",
+    "01-20,417,Correction,7.00,1321.00",
+    "01-21,417,Correction,-36.00,1285.00",
+    "01-22,417,Correction,7.00,1292.00",
+    "01-23,417,Correction,-36.00,1256.00",
+    "01-28,502,Correction Chen,-135.00,1121.00",
+  ]
 
-  bank = """
-    2026-01-01,Opening balance,,,1000.00
-    2026-01-09,DEPOSIT 502,,150.00,1150.00
-    2026-01-12,CHQ 000417,,-29.00,1121.00
-    """
-
-  files = [("cashbook.csv", cashbook), ("bank.csv", bank)]
-  with_files(files, "cashbook.csv bank.csv", outcome => {
-    expect outcome == CommandResult { stdout: whole_numbers }
+  bank = ["01-09,,DEPOSIT 502,150.00,1150.00", "01-12,,CHQ 000417,-29.00,1121.00"]
+  on_machine(() => {
+    write_record("cashbook.csv", cashbook)
+    write_record("bank.csv", bank)
+    expect run_command("cashbook.csv bank.csv") == printed("whole_numbers.txt")
   })
 }
-
-const whole_numbers: Str = embed "../test/reports/whole_numbers.txt"
 
 test "a closing row at the top comes last, and an opening row at the bottom first" with scenarios {
-  cashbook = """
-    2026-01-26,Chimney sweep,102,-95.00,
-    2026-01-20,Hut fee Abel,,36.00,
-    2026-01-09,Rope,,-40.00,
-    2026-01-10,Maps,,-25.00,
-    2026-01-01,Opening balance,,,1000.00
-    """
+  cashbook = [
+    "01-26,102,Chimney sweep,-95.00",
+    "01-20,,Hut fee Abel,36.00",
+    "01-09,,Rope,-40.00",
+    "01-10,,Maps,-25.00",
+    "01-01,,Opening balance,,1000.00",
+  ]
 
-  bank = """
-    2026-01-31,Closing balance,,,971.00
-    2026-01-20,TFR ABEL,,36.00,
-    2026-01-09,CARD ROPE,,-40.00,
-    2026-01-10,CARD MAPS,,-25.00,
-    """
+  bank = [
+    "01-31,,Closing balance,,971.00",
+    "01-20,,TFR ABEL,36.00",
+    "01-09,,CARD ROPE,-40.00",
+    "01-10,,CARD MAPS,-25.00",
+  ]
 
-  files = [("cashbook.csv", cashbook), ("bank.csv", bank)]
-  with_files(files, "cashbook.csv bank.csv", outcome => {
-    expect outcome == CommandResult { stdout: closing_at_top }
+  on_machine(() => {
+    write_lines("cashbook.csv", cashbook)
+    write_lines("bank.csv", bank)
+    expect run_command("cashbook.csv bank.csv") == printed("closing_at_top.txt")
   })
 }
-
-const closing_at_top: Str = embed "../test/reports/closing_at_top.txt"
 
 test "neither a receipt's number nor an abbreviated balance is counted as money" with scenarios {
   cashbook = """
@@ -1224,63 +1164,48 @@ test "neither a receipt's number nor an abbreviated balance is counted as money"
     2026-02-28,Closing balance,,,996.00
     """
 
-  scenarios.run(main, autostart: false, () => {
+  on_machine(() => {
     write_file("cashbook.csv", cashbook)
     write_file("bank.csv", bank)
-    expect run_command("cashbook.csv bank.csv") == CommandResult { stdout: not_money }
+    expect run_command("cashbook.csv bank.csv") == printed("not_money.txt")
   })
 }
-
-const not_money: Str = embed "../test/reports/not_money.txt"
 
 test "a back-dated line counts by its date, in the statement that has it" with scenarios {
-  cashbook = """
-    2026-01-01,Opening balance,,,1000.00
-    2026-01-08,Hut fee Abel,,36.00,1036.00
-    2026-01-20,Rope,101,-50.00,986.00
-    2026-01-28,Maps,102,-20.00,966.00
-    2026-01-30,Valley gas,,-64.00,902.00
-    2026-02-01,Hut fee Chen,,24.00,926.00
-    """
+  cashbook = [
+    "01-08,,Hut fee Abel,36.00,1036.00",
+    "01-20,101,Rope,-50.00,986.00",
+    "01-28,102,Maps,-20.00,966.00",
+    "01-30,,Valley gas,-64.00,902.00",
+    "02-01,,Hut fee Chen,24.00,926.00",
+  ]
 
-  january = """
-    2026-01-01,Opening balance,,,1000.00
-    2026-01-09,TFR ABEL,,36.00,1036.00
-    2026-01-31,CHQ 000101,,-50.00,986.00
-    """
+  january = ["01-09,,TFR ABEL,36.00,1036.00", "01-31,,CHQ 000101,-50.00,986.00"]
+  february = [
+    "02-02,,TFR CHEN,24.00,1010.00",
+    "01-30,,CARD VALLEY GAS,-64.00,946.00",
+    "02-09,,CHQ 000102,-20.00,926.00",
+  ]
 
-  february = """
-    2026-02-02,TFR CHEN,,24.00,1010.00
-    2026-01-30,CARD VALLEY GAS,,-64.00,946.00
-    2026-02-09,CHQ 000102,,-20.00,926.00
-    """
-
-  files = [("cashbook.csv", cashbook), ("january.csv", january), ("february.csv", february)]
-  with_files(files, "cashbook.csv january.csv february.csv", outcome => {
-    expect outcome == CommandResult { stdout: back_dated }
+  on_machine(() => {
+    write_record("cashbook.csv", cashbook)
+    write_record("january.csv", january)
+    write_lines("february.csv", february)
+    expect run_command("cashbook.csv january.csv february.csv") == printed("back_dated.txt")
   })
 }
-
-const back_dated: Str = embed "../test/reports/back_dated.txt"
 
 test "a transfer clears the member whose initial it has" with scenarios {
-  cashbook = """
-    2026-01-01,Opening balance,,,1000.00
-    2026-01-02,Subs Gita Adams,,30.00,1030.00
-    2026-01-03,Subs Anna Adams,,30.00,1060.00
-    2026-02-02,Hut fee Anna Adams,,24.00,1084.00
-    """
+  cashbook = [
+    "01-02,,Subs Gita Adams,30.00,1030.00",
+    "01-03,,Subs Anna Adams,30.00,1060.00",
+    "02-02,,Hut fee Anna Adams,24.00,1084.00",
+  ]
 
-  bank = """
-    2026-01-01,Opening balance,,,1000.00
-    2026-01-03,FPI G ADAMS SUBS,,30.00,1030.00
-    2026-02-28,Closing balance,,,1030.00
-    """
-
-  files = [("cashbook.csv", cashbook), ("bank.csv", bank)]
-  with_files(files, "cashbook.csv bank.csv", outcome => {
-    expect outcome == CommandResult { stdout: initials }
+  bank = ["01-03,,FPI G ADAMS SUBS,30.00,1030.00", "02-28,,Closing balance,,1030.00"]
+  on_machine(() => {
+    write_record("cashbook.csv", cashbook)
+    write_record("bank.csv", bank)
+    expect run_command("cashbook.csv bank.csv") == printed("initials.txt")
   })
 }
-
-const initials: Str = embed "../test/reports/initials.txt"
