@@ -1,7 +1,7 @@
 // Helps the end-to-end tests to run the real main on a simulated machine.
 import server/scenarios { CommandResult, write_file }
-import ./main
-import ./samples
+import ../main
+import ../samples
 
 pub fn on_machine(scene: fn()) { scenarios.run(main.main, autostart: false, scene) }
 
@@ -11,7 +11,7 @@ pub fn write_lines(name: Str, lines: [Str]) { write_file(name, samples.csv_of(li
 // The same, after an opening balance of 1,000.00 unless the first line is one.
 pub fn write_record(name: Str, lines: [Str]) { write_lines(name, samples.opened(lines)) }
 
-const reports = embed "../test/reports/"
+const reports = embed "../../test/reports/"
 
 // The result of a run that prints just what's in a file of test/reports.
 pub fn printed(name: Str) -> CommandResult {
