@@ -1,7 +1,7 @@
 // The command line: its options, its refusals and its output. The other end-to-end tests are in
 // end_to_end/, by subject.
 import server/scenarios { run_command, start_command, write_file }
-import ./end_to_end/machine { on_machine, write_record }
+import ./end_to_end/machine { on_machine, printed, write_record }
 
 test "a record that can't be used is refused, and nothing is printed" with scenarios {
   on_machine(() => {
@@ -26,6 +26,29 @@ test "--dates says which month a date is in" with scenarios {
     write_file("both", "date,amount,balance\n03/04/2026,,5\n")
     expect run_command("both both --dates dmy").stdout.contains("April 2026")
     expect run_command("both both --dates mdy").stdout.contains("March 2026")
+  })
+}
+
+test "files in other layouts are read, once --dates says how" with scenarios {
+  cashbook = """
+    Hiking club cashbook
+    Date;Details;Receipt;Payment;Balance
+    01/01/2026;Opening balance;;;2.000,00
+    05/01/2026;Roof repair;;1.234,50;765,50
+    12/01/2026;Hut fee Abel;36,00;;801,50
+    """
+
+  bank = """
+    Date,Description,Debit,Credit,Balance
+    07/01/2026,CARD VALLEY LTD,"1,234.50",,765.50
+    """
+
+  on_machine(() => {
+    write_file("cashbook.csv", cashbook)
+    write_file("bank.csv", bank)
+    expect run_command("cashbook.csv bank.csv --dates dmy --all-pairs") == printed("day_first.txt")
+    outcome = run_command("cashbook.csv bank.csv")
+    expect outcome.exit_code == 2 and outcome.stdout == "" and outcome.stderr.contains("--dates")
   })
 }
 

@@ -197,3 +197,22 @@ test "a statement whose newest day comes first closes at its closing balance" wi
       """)
   })
 }
+
+test "a wrong running balance is given its likely cause, or is undone by a later one"
+    with scenarios {
+  cashbook = [
+    "01-05,,Rope,-80.00,902.00", "01-08,,Gas,-10.00,910.00", "01-12,,Maps,-25.00,935.00",
+    "01-20,,Paint,-42.00,935.00",
+  ]
+  bank = [
+    "01-06,,CARD ROPE,-80.00,920.00",
+    "01-09,,CARD GAS,-10.00,910.00",
+    "01-13,,CARD MAPS,-25.00,885.00",
+    "01-21,,CARD PAINT,-42.00,843.00",
+  ]
+  on_machine(() => {
+    write_record("cashbook.csv", cashbook)
+    write_record("bank.csv", bank)
+    expect run_command("cashbook.csv bank.csv") == printed("wrong_balances.txt")
+  })
+}

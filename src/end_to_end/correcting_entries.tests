@@ -141,3 +141,25 @@ test "a correction that shares nothing with what it clears is marked as a guess"
       """)
   })
 }
+
+test "a charge is corrected, and a cheque with the wrong sign stays out of a deposit"
+    with scenarios {
+  cashbook = [
+    "01-05,104,Rope,50.00,1050.00",
+    "01-06,104,Hut fee Abel,50.00,1100.00",
+    "01-07,,Hut fee Diaz,20.00,1120.00",
+    "01-20,,Bank charges,-12.00,1108.00",
+    "02-03,,Correction bank charges,-1.00,1107.00",
+  ]
+  bank = [
+    "01-09,,CHQ 104,-50.00,950.00",
+    "01-12,,DEPOSIT,70.00,1020.00",
+    "01-21,,ACCOUNT FEE,-13.00,1007.00",
+    "02-28,,Closing balance,,1007.00",
+  ]
+  on_machine(() => {
+    write_record("cashbook.csv", cashbook)
+    write_record("bank.csv", bank)
+    expect run_command("cashbook.csv bank.csv") == printed("corrected_charge.txt")
+  })
+}

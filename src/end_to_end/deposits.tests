@@ -1,6 +1,6 @@
 // Fees that are banked together, with a paying-in slip or without.
 import server/scenarios { run_command, write_file }
-import ./machine { on_machine, write_record }
+import ./machine { on_machine, printed, write_record }
 
 test "a deposit may be paid in, at a post office, or by bank giro credit" with scenarios {
   cashbook = [
@@ -213,5 +213,43 @@ test "a correction clears a numbered slip that has cash held over" with scenario
       =========================
       None.
       """)
+  })
+}
+
+test "a deposit that skips fees is a guess, and a quarter's charges clear together" with scenarios {
+  cashbook = [
+    "03-01,,Hut fee Abel,21.00,1021.00",
+    "03-02,,Hut fee Chen,400.00,1421.00",
+    "03-03,,Hut fee Diaz,35.00,1456.00",
+    "03-04,,Hut fee Evans,500.00,1956.00",
+    "03-05,,Hut fee Ford,17.00,1973.00",
+    "03-31,,Bank charges for the quarter,-15.00,1958.00",
+  ]
+  bank = [
+    "01-28,,ACCOUNT FEE,-5.00,995.00",
+    "02-28,,ACCOUNT FEE,-5.00,990.00",
+    "03-20,,DEPOSIT,73.00,1063.00",
+    "03-28,,ACCOUNT FEE,-5.00,1058.00",
+    "03-31,,INTEREST,2.00,1060.00",
+  ]
+  on_machine(() => {
+    write_record("cashbook.csv", cashbook)
+    write_record("bank.csv", bank)
+    expect run_command("cashbook.csv bank.csv") == printed("loose_batch.txt")
+  })
+}
+
+test "a named gift and another cheque's line only get suggestions" with scenarios {
+  cashbook = [
+    "01-05,101,Rope,-80.00,920.00",
+    "01-10,,Hut fee Abel,20.00,940.00",
+    "01-11,,Hut fee Chen,400.00,1340.00",
+    "01-12,,Hut fee Diaz,30.00,1370.00",
+  ]
+  bank = ["01-08,,CHQ 000110,-80.00,920.00", "01-28,,GIFT MRS BROWN,50.00,970.00"]
+  on_machine(() => {
+    write_record("cashbook.csv", cashbook)
+    write_record("bank.csv", bank)
+    expect run_command("cashbook.csv bank.csv") == printed("only_suggested.txt")
   })
 }

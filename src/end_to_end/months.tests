@@ -110,3 +110,35 @@ test "all of last year's lines clear, in months that the cashbook doesn't reach"
     expect run_command("cashbook.csv bank.csv") == printed("last_years_lines.txt")
   })
 }
+
+test "a lapsed cheque, a misplaced point and another amount each get their advice" with scenarios {
+  cashbook = [
+    "01-06,101,Guide,-80.00,920.00",
+    "07-02,102,Paint,-57.00,863.00",
+    "07-03,,Hut fee Abel,360.00,1223.00",
+  ]
+  bank = [
+    "07-06,,TFR ABEL,36.00,1036.00",
+    "07-09,,CHQ 000102,-61.00,975.00",
+    "07-31,,Closing balance,,975.00",
+  ]
+  on_machine(() => {
+    write_record("cashbook.csv", cashbook)
+    write_record("bank.csv", bank)
+    expect run_command("cashbook.csv bank.csv") == printed("three_suggestions.txt")
+  })
+}
+
+test "openings that differ by last year's cheque say to list it" with scenarios {
+  cashbook = ["01-10,,Hut fee Abel,36.00,1036.00"]
+  bank = [
+    "01-01,,Opening balance,,1210.00",
+    "01-06,,CHQ 000100,-210.00,1000.00",
+    "01-11,,TFR ABEL,36.00,1036.00",
+  ]
+  on_machine(() => {
+    write_record("cashbook.csv", cashbook)
+    write_record("bank.csv", bank)
+    expect run_command("cashbook.csv bank.csv") == printed("unlisted_cheque.txt")
+  })
+}
