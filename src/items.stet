@@ -19,16 +19,6 @@ pub fn Item.date(self) -> Date { Date.from_day_number(@day) }
 
 // Lists both records' items by date. Both opening balances count from the earliest date in either.
 pub fn of(cashbook: Record, bank: Record) -> List<Item> {
-  claim every item in result {
-    comes_from(item, if item.side == :cashbook { cashbook } else { bank })
-  }
-
-  // No entry is lost, counted twice or moved to another day.
-  claim every day: Int {
-    entry_cents(result, :cashbook, day) == row_cents(cashbook.rows, day)
-      and entry_cents(result, :bank, day) == row_cents(bank.rows, day)
-  }
-
   // Each opening balance, entry and slip is there just once, on its own day, and nothing else is.
   spec first = opening_day(cashbook, bank)
   claim is_permutation(result, due(cashbook, :cashbook, first) + due(bank, :bank, first))
@@ -45,10 +35,8 @@ pub fn of(cashbook: Record, bank: Record) -> List<Item> {
   in_cashbook = of_side(cashbook, :cashbook, start)
   at_bank = of_side(bank, :bank, start)
   prove every day: Int, side: Side {
-    entry_cents(in_cashbook + at_bank, side, day)
-        == entry_cents(in_cashbook, side, day) + entry_cents(at_bank, side, day)
-      and cents_on(in_cashbook + at_bank, side, day)
-        == cents_on(in_cashbook, side, day) + cents_on(at_bank, side, day)
+    cents_on(in_cashbook + at_bank, side, day)
+      == cents_on(in_cashbook, side, day) + cents_on(at_bank, side, day)
   }
 
   spec unsorted = in_cashbook + at_bank
@@ -87,28 +75,6 @@ pub spec fn cents_on(listed: [Item], side: Side, day: Int) -> Int {
   listed.sum(item => if item.side == side and item.day <= day { item.amount.units } else { 0 })
 }
 
-spec fn comes_from(item: Item, record: Record) -> Bool {
-  match item.kind {
-    :opening => item.amount == record.running.opening
-    :entry => record.rows.has(item.row) and item.amount == item.row.amount
-    :slip => any at, row in record.rows {
-      row == item.row and item.amount == record.running.slips[at]
-    }
-  }
-}
-
-spec fn entry_cents(listed: [Item], side: Side, day: Int) -> Int {
-  listed.sum(item => if item.side == side and item.kind == :entry and item.day == day {
-    item.amount.units
-  } else {
-    0
-  })
-}
-
-spec fn row_cents(written: [Row], day: Int) -> Int {
-  written.sum(row => if row.date.day_number() == day { row.amount.units } else { 0 })
-}
-
 // The earliest date in either record.
 pub fn opening_day(cashbook: Record, bank: Record) -> DayNumber {
   claim never panics
@@ -123,11 +89,6 @@ fn first_day(record: Record) -> DayNumber {
 }
 
 fn of_side(record: Record, side: Side, start: DayNumber) -> List<Item> {
-  claim every item in result { item.side == side and comes_from(item, record) }
-  claim every day: Int, other: Side {
-    entry_cents(result, other, day) == if other == side { row_cents(record.rows, day) } else { 0 }
-  }
-
   claim result == due(record, side, start)
   claim every day: Int, other: Side {
     if day >= start {
