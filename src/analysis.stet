@@ -32,7 +32,7 @@ spec fn follows(lines: [Line], matches: [Match]) -> Bool {
 }
 
 pub fn of(cashbook: Record, bank: Record, decided: Decisions = Decisions {}) -> Analysis {
-  // The ledger has every opening balance, entry and slip just once, and nothing else.
+  // The ledger has every opening balance, entry and discrepancy just once, and nothing else.
   spec first = items.opening_day(cashbook, bank)
   spec lines = result.ledger.lines
   claim is_permutation(

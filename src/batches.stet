@@ -90,7 +90,7 @@ pub fn is_credit(line: Candidate) -> Bool {
 
 // A credit that says it's a deposit, or doesn't say who it's from.
 pub fn is_deposit(line: Candidate) -> Bool {
-  is_credit(line) and (line.clues.is_deposit or line.clues.names.is_empty())
+  is_credit(line) and (line.clues.says_deposit or line.clues.names.is_empty())
 }
 
 // A cheque that the club wrote, and not a member's that was returned.

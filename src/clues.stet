@@ -13,7 +13,7 @@ pub data Clues {
   names: List<Text>,  // the words that could tell it from other rows
   initials: List<Initial>,
   is_charge: Bool,      // a bank's charge, or interest
-  is_deposit: Bool,     // money that was taken to the bank
+  says_deposit: Bool,   // it has words for money that was taken to the bank
   is_correction: Bool,  // it says that it puts right or takes back an earlier line
 }
 
@@ -77,7 +77,7 @@ pub fn of(row: Row) -> Clues {
   mentions = row.description.words()
     .filter(word => word.bytes.count(byte => byte.is_digit()) >= 3)
     .filter_map(number_in)
-  is_deposit = describes_deposit(words)
+  says_deposit = describes_deposit(words)
   is_correction = describes_correction(words, is_charge)
   initials = initials_in(words) + initials_in(reference_words)
   Clues {
@@ -89,7 +89,7 @@ pub fn of(row: Row) -> Clues {
     names,
     initials,
     is_charge,
-    is_deposit,
+    says_deposit,
     is_correction,
   }
 }

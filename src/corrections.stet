@@ -89,7 +89,7 @@ fn by_itself(edit pool: Pool, correction: Candidate, evidence: Evidence) -> Reme
 pub fn completed_slips(edit pool: Pool, waiting: [Candidate]) {
   unsettled = pool.slips.values().filter(slip => slip.verdict is not :adds_up)
   numbers = Set.of(pool.slips.values().flat_map(slip => slip.numbers()))
-  for correction in waiting.sorted_by(each => not has_number(each, numbers)) {
+  for correction in waiting.sorted_by(each => not has_any_number(each, numbers)) {
     if not pool.is_outstanding(correction) { continue }
     linked = unsettled.filter(slip => is_about(correction, slip, numbers))
     for slip in linked.sorted_by(slip => (-most_names(correction, slip), -slip.deposit.id)) {
@@ -133,7 +133,7 @@ fn with_some_replacements(so_far: [Candidate], difference: Money) -> List<Candid
 // A slip's deposit takes no entry that has another number, whatever names it has.
 fn is_about(correction: Candidate, slip: Slip, slip_numbers: Set<Text>) -> Bool {
   has_its_number(correction, slip)
-    or (not has_number(correction, slip_numbers) and most_names(correction, slip) > 0)
+    or (not has_any_number(correction, slip_numbers) and most_names(correction, slip) > 0)
 }
 
 fn has_its_number(correction: Candidate, slip: Slip) -> Bool {
@@ -142,7 +142,7 @@ fn has_its_number(correction: Candidate, slip: Slip) -> Bool {
 }
 
 // A number in a description may be a year or an amount, so it only counts if it's a slip's.
-fn has_number(correction: Candidate, slip_numbers: Set<Text>) -> Bool {
+fn has_any_number(correction: Candidate, slip_numbers: Set<Text>) -> Bool {
   not correction.clues.references.is_empty()
     or correction.clues.mentions.any(number => slip_numbers.has(number))
 }
@@ -187,19 +187,20 @@ fn is_money_in(item: Candidate) -> Bool {
   item.kind == :entry and item.amount > 0 and (item.side == :cashbook or batches.is_deposit(item))
 }
 
-// A balance that's miscopied once, and right on a later line, makes two slips that cancel out.
-pub fn undone_slips(edit pool: Pool) {
+// A balance that's miscopied once, and right on a later line, makes two discrepancies that cancel
+// out.
+pub fn undone_discrepancies(edit pool: Pool) {
   var earlier = Map<Int, List<Candidate>>()
-  for slip in pool.of_kind(:slip) {
-    if earlier.get_or_insert(-slip.amount.units, []).pop() is some(first) {
-      pool.settle(:undone_slip, [first, slip])
+  for discrepancy in pool.of_kind(:discrepancy) {
+    if earlier.get_or_insert(-discrepancy.amount.units, []).pop() is some(first) {
+      pool.settle(:undone_discrepancy, [first, discrepancy])
     } else {
-      earlier.get_or_insert(slip.amount.units, []).push(slip)
+      earlier.get_or_insert(discrepancy.amount.units, []).push(discrepancy)
     }
   }
 }
 
-// The unmatched entries and slips that a correction could be about, likeliest first.
+// The unmatched entries and discrepancies that a correction could be about, likeliest first.
 fn targets(pool: Pool, correction: Candidate, evidence: Evidence) -> List<Candidate> {
   pool.all
     .filter(each => {
@@ -223,7 +224,7 @@ fn are_linked(a: Candidate, b: Candidate) -> Bool {
   a.clues.shares_reference(b.clues) or a.clues.shared_names(b.clues) > 0
 }
 
-// A canceled cheque, a duplicate that's taken back, or a slip that's made good.
+// A canceled cheque, a duplicate that's taken back, or a discrepancy that's made good.
 pub fn reversed(pool: Pool, correction: Candidate, evidence: Evidence) -> Remedy? {
   candidates = targets(pool, correction, evidence).filter(each => each.amount == -correction.amount)
   if candidates.is_empty() { return none }

@@ -96,10 +96,11 @@ test "a correction may just enter what was left out" {
     == ["name: INSURANCE, Correction: insurance omitted"]
 }
 
-test "a slip is corrected by an entry, or undone by a later balance" {
+test "a discrepancy is corrected by an entry, or undone by a later balance" {
   expect matches(["01-05,,Rope,-80,921", "02-01,,Adding error,-1,920"], [])
     == ["loose_correction: Rope, Adding error"]
-  expect matches(["01-05,,Rope,-80,902", "02-01,,Gas,-10,910"], []) == ["undone_slip: Rope, Gas"]
+  expect matches(["01-05,,Rope,-80,902", "02-01,,Gas,-10,910"], [])
+    == ["undone_discrepancy: Rope, Gas"]
 }
 
 test "the treasurer may correct the opening balance" {

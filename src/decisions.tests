@@ -230,7 +230,7 @@ test "the drawn records reach every way to clear, but for those that they have n
     seen.extend(muddle.new(edit rng).analyzed().matches.map(each => each.basis))
   }
 
-  expect Basis.all.filter(basis => not seen.has(basis)) == [:confirmed, :undone_slip]
+  expect Basis.all.filter(basis => not seen.has(basis)) == [:confirmed, :undone_discrepancy]
 }
 
 test "a bank line is matched as if an entry that it's apart from weren't there" {

@@ -28,8 +28,8 @@ pub fn broken_up(unmatched: Pool, matched: Pool) -> List<Remedy> {
     mentioning = entries_with.get(number) else continue
     numbered = mentioning.filter(each => each.clues.own.has(number) or each.clues.is_correction)
     for line in with_number {
-      own = numbered.filter(entry => is_free(entry, line, owners))
-      remedy = apart.first_found(own, way => {
+      free = numbered.filter(entry => is_free(entry, line, owners))
+      remedy = apart.first_found(free, way => {
         remedy_for(line, way, unnumbered, entry => is_free(entry, line, owners))
       }) else continue
 

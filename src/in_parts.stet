@@ -32,8 +32,9 @@ pub fn hold_by_number(edit pool: Pool, waiting: [Candidate]) -> Held {
   }
 
   entered_again = reversals.flat_map(each => hold_new_entry(edit pool, each.targets[0], numbered))
-  by_one = hold(edit pool, :reference, each => has_number(each) and each.corrections.size == 1)
-  by_several = hold(edit pool, :reference, has_number)
+  by_one =
+    hold(edit pool, :reference, each => is_tied_by_number(each) and each.corrections.size == 1)
+  by_several = hold(edit pool, :reference, is_tied_by_number)
   var held = Held { remedies: by_one + by_several, entered_again }
 
   // A reversed entry may still have a bank line, unless the one with its number is spoken for.
@@ -66,7 +67,7 @@ fn hold_new_entry(edit pool: Pool, entry: Candidate, numbered: [Candidate]) -> L
 }
 
 // Whether the bank's line has the entry's number.
-fn has_number(remedy: Remedy) -> Bool {
+fn is_tied_by_number(remedy: Remedy) -> Bool {
   remedy.targets is [entry, .., line] and entry.clues.shares_reference(line.clues)
 }
 

@@ -1,11 +1,12 @@
-// Everything that makes up either balance: the two opening balances, the entries, and the slips in
-// the cashbook's running balance. An item is known by its position in the list of all items.
+// Everything that makes up either balance: the two opening balances, the entries, and the
+// discrepancies in the cashbook's running balance. An item is known by its position in the list of
+// all items.
 import time { Date, DayNumber }
 import ./money { Money }
 import ./records { Record }
 import ./rows { Row, Side }
 
-pub type Kind = opening | entry | slip
+pub type Kind = opening | entry | discrepancy
 
 // `day` is the first day on which `amount` is part of its side's balance.
 pub data Item { side: Side, kind: Kind, row: Row, day: DayNumber, amount: Money }
@@ -19,7 +20,8 @@ pub fn Item.date(self) -> Date { Date.from_day_number(@day) }
 
 // Lists both records' items by date. Both opening balances count from the earliest date in either.
 pub fn of(cashbook: Record, bank: Record) -> List<Item> {
-  // Each opening balance, entry and slip is there just once, on its own day, and nothing else is.
+  // Each opening balance, entry and discrepancy is there just once, on its own day, and nothing
+  // else is.
   spec first = opening_day(cashbook, bank)
   claim is_permutation(result, due(cashbook, :cashbook, first) + due(bank, :bank, first))
 
@@ -67,8 +69,9 @@ spec fn due_from_row(record: Record, side: Side, at: Int) -> List<Item> {
   if not (0 <= at < record.rows.size) { return [] }
   row = record.rows[at]
   entry = Item { side, kind: :entry, row, day: row.date.day_number(), amount: row.amount }
-  slip = Item { ..entry, kind: :slip, amount: record.running.slips[at] }
-  (if entry.amount == 0 { [] } else { [entry] }) + if slip.amount == 0 { [] } else { [slip] }
+  discrepancy = Item { ..entry, kind: :discrepancy, amount: record.running.discrepancies[at] }
+  (if entry.amount == 0 { [] } else { [entry] })
+    + if discrepancy.amount == 0 { [] } else { [discrepancy] }
 }
 
 pub spec fn cents_on(listed: [Item], side: Side, day: Int) -> Int {
@@ -118,13 +121,13 @@ fn of_side(record: Record, side: Side, start: DayNumber) -> List<Item> {
     }
 
     day = row.date.day_number()
-    slip = record.running.slips[at]
+    discrepancy = record.running.discrepancies[at]
     if row.amount != 0 {
       found.push(Item { side, kind: :entry, row, day, amount: row.amount })
     }
 
-    if slip != 0 {
-      found.push(Item { side, kind: :slip, row, day, amount: slip })
+    if discrepancy != 0 {
+      found.push(Item { side, kind: :discrepancy, row, day, amount: discrepancy })
     }
   }
 

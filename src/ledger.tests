@@ -1,7 +1,7 @@
 import ./samples { day }
 
-// The items are: 0 and 1 the openings, 2 the cheque, 3 a slip on its line, 4 the bank's charge and
-// 5 the cheque at the bank.
+// The items are: 0 and 1 the openings, 2 the cheque, 3 a discrepancy on its line, 4 the bank's
+// charge and 5 the cheque at the bank.
 fn sample() -> Ledger {
   Ledger.new(
     samples.items_of(["01-20,104,Rope,-80,921"], ["01-31,,Account fee,-5", "03-01,104,Cheque,-80"])
@@ -12,7 +12,7 @@ fn listed(ledger: Ledger, date: Str) -> List<Int> {
   ledger.reconcile(day(date)).outstanding.map(line => line.id)
 }
 
-test "the balances are the written ones, slips included" {
+test "the balances are the written ones, discrepancies included" {
   january = sample().reconcile(day("01-31"))
   expect january.cashbook == 921 and january.bank == 995
 }

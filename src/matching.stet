@@ -46,7 +46,7 @@ fn search(take unmatched: Pool, all_items: [Item]) -> Pool {
 
 fn match_all(edit pool: Pool, all_items: [Item]) {
   openings.by_first_lines(edit pool, all_items)
-  corrections.undone_slips(edit pool)
+  corrections.undone_discrepancies(edit pool)
 
   // An entry that reverses a mistake may look just like the bank's line, so corrections wait.
   waiting = pool.entries(:cashbook).filter(entry => entry.clues.is_correction)

@@ -54,13 +54,15 @@ pub fn are_twins(a: Candidate, b: Candidate) -> Bool {
   if a.clues.cheque is not none and a.clues.cheque == b.clues.cheque { return true }
   days_apart = (a.day - b.day).abs()
   if a.clues.names.is_empty() or b.clues.names.is_empty() {
-    return days_apart == 0 and a.clues.words == b.clues.words and not have_own_references(a, b)
+    return days_apart == 0
+      and a.clues.words == b.clues.words
+      and not have_different_references(a, b)
   }
 
   fewest_names = min(a.clues.names.size, b.clues.names.size)
   days_apart <= twin_days
     and a.clues.shared_names(b.clues) == fewest_names
-    and not have_own_references(a, b)
+    and not have_different_references(a, b)
 }
 
 // A reference that's used just twice is suspect however far apart the entries are. A standing
@@ -93,7 +95,7 @@ fn repeats_one_of(entry: Candidate, others: [Candidate]) -> Bool {
   others.any(other => other.id < entry.id and are_twins(other, entry))
 }
 
-fn have_own_references(a: Candidate, b: Candidate) -> Bool {
+fn have_different_references(a: Candidate, b: Candidate) -> Bool {
   not a.clues.references.is_empty()
     and not b.clues.references.is_empty()
     and not a.clues.shares_reference(b.clues)

@@ -57,6 +57,6 @@ fn blames(finding: Finding) -> Bool {
   match finding {
     :miscopied(_, _) | :miscopied_in_batch(_, _) | :other_amount(_) | :entered_twice => true
     :ask_bank | :same_amount | :from_before_opening | :openings_differ(_) => false
-    :deposit_differs(_) | :maybe_batch | :not_entered | :slip | :overdue(_) => false
+    :deposit_differs(_) | :maybe_batch | :not_entered | :discrepancy | :overdue(_) => false
   }
 }

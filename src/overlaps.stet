@@ -121,7 +121,7 @@ fn Statement.opening(self) -> Money? { balances.check(@rows)?.opening }
 
 fn Statement.closing(self) -> Money? {
   running = try balances.check(@rows)
-  running.opening + @rows.sum(row => row.amount) + running.slips.sum()
+  running.opening + @rows.sum(row => row.amount) + running.discrepancies.sum()
 }
 
 // The rows of all the statements, with each repeated line just once. `before` has the rows of
@@ -151,7 +151,7 @@ pub fn merged(statements: [Statement], before: [Row]) -> List<Row> {
     }
 
     joined = so_far.join_one_of(waiting) catch e {
-      refuse_slips(before + so_far.rows())
+      refuse_discrepancies(before + so_far.rows())
       fail e
     }
 
@@ -260,8 +260,11 @@ fn Stretch.balances(self) -> List<Money> {
   })
 }
 
-fn refuse_slips(written: [Row]) {
-  balances.refuse_slips(written, balances.check(written) else panic("a stretch has a balance"))
+fn refuse_discrepancies(written: [Row]) {
+  balances.refuse_discrepancies(
+    written,
+    balances.check(written) else panic("a stretch has a balance"),
+  )
 }
 
 // Joins the next statement, and returns its position. The dates don't say which comes next of those
@@ -294,7 +297,7 @@ fn Stretch.join(edit self, statement: Statement) {
   }
 
   if @span.first == next.span.first and next.comes_before(self) {
-    refuse_slips(next.rows())
+    refuse_discrepancies(next.rows())
     next.absorb(self, next.repeats_in(self))
     self = next
   } else {
@@ -406,7 +409,7 @@ fn Stretch.absorb(edit self, later: Stretch, repeats: [Repeat]) {
   proved require are_alike(repeats, @lines, later.lines)
   claim if succeeds { is_merger(@lines, old @lines, later.lines) } else { self == old self }
 
-  refuse_slips(later.rows())
+  refuse_discrepancies(later.rows())
   twins = Map.of(repeats, each => (each.later, each.earlier))
   var others = List<Line>()
   for at, line in later.lines {

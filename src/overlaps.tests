@@ -115,7 +115,7 @@ test "a wrong balance is refused, even on a line that's left out" {
     .starts_with("b:2: the balance is 2.00 below")
 }
 
-test "a slip in the earlier statement isn't blamed on the later" {
+test "a discrepancy in the earlier statement isn't blamed on the later" {
   a = ["01-01,,w,1,101", "01-05,,x,2,113", "01-12,,y,4,117"]
   expect either_way(a, ["01-12,,y,4,117", "01-20,,z,8,125"])
     .starts_with("a:3: the balance is 10.00")

@@ -4,9 +4,9 @@ import ./records { Record }
 
 pub data Span { first: Date, last: Date }
 
-// `kept` is the part of `cashbook` from its opening row on, since what's before that is last
+// The cashbook only reaches the months from its opening row on, since what's before that is last
 // year's.
-pub data Period { cashbook: Span, kept: Span, bank: Span, months: List<YearMonth> }
+pub data Period { cashbook: Span, cashbook_from_opening: Span, bank: Span, months: List<YearMonth> }
 
 pub fn Span.covers(self, month: YearMonth) -> Bool {
   @first.year_month() <= month <= @last.year_month()
@@ -21,18 +21,29 @@ pub fn Period.month_of(self, date: Date) -> YearMonth {
 // the report begin any earlier.
 pub fn of(cashbook_record: Record, bank_record: Record) -> Period {
   // The cashbook reaches no further than its dates, nor to before its opening row.
-  claim result.cashbook.first <= result.kept.first and result.kept.last == result.cashbook.last
+  claim result.cashbook.first <= result.cashbook_from_opening.first
+    and result.cashbook_from_opening.last == result.cashbook.last
   claim if cashbook_record.first_stated().is_opening() {
-    result.kept.first == cashbook_record.first_stated().date
+    result.cashbook_from_opening.first == cashbook_record.first_stated().date
   }
 
   cashbook = span(cashbook_record.rows.map(row => row.date))
   bank = span(bank_record.rows.map(row => row.date))
   stated = cashbook_record.first_stated()
-  kept = if stated.is_opening() { Span { ..cashbook, first: stated.date } } else { cashbook }
+  cashbook_from_opening = if stated.is_opening() {
+    Span { ..cashbook, first: stated.date }
+  } else {
+    cashbook
+  }
+
   first = min(bank.first, stated.date)
   last = max(bank.last, cashbook.last)
-  Period { cashbook, kept, bank, months: first.year_month().through(last.year_month()) }
+  Period {
+    cashbook,
+    cashbook_from_opening,
+    bank,
+    months: first.year_month().through(last.year_month()),
+  }
 }
 
 pub fn span(dates: [Date]) -> Span {

@@ -23,21 +23,26 @@ pub data Candidate {
 }
 
 // Why some items were taken to belong together.
-pub table Basis    | text: Str {
-  confirmed        | "confirmed by the treasurer"
-  opening          | "the opening balances agree"
-  reference        | "same amount and reference"
-  name             | "same amount and name"
-  near             | "same amount, close in date"
-  amount           | "same amount only: check this"
-  batch            | "one total for several entries"
-  loose_batch      | "these add up, but others might too: check the paying-in slip"
-  correction       | "put right by a correcting entry"
-  loose_correction | "perhaps put right by a correcting entry: check this"
-  undone_slip      | "a slip in the running balance, which a later balance undoes"
+pub table Basis      | text: Str {
+  confirmed          | "confirmed by the treasurer"
+  opening            | "the opening balances agree"
+  reference          | "same amount and reference"
+  name               | "same amount and name"
+  near               | "same amount, close in date"
+  amount             | "same amount only: check this"
+  batch              | "one total for several entries"
+  loose_batch        | "these add up, but others might too: check the paying-in slip"
+  correction         | "put right by a correcting entry"
+  loose_correction   | "perhaps put right by a correcting entry: check this"
+  undone_discrepancy | "a slip in the running balance, which a later balance undoes"
 }
 
-pub fn Basis.is_guess(self) -> Bool { @text.contains("check") }
+pub fn Basis.is_guess(self) -> Bool {
+  // The summary counts the guesses, and the treasurer finds them by this word in their headings.
+  claim result == @text.contains("check")
+
+  self is :amount | :loose_batch | :loose_correction
+}
 
 pub data Match { basis: Basis, ids: List<Int> }
 

@@ -11,9 +11,9 @@ pub type Record {
   pub readonly rows: List<Row>,
   pub readonly running: Running,
   pub readonly repeated_count: Int = 0,
-} where rows.size > 0 and running.slips.size == rows.size
+} where rows.size > 0 and running.discrepancies.size == rows.size
   claim @rows.any(row => row.balance is not none)
-  claim balances.adds_up(@rows, @running) and balances.has_no_stray_slip(@rows, @running)
+  claim balances.adds_up(@rows, @running) and balances.has_no_stray_discrepancy(@rows, @running)
 
 // The first row that states a balance.
 pub fn Record.first_stated(self) -> Row {
@@ -22,14 +22,15 @@ pub fn Record.first_stated(self) -> Row {
   @rows.first_where(row => row.balance is not none) else panic("a record states a balance")
 }
 
-// The balance at the end of a day: the opening one, with every amount and slip dated by then.
+// The balance at the end of a day: the opening one, with every amount and discrepancy dated by
+// then.
 pub spec fn Record.cents_on(self, day: Int) -> Int {
   @running.opening.units + range_list(0, @rows.size).sum(at => @moved_by(at, day))
 }
 
 pub spec fn Record.moved_by(self, at: Int, day: Int) -> Int {
   is_counted = 0 <= at < @rows.size and @rows[at].date.day_number() <= day
-  if is_counted { @rows[at].amount.units + @running.slips[at].units } else { 0 }
+  if is_counted { @rows[at].amount.units + @running.discrepancies[at].units } else { 0 }
 }
 
 // Whether a row is the last up to a day, with no later one above it and no earlier one below.
@@ -49,7 +50,7 @@ pub proof fn written_balance_stands(record: Record, at: Int, day: Int) {
   prove every count in 0..=at + 1 {
     range_list(0, count).sum(other => record.moved_by(other, day))
       == record.rows[..count].sum(row => row.amount).units
-        + record.running.slips[..count].sum().units
+        + record.running.discrepancies[..count].sum().units
   }
 
   prove every count in at + 1..=record.rows.size {
@@ -127,7 +128,9 @@ spec fn is_merger(record: [Row], statements: [File]) -> Bool {
 // Joins statements that are given in any order, and may overlap.
 pub fn bank(statements: [File]) -> Record {
   require statements.size > 0
-  claim if succeeds { result.running.slips.all(slip => slip == 0) }
+  claim if succeeds {
+    result.running.discrepancies.all(discrepancy => discrepancy == 0)
+  }
 
   // Unless two statements share a day, every row of every statement is kept just once.
   claim if succeeds and share_no_day(statements) {
@@ -143,7 +146,7 @@ pub fn bank(statements: [File]) -> Record {
   }
 
   record = checked(statements[0].name, joined(without_copies(statements)))
-  balances.refuse_slips(record.rows, record.running)
+  balances.refuse_discrepancies(record.rows, record.running)
   given_count = statements.sum(file => entry_count(file.rows))
   Record { ..record, repeated_count: given_count - entry_count(record.rows) }
 }
@@ -374,9 +377,9 @@ fn as_posted(written: [Row]) -> List<Row> {
   claim is_permutation(result, written)
 
   usual = oldest_first(written)
-  if slip_count(usual) == 0 or written.map(row => row.date).is_sorted() { return usual }
+  if discrepancy_count(usual) == 0 or written.map(row => row.date).is_sorted() { return usual }
   from_bottom = Ends(written).in_place(written.reversed())
-  if slip_count(from_bottom) == 0 { from_bottom } else { usual }
+  if discrepancy_count(from_bottom) == 0 { from_bottom } else { usual }
 }
 
 // Many banks list the newest day first, with each day's lines in either order.
@@ -404,11 +407,11 @@ fn oldest_first(written: [Row]) -> List<Row> {
 
   (usual, other) = (ends.in_place(readings[0]), ends.in_place(readings[1]))
   likelier = if is_likelier(other, usual) { other } else { usual }
-  if slip_count(likelier) == 0 { return likelier }
+  if discrepancy_count(likelier) == 0 { return likelier }
 
   // The dates may only run backward because of a late entry.
   from_top = ends.in_place(written)
-  if slip_count(from_top) == 0 { from_top } else { likelier }
+  if discrepancy_count(from_top) == 0 { from_top } else { likelier }
 }
 
 // A file's opening row if that's at the bottom, with no earlier date above it, and its closing row
@@ -436,8 +439,9 @@ fn Ends.in_place(self, reading: [Row]) -> List<Row> {
 }
 
 fn is_likelier(reading: [Row], usual: [Row]) -> Bool {
-  (slips, usual_slips) = (slip_count(reading), slip_count(usual))
-  slips < usual_slips or (slips == 0 and misplaced_count(reading) < misplaced_count(usual))
+  (discrepancies, usual_discrepancies) = (discrepancy_count(reading), discrepancy_count(usual))
+  discrepancies < usual_discrepancies
+    or (discrepancies == 0 and misplaced_count(reading) < misplaced_count(usual))
 }
 
 // How many opening rows come after an entry of their day, and closing rows before one.
@@ -450,9 +454,9 @@ fn misplaced_count(record: [Row]) -> Int {
   })
 }
 
-fn slip_count(record: [Row]) -> Int {
+fn discrepancy_count(record: [Row]) -> Int {
   running = balances.check(record) else return 0
-  running.slips.count(slip => slip != 0)
+  running.discrepancies.count(discrepancy => discrepancy != 0)
 }
 
 proof fn same_entries(a: [Row], b: [Row]) {

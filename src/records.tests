@@ -6,9 +6,9 @@ fn refusal(statements: [File]) -> Text {
   "accepted"
 }
 
-test "a slip is counted once, on the line where it was made" {
+test "a discrepancy is counted once, on the line where it was made" {
   book = cashbook(file("book", ["01-02,,,10,110", "01-03,,,-5,106", "01-04,,,1,", "01-05,,,3,110"]))
-  expect book.running == Running { opening: 100, slips: [0, 1, 0, 0] }
+  expect book.running == Running { opening: 100, discrepancies: [0, 1, 0, 0] }
 }
 
 test "the opening balance is worked back from the first one that's written" {
@@ -18,7 +18,7 @@ test "the opening balance is worked back from the first one that's written" {
 
 test "a cashbook with a late entry keeps its order" {
   book = cashbook(file("book", ["01-05,,,1,1", "01-09,,,2,3", "01-02,,,4,7"]))
-  expect book.running == Running { opening: 0, slips: [0, 0, 0] }
+  expect book.running == Running { opening: 0, discrepancies: [0, 0, 0] }
 }
 
 test "statements are joined by date, whichever way each is listed" {
@@ -153,10 +153,10 @@ test "a statement may be given again after one that has no balance" {
   expect record.rows.map(row => row.amount) == [5, 2] and record.repeated_count == 1
 }
 
-test "an opening balance and then last year's payment add up, and have no slip" {
+test "an opening balance and then last year's payment add up, and have no discrepancy" {
   lines = ["01-01,,Opening balance,,1000", "2025-12-30,,Rope,-50,950"]
   book = cashbook(file("book", lines, :cashbook))
-  expect book.running == Running { opening: 1000, slips: [0, 0] }
+  expect book.running == Running { opening: 1000, discrepancies: [0, 0] }
 }
 
 // Lines from a balance of 1,000 in the order in which they were entered, with any dates in January.
@@ -184,13 +184,13 @@ test "whatever order the lines are in, a closing row may be at the top and an op
   if has_bottom { lines.push("1-{rng.between(1, 2)},,Opening balance,,1000") }
 
   for record in [cashbook(file("file", lines)), bank([file("file", lines)])] {
-    expect record.running.opening == 1000 and record.running.slips.all(slip => slip == 0)
+    expect record.running.opening == 1000 and record.running.discrepancies.all(each => each == 0)
   }
 }
 
-test "a cashbook that adds up from the top has no slip, whatever its dates are" {
+test "a cashbook that adds up from the top has no discrepancy, whatever its dates are" {
   var rng = random.new(each(0..500))
   opening: List<Text> = each([], ["1-{rng.between(1, 6)},,Opening balance,,1000"])
   book = cashbook(file("file", opening + entered(edit rng, true).0))
-  expect book.running.opening == 1000 and book.running.slips.all(slip => slip == 0)
+  expect book.running.opening == 1000 and book.running.discrepancies.all(each => each == 0)
 }

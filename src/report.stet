@@ -9,13 +9,13 @@ import ./period { Period, Span }
 import ./pool { Match }
 import ./wording
 
-table Section | title: Str {
-  openings    | "Opening balances that don't agree"
-  payments    | "Payments not yet through the bank"
-  receipts    | "Receipts not yet banked"
-  charges     | "Bank charges and interest not in the cashbook"
-  unrecorded  | "Other bank lines not in the cashbook"
-  slips       | "Slips in the cashbook's running balance"
+table Section   | title: Str {
+  openings      | "Opening balances that don't agree"
+  payments      | "Payments not yet through the bank"
+  receipts      | "Receipts not yet banked"
+  charges       | "Bank charges and interest not in the cashbook"
+  unrecorded    | "Other bank lines not in the cashbook"
+  discrepancies | "Slips in the cashbook's running balance"
 }
 
 // Passes the report to `add`, a piece at a time.
@@ -163,7 +163,7 @@ fn as_written(found: Analysis, ids: [Int]) -> Text {
 
 fn warnings(found: Analysis, month: YearMonth) -> Text {
   // A month that either record doesn't reach says so, whatever the options are.
-  spec cashbook = found.period.kept
+  spec cashbook = found.period.cashbook_from_opening
   spec bank = found.period.bank
   claim if month < bank.first.year_month() or month > bank.last.year_month() {
     result.starts_with("The statements don't reach this month")
@@ -180,7 +180,7 @@ fn warnings(found: Analysis, month: YearMonth) -> Text {
     text.add("The statements don't reach this month, so the bank balance is the nearest known.\n")
   }
 
-  if not found.period.kept.covers(month) {
+  if not found.period.cashbook_from_opening.covers(month) {
     text.add("The cashbook doesn't reach this month, so its balance is the nearest known.\n")
   }
 
@@ -191,7 +191,7 @@ fn section_of(found: Analysis, line: Line) -> Section {
   item = line.item
   match item.kind {
     :opening => :openings
-    :slip => :slips
+    :discrepancy => :discrepancies
     :entry if item.side == :bank => if found.charges.has(line.id) { :charges } else { :unrecorded }
     :entry => if item.amount < 0 { :payments } else { :receipts }
   }

@@ -33,9 +33,9 @@ table Day    | month: Int | day: Int {
   end_of_may | 5          | 31
 }
 
-data Written { day: Day, words: Words, figure: Figure, is_payment: Bool, slip: Figure? }
+data Written { day: Day, words: Words, figure: Figure, is_payment: Bool, discrepancy: Figure? }
 
-fn file_of(name: Str, opening: Money, lines: [Written], has_slips: Bool) -> File {
+fn file_of(name: Str, opening: Money, lines: [Written], has_discrepancies: Bool) -> File {
   var written: List<Row> = [
     Row { place: Place { file: name, line: 1 }, date: date_of(:new_year), balance: opening },
   ]
@@ -43,7 +43,10 @@ fn file_of(name: Str, opening: Money, lines: [Written], has_slips: Bool) -> File
   for at, line in lines.sorted_by(line => Int(line.day)) {
     amount = Money.units(if line.is_payment { -line.figure.cents } else { line.figure.cents })
     balance += amount
-    if has_slips and line.slip is some(slip) { balance += Money.units(slip.cents - 4950) }
+    if has_discrepancies and line.discrepancy is some(discrepancy) {
+      balance += Money.units(discrepancy.cents - 4950)
+    }
+
     place = Place { file: name, line: at + 2 }
     written.push(Row {
       place,
@@ -161,14 +164,14 @@ test "a month that ends before the cashbook's opening row says so, whatever is l
 }
 
 // A cashbook as it was really kept, with late entries, and a balance on only some of its rows.
-// Returns it with each row's slip.
+// Returns it with each row's discrepancy.
 fn untidy_file(entries: [(Written, Bool)]) -> (File, List<Money>) {
-  var book = file_of("book", 45, [], false), slips: List<Money> = [0], balance: Money = 45
+  var book = file_of("book", 45, [], false), discrepancies: List<Money> = [0], balance: Money = 45
   for at, (entry, has_balance) in entries {
     row = file_of("book", 0, [entry], true).rows[1]
     moved = if has_balance { row.balance else panic("each row there has one") } else { row.amount }
     balance += moved
-    slips.push(moved - row.amount)
+    discrepancies.push(moved - row.amount)
     book.rows.push(Row {
       ..row,
       place: Place { file: "book", line: at + 2 },
@@ -176,14 +179,14 @@ fn untidy_file(entries: [(Written, Bool)]) -> (File, List<Money>) {
     })
   }
 
-  (book, slips)
+  (book, discrepancies)
 }
 
 test "however the cashbook is kept, every month is printed, and so is every wrong balance" (
   entries: List<(Written, Bool)>,
   lines: List<Written>,
 ) {
-  (book, slips) = untidy_file(entries)
+  (book, discrepancies) = untidy_file(entries)
   statement = file_of("bank", 45, lines, false)
   var printed = List<u8>()
   write(samples.analyzed(book, statement), false, piece => printed.extend(piece))
@@ -194,7 +197,7 @@ test "however the cashbook is kept, every month is printed, and so is every wron
     end = Date.of(2026, month, [31, 28, 31, 30, 31][month - 1]) else panic("those are dates")
     var balance: Money = 45
     for at, row in book.rows {
-      if row.date <= end { balance += row.amount + slips[at] }
+      if row.date <= end { balance += row.amount + discrepancies[at] }
     }
 
     expect figure_in(month_lines(text, end)[0]) == balance
@@ -206,7 +209,7 @@ test "however the cashbook is kept, every month is printed, and so is every wron
         and line.words().any(word => word.trim_chars(ascii_set("()")) == "{row.place}")
     })
 
-    expect is_pointed_out == (slips[at] != 0)
+    expect is_pointed_out == (discrepancies[at] != 0)
   }
 }
 

@@ -1,5 +1,5 @@
-// Tests what matching left over for likely causes. This works on its own copy of the leftovers, and
-// never sees the ledger, so a suggestion can't change a balance or clear an item.
+// Looks for the likely causes of what matching left over. This works on its own copy of the
+// leftovers, and never sees the ledger, so a suggestion can't change a balance or clear an item.
 import ./apart
 import ./batches
 import ./miscopy { Mistake }
@@ -23,7 +23,7 @@ pub type Finding =
   | deposit_differs(Money)  // the total of the receipts that were waiting
   | maybe_batch             // receipts that add up to a credit, but were too doubtful to clear
   | not_entered
-  | slip
+  | discrepancy
   | overdue(Int)  // the days from the entry to the statements' end
 
 // `ids` are the outstanding items that it accounts for, beginning with its subject, and `evidence`
@@ -56,16 +56,16 @@ pub fn find(matched: Pool, last_day: Int) -> List<Suggestion> {
   }
 
   var leftovers = Leftovers { pool: matched }
-  leftovers.test_paying_in_slips()
-  leftovers.test_pairs(:reference)
-  leftovers.test_references()
-  leftovers.test_pairs(:name)
-  leftovers.test_batches()
-  leftovers.test_pairs(:date)
-  leftovers.test_twins()
-  leftovers.test_openings()
-  leftovers.test_equal_amounts()
-  leftovers.test_other_credits()
+  leftovers.explain_slips()
+  leftovers.look_for_miscopies(:reference)
+  leftovers.look_for_other_amounts()
+  leftovers.look_for_miscopies(:name)
+  leftovers.look_for_miscopies_in_batches()
+  leftovers.look_for_miscopies(:date)
+  leftovers.look_for_twins()
+  leftovers.explain_openings()
+  leftovers.look_for_equal_amounts()
+  leftovers.look_for_doubtful_batches()
   leftovers.advise_on_rest(last_day)
   leftovers.found
 }
@@ -73,7 +73,7 @@ pub fn find(matched: Pool, last_day: Int) -> List<Suggestion> {
 fn Leftovers.add(edit self, finding: Finding, members: [Candidate], evidence: [Candidate] = []) {
   proved require @pool.are_unmatched(members)
 
-  accounted = members + @slip_from(finding, members[0])
+  accounted = members + @discrepancy_from(finding, members[0])
   @pool.set_aside(accounted)
   @found.push(Suggestion {
     finding,
@@ -83,8 +83,8 @@ fn Leftovers.add(edit self, finding: Finding, members: [Candidate], evidence: [C
 }
 
 // If the balance beside a wrong entry was worked out from the right amount, mending the entry mends
-// that slip too.
-fn Leftovers.slip_from(self, finding: Finding, entry: Candidate) -> List<Candidate> {
+// that discrepancy too.
+fn Leftovers.discrepancy_from(self, finding: Finding, entry: Candidate) -> List<Candidate> {
   change = match finding {
     :miscopied(_, amount) | :miscopied_in_batch(_, amount) | :other_amount(amount) =>
       amount - entry.amount
@@ -93,7 +93,11 @@ fn Leftovers.slip_from(self, finding: Finding, entry: Candidate) -> List<Candida
   }
 
   next = @pool.all.get(entry.id + 1) else return []
-  if next.kind == :slip and next.amount == change and @pool.is_open(next) { [next] } else { [] }
+  if next.kind == :discrepancy and next.amount == change and @pool.is_open(next) {
+    [next]
+  } else {
+    []
+  }
 }
 
 // How often the cashbook has each amount.
@@ -116,7 +120,7 @@ fn Usage.rank(self, mistake: Mistake, written: Money, actual: Money) -> (Bool, I
 }
 
 // A paying-in slip's items aren't open, so this is the only suggestion that they get.
-fn Leftovers.test_paying_in_slips(edit self) {
+fn Leftovers.explain_slips(edit self) {
   usage = Usage(@pool)
   for _, slip in copy @pool.slips {
     match slip.verdict {
@@ -135,7 +139,8 @@ fn Leftovers.test_paying_in_slips(edit self) {
   }
 }
 
-// This chooses as `test_batches` does, whose batches only have receipts once they're mended.
+// This chooses as `look_for_miscopies_in_batches` does, whose batches only have receipts once
+// they're mended.
 fn likeliest(suspects: [Suspect], usage: Usage) -> Suspect {
   suspects.min_by(suspect => {
     Suspect { entry, mistake, amount } = suspect
@@ -153,7 +158,7 @@ fn Leftovers.add_if_outstanding(
   if members.all(member => @pool.is_outstanding(member)) { @add(finding, members, evidence) }
 }
 
-fn Leftovers.test_pairs(edit self, link: Link) {
+fn Leftovers.look_for_miscopies(edit self, link: Link) {
   by_cents = @pool.entries(:bank).group_by(line => line.amount.units)
   for entry in @pool.entries(:cashbook) {
     if entry.is_right and link != :reference { continue }
@@ -186,7 +191,7 @@ fn is_linked(link: Link, entry: Candidate, line: Candidate) -> Bool {
 }
 
 // Finds a reference that only one entry has, on a bank line for some other amount.
-fn Leftovers.test_references(edit self) {
+fn Leftovers.look_for_other_amounts(edit self) {
   entries = @pool.entries(:cashbook)
   for line in @pool.entries(:bank) {
     nearby = dated(entries, line.day - 366, line.day + pairs.near_days)
@@ -199,7 +204,7 @@ fn Leftovers.test_references(edit self) {
 
 // If several mistakes would explain a deposit, this picks the one that leaves the most usual batch,
 // and then the likeliest.
-fn Leftovers.test_batches(edit self) {
+fn Leftovers.look_for_miscopies_in_batches(edit self) {
   payments =
     @pool.entries(:cashbook).filter(entry => entry.amount < 0 and entry.clues.cheque is none)
   usage = Usage(@pool)
@@ -222,7 +227,7 @@ fn Leftovers.test_batches(edit self) {
 
 // Of two that are both outstanding, the later is the suspect. An entry that was reversed is
 // nobody's twin, and nor is its reversal.
-fn Leftovers.test_twins(edit self) {
+fn Leftovers.look_for_twins(edit self) {
   reversals = @pool.matches.filter(found => found.ids.all(id => @pool.all[id].side == :cashbook))
   taken_back = Set.of(reversals.flat_map(found => found.ids))
   by_cents = @pool.all
@@ -244,7 +249,7 @@ fn Leftovers.test_twins(edit self) {
 }
 
 // The openings often differ by last year's cheques, which then reach the bank with no entry.
-fn Leftovers.test_openings(edit self) {
+fn Leftovers.explain_openings(edit self) {
   openings = @pool.of_kind(:opening)
   if openings.is_empty() { return }
   difference = total_effect(openings)
@@ -276,7 +281,7 @@ fn fewest_making(lines: [Candidate], wanted: Money) -> List<Candidate>? {
   fewest.get(wanted)
 }
 
-fn Leftovers.test_equal_amounts(edit self) {
+fn Leftovers.look_for_equal_amounts(edit self) {
   by_cents = @pool.entries(:cashbook).group_by(entry => entry.amount.units)
   for line in @pool.entries(:bank) {
     same_amount = by_cents.get(line.amount.units) else continue
@@ -287,7 +292,7 @@ fn Leftovers.test_equal_amounts(edit self) {
   }
 }
 
-fn Leftovers.test_other_credits(edit self) {
+fn Leftovers.look_for_doubtful_batches(edit self) {
   for line in @pool.entries(:bank)
       .filter(line => batches.is_credit(line) and not batches.is_deposit(line)) {
     waiting = batches.takings_for(@pool, line)
@@ -309,7 +314,7 @@ fn Leftovers.advise_on_rest(edit self, last_day: Int) {
   }
 
   for line in @pool.entries(:bank) { @add(:not_entered, [line]) }
-  for slip in @pool.of_kind(:slip) { @add(:slip, [slip]) }
+  for discrepancy in @pool.of_kind(:discrepancy) { @add(:discrepancy, [discrepancy]) }
   for entry in @pool.entries(:cashbook) {
     usual_days = if entry.amount < 0 { stale_days } else { pairs.near_days }
     if last_day - entry.day > usual_days { @add(:overdue(last_day - entry.day), [entry]) }

@@ -77,7 +77,7 @@ test "a charge is to be entered, and a recent cheque just waits" {
     == ["Not in the cashbook. If the bank is right, enter -5.00."]
 }
 
-test "a slip in the running balance, with its likely cause" {
+test "a discrepancy in the running balance, with its likely cause" {
   (balance, cause) = each(
     ("1,080.00", "Entry counted the wrong way?"),
     ("1,000.00", "Entry left out of the balance?"),

@@ -16,7 +16,7 @@ pub fn title(item: Item) -> Text {
 
   printf.replace_control_chars(match item.kind {
     :entry => if words.is_empty() { "(no description)" } else { words }
-    :slip => "Balance after {if words.is_empty() { "this line" } else { words }}"
+    :discrepancy => "Balance after {if words.is_empty() { "this line" } else { words }}"
     :opening =>
       "Opening balance in the {if item.side == :bank { "statements" } else { "cashbook" }}"
   })
@@ -42,18 +42,18 @@ pub fn advice(finding: Finding, subject: Item) -> Text {
     :maybe_batch => "Banked together? If so, give these the same reference. If not, enter {show_signed(subject.amount)}."
     :not_entered =>
       "Not in the cashbook. If the bank is right, enter {show_signed(subject.amount)}."
-    :slip => slip_advice(subject)
+    :discrepancy => discrepancy_advice(subject)
     :overdue(days) if subject.amount < 0 => "Not presented after {days} days. Ask the payee, and reverse {place(subject)} if it has lapsed."
     :overdue(days) => "Not banked after {days} days. Find out where this money went."
   }
 }
 
-fn slip_advice(slip: Item) -> Text {
-  written = slip.row.balance else panic("a slip is in a written balance")
-  expected = written - slip.amount
-  cause = if slip.amount == -slip.row.amount * 2 {
+fn discrepancy_advice(discrepancy: Item) -> Text {
+  written = discrepancy.row.balance else panic("a discrepancy is in a written balance")
+  expected = written - discrepancy.amount
+  cause = if discrepancy.amount == -discrepancy.row.amount * 2 {
     "Entry counted the wrong way?"
-  } else if slip.amount == -slip.row.amount {
+  } else if discrepancy.amount == -discrepancy.row.amount {
     "Entry left out of the balance?"
   } else if miscopy.mistake(written, expected) is some(mistake) {
     "{mistake.title} in the balance?"
@@ -61,5 +61,5 @@ fn slip_advice(slip: Item) -> Text {
     "Slip in the balance, or a line left out?"
   }
 
-  "{cause} {place(slip)} has {money.show(written)}, but the sum is {money.show(expected)}."
+  "{cause} {place(discrepancy)} has {money.show(written)}, but the sum is {money.show(expected)}."
 }

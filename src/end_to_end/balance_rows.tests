@@ -75,7 +75,7 @@ test "a book may be ruled off by a spreadsheet that fills empty cells with 0.00"
   })
 }
 
-test "a balance that's miscopied as it's carried forward is a slip" with scenarios {
+test "a balance that's miscopied as it's carried forward is a discrepancy" with scenarios {
   on_machine(() => {
     write_record("bank", ["01-09,,CARD ROPE SHOP,-50,950"])
     write_file(
