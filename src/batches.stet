@@ -9,13 +9,19 @@ import ./takings { Takings, lag_days }
 // A way to look for a deposit's receipts: the usual ones, varied up to a cost, or an unbroken run.
 pub type Search = varied(Int) | run
 
-pub const sure_searches: List<Search> = [:varied(0), :varied(3)]
+pub const sure_searches: List<Search> = [:varied(0), :varied(takings.low_cost)]
 
 pub const loose_searches: List<Search> = [
   :run,
   :varied(takings.moderate_cost),
   :varied(takings.any_cost),
 ]
+
+// Fees that share a number are banked within this many days of the last of them.
+const longest_banking_days = 14
+
+// One entry may be for as much as two years of bank charges.
+const longest_charges_days = 2 * 366
 
 // Matches each numbered paying-in slip that adds up, perhaps without an entry that's made twice.
 pub fn slips(edit pool: Pool) {
@@ -40,7 +46,7 @@ pub fn by_reference(edit pool: Pool) {
 
 // Whether a line is a deposit that comes soon enough after the last of some fees to be theirs.
 pub fn is_next_deposit(last: Candidate, line: Candidate) -> Bool {
-  is_deposit(line) and 0 <= line.day - last.day <= 14
+  is_deposit(line) and 0 <= line.day - last.day <= longest_banking_days
 }
 
 // `fits` is given the last entry of a group, and a line that's for the group's total.
@@ -77,7 +83,7 @@ fn with_total(edit pool: Pool, fits: fn(Candidate, Candidate) -> Bool) {
 pub fn charges(edit pool: Pool) {
   all_charges = pool.entries(:bank).filter(line => line.clues.is_charge)
   for entry in pool.entries(:cashbook).filter(entry => entry.clues.is_charge) {
-    open = dated(all_charges, entry.day - 2 * 366, entry.day + lag_days)
+    open = dated(all_charges, entry.day - longest_charges_days, entry.day + lag_days)
       .filter(line => pool.is_open(line) and (line.amount < 0) == (entry.amount < 0))
       .filter(line => not line.is_apart_from(entry))
     if apart.latest_run(open, entry.amount) is some(run) { pool.settle(:batch, run + [entry]) }

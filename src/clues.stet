@@ -20,6 +20,13 @@ pub data Clues {
 // How the word just before a name begins, if that's a single letter or another name.
 pub data Initial { name: Text, letter: Char, is_alone: Bool }
 
+// Shorter words are mostly abbreviations, and shorter numbers are mostly counts.
+const min_name_letters = 3
+const min_mention_digits = 3
+
+const first_cheque_number = 100
+const chequebook_size = 100
+
 const cheque_words = set_of("cheque chq check chk")
 const charge_words = set_of("charge charges chg fee fees commission")
 
@@ -75,7 +82,7 @@ pub fn of(row: Row) -> Clues {
   names.dedup()
 
   mentions = row.description.words()
-    .filter(word => word.bytes.count(byte => byte.is_digit()) >= 3)
+    .filter(word => word.bytes.count(byte => byte.is_digit()) >= min_mention_digits)
     .filter_map(number_in)
   says_deposit = describes_deposit(words)
   is_correction = describes_correction(words, is_charge)
@@ -157,7 +164,7 @@ fn cheque_number(words: [Text]) -> Text? {
 fn is_filler(word: Str) -> Bool { word is "no" | "nr" | "number" | "paid" }
 
 fn is_name(word: Str) -> Bool {
-  word.char_count() >= 3
+  word.char_count() >= min_name_letters
     and not word[0].is_digit()
     and not common_words.has(word)
     and not cheque_words.has(word)
@@ -241,5 +248,5 @@ pub fn Clues.is_other_cheque(self, other: Clues) -> Bool {
   if @shares_reference(other) { return false }
   mine = @references.last()?.to_int() else return false
   theirs = other.references.last()?.to_int() else return false
-  min(mine, theirs) >= 100 and (mine - theirs).abs() < 100
+  min(mine, theirs) >= first_cheque_number and (mine - theirs).abs() < chequebook_size
 }

@@ -347,14 +347,14 @@ fn corrected_batch(
   evidence: Evidence,
 ) -> Remedy? {
   var waiting = batches.takings_for(pool, line)
-  var by_total = waiting.batches(2)
+  var by_total = waiting.batches(takings.mistake_cost)
   var payments = recent_payments(pool, line), wrong_way = List<Candidate>(), rest = line.amount
   for first, correction in reverse corrections {
     rest -= correction.amount
     used = corrections[first..]
     if correction.apart_from is not none {
       waiting = batches.takings_for(pool, line, used)
-      by_total = waiting.batches(2)
+      by_total = waiting.batches(takings.mistake_cost)
     }
 
     if payments.find_last_where(fee => has_wrong_sign(fee, correction, evidence)) is some(at) {

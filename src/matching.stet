@@ -7,7 +7,7 @@ import ./in_full
 import ./in_parts
 import ./items { Item }
 import ./openings
-import ./pairs { near_days }
+import ./pairs { near_days, prompt_days }
 import ./pool { Pool }
 import ./replacements
 
@@ -60,7 +60,7 @@ fn match_all(edit pool: Pool, all_items: [Item]) {
 
   // Deposits go before pairs by date, which could take one fee out of the middle of a batch.
   batches.deposits_in_order(edit pool)
-  pairs.by_date(edit pool, 3, line => not is_deposit(line))
+  pairs.by_date(edit pool, prompt_days, line => not is_deposit(line))
   batches.deposits_in_order(edit pool)
   batches.deposits(edit pool, sure_searches, is_deposit)
 

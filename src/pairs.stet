@@ -8,11 +8,34 @@ const any_distance = 10_000_000
 // Within this distance, an equal amount is taken as evidence enough.
 pub const near_days = 31
 
-const longest_days = 366
+// A card payment or a transfer reaches the bank within this many days.
+pub const prompt_days = 3
+
+// A line that names someone is too late for a guess after two months, but a cheque may lie in a
+// drawer for a year.
+const longest_named_days = 62
+pub const longest_days = 366
 
 // Pairs are looked for at each of these distances in turn, so that one payment missing from a
 // regular series doesn't shift all the others.
-const distances = [0, 1, 2, 3, 5, 7, 10, 14, 21, 31, 45, 62, 92, 183, 366, any_distance]
+const distances = [
+  0,
+  1,
+  2,
+  prompt_days,
+  5,
+  7,
+  10,
+  14,
+  21,
+  near_days,
+  45,
+  longest_named_days,
+  92,
+  183,
+  longest_days,
+  any_distance,
+]
 
 // The days from the entry to the bank line. It's unusual for the bank to be first, so those days
 // count double.
@@ -172,15 +195,15 @@ pub fn by_date(edit pool: Pool, within_days: Int, is_chosen: fn(Candidate) -> Bo
 pub fn by_amount(edit pool: Pool) { guess(edit pool, :amount, longest_days, _ => true) }
 
 // Whether two lines that share no reference or name could be the same. A bank's charge isn't the
-// stamps that happened to cost as much. A cheque may lie in a drawer for a year, but if the bank
-// names someone whom the cashbook doesn't, amounts that are months apart are likely a coincidence.
+// stamps that happened to cost as much. If the bank names someone whom the cashbook doesn't,
+// amounts that are months apart are likely a coincidence.
 pub fn could_be_same(entry: Candidate, line: Candidate) -> Bool {
   if line.clues.is_charge and not entry.clues.is_charge and not entry.clues.names.is_empty() {
     return false
   }
 
   may_be_late = line.clues.names.is_empty() and entry.day <= line.day
-  distance(entry, line) <= if may_be_late { longest_days } else { 62 }
+  distance(entry, line) <= if may_be_late { longest_days } else { longest_named_days }
 }
 
 fn guess(edit pool: Pool, basis: Basis, within_days: Int, is_chosen: fn(Candidate) -> Bool) {

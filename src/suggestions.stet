@@ -183,7 +183,8 @@ fn Leftovers.look_for_miscopies(edit self, link: Link) {
 fn is_linked(link: Link, entry: Candidate, line: Candidate) -> Bool {
   fits = match link {
     :reference => entry.clues.shares_reference(line.clues)
-    :name => entry.clues.shared_names(line.clues) > 0 and pairs.distance(entry, line) <= 366
+    :name =>
+      entry.clues.shared_names(line.clues) > 0 and pairs.distance(entry, line) <= pairs.longest_days
     :date => pairs.could_be_same(entry, line)
   }
 
@@ -194,7 +195,7 @@ fn is_linked(link: Link, entry: Candidate, line: Candidate) -> Bool {
 fn Leftovers.look_for_other_amounts(edit self) {
   entries = @pool.entries(:cashbook)
   for line in @pool.entries(:bank) {
-    nearby = dated(entries, line.day - 366, line.day + pairs.near_days)
+    nearby = dated(entries, line.day - pairs.longest_days, line.day + pairs.near_days)
     [entry] = nearby.filter(each => is_linked(:reference, each, line)) else continue
     if @pool.is_open(entry) and entry.amount != line.amount {
       @add(if entry.is_right { :ask_bank } else { :other_amount(line.amount) }, [entry, line])

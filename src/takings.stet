@@ -22,6 +22,11 @@ const max_varied = 16
 
 const likely = 1
 const unlikely = 4
+
+// How far a batch may vary. If it also needs a mistake or a correction to add up, that's less far
+// than for one that's taken as sure.
+pub const mistake_cost = 2 * likely
+pub const low_cost = 3 * likely
 pub const moderate_cost = 2 * unlikely
 pub const any_cost = max_varied * unlikely
 
@@ -157,7 +162,7 @@ pub fn Takings.near_misses(self, deposit: Money, payments: [Candidate]) -> List<
   }
 
   var found = List<NearMiss>()
-  for total, batch in @batches(2 * likely) {
+  for total, batch in @batches(mistake_cost) {
     members = @members(batch)
     for entry in members {
       amount = entry.amount + deposit - total
