@@ -37,12 +37,10 @@ pub table Basis      | text: Str {
   undone_discrepancy | "a slip in the running balance, which a later balance undoes"
 }
 
-pub fn Basis.is_guess(self) -> Bool {
-  // The summary counts the guesses, and the treasurer finds them by this word in their headings.
-  claim result == @text.contains("check")
+pub fn Basis.is_guess(self) -> Bool { self is :amount | :loose_batch | :loose_correction }
 
-  self is :amount | :loose_batch | :loose_correction
-}
+// The summary counts the guesses, and the treasurer finds them by this word in their headings.
+claim every basis: Basis { basis.is_guess() == basis.text.contains("check") }
 
 pub data Match { basis: Basis, ids: List<Int> }
 
