@@ -32,7 +32,7 @@ pub fn slips(edit pool: Pool) {
       :miscopied(_) | :unexplained => continue
     }
 
-    is_corrected = slip.entries.any(entry => entry.clues.is_correction)
+    is_corrected = slip.entries.any(entry => entry.is_correction())
     pool.settle(if is_corrected { :correction } else { :batch }, members)
   }
 }
@@ -101,7 +101,7 @@ pub fn is_deposit(line: Candidate) -> Bool {
 
 // A cheque that the club wrote, and not a member's that was returned.
 pub fn is_paid_cheque(line: Candidate) -> Bool {
-  line.amount < 0 and line.clues.cheque is not none and not line.clues.is_correction
+  line.amount < 0 and line.clues.cheque is not none and line.role != :returned
 }
 
 // Matches the deposits that took the receipts in the order in which they came.

@@ -12,9 +12,8 @@ pub data Clues {
   words: List<Text>,
   names: List<Text>,  // the words that could tell it from other rows
   initials: List<Initial>,
-  is_charge: Bool,      // a bank's charge, or interest
-  says_deposit: Bool,   // it has words for money that was taken to the bank
-  is_correction: Bool,  // it says that it puts right or takes back an earlier line
+  is_charge: Bool,     // a bank's charge, or interest
+  says_deposit: Bool,  // it has words for money that was taken to the bank
 }
 
 // How the word just before a name begins, if that's a single letter or another name.
@@ -85,20 +84,8 @@ pub fn of(row: Row) -> Clues {
     .filter(word => word.bytes.count(byte => byte.is_digit()) >= min_mention_digits)
     .filter_map(number_in)
   says_deposit = describes_deposit(words)
-  is_correction = describes_correction(words, is_charge)
   initials = initials_in(words) + initials_in(reference_words)
-  Clues {
-    references,
-    own,
-    mentions,
-    cheque,
-    words,
-    names,
-    initials,
-    is_charge,
-    says_deposit,
-    is_correction,
-  }
+  Clues { references, own, mentions, cheque, words, names, initials, is_charge, says_deposit }
 }
 
 // Splits text into runs of letters and runs of digits, in lower case. A run of digits keeps any
@@ -202,21 +189,14 @@ fn describes_deposit(words: [Text]) -> Bool {
   says_so and not words.any(word => transfer_words.has(word))
 }
 
-fn describes_correction(words: [Text], is_charge: Bool) -> Bool {
-  is_written_back = words.has("back") and (words.has("write") or words.has("written"))
-  if is_written_back or words.any(word => correction_words.has(word)) { return true }
-  if words is ["cancel" | "error", ..] { return true }
-
-  // The refund for a canceled booking is a real payment, and so is the fee for an unpaid cheque.
-  is_real =
-    words.has("refund") or (is_charge and not words.has("interest") and not words.has("error"))
-  not is_real and tells_of_mishap(words)
+// Whether it plainly says that it puts right or takes back an earlier line.
+pub fn Clues.says_correction(self) -> Bool {
+  @words is ["cancel" | "error", ..]
+    or @words.any(word => correction_words.has(word))
+    or (@words.has("back") and (@words.has("write") or @words.has("written")))
 }
 
-fn tells_of_mishap(words: [Text]) -> Bool { words.any(word => mishap_words.has(word)) }
-
-// Whether it's like "Refund Abel canceled", which may be a refund or may take one back.
-pub fn Clues.may_cancel_refund(self) -> Bool { @words.has("refund") and tells_of_mishap(@words) }
+pub fn Clues.tells_of_mishap(self) -> Bool { @words.any(word => mishap_words.has(word)) }
 
 pub fn Clues.is_for_fee(self) -> Bool { @words.any(word => fee_words.has(word)) }
 

@@ -38,7 +38,7 @@ fn Remedy.last_id(self) -> Int {
 // Whether a correction only fits by its amount. One may also be among a deposit's receipts.
 fn Remedy.is_guess(self) -> Bool {
   members = @members()
-  banked = @targets.filter(each => each.is_worded_correction())
+  banked = @targets.filter(each => each.kind == :entry and each.role == :correction)
   @corrections.any(each => not @targets.any(target => are_linked(each, target)))
     or banked.any(each => not members.any(other => other.id != each.id and are_linked(each, other)))
 }
@@ -56,7 +56,7 @@ pub fn apply(edit pool: Pool, evidence: Evidence, held: [Remedy] = []) {
   }
 
   for side in Side.all {
-    for correction in pool.all.filter(each => each.side == side and each.clues.is_correction) {
+    for correction in pool.all.filter(each => each.side == side and each.role != :ordinary) {
       if due.get(correction.id) is some(remedy) { settle(edit pool, remedy) }
       if correction.kind != :entry or not pool.is_open(correction) { continue }
       found = by_itself(edit pool, correction, evidence)
@@ -118,8 +118,8 @@ pub fn completed_slips(edit pool: Pool, waiting: [Candidate]) {
 // The latest corrections in a row, with just some of the receipts that are tried as replacements,
 // since the others may be ordinary ones.
 fn with_some_replacements(so_far: [Candidate], difference: Money) -> List<Candidate>? {
-  sums = totals.Totals(so_far.filter(each => each.is_replacement))
-  worded = so_far.filter(each => not each.is_replacement)
+  sums = totals.Totals(so_far.filter(each => each.role == :replacement))
+  worded = so_far.filter(each => each.role == :correction)
   for count in 0..=worded.size {
     latest = worded.last_items(count)
     if sums.making(difference - latest.sum(each => each.amount)) is some(receipts) {
@@ -299,8 +299,7 @@ fn completed_deposit(edit pool: Pool, correction: Candidate, evidence: Evidence)
   if correction.side != :cashbook { return none }
   cheques = batches.reversed_cheques(pool)
   pool.set_aside(cheques)
-  earlier =
-    pool.entries(:cashbook).filter(each => each.clues.is_correction and each.id < correction.id)
+  earlier = pool.entries(:cashbook).filter(each => each.is_correction() and each.id < correction.id)
   var found: Remedy? = none
   for line in pool.entries(:bank).filter(batches.is_deposit) {
     if found is not none or line.day > correction.day + takings.longest_gap_days { break }
@@ -326,7 +325,7 @@ fn with_earlier(
 ) -> Remedy? {
   if earlier.is_empty() { return none }
   nearby = batches.takings_for(pool, line).usual() + recent_payments(pool, line)
-  fees = nearby.filter(fee => not fee.clues.is_correction)
+  fees = nearby.filter(fee => not fee.is_correction())
   if not is_about_one_of(last, fees, :reference_or_name) { return none }
   linked = earlier.filter(each => is_about_one_of(each, fees, :reference_or_name))
   pool.set_aside(linked)

@@ -11,7 +11,7 @@ import ./totals
 // lines, and then the likelier is first.
 pub fn broken_up(unmatched: Pool, matched: Pool) -> List<Remedy> {
   (entries, lines) = (unmatched.entries(:cashbook), unmatched.entries(:bank))
-  worded = entries.filter(entry => entry.clues.is_correction)
+  worded = entries.filter(entry => entry.is_correction())
   if worded.is_empty() { return [] }
   (entries_with, lines_with) = (by_number(entries), by_number(lines))
   owners = owners_of(matched)
@@ -26,7 +26,7 @@ pub fn broken_up(unmatched: Pool, matched: Pool) -> List<Remedy> {
 
     // Only a correction counts by a number that its description mentions.
     mentioning = entries_with.get(number) else continue
-    numbered = mentioning.filter(each => each.clues.own.has(number) or each.clues.is_correction)
+    numbered = mentioning.filter(each => each.clues.own.has(number) or each.is_correction())
     for line in with_number {
       free = numbered.filter(entry => is_free(entry, line, owners))
       remedy = apart.first_found(free, way => {
@@ -53,7 +53,7 @@ fn owners_of(matched: Pool) -> Map<Int, Int> {
   for found in matched.matches {
     members = found.ids.map(id => matched.all[id])
     line = members.first_where(member => member.side == :bank) else continue
-    if line.clues.is_correction
+    if line.role == :returned
         or members.any(each => each.id != line.id and each.shares_reference(line)) {
       for id in found.ids { owners[id] = line.id }
     }
@@ -78,9 +78,9 @@ fn remedy_for(
   unnumbered: [Candidate],
   is_available: fn(Candidate) -> Bool,
 ) -> Remedy? {
-  written = numbered.filter(entry => not entry.clues.is_correction)
+  written = numbered.filter(entry => not entry.is_correction())
   first = try written.first()
-  var used = numbered.filter(entry => entry.clues.is_correction and entry.day >= first.day)
+  var used = numbered.filter(entry => entry.is_correction() and entry.day >= first.day)
   rest = line.amount - (written + used).sum(entry => entry.amount)
   if rest != 0 {
     if written.size < 2 or not written.any(entry => entry.amount == line.amount) { return none }
@@ -93,7 +93,7 @@ fn remedy_for(
     used.append(try totals.first_making(named, rest))
   }
 
-  if not used.any(each => each.clues.is_correction) { return none }
+  if not used.any(each => each.is_correction()) { return none }
   Remedy { targets: written + [line], corrections: used }
 }
 

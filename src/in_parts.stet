@@ -90,7 +90,7 @@ pub fn find(edit pool: Pool) -> List<Remedy> {
 // What's found is set aside.
 fn hold(edit pool: Pool, evidence: Evidence, is_wanted: fn(Remedy) -> Bool) -> List<Remedy> {
   entries = pool.entries(:cashbook)
-  all_corrections = entries.filter(entry => entry.clues.is_correction)
+  all_corrections = entries.filter(entry => entry.is_correction())
   if all_corrections.is_empty() { return [] }
   lines = pool.entries(:bank)
   by_cents = lines.group_by(line => line.amount.units)
@@ -127,7 +127,7 @@ fn ways_written(
   all_corrections: [Candidate],
   lines: [Candidate],
 ) -> List<List<Candidate>> {
-  ordinary = entries.filter(entry => not entry.clues.is_correction)
+  ordinary = entries.filter(entry => not entry.is_correction())
   var numbered = Map<Text, List<Candidate>>()
   for entry in ordinary {
     for number in entry.clues.own { numbered.get_or_insert(number, []).push(entry) }
@@ -205,7 +205,7 @@ fn canceled(pool: Pool, written: [Candidate], about: Totals, evidence: Evidence)
   if entry.amount > 0 { return [] }
   used = about.making(-entry.amount) else return []
   others = pool.all.filter(each => {
-    each.side == :cashbook and not each.clues.is_correction and not each.is_confirmed
+    each.side == :cashbook and not each.is_correction() and not each.is_confirmed
   })
 
   are_its_own = used.all(each => {

@@ -49,7 +49,7 @@ fn match_all(edit pool: Pool, all_items: [Item]) {
   corrections.undone_discrepancies(edit pool)
 
   // An entry that reverses a mistake may look just like the bank's line, so corrections wait.
-  waiting = pool.entries(:cashbook).filter(entry => entry.clues.is_correction)
+  waiting = pool.entries(:cashbook).filter(entry => entry.is_correction())
   pool.set_aside(waiting)
   pairs.by_reference(edit pool)
   batches.slips(edit pool)

@@ -36,7 +36,7 @@ pub fn find(pool: Pool) -> Map<Int, Slip> {
   lines = pool.entries(:bank)
   deposits = by_number(lines.filter(is_deposit))
   debits = by_number(lines.filter(line => line.amount < 0))
-  returned = Set.of(lines.filter(line => line.clues.is_correction).map(line => line.amount))
+  returned = Set.of(lines.filter(line => line.role == :returned).map(line => line.amount))
   numbered = by_deposit(pool.entries(:cashbook), deposits)
   var slips = Map<Int, Slip>()
   for id, with_number in numbered {
@@ -103,9 +103,9 @@ fn without_corrected_cheques(
 
 // The entries that a payment was written as, with the corrections that bring them to its amount.
 fn corrected_to(debit: Candidate, entries: [Candidate]) -> List<Candidate>? {
-  written = entries.filter(entry => not entry.clues.is_correction)
+  written = entries.filter(entry => not entry.is_correction())
   if written.any(entry => entry.amount == debit.amount) { return none }
-  sums = Totals(entries.filter(entry => entry.clues.is_correction))
+  sums = Totals(entries.filter(entry => entry.is_correction()))
   payments = written.filter(entry => entry.amount < 0)
   alone = written.filter(entry => entry.amount < 0 or could_be_paid_by(entry, debit))
   for cheque in alone.map(entry => List.filled(1, entry)) + [payments] {
@@ -139,7 +139,7 @@ fn whole_slip(deposit: Candidate, numbered: [Candidate], debits: [Candidate]) ->
   receipts = written.filter(entry => entry.amount > 0)
 
   // A cheque that's canceled under the slip's number looks like a receipt, so that's tried last.
-  entries = [receipts.filter(entry => not entry.clues.is_correction), receipts].first_where(
+  entries = [receipts.filter(entry => not entry.is_correction()), receipts].first_where(
     alone => total(alone) == deposit.amount
   ) else not_paid_out(written, debits)
   if entries.size < 2 or entries.any(entry => entry.amount == deposit.amount) { return none }
@@ -147,7 +147,7 @@ fn whole_slip(deposit: Candidate, numbered: [Candidate], debits: [Candidate]) ->
 }
 
 fn is_later_correction(entry: Candidate, deposit: Candidate) -> Bool {
-  entry.clues.is_correction and entry.day > deposit.day
+  entry.is_correction() and entry.day > deposit.day
 }
 
 // Corrections that go only part of the way count as entries, so that what's still wrong is found.

@@ -5,6 +5,7 @@ import ./items { Item, Kind }
 import ./miscopy
 import ./money { Money }
 import ./paying_in { Slip }
+import ./roles { Role }
 import ./rows { Side }
 
 // An item as matching sees it.
@@ -15,10 +16,10 @@ pub data Candidate {
   day: Int,
   amount: Money,
   clues: Frozen<Clues>,
-  may_repeat: Bool = true,       // false if it's known to be no earlier receipt's twin
-  is_replacement: Bool = false,  // it's taken for a correction, though its words don't say so
-  is_confirmed: Bool = false,    // the treasurer matched it, so no search may notice it
-  is_right: Bool = false,        // the treasurer checked it against its voucher
+  role: Role = :ordinary,
+  may_repeat: Bool = true,     // false if it's known to be no earlier receipt's twin
+  is_confirmed: Bool = false,  // the treasurer matched it, so no search may notice it
+  is_right: Bool = false,      // the treasurer checked it against its voucher
   apart_from: Frozen<Set<Int>>? = none,
 }
 
@@ -80,13 +81,7 @@ pub fn Pool.new(all_items: [Item], decided: Decisions = Decisions {}) -> Pool {
     all[id].may_repeat = false
   }
 
-  refunds = all.filter(
-    each => each.kind == :entry and not each.is_confirmed and each.clues.words.has("refund")
-  )
-
-  for each in refunds.filter(each => each.takes_back_one_of(refunds)) {
-    all[each.id].clues.edit_value(said => { said.is_correction = true })
-  }
+  for id, role in roles.of(all) { all[id].role = role }
 
   // Each search for a batch asks which receipts are repeats, so most are ruled out once, here.
   receipts = all.filter(each => each.side == :cashbook and each.kind == :entry and each.amount > 0)
@@ -96,17 +91,6 @@ pub fn Pool.new(all_items: [Item], decided: Decisions = Decisions {}) -> Pool {
   var pool = Pool { all, states }
   for ids in decided.together { pool.add(Match { basis: :confirmed, ids }) }
   pool
-}
-
-// Whether it says that a refund was canceled or the like, and has its amount and all of its names.
-fn Candidate.takes_back_one_of(self, refunds: [Candidate]) -> Bool {
-  @clues.may_cancel_refund() and refunds.any(refund => {
-    refund.side == @side
-      and refund.id < @id
-      and refund.amount == -@amount
-      and refund.clues.shared_names(@clues) == refund.clues.names.size
-      and not refund.is_apart_from(self)
-  })
 }
 
 // Finds the paying-in slips among the open entries.
@@ -119,12 +103,9 @@ pub fn Pool.find_slips(edit self) {
   }
 }
 
-// Takes receipts as if they said "Correct".
+// Takes ordinary receipts as if they said "Correct".
 pub fn Pool.mark_replacements(edit self, receipts: [Candidate]) {
-  for receipt in receipts {
-    @all[receipt.id].is_replacement = true
-    @all[receipt.id].clues.edit_value(said => { said.is_correction = true })
-  }
+  for receipt in receipts { @all[receipt.id].role = :replacement }
 }
 
 pub fn Pool.is_open(self, candidate: Candidate) -> Bool {
@@ -225,10 +206,8 @@ pub fn Candidate.shares_reference(self, other: Candidate) -> Bool {
 
 pub fn Candidate.is_cashbook_entry(self) -> Bool { @side == :cashbook and @kind == :entry }
 
-// Whether it's an entry in the cashbook whose own words call it a correction.
-pub fn Candidate.is_worded_correction(self) -> Bool {
-  @is_cashbook_entry() and @clues.is_correction and not @is_replacement
-}
+// Whether it's matched as one of the treasurer's corrections.
+pub fn Candidate.is_correction(self) -> Bool { @role is :correction | :replacement }
 
 pub fn Candidate.effect(self) -> Money {
   if @side == :bank { @amount } else { -@amount }

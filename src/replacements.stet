@@ -8,7 +8,7 @@ import ./takings { lag_days }
 pub fn suspects(pool: Pool) -> List<Candidate> {
   corrections = worded_corrections(pool)
   pool.entries(:cashbook).filter(entry => {
-    entry.amount > 0 and not entry.clues.is_correction and not beside(entry, corrections).is_empty()
+    entry.amount > 0 and not entry.is_correction() and not beside(entry, corrections).is_empty()
   })
 }
 
@@ -38,7 +38,9 @@ pub fn confirmed(matched: Pool, tried: [Candidate]) -> List<Candidate> {
 }
 
 fn worded_corrections(pool: Pool) -> List<Candidate> {
-  pool.all.filter(each => each.is_worded_correction() and not each.is_confirmed)
+  pool.all.filter(
+    each => each.kind == :entry and each.role == :correction and not each.is_confirmed
+  )
 }
 
 // The corrections that have a receipt's day, and a name from it.
