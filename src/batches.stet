@@ -2,7 +2,7 @@
 import ./apart
 import ./in_order
 import ./pairs
-import ./pool { Basis, Candidate, Pool, dated, is_matched }
+import ./pool { Basis, Candidate, Pool, by_filed_number, dated, is_matched }
 import ./rows { Side }
 import ./takings { Takings, lag_days }
 
@@ -54,12 +54,7 @@ fn with_total(edit pool: Pool, fits: fn(Candidate, Candidate) -> Bool) {
   for (many, one) in [(Side.cashbook, Side.bank), (Side.bank, Side.cashbook)] {
     lines = pool.entries(one)
     by_cents = lines.group_by(line => line.amount.units)
-    var numbered = Map<Text, List<Candidate>>()
-    for entry in pool.entries(many) {
-      for number in entry.clues.own { numbered.get_or_insert(number, []).push(entry) }
-    }
-
-    for _, with_number in numbered {
+    for _, with_number in by_filed_number(pool.entries(many)) {
       open = with_number.filter(entry => pool.is_open(entry))
       if open.size < 2 { continue }
       for group in apart.ways_for(lines, open) {

@@ -4,11 +4,19 @@ import ./money { Money }
 import ./rows { Row }
 
 // A number is kept as its digits with no leading zeros, so "CHQ 000104" and "104" are the same.
+//
+// There are three sets of numbers, and each has all of the one before:
+// - Use `filed_under` to say which slip or cheque an entry is part of. An entry that's filed under
+//   105 and says "replaces cheque 104" is no part of 104.
+// - Use `references` to ask whether a row is numbered at all, or as a certain cheque. To compare
+//   two rows, use `shares_reference`, which also lets one of them only mention the number.
+// - Use `all_numbers()` to look a row up by any number that it might share, as for a bank line,
+//   which often has a slip's number in its description.
 pub data Clues {
-  references: List<Text>,  // the numbers that identify the row
-  own: List<Text>,         // the same, but without a cheque in its description if it has others
-  mentions: List<Text>,    // other long numbers in its description
-  cheque: Text?,           // a number that it calls a cheque's
+  filed_under: List<Text>,  // the numbers under Reference and Cheque, or if none, its `cheque`
+  references: List<Text>,   // the numbers under Reference and Cheque, and its `cheque`
+  mentions: List<Text>,     // the long numbers in its description
+  cheque: Text?,            // a number that it calls a cheque's
   words: List<Text>,
   names: List<Text>,  // the words that could tell it from other rows
   initials: List<Initial>,
@@ -72,7 +80,7 @@ pub fn of(row: Row) -> Clues {
 
   var references = copy in_cells
   if cheque is some(number) { references.push_unique(number) }
-  own = if in_cells.is_empty() { copy references } else { in_cells }
+  filed_under = if in_cells.is_empty() { copy references } else { in_cells }
 
   // A treasurer's "Bank charges" and a bank's "Account fee" have no word in common.
   var names = (words + reference_words).filter(is_name)
@@ -85,7 +93,17 @@ pub fn of(row: Row) -> Clues {
     .filter_map(number_in)
   says_deposit = describes_deposit(words)
   initials = initials_in(words) + initials_in(reference_words)
-  Clues { references, own, mentions, cheque, words, names, initials, is_charge, says_deposit }
+  Clues {
+    filed_under,
+    references,
+    mentions,
+    cheque,
+    words,
+    names,
+    initials,
+    is_charge,
+    says_deposit,
+  }
 }
 
 // Splits text into runs of letters and runs of digits, in lower case. A run of digits keeps any
@@ -201,7 +219,7 @@ pub fn Clues.tells_of_mishap(self) -> Bool { @words.any(word => mishap_words.has
 pub fn Clues.is_for_fee(self) -> Bool { @words.any(word => fee_words.has(word)) }
 
 // Every number by which the row could share a reference, once each.
-pub fn Clues.numbers(self) -> List<Text> { Set.of(@references + @mentions).keys() }
+pub fn Clues.all_numbers(self) -> List<Text> { Set.of(@references + @mentions).keys() }
 
 pub fn Clues.shares_reference(self, other: Clues) -> Bool {
   @references.any(number => other.references.has(number) or other.mentions.has(number))

@@ -8,7 +8,7 @@ import ./miscopy
 import ./money { Money }
 import ./pairs
 import ./paying_in { Slip }
-import ./pool { Candidate, Pool, by_number, dated, total_effect }
+import ./pool { Candidate, Pool, by_any_number, dated, total_effect }
 import ./rows { Side }
 import ./takings
 import ./totals
@@ -160,7 +160,7 @@ fn most_names(correction: Candidate, slip: Slip) -> Int {
 // came in under that number, the payment may be a fee on a paying-in slip, with the wrong sign.
 pub fn written_back(edit pool: Pool) {
   entries = pool.entries(:cashbook)
-  came_in = by_number(pool.all.filter(each => pool.is_outstanding(each) and is_money_in(each)))
+  came_in = by_any_number(pool.all.filter(each => pool.is_outstanding(each) and is_money_in(each)))
   by_cents = entries.group_by(entry => entry.amount.units)
   for receipt in entries.filter(entry => entry.amount > 0) {
     payments = by_cents.get(-receipt.amount.units) else continue
@@ -168,7 +168,7 @@ pub fn written_back(edit pool: Pool) {
       each.id < receipt.id and pool.is_open(each) and each.shares_reference(receipt)
     }) else continue
 
-    is_shared = payment.clues.numbers().any(number => {
+    is_shared = payment.clues.all_numbers().any(number => {
       came_in.get(number) is some(others) and others.any(other => {
         other.id != receipt.id
           and other.shares_reference(payment)

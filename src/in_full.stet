@@ -3,7 +3,7 @@
 import ./apart
 import ./batches { is_deposit }
 import ./corrections { Remedy }
-import ./pool { Candidate, Pool, by_number }
+import ./pool { Candidate, Pool, by_any_number }
 import ./replacements
 import ./totals
 
@@ -13,7 +13,7 @@ pub fn broken_up(unmatched: Pool, matched: Pool) -> List<Remedy> {
   (entries, lines) = (unmatched.entries(:cashbook), unmatched.entries(:bank))
   worded = entries.filter(entry => entry.is_correction())
   if worded.is_empty() { return [] }
-  (entries_with, lines_with) = (by_number(entries), by_number(lines))
+  (entries_with, lines_with) = (by_any_number(entries), by_any_number(lines))
   owners = owners_of(matched)
   unnumbered = (worded + replacements.suspects(unmatched))
     .filter(entry => entry.clues.references.is_empty())
@@ -26,7 +26,7 @@ pub fn broken_up(unmatched: Pool, matched: Pool) -> List<Remedy> {
 
     // Only a correction counts by a number that its description mentions.
     mentioning = entries_with.get(number) else continue
-    numbered = mentioning.filter(each => each.clues.own.has(number) or each.is_correction())
+    numbered = mentioning.filter(each => each.clues.filed_under.has(number) or each.is_correction())
     for line in with_number {
       free = numbered.filter(entry => is_free(entry, line, owners))
       remedy = apart.first_found(free, way => {

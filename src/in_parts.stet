@@ -3,7 +3,7 @@
 import ./apart
 import ./batches
 import ./corrections { Evidence, Remedy, is_someone_elses, may_correct }
-import ./pool { Candidate, Pool }
+import ./pool { Candidate, Pool, by_filed_number }
 import ./totals { Totals }
 
 // What's kept from every guess. `entered_again` has corrections that each make a reversed cheque's
@@ -18,7 +18,7 @@ pub fn Held.members(self) -> List<Candidate> {
 // corrections, which are set aside already.
 pub fn hold_by_number(edit pool: Pool, waiting: [Candidate]) -> Held {
   numbered =
-    waiting.filter(each => pool.is_outstanding(each) and not each.clues.numbers().is_empty())
+    waiting.filter(each => pool.is_outstanding(each) and not each.clues.all_numbers().is_empty())
   if numbered.is_empty() { return Held {} }
 
   // A correction that takes back a whole entry clears with just that, in its turn.
@@ -128,16 +128,11 @@ fn ways_written(
   lines: [Candidate],
 ) -> List<List<Candidate>> {
   ordinary = entries.filter(entry => not entry.is_correction())
-  var numbered = Map<Text, List<Candidate>>()
-  for entry in ordinary {
-    for number in entry.clues.own { numbered.get_or_insert(number, []).push(entry) }
-  }
-
   alone = ordinary
     .map(entry => (names_from(entry, all_corrections), entry))
     .sorted_by(((names, entry)) => (-names, -entry.id))
     .map(((_, entry)) => List.filled(1, entry))
-  groups = numbered.values().filter(group => group.size > 1)
+  groups = by_filed_number(ordinary).values().filter(group => group.size > 1)
   alone
     + groups.flat_map(group => apart.ways_for(lines, group)).filter(group => group.size > 1)
     + all_corrections.map(entry => List.filled(1, entry))

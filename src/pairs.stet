@@ -51,7 +51,7 @@ pub fn are_ruled_out(entry: Candidate, line: Candidate) -> Bool {
 // A cheque's own entry comes before one that mentions it, as that of its replacement may.
 pub fn by_reference(edit pool: Pool) {
   cheques = likeliest_first(edit pool, (entry, line) => {
-    line.amount < 0 and entry.clues.own.any(number => line.clues.references.has(number))
+    line.amount < 0 and entry.clues.filed_under.any(number => line.clues.references.has(number))
   })
 
   others = likeliest_first(edit pool, (entry, line) => entry.clues.shares_reference(line.clues))

@@ -5,7 +5,7 @@ import ./batches { is_deposit }
 import ./miscopy { Mistake }
 import ./money { Money }
 import ./pairs
-import ./pool { Candidate, Pool, by_number }
+import ./pool { Candidate, Pool, by_any_number }
 import ./totals { Totals }
 
 // `entries` are oldest first.
@@ -25,7 +25,8 @@ pub fn Slip.members(self) -> List<Candidate> { @entries + [@deposit] }
 
 // The numbers that the deposit shares with its entries. It may mention others, such as a year.
 pub fn Slip.numbers(self) -> List<Text> {
-  @deposit.clues.numbers().filter(number => @entries.any(entry => entry.clues.own.has(number)))
+  @deposit.clues.all_numbers()
+    .filter(number => @entries.any(entry => entry.clues.filed_under.has(number)))
 }
 
 // How much the deposit is above the entries.
@@ -34,13 +35,13 @@ pub fn Slip.shortfall(self) -> Money { @deposit.amount - total(@entries) }
 // Returns the slips by their deposits' ids, in the order of their first entries.
 pub fn find(pool: Pool) -> Map<Int, Slip> {
   lines = pool.entries(:bank)
-  deposits = by_number(lines.filter(is_deposit))
-  debits = by_number(lines.filter(line => line.amount < 0))
+  deposits = by_any_number(lines.filter(is_deposit))
+  debits = by_any_number(lines.filter(line => line.amount < 0))
   returned = Set.of(lines.filter(line => line.role == :returned).map(line => line.amount))
   numbered = by_deposit(pool.entries(:cashbook), deposits)
   var slips = Map<Int, Slip>()
   for id, with_number in numbered {
-    all_paid = pool.all[id].clues.numbers().filter_map(number => debits.get(number)).join([])
+    all_paid = pool.all[id].clues.all_numbers().filter_map(number => debits.get(number)).join([])
     (entries, paid) = without_corrected_cheques(with_number, all_paid)
     slip = slip_of(pool.all[id], entries, paid) else continue
 
@@ -63,7 +64,7 @@ fn by_deposit(
 ) -> Map<Int, List<Candidate>> {
   var placed = List<(Text, Int, Candidate)>(), shared = Set<Text>()
   for entry in entries {
-    for number in entry.clues.own {
+    for number in entry.clues.filed_under {
       match apart.without(deposits.get(number) else continue, [entry]) {
         [] => continue
         [deposit] => placed.push((number, deposit.id, entry))

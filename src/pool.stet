@@ -216,10 +216,20 @@ pub fn Candidate.effect(self) -> Money {
 pub fn total_effect(members: [Candidate]) -> Money { members.sum(member => member.effect()) }
 
 // For each number, the candidates that have it as a reference or mention it.
-pub fn by_number(candidates: [Candidate]) -> Map<Text, List<Candidate>> {
+pub fn by_any_number(candidates: [Candidate]) -> Map<Text, List<Candidate>> {
   var found = Map<Text, List<Candidate>>()
   for each in candidates {
-    for number in each.clues.numbers() { found.get_or_insert(number, []).push(each) }
+    for number in each.clues.all_numbers() { found.get_or_insert(number, []).push(each) }
+  }
+
+  found
+}
+
+// For each number, the candidates that are filed under it.
+pub fn by_filed_number(candidates: [Candidate]) -> Map<Text, List<Candidate>> {
+  var found = Map<Text, List<Candidate>>()
+  for each in candidates {
+    for number in each.clues.filed_under { found.get_or_insert(number, []).push(each) }
   }
 
   found
