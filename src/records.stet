@@ -3,6 +3,7 @@ import time { Date }
 import ./balances { Running }
 import ./money { Money }
 import ./overlaps { Statement, has_entry, times_in }
+import ./row_order { closes_at_top, may_be_reordered, opens_at_bottom }
 import ./rows { BadRecord, File, Row, bad_line }
 
 // The rows are in the order in which the balance runs. `repeated_count` is how many receipts and
@@ -75,34 +76,13 @@ pub fn cashbook(file: File) -> Record {
   // An opening row at the bottom, with no earlier date above it, comes first.
   claim if succeeds and opens_at_bottom(file.rows) { result.rows.first() == file.rows.last() }
 
-  record = checked(file.name, oldest_first(file.rows))
+  record = checked(file.name, row_order.oldest_first(file.rows, :cashbook))
   spec (last, day) = (record.rows.size - 1, file.rows[0].date.day_number())
   prove if closes_at_top(file.rows) {
     record.closes(last, day) and record.rows[last] == file.rows[0]
   }
 
   record
-}
-
-spec fn closes_at_top(written: [Row]) -> Bool {
-  written.first() is some(top)
-    and rows.is_closing(top.description)
-    and every row in written { row.date <= top.date }
-}
-
-spec fn opens_at_bottom(written: [Row]) -> Bool {
-  written.last() is some(bottom)
-    and rows.only_states_balance(bottom.description)
-    and not rows.is_closing(bottom.description)
-    and every row in written { row.date >= bottom.date }
-}
-
-spec fn may_be_reordered(written: [Row]) -> Bool {
-  runs_backward(written) or closes_at_top(written) or opens_at_bottom(written)
-}
-
-spec fn runs_backward(written: [Row]) -> Bool {
-  every at in 1..written.size { written[at].date <= written[at - 1].date }
 }
 
 spec fn rows_of(statements: [File]) -> [Row] { statements.flat_map(file => file.rows) }
@@ -284,7 +264,7 @@ fn by_date(files: [File]) -> List<Statement> {
     invariant every each in statements { each.span.first <= each.span.last }
 
     if file.rows.is_empty() { continue }
-    in_order = as_posted(file.rows)
+    in_order = row_order.oldest_first(file.rows, :bank)
     proof same_entries(in_order, file.rows)
     statements.push(Statement.of(position, in_order))
   }
@@ -369,94 +349,6 @@ fn has_balance(statement: [Row]) -> Bool { statement.any(row => row.balance is n
 
 fn amounts_on(statement: [Row], date: Date) -> Set<Money> {
   Set.of(statement.filter(row => row.date == date and row.amount != 0).map(row => row.amount))
-}
-
-// A back-dated line keeps a statement's dates from showing that it's newest first, but its balances
-// still do.
-fn as_posted(written: [Row]) -> List<Row> {
-  claim is_permutation(result, written)
-
-  usual = oldest_first(written)
-  if discrepancy_count(usual) == 0 or written.map(row => row.date).is_sorted() { return usual }
-  from_bottom = Ends(written).in_place(written.reversed())
-  if discrepancy_count(from_bottom) == 0 { from_bottom } else { usual }
-}
-
-// Many banks list the newest day first, with each day's lines in either order.
-fn oldest_first(written: [Row]) -> List<Row> {
-  claim is_permutation(result, written)
-  claim if closes_at_top(written) { result.last() == written[0] }
-  claim if opens_at_bottom(written) { result[0] == written[written.size - 1] }
-  claim if not may_be_reordered(written) { result == written }
-  claim if not (closes_at_top(written) or opens_at_bottom(written)) and result != written {
-    every at in 1..result.size { result[at - 1].date <= result[at].date }
-  }
-
-  ends = Ends(written)
-  backwards = written.reversed()
-  is_backward = backwards.map(row => row.date).is_sorted()
-  if not is_backward and ends.are_absent() { return written }
-  prove if is_backward { runs_backward(written) }
-
-  by_date = written.sorted_by(row => row.date)
-  readings = if not is_backward or (by_date == written and ends.are_absent()) {
-    [copy written, backwards]
-  } else {
-    [backwards, by_date]
-  }
-
-  (usual, other) = (ends.in_place(readings[0]), ends.in_place(readings[1]))
-  likelier = if is_likelier(other, usual) { other } else { usual }
-  if discrepancy_count(likelier) == 0 { return likelier }
-
-  // The dates may only run backward because of a late entry.
-  from_top = ends.in_place(written)
-  if discrepancy_count(from_top) == 0 { from_top } else { likelier }
-}
-
-// A file's opening row if that's at the bottom, with no earlier date above it, and its closing row
-// if that's at the top, with no later date below it.
-data Ends { opening: Row?, closing: Row? }
-
-fn Ends.new(written: [Row]) -> Ends {
-  claim result.opening == if opens_at_bottom(written) { written.last() } else { none }
-  claim result.closing == if closes_at_top(written) { written.first() } else { none }
-
-  (some(top), some(bottom)) = (written.first(), written.last())
-    else return Ends { opening: none, closing: none }
-  opens = bottom.is_opening() and written.all(row => row.date >= bottom.date)
-  closes =
-    rows.balance_row(top.description) == :closing and written.all(row => row.date <= top.date)
-  Ends { opening: if opens { bottom } else { none }, closing: if closes { top } else { none } }
-}
-
-fn Ends.are_absent(self) -> Bool { @opening is none and @closing is none }
-
-// Moves the opening row before all the others, and the closing row after them.
-fn Ends.in_place(self, reading: [Row]) -> List<Row> {
-  if @are_absent() { return reading }
-  reading.sorted_by(row => if @closing == row { 2 } else if @opening == row { 0 } else { 1 })
-}
-
-fn is_likelier(reading: [Row], usual: [Row]) -> Bool {
-  (discrepancies, usual_discrepancies) = (discrepancy_count(reading), discrepancy_count(usual))
-  discrepancies < usual_discrepancies
-    or (discrepancies == 0 and misplaced_count(reading) < misplaced_count(usual))
-}
-
-// How many opening rows come after an entry of their day, and closing rows before one.
-fn misplaced_count(record: [Row]) -> Int {
-  record.chunks_by(row => row.date).sum(day => {
-    first = day.find_where(row => row.amount != 0) else return 0
-    last = day.find_last_where(row => row.amount != 0) else first
-    day[first..].count(row => rows.balance_row(row.description) == :opening)
-      + day[..last].count(row => rows.balance_row(row.description) == :closing)
-  })
-}
-
-fn discrepancy_count(record: [Row]) -> Int {
-  running = balances.check(record) else return 0
-  running.discrepancies.count(discrepancy => discrepancy != 0)
 }
 
 proof fn same_entries(a: [Row], b: [Row]) {
