@@ -28,7 +28,7 @@ pub fn Statement.name(self) -> Str { @rows[0].place.file }
 fn Statement.rank(self) -> (Date, Int) { (@span.first, @position) }
 
 // What two lines have in common if they're the same.
-data Reading {
+pub data Reading {
   date: Date,
   amount: Money,
   description: Text,
@@ -36,7 +36,7 @@ data Reading {
   other_reference: Text,
 }
 
-fn reading_of(row: Row) -> Reading {
+pub fn reading_of(row: Row) -> Reading {
   Reading {
     date: row.date,
     amount: row.amount,
@@ -66,62 +66,6 @@ pub spec fn are_merged(record: [Row], statements: [Statement]) -> Bool {
     and every date: Date, amount: Money {
       has_entry(record, date, amount) == statements.any(each => has_entry(each.rows, date, amount))
     }
-}
-
-// The days after which the statements follow on, though a back-dated line makes them seem to
-// overlap. Those that end later share no line with those that end by then, and open at their
-// closing balance.
-pub fn breaks(by_first_day: [Statement]) -> List<Date> {
-  var found = List<Date>()
-  if not any_overlap(by_first_day) { return found }
-  statements = by_first_day.sorted_by(each => each.span.last)
-  starts = unshared_starts(statements)
-  for at in 1..starts.size {
-    (earlier, later) = (statements[..starts[at]], statements[starts[at]..])
-    last = earlier[earlier.size - 1].span.last
-    if later.all(each => each.span.first >= last) { continue }
-
-    next = statements[starts[at]..(starts.get(at + 1) else statements.size)]
-    first = next.map(each => each.span.first).min()
-    closings = earlier.filter(each => each.span.last == last).filter_map(each => each.closing())
-    openings = next.filter(each => each.span.first == first).filter_map(each => each.opening())
-    if openings.any(opening => closings.has(opening)) { found.push(last) }
-  }
-
-  found
-}
-
-fn any_overlap(by_first_day: [Statement]) -> Bool {
-  for at in 1..by_first_day.size {
-    if by_first_day[at].span.first < by_first_day[at - 1].span.last { return true }
-  }
-
-  false
-}
-
-// The positions from which on the statements share no line, nor their last day, with any before.
-fn unshared_starts(by_last_day: [Statement]) -> List<Int> {
-  var starts = List<Int>(), first_in = Map<Reading, Int>()
-  for at, statement in by_last_day {
-    var linked = by_last_day.partition_point(each => each.span.last < statement.span.last)
-    for row in statement.rows {
-      if row.amount != 0 {
-        linked = min(linked, first_in.get_or_insert(reading_of(row), at))
-      }
-    }
-
-    starts.push(at)
-    starts.retain(start => start <= linked)
-  }
-
-  starts
-}
-
-fn Statement.opening(self) -> Money? { balances.check(@rows)?.opening }
-
-fn Statement.closing(self) -> Money? {
-  running = try balances.check(@rows)
-  running.opening + @rows.sum(row => row.amount) + running.discrepancies.sum()
 }
 
 // The rows of all the statements, with each repeated line just once. `before` has the rows of
@@ -196,7 +140,7 @@ spec fn moves(lines: [Line], date: Date, amount: Money) -> Bool {
 }
 
 // Whether `all` has no rows but those of `a` and `b`, none twice, and each of their amounts.
-spec fn is_merger(all: [Line], a: [Line], b: [Line]) -> Bool {
+spec fn has_lines_of_both(all: [Line], a: [Line], b: [Line]) -> Bool {
   (every row: Row {
     times_among(all, row) <= times_among(a, row) + times_among(b, row)
   })
@@ -407,7 +351,7 @@ fn Stretch.entries_from(self, day: Date, except: [Int]) -> List<Row> {
 // Adds the other lines of a later stretch that fits, once its own balances are checked.
 fn Stretch.absorb(edit self, later: Stretch, repeats: [Repeat]) {
   proved require are_alike(repeats, @lines, later.lines)
-  claim if succeeds { is_merger(@lines, old @lines, later.lines) } else { self == old self }
+  claim if succeeds { has_lines_of_both(@lines, old @lines, later.lines) } else { self == old self }
 
   refuse_discrepancies(later.rows())
   twins = Map.of(repeats, each => (each.later, each.earlier))
@@ -440,11 +384,11 @@ fn Stretch.absorb(edit self, later: Stretch, repeats: [Repeat]) {
 }
 
 fn Stretch.append(edit self, lines: [Line], last: Date) {
-  claim is_merger(@lines, old @lines, lines)
+  claim has_lines_of_both(@lines, old @lines, lines)
 
   var balance = @opening + @lines.sum(line => line.row.amount)
   for done, line in lines {
-    invariant is_merger(@lines, old @lines, lines[..done])
+    invariant has_lines_of_both(@lines, old @lines, lines[..done])
 
     if line.row.amount == 0 and line.row.date < @span.last { continue }
     balance += line.row.amount
