@@ -1,6 +1,6 @@
 // Matches one line with several in the other record, such as hut fees that were banked together.
 import ./apart
-import ./in_order
+import ./deposit_plans
 import ./pairs
 import ./pool { Basis, Candidate, Pool, by_filed_number, dated, is_matched }
 import ./rows { Side }
@@ -106,7 +106,8 @@ pub fn deposits_in_order(edit pool: Pool) {
   receipts = pool.all.filter(item => is_waiting(pool, item))
   pool.put_back(cheques)
   lines = to_make_up(pool, is_deposit)
-  shares = in_order.share_out(receipts, lines, (line, receipt) => is_kept_out(pool, line, receipt))
+  shares =
+    deposit_plans.share_out(receipts, lines, (line, receipt) => is_kept_out(pool, line, receipt))
   for (members, line) in shares {
     if members.all(member => may_hold(pool, line, member)) {
       settle_deposit(edit pool, members, line, is_sure: true)
