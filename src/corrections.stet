@@ -25,10 +25,16 @@ pub fn Evidence.links(self, a: Candidate, b: Candidate) -> Bool {
   }
 }
 
-// Correcting entries, and the lines that they put right.
-pub data Remedy { targets: List<Candidate>, corrections: List<Candidate> }
+// Corrections, and the `targets` that they put right. Together they come to the amount of the
+// bank's `line`, or if there's none, they cancel out.
+pub data Remedy { targets: List<Candidate>, line: Candidate? = none, corrections: List<Candidate> }
 
-pub fn Remedy.members(self) -> List<Candidate> { @targets + @corrections }
+pub fn Remedy.members(self) -> List<Candidate> { @corrected() + @corrections }
+
+// All of its members but the corrections.
+fn Remedy.corrected(self) -> List<Candidate> {
+  if @line is some(line) { @targets + [line] } else { @targets }
+}
 
 // The correction in whose turn it's settled.
 fn Remedy.last_id(self) -> Int {
@@ -37,9 +43,9 @@ fn Remedy.last_id(self) -> Int {
 
 // Whether a correction only fits by its amount. One may also be among a deposit's receipts.
 fn Remedy.is_guess(self) -> Bool {
-  members = @members()
+  (members, corrected) = (@members(), @corrected())
   banked = @targets.filter(each => each.kind == :entry and each.role == :correction)
-  @corrections.any(each => not @targets.any(target => are_linked(each, target)))
+  @corrections.any(each => not corrected.any(other => are_linked(each, other)))
     or banked.any(each => not members.any(other => other.id != each.id and are_linked(each, other)))
 }
 
@@ -107,7 +113,12 @@ pub fn completed_slips(edit pool: Pool, waiting: [Candidate]) {
         else apart.latest_run(so_far, difference)
         else apart.first_found(so_far, way => with_some_replacements(way, difference))
         else continue
-      remedy = Remedy { targets: rest, corrections: used }
+      remedy = Remedy {
+        targets: rest.filter(member => member.side == :cashbook),
+        line: rest.first_where(member => member.side == :bank),
+        corrections: used,
+      }
+
       if remedy.last_id() > correction.id { continue }
       settle(edit pool, remedy)
       if not pool.is_outstanding(correction) { break }
@@ -272,7 +283,7 @@ fn adjusted(pool: Pool, correction: Candidate, evidence: Evidence) -> Remedy? {
     fitting = lines.filter(line => could_be_for(entry, line, [correction]))
     best = fitting.min_by(line => unlikeness(entry, line))
     if best is some(line) {
-      return Remedy { targets: [entry, line], corrections: [correction] }
+      return Remedy { targets: [entry], line, corrections: [correction] }
     }
   }
 
@@ -367,7 +378,7 @@ fn corrected_batch(
 
       // A correction that's made before the cash is banked has to be about one of its fees.
       if used.all(each => line.day <= each.day or is_about_one_of(each, fees, evidence)) {
-        return Remedy { targets: fees + [line], corrections: used }
+        return Remedy { targets: fees, line, corrections: used }
       }
     }
   }

@@ -20,7 +20,7 @@ pub fn broken_up(unmatched: Pool, matched: Pool) -> List<Remedy> {
     .sorted_by(entry => entry.id)
 
   // A slip and a cheque may have one number, but any more lines are a series, such as the rent.
-  var found = List<Remedy>()
+  var found = List<(Candidate, Remedy)>()
   for number, with_number in lines_with {
     if with_number.size > 2 { continue }
 
@@ -34,17 +34,17 @@ pub fn broken_up(unmatched: Pool, matched: Pool) -> List<Remedy> {
       }) else continue
 
       is_broken =
-        remedy.members().any(each => matched.is_outstanding(each)) or corrects_whole(remedy)
-      if is_broken and not is_disputed(remedy, matched) { found.push(remedy) }
+        remedy.members().any(each => matched.is_outstanding(each)) or corrects_whole(remedy, line)
+      if is_broken and not is_disputed(remedy, line, matched) { found.push((line, remedy)) }
     }
   }
 
   // What would fit either is the slip's, unless that added up without it.
   batched = Set.of(matched.matches.filter(each => each.basis == :batch).flat_map(each => each.ids))
-  found.sorted_by(remedy => (batched.has(line_of(remedy).id), not is_deposit(line_of(remedy))))
+  found
+    .sorted_by(((line, _)) => (batched.has(line.id), not is_deposit(line)))
+    .map(((_, remedy)) => remedy)
 }
-
-fn line_of(remedy: Remedy) -> Candidate { remedy.targets[remedy.targets.size - 1] }
 
 // The bank line that each entry surely belongs to: its slip's deposit, or one that it cleared with
 // and that has its number or says that money was returned.
@@ -94,14 +94,14 @@ fn remedy_for(
   }
 
   if not used.any(each => each.is_correction()) { return none }
-  Remedy { targets: written + [line], corrections: used }
+  Remedy { targets: written, line, corrections: used }
 }
 
 // Whether a correction names the one entry that's for the line's whole amount, more than any other.
 // That entry is then wrong, even if the correction happens to cancel the others.
-fn corrects_whole(remedy: Remedy) -> Bool {
-  written = remedy.targets[..remedy.targets.size - 1]
-  [whole] = written.filter(entry => entry.amount == line_of(remedy).amount) else return false
+fn corrects_whole(remedy: Remedy, line: Candidate) -> Bool {
+  written = remedy.targets
+  [whole] = written.filter(entry => entry.amount == line.amount) else return false
   written.size > 1 and remedy.corrections.any(each => {
     most = each.clues.shared_names(whole.clues)
     written.all(other => other.id == whole.id or each.clues.shared_names(other.clues) < most)
@@ -109,8 +109,8 @@ fn corrects_whole(remedy: Remedy) -> Bool {
 }
 
 // Whether one of its corrections has cleared with an entry that's apart from its line.
-fn is_disputed(remedy: Remedy, matched: Pool) -> Bool {
-  others = line_of(remedy).apart_from else return false
+fn is_disputed(remedy: Remedy, line: Candidate, matched: Pool) -> Bool {
+  others = line.apart_from else return false
   matched.matches.any(found => {
     found.ids.any(id => others.has(id)) and remedy.corrections.any(each => found.ids.has(each.id))
   })

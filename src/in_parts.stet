@@ -68,14 +68,14 @@ fn hold_new_entry(edit pool: Pool, entry: Candidate, numbered: [Candidate]) -> L
 
 // Whether the bank's line has the entry's number.
 fn is_tied_by_number(remedy: Remedy) -> Bool {
-  remedy.targets is [entry, .., line] and entry.clues.shares_reference(line.clues)
+  remedy.line is some(line) and remedy.targets[0].clues.shares_reference(line.clues)
 }
 
 // Matches the fees and corrections that share a number which their deposit lacks. The deposit is
 // only known by its date, so this is for what's left over.
 pub fn unnumbered_deposits(edit pool: Pool) {
   batches.by_reference(edit pool)
-  for remedy in hold(edit pool, :reference, each => each.targets.size > 2) {
+  for remedy in hold(edit pool, :reference, each => each.targets.size > 1) {
     corrections.settle(edit pool, remedy)
   }
 }
@@ -169,7 +169,7 @@ fn with_lines(
 ) -> List<Remedy> {
   last = written[written.size - 1]
   amount = written.sum(entry => entry.amount)
-  var found = List<Remedy>()
+  var found = List<(Candidate, List<Candidate>)>()
   for total in about.all() {
     lines = by_cents.get((amount + total).units) else continue
     used = about.making(total) else panic("it's one of the totals")
@@ -180,10 +180,12 @@ fn with_lines(
     })
 
     line = fitting.min_by(line => corrections.unlikeness(last, line)) else continue
-    found.push(Remedy { targets: written + [line], corrections: used })
+    found.push((line, used))
   }
 
-  found.sorted_by(remedy => corrections.unlikeness(last, remedy.targets[written.size]))
+  found
+    .sorted_by(((line, _)) => corrections.unlikeness(last, line))
+    .map(((line, used)) => Remedy { targets: written, line, corrections: used })
 }
 
 fn could_be_for(written: [Candidate], line: Candidate, used: [Candidate]) -> Bool {
