@@ -3,12 +3,16 @@
 import ./batches { is_credit, is_deposit, loose_searches, sure_searches }
 import ./corrections
 import ./decisions { Decisions }
-import ./in_full
-import ./in_parts
+import ./discrepancies
 import ./items { Item }
 import ./openings
 import ./pairs { near_days, prompt_days }
 import ./pool { Pool }
+import ./remedies/broken_up
+import ./remedies/of_cheques
+import ./remedies/of_slips
+import ./remedies/reserved
+import ./remedies/written_back
 import ./replacements
 
 pub fn run(all_items: [Item], decided: Decisions = Decisions {}) -> Pool {
@@ -19,7 +23,7 @@ pub fn run(all_items: [Item], decided: Decisions = Decisions {}) -> Pool {
   // A slip or a cheque that the searches break up is settled whole, and they start again.
   loop {
     matched = search(unmatched, all_items)
-    broken = in_full.broken_up(unmatched, matched)
+    broken = broken_up.find(unmatched, matched)
     if broken.is_empty() { return matched }
     for remedy in broken {
       if remedy.members().all(member => unmatched.is_open(member)) {
@@ -46,16 +50,16 @@ fn search(take unmatched: Pool, all_items: [Item]) -> Pool {
 
 fn match_all(edit pool: Pool, all_items: [Item]) {
   openings.by_first_lines(edit pool, all_items)
-  corrections.undone_discrepancies(edit pool)
+  discrepancies.settle_undone(edit pool)
 
   // An entry that reverses a mistake may look just like the bank's line, so corrections wait.
   waiting = pool.entries(:cashbook).filter(entry => entry.is_correction())
   pool.set_aside(waiting)
   pairs.by_reference(edit pool)
   batches.slips(edit pool)
-  corrections.completed_slips(edit pool, waiting)
+  of_slips.completed_slips(edit pool, waiting)
   batches.by_reference(edit pool)
-  held = in_parts.hold_by_number(edit pool, waiting)
+  held = reserved.hold_by_number(edit pool, waiting)
   pairs.by_most_names(edit pool)
 
   // Deposits go before pairs by date, which could take one fee out of the middle of a batch.
@@ -77,13 +81,13 @@ fn match_all(edit pool: Pool, all_items: [Item]) {
   pairs.by_date(edit pool, near_days, _ => true)
   pairs.by_name(edit pool)
   corrections.apply(edit pool, :amount_only)
-  corrections.written_back(edit pool)
+  written_back.written_back(edit pool)
 
   batches.charges(edit pool)
   batches.deposits(edit pool, [:run], is_credit)
   pairs.by_amount(edit pool)
-  in_parts.unnumbered_deposits(edit pool)
+  of_cheques.unnumbered_deposits(edit pool)
 
   // A receipt that kept a payment from being written back may have cleared since.
-  corrections.written_back(edit pool)
+  written_back.written_back(edit pool)
 }

@@ -1,6 +1,6 @@
 import random { Rng }
-import ./matching
-import ./samples { matches }
+import ../matching
+import ../samples { matches }
 
 // There are few amounts, so some of a number's lines often add up without the rest.
 fn amount(edit rng: Rng) -> Int {

@@ -1,75 +1,11 @@
 // Finds the cheques and transfers whose corrections make up the difference between them. These are
 // found ahead of their turn, so that no guess takes the first correction before the last is made.
-import ./apart
-import ./batches
-import ./corrections { Evidence, Remedy, is_someone_elses, may_correct }
-import ./pool { Candidate, Pool, by_filed_number }
-import ./totals { Totals }
-
-// What's kept from every guess. `entered_again` has corrections that each make a reversed cheque's
-// entry afresh, with their bank lines. They only have to pair.
-pub data Held { remedies: List<Remedy> = [], entered_again: List<Candidate> = [] }
-
-pub fn Held.members(self) -> List<Candidate> {
-  @remedies.flat_map(remedy => remedy.members()) + @entered_again
-}
-
-// Sets aside each cheque that's put right by the corrections with its number. `waiting` are all the
-// corrections, which are set aside already.
-pub fn hold_by_number(edit pool: Pool, waiting: [Candidate]) -> Held {
-  numbered =
-    waiting.filter(each => pool.is_outstanding(each) and not each.clues.all_numbers().is_empty())
-  if numbered.is_empty() { return Held {} }
-
-  // A correction that takes back a whole entry clears with just that, in its turn.
-  pool.put_back(numbered)
-  var reversals = List<Remedy>()
-  for correction in numbered {
-    reversal = corrections.reversed(pool, correction, :reference) else continue
-    if not reversal.members().all(member => pool.is_open(member)) { continue }
-    pool.set_aside(reversal.members())
-    reversals.push(reversal)
-  }
-
-  entered_again = reversals.flat_map(each => hold_new_entry(edit pool, each.targets[0], numbered))
-  by_one =
-    hold(edit pool, :reference, each => is_tied_by_number(each) and each.corrections.size == 1)
-  by_several = hold(edit pool, :reference, is_tied_by_number)
-  var held = Held { remedies: by_one + by_several, entered_again }
-
-  // A reversed entry may still have a bank line, unless the one with its number is spoken for.
-  lines = held.members().filter(member => member.side == :bank)
-  for reversal in reversals {
-    if lines.any(line => line.clues.shares_reference(reversal.targets[0].clues)) {
-      held.remedies.push(reversal)
-    } else {
-      pool.put_back(reversal.targets)
-    }
-  }
-
-  pool.set_aside(numbered)
-  held
-}
-
-// Sets aside the correction that makes a reversed entry afresh, and its bank line.
-fn hold_new_entry(edit pool: Pool, entry: Candidate, numbered: [Candidate]) -> List<Candidate> {
-  lines = pool.entries(:bank).filter(line => line.clues.shares_reference(entry.clues))
-  for line in lines.filter(line => not batches.is_deposit(line)) {
-    again = numbered.first_where(each => {
-      pool.is_open(each) and each.amount == line.amount and each.shares_reference(line)
-    }) else continue
-
-    pool.set_aside([again, line])
-    return [again, line]
-  }
-
-  []
-}
-
-// Whether the bank's line has the entry's number.
-fn is_tied_by_number(remedy: Remedy) -> Bool {
-  remedy.line is some(line) and remedy.targets[0].clues.shares_reference(line.clues)
-}
+import ../apart
+import ../batches
+import ../corrections
+import ../pool { Candidate, Pool, by_filed_number }
+import ../totals { Totals }
+import ./remedy { Evidence, Remedy, could_be_for, is_someone_elses, may_correct, unlikeness }
 
 // Matches the fees and corrections that share a number which their deposit lacks. The deposit is
 // only known by its date, so this is for what's left over.
@@ -88,7 +24,7 @@ pub fn find(edit pool: Pool) -> List<Remedy> {
 }
 
 // What's found is set aside.
-fn hold(edit pool: Pool, evidence: Evidence, is_wanted: fn(Remedy) -> Bool) -> List<Remedy> {
+pub fn hold(edit pool: Pool, evidence: Evidence, is_wanted: fn(Remedy) -> Bool) -> List<Remedy> {
   entries = pool.entries(:cashbook)
   all_corrections = entries.filter(entry => entry.is_correction())
   if all_corrections.is_empty() { return [] }
@@ -102,8 +38,8 @@ fn hold(edit pool: Pool, evidence: Evidence, is_wanted: fn(Remedy) -> Bool) -> L
     // A correction may have the bank's words for it, and not the cashbook's.
     last = written[written.size - 1]
     at_bank = named
-      .filter(line => pool.is_open(line) and corrections.could_be_for(last, line, []))
-      .min_by(line => corrections.unlikeness(last, line))
+      .filter(line => pool.is_open(line) and could_be_for(last, line, []))
+      .min_by(line => unlikeness(last, line))
     about = all_corrections
       .filter(each => pool.is_open(each) and is_about(each, written, at_bank, evidence))
       .sorted_by(each => (not Evidence.reference.links(each, last), -names_from(each, written)))
@@ -175,22 +111,22 @@ fn with_lines(
     used = about.making(total) else panic("it's one of the totals")
     fitting = lines.filter(line => {
       pool.is_open(line)
-        and could_be_for(written, line, used)
+        and could_all_be_for(written, line, used)
         and used.all(each => is_about(each, written, line, evidence))
     })
 
-    line = fitting.min_by(line => corrections.unlikeness(last, line)) else continue
+    line = fitting.min_by(line => unlikeness(last, line)) else continue
     found.push((line, used))
   }
 
   found
-    .sorted_by(((line, _)) => corrections.unlikeness(last, line))
+    .sorted_by(((line, _)) => unlikeness(last, line))
     .map(((line, used)) => Remedy { targets: written, line, corrections: used })
 }
 
-fn could_be_for(written: [Candidate], line: Candidate, used: [Candidate]) -> Bool {
+fn could_all_be_for(written: [Candidate], line: Candidate, used: [Candidate]) -> Bool {
   last = written[written.size - 1]
-  if written.size == 1 { return corrections.could_be_for(last, line, used) }
+  if written.size == 1 { return could_be_for(last, line, used) }
   if line.is_apart_from_any(written) or line.is_apart_from_any(used) { return false }
   last.clues.shares_reference(line.clues) or batches.is_next_deposit(last, line)
 }

@@ -1,15 +1,15 @@
 // Finds the slips and cheques that add up with their corrections, but that matching broke up. Each
 // search takes the fewest lines that fit, so it can't see that the rest then have nowhere to go.
-import ./apart
-import ./batches { is_deposit }
-import ./corrections { Remedy }
-import ./pool { Candidate, Pool, by_any_number }
-import ./replacements
-import ./totals
+import ../apart
+import ../batches { is_deposit }
+import ../pool { Candidate, Pool, by_any_number }
+import ../replacements
+import ../totals
+import ./remedy { Remedy, may_correct }
 
 // `unmatched` and `matched` are one pool, before the searches and after. Two remedies may share
 // lines, and then the likelier is first.
-pub fn broken_up(unmatched: Pool, matched: Pool) -> List<Remedy> {
+pub fn find(unmatched: Pool, matched: Pool) -> List<Remedy> {
   (entries, lines) = (unmatched.entries(:cashbook), unmatched.entries(:bank))
   worded = entries.filter(entry => entry.is_correction())
   if worded.is_empty() { return [] }
@@ -87,7 +87,7 @@ fn remedy_for(
     named = unnumbered.filter(each => {
       is_available(each)
         and not numbered.any(entry => entry.id == each.id or entry.is_apart_from(each))
-        and written.any(entry => corrections.may_correct(each, entry, :reference_or_name))
+        and written.any(entry => may_correct(each, entry, :reference_or_name))
     })
 
     used.append(try totals.first_making(named, rest))
