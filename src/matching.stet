@@ -8,11 +8,7 @@ import ./items { Item }
 import ./openings
 import ./pairs { near_days, prompt_days }
 import ./pool { Pool }
-import ./remedies/broken_up
-import ./remedies/of_cheques
-import ./remedies/of_slips
 import ./remedies/reserved
-import ./remedies/written_back
 import ./replacements
 
 pub fn run(all_items: [Item], decided: Decisions = Decisions {}) -> Pool {
@@ -23,13 +19,7 @@ pub fn run(all_items: [Item], decided: Decisions = Decisions {}) -> Pool {
   // A slip or a cheque that the searches break up is settled whole, and they start again.
   loop {
     matched = search(unmatched, all_items)
-    broken = broken_up.find(unmatched, matched)
-    if broken.is_empty() { return matched }
-    for remedy in broken {
-      if remedy.members().all(member => unmatched.is_open(member)) {
-        corrections.settle(edit unmatched, remedy)
-      }
-    }
+    if not corrections.settle_broken_up(edit unmatched, matched) { return matched }
   }
 }
 
@@ -53,13 +43,15 @@ fn match_all(edit pool: Pool, all_items: [Item]) {
   discrepancies.settle_undone(edit pool)
 
   // An entry that reverses a mistake may look just like the bank's line, so corrections wait.
-  waiting = pool.entries(:cashbook).filter(entry => entry.is_correction())
+  waiting = pool.corrections()
   pool.set_aside(waiting)
   pairs.by_reference(edit pool)
   batches.slips(edit pool)
-  of_slips.completed_slips(edit pool, waiting)
+  corrections.settle_slips(edit pool, waiting)
   batches.by_reference(edit pool)
-  held = reserved.hold_by_number(edit pool, waiting)
+  pool.put_back(waiting)
+  held = reserved.find(pool)
+  pool.set_aside(waiting + held.members())
   pairs.by_most_names(edit pool)
 
   // Deposits go before pairs by date, which could take one fee out of the middle of a batch.
@@ -70,7 +62,7 @@ fn match_all(edit pool: Pool, all_items: [Item]) {
 
   pool.put_back(waiting)
   pool.set_aside(held.members())
-  corrections.apply(edit pool, :reference_or_name, held.remedies)
+  corrections.settle_in_turn(edit pool, :reference_or_name, held.remedies)
   pool.put_back(held.entered_again)
   pairs.reopen_for(edit pool, waiting.filter(entry => pool.is_open(entry)))
   pairs.by_reference(edit pool)
@@ -80,14 +72,15 @@ fn match_all(edit pool: Pool, all_items: [Item]) {
   batches.deposits(edit pool, sure_searches, is_credit)
   pairs.by_date(edit pool, near_days, _ => true)
   pairs.by_name(edit pool)
-  corrections.apply(edit pool, :amount_only)
-  written_back.written_back(edit pool)
+  corrections.settle_in_turn(edit pool, :amount_only)
+  corrections.settle_written_back(edit pool)
 
   batches.charges(edit pool)
   batches.deposits(edit pool, [:run], is_credit)
   pairs.by_amount(edit pool)
-  of_cheques.unnumbered_deposits(edit pool)
+  batches.by_reference(edit pool)
+  corrections.settle_numbered_groups(edit pool)
 
   // A receipt that kept a payment from being written back may have cleared since.
-  written_back.written_back(edit pool)
+  corrections.settle_written_back(edit pool)
 }

@@ -133,6 +133,11 @@ pub fn Pool.entries(self, side: Side) -> List<Candidate> {
   @all.filter(each => each.side == side and each.kind == :entry and @is_open(each))
 }
 
+// The treasurer's open corrections, oldest first.
+pub fn Pool.corrections(self) -> List<Candidate> {
+  @all.filter(each => each.kind == :entry and each.is_correction() and @is_open(each))
+}
+
 // The unmatched items of one kind, oldest first.
 pub fn Pool.of_kind(self, kind: Kind) -> List<Candidate> {
   claim @are_unmatched(result)

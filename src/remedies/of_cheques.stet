@@ -1,55 +1,42 @@
-// Finds the cheques and transfers whose corrections make up the difference between them. These are
-// found ahead of their turn, so that no guess takes the first correction before the last is made.
+// Finds the cheques and transfers that any number of corrections bring to the bank's amount, or
+// cancel. Entries that share a number count as one, so that covers fees too, if just their deposit
+// lacks their number.
 import ../apart
 import ../batches
-import ../corrections
 import ../pool { Candidate, Pool, by_filed_number }
 import ../totals { Totals }
-import ./remedy { Evidence, Remedy, could_be_for, is_someone_elses, may_correct, unlikeness }
-
-// Matches the fees and corrections that share a number which their deposit lacks. The deposit is
-// only known by its date, so this is for what's left over.
-pub fn unnumbered_deposits(edit pool: Pool) {
-  batches.by_reference(edit pool)
-  for remedy in hold(edit pool, :reference, each => each.targets.size > 1) {
-    corrections.settle(edit pool, remedy)
-  }
+import ./remedy {
+  Evidence, Remedy, Unused, could_be_for, is_someone_elses, may_correct, unlikeness,
 }
 
-// The cheques and transfers that several corrections would put right, by a reference or a name.
-pub fn find(edit pool: Pool) -> List<Remedy> {
-  found = hold(edit pool, :reference_or_name, each => each.corrections.size > 1)
-  pool.put_back(found.flat_map(remedy => remedy.members()))
-  found
-}
-
-// What's found is set aside.
-pub fn hold(edit pool: Pool, evidence: Evidence, is_wanted: fn(Remedy) -> Bool) -> List<Remedy> {
+// Each entry gets the likeliest of its remedies that `is_wanted`.
+pub fn find(pool: Pool, evidence: Evidence, is_wanted: fn(Remedy) -> Bool) -> List<Remedy> {
   entries = pool.entries(:cashbook)
   all_corrections = entries.filter(entry => entry.is_correction())
   if all_corrections.is_empty() { return [] }
   lines = pool.entries(:bank)
   by_cents = lines.group_by(line => line.amount.units)
   named = lines.filter(line => all_corrections.any(each => evidence.links(each, line)))
-  var found = List<Remedy>()
+  var found = List<Remedy>(), unused = Unused(pool, item => pool.is_open(item))
   for written in ways_written(entries, all_corrections, lines) {
-    if not written.all(entry => pool.is_open(entry)) { continue }
+    if not written.all(entry => unused.has(entry)) { continue }
 
     // A correction may have the bank's words for it, and not the cashbook's.
     last = written[written.size - 1]
     at_bank = named
-      .filter(line => pool.is_open(line) and could_be_for(last, line, []))
+      .filter(line => unused.has(line) and could_be_for(last, line, []))
       .min_by(line => unlikeness(last, line))
     about = all_corrections
-      .filter(each => pool.is_open(each) and is_about(each, written, at_bank, evidence))
+      .filter(each => unused.has(each) and is_about(each, written, at_bank, evidence))
       .sorted_by(each => (not Evidence.reference.links(each, last), -names_from(each, written)))
     remedies = apart.ways_for(lines, about).flat_map(way => {
       sums = Totals(way)
-      with_lines(pool, written, sums, by_cents, evidence) + canceled(pool, written, sums, evidence)
+      with_lines(unused, written, sums, by_cents, evidence)
+        + canceled(pool, written, sums, evidence)
     })
 
     remedy = remedies.first_where(is_wanted) else continue
-    pool.set_aside(remedy.members())
+    unused.use_up(remedy)
     found.push(remedy)
   }
 
@@ -97,7 +84,7 @@ fn is_about(
 
 // Each bank line that the entries come to with some of their corrections, likeliest first.
 fn with_lines(
-  pool: Pool,
+  unused: Unused,
   written: [Candidate],
   about: Totals,
   by_cents: Map<Int, List<Candidate>>,
@@ -110,7 +97,7 @@ fn with_lines(
     lines = by_cents.get((amount + total).units) else continue
     used = about.making(total) else panic("it's one of the totals")
     fitting = lines.filter(line => {
-      pool.is_open(line)
+      unused.has(line)
         and could_all_be_for(written, line, used)
         and used.all(each => is_about(each, written, line, evidence))
     })

@@ -1,46 +1,53 @@
 // Finds the corrections that make up a paying-in slip's difference.
 import ../apart
-import ../corrections { settle }
 import ../money { Money }
 import ../paying_in { Slip }
 import ../pool { Candidate, Pool, total_effect }
 import ../totals
-import ./remedy { Remedy }
+import ./remedy { Remedy, Unused }
 
-// Matches what's left of each paying-in slip with the corrections that make up its difference. The
-// corrections that have a slip's number go first, since a member may be on several slips.
-pub fn completed_slips(edit pool: Pool, waiting: [Candidate]) {
+// The corrections that have a slip's number go first, since a member may be on several slips.
+pub fn find(pool: Pool, corrections: [Candidate]) -> List<Remedy> {
+  if corrections.is_empty() { return [] }
   unsettled = pool.slips.values().filter(slip => slip.verdict is not :adds_up)
   numbers = Set.of(pool.slips.values().flat_map(slip => slip.numbers()))
-  for correction in waiting.sorted_by(each => not has_any_number(each, numbers)) {
-    if not pool.is_outstanding(correction) { continue }
+  var found = List<Remedy>(), unused = Unused(pool, item => pool.is_outstanding(item))
+  for correction in corrections.sorted_by(each => not has_any_number(each, numbers)) {
+    if not unused.has(correction) { continue }
     linked = unsettled.filter(slip => is_about(correction, slip, numbers))
     for slip in linked.sorted_by(slip => (-most_names(correction, slip), -slip.deposit.id)) {
-      rest = slip.members().filter(member => pool.is_outstanding(member))
+      rest = slip.members().filter(member => unused.has(member))
       if rest.is_empty() { continue }
-      about = waiting.filter(each => {
-        pool.is_outstanding(each)
-          and is_about(each, slip, numbers)
-          and not each.is_apart_from_any(rest)
+      about = corrections.filter(each => {
+        unused.has(each) and is_about(each, slip, numbers) and not each.is_apart_from_any(rest)
       })
 
-      so_far = about.filter(each => each.id <= correction.id)
-      difference = total_effect(rest)
-      used = totals.first_making(about.filter(each => has_its_number(each, slip)), difference)
-        else apart.latest_run(so_far, difference)
-        else apart.first_found(so_far, way => with_some_replacements(way, difference))
-        else continue
-      remedy = Remedy {
-        targets: rest.filter(member => member.side == :cashbook),
-        line: rest.first_where(member => member.side == :bank),
-        corrections: used,
-      }
-
-      if remedy.last_id() > correction.id { continue }
-      settle(edit pool, remedy)
-      if not pool.is_outstanding(correction) { break }
+      remedy = remedy_for(slip, rest, about, correction) else continue
+      unused.use_up(remedy)
+      found.push(remedy)
+      if not unused.has(correction) { break }
     }
   }
+
+  found
+}
+
+// What's left of a slip, with the corrections about it that make up its difference, if none of
+// those comes after `latest`.
+fn remedy_for(slip: Slip, rest: [Candidate], about: [Candidate], latest: Candidate) -> Remedy? {
+  so_far = about.filter(each => each.id <= latest.id)
+  difference = total_effect(rest)
+  used = totals.first_making(about.filter(each => has_its_number(each, slip)), difference)
+    else apart.latest_run(so_far, difference)
+    else apart.first_found(so_far, way => with_some_replacements(way, difference))
+    else return none
+  remedy = Remedy {
+    targets: rest.filter(member => member.side == :cashbook),
+    line: rest.first_where(member => member.side == :bank),
+    corrections: used,
+  }
+
+  if remedy.last_id() <= latest.id { remedy } else { none }
 }
 
 // The latest corrections in a row, with just some of the receipts that are tried as replacements,

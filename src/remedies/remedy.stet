@@ -1,13 +1,17 @@
 // What every search in this folder finds, and the tests of a fit that they share.
 import ../miscopy
 import ../pairs
-import ../pool { Candidate }
+import ../pool { Candidate, Pool }
 
 // Corrections, and the `targets` that they put right. Together they come to the amount of the
 // bank's `line`, or if there's none, they cancel out.
 pub data Remedy { targets: List<Candidate>, line: Candidate? = none, corrections: List<Candidate> }
 
 pub fn Remedy.members(self) -> List<Candidate> { @corrected() + @corrections }
+
+pub fn members_of(remedies: [Remedy]) -> List<Candidate> {
+  remedies.flat_map(remedy => remedy.members())
+}
 
 // All of its members but the corrections.
 fn Remedy.corrected(self) -> List<Candidate> {
@@ -25,6 +29,19 @@ pub fn Remedy.is_guess(self) -> Bool {
   banked = @targets.filter(each => each.kind == :entry and each.role == :correction)
   @corrections.any(each => not corrected.any(other => are_linked(each, other)))
     or banked.any(each => not members.any(other => other.id != each.id and are_linked(each, other)))
+}
+
+// The items that a search may still use, so that no two of the remedies that it finds share one.
+pub type Unused { by_id: List<Bool> }
+
+pub fn Unused.new(pool: Pool, is_usable: fn(Candidate) -> Bool) -> Unused {
+  Unused { by_id: pool.all.map(is_usable) }
+}
+
+pub fn Unused.has(self, item: Candidate) -> Bool { @by_id[item.id] }
+
+pub fn Unused.use_up(edit self, remedy: Remedy) {
+  for member in remedy.members() { @by_id[member.id] = false }
 }
 
 // What a correction has to share with its target.

@@ -1,64 +1,61 @@
-// Finds the cheques that are put right by the corrections with their numbers.
+// Finds the cheques that are put right by the corrections with their numbers. They're reserved
+// ahead of those corrections' turn, so that no guess takes one of their lines in the meantime.
 import ../batches
 import ../pool { Candidate, Pool }
-import ./of_cheques { hold }
-import ./remedy { Remedy }
+import ./of_cheques
+import ./remedy { Remedy, members_of }
 import ./single
 
-// What's kept from every guess. `entered_again` has corrections that each make a reversed cheque's
-// entry afresh, with their bank lines. They only have to pair.
-pub data Held { remedies: List<Remedy> = [], entered_again: List<Candidate> = [] }
+// `entered_again` has corrections that each make a reversed cheque's entry afresh, with their bank
+// lines. They only have to pair.
+pub data Reserved { remedies: List<Remedy> = [], entered_again: List<Candidate> = [] }
 
-pub fn Held.members(self) -> List<Candidate> {
-  @remedies.flat_map(remedy => remedy.members()) + @entered_again
-}
+pub fn Reserved.members(self) -> List<Candidate> { members_of(@remedies) + @entered_again }
 
-// Sets aside each cheque that's put right by the corrections with its number. `waiting` are all the
-// corrections, which are set aside already.
-pub fn hold_by_number(edit pool: Pool, waiting: [Candidate]) -> Held {
-  numbered =
-    waiting.filter(each => pool.is_outstanding(each) and not each.clues.all_numbers().is_empty())
-  if numbered.is_empty() { return Held {} }
+pub fn find(pool: Pool) -> Reserved {
+  corrections = pool.corrections()
+  numbered = corrections.filter(each => not each.clues.all_numbers().is_empty())
+  if numbered.is_empty() { return Reserved {} }
 
-  // A correction that takes back a whole entry clears with just that, in its turn.
-  pool.put_back(numbered)
-  var reversals = List<Remedy>()
-  for correction in numbered {
-    reversal = single.reversed(pool, correction, :reference) else continue
-    if not reversal.members().all(member => pool.is_open(member)) { continue }
-    pool.set_aside(reversal.members())
-    reversals.push(reversal)
-  }
-
-  entered_again = reversals.flat_map(each => hold_new_entry(edit pool, each.targets[0], numbered))
-  by_one =
-    hold(edit pool, :reference, each => is_tied_by_number(each) and each.corrections.size == 1)
-  by_several = hold(edit pool, :reference, is_tied_by_number)
-  var held = Held { remedies: by_one + by_several, entered_again }
+  // Each step sets aside what it finds, in a copy of the pool, so that the next can't have it.
+  var rest = copy pool
+  rest.set_aside(corrections.filter(each => each.clues.all_numbers().is_empty()))
+  reversals = numbered.filter_map(correction => take_reversal(edit rest, correction))
+  entered_again = reversals.flat_map(each => take_new_entry(edit rest, each.targets[0], numbered))
+  by_one = of_cheques.find(
+    rest,
+    :reference,
+    each => is_tied_by_number(each) and each.corrections.size == 1,
+  )
+  rest.set_aside(members_of(by_one))
+  by_several = of_cheques.find(rest, :reference, is_tied_by_number)
 
   // A reversed entry may still have a bank line, unless the one with its number is spoken for.
-  lines = held.members().filter(member => member.side == :bank)
-  for reversal in reversals {
-    if lines.any(line => line.clues.shares_reference(reversal.targets[0].clues)) {
-      held.remedies.push(reversal)
-    } else {
-      pool.put_back(reversal.targets)
-    }
-  }
+  lines = (members_of(by_one + by_several) + entered_again).filter(member => member.side == :bank)
+  superseded = reversals.filter(each => {
+    lines.any(line => line.clues.shares_reference(each.targets[0].clues))
+  })
 
-  pool.set_aside(numbered)
-  held
+  Reserved { remedies: by_one + by_several + superseded, entered_again }
 }
 
-// Sets aside the correction that makes a reversed entry afresh, and its bank line.
-fn hold_new_entry(edit pool: Pool, entry: Candidate, numbered: [Candidate]) -> List<Candidate> {
-  lines = pool.entries(:bank).filter(line => line.clues.shares_reference(entry.clues))
+// A correction that takes back a whole entry clears with just that.
+fn take_reversal(edit rest: Pool, correction: Candidate) -> Remedy? {
+  reversal = try single.reversed(rest, correction, :reference)
+  if not reversal.members().all(member => rest.is_open(member)) { return none }
+  rest.set_aside(reversal.members())
+  reversal
+}
+
+// The correction that makes a reversed entry afresh, and its bank line.
+fn take_new_entry(edit rest: Pool, entry: Candidate, numbered: [Candidate]) -> List<Candidate> {
+  lines = rest.entries(:bank).filter(line => line.clues.shares_reference(entry.clues))
   for line in lines.filter(line => not batches.is_deposit(line)) {
     again = numbered.first_where(each => {
-      pool.is_open(each) and each.amount == line.amount and each.shares_reference(line)
+      rest.is_open(each) and each.amount == line.amount and each.shares_reference(line)
     }) else continue
 
-    pool.set_aside([again, line])
+    rest.set_aside([again, line])
     return [again, line]
   }
 
