@@ -102,9 +102,7 @@ pub fn is_paid_cheque(line: Candidate) -> Bool {
 // Matches the deposits that took the receipts in the order in which they came.
 pub fn deposits_in_order(edit pool: Pool) {
   cheques = reversed_cheques(pool)
-  pool.set_aside(cheques)
-  receipts = pool.all.filter(item => is_waiting(pool, item))
-  pool.put_back(cheques)
+  receipts = pool.without(cheques, (edit rest) => rest.all.filter(item => is_waiting(rest, item)))
   lines = to_make_up(pool, is_deposit)
   shares =
     deposit_plans.share_out(receipts, lines, (line, receipt) => is_kept_out(pool, line, receipt))
@@ -118,27 +116,28 @@ pub fn deposits_in_order(edit pool: Pool) {
 // Tries each search on all of the chosen bank lines, before it goes on to the next.
 pub fn deposits(edit pool: Pool, searches: [Search], is_chosen: fn(Candidate) -> Bool) {
   cheques = reversed_cheques(pool)
-  pool.set_aside(cheques)
-  for search in searches {
-    for line in to_make_up(pool, is_chosen) {
-      waiting = takings_for(pool, line)
-
-      // A loose search might find some other fees that add up, and so hide the mistake.
-      if not sure_searches.has(search)
-          and waiting.near_misses(line.amount, []).any(miss => miss.mistake == :swapped_digits) {
-        continue
-      }
-
-      members = match search {
-        :varied(cost) => waiting.members(waiting.batches(cost).get(line.amount) else continue)
-        :run => apart.latest_run(waiting.up_to(line.day), line.amount) else continue
-      }
-
-      settle_deposit(edit pool, members, line, sure_searches.has(search))
+  pool.without(cheques, (edit rest) => {
+    for search in searches {
+      for line in to_make_up(rest, is_chosen) { make_up(edit rest, line, search) }
     }
+  })
+}
+
+fn make_up(edit pool: Pool, line: Candidate, search: Search) {
+  waiting = takings_for(pool, line)
+
+  // A loose search might find some other fees that add up, and so hide the mistake.
+  if not sure_searches.has(search)
+      and waiting.near_misses(line.amount, []).any(miss => miss.mistake == :swapped_digits) {
+    return
   }
 
-  pool.put_back(cheques)
+  members = match search {
+    :varied(cost) => waiting.members(waiting.batches(cost).get(line.amount) else return)
+    :run => apart.latest_run(waiting.up_to(line.day), line.amount) else return
+  }
+
+  settle_deposit(edit pool, members, line, sure_searches.has(search))
 }
 
 // The chosen bank lines that need receipts, oldest first. If nothing explains a paying-in slip, its

@@ -7,7 +7,7 @@ import ./discrepancies
 import ./items { Item }
 import ./openings
 import ./pairs { near_days, prompt_days }
-import ./pool { Pool }
+import ./pool { Candidate, Pool }
 import ./remedies/reserved
 import ./replacements
 
@@ -44,26 +44,13 @@ fn match_all(edit pool: Pool, all_items: [Item]) {
 
   // An entry that reverses a mistake may look just like the bank's line, so corrections wait.
   waiting = pool.corrections()
-  pool.set_aside(waiting)
-  pairs.by_reference(edit pool)
-  batches.slips(edit pool)
-  corrections.settle_slips(edit pool, waiting)
-  batches.by_reference(edit pool)
-  pool.put_back(waiting)
+  pool.without(waiting, (edit rest) => match_by_number(edit rest, waiting))
   held = reserved.find(pool)
-  pool.set_aside(waiting + held.members())
-  pairs.by_most_names(edit pool)
+  pool.without(waiting + held.members(), match_routine)
+  pool.without(held.members(), (edit rest) => {
+    corrections.settle_in_turn(edit rest, :reference_or_name, held.remedies)
+  })
 
-  // Deposits go before pairs by date, which could take one fee out of the middle of a batch.
-  batches.deposits_in_order(edit pool)
-  pairs.by_date(edit pool, prompt_days, line => not is_deposit(line))
-  batches.deposits_in_order(edit pool)
-  batches.deposits(edit pool, sure_searches, is_deposit)
-
-  pool.put_back(waiting)
-  pool.set_aside(held.members())
-  corrections.settle_in_turn(edit pool, :reference_or_name, held.remedies)
-  pool.put_back(held.entered_again)
   pairs.reopen_for(edit pool, waiting.filter(entry => pool.is_open(entry)))
   pairs.by_reference(edit pool)
   pairs.by_most_names(edit pool)
@@ -83,4 +70,21 @@ fn match_all(edit pool: Pool, all_items: [Item]) {
 
   // A receipt that kept a payment from being written back may have cleared since.
   corrections.settle_written_back(edit pool)
+}
+
+fn match_by_number(edit pool: Pool, waiting: [Candidate]) {
+  pairs.by_reference(edit pool)
+  batches.slips(edit pool)
+  corrections.settle_slips(edit pool, waiting)
+  batches.by_reference(edit pool)
+}
+
+fn match_routine(edit pool: Pool) {
+  pairs.by_most_names(edit pool)
+
+  // Deposits go before pairs by date, which could take one fee out of the middle of a batch.
+  batches.deposits_in_order(edit pool)
+  pairs.by_date(edit pool, prompt_days, line => not is_deposit(line))
+  batches.deposits_in_order(edit pool)
+  batches.deposits(edit pool, sure_searches, is_deposit)
 }

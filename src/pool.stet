@@ -145,7 +145,7 @@ pub fn Pool.of_kind(self, kind: Kind) -> List<Candidate> {
   @all.filter(each => each.kind == kind and @is_open(each))
 }
 
-// Takes items out of the search without matching them.
+// Takes items out of every later search, without matching them yet.
 pub fn Pool.set_aside(edit self, members: [Candidate]) {
   claim @matches == old @matches
 
@@ -154,10 +154,16 @@ pub fn Pool.set_aside(edit self, members: [Candidate]) {
   }
 }
 
-pub fn Pool.put_back(edit self, members: [Candidate]) {
-  for member in members {
-    if @states[member.id] == :set_aside { @states[member.id] = :open }
+// Runs a search that can't have some items, and then opens those that it hasn't settled.
+pub fn Pool.without<T: Owned>(edit self, members: [Candidate], search: fn(edit Pool) -> T) -> T {
+  ids = members.filter_map(member => if @is_open(member) { member.id } else { none })
+  @set_aside(members)
+  found = search(edit self)
+  for id in ids {
+    if @states[id] == :set_aside { @states[id] = :open }
   }
+
+  found
 }
 
 // allow(slow-guard): settling goes through the members anyway

@@ -6,15 +6,18 @@ import ../pool { Candidate, Pool, dated }
 import ../takings
 import ./remedy { Evidence, Remedy, may_correct }
 
-// A deposit whose batch is out by just the correction, or by that and the ones before it.
+// A deposit whose batch is out by just the correction, or by that and the ones before it. This
+// leaves the pool as it was.
 pub fn find(edit pool: Pool, correction: Candidate, evidence: Evidence) -> Remedy? {
   if correction.side != :cashbook { return none }
   cheques = batches.reversed_cheques(pool)
-  pool.set_aside(cheques)
-  earlier = pool.entries(:cashbook).filter(each => each.is_correction() and each.id < correction.id)
-  var found: Remedy? = none
+  pool.without(cheques, (edit rest) => first_deposit(edit rest, correction, evidence))
+}
+
+fn first_deposit(edit pool: Pool, correction: Candidate, evidence: Evidence) -> Remedy? {
+  earlier = pool.corrections().filter(each => each.id < correction.id)
   for line in pool.entries(:bank).filter(batches.is_deposit) {
-    if found is not none or line.day > correction.day + takings.longest_gap_days { break }
+    if line.day > correction.day + takings.longest_gap_days { break }
     if line.is_apart_from(correction) { continue }
 
     // To make up the whole of a deposit is just to pair with it.
@@ -22,10 +25,10 @@ pub fn find(edit pool: Pool, correction: Candidate, evidence: Evidence) -> Remed
     if is_whole and pairs.have_better_partner(pool, correction, line) { continue }
     found = corrected_batch(pool, line, [correction], evidence)
       else with_earlier(edit pool, line, earlier, correction)
+    if found is not none { return found }
   }
 
-  pool.put_back(cheques)
-  found
+  none
 }
 
 // Several fees in one deposit may be wrong. Each correction then has to say which it's about.
@@ -40,13 +43,11 @@ fn with_earlier(
   fees = nearby.filter(fee => not fee.is_correction())
   if not is_about_one_of(last, fees, :reference_or_name) { return none }
   linked = earlier.filter(each => is_about_one_of(each, fees, :reference_or_name))
-  pool.set_aside(linked)
-  found = apart.first_found(apart.without(linked, [line, last]), way => {
-    corrected_batch(pool, line, way + [last], :reference_or_name)
+  pool.without(linked, (edit rest) => {
+    apart.first_found(apart.without(linked, [line, last]), way => {
+      corrected_batch(rest, line, way + [last], :reference_or_name)
+    })
   })
-
-  pool.put_back(linked)
-  found
 }
 
 // A deposit, with the fees and the fewest of the latest corrections that add up to it. The

@@ -4,15 +4,15 @@ import ../pool { Candidate, Pool, total_effect }
 import ./of_deposits
 import ./remedy { Evidence, Remedy, could_be_for, is_someone_elses, may_correct, unlikeness }
 
+// This leaves the pool as it was.
 pub fn find(edit pool: Pool, correction: Candidate, evidence: Evidence) -> Remedy? {
   // While it's tried as a correction, it isn't one of a deposit's receipts too.
-  pool.set_aside([correction])
-  found = reversed(pool, correction, evidence)
-    else adjusted(pool, correction, evidence)
-    else of_deposits.find(edit pool, correction, evidence)
-    else openings(pool, correction)
-  pool.put_back([correction])
-  found
+  pool.without([correction], (edit rest) => {
+    reversed(rest, correction, evidence)
+      else adjusted(rest, correction, evidence)
+      else of_deposits.find(edit rest, correction, evidence)
+      else openings(rest, correction)
+  })
 }
 
 // The unmatched entries and discrepancies that a correction could be about, likeliest first.
