@@ -10,9 +10,9 @@ import ./remedy { Remedy, may_correct }
 // `unmatched` and `matched` are one pool, before the searches and after. Two remedies may share
 // lines, and then the likelier is first.
 pub fn find(unmatched: Pool, matched: Pool) -> List<Remedy> {
-  (entries, lines) = (unmatched.entries(:cashbook), unmatched.entries(:bank))
-  worded = entries.filter(entry => entry.is_correction())
+  worded = unmatched.corrections()
   if worded.is_empty() { return [] }
+  (entries, lines) = (unmatched.entries(:cashbook), unmatched.entries(:bank))
   (entries_with, lines_with) = (by_any_number(entries), by_any_number(lines))
   owners = owners_of(matched)
   unnumbered = (worded + replacements.suspects(unmatched))

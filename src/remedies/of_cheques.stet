@@ -11,10 +11,9 @@ import ./remedy {
 
 // Each entry gets the likeliest of its remedies that `is_wanted`.
 pub fn find(pool: Pool, evidence: Evidence, is_wanted: fn(Remedy) -> Bool) -> List<Remedy> {
-  entries = pool.entries(:cashbook)
-  all_corrections = entries.filter(entry => entry.is_correction())
+  all_corrections = pool.corrections()
   if all_corrections.is_empty() { return [] }
-  lines = pool.entries(:bank)
+  (entries, lines) = (pool.entries(:cashbook), pool.entries(:bank))
   by_cents = lines.group_by(line => line.amount.units)
   named = lines.filter(line => all_corrections.any(each => evidence.links(each, line)))
   var found = List<Remedy>(), unused = Unused(pool, item => pool.is_open(item))
