@@ -3,6 +3,21 @@
 import server/scenarios { run_command, start_command, write_file }
 import ./end_to_end/machine { on_machine, printed, write_record }
 
+const example = embed "../example/"
+const readme: Str = embed "../README.md"
+
+test "the example prints what README.md shows" with scenarios {
+  shown = readme.lines().filter_map(line => line.strip_prefix("    "))
+  arguments =
+    shown.filter_map(line => line.strip_prefix("../tmp/main ")).first() else panic("it's run")
+  start = shown.find_where(line => line.starts_with("Cashbook balance")) else panic("it's shown")
+  end = shown.find_where(line => line.starts_with("Bank balance")) else panic("it's shown")
+  on_machine(() => {
+    for (name, contents) in example { write_file(name, contents) }
+    expect run_command(arguments).stdout.contains(shown[start..end + 1].join("\n"))
+  })
+}
+
 test "a record that can't be used is refused, and nothing is printed" with scenarios {
   on_machine(() => {
     write_record("book", [])
