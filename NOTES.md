@@ -109,7 +109,8 @@ calls "a slip in the running balance".
   earlier may, up to the date on which the other opens.
 - If nothing is listed above the opening row, the bank's lines on that date only count toward the
   openings up to one for which the cashbook has an entry of that date and amount.
-- Opening balances that differ are both listed, month after month, and no entry is suggested.
+- Both opening balances count from the earliest date in either record. If they differ, both are
+  listed, month after month, and no entry is suggested.
 
 ### Pairs
 - Equal amounts pair at any distance if they share a reference number or a name. Otherwise they pair
@@ -133,10 +134,10 @@ calls "a slip in the running balance".
   count, and nor do entries that are `together` with no bank line.
 
 ### Paying-in slips
-- A credit, other than interest, is a deposit if it names nobody, as "BGC", "CREDIT" and "HUT FEES"
-  don't. So is one whose description has "deposit", "deposits", "dep", "paid in", "post office",
-  "lodgement", "takings", "banked", "banking", "counter" or "cash", and none of "transfer", "TFR",
-  "TRF", "FPI", "faster", "BACS" and "SEPA".
+- A credit, other than interest, is a deposit if it names nobody, and "BGC", "CREDIT" and
+  "HUT FEES" aren't names. It's also one if its description has "deposit", "deposits", "dep",
+  "paid in", "post office", "lodgement", "takings", "banked", "banking", "counter" or "cash", and
+  none of "transfer", "TFR", "TRF", "FPI", "faster", "BACS" and "SEPA".
 - Where two or more entries and just one deposit share a number, and none is for the deposit's
   amount, those entries are that deposit's slip. The deposit takes no entry with another number.
 - An entry is on a slip by its reference, and not by a number that its description only mentions.
@@ -225,8 +226,9 @@ calls "a slip in the running balance".
   which the balance runs. `apart` and `right` cover them all, so a row may be `apart` from itself.
 - The file is refused if a line can't be read or names no receipt or payment, if a decision has too
   few or too many lines, if `right` has a bank line, if `together` names a row that's already taken
-  or doesn't cancel, or if two rows are both together and apart. A fault in one of a decision's
-  lines is given with that line and the decision's first, and the last with both decisions.
+  or doesn't cancel, or if two rows are both together and apart. If the fault is in one of a
+  decision's lines, the refusal names that line and the decision's first. For rows that are both
+  together and apart, it names both decisions.
 - The other lines clear as if those that are `together` were in neither record, though one of those
   may still be shown as a twin.
 - Each of two lines that are `apart` is matched as if the other weren't there, so a fee that's apart
